@@ -1,0 +1,135 @@
+// The supply chain as the brand sees it, and what a closure would do to it.
+//
+// A business is known here by its position in the chain. Each comes after all of its sources, so
+// there can't be a loop, and one pass from the start can follow any effect downstream.
+
+// `named_as` is what the customer called this source in its answer.
+pub data Source { position: Size, named_as: Text }
+
+// The sources are alternatives, so any one of them is enough.
+pub data Material { name: Text, sources: List<Source> } where not sources.is_empty()
+
+// A business has no materials if it's an origin, or if it hasn't answered.
+pub data Business {
+  key id: Text,
+  name: Text,
+  is_factory: Bool = false,
+  answered_at: Moment? = none,
+  materials: List<Material> = [],
+}
+
+pub data Chain { businesses: List<Business> } where is_in_supply_order(businesses)
+
+pub fn is_in_supply_order(businesses: [Business]) -> Bool {
+  claim result == every i in 0..businesses.size {
+    every material in businesses[i].materials {
+      every source in material.sources { source.position < i }
+    }
+  }
+
+  for i, business in businesses {
+    if business.materials.any(it => it.sources.any(source => source.position >= i)) { return false }
+  }
+
+  true
+}
+
+// ## What the brief says
+
+// A business stops only when it closes, or every listed source of one of its materials has stopped.
+pub spec fn Chain.stops(self, closed: Int, position: Int) -> Bool {
+  require 0 <= position < @businesses.size
+  decreases position
+
+  position == closed or any material in @businesses[position].materials {
+    every source in material.sources { @stops(closed, source.position) }
+  }
+}
+
+// Whether some route leads from `supplier` to this business, alternatives or not.
+pub spec fn Chain.draws_on(self, supplier: Int, position: Int) -> Bool {
+  require 0 <= position < @businesses.size
+  decreases position
+
+  position == supplier or any material in @businesses[position].materials {
+    any source in material.sources { @draws_on(supplier, source.position) }
+  }
+}
+
+// A closure never raises a false alarm at a business that gets nothing from the one that closed.
+pub proof fn only_those_downstream_stop(chain: Chain, closed: Int, position: Int) {
+  require 0 <= position < chain.businesses.size
+  claim if chain.stops(closed, position) { chain.draws_on(closed, position) }
+  decreases position
+
+  prove every earlier in 0..position {
+    if chain.stops(closed, earlier) { chain.draws_on(closed, earlier) }
+  } by {
+    only_those_downstream_stop(chain, closed, earlier)
+  }
+}
+
+// ## Working it out
+
+// Says for each business whether it would stop if the one at `closed` did.
+pub fn Chain.stopped_by(self, closed: Int) -> List<Bool> {
+  claim result.size == @businesses.size
+  claim every i in 0..result.size { result[i] == @stops(closed, i) }
+
+  var is_stopped = List<Bool>()
+  for i, business in @businesses {
+    is_stopped.push(
+      i == closed or business.materials.any(material => material.is_cut_off(is_stopped))
+    )
+  }
+
+  is_stopped
+}
+
+pub fn Material.is_cut_off(self, is_stopped: [Bool]) -> Bool {
+  @sources.all(source => is_stopped[source.position])
+}
+
+// Says for each business whether it's `supplier` or lies downstream of it.
+pub fn Chain.reached_from(self, supplier: Int) -> List<Bool> {
+  claim result.size == @businesses.size
+  claim every i in 0..result.size { result[i] == @draws_on(supplier, i) }
+
+  var is_reached = List<Bool>()
+  for i, business in @businesses {
+    is_reached.push(
+      i == supplier or business.materials.any(material => material.has_any(is_reached))
+    )
+  }
+
+  is_reached
+}
+
+pub fn Material.has_any(self, is_marked: [Bool]) -> Bool {
+  @sources.any(source => is_marked[source.position])
+}
+
+// The positions of the other factories that would stop.
+pub fn Chain.factories_stopped_by(self, closed: Int) -> List<Int> {
+  claim result == @other_factories(closed).filter(i => @stops(closed, i))
+
+  is_stopped = @stopped_by(closed)
+  @other_factories(closed).filter(i => is_stopped[i])
+}
+
+// The positions of the other factories that lie downstream.
+pub fn Chain.factories_downstream_of(self, supplier: Int) -> List<Int> {
+  claim result == @other_factories(supplier).filter(i => @draws_on(supplier, i))
+
+  is_reached = @reached_from(supplier)
+  @other_factories(supplier).filter(i => is_reached[i])
+}
+
+fn Chain.other_factories(self, position: Int) -> List<Int> {
+  claim result
+    == range_list(0, @businesses.size).filter(i => i != position and @businesses[i].is_factory)
+
+  @positions().filter(i => i != position and @businesses[i].is_factory)
+}
+
+pub fn Chain.positions(self) -> List<Int> { List.filled_by(@businesses.size, i => i) }
