@@ -1,0 +1,105 @@
+// Puts businesses in an order in which each follows its sources, or finds that a loop prevents it.
+// Businesses are numbered here, and `sources[i]` has those that business i buys from.
+
+fn are_all_numbered(sources: [List<Int>]) -> Bool {
+  sources.all(listed => listed.all(source => 0 <= source < sources.size))
+}
+
+// In a loop, every member buys from a member. So following the sources goes round for ever.
+pub spec fn is_loop(sources: [List<Int>], members: [Int]) -> Bool {
+  members.size > 0 and every member in members {
+    0 <= member < sources.size and any source in sources[member] { members.has(source) }
+  }
+}
+
+spec fn follow_their_sources(sources: [List<Int>], places: [Size?]) -> Bool {
+  places.size == sources.size and are_all_numbered(sources) and every i in 0..sources.size {
+    if places[i] is some(place) {
+      every source in sources[i] { places[source] is some(earlier) and earlier < place }
+    }
+  }
+}
+
+spec fn are_all_before(places: [Size?], next: Int) -> Bool {
+  every place in places {
+    if place is some(taken) { taken < next }
+  }
+}
+
+spec fn is_placed_or_waiting(sources: [List<Int>], places: [Size?], i: Int) -> Bool {
+  places[i] is not none or any source in sources[i] { places[source] is none }
+}
+
+// Gives each business a place after all of its sources, or none if it's in a loop or depends on
+// one.
+pub fn places_in_order(sources: [List<Int>]) -> List<Size?> {
+  require are_all_numbered(sources)
+  claim follow_their_sources(sources, result)
+  claim every i in 0..sources.size {
+    if result[i] is none {
+      any source in sources[i] { result[source] is none }
+    }
+  }
+
+  var places: List<Size?> = List.filled(sources.size, none)
+  var placed: Size = 0
+  loop {
+    invariant follow_their_sources(sources, places) and are_all_before(places, placed)
+
+    placed_before = placed
+
+    // A source is usually numbered after the customer that named it, so this takes few rounds.
+    for i in reverse 0..sources.size {
+      invariant follow_their_sources(sources, places) and are_all_before(places, placed)
+      invariant placed >= placed_before
+      invariant if placed == placed_before {
+        every later in i + 1..sources.size { is_placed_or_waiting(sources, places, later) }
+      }
+
+      if places[i] is none and sources[i].all(source => places[source] is not none) {
+        places[i] = placed
+        placed += 1
+      }
+    }
+
+    if placed == placed_before { return places }
+  }
+}
+
+// Returns the businesses that are in a loop or depend on one.
+pub fn caught_in_loops(sources: [List<Int>]) -> List<Int> {
+  require are_all_numbered(sources)
+
+  // It misses no loop, and it raises no false alarm.
+  claim every members: List<Int> {
+    if is_loop(sources, members) { not result.is_empty() }
+  }
+
+  claim result.is_empty() or is_loop(sources, result)
+
+  places = places_in_order(sources)
+  prove every members: List<Int> {
+    if is_loop(sources, members) { places[members[0]] is none }
+  } by {
+    if is_loop(sources, members) { no_member_has_a_place(sources, places, members, members[0]) }
+  }
+
+  caught = List.filled_by(sources.size, i => i).filter(i => places[i] is none)
+  prove every i in 0..sources.size { caught.has(i) == (places[i] is none) }
+  caught
+}
+
+// A member with a place would have a source in the loop with an earlier one, and so on without end.
+proof fn no_member_has_a_place(sources: [List<Int>], places: [Size?], members: [Int], member: Int) {
+  require follow_their_sources(sources, places)
+    and is_loop(sources, members)
+    and members.has(member)
+  claim places[member] is none
+  decreases places[member] else 0
+
+  if places[member] is not none {
+    prove every source in sources[member] { not members.has(source) } by {
+      if members.has(source) { no_member_has_a_place(sources, places, members, source) }
+    }
+  }
+}
