@@ -1,8 +1,29 @@
 // Who may see what. A business's rows are private, and queries and mutations get them from here.
-import server/backend { Staff }
+import calls
+import server/backend { Staff, User }
 import server/private_rows { Private }
+import ./state { Entry, Reply, State }
 
 // The brand sees the whole chain. Only a request from its staff has a `Staff` to pass.
 pub fn for_brand<T: Copy>(_: Staff, stored: Private<T>) -> T {
   stored.read(private_rows.read_as(stored.owner)) else never
+}
+
+pub fn entry(staff: Staff, db: State, id: Str) -> Entry {
+  for_brand(staff, db.entries.get(id) else fail calls.not_found("There's no such business."))
+}
+
+pub data OwnBusiness { id: Text, entry: Entry, reply: Reply? }
+
+// Returns the business whose form was sent to this user's address, if there is one.
+pub fn own_business(db: State, user: User) -> OwnBusiness? {
+  claim if result is some(own) {
+    db.business_of(user.id) == own.id
+      and (own.reply is none or db.replies.row(own.id)?.owner == own.id)
+  }
+
+  id = try db.business_of(user.id)
+  reader = private_rows.read_as(id)
+  entry = try db.entries.get(id)?.read(reader)
+  OwnBusiness { id, entry, reply: db.replies.get(id)?.read(reader) }
 }

@@ -5,17 +5,21 @@ import server/backend { Staff, Tx }
 import server/private_rows { Private }
 import ../share/names { BusinessName }
 import ./access
+import ./answering
 import ./state { Entry, State }
 
 export query list(staff: Staff, db: State) -> List<Text> {
   db.entries.all().map(row => Text(access.for_brand(staff, row.value()).name))
 }
 
-export mutation add(_: Staff, edit db: State, edit tx: Tx, name: BusinessName, address: Email) {
-  if db.business_at("{address}") is not none {
+export mutation add(staff: Staff, edit db: State, edit tx: Tx, name: BusinessName, address: Email) {
+  // One that a supplier has already named keeps its form.
+  id = db.business_at("{address}") else answering.add_business(edit db, edit tx, name, address)
+  if db.factories.has(id) {
     fail calls.invalid("One of your factories already has that address.", field: "address")
   }
 
-  id = tx.new_id()
-  db.entries.insert(id, Private(id, Entry { address, name, is_factory: true, asked_at: tx.now }))
+  db.factories.insert(id, tx.now)
+  entry = access.entry(staff, db, id)
+  db.entries.put(id, Private(id, Entry { ..entry, name }))
 }

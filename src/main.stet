@@ -13,12 +13,19 @@ import server/http
 import server/private_rows
 import server/saved_state
 import ./access
+import ./loops
 import ./people
 import ./routes
 import ./state { database }
 
 // Only these can look inside a business's rows. This doesn't cover a copy of what they return.
-claim never uses private_rows.read_as except [access.for_brand]
+claim never uses private_rows.read_as except [
+  access.for_brand,
+  access.own_business,
+  loops.caught,
+  state.State.rules,
+  state.State.invariants,
+]
 
 fn main() {
   system.private_file_modes()  // so that this machine's other users can't read what it saves

@@ -5,7 +5,9 @@ import server/members
 import server/private_rows { Private }
 import server/saved_state
 import server/store
+import ../share/answer { Answer }
 import ../share/names { BusinessName }
+import ./loops
 import ./roles { Role }
 
 pub type UserName = Text
@@ -18,7 +20,6 @@ pub data Person { name: UserName, address: Text }
 pub data Entry {
   address: Email,
   name: BusinessName,  // as it was first named
-  is_factory: Bool = false,
   asked_at: Moment,
 }
 
@@ -30,15 +31,25 @@ pub EntryIndexes is store.Indexes<Text, Private<Entry>> {
   }
 }
 
+// A business's latest answer. `ever_named` has the addresses in its earlier answers too.
+pub data Reply { answer: Answer, author_id: Text, saved_at: Moment, ever_named: List<Email> }
+
 // A private row's key and its owner are both the id of the business that it's about.
 pub type State {
   pub people: store.Table<Text, Person> = store.Table(),  // by account id
   pub entries: store.Table<Text, Private<Entry>, store.InMemory, EntryIndexes> = store.Table(),
+  pub factories: store.Table<Text, Moment> = store.Table(),  // when each became one, by its id
+  pub replies: store.Table<Text, Private<Reply>> = store.Table(),
 }
 
 // Returns the id of the business whose form goes to this address.
 pub fn State.business_at(self, address: Str) -> Text? {
   @entries.find(it => it.address, address)?.0
+}
+
+// Returns the id of the business that this account answers for.
+pub fn State.business_of(self, user_id: Str) -> Text? {
+  @business_at((try @people.get(user_id)).address)
 }
 
 pub State is store.Tables
@@ -64,7 +75,7 @@ pub State is saved_state.Stored {
   // This runs after every change, whichever mutation, job or sign-up made it. If a rule is broken,
   // nothing is saved. Each is tested in state.tests.
   fn rules(before: State, after: State, edit tx: saved_state.Tx) {
-    State { people, entries } = after
+    State { people, entries, factories, replies } = after
     is_brand = tx.role >= Role.manager.rank
 
     // An address is what opens a form, so taking someone else's would open theirs.
@@ -77,8 +88,60 @@ pub State is saved_state.Stored {
 
     tx.guard_rule("nobody takes over an account or an address", keeps_addresses)
 
-    keeps_directory = entries.all_changes(before.entries, (_, _, _) => is_brand)
-    kept_directory = tx.keeps_rule("only the brand edits its directory", keeps_directory)
+    // A supplier's answer adds the sources that it names, and that's all.
+    only_adds_sources = entries.all_old_rows(before.entries, _ => false)
+      and factories.all_changes(before.factories, (_, _, _) => false)
+    kept_directory =
+      tx.keeps_rule("only the brand edits its directory", is_brand or only_adds_sources)
     proved require kept_directory
+
+    own_business = before.business_of(tx.user_id)
+    only_own_answer =
+      replies.all_changes(before.replies, (id, _, _) => is_brand or own_business == id)
+    kept_answers = tx.keeps_rule("only its contact or the brand changes an answer", only_own_answer)
+    proved require kept_answers
+
+    is_signed = replies.all_changes(before.replies, (_, _, new_reply) => {
+      new_reply is some(saved) and inside(saved).author_id == tx.user_id
+    })
+
+    kept_authors = tx.keeps_rule("an answer says who gave it, and isn't erased", is_signed)
+    proved require kept_authors
   }
+
+  // These are true of all the rows, and a new release tests them on the rows that it starts with.
+  fn invariants(before: State, after: State, edit checks: saved_state.Checks) {
+    State { entries, replies, .. } = after
+
+    keeps_owners = entries.all_changes(before.entries, (id, _, entry) => entry?.owner == id)
+      and replies.all_changes(
+        before.replies,
+        (id, _, reply) => reply?.owner == id and entries.has(id),
+      )
+    checks.guard_rule("a business keeps its entry, and owns its rows", keeps_owners)
+
+    sources_are_asked = replies.all_changes(before.replies, (_, _, reply) => {
+      saved = reply else return true
+      inside(saved).answer
+        .sources()
+        .all(source => after.business_at("{source.address}") is not none)
+    })
+
+    checks.guard_rule("every source that's named has a form", sources_are_asked)
+
+    is_chain_unchanged = entries.all_changes(before.entries, (_, _, _) => false)
+      and replies.all_changes(before.replies, (_, _, _) => false)
+    checks.guard_rule(
+      "the chain has no loop",
+      is_chain_unchanged or loops.caught(after).is_empty(),
+      message: "That would make a supply loop.",
+    )
+  }
+}
+
+// The rules judge every business's rows.
+fn inside<T>(stored: Private<T>) -> read T {
+  from stored
+
+  stored.read(private_rows.read_as(stored.owner)) else never
 }

@@ -1,5 +1,6 @@
 // These tests break each rule on purpose. The mutations never do, so nothing else would notice if a
 // rule were weakened or removed.
+import ./helpers { address_of, buying, origin }
 
 // Ann is the contact at a factory, and Bo at a mill. Each business has its contact's name as its
 // id.
@@ -7,23 +8,27 @@ fn sample_state() -> State {
   var sample = State {}
   for name in ["ann", "bo"] {
     sample.people.insert(name, Person { name: "Someone", address: "{name}@example.com" })
-    put_entry(edit sample, name, is_factory: name == "ann")
+    put_entry(edit sample, name)
   }
 
+  sample.factories.insert("ann", Moment.epoch())
+  put_reply(edit sample, "ann", author_id: "ann", source: "bo")
   sample
 }
 
-fn address_of(name: Str) -> Email {
-  Email.read("{name}@example.com") else panic("that's an address")
+fn put_reply(edit current: State, id: Str, author_id: Str, source: Str? = none) {
+  reply = Reply {
+    answer: if source is some(name) { buying(id, [[name]]) } else { origin(id) },
+    author_id,
+    saved_at: Moment.epoch(),
+    ever_named: [],
+  }
+
+  current.replies.put(id, Private(id, reply))
 }
 
-fn put_entry(edit current: State, id: Str, is_factory: Bool = false) {
-  entry = Entry {
-    address: address_of(id),
-    name: "A business",
-    is_factory,
-    asked_at: Moment.epoch(),
-  }
+fn put_entry(edit current: State, id: Str, name: BusinessName = "A business") {
+  entry = Entry { address: address_of(id), name, asked_at: Moment.epoch() }
 
   current.entries.put(id, Private(id, entry))
 }
@@ -47,10 +52,43 @@ test "nobody takes over an account or an address" {
 }
 
 test "only the brand edits its directory" {
-  expect is_allowed("mia", current => put_entry(edit current, "bo", is_factory: true))
-  expect not is_allowed(
-    "bo",
-    current => put_entry(edit current, each("bo", "cy"), is_factory: true),
-  )
-  expect not is_allowed("bo", current => current.entries.remove("ann"))
+  user_id = each("mia", "bo")
+  is_brand = user_id == "mia"
+  expect is_allowed(user_id, current => put_entry(edit current, "cy"))
+  expect is_allowed(user_id, current => put_entry(edit current, "bo", "Renamed")) == is_brand
+  expect is_allowed(user_id, current => current.factories.put("bo", Moment.epoch())) == is_brand
+  expect is_allowed(user_id, current => current.factories.remove("ann")) == is_brand
+}
+
+test "only its contact or the brand changes an answer" {
+  author = each("bo", "mia")
+  expect is_allowed(author, current => put_reply(edit current, "bo", author))
+  expect not is_allowed("ann", current => put_reply(edit current, "bo", "ann"))
+  expect not is_allowed("stranger", current => put_reply(edit current, "ann", "stranger"))
+}
+
+test "an answer says who gave it, and isn't erased" {
+  expect not is_allowed("mia", current => put_reply(edit current, "bo", author_id: "bo"))
+  expect not is_allowed(each("ann", "mia"), current => current.replies.remove("ann"))
+}
+
+test "a business keeps its entry, and owns its rows" {
+  expect not is_allowed("mia", current => current.entries.remove("bo"))
+  expect not is_allowed("mia", current => put_reply(edit current, "nobody", "mia"))
+  expect not is_allowed("ann", current => {
+    current.replies.put("ann", Private("bo", inside(current.replies.get("ann") else never)))
+  })
+}
+
+test "every source that's named has a form" {
+  expect not is_allowed("bo", current => put_reply(edit current, "bo", "bo", source: "cy"))
+  expect is_allowed("bo", current => {
+    put_entry(edit current, "cy")
+    put_reply(edit current, "bo", "bo", source: "cy")
+  })
+}
+
+test "the chain has no loop" {
+  (author, source) = (each("bo", "mia"), each("ann", "bo"))
+  expect not is_allowed(author, current => put_reply(edit current, "bo", author, source))
 }

@@ -1,0 +1,32 @@
+// What a business says on the questionnaire. It has only what was typed, so a supplier can be shown
+// its own answer without learning anything about the rest of the chain.
+import email { Email }
+import ./names { BusinessName, Location, MaterialName }
+
+pub const max_materials = 30
+pub const max_sources = 12
+
+// The ids only tell a form's rows apart, so that two people's edits can be matched up.
+pub data Source { key id: Int, name: BusinessName, address: Email }
+
+pub type Sources = List<Source>
+  where 1 <= it.size <= max_sources, "List from 1 to 12 sources for each material."
+
+pub data Material { key id: Int, name: MaterialName, sources: Sources }
+
+pub type Materials = List<Material>
+  where 1 <= it.size <= max_materials, "List from 1 to 30 materials."
+
+pub type Supply = buys(Materials) | origin
+
+pub data Answer { name: BusinessName, location: Location = "", supply: Supply }
+
+pub fn Answer.materials(self) -> List<Material> {
+  match @supply {
+    :buys(materials) => materials
+    :origin => []
+  }
+}
+
+// The sources of all the materials. A business that supplies two of them comes twice.
+pub fn Answer.sources(self) -> List<Source> { @materials().flat_map(material => material.sources) }

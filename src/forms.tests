@@ -1,0 +1,118 @@
+// Suppliers calling the server directly, as anyone could.
+import tasks
+import server/scenarios { anonymous, kill, start }
+import ./account { joined }
+import ./helpers { answered, answering_call, brand_with, buying, origin, saved_answer, submit }
+import ./main { play }
+
+with scenarios
+
+test "a form opens for whoever is named, and for nobody else" {
+  play(() => {
+    _ = brand_with(["factory"])
+    (weaver, stranger) = (joined("weaver"), joined("stranger"))
+    expect weaver.send(Server.forms.mine()) == :not_asked
+    answered("factory", [["Weaver"]])
+    expect weaver.send(Server.forms.mine()) is :open(form)
+      and form.name == ""
+      and form.answer is none
+    submit(weaver, origin("Weaver Ltd"))
+    expect saved_answer(weaver) == origin("Weaver Ltd")
+
+    expect stranger.send(Server.forms.mine()) == :not_asked
+    expect submit(stranger, origin("Stranger")) fails e and e.kind is :forbidden
+    expect anonymous().send(Server.forms.mine()) fails e and e.kind is :signed_out
+  })
+}
+
+test "an answer that would make a loop is refused, and none of it is saved" {
+  play(() => {
+    _ = brand_with(["factory"])
+    answered("factory", [["weaver"]])
+    answered("weaver", [["spinner"]])
+    (spinner, farm) = (joined("spinner"), joined("farm"))
+    for customer in ["weaver", "factory"] {
+      expect submit(spinner, buying("spinner", [["farm", customer]])) fails e
+        and e.message
+          == "That would make a supply loop, since {customer} already depends on spinner."
+    }
+
+    expect submit(spinner, buying("spinner", [["farm"], ["Spinner"]])) fails e
+      and e.message.contains("can't be its own source")
+    expect saved_answer(spinner) is none and farm.send(Server.forms.mine()) == :not_asked
+  })
+}
+
+test "a source may be named once it no longer depends on the one that names it" {
+  play(() => {
+    _ = brand_with(["factory"])
+    answered("factory", [["weaver"], ["dyer"]])
+    (weaver, dyer) = (answered("weaver", [["dyer"]]), joined("dyer"))
+    expect submit(dyer, buying("dyer", [["weaver"]])) fails _
+    submit(weaver, origin("weaver"))
+    submit(dyer, buying("dyer", [["weaver"]]))
+  })
+}
+
+test "of three suppliers that close a ring at once, exactly one is refused" {
+  play(() => {
+    names: List<Text> = ["weaver", "dyer", "printer"]
+    _ = brand_with(["factory"])
+    answered("factory", [names])
+    contacts = names.map(name => joined(name))
+    answers =
+      List.filled_by(3, i => answering_call(contacts[i], buying(names[i], [[names[(i + 1) % 3]]])))
+    simulate(only: [], () => {
+      replies = tasks.map_index(3, i => contacts[i].post_call(answers[i]))
+      expect replies.count(reply => reply.status() == 200) == 2
+      expect replies.count(reply => reply.contains("supply loop")) == 1
+    })
+  })
+}
+
+test "a material or one of its sources can't be listed twice" {
+  play(() => {
+    _ = brand_with(["factory"])
+    factory = joined("factory")
+    expect submit(factory, buying("factory", [["weaver", "WEAVER"]])) fails e
+      and e.message == "You've listed this address for this material already."
+
+    var materials = buying("factory", [["weaver"], ["weaver"]]).materials()
+    submit(factory, Answer { name: "factory", supply: :buys(materials) })
+    materials[1].name = " material 1"
+    expect submit(factory, Answer { name: "factory", supply: :buys(materials) }) fails e
+      and e.message.contains("listed this material already")
+  })
+}
+
+test "an answer from a screen that's out of date doesn't replace a newer one" {
+  play(() => {
+    _ = brand_with(["factory"])
+    factory = joined("factory")
+    late = answering_call(factory, origin("factory"))
+    submit(factory, buying("factory", [["weaver"]]))
+    expect factory.send(late) fails e and e.code == "changed_elsewhere"
+    kill()
+    start([])
+    expect saved_answer(factory) == buying("factory", [["weaver"]])
+  })
+}
+
+test "a form can't go on naming new addresses" {
+  set_time_limit(2m)
+  play(() => {
+    _ = brand_with(["factory"])
+    factory = joined("factory")
+    for round in 0..4 { submit(factory, naming_a_hundred(round)) }
+    expect submit(factory, buying("factory", [["one-more"]])) fails e
+      and e.message == "This form has named 400 addresses, and can't name any more."
+    submit(factory, naming_a_hundred(0))
+  })
+}
+
+fn naming_a_hundred(round: Int) -> Answer {
+  buying(
+    "factory",
+    List.filled_by(10, row => List.filled_by(10, column => "mill-{round}{row}{column}")),
+  )
+}
