@@ -12,3 +12,26 @@
 .sign-in-again > .row { order: -1 }
 .sign-in-again::backdrop { background: var(--background) }
 fieldset[name=code] { display: contents }
+
+/* The questionnaire */
+.form-page { max-width: 48rem }
+.assurance { display: flex; gap: .5rem; align-items: center }
+.assurance svg { flex: none }
+.questionnaire { max-width: none }
+.pair, .choices { display: grid; grid-template-columns: repeat(auto-fit, minmax(14rem, 1fr)); gap: .75rem }
+.choices { border: 0; padding: 0 }
+.choices legend { padding: 0; margin-bottom: .5rem }
+.choices .card { padding: .875rem 1rem; cursor: pointer }
+.choices .card:has(:checked) { border-color: var(--ring); background: var(--selected) }
+.choices small { display: block; color: var(--muted-foreground); font-weight: normal }
+.material { display: grid; gap: .625rem }
+.material > .link { justify-self: start; margin-inline-start: 3rem }
+.material-name { display: grid; grid-template-columns: minmax(0, 22rem) auto; justify-content: space-between; gap: .5rem; align-items: end }
+.source { display: grid; grid-template-columns: 2.5rem 1fr 1fr 2.25rem; gap: .5rem; align-items: start }
+.source > span { text-align: end; padding-top: .4rem }
+.source input { width: 100% }
+.questionnaire > .add { justify-self: start }
+@media (width < 40rem) {
+  .source { grid-template-columns: 2.5rem 1fr 2.25rem }
+  .source > div:nth-of-type(2) { grid-area: 2 / 2 }
+}

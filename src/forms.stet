@@ -3,13 +3,13 @@
 import calls { Edit }
 import server/backend { Tx, User }
 import ../share/answer { Answer }
+import ../share/names { BusinessName }
 import ./access
 import ./answering
 import ./state { State }
 
-// `name` is what to suggest until there's an answer.
 pub data Form {
-  name: Text,
+  suggested_name: BusinessName?,
   is_factory: Bool,
   answer: Answer?,
   saved_at: Moment?,
@@ -23,7 +23,7 @@ export query mine(user: User, db: State) -> OwnForm {
   is_factory = db.factories.has(own.id)
   :open(Form {
     // What a customer called them is part of that customer's answer.
-    name: if is_factory { own.entry.name } else { "" },
+    suggested_name: if is_factory { own.entry.name } else { none },
     is_factory,
     answer: own.reply?.answer,
     saved_at: own.reply?.saved_at,

@@ -14,7 +14,7 @@ test "a form opens for whoever is named, and for nobody else" {
     expect weaver.send(Server.forms.mine()) == :not_asked
     answered("factory", [["Weaver"]])
     expect weaver.send(Server.forms.mine()) is :open(form)
-      and form.name == ""
+      and form.suggested_name is none
       and form.answer is none
     submit(weaver, origin("Weaver Ltd"))
     expect saved_answer(weaver) == origin("Weaver Ltd")

@@ -1,16 +1,28 @@
 // The page. Each screen is a view with an address. To add one, write it in a file of its own and
 // import that file here.
 import calls { CallError }
+import router
 import site
-import ./layout { Layout }
+import ../../src/account
+import ./layout { Layout, Shell }
 import ./account_screen
 import ./businesses_screen
+import ./form_screen
 import ./people_screen
 import ./reset_screens
 import ./sign_in { SignInForm }
 
-// The page's settings, which an ordinary app leaves as they are.
-const config = site.Config {}
+// A mill's office may share a computer, so an unsent answer doesn't stay on it after a sign-out.
+const config = site.Config { erase_unsent_at_sign_out: true }
+
+// The brand and its suppliers start at different screens.
+view Start() at "/" in Shell {
+  live me = await Server.account.me()
+
+  task open_first_screen {
+    if @me.is_staff { router.replace("/businesses") } else { router.replace("/form") }
+  }
+}
 
 // This takes a screen's place if there's no such address, or if a query that the screen awaits is
 // refused.

@@ -1,29 +1,25 @@
 // The brand's directory.
 import ../../src/factories
 import ./layout { Field, Shell }
-import ../../src/account
 
-view BusinessesScreen() at "/" in Shell {
-  live me = await Server.account.me()
-  live names = Server.factories.list()
+view BusinessesScreen() at "/businesses" in Shell {
+  live names = await Server.factories.list()
 
   <title>"Businesses"</title>
   <main class="flow">
     <h1>"Businesses"</h1>
-    if @me.is_staff {
-      <ul class="list">
-        for i, name in (@names else []) key i { <li>{name}</li> }
-      </ul>
-      <form
-        on.submit={
-          await Server.factories.add(form)
-          form.reset()
-        }
-      >
-        <Field label="Factory's name" name="name" required autocomplete="off"/>
-        <Field label="Contact's email" name="address" type="email" required autocomplete="off"/>
-        <button class="primary">"Add factory"</button>
-      </form>
-    }
+    <ul class="list">
+      for i, name in @names key i { <li>{name}</li> }
+    </ul>
+    <form
+      on.submit={
+        await Server.factories.add(form)
+        form.reset()
+      }
+    >
+      <Field label="Factory's name" name="name" required autocomplete="off"/>
+      <Field label="Contact's email" name="address" type="email" required autocomplete="off"/>
+      <button class="primary">"Add factory"</button>
+    </form>
   </main>
 }

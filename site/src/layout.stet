@@ -53,7 +53,7 @@ pub view Shell(children: view()) in Layout {
 
 view BrandNav() {
   <nav>
-    <NavLink to=""><Icon name={icons.factory}/>"Businesses"</NavLink>
+    <NavLink to="businesses"><Icon name={icons.factory}/>"Businesses"</NavLink>
     <NavLink to="people"><Icon name={icons.users}/>"People"</NavLink>
   </nav>
 }

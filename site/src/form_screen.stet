@@ -1,0 +1,52 @@
+// All that a supplier sees: its own form.
+import icons { Icon }
+import locale
+import ../../src/account
+import ../../src/forms { Form }
+import ./layout { Shell }
+import ./questionnaire { Questionnaire }
+
+view FormScreen() at "/form" in Shell {
+  live me = await Server.account.me()
+  live own = await Server.forms.mine()
+
+  <title>"Your form"</title>
+  <main class="flow form-page">
+    match @own {
+      :open(asked) => {
+        <Introduction asked={asked}/>
+        <Questionnaire asked={asked}/>
+      }
+      :not_asked => {
+        <h1>"There's no form for you yet"</h1>
+        <p>
+          "Nobody has named {@me.address} as a supplier. If you were sent the form at another address, sign in with that one."
+        </p>
+      }
+    }
+  </main>
+}
+
+view Introduction(asked: Form) {
+  <hgroup>
+    <h1>
+      if asked.is_factory { "Who supplies your fabric?" } else { "Who supplies your materials?" }
+    </h1>
+    <p>
+      "List what you can't work without, and every source that could supply it. Each source is sent this same form."
+    </p>
+  </hgroup>
+  <p class="assurance muted">
+    <Icon name={icons.lock}/>
+    "Only the brand sees your answer. Your sources aren't told who named them."
+  </p>
+  if asked.saved_at is some(saved_at) {
+    <p class="alert success">
+      if asked.is_saved_by_brand {
+        "This answer was entered for you on {locale.date_time(saved_at)}. Please check it."
+      } else {
+        "You answered on {locale.date_time(saved_at)}. You can change your answer at any time."
+      }
+    </p>
+  }
+}

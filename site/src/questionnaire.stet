@@ -1,0 +1,152 @@
+// The form that every business gets: its materials, and the sources of each.
+import drafts
+import editing { Draft }
+import icons { Icon }
+import widgets/toasts
+import ../../share/answer { Answer, Material, max_materials, max_sources, Source }
+import ../../src/forms { Form }
+import ./layout { Field }
+
+pub view Questionnaire(asked: Form) {
+  var draft = Draft.of(asked.answer).preset((edit new) => {
+    if asked.answer is none and asked.suggested_name is some(name) { new.name.set(name) }
+  })
+
+  <form
+    class="questionnaire"
+    edits={edit @draft}
+    key={1}
+    on.submit={
+      await Server.forms.answer(form)
+      toasts.show("Thank you. The answer has been saved.", kind: :success)
+    }
+  >
+    <div class="pair">
+      <Field label="Business name" value={edit @draft.name} required autocomplete="off"/>
+      <Field label="Location (optional)" value={edit @draft.location} placeholder="Town, country"/>
+    </div>
+    <fieldset class="choices">
+      <legend>"Where do the materials come from?"</legend>
+      <label class="card">
+        <input
+          type="radio"
+          value="buys"
+          aria-label="We buy them in"
+          checked={edit @draft.supply}
+          on.change={if @draft.supply.buys.size == 0 { add_material(edit @draft.supply.buys) }}
+        />
+        <span>"We buy them in"<small>"List each material, and who supplies it."</small></span>
+      </label>
+      <label class="card">
+        <input
+          type="radio"
+          value="origin"
+          aria-label="We're the origin"
+          checked={edit @draft.supply}
+        />
+        <span>"We're the origin"<small>"We grow, raise or extract them ourselves."</small></span>
+      </label>
+    </fieldset>
+    if @draft.supply.buys.is_on() { <MaterialList materials={edit @draft.supply.buys}/> }
+    <drafts.Autosave name="answer"/>
+    <footer>
+      <button class="primary">
+        if asked.answer is none { "Send answer" } else { "Save changes" }
+      </button>
+    </footer>
+  </form>
+}
+
+view MaterialList(edit materials: Draft<answer.Materials>) {
+  for i, material in @materials {
+    <MaterialCard
+      number={i + 1}
+      material={edit @materials[i]}
+      can_remove={@materials.size > 1}
+      on.remove={_ = @materials.remove(i)}
+    />
+  }
+  if @materials.size < max_materials {
+    <button type="button" class="add" on.click={add_material(edit @materials)}>
+      <Icon name={icons.plus}/>"Add another material"
+    </button>
+  }
+}
+
+view MaterialCard(number: Int, edit material: Draft<Material>, can_remove: Bool, on.remove) {
+  <section class="card material" aria-label="Material {number}">
+    <div class="material-name">
+      <Field
+        label="Material {number}"
+        value={edit @material.name}
+        required
+        placeholder="Such as cotton yarn"
+      />
+      if can_remove {
+        <button
+          type="button"
+          class="ghost"
+          aria-label="Remove material {number}"
+          on.click={on.remove()}
+        >
+          "Remove"
+        </button>
+      }
+    </div>
+    for i, source in @material.sources {
+      <SourceRow
+        lead={if i == 0 { "from" } else { "or" }}
+        which="source {i + 1} for material {number}"
+        source={edit @material.sources[i]}
+        can_remove={@material.sources.size > 1}
+        on.remove={_ = @material.sources.remove(i)}
+      />
+    }
+    if @material.sources.size < max_sources {
+      <button
+        type="button"
+        class="link"
+        aria-label="Add an alternative source for material {number}"
+        on.click={@material.sources.add().id.set(new_row_id())}
+      >
+        "Add an alternative source"
+      </button>
+    }
+  </section>
+}
+
+view SourceRow(lead: Str, which: Str, edit source: Draft<Source>, can_remove: Bool, on.remove) {
+  <div class="source">
+    <span class="muted">{lead}</span>
+    <div>
+      <input
+        aria-label="Name of {which}"
+        placeholder="Supplier's name"
+        value={edit @source.name}
+        required
+      />
+    </div>
+    <div>
+      <input
+        aria-label="Email of {which}"
+        placeholder="Their email address"
+        type="email"
+        value={edit @source.address}
+        required
+      />
+    </div>
+    if can_remove {
+      <button type="button" class="ghost icon" aria-label="Remove {which}" on.click={on.remove()}>
+        <Icon name={icons.x}/>
+      </button>
+    }
+  </div>
+}
+
+fn add_material(edit materials: Draft<answer.Materials>) {
+  edit material = materials.add()
+  material.id.set(new_row_id())
+  material.sources.add().id.set(new_row_id())
+}
+
+fn new_row_id() -> Int { Random.below(1 << 50) }
