@@ -35,3 +35,10 @@ fieldset[name=code] { display: contents }
   .source { grid-template-columns: 2.5rem 1fr 2.25rem }
   .source > div:nth-of-type(2) { grid-area: 2 / 2 }
 }
+
+/* The visitor's screen */
+.welcome { display: grid; grid-template-columns: repeat(auto-fit, minmax(min(20rem, 100%), 1fr)); gap: 2rem 4rem; align-items: center; align-content: center; min-height: 100dvh; max-width: 62rem; margin-inline: auto; padding: 1.5rem }
+.welcome > .stack:first-child { font-size: 1.0625rem }
+.welcome > .stack:first-child h1 { font-size: clamp(2rem, 5vw, 3rem); line-height: 1.1 }
+
+.brand-form { align-items: end }

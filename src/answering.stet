@@ -6,6 +6,7 @@ import server/backend { Tx }
 import server/private_rows { Private }
 import ../share/answer { Answer }
 import ../share/names { BusinessName }
+import ./form_mail
 import ./loops
 import ./state { Entry, Reply, State }
 
@@ -27,9 +28,11 @@ pub fn save(edit db: State, edit tx: Tx, id: Str, earlier: Reply?, answer: Answe
   check_for_loops(db, id, answer)
 }
 
+// Puts a business in the directory, sends it the form, and returns its id.
 pub fn add_business(edit db: State, edit tx: Tx, name: BusinessName, address: Email) -> Text {
   id = tx.new_id()
   db.entries.insert(id, Private(id, Entry { address, name, asked_at: tx.now }))
+  form_mail.ask(edit tx, id, address)
   id
 }
 

@@ -13,6 +13,10 @@ export query list(staff: Staff, db: State) -> List<Text> {
 }
 
 export mutation add(staff: Staff, edit db: State, edit tx: Tx, name: BusinessName, address: Email) {
+  if db.brand_name is none {
+    fail calls.invalid("Enter your brand's name first, so that the factory knows who is asking.")
+  }
+
   // One that a supplier has already named keeps its form.
   id = db.business_at("{address}") else answering.add_business(edit db, edit tx, name, address)
   if db.factories.has(id) {

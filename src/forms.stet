@@ -9,6 +9,7 @@ import ./answering
 import ./state { State }
 
 pub data Form {
+  brand_name: Text,
   suggested_name: BusinessName?,
   is_factory: Bool,
   answer: Answer?,
@@ -22,6 +23,7 @@ export query mine(user: User, db: State) -> OwnForm {
   own = access.own_business(db, user) else return :not_asked
   is_factory = db.factories.has(own.id)
   :open(Form {
+    brand_name: db.brand_name else "",
     // What a customer called them is part of that customer's answer.
     suggested_name: if is_factory { own.entry.name } else { none },
     is_factory,

@@ -4,6 +4,7 @@ import email { Email }
 import server/scenarios { TestClient }
 import ../share/answer { Answer, Material, Source }
 import ./account { joined, signed_in }
+import ./brand
 import ./factories
 import ./forms
 
@@ -29,9 +30,10 @@ pub fn buying(name: Str, materials: List<List<Text>>) -> Answer {
   Answer { name, supply: :buys(listed) }
 }
 
-// Adds the factories, and returns the brand's admin.
+// Names the brand, adds its factories, and returns its admin.
 pub fn brand_with(factory_names: List<Text>) -> TestClient {
   admin = signed_in("admin")
+  _ = admin.send(Server.brand.rename(Edit.of(admin.send(Server.brand.name()), some("Heron"))))
   for name in factory_names { admin.send(Server.factories.add(name, address_of(name))) }
   admin
 }

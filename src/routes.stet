@@ -3,7 +3,9 @@ import server/backend
 import server/http
 import ./account
 import ./account_mail
+import ./brand
 import ./factories
+import ./form_mail
 import ./forms
 import ./people
 import ./reset
@@ -19,6 +21,7 @@ pub fn config() -> http.Config {
 // A file's add_routes serves its queries and mutations.
 pub fn add(edit router: backend.Router) {
   account.add_routes(edit router)
+  brand.add_routes(edit router)
   factories.add_routes(edit router)
   forms.add_routes(edit router)
   people.add_routes(edit router)
@@ -26,6 +29,7 @@ pub fn add(edit router: backend.Router) {
   backend.add_sign_out(edit router, database)
   router.background(() => account_mail.send_codes(database))
   router.background(() => account_mail.send_links(database))
+  router.background(() => form_mail.send_queued())
 }
 
 // Says who sent each request.

@@ -36,6 +36,7 @@ pub data Reply { answer: Answer, author_id: Text, saved_at: Moment, ever_named: 
 
 // A private row's key and its owner are both the id of the business that it's about.
 pub type State {
+  pub brand_name: BusinessName? = none,
   pub people: store.Table<Text, Person> = store.Table(),  // by account id
   pub entries: store.Table<Text, Private<Entry>, store.InMemory, EntryIndexes> = store.Table(),
   pub factories: store.Table<Text, Moment> = store.Table(),  // when each became one, by its id
@@ -75,8 +76,12 @@ pub State is saved_state.Stored {
   // This runs after every change, whichever mutation, job or sign-up made it. If a rule is broken,
   // nothing is saved. Each is tested in state.tests.
   fn rules(before: State, after: State, edit tx: saved_state.Tx) {
-    State { people, entries, factories, replies } = after
+    State { brand_name, people, entries, factories, replies } = after
     is_brand = tx.role >= Role.manager.rank
+
+    kept_name =
+      tx.keeps_rule("only the brand names itself", is_brand or brand_name == before.brand_name)
+    proved require kept_name
 
     // An address is what opens a form, so taking someone else's would open theirs.
     keeps_addresses = people.all_changes(before.people, (id, old_person, new_person) => {

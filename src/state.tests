@@ -43,6 +43,11 @@ fn is_allowed(user_id: Str, make_edit: fn(edit State)) -> Bool {
   tx.broken_rule is none
 }
 
+test "only the brand names itself" {
+  expect is_allowed("mia", current => current.brand_name = "Heron")
+  expect not is_allowed("ann", current => current.brand_name = "Heron")
+}
+
 test "nobody takes over an account or an address" {
   renamed = Person { name: "Ann", address: "ann@example.com" }
   expect is_allowed(each("ann", "mia"), current => current.people.put("ann", renamed))

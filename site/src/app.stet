@@ -10,7 +10,7 @@ import ./businesses_screen
 import ./form_screen
 import ./people_screen
 import ./reset_screens
-import ./sign_in { SignInForm }
+import ./welcome { Welcome }
 
 // A mill's office may share a computer, so an unsent answer doesn't stay on it after a sign-out.
 const config = site.Config { erase_unsent_at_sign_out: true }
@@ -29,7 +29,7 @@ view Start() at "/" in Shell {
 view ErrorPage(error: CallError) at else in Layout {
   // If a session has just ended, the layout is already offering a sign-in.
   if error.kind is :signed_out and not Server.session_ended {
-    <main class="flow narrow"><SignInForm/></main>
+    <Welcome/>
   } else {
     <main class="flow narrow">
       <h1>{error.message}</h1>

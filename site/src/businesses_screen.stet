@@ -1,13 +1,17 @@
 // The brand's directory.
+import ../../src/brand
 import ../../src/factories
+import ./brand_form { BrandForm }
 import ./layout { Field, Shell }
 
 view BusinessesScreen() at "/businesses" in Shell {
+  live brand_name = await Server.brand.name()
   live names = await Server.factories.list()
 
   <title>"Businesses"</title>
   <main class="flow">
     <h1>"Businesses"</h1>
+    <BrandForm name={@brand_name}/>
     <ul class="list">
       for i, name in @names key i { <li>{name}</li> }
     </ul>

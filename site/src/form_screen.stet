@@ -33,12 +33,12 @@ view Introduction(asked: Form) {
       if asked.is_factory { "Who supplies your fabric?" } else { "Who supplies your materials?" }
     </h1>
     <p>
-      "List what you can't work without, and every source that could supply it. Each source is sent this same form."
+      "{asked.brand_name} is mapping its supply chain. List what you can't work without, and every source that could supply it. Each source is sent this same form."
     </p>
   </hgroup>
   <p class="assurance muted">
     <Icon name={icons.lock}/>
-    "Only the brand sees your answer. Your sources aren't told who named them."
+    "Only {asked.brand_name} sees your answer. Your sources aren't told who named them."
   </p>
   if asked.saved_at is some(saved_at) {
     <p class="alert success">

@@ -74,7 +74,7 @@ view MaterialList(edit materials: Draft<answer.Materials>) {
 }
 
 view MaterialCard(number: Int, edit material: Draft<Material>, can_remove: Bool, on.remove) {
-  <section class="card material" aria-label="Material {number}">
+  <div class="card material" role="group" aria-label="Material {number}">
     <div class="material-name">
       <Field
         label="Material {number}"
@@ -112,7 +112,7 @@ view MaterialCard(number: Int, edit material: Draft<Material>, can_remove: Bool,
         "Add an alternative source"
       </button>
     }
-  </section>
+  </div>
 }
 
 view SourceRow(lead: Str, which: Str, edit source: Draft<Source>, can_remove: Bool, on.remove) {

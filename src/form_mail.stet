@@ -1,0 +1,58 @@
+// The mail that sends a business to its form. It has nothing that a supplier typed, so nobody can
+// use it to write to a stranger in the brand's name, and it doesn't say who named them.
+import email { Email }
+import error
+import json { Json }
+import smtp
+import server/backend { Tx }
+import server/jobs
+import server/mail
+import ./mail_settings { Mailer }
+import ./state { database }
+
+data Letter { to: Email }
+Letter is Json { is_saved = true }
+
+data Letters {}
+
+Letters is jobs.Queue {
+  name = "form-letters"
+  Value = Letter
+}
+
+// The mail goes once this change is saved, and not at all if it's refused.
+pub fn ask(edit tx: Tx, id: Str, to: Email) { Letters {}.add(edit tx, id, Letter { to }) }
+
+// Sends the mail until the server stops. `account_mail` logs what's wrong with the settings.
+pub fn send_queued() {
+  (mailer, site_url) = (mail_settings.mailer(), mail_settings.site_url()) catch _ { return }
+  Letters {}.run_calls(database, :one_peer, job => send(mailer, site_url, job))
+}
+
+fn send(mailer: Mailer, site_url: Href, job: jobs.Job<Letter>) {
+  letter = job.value
+  brand = database.state().brand_name else "A clothing brand"
+  address = smtp.Address.parse("{letter.to}") else fail jobs.give_up(error.other("bad address"))
+  message = smtp.Mail {
+    sender: smtp.Mailbox { name: brand, address: mailer.sender },
+    to: [smtp.Mailbox { name: "", address }],
+    subject: "{brand} asks who supplies your materials",
+    text: text_of(letter, brand, "{site_url}/form?new=true"),
+  }
+
+  jobs.require_sent(mail.try_send_smtp(mailer.relay, job.idempotency_key, message))
+}
+
+fn text_of(letter: Letter, brand: Str, link: Href) -> Text {
+  """
+    {brand} is mapping its supply chain, and your business has been named as part of it.
+
+    Please say which materials you buy and who supplies them, or that you're their origin:
+
+    {link}
+
+    Create an account there with this address, {letter.to}, and your form will open.
+    Only {brand} sees your answer.
+
+    """
+}

@@ -1,0 +1,53 @@
+import test_tabs { open_tab }
+import server/scenarios { Checkpoint, OutgoingCall, checkpoint, kill, start, wait }
+import ./account { fill_in_join_form, joined }
+import ./helpers { answered, brand_with, buying, submit }
+import ./main { play }
+
+with scenarios
+
+// Waits for the mail to go, and returns what has been sent to `name` about their form.
+pub fn letters_to(name: Str, since: Checkpoint) -> List<OutgoingCall> {
+  wait(10s)
+  since.outgoing_calls("MAIL {name}@example.com").filter(it => it.contains("/form"))
+}
+
+test "a source is sent the form once, however many name it, and isn't told who did" {
+  play(() => {
+    since = checkpoint()
+    _ = brand_with(["north", "south"])
+    north = answered("north", [["mill"], ["mill"]])
+    answered("south", [["Mill"]])
+    submit(north, buying("north", [["mill"]]))
+    [letter] = letters_to("mill", since) else panic("the mill should get one letter")
+    expect letter.header("subject") == "Heron asks who supplies your materials"
+    expect not letter.contains("north") and letters_to("south", since).size == 1
+  })
+}
+
+test "a refused answer sends nothing, and a saved one's mail outlasts a crash" {
+  play(() => {
+    since = checkpoint()
+    _ = brand_with(["factory"])
+    factory = joined("factory")
+    expect submit(factory, buying("factory", [["dyer", "factory"]])) fails _
+    submit(factory, buying("factory", [["weaver"]]))
+    kill()
+    start([])
+    wait(1m)
+    expect not letters_to("weaver", since).is_empty() and letters_to("dyer", since).is_empty()
+  })
+}
+
+test "the mailed link leads through joining to the form" with test_tabs {
+  play(() => {
+    since = checkpoint()
+    _ = brand_with(["factory"])
+    link = letters_to("factory", since)[0].body
+      .lines()
+      .filter_map(line => { Text(try line.strip_prefix("https://app.example")) })
+    tab = open_tab(link[0])
+    fill_in_join_form(tab, "factory")
+    expect tab.is_visible("Who supplies your fabric?") and tab.screen().contains("Only Heron sees")
+  })
+}
