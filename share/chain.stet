@@ -13,7 +13,10 @@ pub data Material { name: Text, sources: List<Source> } where not sources.is_emp
 pub data Business {
   key id: Text,
   name: Text,
+  location: Text = "",
+  address: Text = "",
   is_factory: Bool = false,
+  asked_at: Moment,
   answered_at: Moment? = none,
   materials: List<Material> = [],
 }
@@ -133,3 +136,17 @@ fn Chain.other_factories(self, position: Int) -> List<Int> {
 }
 
 pub fn Chain.positions(self) -> List<Int> { List.filled_by(@businesses.size, i => i) }
+
+// A business that supplies no other is in tier 1, and a source is one beyond its farthest customer.
+pub fn Chain.tiers(self) -> List<Int> {
+  var tiers = List.filled(@businesses.size, 1)
+  for i, business in reverse @businesses {
+    for source in business.sources() {
+      tiers[source.position] = max(tiers[source.position], tiers[i] + 1)
+    }
+  }
+
+  tiers
+}
+
+pub fn Business.sources(self) -> List<Source> { @materials.flat_map(material => material.sources) }

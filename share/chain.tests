@@ -4,6 +4,7 @@ pub fn business(name: Str, materials: List<List<Size>> = [], is_factory: Bool = 
     id: name,
     name,
     is_factory,
+    asked_at: Moment.epoch(),
     answered_at: if materials.is_empty() { none } else { Moment.epoch() },
     materials: materials.map(sources => Material {
       name: "Cloth",
@@ -51,4 +52,13 @@ test "a factory that supplies another doesn't count itself" {
 test "a source has to come before its customer" {
   expect not is_in_supply_order([business("own source", [[0]])])
   expect not is_in_supply_order([business("customer", [[1]]), business("source")])
+}
+
+test "a tier goes by the longest route from a factory" {
+  expect diamond().tiers() == [3, 2, 2, 2, 1, 1, 1]
+  shortcut = Chain {
+    businesses: [business("mill"), business("weaver", [[0]]), business("sewer", [[0], [1]])],
+  }
+
+  expect shortcut.tiers() == [3, 2, 1]
 }

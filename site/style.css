@@ -42,3 +42,8 @@ fieldset[name=code] { display: contents }
 .welcome > .stack:first-child h1 { font-size: clamp(2rem, 5vw, 3rem); line-height: 1.1 }
 
 .brand-form { align-items: end }
+
+/* Tables */
+.two-lines { display: grid; padding-block: .25rem }
+.two-lines > :first-child { font-weight: 600 }
+.two-lines small { color: var(--muted-foreground) }

@@ -13,6 +13,10 @@ pub fn entry(staff: Staff, db: State, id: Str) -> Entry {
   for_brand(staff, db.entries.get(id) else fail calls.not_found("There's no such business."))
 }
 
+pub fn reply(staff: Staff, db: State, id: Str) -> Reply? {
+  for_brand(staff, try db.replies.get(id))
+}
+
 pub data OwnBusiness { id: Text, entry: Entry, reply: Reply? }
 
 // Returns the business whose form was sent to this user's address, if there is one.

@@ -8,10 +8,6 @@ import ./access
 import ./answering
 import ./state { Entry, State }
 
-export query list(staff: Staff, db: State) -> List<Text> {
-  db.entries.all().map(row => Text(access.for_brand(staff, row.value()).name))
-}
-
 export mutation add(staff: Staff, edit db: State, edit tx: Tx, name: BusinessName, address: Email) {
   if db.brand_name is none {
     fail calls.invalid("Enter your brand's name first, so that the factory knows who is asking.")

@@ -1,33 +1,46 @@
-import test_tabs { css }
+import test_tabs { BrowserTab, css }
 import server/scenarios
 import ./account { signed_in }
-import ./helpers { brand_with }
+import ./helpers { answered, brand_with }
 import ./main { play }
 
-test "a factory is added once, however its address is spelled" with scenarios, test_tabs {
+with scenarios, test_tabs
+
+fn add_by_form(tab: BrowserTab, name: Str, address: Str) {
+  tab.click("Add a factory")
+  tab.type("Factory's name", name)
+  tab.type("Contact's email", address)
+  tab.click("Send the form")
+}
+
+test "a factory is added once, however its address is spelled" {
   play(() => {
     tab = brand_with([]).open_tab("/businesses")
-    for address in ["ann@example.com", "Ann@Example.com"] {
-      tab.type("Factory's name", "Ann's Apparel")
-      tab.type("Contact's email", address)
-      tab.click("Add factory")
-    }
-
+    for address in ["ann@example.com", "Ann@Example.com"] { add_by_form(tab, "Ann's", address) }
     expect tab.is_visible("One of your factories already has that address.")
-    expect tab.texts(css("li")) == ["Ann's Apparel"]
+    expect tab.texts(css("td small")) == ["ann@example.com"]
   })
 }
 
-test "no factory is asked until the brand has given its name" with scenarios, test_tabs {
+test "a supplier that's added as a factory stays one business" {
+  play(() => {
+    tab = brand_with(["sewer"]).open_tab("/businesses")
+    answered("sewer", [["knitter"]])
+    add_by_form(tab, "Knit Works", "knitter@example.com")
+    expect tab.texts(css("td .two-lines > :first-child")) == ["sewer", "Knit Works"]
+    expect tab.texts(css("td:nth-child(2)")) == ["Factory", "Factory"]
+  })
+}
+
+test "no factory is asked until the brand has given its name" {
   play(() => {
     tab = signed_in("admin").open_tab("/businesses")
-    tab.type("Factory's name", "Ann's Apparel")
-    tab.type("Contact's email", "ann@example.com")
-    tab.click("Add factory")
-    expect tab.has_text(css("main"), "Enter your brand's name first")
+    add_by_form(tab, "Ann's", "ann@example.com")
+    expect tab.has_text(css("dialog"), "Enter your brand's name first")
+    tab.click("Cancel")
     tab.type("Brand's name", "Heron")
     tab.click("Save name")
-    tab.click("Add factory")
-    expect tab.texts(css("li")) == ["Ann's Apparel"]
+    add_by_form(tab, "Ann's", "ann@example.com")
+    expect tab.texts(css("td small")) == ["ann@example.com"]
   })
 }

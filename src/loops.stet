@@ -3,28 +3,30 @@
 import server/private_rows
 import ./state { State }
 import ./supply_order
-import ../share/answer
 
 // The ids of the businesses that are in a loop or depend on one.
 pub fn caught(db: State) -> List<Text> {
   ids = db.entries.all().keys()
-  sources = numbered_sources(db, ids, id => {
-    db.replies.get(id)?.read(private_rows.read_as(id))?.answer.sources() else []
-  })
+  supply_order.caught_in_loops(numbered_sources(db, ids)).map(number => ids[number])
+}
 
-  supply_order.caught_in_loops(sources).map(number => ids[number])
+// The ids of all the businesses, with each after its sources.
+pub fn in_supply_order(db: State) -> List<Text> {
+  ids = db.entries.all().keys()
+  places = supply_order.places_in_order(numbered_sources(db, ids))
+  List
+    .filled_by(ids.size, number => number)
+    .sorted_by(number => places[number] else panic("the saved chain has no loop"))
+    .map(number => ids[number])
 }
 
 // Numbers the businesses as they come in `ids`, and gives each one's sources by those numbers.
-fn numbered_sources(
-  db: State,
-  ids: [Text],
-  sources_of: fn(Str) -> List<answer.Source>,
-) -> List<List<Int>> {
+fn numbered_sources(db: State, ids: [Text]) -> List<List<Int>> {
   var numbers = Map<Text, Int>()
   for number, id in ids { numbers[id] = number }
 
-  ids.map(
-    id => sources_of(id).filter_map(source => numbers.get(try db.business_at("{source.address}")))
-  )
+  ids.map(id => {
+    sources = db.replies.get(id)?.read(private_rows.read_as(id))?.answer.sources() else []
+    sources.filter_map(source => numbers.get(try db.business_at("{source.address}")))
+  })
 }

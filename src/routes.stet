@@ -7,6 +7,7 @@ import ./brand
 import ./factories
 import ./form_mail
 import ./forms
+import ./mapping
 import ./people
 import ./reset
 import ./state { database }
@@ -24,6 +25,7 @@ pub fn add(edit router: backend.Router) {
   brand.add_routes(edit router)
   factories.add_routes(edit router)
   forms.add_routes(edit router)
+  mapping.add_routes(edit router)
   people.add_routes(edit router)
   reset.add_routes(edit router)
   backend.add_sign_out(edit router, database)

@@ -1,29 +1,83 @@
-// The brand's directory.
+// The brand's directory: every business in the chain, to search and sort.
+import fields
+import extra/data_table { DataTable, FilterOption }
+import ../../share/chain { Chain }
 import ../../src/brand
-import ../../src/factories
+import ../../src/mapping
+import ./add_factory { AddFactoryButton }
 import ./brand_form { BrandForm }
-import ./layout { Field, Shell }
+import ./layout { Shell }
+import ./wording { Standing, standing_of, StandingBadge }
+
+data Row {
+  id: Text,
+  name: Text,
+  address: Text,
+  kind: Text,
+  tier: Int,
+  location: Text,
+  standing: Standing,
+}
+
+Row is fields.Fields
 
 view BusinessesScreen() at "/businesses" in Shell {
   live brand_name = await Server.brand.name()
-  live names = await Server.factories.list()
+  live chain = await Server.mapping.whole_chain()
+  live columns = [
+    data_table.column("name", "Business", also_shows: ["address"]),
+    data_table.column("kind", "Kind", filter: true),
+    data_table.column("tier", "Tier"),
+    data_table.column("location", "Location"),
+    data_table.column("standing", "Form", options: Standing.all.map(it => FilterOption {
+      value: it.name,
+      label: it.label,
+    })),
+  ]
+  live table = data_table.table(rows_of(@chain), row => row.id, @columns, default_sort: "tier,name")
 
   <title>"Businesses"</title>
   <main class="flow">
-    <h1>"Businesses"</h1>
-    <BrandForm name={@brand_name}/>
-    <ul class="list">
-      for i, name in @names key i { <li>{name}</li> }
-    </ul>
-    <form
-      on.submit={
-        await Server.factories.add(form)
-        form.reset()
-      }
+    <header>
+      <hgroup>
+        <h1>"Businesses"</h1>
+        <p>"Your factories, and everyone that their answers lead to."</p>
+      </hgroup>
+      <AddFactoryButton/>
+    </header>
+    <DataTable
+      table={@table}
+      label="Businesses"
+      empty="Add a factory, and its suppliers will follow."
     >
-      <Field label="Factory's name" name="name" required autocomplete="off"/>
-      <Field label="Contact's email" name="address" type="email" required autocomplete="off"/>
-      <button class="primary">"Add factory"</button>
-    </form>
+      view cell(row, field) {
+        match field {
+          "name" => <span class="two-lines"><b>{row.name}</b><small>{row.address}</small></span>
+          "standing" => <StandingBadge standing={row.standing}/>
+          else => "{@table.cell_text(row, field)}"
+        }
+      }
+    </DataTable>
+    <section>
+      <h2>"Who is asking"</h2>
+      <p class="muted">"Suppliers see this name in their email and on their form."</p>
+      <BrandForm name={@brand_name}/>
+    </section>
   </main>
+}
+
+fn rows_of(chain: Chain) -> List<Row> {
+  tiers = chain.tiers()
+  chain.positions().map(position => {
+    business = chain.businesses[position]
+    Row {
+      id: business.id,
+      name: business.name,
+      address: business.address,
+      kind: if business.is_factory { "Factory" } else { "Supplier" },
+      tier: tiers[position],
+      location: business.location,
+      standing: standing_of(business),
+    }
+  })
 }

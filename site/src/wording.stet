@@ -1,0 +1,19 @@
+// How the brand's screens describe a business.
+import ../../share/chain { Business }
+
+pub table Standing | label: Str      | tone: Literal {
+  waiting          | "No answer yet" | "warning"
+  answered         | "Answered"      | "success"
+  origin           | "Origin"        | "primary"
+}
+
+pub fn standing_of(business: Business) -> Standing {
+  if business.answered_at is none { return :waiting }
+  if business.materials.is_empty() { :origin } else { :answered }
+}
+
+pub view StandingBadge(standing: Standing) {
+  <span class="badge {standing.tone}">{standing.label}</span>
+}
+
+pub fn factory_count(count: Int) -> Text { count.with_noun("factory", "factories") }
