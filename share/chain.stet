@@ -116,6 +116,11 @@ pub fn Material.has_any(self, is_marked: [Bool]) -> Bool {
 pub fn Chain.factories_stopped_by(self, closed: Int) -> List<Int> {
   claim result == @other_factories(closed).filter(i => @stops(closed, i))
 
+  // The brand is never left thinking that a factory is safe from a closure that would stop it.
+  claim every i in 0..@businesses.size {
+    if i != closed and @businesses[i].is_factory and @stops(closed, i) { result.has(i) }
+  }
+
   is_stopped = @stopped_by(closed)
   @other_factories(closed).filter(i => is_stopped[i])
 }

@@ -1,0 +1,62 @@
+// The two rankings that the brand acts on: whose closure would hurt most, and whom to chase first.
+import ./chain { Chain }
+
+// A business, and the factories that it's ranked by. All are given by their positions.
+pub data Ranked { key position: Int, factories: List<Int> }
+
+// Every business whose closure would stop a factory, with those that would stop the most first. Of
+// two that tie, the one nearer to the factories comes first.
+pub fn risks(chain: Chain) -> List<Ranked> {
+  claim has_most_first(result)
+  claim every risk in result {
+    risk.factories == chain.factories_stopped_by(risk.position) and risk.factories.size > 0
+  }
+
+  claim every closed in 0..chain.businesses.size {
+    chain.factories_stopped_by(closed).is_empty() or any risk in result { risk.position == closed }
+  }
+
+  tiers = chain.tiers()
+  var found = List<Ranked>()
+  for position in 0..chain.businesses.size {
+    factories = chain.factories_stopped_by(position)
+    if not factories.is_empty() { found.push(Ranked { position, factories }) }
+  }
+
+  found.sort_by(
+    risk => (-risk.factories.size, tiers[risk.position], chain.businesses[risk.position].name[..])
+  )
+  found
+}
+
+// Every business that hasn't answered, with those that have the most factories downstream first. Of
+// two that tie, the one that was asked earlier comes first.
+pub fn unanswered(chain: Chain) -> List<Ranked> {
+  claim has_most_first(result)
+  claim every waiting in result {
+    waiting.factories == chain.factories_downstream_of(waiting.position)
+  }
+
+  claim every position in 0..chain.businesses.size {
+    (chain.businesses[position].answered_at is none)
+      == any waiting in result { waiting.position == position }
+  }
+
+  var found = List<Ranked>()
+  for position, business in chain.businesses {
+    if business.answered_at is none {
+      found.push(Ranked { position, factories: chain.factories_downstream_of(position) })
+    }
+  }
+
+  found.sort_by(waiting => {
+    business = chain.businesses[waiting.position]
+    (-waiting.factories.size, business.asked_at.ms(), business.name[..])
+  })
+
+  found
+}
+
+spec fn has_most_first(ranking: [Ranked]) -> Bool {
+  every i in 1..ranking.size { ranking[i - 1].factories.size >= ranking[i].factories.size }
+}
