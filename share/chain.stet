@@ -155,3 +155,22 @@ pub fn Chain.tiers(self) -> List<Int> {
 }
 
 pub fn Business.sources(self) -> List<Source> { @materials.flat_map(material => material.sources) }
+
+// The positions of a business and of all that it draws on.
+pub fn Chain.upstream_of(self, customer: Int) -> List<Int> {
+  var is_upstream = List.filled(@businesses.size, false)
+  is_upstream[customer] = true
+  for i, business in reverse @businesses {
+    if not is_upstream[i] { continue }
+    for source in business.sources() { is_upstream[source.position] = true }
+  }
+
+  @positions().filter(i => is_upstream[i])
+}
+
+pub fn Chain.position_of(self, id: Str) -> Int? { @businesses.find_where(it => it.id == id) }
+
+pub fn Chain.factories(self) -> List<Int> { @positions().filter(i => @businesses[i].is_factory) }
+
+// The same business may be listed under two addresses, and it's no alternative to itself.
+pub fn Material.source_count(self) -> Int { Set.of(@sources.map(source => source.position)).size }

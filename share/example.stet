@@ -14,7 +14,8 @@ pub fn example_chain() -> Chain {
   adana = chain.unanswered("Adana Yarns")
   dyes = chain.unanswered("Vapi Dyestuffs")
 
-  padma = chain.supplier("Padma Denim", "Savar, Bangladesh", [("Yarn", [indus]), ("Indigo", [dyes])])
+  padma =
+    chain.supplier("Padma Denim", "Savar, Bangladesh", [("Yarn", [indus]), ("Indigo", [dyes])])
   lyallpur = chain.supplier("Lyallpur Weaving", "Faisalabad, Pakistan", [("Yarn", [indus])])
   dong_nai = chain.supplier("Dong Nai Knits", "Bien Hoa, Vietnam", [("Yarn", [indus])])
   kongu = chain.supplier("Kongu Knitters", "Erode, India", [("Yarn", [indus])])
@@ -22,7 +23,10 @@ pub fn example_chain() -> Chain {
   biella = chain.supplier("Biella Spinners", "Biella, Italy", [("Wool", [otago])])
   zips = chain.unanswered("Keelung Zipper")
 
-  chain.factory("Meghna Apparel", "Gazipur, Bangladesh", [("Denim", [padma, lyallpur]), ("Zips", [zips])])
+  chain.factory("Meghna Apparel", "Gazipur, Bangladesh", [
+    ("Denim", [padma, lyallpur]),
+    ("Zips", [zips]),
+  ])
   chain.factory("Colombo Casuals", "Colombo, Sri Lanka", [("Twill", [lyallpur]), ("Zips", [zips])])
   chain.factory("Saigon Stitch", "Thu Duc, Vietnam", [("Jersey", [dong_nai])])
   chain.factory("Tirupur Tees", "Tirupur, India", [("Jersey", [kongu, dong_nai])])

@@ -5,6 +5,9 @@
 
 :root { --font-heading: "Iowan Old Style", "Palatino Linotype", Palatino, Georgia, serif }
 
+.shell > header { padding-inline: clamp(1rem, 3.2vw, 2.5rem) }
+
+/* Signing in */
 .sign-in { width: 100%; max-width: 24rem; margin-inline: auto }
 .signed-out { visibility: hidden }
 .sign-in-again { width: 26rem; border: 0; background: none; box-shadow: none }
@@ -47,3 +50,19 @@ fieldset[name=code] { display: contents }
 .two-lines { display: grid; padding-block: .25rem }
 .two-lines > :first-child { font-weight: 600 }
 .two-lines small { color: var(--muted-foreground) }
+
+/* The map */
+.map-page { max-width: 96rem }
+.map { display: grid; grid-template-columns: minmax(0, 1fr) 17rem; gap: 1.5rem; align-items: start }
+.map select { width: auto; max-width: 100% }
+.map aside { --gap: .5rem }
+.map aside h2 { font-size: 1.0625rem }
+.map aside h2:not(:first-child) { margin-top: .75rem }
+.map aside small.danger { color: var(--destructive) }
+.worst, .first-steps { display: grid; gap: .125rem; margin: 0; padding: 0; list-style: none }
+.first-steps { gap: 1rem }
+.worst button { display: grid; grid-template-columns: minmax(0, 1fr) auto; gap: .3rem .5rem; width: 100%; padding: .5rem; border-radius: var(--radius); text-align: start }
+.worst button:hover, .worst button[aria-pressed=true] { background: var(--secondary) }
+.worst .bar { grid-column: 1 / -1 }
+.bar { display: block; height: .3rem; border-radius: .15rem; background: linear-gradient(to right, var(--bar, var(--destructive)) var(--share), var(--accent) 0) }
+@media (width < 60rem) { .map { grid-template-columns: minmax(0, 1fr) } }

@@ -8,6 +8,7 @@ import ./layout { Layout, Shell }
 import ./account_screen
 import ./businesses_screen
 import ./form_screen
+import ./map_screens
 import ./people_screen
 import ./reset_screens
 import ./welcome { Welcome }
@@ -20,7 +21,7 @@ view Start() at "/" in Shell {
   live me = await Server.account.me()
 
   task open_first_screen {
-    if @me.is_staff { router.replace("/businesses") } else { router.replace("/form") }
+    if @me.is_staff { router.replace("/map") } else { router.replace("/form") }
   }
 }
 

@@ -53,6 +53,7 @@ pub view Shell(children: view()) in Layout {
 
 view BrandNav() {
   <nav>
+    <NavLink to="map"><Icon name={icons.waypoints}/>"Map"</NavLink>
     <NavLink to="businesses"><Icon name={icons.factory}/>"Businesses"</NavLink>
     <NavLink to="people"><Icon name={icons.users}/>"People"</NavLink>
   </nav>

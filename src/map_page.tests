@@ -1,0 +1,112 @@
+// What the brand reads off its map. Each expected figure was worked out by hand.
+import test_tabs { BrowserTab, css }
+import server/scenarios { TestClient, becomes_true }
+import ./account { signed_in }
+import ./helpers { answered, brand_with, buying, origin, submit }
+import ./main { play }
+
+with scenarios, test_tabs
+
+// East and West both spin from the mill, so Seems-safe only seems to have an alternative. Safe has
+// a real one, and Needy needs two materials. Silent, the mill and Other haven't answered.
+pub fn brand_with_hidden_mill() -> TestClient {
+  admin = brand_with(["seems-safe", "safe", "needy", "silent"])
+  answered("seems-safe", [["east", "west"]])
+  answered("safe", [["east", "other"]])
+  answered("needy", [["other"], ["west"]])
+  answered("east", [["mill"]])
+  answered("west", [["mill"]])
+  admin
+}
+
+fn boxes(tab: BrowserTab, class: Str) -> List<Text> {
+  tab.texts(css(".business.{class} .name")).sorted()
+}
+
+fn findings(tab: BrowserTab, list: Str) -> List<Text> { tab.texts(css(".{list} li")) }
+
+test "the map opens on the mill that separate factories depend on" {
+  play(() => {
+    tab = brand_with_hidden_mill().open_tab("/")
+    expect tab.texts(css("hgroup > *")) == [
+      "If mill closed, 2 of your 4 factories would stop.",
+      "Answers so far: 5 of 8. Those still to come may show more.",
+    ]
+    expect boxes(tab, "closed") == ["mill"] and boxes(tab, "strained") == ["safe"]
+    expect boxes(tab, "stopped") == ["east", "needy", "seems-safe", "west"]
+    expect boxes(tab, "waiting") == ["mill", "other", "silent"]
+    expect boxes(tab, "factory") == ["needy", "safe", "seems-safe", "silent"]
+    expect findings(tab, "would-stop").sorted() == [
+      "needy Material 2: its only source stops",
+      "seems-safe Material 1: both of its sources stop",
+    ]
+    expect findings(tab, "would-carry-on") == ["safe Draws on it, but has another route"]
+    expect tab.texts(css(".worst span"))
+      == ["mill", "2 factories", "other", "1 factory", "west", "1 factory"]
+  })
+}
+
+test "a thread shows whether it's the only source, and whether it breaks" {
+  play(() => {
+    tab = brand_with_hidden_mill().open_tab("/map")
+    expected: List<(Text, Text)> = [
+      ("mill to east: Material 1", "thread broken"),
+      ("mill to west: Material 1", "thread broken"),
+      ("east to seems-safe: Material 1", "thread alternative broken"),
+      ("west to seems-safe: Material 1", "thread alternative broken"),
+      ("east to safe: Material 1", "thread alternative broken"),
+      ("other to safe: Material 1", "thread alternative"),
+      ("other to needy: Material 1", "thread"),
+      ("west to needy: Material 2", "thread broken"),
+    ]
+    expect tab.count(css(".thread")) == expected.size
+    for (label, classes) in expected {
+      expect tab.attribute(css("[aria-label='{label}']"), "class") == classes
+    }
+  })
+}
+
+test "pressing a business shows its closure, which lasts through a reload" {
+  play(() => {
+    tab = brand_with_hidden_mill().open_tab("/map")
+    tab.click("east: Stops")
+    tab.reload()
+    expect tab.is_visible("If east closed, no factory would stop.")
+    expect boxes(tab, "stopped").is_empty() and boxes(tab, "strained") == ["safe", "seems-safe"]
+    tab.press_in("other: No answer yet", "enter")
+    expect tab.is_visible("If other closed, 1 of your 4 factories would stop.")
+    tab.click("safe: Uses another source")
+    expect tab.is_visible("If safe closed, no other factory would stop.")
+  })
+}
+
+test "the map narrows to one factory's suppliers" {
+  play(() => {
+    tab = brand_with_hidden_mill().open_tab("/map")
+    tab.type("Show", "Only needy")
+    expect tab.texts(css(".business .name")).sorted() == ["mill", "needy", "other", "west"]
+    expect tab.count(css(".thread")) == 3
+  })
+}
+
+test "the map follows the answers as they arrive" {
+  play(() => {
+    tab = brand_with(["north", "south"]).open_tab("/map")
+    expect tab.is_visible("So far, no single supplier could stop a factory.")
+    answered("north", [["mill"]])
+    answered("south", [["mill"]])
+    answered("mill", [])
+    expect becomes_true(15s, () => tab.is_visible("Every business in the chain has answered."))
+    expect tab.is_visible("If mill closed, every one of your 2 factories would stop.")
+  })
+}
+
+test "a new brand is shown how to start, and an example that isn't saved" {
+  play(() => {
+    tab = signed_in("admin").open_tab("/")
+    tab.click("See an example first")
+    expect tab.is_visible("If Indus Spinning Mill closed, 4 of your 7 factories would stop.")
+    tab.click("Back to your map")
+    expect tab.is_visible("Do your factories all lean on one mill?")
+  })
+}
