@@ -17,6 +17,7 @@ pub data Business {
   address: Text = "",
   is_factory: Bool = false,
   asked_at: Moment,
+  reminded_at: Moment? = none,
   answered_at: Moment? = none,
   materials: List<Material> = [],
 }

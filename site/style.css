@@ -66,3 +66,7 @@ fieldset[name=code] { display: contents }
 .worst .bar { grid-column: 1 / -1 }
 .bar { display: block; height: .3rem; border-radius: .15rem; background: linear-gradient(to right, var(--bar, var(--destructive)) var(--share), var(--accent) 0) }
 @media (width < 60rem) { .map { grid-template-columns: minmax(0, 1fr) } }
+.share { display: grid; grid-template-columns: auto 1fr; gap: .125rem .75rem; align-items: center; width: min(24rem, 100%); margin-inline-start: auto; padding-block: .25rem; text-align: start }
+.share small { grid-column: 1 / -1 }
+.chase { --bar: var(--ring) }
+.reminder { display: flex; gap: .75rem; align-items: center; justify-content: space-between }

@@ -10,7 +10,7 @@ import server/mail
 import ./mail_settings { Mailer }
 import ./state { database }
 
-data Letter { to: Email }
+data Letter { to: Email, is_reminder: Bool = false }
 Letter is Json { is_saved = true }
 
 data Letters {}
@@ -22,6 +22,10 @@ Letters is jobs.Queue {
 
 // The mail goes once this change is saved, and not at all if it's refused.
 pub fn ask(edit tx: Tx, id: Str, to: Email) { Letters {}.add(edit tx, id, Letter { to }) }
+
+pub fn remind(edit tx: Tx, id: Str, to: Email) {
+  Letters {}.add(edit tx, id, Letter { to, is_reminder: true })
+}
 
 // Sends the mail until the server stops. `account_mail` logs what's wrong with the settings.
 pub fn send_queued() {
@@ -36,7 +40,7 @@ fn send(mailer: Mailer, site_url: Href, job: jobs.Job<Letter>) {
   message = smtp.Mail {
     sender: smtp.Mailbox { name: brand, address: mailer.sender },
     to: [smtp.Mailbox { name: "", address }],
-    subject: "{brand} asks who supplies your materials",
+    subject: "{if letter.is_reminder { "Reminder: " } else { "" }}{brand} asks who supplies your materials",
     text: text_of(letter, brand, "{site_url}/form?new=true"),
   }
 

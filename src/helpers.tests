@@ -7,6 +7,7 @@ import ./account { joined, signed_in }
 import ./brand
 import ./factories
 import ./forms
+import ./mapping
 
 pub fn address_of(name: Str) -> Email {
   Email.read("{name}@example.com") else panic("that's an address")
@@ -36,6 +37,11 @@ pub fn brand_with(factory_names: List<Text>) -> TestClient {
   _ = admin.send(Server.brand.rename(Edit.of(admin.send(Server.brand.name()), some("Heron"))))
   for name in factory_names { admin.send(Server.factories.add(name, address_of(name))) }
   admin
+}
+
+pub fn id_of(staff: TestClient, name: Str) -> Text {
+  businesses = staff.send(Server.mapping.whole_chain()).businesses
+  businesses.first_where(it => it.name == name)?.id else panic("{name} isn't in the chain")
 }
 
 pub fn saved_answer(contact: TestClient) -> Answer? {

@@ -32,6 +32,7 @@ pub fn chain_in(staff: Staff, db: State) -> Chain {
       address: "{entry.address}",
       is_factory,
       asked_at: entry.asked_at,
+      reminded_at: entry.reminded_at,
       answered_at: traced.reply?.saved_at,
       materials: (answer?.materials() else []).map(listed => linked(db, positions, listed)),
     })

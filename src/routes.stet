@@ -9,6 +9,7 @@ import ./form_mail
 import ./forms
 import ./mapping
 import ./people
+import ./reminders
 import ./reset
 import ./state { database }
 
@@ -27,6 +28,7 @@ pub fn add(edit router: backend.Router) {
   forms.add_routes(edit router)
   mapping.add_routes(edit router)
   people.add_routes(edit router)
+  reminders.add_routes(edit router)
   reset.add_routes(edit router)
   backend.add_sign_out(edit router, database)
   router.background(() => account_mail.send_codes(database))

@@ -21,6 +21,7 @@ pub data Entry {
   address: Email,
   name: BusinessName,  // as it was first named
   asked_at: Moment,
+  reminded_at: Moment? = none,
 }
 
 pub data EntryIndexes { address: store.Index<Text> }

@@ -7,10 +7,12 @@ import ../../src/account
 import ./layout { Layout, Shell }
 import ./account_screen
 import ./businesses_screen
+import ./chase_screen
 import ./form_screen
 import ./map_screens
 import ./people_screen
 import ./reset_screens
+import ./risks_screen
 import ./welcome { Welcome }
 
 // A mill's office may share a computer, so an unsent answer doesn't stay on it after a sign-out.

@@ -54,6 +54,8 @@ pub view Shell(children: view()) in Layout {
 view BrandNav() {
   <nav>
     <NavLink to="map"><Icon name={icons.waypoints}/>"Map"</NavLink>
+    <NavLink to="risks"><Icon name={icons.triangle_alert}/>"Risks"</NavLink>
+    <NavLink to="chase"><Icon name={icons.mail}/>"To chase"</NavLink>
     <NavLink to="businesses"><Icon name={icons.factory}/>"Businesses"</NavLink>
     <NavLink to="people"><Icon name={icons.users}/>"People"</NavLink>
   </nav>

@@ -1,0 +1,76 @@
+// The businesses that haven't answered, in the order that's worth chasing them.
+import widgets/relative_time { RelativeTime }
+import widgets/toasts
+import ../../share/chain { Business }
+import ../../share/rankings
+import ../../src/mapping
+import ../../src/reminders
+import ./layout { Shell }
+import ./ranking_table { RankingTable }
+
+view ChaseScreen() at "/chase" in Shell {
+  live chain = await Server.mapping.whole_chain()
+  live waiting = rankings.unanswered(@chain)
+
+  // Only a factory can have none downstream, so those get a list of their own.
+  live suppliers = @waiting.filter(it => not it.factories.is_empty())
+  live factories = @waiting.filter(it => it.factories.is_empty())
+
+  <title>"To chase"</title>
+  <main class="flow chase">
+    <hgroup>
+      <h1>"To chase"</h1>
+      <p>
+        "These suppliers haven't answered. The more factories lie downstream, the more an answer could reveal."
+      </p>
+    </hgroup>
+    <RankingTable
+      chain={@chain}
+      ranking={@suppliers}
+      count_label="Factories downstream"
+      last_label="Form"
+      empty="No supplier owes you an answer."
+    >
+      view last(business) { <Reminder business={business}/> }
+    </RankingTable>
+    if not @factories.is_empty() {
+      <section>
+        <h2>"Factories that haven't answered"</h2>
+        <p class="muted">
+          "Nothing is known of their suppliers, so no closure is shown to stop them."
+        </p>
+        <ul class="list silent-factories">
+          for waiting in @factories key @chain.businesses[waiting.position].id {
+            factory = @chain.businesses[waiting.position]
+            <li>
+              <div>{factory.name}<small>{factory.address}</small></div>
+              <Reminder business={factory}/>
+            </li>
+          }
+        </ul>
+      </section>
+    }
+  </main>
+}
+
+pub view Reminder(business: Business) {
+  <span class="reminder">
+    <small class="muted">
+      if business.reminded_at is some(reminded_at) {
+        "Reminded " <RelativeTime at={reminded_at} is_past={true}/>
+      } else {
+        "Asked " <RelativeTime at={business.asked_at} is_past={true}/>
+      }
+    </small>
+    <button
+      class="small"
+      aria-label="Remind {business.name}"
+      on.click={
+        await Server.reminders.send(business.id)
+        toasts.show("A reminder is on its way to {business.address}.", kind: :success)
+      }
+    >
+      "Remind"
+    </button>
+  </span>
+}

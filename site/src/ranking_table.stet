@@ -1,0 +1,83 @@
+// A table of ranked businesses, each with a bar for the factories that it's ranked by.
+import fields
+import extra/data_table
+import ../../share/chain { Business, Chain }
+import ../../share/rankings { Ranked }
+
+pub data Row {
+  id: Text,
+  rank: Int,
+  name: Text,
+  address: Text,
+  tier: Int,
+  count: Int,
+  factories: Text,
+}
+
+pub Row is fields.Fields
+
+// Those that tie share a rank.
+pub fn rows_of(chain: Chain, ranking: [Ranked]) -> List<Row> {
+  tiers = chain.tiers()
+  var rows = List<Row>()
+  for ranked in ranking {
+    business = chain.businesses[ranked.position]
+    count = ranked.factories.size
+    rank = if rows.last() is some(above) and above.count == count {
+      above.rank
+    } else {
+      rows.size + 1
+    }
+
+    rows.push(Row {
+      id: business.id,
+      rank,
+      name: business.name,
+      address: business.address,
+      tier: tiers[ranked.position],
+      count,
+      factories: ranked.factories.map(it => chain.businesses[it].name).sorted().join(", "),
+    })
+  }
+
+  rows
+}
+
+// `count_label` heads the column of bars, and `last` draws the final column, under `last_label`.
+pub view RankingTable(
+  chain: Chain,
+  ranking: List<Ranked>,
+  count_label: Str,
+  last_label: Str,
+  empty: Str,
+  last: view(Business),
+) {
+  live total = chain.factories().size
+  live columns = [
+    data_table.column("name", "Supplier", also_shows: ["address"]),
+    data_table.column("rank", "Rank"),
+    data_table.column("tier", "Tier"),
+    data_table.column("count", count_label, cell_class: "wrap", also_shows: ["factories"]),
+    data_table.column("last", last_label, has_data: false),
+  ]
+  live table = data_table.table(rows_of(chain, ranking), row => row.id, @columns)
+
+  <data_table.Search table={@table}/>
+  <data_table.Table table={@table} label={count_label} empty={empty} class="ranking">
+    view cell(row, field) {
+      match field {
+        "name" => <span class="two-lines"><b>{row.name}</b><small>{row.address}</small></span>
+        "count" => <span class="share">
+          <b>"{row.count} of {@total}"</b>
+          <i class="bar" style.--share="{100 * row.count / max(1, @total)}%"></i>
+          <small class="muted">{row.factories}</small>
+        </span>
+        "last" => if chain.position_of(row.id) is some(position) {
+          last(chain.businesses[position])
+        }
+        else => "{@table.cell_text(row, field)}"
+      }
+    }
+  </data_table.Table>
+  <data_table.Footer table={@table}/>
+}
