@@ -19,6 +19,7 @@ pub data Business {
   asked_at: Moment,
   reminded_at: Moment? = none,
   answered_at: Moment? = none,
+  answered_by: Text = "",
   materials: List<Material> = [],
 }
 
@@ -156,6 +157,10 @@ pub fn Chain.tiers(self) -> List<Int> {
 }
 
 pub fn Business.sources(self) -> List<Source> { @materials.flat_map(material => material.sources) }
+
+pub fn Business.materials_from(self, supplier: Int) -> List<Material> {
+  @materials.filter(material => material.sources.any(source => source.position == supplier))
+}
 
 // The positions of a business and of all that it draws on.
 pub fn Chain.upstream_of(self, customer: Int) -> List<Int> {

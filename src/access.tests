@@ -1,9 +1,11 @@
+import calls { Edit }
 import server/access_test { Customer }
 import server/scenarios { anonymous }
 import server/two_worlds
 import ./account { joined, signed_in }
-import ./helpers { brand_with, buying, submit }
+import ./helpers { brand_with, buying, id_of, origin, submit }
 import ./main { play }
+import ./on_behalf
 import ./people { invited }
 
 // This fails if a user can see or change what's another's, or use what's only for staff. It finds
@@ -35,6 +37,7 @@ test "only staff can tell what a member's email address is" with scenarios {
 
 const only_for_the_brand = """
   /_calls/people/* /_calls/brand/* /_calls/factories/* /_calls/mapping/* /_calls/reminders/*
+  /_calls/on_behalf/*
   """
 
 // List what a lower role may use after `except`, so that a route that's added later is refused too.
@@ -52,6 +55,8 @@ fn set_up_users(name: Str) -> Customer {
     (invited("clerk-{name}", :manager), invited("left-{name}", :manager))
   _ = brand_with([name])
   submit(user, buying(name, [["weaver-{name}"]]))
+  weaver = id_of(admin, "weaver-{name}")
+  _ = admin.send(Server.on_behalf.answer(weaver, Edit.of(none, some(origin("weaver-{name}")))))
   Customer {
     people: [user],
     staff: [copy admin, copy clerk],  // They may see every user's data.

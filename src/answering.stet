@@ -1,5 +1,5 @@
 // Checks an answer and saves it, whether it comes from the supplier or from the brand.
-import calls
+import calls { Edit }
 import email { Email }
 import unicode
 import server/backend { Tx }
@@ -13,8 +13,9 @@ import ./state { Entry, Reply, State }
 // Each new address is sent mail in the brand's name, so a form can't go on naming them for ever.
 pub const max_addresses_named = 400
 
-// `earlier` is the reply that this one replaces.
-pub fn save(edit db: State, edit tx: Tx, id: Str, earlier: Reply?, answer: Answer) {
+// Returns the answer as it was saved. `earlier` is the reply that it replaces.
+pub fn save(edit db: State, edit tx: Tx, id: Str, earlier: Reply?, typed: Edit<Answer?>) -> Answer {
+  answer = typed.over(earlier?.answer) else fail calls.invalid("Fill in the form first.")
   check_for_repeats(answer)
   ever_named = all_addresses_named(earlier, answer)
   for source in answer.sources() {
@@ -26,6 +27,7 @@ pub fn save(edit db: State, edit tx: Tx, id: Str, earlier: Reply?, answer: Answe
   reply = Reply { answer, author_id: tx.user_id, saved_at: tx.now, ever_named }
   db.replies.put(id, Private(id, reply))
   check_for_loops(db, id, answer)
+  answer
 }
 
 // Puts a business in the directory, sends it the form, and returns its id.

@@ -23,3 +23,9 @@ export mutation add(staff: Staff, edit db: State, edit tx: Tx, name: BusinessNam
   entry = access.entry(staff, db, id)
   db.entries.put(id, Private(id, Entry { ..entry, name }))
 }
+
+// Its entry and its answer stay, since another business may name it, or it may come back.
+export mutation remove(staff: Staff, edit db: State, id: Text) {
+  _ = access.entry(staff, db, id)
+  db.factories.remove(id)
+}

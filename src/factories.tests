@@ -44,3 +44,20 @@ test "no factory is asked until the brand has given its name" {
     expect tab.texts(css("td small")) == ["ann@example.com"]
   })
 }
+
+test "a factory that's removed takes only its own suppliers off the map, and can come back" {
+  play(() => {
+    tab = brand_with(["north", "south"]).open_tab("/businesses")
+    answered("north", [["mill"], ["dyer"]])
+    answered("south", [["mill"]])
+    tab.click("north")
+    tab.click("More")
+    tab.click("Remove from your factories…")
+    tab.click("Remove")
+    expect tab.is_visible("That business isn't in your chain")
+    tab.click("See the businesses that are")
+    expect tab.texts(css("td a")) == ["south", "mill"]
+    add_by_form(tab, "north", "north@example.com")
+    expect tab.texts(css("td a")) == ["north", "south", "dyer", "mill"]
+  })
+}

@@ -6,7 +6,7 @@ import ../share/answer { Answer }
 import ../share/names { BusinessName }
 import ./access
 import ./answering
-import ./state { State }
+import ./state { Reply, State }
 
 pub data Form {
   brand_name: Text,
@@ -14,28 +14,31 @@ pub data Form {
   is_factory: Bool,
   answer: Answer?,
   saved_at: Moment?,
-  is_saved_by_brand: Bool,
+  is_saved_by_contact: Bool,
 }
 
 pub type OwnForm = not_asked | open(Form)
 
 export query mine(user: User, db: State) -> OwnForm {
   own = access.own_business(db, user) else return :not_asked
-  is_factory = db.factories.has(own.id)
-  :open(Form {
-    brand_name: db.brand_name else "",
-    // What a customer called them is part of that customer's answer.
-    suggested_name: if is_factory { own.entry.name } else { none },
-    is_factory,
-    answer: own.reply?.answer,
-    saved_at: own.reply?.saved_at,
-    is_saved_by_brand: own.reply is some(reply) and reply.author_id != user.id,
-  })
+
+  // What a customer called a supplier is part of that customer's answer, so it isn't suggested.
+  suggested_name = if db.factories.has(own.id) { some(own.entry.name) } else { none }
+  :open(form_of(db, own.id, own.reply, suggested_name))
 }
 
 export mutation answer(user: User, edit db: State, edit tx: Tx, answer: Edit<Answer?>) -> Answer? {
   own = access.own_business(db, user) else fail calls.forbidden("There's no form for your address.")
-  typed = answer.over(own.reply?.answer) else fail calls.invalid("Fill in the form first.")
-  answering.save(edit db, edit tx, own.id, own.reply, typed)
-  typed
+  answering.save(edit db, edit tx, own.id, own.reply, answer)
+}
+
+pub fn form_of(db: State, id: Str, reply: Reply?, suggested_name: BusinessName?) -> Form {
+  Form {
+    brand_name: db.brand_name else "",
+    suggested_name,
+    is_factory: db.factories.has(id),
+    answer: reply?.answer,
+    saved_at: reply?.saved_at,
+    is_saved_by_contact: reply is some(saved) and db.business_of(saved.author_id) == id,
+  }
 }

@@ -4,6 +4,7 @@ import server/backend { Staff }
 import ../share/answer
 import ../share/chain { Business, Chain, Material, Source }
 import ./access
+import ./account
 import ./loops
 import ./state { Reply, State }
 
@@ -34,6 +35,7 @@ pub fn chain_in(staff: Staff, db: State) -> Chain {
       asked_at: entry.asked_at,
       reminded_at: entry.reminded_at,
       answered_at: traced.reply?.saved_at,
+      answered_by: account.name_of(db, traced.reply?.author_id else ""),
       materials: (answer?.materials() else []).map(listed => linked(db, positions, listed)),
     })
   }

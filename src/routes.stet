@@ -8,6 +8,7 @@ import ./factories
 import ./form_mail
 import ./forms
 import ./mapping
+import ./on_behalf
 import ./people
 import ./reminders
 import ./reset
@@ -27,6 +28,7 @@ pub fn add(edit router: backend.Router) {
   factories.add_routes(edit router)
   forms.add_routes(edit router)
   mapping.add_routes(edit router)
+  on_behalf.add_routes(edit router)
   people.add_routes(edit router)
   reminders.add_routes(edit router)
   reset.add_routes(edit router)

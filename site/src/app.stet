@@ -6,6 +6,7 @@ import site
 import ../../src/account
 import ./layout { Layout, Shell }
 import ./account_screen
+import ./business_screen
 import ./businesses_screen
 import ./chase_screen
 import ./form_screen

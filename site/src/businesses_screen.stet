@@ -7,7 +7,7 @@ import ../../src/mapping
 import ./add_factory { AddFactoryButton }
 import ./brand_form { BrandForm }
 import ./layout { Shell }
-import ./wording { Standing, standing_of, StandingBadge }
+import ./wording { NameCell, Standing, standing_of, StandingBadge }
 
 data Row {
   id: Text,
@@ -52,7 +52,7 @@ view BusinessesScreen() at "/businesses" in Shell {
     >
       view cell(row, field) {
         match field {
-          "name" => <span class="two-lines"><b>{row.name}</b><small>{row.address}</small></span>
+          "name" => <NameCell id={row.id} name={row.name} address={row.address}/>
           "standing" => <StandingBadge standing={row.standing}/>
           else => "{@table.cell_text(row, field)}"
         }

@@ -7,7 +7,13 @@ import ./wording { factory_count }
 
 // `closed_id` is the business that's supposed to close, and starts as the worst one. `factory_id`
 // narrows the diagram to one factory's suppliers. `children` are the buttons for the header.
-pub view ChainMap(chain: Chain, edit closed_id: Text, edit factory_id: Text, children: view()) {
+pub view ChainMap(
+  chain: Chain,
+  edit closed_id: Text,
+  edit factory_id: Text,
+  is_example: Bool = false,
+  children: view(),
+) {
   live risks = rankings.risks(chain)
   live closed = chain.position_of(@closed_id) else @risks.first()?.position
   live closure = closure_of(chain, @closed)
@@ -25,7 +31,11 @@ pub view ChainMap(chain: Chain, edit closed_id: Text, edit factory_id: Text, chi
     <div class="stack">
       <div class="row">
         <FactoryFilter chain={chain} factory_id={edit @factory_id}/>
-        <p class="muted end">"Press any business to see what its closure would do."</p>
+        <p class="muted">"Press any business to see what its closure would do."</p>
+        if not is_example and @closed is some(position) {
+          business = chain.businesses[position]
+          <a class="end" href="/businesses/{business.id}">"About {business.name}"</a>
+        }
       </div>
       <Diagram chain={chain} shown={@shown} closure={@closure} on.choose={@closed_id = value}/>
     </div>
@@ -38,7 +48,7 @@ pub view ChainMap(chain: Chain, edit closed_id: Text, edit factory_id: Text, chi
   </div>
 }
 
-fn headline(chain: Chain, closed: Int?) -> Text {
+pub fn headline(chain: Chain, closed: Int?) -> Text {
   position = closed else return "So far, no single supplier could stop a factory."
   business = chain.businesses[position]
   (stopped, total) = (chain.factories_stopped_by(position).size, chain.factories().size)

@@ -7,6 +7,7 @@ import ../../src/mapping
 import ../../src/reminders
 import ./layout { Shell }
 import ./ranking_table { RankingTable }
+import ./wording { BusinessLink }
 
 view ChaseScreen() at "/chase" in Shell {
   live chain = await Server.mapping.whole_chain()
@@ -43,7 +44,7 @@ view ChaseScreen() at "/chase" in Shell {
           for waiting in @factories key @chain.businesses[waiting.position].id {
             factory = @chain.businesses[waiting.position]
             <li>
-              <div>{factory.name}<small>{factory.address}</small></div>
+              <div><BusinessLink business={factory}/><small>{factory.address}</small></div>
               <Reminder business={factory}/>
             </li>
           }

@@ -38,9 +38,7 @@ pub view Diagram(chain: Chain, shown: List<Int>, closure: Closure, on.choose: Te
 
 view ThreadLine(chain: Chain, thread: Thread, is_broken: Bool) {
   (source, customer) = (chain.businesses[thread.source], chain.businesses[thread.customer])
-  supplied = customer.materials.filter(material => {
-    material.sources.any(it => it.position == thread.source)
-  })
+  supplied = customer.materials_from(thread.source)
 
   label: Text = "{source.name} to {customer.name}: {supplied.map(it => it.name).join(", ")}"
 

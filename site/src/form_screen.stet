@@ -1,8 +1,9 @@
-// All that a supplier sees: its own form.
+// A supplier's own form, which is all that it sees, and the same form for the brand to fill in.
 import icons { Icon }
 import locale
 import ../../src/account
 import ../../src/forms { Form }
+import ../../src/on_behalf
 import ./layout { Shell }
 import ./questionnaire { Questionnaire }
 
@@ -42,11 +43,27 @@ view Introduction(asked: Form) {
   </p>
   if asked.saved_at is some(saved_at) {
     <p class="alert success">
-      if asked.is_saved_by_brand {
+      if not asked.is_saved_by_contact {
         "This answer was entered for you on {locale.date_time(saved_at)}. Please check it."
       } else {
         "You answered on {locale.date_time(saved_at)}. You can change your answer at any time."
       }
     </p>
   }
+}
+
+view OnBehalfScreen(id: Text) at "/businesses/{id}/answer" in Shell {
+  live asked = await Server.on_behalf.form(id)
+  live name = @asked.answer?.name else @asked.suggested_name else "this business"
+
+  <title>"Answer for {@name}"</title>
+  <main class="flow form-page">
+    <hgroup>
+      <h1>"Answer for {@name}"</h1>
+      <p>
+        "This is their own form, so their contact can read and change whatever you enter. Each new source is emailed."
+      </p>
+    </hgroup>
+    <Questionnaire asked={@asked} on_behalf_of={id}/>
+  </main>
 }

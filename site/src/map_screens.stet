@@ -43,7 +43,7 @@ view ExampleScreen(edit closed: Text = "", edit factory: Text = "") at "/example
   <title>"An example"</title>
   <main class="flow map-page">
     <p class="alert primary">"This is an example, and its businesses are made up."</p>
-    <ChainMap chain={@chain} closed_id={edit @closed} factory_id={edit @factory}>
+    <ChainMap chain={@chain} closed_id={edit @closed} factory_id={edit @factory} is_example={true}>
       <a class="button" href="/map">"Back to your map"</a>
     </ChainMap>
   </main>

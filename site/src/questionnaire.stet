@@ -2,12 +2,15 @@
 import drafts
 import editing { Draft }
 import icons { Icon }
+import router
 import widgets/toasts
 import ../../share/answer { Answer, Material, max_materials, max_sources, Source }
 import ../../src/forms { Form }
+import ../../src/on_behalf
 import ./layout { Field }
 
-pub view Questionnaire(asked: Form) {
+// `on_behalf_of` is a business's id if the brand is filling in its form.
+pub view Questionnaire(asked: Form, on_behalf_of: Text? = none) {
   var draft = Draft.of(asked.answer).preset((edit new) => {
     if asked.answer is none and asked.suggested_name is some(name) { new.name.set(name) }
   })
@@ -17,8 +20,13 @@ pub view Questionnaire(asked: Form) {
     edits={edit @draft}
     key={1}
     on.submit={
-      await Server.forms.answer(form)
-      toasts.show("Thank you. The answer has been saved.", kind: :success)
+      if on_behalf_of is some(id) {
+        await Server.on_behalf.answer(id, form)
+        router.push("/businesses/{id}")
+      } else {
+        await Server.forms.answer(form)
+        toasts.show("Thank you. Your answer has been saved.", kind: :success)
+      }
     }
   >
     <div class="pair">

@@ -3,6 +3,7 @@ import fields
 import extra/data_table
 import ../../share/chain { Business, Chain }
 import ../../share/rankings { Ranked }
+import ./wording { NameCell }
 
 pub data Row {
   id: Text,
@@ -66,7 +67,7 @@ pub view RankingTable(
   <data_table.Table table={@table} label={count_label} empty={empty} class="ranking">
     view cell(row, field) {
       match field {
-        "name" => <span class="two-lines"><b>{row.name}</b><small>{row.address}</small></span>
+        "name" => <NameCell id={row.id} name={row.name} address={row.address}/>
         "count" => <span class="share">
           <b>"{row.count} of {@total}"</b>
           <i class="bar" style.--share="{100 * row.count / max(1, @total)}%"></i>

@@ -16,4 +16,13 @@ pub view StandingBadge(standing: Standing) {
   <span class="badge {standing.tone}">{standing.label}</span>
 }
 
+pub view BusinessLink(business: Business) {
+  <a href="/businesses/{business.id}">{business.name}</a>
+}
+
+// A table's first cell, with the contact's address under the name.
+pub view NameCell(id: Str, name: Str, address: Str) {
+  <span class="two-lines"><a href="/businesses/{id}">{name}</a><small>{address}</small></span>
+}
+
 pub fn factory_count(count: Int) -> Text { count.with_noun("factory", "factories") }

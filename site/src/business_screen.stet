@@ -1,0 +1,132 @@
+// One business as the brand sees it: its answer, its customers and what it has at stake.
+import locale
+import ../../share/chain { Business, Chain, Material }
+import ../../src/mapping
+import ./business_actions { BusinessActions }
+import ./chain_map { headline }
+import ./layout { Shell }
+import ./wording { BusinessLink, standing_of, StandingBadge }
+
+view BusinessScreen(id: Text) at "/businesses/{id}" in Shell {
+  live chain = await Server.mapping.whole_chain()
+
+  <main class="flow">
+    if @chain.position_of(id) is some(position) {
+      <Profile chain={@chain} position={position}/>
+    } else {
+      <title>"Not in your chain"</title>
+      <h1>"That business isn't in your chain"</h1>
+      <p>"It may have been merged into another, or its customers may no longer name it."</p>
+      <a href="/businesses">"See the businesses that are"</a>
+    }
+  </main>
+}
+
+view Profile(chain: Chain, position: Int) {
+  live business = chain.businesses[position]
+
+  <title>{@business.name}</title>
+  <header>
+    <hgroup>
+      <h1>{@business.name}</h1>
+      <p class="row">
+        <StandingBadge standing={standing_of(@business)}/>
+        <span>
+          if @business.is_factory { "Your factory" } else { "Supplier" }
+        </span>
+        if not @business.location.is_empty() { <span>{@business.location}</span> }
+        <span>{@business.address}</span>
+      </p>
+    </hgroup>
+    <BusinessActions business={@business}/>
+  </header>
+  <p class="alert" class.danger={not chain.factories_stopped_by(position).is_empty()}>
+    <span>
+      "{headline(chain, position)} " <a href="/map?closed={@business.id}">"Show on the map"</a>
+    </span>
+  </p>
+  <div class="columns">
+    <Purchases chain={chain} business={@business}/>
+    <Customers chain={chain} position={position}/>
+    <Threats chain={chain} position={position}/>
+  </div>
+}
+
+view Purchases(chain: Chain, business: Business) {
+  <section>
+    <h2>"What it buys"</h2>
+    match standing_of(business) {
+      :waiting => <p class="muted">"It was asked on {locale.date_time(business.asked_at)}."</p>
+      :origin => <p>"Nothing. It has declared itself the origin."</p>
+      :answered => <ul class="list purchases">
+        for i, material in business.materials key i {
+          <Purchase chain={chain} material={material}/>
+        }
+      </ul>
+    }
+    if business.answered_at is some(answered_at) {
+      <p class="muted">"Entered by {business.answered_by} on {locale.date_time(answered_at)}."</p>
+    }
+  </section>
+}
+
+view Purchase(chain: Chain, material: Material) {
+  <li>
+    <div>
+      <b>{material.name}</b>
+      for i, source in material.sources key i {
+        supplier = chain.businesses[source.position]
+        <div>
+          if i == 0 { "from " } else { "or " }
+          <BusinessLink business={supplier}/>
+          if source.named_as != supplier.name {
+            <span class="muted">" (as “{source.named_as}”)"</span>
+          }
+        </div>
+      }
+    </div>
+    if material.source_count() == 1 { <span class="badge warning">"One source"</span> }
+  </li>
+}
+
+view Customers(chain: Chain, position: Int) {
+  live customers = chain.businesses
+    .filter(it => not it.materials_from(position).is_empty())
+    .sorted_by(it => it.name[..])
+
+  <section>
+    <h2>"Who buys from it"</h2>
+    if @customers.is_empty() {
+      <p class="muted">"No other business in your chain names it."</p>
+    }
+    <ul class="list customers">
+      for customer in @customers {
+        <li>
+          <div>
+            <BusinessLink business={customer}/>
+            <small>{customer.materials_from(position).map(it => it.name).join(", ")}</small>
+          </div>
+        </li>
+      }
+    </ul>
+  </section>
+}
+
+view Threats(chain: Chain, position: Int) {
+  live threats = chain.upstream_of(position)
+    .filter(it => it != position and chain.stopped_by(it)[position])
+    .map(it => chain.businesses[it])
+    .sorted_by(it => it.name[..])
+
+  <section>
+    <h2>"Whose closure would stop it"</h2>
+    if @threats.is_empty() {
+      <p class="muted">"Nobody's, going by the answers so far."</p>
+    }
+    <ul class="list threats">
+      for threat in @threats {
+        <li><div><BusinessLink business={threat}/><small>{threat.location}</small></div></li>
+      }
+    </ul>
+  </section>
+}

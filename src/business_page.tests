@@ -1,0 +1,81 @@
+// The brand's screen for one business, and answering for it.
+import calls { Edit }
+import test_tabs { css }
+import server/scenarios { wait }
+import ./account { joined }
+import ./form_page { type_source }
+import ./helpers { answered, brand_with, buying, id_of, origin, saved_answer, submit }
+import ./main { play }
+import ./map_page { brand_with_hidden_mill }
+import ./on_behalf
+
+with scenarios, test_tabs
+
+test "a business's screen has its sources, its customers and what could stop it" {
+  play(() => {
+    tab = brand_with_hidden_mill().open_tab("/businesses")
+    tab.click("seems-safe")
+    expect tab.texts(css(".purchases li")) == ["Material 1 from east or west"]
+    expect tab.texts(css(".threats a")) == ["mill"] and tab.count(css(".customers li")) == 0
+    expect tab.screen().contains("Entered by seems-safe on")
+
+    tab.click("west")
+    expect tab.has_text(css(".alert"), "If west closed, 1 of your 4 factories would stop.")
+    expect tab.texts(css(".purchases li")) == ["Material 1 from mill One source"]
+    expect tab.texts(css(".customers li")) == ["needy Material 2", "seems-safe Material 1"]
+
+    tab.click("needy")
+    expect tab.texts(css(".threats a")) == ["mill", "other", "west"]
+  })
+}
+
+test "the brand enters an answer for a supplier, who can then correct it" {
+  play(() => {
+    admin = brand_with(["factory"])
+    answered("factory", [["mill"]])
+    office = admin.open_tab("/chase")
+    office.click("mill")
+    office.click("Enter its answer")
+    office.click("We buy them in")
+    office.type("Material 1", "Cotton")
+    type_source(office, 1, 1, "factory")
+    office.click("Send answer")
+    expect office.screen().contains("That would make a supply loop")
+    type_source(office, 1, 1, "farm")
+    office.click("Send answer")
+    expect office.texts(css(".purchases a")) == ["farm"]
+      and office.screen().contains("Entered by Admin")
+
+    tab = joined("mill").open_tab("/")
+    expect tab.has_text(css(".alert"), "This answer was entered for you")
+    tab.click("We're the origin")
+    tab.click("Save changes")
+    expect tab.has_text(css(".alert"), "You answered on")
+    office.reload()
+    expect office.is_visible("Nothing. It has declared itself the origin.")
+  })
+}
+
+test "the brand doesn't overwrite an answer that arrives while it's typing one" {
+  play(() => {
+    admin = brand_with(["factory"])
+    office = admin.open_tab("/businesses/{id_of(admin, "factory")}/answer")
+    office.click("We're the origin")
+    factory = answered("factory", [["mill"]])
+    wait(each(0s, 15s))
+    office.click(css("footer button"))
+    expect saved_answer(factory) == buying("factory", [["mill"]])
+  })
+}
+
+test "a supplier can't read or fill in a form as the brand does, even its own source's" {
+  play(() => {
+    admin = brand_with(["factory"])
+    factory = answered("factory", [["mill"]])
+    mill = id_of(admin, "mill")
+    expect factory.send(Server.on_behalf.form(mill)) fails e and e.kind is :forbidden
+    answering = Server.on_behalf.answer(mill, Edit.of(none, some(origin("mill"))))
+    expect factory.send(answering) fails e and e.kind is :forbidden
+    expect admin.send(Server.on_behalf.form("nobody")) fails e and e.kind is :not_found
+  })
+}

@@ -1,0 +1,24 @@
+// A distant mill may answer by phone and never sign in, so the brand can fill in its form for it.
+import calls { Edit }
+import server/backend { Staff, Tx }
+import ../share/answer { Answer }
+import ./access
+import ./answering
+import ./forms { Form }
+import ./state { State }
+
+export query form(staff: Staff, db: State, id: Text) -> Form {
+  name = access.entry(staff, db, id).name
+  forms.form_of(db, id, access.reply(staff, db, id), suggested_name: name)
+}
+
+export mutation answer(
+  staff: Staff,
+  edit db: State,
+  edit tx: Tx,
+  id: Text,
+  answer: Edit<Answer?>,
+) -> Answer? {
+  _ = access.entry(staff, db, id)
+  answering.save(edit db, edit tx, id, access.reply(staff, db, id), answer)
+}
