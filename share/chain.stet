@@ -9,6 +9,9 @@ pub data Source { position: Size, named_as: Text }
 // The sources are alternatives, so any one of them is enough.
 pub data Material { name: Text, sources: List<Source> } where not sources.is_empty()
 
+// Another entry that the brand has said is the same business.
+pub data Duplicate { key id: Text, name: Text, address: Text }
+
 // A business has no materials if it's an origin, or if it hasn't answered.
 pub data Business {
   key id: Text,
@@ -21,6 +24,7 @@ pub data Business {
   answered_at: Moment? = none,
   answered_by: Text = "",
   materials: List<Material> = [],
+  duplicates: List<Duplicate> = [],
 }
 
 pub data Chain { businesses: List<Business> } where is_in_supply_order(businesses)

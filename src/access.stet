@@ -9,8 +9,18 @@ pub fn for_brand<T: Copy>(_: Staff, stored: Private<T>) -> T {
   stored.read(private_rows.read_as(stored.owner)) else never
 }
 
+// This refuses a duplicate, which only a screen that's out of date would ask for.
 pub fn entry(staff: Staff, db: State, id: Str) -> Entry {
+  if db.duplicates.has(id) {
+    fail calls.not_found("That business has been merged into another.")
+  }
+
   for_brand(staff, db.entries.get(id) else fail calls.not_found("There's no such business."))
+}
+
+pub fn duplicates(staff: Staff, db: State, kept_id: Str) -> List<(Text, Entry)> {
+  db.entries.get_all(db.duplicates_of(kept_id))
+    .map(((id, stored)) => (id, for_brand(staff, stored)))
 }
 
 pub fn reply(staff: Staff, db: State, id: Str) -> Reply? {
@@ -30,4 +40,10 @@ pub fn own_business(db: State, user: User) -> OwnBusiness? {
   reader = private_rows.read_as(id)
   entry = try db.entries.get(id)?.read(reader)
   OwnBusiness { id, entry, reply: db.replies.get(id)?.read(reader) }
+}
+
+// Whether this user was sent a form that someone else at their business now answers.
+pub fn is_former_contact(db: State, user: User) -> Bool {
+  person = db.people.get(user.id) else return false
+  db.entry_at(person.address) is some(id) and db.duplicates.has(id)
 }

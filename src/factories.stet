@@ -15,7 +15,7 @@ export mutation add(staff: Staff, edit db: State, edit tx: Tx, name: BusinessNam
 
   // One that a supplier has already named keeps its form.
   id = db.business_at("{address}") else answering.add_business(edit db, edit tx, name, address)
-  if db.factories.has(id) {
+  if db.is_factory(id) {
     fail calls.invalid("One of your factories already has that address.", field: "address")
   }
 
@@ -28,4 +28,5 @@ export mutation add(staff: Staff, edit db: State, edit tx: Tx, name: BusinessNam
 export mutation remove(staff: Staff, edit db: State, id: Text) {
   _ = access.entry(staff, db, id)
   db.factories.remove(id)
+  for duplicate in db.duplicates_of(id) { db.factories.remove(duplicate) }
 }

@@ -17,13 +17,14 @@ pub data Form {
   is_saved_by_contact: Bool,
 }
 
-pub type OwnForm = not_asked | open(Form)
+pub type OwnForm = not_asked | handed_over | open(Form)
 
 export query mine(user: User, db: State) -> OwnForm {
+  if access.is_former_contact(db, user) { return :handed_over }
   own = access.own_business(db, user) else return :not_asked
 
   // What a customer called a supplier is part of that customer's answer, so it isn't suggested.
-  suggested_name = if db.factories.has(own.id) { some(own.entry.name) } else { none }
+  suggested_name = if db.is_factory(own.id) { some(own.entry.name) } else { none }
   :open(form_of(db, own.id, own.reply, suggested_name))
 }
 
@@ -36,7 +37,7 @@ pub fn form_of(db: State, id: Str, reply: Reply?, suggested_name: BusinessName?)
   Form {
     brand_name: db.brand_name else "",
     suggested_name,
-    is_factory: db.factories.has(id),
+    is_factory: db.is_factory(id),
     answer: reply?.answer,
     saved_at: reply?.saved_at,
     is_saved_by_contact: reply is some(saved) and db.business_of(saved.author_id) == id,

@@ -26,6 +26,7 @@ fn numbered_sources(db: State, ids: [Text]) -> List<List<Int>> {
   for number, id in ids { numbers[id] = number }
 
   ids.map(id => {
+    if db.duplicates.has(id) { return [] }  // Its answer doesn't count.
     sources = db.replies.get(id)?.read(private_rows.read_as(id))?.answer.sources() else []
     sources.filter_map(source => numbers.get(try db.business_at("{source.address}")))
   })

@@ -2,7 +2,7 @@
 import unicode
 import server/backend { Staff }
 import ../share/answer
-import ../share/chain { Business, Chain, Material, Source }
+import ../share/chain { Business, Chain, Duplicate, Material, Source }
 import ./access
 import ./account
 import ./loops
@@ -16,31 +16,35 @@ data Traced { id: Text, reply: Reply?, named_as: Text? }
 pub fn chain_in(staff: Staff, db: State) -> Chain {
   var businesses = List<Business>(), positions = Map<Text, Size>()
   for traced in reverse trace_upstream(staff, db) {
-    entry = access.entry(staff, db, traced.id)
-    is_factory = db.factories.has(traced.id)
-    answer = traced.reply?.answer
-    given_name: Text = if not is_factory and traced.named_as is some(name) {
-      name
-    } else {
-      entry.name
-    }
-
     positions[traced.id] = businesses.size
-    businesses.push(Business {
-      id: traced.id,
-      name: unicode.trim(answer?.name else given_name),
-      location: unicode.trim(answer?.location else ""),
-      address: "{entry.address}",
-      is_factory,
-      asked_at: entry.asked_at,
-      reminded_at: entry.reminded_at,
-      answered_at: traced.reply?.saved_at,
-      answered_by: account.name_of(db, traced.reply?.author_id else ""),
-      materials: (answer?.materials() else []).map(listed => linked(db, positions, listed)),
-    })
+    businesses.push(described(staff, db, traced, positions))
   }
 
   Chain { businesses }
+}
+
+// `positions` has those of the business's sources.
+fn described(staff: Staff, db: State, traced: Traced, positions: Map<Text, Size>) -> Business {
+  Traced { id, reply, named_as } = traced
+  (entry, is_factory) = (access.entry(staff, db, id), db.is_factory(id))
+  given_name: Text = if not is_factory and named_as is some(name) { name } else { entry.name }
+  Business {
+    id,
+    name: unicode.trim(reply?.answer.name else given_name),
+    location: unicode.trim(reply?.answer.location else ""),
+    address: "{entry.address}",
+    is_factory,
+    asked_at: entry.asked_at,
+    reminded_at: entry.reminded_at,
+    answered_at: reply?.saved_at,
+    answered_by: account.name_of(db, reply?.author_id else ""),
+    materials: (reply?.answer.materials() else []).map(listed => linked(db, positions, listed)),
+    duplicates: access.duplicates(staff, db, id).map(((other_id, other)) => Duplicate {
+      id: other_id,
+      name: other.name,
+      address: "{other.address}",
+    }),
+  }
 }
 
 // Returns the factories and all that they draw on, with each customer before its sources. That
@@ -48,7 +52,8 @@ pub fn chain_in(staff: Staff, db: State) -> Chain {
 fn trace_upstream(staff: Staff, db: State) -> List<Traced> {
   var found = List<Traced>(), names = Map<Text, Text>()
   for id in reverse loops.in_supply_order(db) {
-    if not db.factories.has(id) and not names.has(id) { continue }
+    is_in_chain = not db.duplicates.has(id) and (db.is_factory(id) or names.has(id))
+    if not is_in_chain { continue }
     reply = access.reply(staff, db, id)
     for source in reply?.answer.sources() else [] { names[id_of(db, source)] = source.name }
     found.push(Traced { id, reply, named_as: names.get(id) })

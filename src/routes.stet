@@ -4,6 +4,7 @@ import server/http
 import ./account
 import ./account_mail
 import ./brand
+import ./duplicates
 import ./factories
 import ./form_mail
 import ./forms
@@ -25,6 +26,7 @@ pub fn config() -> http.Config {
 pub fn add(edit router: backend.Router) {
   account.add_routes(edit router)
   brand.add_routes(edit router)
+  duplicates.add_routes(edit router)
   factories.add_routes(edit router)
   forms.add_routes(edit router)
   mapping.add_routes(edit router)

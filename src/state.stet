@@ -35,6 +35,12 @@ pub EntryIndexes is store.Indexes<Text, Private<Entry>> {
 // A business's latest answer. `ever_named` has the addresses in its earlier answers too.
 pub data Reply { answer: Answer, author_id: Text, saved_at: Moment, ever_named: List<Email> }
 
+pub data DuplicateIndexes { kept: store.Index<Text> }
+
+pub DuplicateIndexes is store.Indexes<Text, Text> {
+  fn add_keys(edit self, _duplicate_id: Text, kept_id: Text) { @kept.add(kept_id) }
+}
+
 // A private row's key and its owner are both the id of the business that it's about.
 pub type State {
   pub brand_name: BusinessName? = none,
@@ -42,16 +48,31 @@ pub type State {
   pub entries: store.Table<Text, Private<Entry>, store.InMemory, EntryIndexes> = store.Table(),
   pub factories: store.Table<Text, Moment> = store.Table(),  // when each became one, by its id
   pub replies: store.Table<Text, Private<Reply>> = store.Table(),
+
+  // For each entry that has been merged, the id of the one that was kept.
+  pub duplicates: store.Table<Text, Text, store.InMemory, DuplicateIndexes> = store.Table(),
 }
 
-// Returns the id of the business whose form goes to this address.
-pub fn State.business_at(self, address: Str) -> Text? {
-  @entries.find(it => it.address, address)?.0
+pub fn State.entry_at(self, address: Str) -> Text? { @entries.find(it => it.address, address)?.0 }
+
+// Returns the id of the business that an address stands for, after any merge.
+pub fn State.business_at(self, address: Str) -> Text? { @kept_for(try @entry_at(address)) }
+
+fn State.kept_for(self, id: Str) -> Text { @duplicates.get(id) else id }
+
+pub fn State.duplicates_of(self, kept_id: Str) -> List<Text> {
+  @duplicates.all_with_key(it => it.kept, kept_id).keys()
 }
 
-// Returns the id of the business that this account answers for.
+// A factory that's merged keeps its row, so that an undo brings it back as one.
+pub fn State.is_factory(self, id: Str) -> Bool {
+  @factories.has(id) or @duplicates_of(id).any(duplicate => @factories.has(duplicate))
+}
+
+// Returns the id of the business that this account answers for. A merge never makes that another.
 pub fn State.business_of(self, user_id: Str) -> Text? {
-  @business_at((try @people.get(user_id)).address)
+  id = try @entry_at((try @people.get(user_id)).address)
+  if @duplicates.has(id) { none } else { id }
 }
 
 pub State is store.Tables
@@ -77,7 +98,7 @@ pub State is saved_state.Stored {
   // This runs after every change, whichever mutation, job or sign-up made it. If a rule is broken,
   // nothing is saved. Each is tested in state.tests.
   fn rules(before: State, after: State, edit tx: saved_state.Tx) {
-    State { brand_name, people, entries, factories, replies } = after
+    State { brand_name, people, entries, factories, replies, duplicates } = after
     is_brand = tx.role >= Role.manager.rank
 
     kept_name =
@@ -97,6 +118,7 @@ pub State is saved_state.Stored {
     // A supplier's answer adds the sources that it names, and that's all.
     only_adds_sources = entries.all_old_rows(before.entries, _ => false)
       and factories.all_changes(before.factories, (_, _, _) => false)
+      and duplicates.all_changes(before.duplicates, (_, _, _) => false)
     kept_directory =
       tx.keeps_rule("only the brand edits its directory", is_brand or only_adds_sources)
     proved require kept_directory
@@ -117,7 +139,7 @@ pub State is saved_state.Stored {
 
   // These are true of all the rows, and a new release tests them on the rows that it starts with.
   fn invariants(before: State, after: State, edit checks: saved_state.Checks) {
-    State { entries, replies, .. } = after
+    State { entries, replies, duplicates, .. } = after
 
     keeps_owners = entries.all_changes(before.entries, (id, _, entry) => entry?.owner == id)
       and replies.all_changes(
@@ -135,8 +157,19 @@ pub State is saved_state.Stored {
 
     checks.guard_rule("every source that's named has a form", sources_are_asked)
 
+    merges_are_direct = duplicates.all_changes(before.duplicates, (id, _, kept_id) => {
+      kept = kept_id else return true
+      entries.has(id)
+        and entries.has(kept)
+        and not duplicates.has(kept)
+        and after.duplicates_of(id).is_empty()
+    })
+
+    checks.guard_rule("a duplicate leads straight to a business that's kept", merges_are_direct)
+
     is_chain_unchanged = entries.all_changes(before.entries, (_, _, _) => false)
       and replies.all_changes(before.replies, (_, _, _) => false)
+      and duplicates.all_changes(before.duplicates, (_, _, _) => false)
     checks.guard_rule(
       "the chain has no loop",
       is_chain_unchanged or loops.caught(after).is_empty(),

@@ -63,6 +63,7 @@ test "only the brand edits its directory" {
   expect is_allowed(user_id, current => put_entry(edit current, "bo", "Renamed")) == is_brand
   expect is_allowed(user_id, current => current.factories.put("bo", Moment.epoch())) == is_brand
   expect is_allowed(user_id, current => current.factories.remove("ann")) == is_brand
+  expect is_allowed(user_id, current => current.duplicates.put("ann", "bo")) == is_brand
 }
 
 test "only its contact or the brand changes an answer" {
@@ -93,7 +94,17 @@ test "every source that's named has a form" {
   })
 }
 
+test "a duplicate leads straight to a business that's kept" {
+  expect not is_allowed("mia", current => current.duplicates.put("ann", each("ann", "nobody")))
+  expect not is_allowed("mia", current => {
+    put_entry(edit current, "cy")
+    current.duplicates.put("cy", "ann")
+    current.duplicates.put("ann", "bo")
+  })
+}
+
 test "the chain has no loop" {
   (author, source) = (each("bo", "mia"), each("ann", "bo"))
   expect not is_allowed(author, current => put_reply(edit current, "bo", author, source))
+  expect not is_allowed("mia", current => current.duplicates.put("bo", "ann"))
 }

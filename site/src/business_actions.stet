@@ -2,11 +2,14 @@
 import icons { Icon }
 import widgets/dialog
 import widgets/menus
-import ../../share/chain { Business }
+import ../../share/chain { Business, Chain }
 import ../../src/factories
 import ./chase_screen { Reminder }
+import ./merge_dialog { MergeDialog }
 
-pub view BusinessActions(business: Business) {
+pub view BusinessActions(chain: Chain, business: Business) {
+  var is_merging = false
+
   action remove_factory() {
     skip if running
 
@@ -24,9 +27,13 @@ pub view BusinessActions(business: Business) {
     </a>
     <menus.Menu aria-label="More" class="icon">
       view label() { <Icon name={icons.ellipsis}/> }
+      <menus.MenuItem on.click={@is_merging = true}>"Merge with a duplicate…"</menus.MenuItem>
       if business.is_factory {
         <menus.MenuItem on.click={remove_factory()}>"Remove from your factories…"</menus.MenuItem>
       }
     </menus.Menu>
   </div>
+  if @is_merging {
+    <MergeDialog chain={chain} business={business} on.close={@is_merging = false}/>
+  }
 }

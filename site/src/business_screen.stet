@@ -1,6 +1,7 @@
 // One business as the brand sees it: its answer, its customers and what it has at stake.
 import locale
 import ../../share/chain { Business, Chain, Material }
+import ../../src/duplicates
 import ../../src/mapping
 import ./business_actions { BusinessActions }
 import ./chain_map { headline }
@@ -38,7 +39,7 @@ view Profile(chain: Chain, position: Int) {
         <span>{@business.address}</span>
       </p>
     </hgroup>
-    <BusinessActions business={@business}/>
+    <BusinessActions chain={chain} business={@business}/>
   </header>
   <p class="alert" class.danger={not chain.factories_stopped_by(position).is_empty()}>
     <span>
@@ -50,6 +51,7 @@ view Profile(chain: Chain, position: Int) {
     <Customers chain={chain} position={position}/>
     <Threats chain={chain} position={position}/>
   </div>
+  if not @business.duplicates.is_empty() { <Duplicates business={@business}/> }
 }
 
 view Purchases(chain: Chain, business: Business) {
@@ -126,6 +128,28 @@ view Threats(chain: Chain, position: Int) {
     <ul class="list threats">
       for threat in @threats {
         <li><div><BusinessLink business={threat}/><small>{threat.location}</small></div></li>
+      }
+    </ul>
+  </section>
+}
+
+view Duplicates(business: Business) {
+  <section>
+    <h2>"Also listed as"</h2>
+    <p class="muted">
+      "An answer that names one of these addresses counts as naming {business.name}."
+    </p>
+    <ul class="list duplicates">
+      for duplicate in business.duplicates {
+        <li>
+          <div>{duplicate.name}<small>{duplicate.address}</small></div>
+          <button
+            aria-label="Separate {duplicate.address}"
+            on.click={await Server.duplicates.separate(duplicate.id)}
+          >
+            "Separate"
+          </button>
+        </li>
       }
     </ul>
   </section>

@@ -18,6 +18,10 @@ view FormScreen() at "/form" in Shell {
         <Introduction asked={asked}/>
         <Questionnaire asked={asked}/>
       }
+      :handed_over => {
+        <h1>"There's nothing for you to fill in"</h1>
+        <p>"The brand is taking your business's answer from another contact."</p>
+      }
       :not_asked => {
         <h1>"There's no form for you yet"</h1>
         <p>

@@ -1,0 +1,31 @@
+// One mill that's named under two addresses looks like two, which hides just what the brand is
+// looking for. A merge counts both names as the business that's kept. It changes no answer and
+// opens no form to anyone, so a mistaken one can be undone and gives nothing away.
+import calls
+import server/backend { Staff }
+import ./access
+import ./loops
+import ./state { State }
+
+export mutation merge(staff: Staff, edit db: State, duplicate_id: Text, kept_id: Text) {
+  (_, _) = (access.entry(staff, db, duplicate_id), access.entry(staff, db, kept_id))
+  if duplicate_id == kept_id { fail calls.invalid("Choose two different businesses.") }
+  if db.replies.has(duplicate_id) and not db.replies.has(kept_id) {
+    fail calls.invalid("Only the other one has answered. Keep that one, so that its answer counts.")
+  }
+
+  for id in db.duplicates_of(duplicate_id) { db.duplicates.put(id, kept_id) }
+  db.duplicates.put(duplicate_id, kept_id)
+  if not loops.caught(db).is_empty() {
+    fail calls.invalid("That would make a supply loop, since one of them supplies the other.")
+  }
+}
+
+// Undoes a merge. The duplicate's own answer then counts again, if it has one.
+export mutation separate(_: Staff, edit db: State, duplicate_id: Text) {
+  if not db.duplicates.has(duplicate_id) { fail calls.invalid("They're already separate.") }
+  db.duplicates.remove(duplicate_id)
+  if not loops.caught(db).is_empty() {
+    fail calls.invalid("That would make a supply loop, since its old answer would count again.")
+  }
+}

@@ -1,0 +1,111 @@
+import test_tabs { css }
+import server/scenarios { TestClient }
+import ./account { joined }
+import ./helpers { answered, brand_with, buying, id_of, origin, saved_answer, submit }
+import ./main { play }
+import ./mapping
+import ./forms
+
+with scenarios
+
+fn merge_by_name(admin: TestClient, duplicate: Str, kept: Str) {
+  admin.send(Server.duplicates.merge(id_of(admin, duplicate), id_of(admin, kept)))
+}
+
+fn names_in_chain(admin: TestClient) -> List<Text> {
+  admin.send(Server.mapping.whole_chain()).businesses.map(it => it.name).sorted()
+}
+
+test "a merge reveals a mill that had two names, and can be undone" with test_tabs {
+  play(() => {
+    tab = brand_with(["north", "south"]).open_tab("/businesses")
+    answered("north", [["mill", "exports"]])
+    answered("south", [["exports"]])
+    answered("mill", [])
+    tab.reload()
+    tab.click("exports")
+    tab.click("More")
+    tab.click("Merge with a duplicate…")
+    tab.type(css("[name=other_id]"), "mil")
+    tab.click("mill (mill@example.com)")
+    tab.click("Next")
+    expect tab.is_checked("Keep mill@example.com") and tab.is_disabled("Keep exports@example.com")
+    tab.click("Merge")
+    expect tab.has_text(css(".alert"), "If mill closed, every one of your 2 factories would stop.")
+
+    tab.click("north")
+    expect tab.texts(css(".purchases li"))
+      == ["Material 1 from mill or mill (as “exports”) One source"]
+    tab.back()
+    tab.click("Separate exports@example.com")
+    expect tab.has_text(css(".alert"), "If mill closed, no factory would stop.")
+  })
+}
+
+test "a merge closes the duplicate's form, and doesn't open the other to its contact" {
+  play(() => {
+    admin = brand_with(["factory"])
+    factory = answered("factory", [["mill", "impostor"]])
+    (mill, impostor) = (answered("mill", [["farm"]]), answered("impostor", [["dyer"]]))
+    impostor_id = id_of(admin, "impostor")
+    merge_by_name(admin, "impostor", "mill")
+    expect names_in_chain(admin) == ["factory", "farm", "mill"]
+    expect impostor.send(Server.forms.mine()) == :handed_over
+    expect submit(impostor, origin("mill")) fails e and e.kind is :forbidden
+    expect saved_answer(mill) == buying("mill", [["farm"]])
+    expect saved_answer(factory) == buying("factory", [["mill", "impostor"]])
+
+    admin.send(Server.duplicates.separate(impostor_id))
+    expect saved_answer(impostor) == buying("impostor", [["dyer"]])
+  })
+}
+
+test "a loop is refused whether a merge, an answer after one or an undo would make it" {
+  play(() => {
+    admin = brand_with(["factory"])
+    answered("factory", [["weaver"], ["old"]])
+    answered("weaver", [["mill"]])
+    answered("old", [["dyer"]])
+    expect merge_by_name(admin, "mill", "factory") fails e and e.message.contains("supply loop")
+
+    old_id = id_of(admin, "old")
+    merge_by_name(admin, "old", "weaver")
+    expect submit(joined("mill"), buying("mill", [["old"]])) fails e
+      and e.message.contains("supply loop")
+    answered("dyer", [["old"]])
+    expect admin.send(Server.duplicates.separate(old_id)) fails e
+      and e.message.contains("supply loop")
+  })
+}
+
+test "a factory that's merged still counts as one, however many merges follow" {
+  play(() => {
+    admin = brand_with(["sewer", "knitter"])
+    answered("sewer", [["first", "second"]])
+    knitter_id = id_of(admin, "knitter")
+    merge_by_name(admin, "knitter", "first")
+    merge_by_name(admin, "first", "second")
+    [second, _] =
+      admin.send(Server.mapping.whole_chain()).businesses else panic("two should be left")
+    expect second.is_factory and second.duplicates.size == 2
+
+    admin.send(Server.duplicates.separate(knitter_id))
+    factories = admin.send(Server.mapping.whole_chain()).businesses.filter(it => it.is_factory)
+    expect factories.map(it => it.name).sorted() == ["knitter", "sewer"]
+  })
+}
+
+test "a merge from a screen that's out of date is refused, with the reason" {
+  play(() => {
+    admin = brand_with(["factory"])
+    answered("factory", [["east", "west"]])
+    (east, west) = (id_of(admin, "east"), id_of(admin, "west"))
+    answered("east", [])
+    expect admin.send(Server.duplicates.merge(east, west)) fails e
+      and e.message.contains("Keep that one")
+    expect admin.send(Server.duplicates.merge(east, east)) fails e and e.kind is :invalid
+    admin.send(Server.duplicates.merge(west, east))
+    expect admin.send(Server.duplicates.merge(east, west)) fails e
+      and e.message.contains("has been merged")
+  })
+}
