@@ -2,9 +2,11 @@
 // looking for. A merge counts both names as the business that's kept. It changes no answer and
 // opens no form to anyone, so a mistaken one can be undone and gives nothing away.
 import calls
-import server/backend { Staff }
+import server/backend { Staff, Tx }
 import ./access
+import ./lookalikes
 import ./loops
+import ./mapping
 import ./state { State }
 
 export mutation merge(staff: Staff, edit db: State, duplicate_id: Text, kept_id: Text) {
@@ -28,4 +30,23 @@ export mutation separate(_: Staff, edit db: State, duplicate_id: Text) {
   if not loops.caught(db).is_empty() {
     fail calls.invalid("That would make a supply loop, since its old answer would count again.")
   }
+}
+
+pub type Pair = lookalikes.Pair
+
+export query suggestions(staff: Staff, db: State) -> List<Pair> {
+  lookalikes.in_chain(mapping.chain_in(staff, db))
+    .filter(pair => not db.dismissed.has((pair.first_id, pair.second_id)))
+}
+
+// Says that two businesses only look alike, so they aren't suggested again.
+export mutation dismiss(
+  staff: Staff,
+  edit db: State,
+  edit tx: Tx,
+  first_id: Text,
+  second_id: Text,
+) {
+  (_, _) = (access.entry(staff, db, first_id), access.entry(staff, db, second_id))
+  db.dismissed.put((first_id, second_id), tx.now)
 }

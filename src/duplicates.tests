@@ -109,3 +109,22 @@ test "a merge from a screen that's out of date is refused, with the reason" {
       and e.message.contains("has been merged")
   })
 }
+
+test "lookalikes are suggested until the brand merges them or tells them apart" with test_tabs {
+  play(() => {
+    admin = brand_with(["factory"])
+
+    // There are enough, even after the merge, for example.com to count as a mail provider.
+    answered("factory", [["mill", "mill-ltd"], ["farm", "the-farm"], ["dyer", "printer"]])
+    tab = admin.open_tab("/map")
+    expect tab.has_text(css(".alert"), "2 pairs of businesses may be the same")
+    tab.click("Review")
+    expect tab.texts(css(".lookalikes a")).sorted() == ["farm", "mill", "mill-ltd", "the-farm"]
+    tab.click("farm@example.com and the-farm@example.com are different")
+    tab.click("Merge mill@example.com and mill-ltd@example.com")
+    tab.click("Keep mill-ltd@example.com")
+    tab.click("Merge")
+    expect tab.texts(css(".duplicates small")) == ["mill@example.com"]
+    expect admin.send(Server.duplicates.suggestions()).is_empty()
+  })
+}

@@ -51,6 +51,9 @@ pub type State {
 
   // For each entry that has been merged, the id of the one that was kept.
   pub duplicates: store.Table<Text, Text, store.InMemory, DuplicateIndexes> = store.Table(),
+
+  // When the brand said that two businesses only look alike, by their ids in order.
+  pub dismissed: store.Table<(Text, Text), Moment> = store.Table(),
 }
 
 pub fn State.entry_at(self, address: Str) -> Text? { @entries.find(it => it.address, address)?.0 }
@@ -98,7 +101,7 @@ pub State is saved_state.Stored {
   // This runs after every change, whichever mutation, job or sign-up made it. If a rule is broken,
   // nothing is saved. Each is tested in state.tests.
   fn rules(before: State, after: State, edit tx: saved_state.Tx) {
-    State { brand_name, people, entries, factories, replies, duplicates } = after
+    State { brand_name, people, entries, factories, replies, duplicates, dismissed } = after
     is_brand = tx.role >= Role.manager.rank
 
     kept_name =
@@ -119,6 +122,7 @@ pub State is saved_state.Stored {
     only_adds_sources = entries.all_old_rows(before.entries, _ => false)
       and factories.all_changes(before.factories, (_, _, _) => false)
       and duplicates.all_changes(before.duplicates, (_, _, _) => false)
+      and dismissed.all_changes(before.dismissed, (_, _, _) => false)
     kept_directory =
       tx.keeps_rule("only the brand edits its directory", is_brand or only_adds_sources)
     proved require kept_directory

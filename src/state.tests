@@ -64,6 +64,8 @@ test "only the brand edits its directory" {
   expect is_allowed(user_id, current => current.factories.put("bo", Moment.epoch())) == is_brand
   expect is_allowed(user_id, current => current.factories.remove("ann")) == is_brand
   expect is_allowed(user_id, current => current.duplicates.put("ann", "bo")) == is_brand
+  expect is_allowed(user_id, current => current.dismissed.put(("ann", "bo"), Moment.epoch()))
+    == is_brand
 }
 
 test "only its contact or the brand changes an answer" {

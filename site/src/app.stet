@@ -10,6 +10,7 @@ import ./business_screen
 import ./businesses_screen
 import ./chase_screen
 import ./form_screen
+import ./lookalikes_screen
 import ./map_screens
 import ./people_screen
 import ./reset_screens

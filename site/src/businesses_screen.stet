@@ -3,10 +3,12 @@ import fields
 import extra/data_table { DataTable, FilterOption }
 import ../../share/chain { Chain }
 import ../../src/brand
+import ../../src/duplicates
 import ../../src/mapping
 import ./add_factory { AddFactoryButton }
 import ./brand_form { BrandForm }
 import ./layout { Shell }
+import ./lookalikes_screen { LookalikesNotice }
 import ./wording { NameCell, Standing, standing_of, StandingBadge }
 
 data Row {
@@ -24,6 +26,7 @@ Row is fields.Fields
 view BusinessesScreen() at "/businesses" in Shell {
   live brand_name = await Server.brand.name()
   live chain = await Server.mapping.whole_chain()
+  live lookalikes = await Server.duplicates.suggestions()
   live columns = [
     data_table.column("name", "Business", also_shows: ["address"]),
     data_table.column("kind", "Kind", filter: true),
@@ -45,6 +48,7 @@ view BusinessesScreen() at "/businesses" in Shell {
       </hgroup>
       <AddFactoryButton/>
     </header>
+    <LookalikesNotice count={@lookalikes.size}/>
     <DataTable
       table={@table}
       label="Businesses"

@@ -1,14 +1,17 @@
 // The brand's first screen, which draws its chain, and the same for a made-up one.
 import ../../share/example { example_chain }
 import ../../src/brand
+import ../../src/duplicates
 import ../../src/mapping
 import ./add_factory { AddFactoryButton }
 import ./brand_form { BrandForm }
 import ./chain_map { ChainMap }
 import ./layout { Shell }
+import ./lookalikes_screen { LookalikesNotice }
 
 view MapScreen(edit closed: Text = "", edit factory: Text = "") at "/map" in Shell {
   live chain = await Server.mapping.whole_chain()
+  live lookalikes = await Server.duplicates.suggestions()
   live brand_name = await Server.brand.name()
 
   <title>"Map"</title>
@@ -30,6 +33,7 @@ view MapScreen(edit closed: Text = "", edit factory: Text = "") at "/map" in She
     </main>
   } else {
     <main class="flow map-page">
+      <LookalikesNotice count={@lookalikes.size}/>
       <ChainMap chain={@chain} closed_id={edit @closed} factory_id={edit @factory}>
         <AddFactoryButton/>
       </ChainMap>

@@ -1,0 +1,29 @@
+import ../share/chain { Material, Source, business }
+
+fn at(name: Str, address: Str) -> Business { Business { ..business(name), address } }
+
+fn summary(businesses: List<Business>) -> List<Text> {
+  in_chain(Chain { businesses }).map(it => "{it.first_id} / {it.second_id}: {it.likeness.name}")
+}
+
+test "a name is the same whatever its case, punctuation or legal form" {
+  expect plain_name(each("Indus Mill", "THE INDUS-MILL (Pvt.) Ltd", "Indus Mill, S.p.A."))
+    == "indusmill"
+  expect plain_name("Indus Dyes") != plain_name("Indus Mill")
+}
+
+test "a pair is suggested once, for its name or else its domain" {
+  expect summary([at("Mill Ltd", "a@mill.pk"), at("Mill", "b@mill.pk"), at("Exports", "c@mill.pk")])
+    == ["Mill / Mill Ltd: name", "Exports / Mill: domain", "Exports / Mill Ltd: domain"]
+}
+
+test "what a customer calls a source counts as its name" {
+  materials = [Material { name: "Yarn", sources: [Source { position: 0, named_as: "Mill" }] }]
+  customer = Business { ..business("Weaver"), materials }
+  expect summary([business("Holdings"), business("Mill"), customer]) == ["Holdings / Mill: name"]
+}
+
+test "sharing a mail provider isn't a likeness" {
+  expect summary([at("Mill", "a@gmail.com"), at("Farm", "b@gmail.com")]).is_empty()
+  expect summary(List.filled_by(6, i => at("Farm {i}", "{i}@post.example"))).is_empty()
+}
