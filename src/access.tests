@@ -37,7 +37,7 @@ test "only staff can tell what a member's email address is" with scenarios {
 
 const only_for_the_brand = """
   /_calls/people/* /_calls/brand/* /_calls/factories/* /_calls/mapping/* /_calls/reminders/*
-  /_calls/on_behalf/* /_calls/duplicates/*
+  /_calls/on_behalf/* /_calls/duplicates/* /_calls/contacts/*
   """
 
 // List what a lower role may use after `except`, so that a route that's added later is refused too.

@@ -4,6 +4,7 @@ import server/http
 import ./account
 import ./account_mail
 import ./brand
+import ./contacts
 import ./duplicates
 import ./factories
 import ./form_mail
@@ -26,6 +27,7 @@ pub fn config() -> http.Config {
 pub fn add(edit router: backend.Router) {
   account.add_routes(edit router)
   brand.add_routes(edit router)
+  contacts.add_routes(edit router)
   duplicates.add_routes(edit router)
   factories.add_routes(edit router)
   forms.add_routes(edit router)

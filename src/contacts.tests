@@ -1,0 +1,41 @@
+import test_tabs { css }
+import server/scenarios { checkpoint }
+import ./account { joined }
+import ./form_mail { letters_to }
+import ./helpers { address_of, answered, brand_with, buying, id_of, origin, saved_answer, submit }
+import ./main { play }
+
+with scenarios
+
+test "a new contact takes over the form, and the chain stays joined" with test_tabs {
+  play(() => {
+    admin = brand_with(["factory"])
+    answered("factory", [["mill"]])
+    (former, since) = (answered("mill", [["farm"]]), checkpoint())
+    tab = admin.open_tab("/businesses/{id_of(admin, "mill")}")
+    tab.click("More")
+    tab.click("Change its contact…")
+    tab.type("New contact's email", "farm@example.com")
+    tab.click("Send the form")
+    expect tab.has_text(css("dialog"), "That address has a form of its own.")
+    tab.type("New contact's email", "successor@example.com")
+    tab.click("Send the form")
+    expect tab.texts(css(".customers a")) == ["factory"]
+    expect tab.texts(css(".duplicates small")) == ["mill@example.com"]
+
+    expect letters_to("successor", since).size == 1
+    expect saved_answer(joined("successor")) == buying("mill", [["farm"]])
+    expect former.open_tab("/").is_visible("There's nothing for you to fill in")
+    expect submit(former, origin("mill")) fails e and e.kind is :forbidden
+  })
+}
+
+test "a contact isn't replaced from a screen that shows an earlier one" {
+  play(() => {
+    admin = brand_with(["factory"])
+    (id, seen) = (id_of(admin, "factory"), Seen.of(Text("factory@example.com")))
+    admin.send(Server.contacts.change(id, seen, address_of("ann")))
+    expect admin.send(Server.contacts.change(id, seen, address_of("bo"))) fails e
+      and e.code == "changed_elsewhere"
+  })
+}
