@@ -57,7 +57,12 @@ view PairRow(chain: Chain, pair: Pair) {
       "They're different"
     </button>
     if @is_merging {
-      <MergeDialog chain={chain} business={first} other={second} on.close={@is_merging = false}/>
+      <MergeDialog
+        chain={chain}
+        business={first}
+        other={copy second}
+        on.close={@is_merging = false}
+      />
     }
   </li>
 }

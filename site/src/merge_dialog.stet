@@ -37,6 +37,7 @@ view PickForm(chain: Chain, business: Business, on.pick: Text, on.close) {
 
   fn pick(other_id: Text) { on.pick(other_id) }
 
+  // allow(unchecked-edit): this only picks a business, and saves nothing.
   <form on.submit={pick(form)}>
     <label>
       "The same business is also listed as"
@@ -69,6 +70,7 @@ view KeepForm(first: Business, second: Business, on.close) {
     router.push("/businesses/{kept_id}")
   }
 
+  // allow(unchecked-edit): the choice replaces no saved value, and the server checks both businesses.
   <form on.submit={await merge(form)}>
     <fieldset class="choices">
       <legend>"Whose contact answers for both?"</legend>
