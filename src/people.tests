@@ -1,6 +1,6 @@
 import test_tabs { open_tab }
 import server/scenarios { TestClient, anonymous, checkpoint }
-import ./account { mailed_code, signed_in }
+import ./account { joined, mailed_code, signed_in }
 import ./main { play }
 import ./people
 import ./reset
@@ -24,6 +24,7 @@ test "an admin invites a sourcing manager, demotes them, and disables them"
   play(() => {
     (office, since) = (signed_in("admin").open_tab("/"), checkpoint())
     office.click("People")
+    office.click("Invite a colleague")
     office.type("Their name", "ann")
     office.type("Their email", "ann@example.com")
     office.type("Their role", "manager")
@@ -32,10 +33,23 @@ test "an admin invites a sourcing manager, demotes them, and disables them"
 
     ann = signed_in("ann")
     expect ann.send(Server.people.list()).size == 2
-    office.click("Make ann@example.com supplier")
+    office.click("Change ann@example.com")
+    office.click("Change to supplier")
     expect ann.send(Server.people.list()) fails e and e.kind is :forbidden
-    office.click("Disable ann@example.com")
+    office.click("Change ann@example.com")
+    office.click("Disable")
     expect ann.send(Server.people.list()) fails e and e.kind is :signed_out
+  })
+}
+
+test "an admin is asked before a supplier is shown the whole chain" with scenarios, test_tabs {
+  play(() => {
+    (mill, office) = (joined("mill"), signed_in("admin").open_tab("/people"))
+    office.click("Change mill@example.com")
+    office.click("Change to sourcing manager")
+    is_confirmed = each(true, false)
+    office.click(if is_confirmed { "Let them" } else { "Cancel" })
+    expect mill.send(Server.account.me()).is_staff == is_confirmed
   })
 }
 

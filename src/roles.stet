@@ -5,9 +5,9 @@ import calls
 // The gap in the ranks is for roles that are added later, since a saved rank can't change its
 // meaning.
 pub table Role | rank: Int | label: Str {
-  supplier     | 0         | "supplier"
-  manager      | 1         | "sourcing manager"
-  admin        | 5         | "admin"
+  supplier     | 0         | "Supplier"
+  manager      | 1         | "Sourcing manager"
+  admin        | 5         | "Admin"
 }
 
 pub fn with_rank(rank: Int) -> Role {
