@@ -6,6 +6,7 @@
 :root { --font-heading: "Iowan Old Style", "Palatino Linotype", Palatino, Georgia, serif }
 
 .shell > header { padding-inline: clamp(1rem, 3.2vw, 2.5rem) }
+main > .alert { max-width: none }
 
 /* Signing in */
 .sign-in { width: 100%; max-width: 24rem; margin-inline: auto }
@@ -44,11 +45,12 @@ fieldset[name=code] { display: contents }
 .welcome > .stack:first-child { font-size: 1.0625rem }
 .welcome > .stack:first-child h1 { font-size: clamp(2rem, 5vw, 3rem); line-height: 1.1 }
 
-.brand-form { align-items: end }
+.brand-form { display: grid; grid-template-columns: minmax(0, 22rem) auto; gap: .5rem; justify-content: start; align-items: end }
 
 /* Tables */
 .two-lines { display: grid; padding-block: .25rem }
-.two-lines > :first-child { font-weight: 600 }
+.two-lines > :first-child { font-weight: 600; justify-self: start }
+.two-lines > a:not(:hover) { text-decoration: none }
 .two-lines small { color: var(--muted-foreground) }
 
 /* The map */
@@ -66,7 +68,12 @@ fieldset[name=code] { display: contents }
 .worst .bar { grid-column: 1 / -1 }
 .bar { display: block; height: .3rem; border-radius: .15rem; background: linear-gradient(to right, var(--bar, var(--destructive)) var(--share), var(--accent) 0) }
 @media (width < 60rem) { .map { grid-template-columns: minmax(0, 1fr) } }
-.share { display: grid; grid-template-columns: auto 1fr; gap: .125rem .75rem; align-items: center; width: min(24rem, 100%); margin-inline-start: auto; padding-block: .25rem; text-align: start }
+.share { display: grid; grid-template-columns: auto 1fr; gap: .125rem .75rem; align-items: center; width: min(28rem, 100%); padding-block: .25rem; text-align: start }
 .share small { grid-column: 1 / -1 }
 .chase { --bar: var(--ring) }
 .reminder { display: flex; gap: .75rem; align-items: center; justify-content: space-between }
+
+/* One business */
+.facts { --gap: .25rem .625rem; margin-top: .5rem }
+.facts > span:not(.badge, :last-child)::after { content: "·"; margin-inline-start: .625rem }
+.lookalikes .pair { flex-basis: 18rem }

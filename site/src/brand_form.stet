@@ -9,7 +9,7 @@ pub view BrandForm(name: BusinessName?) {
   var draft = Draft.of(name)
 
   <form
-    class="row brand-form"
+    class="brand-form"
     edits={edit @draft}
     key={1}
     on.submit={

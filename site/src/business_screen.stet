@@ -30,7 +30,7 @@ view Profile(chain: Chain, position: Int) {
   <header>
     <hgroup>
       <h1>{@business.name}</h1>
-      <p class="row">
+      <p class="row facts">
         <StandingBadge standing={standing_of(@business)}/>
         <span>
           if @business.is_factory { "Your factory" } else { "Supplier" }

@@ -33,7 +33,10 @@ pub data Drawing {
 
 // A place in a column. In a business's own tier it holds its box, and in a later one it keeps a gap
 // open for its threads, so that none passes behind a box.
-data Slot { position: Int, is_box: Bool, y: Int = 0, linked: List<Int> = [] }
+// `left` and `right` have the slots that its threads lead to in the next columns.
+data Slot { position: Int, is_box: Bool, y: Int = 0, left: List<Int> = [], right: List<Int> = [] }
+
+type Side = left | right
 
 data Grid {
   slots: List<Slot> = [],
@@ -100,8 +103,8 @@ fn Grid.add_route(edit self, source: Int, customer: Int, tiers: [Int]) -> List<I
   for tier in reverse tiers[customer] + 1..=tiers[source] { route.push(@slot_for(source, tier)) }
   route.push(@slot_for(customer, tiers[customer]))
   for i in 1..route.size {
-    @slots[route[i - 1]].linked.push(route[i])
-    @slots[route[i]].linked.push(route[i - 1])
+    @slots[route[i - 1]].right.push(route[i])
+    @slots[route[i]].left.push(route[i - 1])
   }
 
   route
@@ -113,23 +116,26 @@ fn Slot.height(self) -> Int {
 
 fn Grid.height_of(self, column: [Int]) -> Int { column.sum(number => @slots[number].height()) }
 
-// Sorts each column by where its neighbors are, a few times over, which removes most crossings.
+// Sweeps to and fro, sorting each column to suit the one before, which removes most crossings.
 fn Grid.untangle(edit self, height: Int) {
   for i in 0..@columns.size { @spread(i, height) }
-  for _ in 0..8 {
-    for i in 0..@columns.size {
-      sorted = (copy @columns[i]).sorted_by(number => @pull_on(number))
-      @columns[i] = sorted
-      @spread(i, height)
-    }
+  for _ in 0..4 {
+    for i in 1..@columns.size { @sort_column(i, :right, height) }
+    for i in reverse 0..@columns.size - 1 { @sort_column(i, :left, height) }
   }
 }
 
-// A box that's linked to nothing sinks to the bottom, out of the way.
-fn Grid.pull_on(self, number: Int) -> Int {
-  linked = @slots[number].linked
-  if linked.is_empty() { return Int.max_value() }
-  linked.sum(other => @slots[other].y) / linked.size
+fn Grid.sort_column(edit self, column: Int, toward: Side, height: Int) {
+  sorted = (copy @columns[column]).sorted_by(number => @pull_on(@slots[number], toward))
+  @columns[column] = sorted
+  @spread(column, height)
+}
+
+// Where a slot would like to be. One that's linked to nothing sinks to the bottom, out of the way.
+fn Grid.pull_on(self, slot: Slot, toward: Side) -> Int {
+  if slot.left.is_empty() and slot.right.is_empty() { return Int.max_value() }
+  linked = if toward is :left { slot.left } else { slot.right }
+  if linked.is_empty() { slot.y } else { linked.sum(other => @slots[other].y) / linked.size }
 }
 
 // Shares out a column's spare room evenly.

@@ -37,7 +37,7 @@ pub view Shell(children: view()) in Layout {
 
   <div class="shell">
     <header>
-      <a class="brand" href="/">
+      <a class="brand" href="/" aria-label={app_name}>
         <Icon name={icons.spool}/>
         <span class="wide-only">{app_name}</span>
       </a>

@@ -14,7 +14,7 @@ pub view MergeDialog(chain: Chain, business: Business, other: Business? = none, 
   live second = other else chain.businesses.first_where(it => @picked_id == it.id)
 
   <dialog.Dialog aria-label="Merge" on.close={on.close()}>
-    <h2>"Merge {business.name} with its duplicate"</h2>
+    <h2>"Merge with a duplicate"</h2>
     if @second is some(second) {
       <KeepForm first={business} second={second} on.close={on.close()}/>
     } else {
@@ -40,7 +40,7 @@ view PickForm(chain: Chain, business: Business, on.pick: Text, on.close) {
   // allow(unchecked-edit): this only picks a business, and saves nothing.
   <form on.submit={pick(form)}>
     <label>
-      "The same business is also listed as"
+      "{business.name} is also listed as"
       <SearchableSelect
         name="other_id"
         options={@options}

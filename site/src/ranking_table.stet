@@ -58,7 +58,7 @@ pub view RankingTable(
     data_table.column("name", "Supplier", also_shows: ["address"]),
     data_table.column("rank", "Rank"),
     data_table.column("tier", "Tier"),
-    data_table.column("count", count_label, cell_class: "wrap", also_shows: ["factories"]),
+    data_table.column("factories", count_label, sortable: false, cell_class: "wrap"),
     data_table.column("last", last_label, has_data: false),
   ]
   live table = data_table.table(rows_of(chain, ranking), row => row.id, @columns)
@@ -68,7 +68,7 @@ pub view RankingTable(
     view cell(row, field) {
       match field {
         "name" => <NameCell id={row.id} name={row.name} address={row.address}/>
-        "count" => <span class="share">
+        "factories" => <span class="share">
           <b>"{row.count} of {@total}"</b>
           <i class="bar" style.--share="{100 * row.count / max(1, @total)}%"></i>
           <small class="muted">{row.factories}</small>
