@@ -62,7 +62,7 @@ test "the unanswered are ranked by the factories downstream, until they answer" 
 test "with no chain, each ranking says that it's empty" {
   play(() => {
     tab = brand_with([]).open_tab("/risks")
-    expect tab.is_visible("So far, no single supplier could stop a factory.")
+    expect tab.is_visible("So far, no supplier could stop a factory.")
     tab.click("To chase")
     expect tab.is_visible("No supplier owes you an answer.")
   })

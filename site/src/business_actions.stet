@@ -6,9 +6,9 @@ import widgets/menus
 import ../../share/chain { Business, Chain }
 import ../../src/contacts
 import ../../src/factories
-import ./chase_screen { Reminder }
 import ./layout { Field }
 import ./merge_dialog { MergeDialog }
+import ./reminder { Reminder }
 
 pub view BusinessActions(chain: Chain, business: Business) {
   var is_merging = false

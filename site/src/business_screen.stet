@@ -58,7 +58,9 @@ view Purchases(chain: Chain, business: Business) {
   <section>
     <h2>"What it buys"</h2>
     match standing_of(business) {
-      :waiting => <p class="muted">"It was asked on {locale.date_time(business.asked_at)}."</p>
+      :waiting => <p class="muted">
+        "That isn't known yet. It was asked on {locale.date_time(business.asked_at)}."
+      </p>
       :origin => <p>"Nothing. It has declared itself the origin."</p>
       :answered => <ul class="list purchases">
         for i, material in business.materials key i {
@@ -122,7 +124,9 @@ view Threats(chain: Chain, position: Int) {
 
   <section>
     <h2>"Whose closure would stop it"</h2>
-    if @threats.is_empty() {
+    if chain.businesses[position].answered_at is none {
+      <p class="muted">"That isn't known until it answers."</p>
+    } else if @threats.is_empty() {
       <p class="muted">"Nobody's, going by the answers so far."</p>
     }
     <ul class="list threats">

@@ -1,12 +1,9 @@
 // The businesses that haven't answered, in the order that's worth chasing them.
-import widgets/relative_time { RelativeTime }
-import widgets/toasts
-import ../../share/chain { Business }
 import ../../share/rankings
 import ../../src/mapping
-import ../../src/reminders
 import ./layout { Shell }
 import ./ranking_table { RankingTable }
+import ./reminder { Reminder }
 import ./wording { BusinessLink }
 
 view ChaseScreen() at "/chase" in Shell {
@@ -25,15 +22,7 @@ view ChaseScreen() at "/chase" in Shell {
         "These suppliers haven't answered. The more factories lie downstream, the more an answer could reveal."
       </p>
     </hgroup>
-    <RankingTable
-      chain={@chain}
-      ranking={@suppliers}
-      count_label="Factories downstream"
-      last_label="Form"
-      empty="No supplier owes you an answer."
-    >
-      view last(business) { <Reminder business={business}/> }
-    </RankingTable>
+    <RankingTable chain={@chain} ranking={@suppliers} subject={:unanswered}/>
     if not @factories.is_empty() {
       <section>
         <h2>"Factories that haven't answered"</h2>
@@ -52,26 +41,4 @@ view ChaseScreen() at "/chase" in Shell {
       </section>
     }
   </main>
-}
-
-pub view Reminder(business: Business) {
-  <span class="reminder">
-    <small class="muted">
-      if business.reminded_at is some(reminded_at) {
-        "Reminded " <RelativeTime at={reminded_at} is_past={true}/>
-      } else {
-        "Asked " <RelativeTime at={business.asked_at} is_past={true}/>
-      }
-    </small>
-    <button
-      class="small"
-      aria-label="Remind {business.name}"
-      on.click={
-        await Server.reminders.send(business.id)
-        toasts.show("A reminder is on its way to {business.address}.", kind: :success)
-      }
-    >
-      "Remind"
-    </button>
-  </span>
 }

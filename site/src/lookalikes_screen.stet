@@ -43,19 +43,21 @@ view PairRow(chain: Chain, pair: Pair) {
         <NameCell id={business.id} name={business.name} address={business.address}/>
       }
     </div>
-    <span class="badge">
-      if pair.likeness is :name { "Similar name" } else { "Same domain" }
+    <span class="row">
+      <span class="badge">
+        if pair.likeness is :name { "Similar name" } else { "Same domain" }
+      </span>
+      <button aria-label="Merge {first.address} and {second.address}" on.click={@is_merging = true}>
+        "Merge…"
+      </button>
+      <button
+        class="ghost"
+        aria-label="{first.address} and {second.address} are different"
+        on.click={await Server.duplicates.dismiss(first.id, second.id)}
+      >
+        "They're different"
+      </button>
     </span>
-    <button aria-label="Merge {first.address} and {second.address}" on.click={@is_merging = true}>
-      "Merge…"
-    </button>
-    <button
-      class="ghost"
-      aria-label="{first.address} and {second.address} are different"
-      on.click={await Server.duplicates.dismiss(first.id, second.id)}
-    >
-      "They're different"
-    </button>
     if @is_merging {
       <MergeDialog
         chain={chain}

@@ -3,6 +3,7 @@ import fields
 import extra/data_table
 import ../../share/chain { Business, Chain }
 import ../../share/rankings { Ranked }
+import ./reminder { Reminder }
 import ./wording { NameCell }
 
 pub data Row {
@@ -44,27 +45,25 @@ pub fn rows_of(chain: Chain, ranking: [Ranked]) -> List<Row> {
   rows
 }
 
-// `count_label` heads the column of bars, and `last` draws the final column, under `last_label`.
-pub view RankingTable(
-  chain: Chain,
-  ranking: List<Ranked>,
-  count_label: Str,
-  last_label: Str,
-  empty: Str,
-  last: view(Business),
-) {
+// `counted` heads the column of bars, and `offered` the last one.
+pub table Subject | counted: Str                | offered: Str | empty: Str {
+  risks           | "Factories that would stop" | "Map"        | "So far, no supplier could stop a factory."
+  unanswered      | "Factories downstream"      | "Form"       | "No supplier owes you an answer."
+}
+
+pub view RankingTable(chain: Chain, ranking: List<Ranked>, subject: Subject) {
   live total = chain.factories().size
   live columns = [
     data_table.column("name", "Supplier", also_shows: ["address"]),
     data_table.column("rank", "Rank"),
     data_table.column("tier", "Tier"),
-    data_table.column("factories", count_label, sortable: false, cell_class: "wrap"),
-    data_table.column("last", last_label, has_data: false),
+    data_table.column("factories", subject.counted, sortable: false, cell_class: "wrap"),
+    data_table.column("offer", subject.offered, has_data: false),
   ]
   live table = data_table.table(rows_of(chain, ranking), row => row.id, @columns)
 
   <data_table.Search table={@table}/>
-  <data_table.Table table={@table} label={count_label} empty={empty} class="ranking">
+  <data_table.Table table={@table} label={subject.counted} empty={subject.empty} class="ranking">
     view cell(row, field) {
       match field {
         "name" => <NameCell id={row.id} name={row.name} address={row.address}/>
@@ -73,8 +72,10 @@ pub view RankingTable(
           <i class="bar" style.--share="{100 * row.count / max(1, @total)}%"></i>
           <small class="muted">{row.factories}</small>
         </span>
-        "last" => if chain.position_of(row.id) is some(position) {
-          last(chain.businesses[position])
+        "offer" => if subject is :risks {
+          <a href="/map?closed={row.id}" aria-label="Show {row.name} on the map">"Show"</a>
+        } else if chain.position_of(row.id) is some(position) {
+          <Reminder business={chain.businesses[position]}/>
         }
         else => "{@table.cell_text(row, field)}"
       }

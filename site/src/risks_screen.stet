@@ -26,17 +26,7 @@ view RisksScreen() at "/risks" in Shell {
         <Icon name={icons.download}/>"Download"
       </button>
     </header>
-    <RankingTable
-      chain={@chain}
-      ranking={@risks}
-      count_label="Factories that would stop"
-      last_label="Map"
-      empty="So far, no single supplier could stop a factory."
-    >
-      view last(business) {
-        <a href="/map?closed={business.id}" aria-label="Show {business.name} on the map">"Show"</a>
-      }
-    </RankingTable>
+    <RankingTable chain={@chain} ranking={@risks} subject={:risks}/>
   </main>
 }
 

@@ -1,0 +1,27 @@
+// When a business was last sent its form, with a button that sends it again.
+import widgets/relative_time { RelativeTime }
+import widgets/toasts
+import ../../share/chain { Business }
+import ../../src/reminders
+
+pub view Reminder(business: Business) {
+  <span class="reminder">
+    <small class="muted">
+      if business.reminded_at is some(reminded_at) {
+        "Reminded " <RelativeTime at={reminded_at} is_past={true}/>
+      } else {
+        "Asked " <RelativeTime at={business.asked_at} is_past={true}/>
+      }
+    </small>
+    <button
+      class="small"
+      aria-label="Remind {business.name}"
+      on.click={
+        await Server.reminders.send(business.id)
+        toasts.show("A reminder is on its way to {business.address}.", kind: :success)
+      }
+    >
+      "Remind"
+    </button>
+  </span>
+}
