@@ -1,0 +1,81 @@
+#!/usr/bin/env python3
+"""Enters a chain of 1,000 businesses into the built server, restarts it, and reads the chain back."""
+import http.cookiejar
+import json
+import os
+import subprocess
+import time
+import urllib.error
+import urllib.request
+import uuid
+
+URL = os.environ["URL"]
+TIER_SIZES = [200, 400, 300, 99, 1]  # from the factories to the one mill behind them all
+browser = urllib.request.build_opener(urllib.request.HTTPCookieProcessor(http.cookiejar.CookieJar()))
+
+
+def start_server():
+    settings = {"ADMIN_EMAIL": "admin@example.com", "ADMIN_PASSWORD": "a-password", "DATA": "data"}
+    server = subprocess.Popen(
+        [os.environ["PROGRAM"]], env=os.environ | settings, stdout=subprocess.DEVNULL, stderr=subprocess.DEVNULL
+    )
+    for _ in range(600):
+        try:
+            browser.open(f"{URL}/healthz")
+            return server
+        except OSError:
+            time.sleep(0.1)
+    server.kill()
+    raise SystemExit("the server didn't start")
+
+
+def call(export, **arguments):
+    headers = {"content-type": "application/json", "origin": URL, "idempotency-key": str(uuid.uuid4())}
+    request = urllib.request.Request(f"{URL}/_calls/{export}", json.dumps(arguments).encode(), headers)
+    return json.loads(browser.open(request).read() or "null")
+
+
+def name_of(tier, number):
+    return f"t{tier}-{number}"
+
+
+def answer(business, source_names):
+    sources = [{"id": i, "name": name, "address": f"{name}@example.com"} for i, name in enumerate(source_names)]
+    supply = {"buys": [{"id": 0, "name": "Cloth", "sources": sources}]}
+    call("on_behalf/answer", id=business["id"], answer={"now": {"name": business["name"], "supply": supply}})
+
+
+def businesses_by_name():
+    return {business["name"]: business for business in call("mapping/whole_chain")["businesses"]}
+
+
+def enter_chain():
+    call("account/sign_in", email="admin@example.com", password="a-password")
+    call("brand/rename", name={"now": "Heron"})
+    for number in range(TIER_SIZES[0]):
+        call("factories/add", name=name_of(0, number), address=f"{name_of(0, number)}@example.com")
+    for tier, (size, next_size) in enumerate(zip(TIER_SIZES, TIER_SIZES[1:])):
+        known = businesses_by_name()
+        for number in range(size):
+            sources = {name_of(tier + 1, (2 * number + offset) % next_size) for offset in (0, 1)}
+            answer(known[name_of(tier, number)], sorted(sources))
+
+
+def check_chain():
+    known = businesses_by_name()
+    assert len(known) == sum(TIER_SIZES), len(known)
+    try:
+        answer(known[name_of(4, 0)], [name_of(0, 199)])
+    except urllib.error.HTTPError as refusal:
+        assert b"supply loop" in refusal.read()
+    else:
+        raise SystemExit("a loop through the whole chain was accepted")
+
+
+for step in (enter_chain, check_chain):
+    server = start_server()
+    try:
+        step()
+    finally:
+        server.terminate()
+        server.wait()
