@@ -68,6 +68,8 @@ fieldset[name=code] { display: contents }
 .worst .bar { grid-column: 1 / -1 }
 .bar { display: block; height: .3rem; border-radius: .15rem; background: linear-gradient(to right, var(--bar, var(--destructive)) var(--share), var(--accent) 0) }
 @media (width < 60rem) { .map { grid-template-columns: minmax(0, 1fr) } }
+/* A long chain is taller than the window, so its findings stay beside whatever is pressed. */
+@media screen and (width >= 60rem) { .map aside { position: sticky; top: 4.25rem; max-height: calc(100dvh - 5rem); overflow-y: auto } }
 .share { display: grid; grid-template-columns: auto 1fr; gap: .125rem .75rem; align-items: center; width: min(28rem, 100%); padding-block: .25rem; text-align: start }
 .share small { grid-column: 1 / -1 }
 .chase { --bar: var(--ring) }

@@ -36,7 +36,7 @@ test "the map opens on the mill that separate factories depend on" {
     expect boxes(tab, "stopped") == ["east", "needy", "seems-safe", "west"]
     expect boxes(tab, "waiting") == ["mill", "other", "silent"]
     expect boxes(tab, "factory") == ["needy", "safe", "seems-safe", "silent"]
-    expect findings(tab, "would-stop").sorted() == [
+    expect findings(tab, "would-stop") == [
       "needy Material 2: its only source stops",
       "seems-safe Material 1: both of its sources stop",
     ]
@@ -80,12 +80,16 @@ test "pressing a business shows its closure, which lasts through a reload" {
   })
 }
 
-test "the map narrows to one factory's suppliers" {
+test "the map narrows to one factory's suppliers, or to what would stop" {
   play(() => {
     tab = brand_with_hidden_mill().open_tab("/map")
-    tab.type("Show", "Only needy")
+    tab.type("Show", "Only needy and its suppliers")
     expect tab.texts(css(".business .name")).sorted() == ["mill", "needy", "other", "west"]
     expect tab.count(css(".thread")) == 3
+    tab.type("Show", "Only what would stop")
+    expect tab.texts(css(".business .name")).sorted()
+      == ["east", "mill", "needy", "seems-safe", "west"]
+    expect tab.count(css(".thread")) == 5
   })
 }
 

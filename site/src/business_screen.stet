@@ -6,7 +6,7 @@ import ../../src/mapping
 import ./business_actions { BusinessActions }
 import ./chain_map { headline }
 import ./layout { Shell }
-import ./wording { BusinessLink, standing_of, StandingBadge }
+import ./wording { BusinessLink, by_name, standing_of, StandingBadge }
 
 view BusinessScreen(id: Text) at "/businesses/{id}" in Shell {
   live chain = await Server.mapping.whole_chain()
@@ -94,9 +94,10 @@ view Purchase(chain: Chain, material: Material) {
 }
 
 view Customers(chain: Chain, position: Int) {
-  live customers = chain.businesses
-    .filter(it => not it.materials_from(position).is_empty())
-    .sorted_by(it => it.name[..])
+  live customers = by_name(
+    chain,
+    chain.positions().filter(it => not chain.businesses[it].materials_from(position).is_empty()),
+  )
 
   <section>
     <h2>"Who buys from it"</h2>
@@ -117,10 +118,8 @@ view Customers(chain: Chain, position: Int) {
 }
 
 view Threats(chain: Chain, position: Int) {
-  live threats = chain.upstream_of(position)
-    .filter(it => it != position and chain.stopped_by(it)[position])
-    .map(it => chain.businesses[it])
-    .sorted_by(it => it.name[..])
+  live upstream = chain.upstream_of(position).filter(it => it != position)
+  live threats = by_name(chain, @upstream.filter(it => chain.stopped_by(it)[position]))
 
   <section>
     <h2>"Whose closure would stop it"</h2>

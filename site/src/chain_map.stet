@@ -3,22 +3,21 @@ import ../../share/chain { Business, Chain }
 import ../../share/rankings { Ranked }
 import ./closure { Closure, closure_of }
 import ./diagram { Diagram }
-import ./wording { factory_count }
+import ./wording { by_name, factory_count }
 
-// `closed_id` is the business that's supposed to close, and starts as the worst one. `factory_id`
-// narrows the diagram to one factory's suppliers. `children` are the buttons for the header.
+// `closed_id` is the business that's supposed to close, and starts as the worst one. `focus`
+// narrows the diagram, and is "stopped" or a factory's id. `children` are the header's buttons.
 pub view ChainMap(
   chain: Chain,
   edit closed_id: Text,
-  edit factory_id: Text,
+  edit focus: Text,
   is_example: Bool = false,
   children: view(),
 ) {
   live risks = rankings.risks(chain)
   live closed = chain.position_of(@closed_id) else @risks.first()?.position
   live closure = closure_of(chain, @closed)
-  live shown =
-    chain.position_of(@factory_id).map(it => chain.upstream_of(it)) else chain.positions()
+  live shown = positions_to_show(chain, @closure, @focus)
 
   <header>
     <hgroup>
@@ -30,7 +29,7 @@ pub view ChainMap(
   <div class="map">
     <div class="stack">
       <div class="row">
-        <FactoryFilter chain={chain} factory_id={edit @factory_id}/>
+        <FocusChoice chain={chain} focus={edit @focus}/>
         <p class="muted">"Press any business to see what its closure would do."</p>
         if not is_example and @closed is some(position) {
           business = chain.businesses[position]
@@ -46,6 +45,12 @@ pub view ChainMap(
       }
     </aside>
   </div>
+}
+
+fn positions_to_show(chain: Chain, closure: Closure, focus: Str) -> List<Int> {
+  if chain.position_of(focus) is some(factory) { return chain.upstream_of(factory) }
+  is_narrowed = focus == "stopped" and closure.closed is not none
+  chain.positions().filter(position => closure.is_stopped[position] or not is_narrowed)
 }
 
 pub fn headline(chain: Chain, closed: Int?) -> Text {
@@ -78,36 +83,32 @@ fn coverage(chain: Chain) -> Text {
   "Answers so far: {answers} of {total}. Those still to come may show more."
 }
 
-view FactoryFilter(chain: Chain, edit factory_id: Text) {
-  <select aria-label="Show" value={edit @factory_id}>
-    <option value="">"All factories"</option>
-    for factory in chain.businesses.filter(it => it.is_factory).sorted_by(it => it.name[..]) {
-      <option value={factory.id}>"Only {factory.name}"</option>
+view FocusChoice(chain: Chain, edit focus: Text) {
+  <select aria-label="Show" value={edit @focus}>
+    <option value="">"The whole chain"</option>
+    <option value="stopped">"Only what would stop"</option>
+    for factory in by_name(chain, chain.factories()) {
+      <option value={factory.id}>"Only {factory.name} and its suppliers"</option>
     }
   </select>
 }
 
 view Consequences(chain: Chain, closed: Int, closure: Closure) {
-  live stopped = chain.factories_stopped_by(closed)
-  live spared = chain.factories_downstream_of(closed).filter(it => not closure.is_stopped[it])
+  live stopped = by_name(chain, chain.factories_stopped_by(closed))
+  live spared =
+    by_name(chain, chain.factories_downstream_of(closed).filter(it => not closure.is_stopped[it]))
 
   if not @stopped.is_empty() {
     <h2>"Would stop"</h2>
     <ul class="list would-stop">
-      for position in @stopped {
-        <StoppedFactory factory={chain.businesses[position]} closure={closure}/>
-      }
+      for factory in @stopped { <StoppedFactory factory={factory} closure={closure}/> }
     </ul>
   }
   if not @spared.is_empty() {
     <h2>"Would carry on"</h2>
     <ul class="list would-carry-on">
-      for position in @spared {
-        <li>
-          <div>
-            {chain.businesses[position].name}<small>"Draws on it, but has another route"</small>
-          </div>
-        </li>
+      for factory in @spared {
+        <li><div>{factory.name}<small>"Draws on it, but has another route"</small></div></li>
       }
     </ul>
   }

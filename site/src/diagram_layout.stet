@@ -44,7 +44,7 @@ data Grid {
   slot_numbers: Map<(Int, Int), Int> = Map(),  // by position and tier
 }
 
-// `shown` has the positions to draw, which have to include the sources of each.
+// `shown` has the positions to draw. A thread is drawn only if both of its ends are.
 pub fn draw(chain: Chain, shown: [Int]) -> Drawing {
   tiers = chain.tiers()
   tier_count = shown.map(position => tiers[position]).max() else 1
@@ -78,10 +78,11 @@ pub fn draw(chain: Chain, shown: [Int]) -> Drawing {
 
 // Each source and its customer, once, even if it supplies several materials.
 fn links_of(chain: Chain, shown: [Int]) -> List<(Int, Int)> {
+  is_shown = Set.of(shown)
   var links = Set<(Int, Int)>()
   for customer in shown {
     for source in chain.businesses[customer].sources() {
-      _ = links.add((source.position, customer))
+      if is_shown.has(source.position) { _ = links.add((source.position, customer)) }
     }
   }
 

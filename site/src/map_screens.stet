@@ -9,7 +9,7 @@ import ./chain_map { ChainMap }
 import ./layout { Shell }
 import ./lookalikes_screen { LookalikesNotice }
 
-view MapScreen(edit closed: Text = "", edit factory: Text = "") at "/map" in Shell {
+view MapScreen(edit closed: Text = "", edit focus: Text = "") at "/map" in Shell {
   live chain = await Server.mapping.whole_chain()
   live lookalikes = await Server.duplicates.suggestions()
   live brand_name = await Server.brand.name()
@@ -34,20 +34,20 @@ view MapScreen(edit closed: Text = "", edit factory: Text = "") at "/map" in She
   } else {
     <main class="flow map-page">
       <LookalikesNotice count={@lookalikes.size}/>
-      <ChainMap chain={@chain} closed_id={edit @closed} factory_id={edit @factory}>
+      <ChainMap chain={@chain} closed_id={edit @closed} focus={edit @focus}>
         <AddFactoryButton/>
       </ChainMap>
     </main>
   }
 }
 
-view ExampleScreen(edit closed: Text = "", edit factory: Text = "") at "/example" in Shell {
+view ExampleScreen(edit closed: Text = "", edit focus: Text = "") at "/example" in Shell {
   live chain = example_chain()
 
   <title>"An example"</title>
   <main class="flow map-page">
     <p class="alert primary">"This is an example, and its businesses are made up."</p>
-    <ChainMap chain={@chain} closed_id={edit @closed} factory_id={edit @factory} is_example={true}>
+    <ChainMap chain={@chain} closed_id={edit @closed} focus={edit @focus} is_example={true}>
       <a class="button" href="/map">"Back to your map"</a>
     </ChainMap>
   </main>

@@ -1,5 +1,5 @@
 // How the brand's screens describe a business.
-import ../../share/chain { Business }
+import ../../share/chain { Business, Chain }
 
 pub table Standing | label: Str      | tone: Literal {
   waiting          | "No answer yet" | "warning"
@@ -26,3 +26,7 @@ pub view NameCell(id: Str, name: Str, address: Str) {
 }
 
 pub fn factory_count(count: Int) -> Text { count.with_noun("factory", "factories") }
+
+pub fn by_name(chain: Chain, positions: [Int]) -> List<Business> {
+  positions.map(position => chain.businesses[position]).sorted_by(it => it.name.lower_ascii())
+}
