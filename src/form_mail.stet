@@ -55,7 +55,7 @@ fn text_of(letter: Letter, brand: Str, link: Href) -> Text {
 
     {link}
 
-    Create an account there with this address, {letter.to}, and your form will open.
+    Create an account or sign in there with this address, {letter.to}, and your form will open.
     Only {brand} sees your answer.
 
     """

@@ -4,6 +4,7 @@ import server/scenarios { anonymous, kill, start }
 import ./account { joined }
 import ./helpers { answered, answering_call, brand_with, buying, origin, saved_answer, submit }
 import ./main { play }
+import ./mapping
 
 with scenarios
 
@@ -22,6 +23,26 @@ test "a form opens for whoever is named, and for nobody else" {
     expect stranger.send(Server.forms.mine()) == :not_asked
     expect submit(stranger, origin("Stranger")) fails e and e.kind is :forbidden
     expect anonymous().send(Server.forms.mine()) fails e and e.kind is :signed_out
+  })
+}
+
+test "a contact who types their address in capitals still gets their form" {
+  play(() => {
+    _ = brand_with(["factory"])
+    expect joined("FACTORY").send(Server.forms.mine()) is :open(_)
+  })
+}
+
+test "an answer and its sources' forms are saved together, even if the server or its disk fails" {
+  play(() => {
+    admin = brand_with(["factory"])
+    factory = joined("factory")
+    same_call = factory.with_header("idempotency-key", "first-answer")
+    answering = answering_call(factory, buying("factory", [["east", "west"]]))
+    _ = simulate(() => same_call.post_call(answering))
+    expect admin.send(Server.mapping.whole_chain()).businesses.size is 1 | 3
+    _ = same_call.send(answering)
+    expect admin.send(Server.mapping.whole_chain()).businesses.size == 3
   })
 }
 

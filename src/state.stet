@@ -56,7 +56,10 @@ pub type State {
   pub dismissed: store.Table<(Text, Text), Moment> = store.Table(),
 }
 
-pub fn State.entry_at(self, address: Str) -> Text? { @entries.find(it => it.address, address)?.0 }
+// An entry's address is in lower case, but an account's is kept as it was typed.
+pub fn State.entry_at(self, address: Str) -> Text? {
+  @entries.find(it => it.address, address.lower_ascii())?.0
+}
 
 // Returns the id of the business that an address stands for, after any merge.
 pub fn State.business_at(self, address: Str) -> Text? { @kept_for(try @entry_at(address)) }
