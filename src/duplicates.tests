@@ -5,6 +5,7 @@ import ./helpers { answered, brand_with, buying, id_of, origin, saved_answer, su
 import ./main { play }
 import ./mapping
 import ./forms
+import ./factories
 
 with scenarios
 
@@ -92,6 +93,15 @@ test "a factory that's merged still counts as one, however many merges follow" {
     admin.send(Server.duplicates.separate(knitter_id))
     factories = admin.send(Server.mapping.whole_chain()).businesses.filter(it => it.is_factory)
     expect factories.map(it => it.name).sorted() == ["knitter", "sewer"]
+  })
+}
+
+test "removing a merged factory removes it under both its names" {
+  play(() => {
+    admin = brand_with(["north", "north-ltd"])
+    merge_by_name(admin, "north-ltd", "north")
+    admin.send(Server.factories.remove(id_of(admin, "north")))
+    expect names_in_chain(admin).is_empty()
   })
 }
 

@@ -106,6 +106,21 @@ test "a material or one of its sources can't be listed twice" {
   })
 }
 
+test "rows that share an id are refused, since the brand's page couldn't draw them" {
+  play(() => {
+    _ = brand_with(["factory"])
+    var materials = buying("factory", [["east"], ["west"]]).materials()
+    if each(true, false) {
+      materials[1].id = materials[0].id
+    } else {
+      materials[1].sources = materials[0].sources
+    }
+
+    expect submit(joined("factory"), Answer { name: "factory", supply: :buys(materials) }) fails e
+      and e.message.contains("rows got mixed up")
+  })
+}
+
 test "an answer from a screen that's out of date doesn't replace a newer one" {
   play(() => {
     _ = brand_with(["factory"])

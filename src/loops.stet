@@ -20,13 +20,13 @@ pub fn in_supply_order(db: State) -> List<Text> {
     .map(number => ids[number])
 }
 
-// Numbers the businesses as they come in `ids`, and gives each one's sources by those numbers.
+// Numbers the businesses as they come in `ids`, and gives each one's sources by those numbers. No
+// address leads to a duplicate, so the answer that one gave can't be part of a loop.
 fn numbered_sources(db: State, ids: [Text]) -> List<List<Int>> {
   var numbers = Map<Text, Int>()
   for number, id in ids { numbers[id] = number }
 
   ids.map(id => {
-    if db.duplicates.has(id) { return [] }  // Its answer doesn't count.
     sources = db.replies.get(id)?.read(private_rows.read_as(id))?.answer.sources() else []
     sources.filter_map(source => numbers.get(try db.business_at("{source.address}")))
   })

@@ -1,7 +1,7 @@
 // What the brand reads off its map. Each expected figure was worked out by hand.
 import test_tabs { BrowserTab, css }
 import server/scenarios { TestClient, becomes_true }
-import ./account { signed_in }
+import ./account { joined, signed_in }
 import ./helpers { answered, brand_with, buying, origin, submit }
 import ./main { play }
 
@@ -43,6 +43,8 @@ test "the map opens on the mill that separate factories depend on" {
     expect findings(tab, "would-carry-on") == ["safe Draws on it, but has another route"]
     expect tab.texts(css(".worst span"))
       == ["mill", "2 factories", "other", "1 factory", "west", "1 factory"]
+    expect tab.count(css(".bar[style*='50%']")) == 1 and tab.count(css(".bar[style*='25%']")) == 2
+    expect tab.texts(css(".tier")) == ["Tier 1", "Tier 2", "Tier 3"]
   })
 }
 
@@ -63,6 +65,28 @@ test "a thread shows whether it's the only source, and whether it breaks" {
     for (label, classes) in expected {
       expect tab.attribute(css("[aria-label='{label}']"), "class") == classes
     }
+  })
+}
+
+test "a thread is solid if any of its materials has no other source" {
+  play(() => {
+    admin = brand_with(["sewer"])
+    answered("sewer", [["mill"], ["mill", "other"]])
+    thread = css("[aria-label='mill to sewer: Material 1, Material 2']")
+    expect admin.open_tab("/map").attribute(thread, "class") == "thread broken"
+  })
+}
+
+test "a factory that supplies another is a risk too, and its long name is cut to fit" {
+  play(() => {
+    admin = brand_with(["sewer", "knitter"])
+    answered("sewer", [["knitter"]])
+    submit(joined("knitter"), origin("Örme Knitting and Finishing Works"))
+    tab = admin.open_tab("/map")
+    expect tab.is_visible(
+      "If Örme Knitting and Finishing Works closed, 1 other factory would stop."
+    )
+    expect boxes(tab, "closed") == ["Örme Knitting and Fi…"]
   })
 }
 

@@ -29,6 +29,7 @@ test "the risks are ranked by the factories that would stop, and lead to the map
       "2 | other | 2 | 1 of 4 | needy",
       "2 | west | 2 | 1 of 4 | needy",
     ]
+    expect tab.count(css(".bar[style*='50%']")) == 1 and tab.count(css(".bar[style*='25%']")) == 2
     tab.click("Show west on the map")
     expect tab.is_visible("If west closed, 1 of your 4 factories would stop.")
   })
