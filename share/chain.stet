@@ -146,6 +146,8 @@ fn Chain.other_factories(self, position: Int) -> List<Int> {
   @positions().filter(i => i != position and @businesses[i].is_factory)
 }
 
+// ## Finding one's way about
+
 pub fn Chain.positions(self) -> List<Int> { List.filled_by(@businesses.size, i => i) }
 
 // A business that supplies no other is in tier 1, and a source is one beyond its farthest customer.

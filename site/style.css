@@ -45,7 +45,9 @@ fieldset[name=code] { display: contents }
 .welcome > .stack:first-child { font-size: 1.0625rem }
 .welcome > .stack:first-child h1 { font-size: clamp(2rem, 5vw, 3rem); line-height: 1.1 }
 
-.brand-form { display: grid; grid-template-columns: minmax(0, 22rem) auto; gap: .5rem; justify-content: start; align-items: end }
+/* The brand's name */
+.brand-form { display: grid; grid-template-columns: minmax(0, 22rem) auto; gap: .5rem; justify-content: start }
+.brand-form > button { align-self: end }
 
 /* Tables */
 .two-lines { display: grid; padding-block: .25rem }
@@ -78,4 +80,5 @@ fieldset[name=code] { display: contents }
 /* One business */
 .facts { --gap: .25rem .625rem; margin-top: .5rem }
 .facts > span:not(.badge, :last-child)::after { content: "·"; margin-inline-start: .625rem }
+dialog [role=combobox] { width: 100% }
 .lookalikes .pair { flex-basis: 18rem }

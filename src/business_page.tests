@@ -56,6 +56,18 @@ test "the brand enters an answer for a supplier, who can then correct it" {
   })
 }
 
+test "an answer that the brand cancels isn't saved, or kept as a draft" {
+  play(() => {
+    office = brand_with(["factory"]).open_tab("/businesses")
+    office.click("factory")
+    office.click("Enter its answer")
+    office.click("We're the origin")
+    office.click("Cancel")
+    office.click("Enter its answer")
+    expect not office.is_checked("We're the origin")
+  })
+}
+
 test "the brand doesn't overwrite an answer that arrives while it's typing one" {
   play(() => {
     admin = brand_with(["factory"])
@@ -63,7 +75,7 @@ test "the brand doesn't overwrite an answer that arrives while it's typing one" 
     office.click("We're the origin")
     factory = answered("factory", [["mill"]])
     wait(each(0s, 15s))
-    office.click(css("footer button"))
+    office.click(css("footer .primary"))
     expect saved_answer(factory) == buying("factory", [["mill"]])
   })
 }

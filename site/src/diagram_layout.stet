@@ -5,6 +5,7 @@ import ../../share/chain { Chain }
 pub const box_width = 176
 pub const box_height = 48
 const column_gap = 60
+const column_step = box_width + column_gap
 const row_gap = 14
 const margin = 16
 const top = 44  // This leaves room for the columns' headings.
@@ -58,9 +59,9 @@ pub fn draw(chain: Chain, shown: [Int]) -> Drawing {
   height = max(least_height, grid.columns.map(column => grid.height_of(column)).max() else 0)
   grid.untangle(height)
 
-  width = max(tier_count, fewest_columns) * (box_width + column_gap) - column_gap + 2 * margin
-  columns =
-    List.filled_by(tier_count, i => width - margin - box_width - i * (box_width + column_gap))
+  width = max(tier_count, fewest_columns) * column_step - column_gap + 2 * margin
+  last_left = (width + tier_count * column_step - column_gap) / 2 - box_width
+  columns = List.filled_by(tier_count, i => last_left - i * column_step)
   Drawing {
     width,
     height: top + height + margin,

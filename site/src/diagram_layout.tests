@@ -1,5 +1,5 @@
 import ../../share/chain { Business, business }
-import ../../share/example { example_chain }
+import ./example { example_chain }
 
 type Picks = List<u8> where it.size <= 4
 type Customers = List<Picks> where it.size <= 25

@@ -1,11 +1,11 @@
 // The brand's first screen, which draws its chain, and the same for a made-up one.
-import ../../share/example { example_chain }
 import ../../src/brand
 import ../../src/duplicates
 import ../../src/mapping
 import ./add_factory { AddFactoryButton }
 import ./brand_form { BrandForm }
 import ./chain_map { ChainMap }
+import ./example { example_chain }
 import ./layout { Shell }
 import ./lookalikes_screen { LookalikesNotice }
 

@@ -34,6 +34,7 @@ view PickForm(chain: Chain, business: Business, on.pick: Text, on.close) {
     .filter(it => it.id != business.id)
     .map(it => Option { value: it.id, label: "{it.name} ({it.address})" })
     .filter(option => text_search.contains(option.label, @search))
+    .sorted_by(option => option.label.lower_ascii())
 
   fn pick(other_id: Text) { on.pick(other_id) }
 

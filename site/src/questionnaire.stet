@@ -58,6 +58,17 @@ pub view Questionnaire(asked: Form, on_behalf_of: Text? = none) {
     if @draft.supply.buys.is_on() { <MaterialList materials={edit @draft.supply.buys}/> }
     <drafts.Autosave name="answer"/>
     <footer>
+      if on_behalf_of is some(id) {
+        <button
+          type="button"
+          on.click={
+            form.reset()
+            router.push("/businesses/{id}")
+          }
+        >
+          "Cancel"
+        </button>
+      }
       <button class="primary">
         if asked.answer is none { "Send answer" } else { "Save changes" }
       </button>

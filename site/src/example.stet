@@ -1,5 +1,5 @@
 // A made-up chain, to show a brand what the answers will reveal. It's never saved.
-import ./chain { Business, Chain, Material, Source }
+import ../../share/chain { Business, Chain, Material, Source }
 
 data Builder { businesses: List<Business> = [] }
 
