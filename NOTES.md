@@ -5,7 +5,7 @@ The brief is silent on these. Each says what the app does today.
 
 - **When are two names the same business?** When they have the same email address. So one mill that's named under two addresses looks like two, until the brand merges them, and two mills that share an agent's address look like one.
 - **Does a supplier that hasn't answered ever stop?** Only if it's the one that closes, since nothing is known of what it needs. So the figures are the least that would stop, and more answers can raise them.
-- **May a refusal give anything away?** Refusing a loop has to tell a supplier that the source it named depends on it. It's told that much, and not through whom. A supplier could use that to test a guess at who its customers' customers are.
+- **May a refusal give anything away?** Refusing a loop has to tell a supplier that the source it named depends on it. It's told that much, and not through whom. A supplier could use that to test a guess at who lies downstream of it, including who named it.
 - **Does a factory that supplies another count itself?** No. The factories that it would stop, and those downstream of it, are the others.
 
 ## Rules that always hold
@@ -15,16 +15,28 @@ One server is for one brand.
 |-|-|-|
 | A visitor | The sign-in screen | Create an account, with a code that's mailed to their address |
 | A supplier, which includes a factory | The brand's name, and the one form that was sent to their address | Answer that form, and change their answer |
-| A sourcing manager | The whole chain, and the list of accounts | Name the brand, add and remove factories, send reminders, enter an answer for a supplier, merge duplicates, change a contact, and disable suppliers' accounts |
-| An admin | The same | The same, and give out roles |
+| A sourcing manager | The whole chain, and the list of accounts | Name the brand, add and remove factories, send reminders, enter an answer for a supplier, merge duplicates, change a contact, and invite or disable suppliers' accounts |
+| An admin | The same | The same, and invite colleagues and give out roles |
 
-1. A supplier sees only its own form. It isn't told who named it, what anyone else answered, or whether a source that it names was already known.
+1. A supplier sees only its own form. It isn't told who named it, what anyone else answered, or whether a source that it names was already known. The one exception is the refusal of a loop, above.
 2. Only a business's own contact, or the brand, can change its answer, and the answer says who did.
 3. Only the brand decides which businesses are its factories, who answers for each, and which are duplicates.
 4. An answer either lists materials, each with at least one source, or declares the business to be the origin.
-5. Every source that's named gets the same form, and there's one form for each address.
+5. Every source that's named gets the same form, and there's one form for each address, in any mix of capitals.
 6. The chain never has a loop. An answer or a merge that would make one is refused, and nothing of it is saved.
 7. A business stops only when it closes, or when every listed source of one of its materials has stopped.
 8. Unanswered suppliers are ranked by how many factories lie downstream of them. A factory counts once, however many routes lead to it, and whether or not it has an alternative.
 
 ## Other rules
+- No factory can be added until the brand has given its name, which heads each mail. A mail has nothing else that anyone typed, but for the address that it's sent to.
+- An address is mailed when it's first named, and after that only by a reminder. A business that hasn't answered can be reminded once in 24 hours.
+- A form has up to 30 materials, with up to 12 sources each. It can't list a material twice, or one address twice for a material. Over its life it can name 400 different addresses.
+- A factory may declare itself the origin too. An answer can be changed, but not withdrawn.
+- A business goes by the name in its own answer. Until then it goes by the brand's name for a factory, or by a customer's for a supplier.
+- A supplier that no factory's chain leads to any more leaves the brand's screens. It isn't told, its form stays open, and its answer comes back if it's named again.
+- A business that supplies no other is in tier 1, and a source is one tier beyond its farthest customer.
+- Businesses that tie share a rank. Among risks the nearer is listed first, and among the unanswered, the one that was asked earlier. Factories that haven't answered, and supply no other, are listed apart.
+- A merge keeps one contact and one answer, and closes the other's form. It never opens a form to anyone. If only one of the two has answered, that one is kept. If either is a factory, the merged business is. It can be undone, unless that would make a loop.
+- Two businesses are suggested as duplicates if their names differ only in case, punctuation or legal form, or if their addresses share a domain that isn't a mail provider's. A name or a domain that more than five share doesn't count.
+- A new contact takes over the form with any answer on it, and the old address still counts as that business in others' answers. An address that already has a form can't be made a contact.
+- An answer that hasn't been sent stays on the device through a reload, and is erased at a sign-out.
