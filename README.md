@@ -26,11 +26,10 @@ NOTES.md has the rules and the open questions. Start reading the code at share/c
 Joining the saved answers into a chain is only tested, against a plain model on generated answers. So are merges, the diagram and all else on the page, with examples. A script runs a chain of 1,000 businesses through the built server. Nothing checks that an answer is true.
 
 ## Stet's parts
-The page uses the look, data_table, zoomable, dialog, menus, toasts, combobox, relative_time and icons. It leaves these:
+The page uses the look, data_table, zoomable, dialog, menus, toasts, tooltips, combobox, relative_time and icons. It leaves these:
 - tree_view, since a chain isn't a tree. It would draw the shared mill once under each factory, and so hide that it's shared.
 - panes, since the findings are a narrow column that has to drop below the diagram on a phone.
 - MultiSelect for a material's sources, since each has a name and an address, and offering known suppliers would give them away.
-- tooltips, since the only hints are on shapes in the SVG, which have their own `<title>`.
 
 ## Putting it online
 Stet's pages are experimental.

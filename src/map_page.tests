@@ -87,6 +87,8 @@ test "a factory that supplies another is a risk too, and its long name is cut to
       "If Örme Knitting and Finishing Works closed, 1 other factory would stop."
     )
     expect boxes(tab, "closed") == ["Örme Knitting and Fi…"]
+    tab.hover(css(".business.closed"))
+    expect becomes_true(2s, () => tab.has_text(css("[role=tooltip]"), "Finishing Works"))
   })
 }
 

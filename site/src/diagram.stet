@@ -1,9 +1,12 @@
 // The chain as a picture, with one closure's effects marked on it.
 import extra/zoomable { Zoomable }
+import widgets/tooltips
 import ../../share/chain { Business, Chain }
 import ./closure { Closure, Effect }
 import ./diagram_layout { Box, box_height, box_width, Thread }
 import ./wording { standing_of }
+
+const longest_name = 21  // that fits in a box
 
 // `shown` has the positions to draw, and `on.choose` is given the id of a business that's pressed.
 pub view Diagram(chain: Chain, shown: List<Int>, closure: Closure, on.choose: Text) {
@@ -33,6 +36,7 @@ pub view Diagram(chain: Chain, shown: List<Int>, closure: Closure, on.choose: Te
       </svg>
     </Zoomable>
     <Legend/>
+    <tooltips.Tooltips/>
   </figure>
 }
 
@@ -49,9 +53,8 @@ view ThreadLine(chain: Chain, thread: Thread, is_broken: Bool) {
     d={thread.path()}
     role="img"
     aria-label={label}
-  >
-    <title>{label}</title>
-  </path>
+    data-tip={label}
+  />
 }
 
 view BusinessBox(business: Business, box: Box, effect: Effect, on.choose) {
@@ -63,17 +66,17 @@ view BusinessBox(business: Business, box: Box, effect: Effect, on.choose) {
     role="button"
     tabindex="0"
     aria-label="{business.name}: {caption(business, effect)}"
+    data-tip={if business.name.char_count() > longest_name { business.name }}
     aria-pressed={effect is :closed}
     on.click={on.choose()}
     on.keydown.enter={on.choose()}
     on.keydown.space={on.choose()}
   >
-    <title>{business.name}</title>
     <rect width={box_width} height={box_height} rx="7"/>
     if business.is_factory {
       <rect class="tag" x={box_width - 12} y="10" width="4" height="28" rx="2"/>
     }
-    <text class="name" x="12" y="20">{shortened(business.name, 21)}</text>
+    <text class="name" x="12" y="20">{shortened(business.name, longest_name)}</text>
     <text class="caption" x="12" y="37">{shortened(caption(business, effect), 26)}</text>
   </g>
 }
