@@ -8,6 +8,7 @@ pub data Ranked { key position: Int, factories: List<Int> }
 // two that tie, the one nearer to the factories comes first.
 pub fn risks(chain: Chain) -> List<Ranked> {
   claim has_most_first(result)
+  claim lists_businesses_once(chain, result)
   claim every risk in result {
     risk.factories == chain.factories_stopped_by(risk.position) and risk.factories.size > 0
   }
@@ -33,6 +34,7 @@ pub fn risks(chain: Chain) -> List<Ranked> {
 // two that tie, the one that was asked earlier comes first.
 pub fn unanswered(chain: Chain) -> List<Ranked> {
   claim has_most_first(result)
+  claim lists_businesses_once(chain, result)
   claim every waiting in result {
     waiting.factories == chain.factories_downstream_of(waiting.position)
   }
@@ -40,6 +42,14 @@ pub fn unanswered(chain: Chain) -> List<Ranked> {
   claim every position in 0..chain.businesses.size {
     (chain.businesses[position].answered_at is none)
       == any waiting in result { waiting.position == position }
+  }
+
+  // The server saves its times in whole milliseconds.
+  claim every i in 1..result.size {
+    (above, below) = (result[i - 1], result[i])
+    above.factories.size > below.factories.size
+      or chain.businesses[above.position].asked_at.ms()
+        <= chain.businesses[below.position].asked_at.ms()
   }
 
   var found = List<Ranked>()
@@ -59,4 +69,10 @@ pub fn unanswered(chain: Chain) -> List<Ranked> {
 
 spec fn has_most_first(ranking: [Ranked]) -> Bool {
   every i in 1..ranking.size { ranking[i - 1].factories.size >= ranking[i].factories.size }
+}
+
+// Each row is a business in the chain, and no business has two rows.
+spec fn lists_businesses_once(chain: Chain, ranking: [Ranked]) -> Bool {
+  ranking.all_distinct(row => row.position)
+    and every row in ranking { 0 <= row.position < chain.businesses.size }
 }
