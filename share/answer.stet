@@ -1,6 +1,7 @@
 // What a business says on the questionnaire. It has only what was typed, so a supplier can be shown
 // its own answer without learning anything about the rest of the chain.
 import email { Email }
+import ./names
 import ./names { BusinessName, Location, MaterialName }
 
 pub const max_materials = 30
@@ -30,3 +31,9 @@ pub fn Answer.materials(self) -> List<Material> {
 
 // The sources of all the materials. A business that supplies two of them comes twice.
 pub fn Answer.sources(self) -> List<Source> { @materials().flat_map(material => material.sources) }
+
+pub fn Answer.has_visible_names(self) -> Bool {
+  names.is_visible(@name) and @materials().all(material => {
+    names.is_visible(material.name) and material.sources.all(it => names.is_visible(it.name))
+  })
+}

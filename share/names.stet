@@ -10,3 +10,28 @@ pub type MaterialName = Text
     "Name the material, in up to 60 characters."
 
 pub type Location = Text where it.char_count() <= 60, "Keep the location to 60 characters."
+
+// Unicode counts these as letters or symbols, but they're drawn as nothing.
+const blank_glyphs = "\u{2800}\u{fffc}\u{13441}\u{13442}\u{1d159}"
+
+// Whether a name has anything in it that can be seen. This isn't in the types above, since a name
+// that an earlier release saved has to stay readable.
+pub fn is_visible(name: Str) -> Bool {
+  name.chars.any(c => {
+    unicode.is_printable(c)
+      and not c.is_space()
+      and not unicode.is_default_ignorable(c)
+      and unicode.mark_category(c) is none
+      and not blank_glyphs.chars.any(blank => blank == c)
+  })
+}
+
+// Two names have the same key if they differ only in case, or in characters that aren't drawn.
+pub fn key_of(name: Str) -> Text {
+  var drawn = ""
+  for c in name.chars {
+    if not unicode.is_default_ignorable(c) { drawn.push_char(c) }
+  }
+
+  unicode.name_key(drawn)
+}

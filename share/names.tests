@@ -2,3 +2,24 @@ test "a name that's only spaces of any kind is refused, since nobody could see i
   blank = each("", " ", "\u{3000}", "\u{a0}")
   expect BusinessName.of(blank) is none and MaterialName.of(blank) is none
 }
+
+test "a name can't be seen if it has only spaces, controls, fillers or marks" {
+  unseen = each(
+    "\u{200b}",
+    "\u{2060}",
+    "\u{ad}",
+    "\u{202e}",
+    "\u{3164}",
+    "\u{2800}",
+    "\u{fe0f}",
+    "\u{e0041}",
+    "\u{7}",
+    "\u{301}",
+  )
+  expect not is_visible(unseen) and not is_visible(" {unseen}\u{a0}{unseen}")
+  expect is_visible("{unseen}Mill")
+}
+
+test "a name in any script can be seen, even if it needs a joiner" {
+  expect is_visible(each("3", "&", "纺织厂", "कपड़ा", "نخ\u{200c}ریسی", "🧵"))
+}

@@ -1,13 +1,14 @@
 // Checks an answer and saves it, whether it comes from the supplier or from the brand.
 import calls { Edit }
 import email { Email }
-import unicode
 import server/backend { Tx }
 import server/private_rows { Private }
 import ../share/answer { Answer }
+import ../share/names
 import ../share/names { BusinessName }
 import ./form_mail
 import ./loops
+import ./naming
 import ./state { Entry, Reply, State }
 
 // Each new address is sent mail in the brand's name, so a form can't go on naming them for ever.
@@ -16,6 +17,7 @@ pub const max_addresses_named = 400
 // Returns the answer as it was saved. `earlier` is the reply that it replaces.
 pub fn save(edit db: State, edit tx: Tx, id: Str, earlier: Reply?, typed: Edit<Answer?>) -> Answer {
   answer = typed.over(earlier?.answer) else fail calls.invalid("Fill in the form first.")
+  check_names(answer)
   check_for_repeats(answer)
   ever_named = all_addresses_named(earlier, answer)
   for source in answer.sources() {
@@ -38,12 +40,24 @@ pub fn add_business(edit db: State, edit tx: Tx, name: BusinessName, address: Em
   id
 }
 
+fn check_names(answer: Answer) {
+  claim succeeds == answer.has_visible_names()
+
+  naming.check_visible(answer.name, field: "answer.name")
+  for row, material in answer.materials() {
+    naming.check_visible(material.name, field: "answer.supply.buys[{row}].name")
+    for column, source in material.sources {
+      naming.check_visible(source.name, field: "answer.supply.buys[{row}].sources[{column}].name")
+    }
+  }
+}
+
 // Either kind of repeat would misstate a risk. A material that's listed twice makes alternatives
 // look essential, and a source that's listed twice looks like an alternative to itself.
 fn check_for_repeats(answer: Answer) {
-  var names = Set<Text>(), material_ids = Set<Int>(), source_ids = Set<Int>()
+  var name_keys = Set<Text>(), material_ids = Set<Int>(), source_ids = Set<Int>()
   for row, material in answer.materials() {
-    if not names.add(unicode.name_key(material.name)) {
+    if not name_keys.add(names.key_of(material.name)) {
       fail calls.invalid(
         "You've listed this material already. Put all of its sources together.",
         field: "answer.supply.buys[{row}].name",

@@ -6,12 +6,15 @@ import server/private_rows { Private }
 import ../share/names { BusinessName }
 import ./access
 import ./answering
+import ./naming
 import ./state { Entry, State }
 
 export mutation add(staff: Staff, edit db: State, edit tx: Tx, name: BusinessName, address: Email) {
   if db.brand_name is none {
     fail calls.invalid("Enter your brand's name first, so that the factory knows who is asking.")
   }
+
+  naming.check_visible(name, field: "name")
 
   // One that a supplier has already named keeps its form.
   id = db.business_at("{address}") else answering.add_business(edit db, edit tx, name, address)

@@ -6,6 +6,7 @@ import server/private_rows { Private }
 import server/saved_state
 import server/store
 import ../share/answer { Answer }
+import ../share/names
 import ../share/names { BusinessName }
 import ./loops
 import ./roles { Role }
@@ -141,6 +142,25 @@ pub State is saved_state.Stored {
 
     kept_authors = tx.keeps_rule("an answer says who gave it, and isn't erased", is_signed)
     proved require kept_authors
+
+    // A former contact's entry is a copy, which keeps whatever name it had.
+    has_visible_names = (brand_name == before.brand_name or names.is_visible(brand_name else ""))
+      and people.all_new_values(
+        before.people,
+        person => person.name,
+        name => names.is_visible(name),
+      )
+      and entries.all_changes(before.entries, (id, old_entry, new_entry) => {
+        name = inside(new_entry else return true).name
+        names.is_visible(name)
+          or duplicates.has(id)
+          or (old_entry is some(was) and inside(was).name == name)
+      })
+      and replies.all_changes(before.replies, (_, _, reply) => {
+        inside(reply else return true).answer.has_visible_names()
+      })
+
+    tx.guard_rule("every new name can be seen", has_visible_names)
   }
 
   // These are true of all the rows, and a new release tests them on the rows that it starts with.

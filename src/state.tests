@@ -80,6 +80,17 @@ test "an answer says who gave it, and isn't erased" {
   expect not is_allowed(each("ann", "mia"), current => current.replies.remove("ann"))
 }
 
+test "every new name can be seen" {
+  name: BusinessName = each("Mill", "\u{2800}")
+  is_seen = name == "Mill"
+  expect is_allowed("mia", current => current.brand_name = name) == is_seen
+  expect is_allowed("mia", current => put_entry(edit current, each("bo", "cy"), name)) == is_seen
+  renamed = Person { name, address: "bo@example.com" }
+  expect is_allowed("bo", current => current.people.put("bo", renamed)) == is_seen
+  reply = Reply { answer: origin(name), author_id: "bo", saved_at: Moment.epoch(), ever_named: [] }
+  expect is_allowed("bo", current => current.replies.put("bo", Private("bo", reply))) == is_seen
+}
+
 test "a business keeps its entry, and owns its rows" {
   expect not is_allowed("mia", current => current.entries.remove("bo"))
   expect not is_allowed("mia", current => put_reply(edit current, "nobody", "mia"))
