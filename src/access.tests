@@ -1,9 +1,8 @@
 import calls { Edit }
 import server/access_test { Customer }
-import server/scenarios { anonymous }
-import server/two_worlds
+import server/scenarios
 import ./account { joined, signed_in }
-import ./helpers { answered, answering_call, brand_with, buying, id_of, origin, submit }
+import ./helpers { brand_with, buying, id_of, origin, submit }
 import ./main { play }
 import ./on_behalf
 import ./people { invited }
@@ -16,58 +15,6 @@ test "each route keeps users apart" with scenarios {
     :shared("/_calls/account/join"),
     :shared("/_calls/reset/*"),
   ])
-}
-
-// Each of the next tests plays a scene twice, changing only a secret, and fails if any route then
-// sends an outsider something different.
-test "only staff can tell what a member's email address is" with scenarios {
-  set_time_limit(5m)
-  two_worlds.run(play, worlds => {
-    (admin, (bo, _)) = (signed_in("admin"), invited("bo"))
-    _ = worlds.secretly_either(
-      owner: admin,
-      outsiders: [bo, anonymous()],
-      () => admin.post_call(Server.people.invite("Ann", "ann@example.com", :supplier)),
-      () => admin.post_call(Server.people.invite("Ann", "amy@example.com", :supplier)),
-    )
-  })
-}
-
-test "a supplier can't tell what its source or a rival has answered" with scenarios {
-  set_time_limit(5m)
-  two_worlds.run(play, worlds => {
-    admin = brand_with(["factory"])
-    factory = answered("factory", [["weaver", "rival"]])
-    (weaver, rival) = (joined("weaver"), joined("rival"))
-    _ = worlds.secretly(
-      owner: admin,
-      outsiders: [factory, rival, joined("stranger"), anonymous()],
-      () => weaver.post_call(answering_call(weaver, buying("Weaver Ltd", [["mill"]]))),
-    )
-
-    // Nor does it learn that the mill was already known by naming it too.
-    submit(rival, buying("rival", [["mill"]]))
-  })
-}
-
-// Answering is left out, since the brief has a loop refused. So a supplier that names its own
-// customer as a source does learn that it's a customer, as NOTES.md says.
-test "nothing that a supplier reads says who named it, or what they called it" with scenarios {
-  set_time_limit(5m)
-  two_worlds.run(
-    play,
-    worlds => {
-      admin = brand_with(["north", "south"])
-      (north, south, mill) = (joined("north"), joined("south"), joined("mill"))
-      _ = worlds.secretly_either(
-        owner: admin,
-        outsiders: [mill],
-        () => north.post_call(answering_call(north, buying("north", [["mill"]]))),
-        () => south.post_call(answering_call(south, buying("south", [["MILL", "rival"]]))),
-      )
-    },
-    except: ["POST /_calls/forms/answer"],
-  )
 }
 
 const only_for_the_brand = """

@@ -102,8 +102,9 @@ fn check_for_loops(db: State, id: Str, answer: Answer) {
   caught = loops.caught(db)
   for row, material in answer.materials() {
     for column, source in material.sources {
-      source_id = db.business_at("{source.address}") else continue
-      if source_id == id {
+      // An address that was merged into this business gets the usual refusal, which hides the
+      // merge.
+      if db.entry_at("{source.address}") == id {
         fail source_refusal(
           row,
           column,
@@ -111,7 +112,7 @@ fn check_for_loops(db: State, id: Str, answer: Answer) {
         )
       }
 
-      if caught.has(source_id) {
+      if db.business_at("{source.address}") is some(source_id) and caught.has(source_id) {
         fail source_refusal(
           row,
           column,

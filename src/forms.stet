@@ -23,8 +23,9 @@ export query mine(user: User, db: State) -> OwnForm {
   if access.is_former_contact(db, user) { return :handed_over }
   own = access.own_business(db, user) else return :not_asked
 
-  // What a customer called a supplier is part of that customer's answer, so it isn't suggested.
-  suggested_name = if db.is_factory(own.id) { some(own.entry.name) } else { none }
+  // What a customer called a supplier is part of that customer's answer, so it isn't suggested. One
+  // that's only a factory by a merge still has that name in its entry.
+  suggested_name = if db.factories.has(own.id) { some(own.entry.name) } else { none }
   :open(form_of(db, own.id, own.reply, suggested_name))
 }
 
