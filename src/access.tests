@@ -2,7 +2,8 @@ import calls { Edit }
 import server/access_test { Customer }
 import server/scenarios
 import ./account { joined, signed_in }
-import ./helpers { brand_with, buying, id_of, origin, submit }
+import ./forms
+import ./helpers { answering_call, brand_with, buying, id_of, origin, submit }
 import ./main { play }
 import ./on_behalf
 import ./people { invited }
@@ -15,6 +16,18 @@ test "each route keeps users apart" with scenarios {
     :shared("/_calls/account/join"),
     :shared("/_calls/reset/*"),
   ])
+}
+
+test "a contact who is disabled loses their form, until they're enabled" with scenarios {
+  play(() => {
+    (admin, (contact, id)) = (brand_with(["factory"]), invited("factory"))
+    answering = answering_call(contact, origin("factory"))
+    admin.send(Server.people.set_disabled(id, true))
+    expect contact.send(Server.forms.mine()) fails e and e.kind is :signed_out
+    expect contact.send(answering) fails e and e.kind is :signed_out
+    admin.send(Server.people.set_disabled(id, false))
+    expect signed_in("factory").send(answering) == origin("factory")
+  })
 }
 
 const only_for_the_brand = """
@@ -35,15 +48,22 @@ fn set_up_users(name: Str) -> Customer {
   expect signed_out.post("/_calls/sign_out", "").status() == 204
   ((clerk, _), (leaver, leaver_id)) =
     (invited("clerk-{name}", :manager), invited("left-{name}", :manager))
+  (demoted, demoted_id) = invited("demoted-{name}", :manager)
   _ = brand_with([name])
   submit(user, buying(name, [["weaver-{name}"]]))
   weaver = id_of(admin, "weaver-{name}")
-  _ = admin.send(Server.on_behalf.answer(weaver, Edit.of(none, some(origin("weaver-{name}")))))
+
+  // The managers who are about to leave have worked on this user's chain.
+  _ = leaver.send(Server.on_behalf.answer(weaver, Edit.of(none, some(origin("weaver-{name}")))))
+  for manager in [leaver, demoted] { _ = manager.send(Server.on_behalf.form(weaver)) }
   Customer {
     people: [user],
     staff: [copy admin, copy clerk],  // They may see every user's data.
     staff_only: [only_for_the_brand],
     refused: [(signed_out, "/_calls/account/me"), (clerk, only_for_admins)],
-    leavers: [(leaver, admin.new_call(Server.people.set_disabled(leaver_id, true)))],
+    leavers: [
+      (leaver, admin.new_call(Server.people.set_disabled(leaver_id, true))),
+      (demoted, admin.new_call(Server.people.set_role(demoted_id, :supplier))),
+    ],
   }
 }
