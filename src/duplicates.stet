@@ -16,17 +16,30 @@ export mutation merge(staff: Staff, edit db: State, duplicate_id: Text, kept_id:
     fail calls.invalid("Only the other one has answered. Keep that one, so that its answer counts.")
   }
 
-  for id in db.duplicates_of(duplicate_id) { db.duplicates.put(id, kept_id) }
+  for id in db.duplicates_of(duplicate_id) {
+    db.earlier_kept.put(id, (db.earlier_kept.get(id) else []) + [copy duplicate_id])
+    db.duplicates.put(id, kept_id)
+  }
+
   db.duplicates.put(duplicate_id, kept_id)
   if not loops.caught(db).is_empty() {
     fail calls.invalid("That would make a supply loop, since one of them supplies the other.")
   }
 }
 
-// Undoes a merge. The duplicate's own answer then counts again, if it has one.
+// Undoes a merge. The duplicate's own answer then counts again, if it has one, and the addresses
+// that counted as it before the merge do again.
 export mutation separate(_: Staff, edit db: State, duplicate_id: Text) {
-  if not db.duplicates.has(duplicate_id) { fail calls.invalid("They're already separate.") }
+  kept_id = db.duplicates.get(duplicate_id) else fail calls.invalid("They're already separate.")
   db.duplicates.remove(duplicate_id)
+  db.earlier_kept.remove(duplicate_id)
+  for id in db.duplicates_of(kept_id) {
+    earlier = db.earlier_kept.get(id) else continue
+    at = earlier.find(duplicate_id) else continue
+    db.earlier_kept.put(id, earlier[..at])
+    db.duplicates.put(id, duplicate_id)
+  }
+
   if not loops.caught(db).is_empty() {
     fail calls.invalid("That would make a supply loop, since its old answer would count again.")
   }

@@ -1,7 +1,9 @@
+import calls { Seen }
 import test_tabs { css }
 import server/scenarios { TestClient }
 import ./account { joined }
-import ./helpers { answered, brand_with, buying, id_of, origin, saved_answer, submit }
+import ./contacts
+import ./helpers { address_of, answered, brand_with, buying, id_of, origin, saved_answer, submit }
 import ./main { play }
 import ./mapping
 import ./forms
@@ -93,6 +95,21 @@ test "a factory that's merged still counts as one, however many merges follow" {
     admin.send(Server.duplicates.separate(knitter_id))
     factories = admin.send(Server.mapping.whole_chain()).businesses.filter(it => it.is_factory)
     expect factories.map(it => it.name).sorted() == ["knitter", "sewer"]
+  })
+}
+
+test "an undo gives a business back the address that its customers know it by" {
+  play(() => {
+    admin = brand_with(["north", "south"])
+    answered("north", [["mill"]])
+    answered("south", [["dyer"]])
+    mill_id = id_of(admin, "mill")
+    seen = Seen.of(Text("mill@example.com"))
+    admin.send(Server.contacts.change(mill_id, seen, address_of("successor")))
+    before = admin.send(Server.mapping.whole_chain())
+    merge_by_name(admin, "mill", "dyer")
+    admin.send(Server.duplicates.separate(mill_id))
+    expect admin.send(Server.mapping.whole_chain()) == before
   })
 }
 

@@ -1,98 +1,221 @@
-// Sends the server any run of answers, and compares what it does with a slow, plain model.
-import calls { Edit }
-import server/scenarios { TestClient }
-import ../share/chain { Business }
+// Sends the server any run of changes, and compares what it does with the plain model.
+import calls { Edit, Seen }
+import random
+import server/scenarios { Reply, TestClient, checkpoint }
+import ../share/answer { Answer }
+import ../share/chain { Business, Chain }
 import ../share/rankings
-import ./helpers { brand_with, buying, origin }
+import ../share/rankings { Ranked }
+import ./account { joined }
+import ./contacts
+import ./duplicates
+import ./factories
+import ./form_mail { letters_to }
+import ./forms
+import ./helpers { address_of, answering_call, brand_with, buying, origin }
 import ./main { play }
 import ./mapping
 import ./on_behalf
+import ./plain_model { Materials, Model, ModelAnswer, Outcome }
 
-type Number = Int where 0 <= it <= 6
-type Alternatives = List<Number> where 1 <= it.size <= 3
+// With so few addresses, the steps often meet at one.
+table Address {
+  b0
+  b1
+  b2
+  b3
+  b4
+  b5
+  b6
+  b7
+  b8
+}
+
+// The brand picks from what its screens show, so this counts round the chain or its duplicates.
+type Pick = Int where 0 <= it <= 8
+
+type Alternatives = List<Address> where 1 <= it.size <= 3
 type Needs = List<Alternatives> where it.size <= 2
-type Steps = List<(Number, Needs)> where it.size <= 12
 
-const factory_names: List<Text> = ["b0", "b1", "b2"]
+type Step =
+  | answer_own_form(Address, Needs)
+  | answer_on_behalf(Pick, Needs)
+  | merge(Pick, Pick)
+  | separate(Pick)
+  | change_contact(Pick, Address)
+  | add_factory(Address)
+  | remove_factory(Pick)
 
-// Each business that has answered, with the names of each of its materials' sources.
-type Answers = Map<Text, List<List<Text>>>
+type Steps = List<Step> where it.size <= 40
 
-// Spreads from `start` until nothing changes, to each business for which `follows` says so.
-fn spread(answers: Answers, start: Str, follows: fn([Text], [Text]) -> Bool) -> List<Text> {
-  var reached: List<Text> = [start]
-  for _ in 0..answers.size {
-    for name, materials in answers {
-      if not reached.has(name) and materials.any(sources => follows(sources, reached)) {
-        reached.push(name)
+// The server's clients, the model, and the chain as the server last sent it.
+data Trial { admin: TestClient, contacts: List<TestClient>, model: Model, chain: Chain }
+
+fn short(address: Str) -> Text { address.cut('@').0 }
+
+fn materials_of(needs: Needs) -> Materials {
+  needs.map(sources => Set.of(sources.map(it => Text(it.name))).into_list())
+}
+
+fn answer_of(materials: Materials) -> Answer {
+  if materials.is_empty() { origin("A business") } else { buying("A business", materials) }
+}
+
+// A 500 would mean that only a rule in state.stet had stopped the change.
+fn outcome_of(reply: Reply) -> Outcome {
+  if reply.status() == 200 { return :accepted }
+  expect reply.status() is 400 | 403
+  if reply.contains("supply loop") or reply.contains("its own source") {
+    :makes_loop
+  } else {
+    :refused
+  }
+}
+
+fn Trial.picked(self, pick: Pick) -> Business? {
+  if @chain.businesses.is_empty() { none } else { @chain.businesses[pick % @chain.businesses.size] }
+}
+
+// Returns the server's reply and the model's outcome, or none if there's nothing to pick.
+fn Trial.take_step(edit self, step: Step) -> (Reply, Outcome)? {
+  match step {
+    :answer_own_form(address, needs) => {
+      (contact, materials) = (@contacts[Int(address)], materials_of(needs))
+      reply = contact.post_call(answering_call(contact, answer_of(materials)))
+      (reply, @model.answer(address.name, ModelAnswer { materials, author: address.name }))
+    }
+    :answer_on_behalf(pick, needs) => {
+      (business, materials) = (try @picked(pick), materials_of(needs))
+      typed =
+        Edit.of(@admin.send(Server.on_behalf.form(business.id)).answer, some(answer_of(materials)))
+      reply = @admin.post_call(Server.on_behalf.answer(business.id, typed))
+      (reply, @model.answer(short(business.address), ModelAnswer { materials, author: "Admin" }))
+    }
+    :merge(first, second) => {
+      (duplicate, kept) = (try @picked(first), try @picked(second))
+      reply = @admin.post_call(Server.duplicates.merge(duplicate.id, kept.id))
+      (reply, @model.merge(short(duplicate.address), short(kept.address)))
+    }
+    :separate(pick) => {
+      shown = @chain.businesses.flat_map(it => it.duplicates)
+      duplicate = try shown.get(pick % max(1, shown.size))
+      reply = @admin.post_call(Server.duplicates.separate(duplicate.id))
+      (reply, @model.separate(short(duplicate.address)))
+    }
+    :change_contact(pick, address) => {
+      business = try @picked(pick)
+      seen = Seen.of(business.address)
+      reply = @admin.post_call(Server.contacts.change(business.id, seen, address_of(address.name)))
+      (reply, @model.change_contact(short(business.address), address.name))
+    }
+    :add_factory(address) => {
+      reply = @admin.post_call(Server.factories.add(address.name, address_of(address.name)))
+      (reply, @model.add_factory(address.name))
+    }
+    :remove_factory(pick) => {
+      business = try @picked(pick)
+      reply = @admin.post_call(Server.factories.remove(business.id))
+      (reply, @model.remove_factory(short(business.address)))
+    }
+  }
+}
+
+fn Trial.address_at(self, position: Int) -> Text { short(@chain.businesses[position].address) }
+
+fn Trial.check_chain(self) {
+  expect @chain.businesses.map(it => short(it.address)).sorted() == @model.chain()
+  for business in @chain.businesses {
+    address = short(business.address)
+    expect business.is_factory == @model.is_factory(address)
+    expect business.duplicates.map(it => short(it.address)).sorted()
+      == @model.duplicates_of(address)
+    expect business.answered_by == (@model.answers.get(address)?.author else "")
+    expect business.materials.map(material => material.sources.map(it => @address_at(it.position)))
+      == @model.sources_of(address)
+  }
+}
+
+// Each business in a ranking, with the factories that it's ranked by.
+fn Trial.rows_of(self, ranking: [Ranked]) -> List<(Text, List<Text>)> {
+  ranking
+    .map(row => (@address_at(row.position), row.factories.map(it => @address_at(it)).sorted()))
+    .sorted()
+}
+
+fn Trial.other_factories(self, business: Str, among: [Text]) -> List<Text> {
+  among.filter(it => it != business and @model.is_factory(it)).sorted()
+}
+
+fn Trial.check_rankings(self) {
+  expect @rows_of(rankings.risks(@chain))
+    == @model.chain()
+      .map(it => (copy it, @other_factories(it, @model.stopped_by(it))))
+      .filter(row => not row.1.is_empty())
+  expect @rows_of(rankings.unanswered(@chain))
+    == @model.chain()
+      .filter(it => not @model.answers.has(it))
+      .map(it => (copy it, @other_factories(it, @model.downstream_of(it))))
+}
+
+fn Trial.check_forms(self) {
+  for address in Address.all {
+    match @contacts[Int(address)].send(Server.forms.mine()) {
+      :not_asked => expect not @model.asked.has(address.name)
+      :handed_over => expect @model.merged_into.has(address.name)
+      :open(form) => {
+        answer = @model.answers.get(address.name)
+        expect @model.has_form(address.name) and form.is_factory == @model.is_factory(address.name)
+        expect form.answer == answer.map(it => answer_of(it.materials))
+        expect form.is_saved_by_contact == (answer?.author == address.name)
       }
     }
   }
-
-  reached
 }
 
-fn downstream(answers: Answers, name: Str) -> List<Text> {
-  spread(answers, name, (sources, reached) => sources.any(it => reached.has(it)))
-}
-
-fn stopped(answers: Answers, name: Str) -> List<Text> {
-  spread(answers, name, (sources, reached) => sources.all(it => reached.has(it)))
-}
-
-fn other_factories(name: Str, among: [Text]) -> List<Text> {
-  factory_names.filter(factory => factory != name and among.has(factory))
-}
-
-// Returns whether the server accepted the answer.
-fn try_answer(admin: TestClient, id: Str, name: Str, materials: List<List<Text>>) -> Bool {
-  answer = if materials.is_empty() { origin(name) } else { buying(name, materials) }
-  earlier = admin.send(Server.on_behalf.form(id)).answer
-  _ = admin.send(Server.on_behalf.answer(id, Edit.of(earlier, some(answer)))) catch refusal {
-    expect refusal.message.contains("supply loop") or refusal.message.contains("its own source")
-    return false
-  }
-
-  true
-}
-
-fn check_findings(admin: TestClient, answers: Answers) {
-  chain = admin.send(Server.mapping.whole_chain())
-  (risks, waiting) = (rankings.risks(chain), rankings.unanswered(chain))
-  for number in 0..=6 {
-    name: Text = "b{number}"
-    position = chain.businesses.find_where(it => it.name == name)
-    expect (position is not none) == downstream(answers, name).any(it => factory_names.has(it))
-
-    risk = risks.first_where(it => position == it.position)?.factories else []
-    expect risk.map(it => chain.businesses[it].name).sorted()
-      == other_factories(name, stopped(answers, name))
-
-    chased = waiting.first_where(it => position == it.position)
-    expect (chased is not none) == (position is not none and not answers.has(name))
-    if chased is some(ranked) {
-      expect ranked.factories.map(it => chain.businesses[it].name).sorted()
-        == other_factories(name, downstream(answers, name))
-    }
-  }
-}
-
-test "just the loops are refused, and the findings follow from the rest" (steps: Steps)
-    with scenarios {
-  set_time_limit(5m)
+fn compare_with_model(steps: [Step]) {
   play(() => {
-    admin = brand_with(factory_names)
-    var answers = Answers()
-    for (number, needs) in steps {
-      // Only a business in the chain can be found to answer for.
-      businesses = admin.send(Server.mapping.whole_chain()).businesses
-      Business { id, name, .. } = businesses[number % businesses.size]
-      materials = needs.map(sources => Set.of(sources.map(it => Text("b{it}"))).into_list())
-      makes_loop = materials.any(sources => sources.any(it => downstream(answers, name).has(it)))
-      expect try_answer(admin, id, name, materials) == not makes_loop
-      if not makes_loop { answers[name] = materials }
+    var trial = Trial {
+      admin: brand_with([]),
+      contacts: Address.all.map(it => joined(it.name)),
+      model: Model {},
+      chain: Chain { businesses: [] },
     }
 
-    check_findings(admin, answers)
+    since = checkpoint()
+    for step in opening + steps {
+      (reply, expected) = trial.take_step(step) else continue
+      expect outcome_of(reply) == expected
+      trial.chain = trial.admin.send(Server.mapping.whole_chain())
+      trial.check_chain()
+      trial.check_rankings()
+    }
+
+    trial.check_forms()
+    for address in Address.all {
+      expect letters_to(address.name, since).size
+        == if trial.model.asked.has(address.name) { 1 } else { 0 }
+    }
   })
+}
+
+// This gives the first steps something to work on.
+const opening: List<Step> = [:add_factory(:b0), :add_factory(:b1), :add_factory(:b2)]
+
+test "after any changes, the chain, the rankings, the forms and the mail are the model's" (
+  steps: Steps,
+) with scenarios {
+  set_time_limit(5m)
+  compare_with_model(steps)
+}
+
+// A generated list seldom merges what's already merged, and then undoes those in another order.
+test "so are they after a long run of merges and undos" (seed: u32) with scenarios {
+  set_time_limit(5m)
+  var rng = random.new(seed), steps: List<Step> = [:add_factory(:b3), :add_factory(:b4)]
+  for _ in 0..60 {
+    (first, second) = (Pick.of(rng.below(9)) else never, Pick.of(rng.below(9)) else never)
+    steps.push(if rng.below(5) < 3 { :merge(first, second) } else { :separate(first) })
+  }
+
+  compare_with_model(steps)
 }

@@ -53,6 +53,10 @@ pub type State {
   // For each entry that has been merged, the id of the one that was kept.
   pub duplicates: store.Table<Text, Text, store.InMemory, DuplicateIndexes> = store.Table(),
 
+  // For a duplicate whose business has since been merged too, the ids that it led to before, with
+  // the earliest first. An undo of one of those merges takes it back.
+  pub earlier_kept: store.Table<Text, List<Text>> = store.Table(),
+
   // When the brand said that two businesses only look alike, by their ids in order.
   pub dismissed: store.Table<(Text, Text), Moment> = store.Table(),
 }
@@ -104,7 +108,8 @@ pub State is saved_state.Stored {
   // This runs after every change, whichever mutation, job or sign-up made it. If a rule is broken,
   // nothing is saved. Each is tested in state.tests.
   fn rules(before: State, after: State, edit tx: saved_state.Tx) {
-    State { brand_name, people, entries, factories, replies, duplicates, dismissed } = after
+    State { brand_name, people, entries, factories, replies, duplicates, earlier_kept, dismissed } =
+      after
     is_brand = tx.role >= Role.manager.rank
 
     kept_name =
@@ -125,6 +130,7 @@ pub State is saved_state.Stored {
     only_adds_sources = entries.all_old_rows(before.entries, _ => false)
       and factories.all_changes(before.factories, (_, _, _) => false)
       and duplicates.all_changes(before.duplicates, (_, _, _) => false)
+      and earlier_kept.all_changes(before.earlier_kept, (_, _, _) => false)
       and dismissed.all_changes(before.dismissed, (_, _, _) => false)
     kept_directory =
       tx.keeps_rule("only the brand edits its directory", is_brand or only_adds_sources)

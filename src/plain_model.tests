@@ -1,0 +1,129 @@
+// A slow, plain model of the rules in SPEC.md and NOTES.md, which shares no code with the server.
+// An address is a short name such as "b3", and a business goes by its contact's address.
+
+// The addresses of each material's sources. An origin has no materials.
+pub type Materials = List<List<Text>>
+
+pub data ModelAnswer { materials: Materials, author: Text }
+
+pub type Outcome = accepted | makes_loop | refused
+
+pub data Model {
+  asked: Set<Text> = Set(),
+  factories: Set<Text> = Set(),
+  answers: Map<Text, ModelAnswer> = Map(),
+  merged_into: Map<Text, Text> = Map(),  // which may itself have been merged since
+}
+
+// ## What follows from it
+
+pub fn Model.business_at(self, address: Str) -> Text {
+  @business_at(@merged_into.get(address) else return address)
+}
+
+pub fn Model.has_form(self, address: Str) -> Bool {
+  @asked.has(address) and not @merged_into.has(address)
+}
+
+fn Model.businesses(self) -> List<Text> { @asked.keys().filter(it => @has_form(it)).sorted() }
+
+pub fn Model.duplicates_of(self, business: Str) -> List<Text> {
+  @merged_into.keys().filter(it => @business_at(it) == business).sorted()
+}
+
+pub fn Model.is_factory(self, business: Str) -> Bool {
+  @factories.keys().any(it => @business_at(it) == business)
+}
+
+// The businesses that can supply each of its materials.
+pub fn Model.sources_of(self, business: Str) -> Materials {
+  (@answers.get(business)?.materials else []).map(sources => sources.map(it => @business_at(it)))
+}
+
+// Spreads from `start` until nothing changes, to each business for which `follows` says so.
+fn Model.spread(self, start: Str, follows: fn([Text], [Text]) -> Bool) -> List<Text> {
+  var reached: List<Text> = [start]
+  for _ in 0..@answers.size {
+    for business in @businesses() {
+      if not reached.has(business)
+          and @sources_of(business).any(sources => follows(sources, reached)) {
+        reached.push(business)
+      }
+    }
+  }
+
+  reached
+}
+
+pub fn Model.downstream_of(self, business: Str) -> List<Text> {
+  @spread(business, (sources, reached) => sources.any(it => reached.has(it)))
+}
+
+pub fn Model.stopped_by(self, business: Str) -> List<Text> {
+  @spread(business, (sources, reached) => sources.all(it => reached.has(it)))
+}
+
+pub fn Model.chain(self) -> List<Text> {
+  @businesses().filter(business => @downstream_of(business).any(it => @is_factory(it)))
+}
+
+fn Model.has_loop(self) -> Bool {
+  @businesses().any(business => {
+    customers = @downstream_of(business)
+    @sources_of(business).any(sources => sources.any(it => customers.has(it)))
+  })
+}
+
+// ## Changes
+
+fn Model.unless_it_loops(edit self, change: fn(edit Model)) -> Outcome {
+  var changed = copy self
+  change(edit changed)
+  if changed.has_loop() { return :makes_loop }
+  self = changed
+  :accepted
+}
+
+pub fn Model.answer(edit self, business: Str, answer: ModelAnswer) -> Outcome {
+  if not @has_form(business) { return :refused }
+  @unless_it_loops(model => {
+    model.answers[business] = answer
+    for sources in answer.materials {
+      for address in sources { _ = model.asked.add(address) }
+    }
+  })
+}
+
+pub fn Model.merge(edit self, duplicate: Str, kept: Str) -> Outcome {
+  if duplicate == kept or (@answers.has(duplicate) and not @answers.has(kept)) { return :refused }
+  @unless_it_loops(model => { model.merged_into[duplicate] = kept })
+}
+
+pub fn Model.separate(edit self, duplicate: Str) -> Outcome {
+  if not @merged_into.has(duplicate) { return :refused }
+  @unless_it_loops(model => { _ = model.merged_into.swap_remove(duplicate) })
+}
+
+pub fn Model.change_contact(edit self, business: Str, address: Str) -> Outcome {
+  if not @asked.add(address) { return :refused }
+  if @answers.swap_remove(business) is some(answer) { @answers[address] = answer }
+  if @factories.swap_remove(business) { _ = @factories.add(address) }
+  for duplicate in @merged_into.keys() {
+    if @merged_into[duplicate] == business { @merged_into[duplicate] = address }
+  }
+
+  @merged_into[business] = address
+  :accepted
+}
+
+pub fn Model.add_factory(edit self, address: Str) -> Outcome {
+  business = @business_at(address)
+  if @is_factory(business) { return :refused }
+  (_, _) = (@asked.add(address), @factories.add(business))
+  :accepted
+}
+
+pub fn Model.remove_factory(edit self, business: Str) -> Outcome {
+  @factories = Set.of(@factories.keys().filter(it => @business_at(it) != business))
+  :accepted
+}
