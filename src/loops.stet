@@ -4,30 +4,138 @@ import server/private_rows
 import ./state { State }
 import ./supply_order
 
+// Whether the customer's saved answer lists an address that stands for the supplier.
+pub spec fn buys_from(db: State, customer: Str, supplier: Str) -> Bool {
+  opaque
+
+  any material in db.materials_of(customer) {
+    any source in material.sources { db.business_at("{source.address}") == supplier }
+  }
+}
+
+// In a loop, every member buys from a member. So following the sources goes round for ever.
+pub spec fn is_loop(db: State, members: [Text]) -> Bool {
+  members.size > 0 and every member in members {
+    db.entries.row(member) is not none and any other in members { buys_from(db, member, other) }
+  }
+}
+
+pub spec fn has_no_loop(db: State) -> Bool {
+  every members: List<Text> { not is_loop(db, members) }
+}
+
 // The ids of the businesses that are in a loop or depend on one.
 pub fn caught(db: State) -> List<Text> {
-  ids = db.entries.all().keys()
-  supply_order.caught_in_loops(numbered_sources(db, ids)).map(number => ids[number])
+  claim if result.is_empty() { has_no_loop(db) }
+  claim result.is_empty() or is_loop(db, result)
+
+  ids = all_ids(db)
+  sources = numbered_sources(db, ids)
+  numbers = supply_order.caught_in_loops(sources)
+  prove every members: List<Text> {
+    if is_loop(db, members) { not numbers.is_empty() }
+  } by {
+    if is_loop(db, members) { loop_has_numbers(db, ids, sources, members) }
+  }
+
+  if not numbers.is_empty() {
+    proof loop_has_ids(db, ids, sources, numbers)
+  }
+
+  numbers.map(number => ids[number])
 }
 
 // The ids of all the businesses, with each after its sources.
 pub fn in_supply_order(db: State) -> List<Text> {
-  ids = db.entries.all().keys()
-  places = supply_order.places_in_order(numbered_sources(db, ids))
-  List
-    .filled_by(ids.size, number => number)
-    .sorted_by(number => places[number] else panic("the saved chain has no loop"))
-    .map(number => ids[number])
+  claim lists_all_once(db, result)
+  claim every i in 0..result.size {
+    every j in 0..result.size {
+      if buys_from(db, result[i], result[j]) { j < i }
+    }
+  }
+
+  ids = all_ids(db)
+  supply_order.in_order(numbered_sources(db, ids)).map(number => ids[number])
+}
+
+pub spec fn lists_all_once(db: State, ids: [Text]) -> Bool {
+  ids.all_distinct(id => id) and every id: Text { ids.has(id) == (db.entries.row(id) is not none) }
+}
+
+fn all_ids(db: State) -> List<Text> {
+  claim lists_all_once(db, result)
+
+  db.entries.all().keys()
+}
+
+// Whether `sources` says just what the saved answers do, with each business's position in `ids`.
+spec fn are_numbered_answers(db: State, ids: [Text], sources: [List<Int>]) -> Bool {
+  sources.size == ids.size and every i in 0..ids.size {
+    (every number in sources[i] { 0 <= number < ids.size })
+      and every j in 0..ids.size { sources[i].has(j) == buys_from(db, ids[i], ids[j]) }
+  }
 }
 
 // Numbers the businesses as they come in `ids`, and gives each one's sources by those numbers. No
 // address leads to a duplicate, so the answer that one gave can't be part of a loop.
 fn numbered_sources(db: State, ids: [Text]) -> List<List<Int>> {
-  var numbers = Map<Text, Int>()
-  for number, id in ids { numbers[id] = number }
+  proved require ids.all_distinct(id => id)
+  claim are_numbered_answers(db, ids, result)
 
-  ids.map(id => {
-    sources = db.replies.get(id)?.read(private_rows.read_as(id))?.answer.sources() else []
-    sources.filter_map(source => numbers.get(try db.business_at("{source.address}")))
-  })
+  var numbers = Map<Text, Int>()
+  for number, id in ids {
+    invariant are_numbers_of(numbers, ids[..number])
+
+    numbers[id] = number
+  }
+
+  ids.map(id => numbered(suppliers_of(db, id), numbers, ids))
+}
+
+spec fn are_numbers_of(numbers: Map<Text, Int>, ids: [Text]) -> Bool {
+  (every i in 0..ids.size { numbers.get(ids[i]) == i })
+    and every id, number in numbers { 0 <= number < ids.size and ids[number] == id }
+}
+
+fn numbered(suppliers: [Text], numbers: Map<Text, Int>, ids: [Text]) -> List<Int> {
+  proved require are_numbers_of(numbers, ids)
+  claim every number in result { 0 <= number < ids.size }
+  claim every j in 0..ids.size { result.has(j) == suppliers.has(ids[j]) }
+
+  suppliers.filter_map(supplier => numbers.get(supplier))
+}
+
+fn suppliers_of(db: State, id: Str) -> List<Text> {
+  claim every supplier: Text { result.has(supplier) == buys_from(db, id, supplier) }
+
+  stored = db.replies.get(id) else return []
+  reply = stored.read(private_rows.read_as(stored.owner)) else never
+  reply.answer.sources().filter_map(source => db.business_at("{source.address}"))
+}
+
+proof fn loop_has_numbers(db: State, ids: [Text], sources: [List<Int>], members: [Text]) {
+  require lists_all_once(db, ids)
+    and are_numbered_answers(db, ids, sources)
+    and is_loop(db, members)
+  claim any numbers: List<Int> { supply_order.is_loop(sources, numbers) }
+
+  spec numbers = range_list(0, ids.size).filter(i => members.has(ids[i]))
+  prove every i in 0..ids.size { numbers.has(i) == members.has(ids[i]) }
+  prove every member in members {
+    any i in 0..ids.size { ids[i] == member and numbers.has(i) }
+  }
+
+  prove ids.has(members[0])
+  prove numbers.size > 0
+  prove every i in numbers {
+    0 <= i < ids.size and any j in sources[i] { numbers.has(j) }
+  }
+
+  prove supply_order.is_loop(sources, numbers)
+}
+
+proof fn loop_has_ids(db: State, ids: [Text], sources: [List<Int>], numbers: [Int]) {
+  require lists_all_once(db, ids) and are_numbered_answers(db, ids, sources)
+  require supply_order.is_loop(sources, numbers)
+  claim is_loop(db, numbers.map(number => ids[number]))
 }

@@ -5,7 +5,7 @@ import server/members
 import server/private_rows { Private }
 import server/saved_state
 import server/store
-import ../share/answer { Answer }
+import ../share/answer { Answer, Material }
 import ../share/names
 import ../share/names { BusinessName }
 import ./loops
@@ -84,6 +84,15 @@ pub fn State.is_factory(self, id: Str) -> Bool {
 pub fn State.business_of(self, user_id: Str) -> Text? {
   id = try @entry_at((try @people.get(user_id)).address)
   if @duplicates.has(id) { none } else { id }
+}
+
+// What a business's saved answer lists. It has none if it's an origin, or if it hasn't answered.
+pub spec fn State.materials_of(self, id: Str) -> [Material] {
+  if @replies.row(id) is some(stored) and inside(stored).answer.supply is :buys(listed) {
+    listed
+  } else {
+    []
+  }
 }
 
 pub State is store.Tables

@@ -66,6 +66,21 @@ pub fn places_in_order(sources: [List<Int>]) -> List<Size?> {
   }
 }
 
+// Returns all the businesses, with each after its sources. There mustn't be a loop.
+pub fn in_order(sources: [List<Int>]) -> List<Int> {
+  require are_all_numbered(sources)
+  claim is_permutation(result, range_list(0, sources.size))
+  claim every number in result { 0 <= number < sources.size }
+  claim every i in 0..result.size {
+    every j in 0..result.size {
+      if sources[result[i]].has(result[j]) { j < i }
+    }
+  }
+
+  places = places_in_order(sources).map(place => place else panic("the saved chain has no loop"))
+  List.filled_by(sources.size, number => number).sorted_by(number => places[number])
+}
+
 // Returns the businesses that are in a loop or depend on one.
 pub fn caught_in_loops(sources: [List<Int>]) -> List<Int> {
   require are_all_numbered(sources)
