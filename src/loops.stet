@@ -9,7 +9,7 @@ pub spec fn buys_from(db: State, customer: Str, supplier: Str) -> Bool {
   opaque
 
   any material in db.materials_of(customer) {
-    any source in material.sources { db.business_at("{source.address}") == supplier }
+    any source in material.sources { db.stands_for(source.address.text(), supplier) }
   }
 }
 
@@ -21,6 +21,8 @@ pub spec fn is_loop(db: State, members: [Text]) -> Bool {
 }
 
 pub spec fn has_no_loop(db: State) -> Bool {
+  opaque
+
   every members: List<Text> { not is_loop(db, members) }
 }
 

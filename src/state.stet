@@ -61,27 +61,58 @@ pub type State {
   pub dismissed: store.Table<(Text, Text), Moment> = store.Table(),
 }
 
+// Whether this is the entry for an address, in any mix of capitals.
+pub spec fn State.is_at(self, id: Str, address: Str) -> Bool {
+  @entries.row(id) is some(entry) and inside(entry).address.text() == address.lower_ascii()
+}
+
+// Whether an address is this business's own, or that of an entry that has been merged into it.
+pub spec fn State.stands_for(self, address: Str, business: Str) -> Bool {
+  any id: Text {
+    @is_at(id, address) and (@duplicates.row(id) else id) == business
+  }
+}
+
 // An entry's address is in lower case, but an account's is kept as it was typed.
 pub fn State.entry_at(self, address: Str) -> Text? {
+  claim every id: Text { (result == id) == @is_at(id, address) }
+
   @entries.find(it => it.address, address.lower_ascii())?.0
 }
 
 // Returns the id of the business that an address stands for, after any merge.
-pub fn State.business_at(self, address: Str) -> Text? { @kept_for(try @entry_at(address)) }
+pub fn State.business_at(self, address: Str) -> Text? {
+  claim every id: Text { (result == id) == @stands_for(address, id) }
+
+  @kept_for(try @entry_at(address))
+}
 
 fn State.kept_for(self, id: Str) -> Text { @duplicates.get(id) else id }
 
 pub fn State.duplicates_of(self, kept_id: Str) -> List<Text> {
+  claim every id: Text { result.has(id) == (@duplicates.row(id) == kept_id) }
+
   @duplicates.all_with_key(it => it.kept, kept_id).keys()
 }
 
 // A factory that's merged keeps its row, so that an undo brings it back as one.
 pub fn State.is_factory(self, id: Str) -> Bool {
+  claim result == any factory: Text {
+    @factories.row(factory) is not none and (factory == id or @duplicates.row(factory) == id)
+  }
+
   @factories.has(id) or @duplicates_of(id).any(duplicate => @factories.has(duplicate))
 }
 
 // Returns the id of the business that this account answers for. A merge never makes that another.
 pub fn State.business_of(self, user_id: Str) -> Text? {
+  claim every id: Text {
+    (result == id)
+      == (@people.row(user_id) is some(person)
+        and @is_at(id, person.address)
+        and @duplicates.row(id) is none)
+  }
+
   id = try @entry_at((try @people.get(user_id)).address)
   if @duplicates.has(id) { none } else { id }
 }
@@ -196,7 +227,12 @@ pub State is saved_state.Stored {
         .all(source => after.business_at("{source.address}") is not none)
     })
 
-    checks.guard_rule("every source that's named has a form", sources_are_asked)
+    // An answer that didn't change may name the address that an entry had.
+    addresses_stay = entries.all_old_rows(before.entries, entry => {
+      after.entry_at("{inside(entry).address}") is not none
+    })
+
+    checks.guard_rule("every source that's named has a form", sources_are_asked and addresses_stay)
 
     merges_are_direct = duplicates.all_changes(before.duplicates, (id, _, kept_id) => {
       kept = kept_id else return true
@@ -216,6 +252,8 @@ pub State is saved_state.Stored {
       is_chain_unchanged or loops.caught(after).is_empty(),
       message: "That would make a supply loop.",
     )
+
+    proved require if checks.have_passed() { is_chain_unchanged or loops.has_no_loop(after) }
   }
 }
 

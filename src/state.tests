@@ -108,6 +108,15 @@ test "every source that's named has a form" {
   })
 }
 
+test "an address that's named keeps its form when its entry gets another" {
+  moved = Entry { address: address_of("cy"), name: "A business", asked_at: Moment.epoch() }
+  expect not is_allowed("mia", current => current.entries.put("bo", Private("bo", moved)))
+  expect is_allowed("mia", current => {
+    current.entries.put("bo", Private("bo", moved))
+    current.entries.put("former", Private("former", Entry { ..moved, address: address_of("bo") }))
+  })
+}
+
 test "a duplicate leads straight to a business that's kept" {
   expect not is_allowed("mia", current => current.duplicates.put("ann", each("ann", "nobody")))
   expect not is_allowed("mia", current => {
@@ -121,4 +130,13 @@ test "the chain has no loop" {
   (author, source) = (each("bo", "mia"), each("ann", "bo"))
   expect not is_allowed(author, current => put_reply(edit current, "bo", author, source))
   expect not is_allowed("mia", current => current.duplicates.put("bo", "ann"))
+}
+
+test "nor can a loop be made by moving an address from one entry to another" {
+  expect not is_allowed("mia", current => {
+    ann = inside(current.entries.get("ann") else never)
+    for (id, address) in [("bo", "cy"), ("ann", "bo"), ("bo", "ann")] {
+      current.entries.put(id, Private(id, Entry { ..ann, address: address_of(address) }))
+    }
+  })
 }
