@@ -1,4 +1,6 @@
-// Joins the answers into one chain, for the brand.
+// Joins the answers into one chain, for the brand. mapping_spec.stet says what that has to be.
+part mapping_spec
+
 import unicode
 import server/backend { Staff }
 import ../share/answer
@@ -8,23 +10,54 @@ import ./account
 import ./loops
 import ./state { Reply, State }
 
-export query whole_chain(staff: Staff, db: State) -> Chain { chain_in(staff, db) }
+export query whole_chain(staff: Staff, db: State) -> Chain {
+  claim succeeds and is_joined_from(db, result.businesses)
+
+  chain_in(staff, db)
+}
 
 // A business that the factories' answers lead to. `named_as` is what a customer calls it.
 data Traced { id: Text, reply: Reply?, named_as: Text? }
 
 pub fn chain_in(staff: Staff, db: State) -> Chain {
+  claim succeeds and is_joined_from(db, result.businesses)
+
+  found = trace_upstream(staff, db).reversed()
+  spec ids = found.map(it => it.id)
+  prove has_just_the_factories_and_their_suppliers(db, ids)
   var businesses = List<Business>(), positions = Map<Text, Size>()
-  for traced in reverse trace_upstream(staff, db) {
-    positions[traced.id] = businesses.size
+  for position, traced in found {
+    invariant businesses.size == position and are_positions_in(ids, positions)
+    invariant every i in 0..position {
+      businesses[i].id == ids[i] and is_as_saved(db, ids, businesses[i])
+    }
+
+    positions[traced.id] = position
     businesses.push(described(staff, db, traced, positions))
   }
 
+  prove businesses.map(it => it.id) == ids
   Chain { businesses }
+}
+
+spec fn are_positions_in(ids: [Text], positions: Map<Text, Size>) -> Bool {
+  every id, position in positions { position < ids.size and ids[position] == id }
+}
+
+spec fn is_traced(db: State, traced: Traced) -> Bool {
+  is_kept(db, traced.id)
+    and (traced.reply is none) == (db.replies.row(traced.id) is none)
+    and (traced.reply?.answer.materials() else []) == db.materials_of(traced.id)
 }
 
 // `positions` has those of the business's sources.
 fn described(staff: Staff, db: State, traced: Traced, positions: Map<Text, Size>) -> Business {
+  proved require is_traced(db, traced)
+  claim succeeds and result.id == traced.id
+  claim every ids: List<Text> {
+    if succeeds and are_positions_in(ids, positions) { is_as_saved(db, ids, result) }
+  }
+
   Traced { id, reply, named_as } = traced
   (entry, is_factory) = (access.entry(staff, db, id), db.is_factory(id))
   given_name: Text = if not is_factory and named_as is some(name) { name } else { entry.name }
@@ -50,19 +83,53 @@ fn described(staff: Staff, db: State, traced: Traced, positions: Map<Text, Size>
 // Returns the factories and all that they draw on, with each customer before its sources. That
 // leaves out a supplier that nobody names any more.
 fn trace_upstream(staff: Staff, db: State) -> List<Traced> {
+  claim has_just_the_factories_and_their_suppliers(db, result.map(it => it.id))
+  claim every traced in result { is_traced(db, traced) }
+
   var found = List<Traced>(), names = Map<Text, Text>()
-  for id in reverse loops.in_supply_order(db) {
+  order = loops.in_supply_order(db)
+  for at, id in reverse order {
+    invariant every traced in found { is_traced(db, traced) and order[at..].has(traced.id) }
+    invariant found.all_distinct(it => it.id)
+    invariant every i in at..order.size {
+      if is_kept(db, order[i]) and db.is_factory(order[i]) {
+        any traced in found { traced.id == order[i] }
+      }
+    }
+
+    invariant every named, _ in names { is_supplier_of_any(db, found, named) }
+    invariant every traced in found {
+      db.is_factory(traced.id) or is_supplier_of_any(db, found, traced.id)
+    }
+
     is_in_chain = not db.duplicates.has(id) and (db.is_factory(id) or names.has(id))
     if not is_in_chain { continue }
     reply = access.reply(staff, db, id)
-    for source in reply?.answer.sources() else [] { names[id_of(db, source)] = source.name }
-    found.push(Traced { id, reply, named_as: names.get(id) })
+    traced = Traced { id, reply, named_as: names.get(id) }
+    add_names(db, traced, edit names)
+    found.push(traced)
   }
 
   found
 }
 
+spec fn is_supplier_of_any(db: State, customers: [Traced], id: Str) -> Bool {
+  any customer in customers { loops.buys_from(db, customer.id, id) }
+}
+
+// Records what a customer calls each of its sources, by their ids.
+fn add_names(db: State, customer: Traced, edit names: Map<Text, Text>) {
+  proved require is_traced(db, customer)
+  claim every id, _ in names { (old names).has(id) or loops.buys_from(db, customer.id, id) }
+
+  for source in customer.reply?.answer.sources() else [] { names[id_of(db, source)] = source.name }
+}
+
 fn linked(db: State, positions: Map<Text, Size>, listed: answer.Material) -> Material {
+  claim every ids: List<Text> {
+    if are_positions_in(ids, positions) { has_listed_sources(db, ids, result, listed) }
+  }
+
   sources = listed.sources.map(source => Source {
     position: positions.get(id_of(db, source)) else panic("a source comes before its customer"),
     named_as: unicode.trim(source.name),
@@ -72,5 +139,7 @@ fn linked(db: State, positions: Map<Text, Size>, listed: answer.Material) -> Mat
 }
 
 fn id_of(db: State, source: answer.Source) -> Text {
+  claim db.stands_for(source.address.text(), result)
+
   db.business_at("{source.address}") else panic("every source that's named has a form")
 }
