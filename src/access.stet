@@ -33,7 +33,9 @@ pub data OwnBusiness { id: Text, entry: Entry, reply: Reply? }
 pub fn own_business(db: State, user: User) -> OwnBusiness? {
   claim if result is some(own) {
     db.business_of(user.id) == own.id
-      and (own.reply is none or db.replies.row(own.id)?.owner == own.id)
+      and db.entry_of(own.id) == own.entry
+      and (own.reply is none
+        or (db.replies.row(own.id)?.owner == own.id and db.reply_of(own.id) == own.reply))
   }
 
   id = try db.business_of(user.id)

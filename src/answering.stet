@@ -3,7 +3,7 @@ import calls { Edit }
 import email { Email }
 import server/backend { Tx }
 import server/private_rows { Private }
-import ../share/answer { Answer }
+import ../share/answer { Answer, Source }
 import ../share/names
 import ../share/names { BusinessName }
 import ./form_mail
@@ -14,12 +14,33 @@ import ./state { Entry, Reply, State }
 // Each new address is sent mail in the brand's name, so a form can't go on naming them for ever.
 pub const max_addresses_named = 400
 
-// Returns the answer as it was saved. `earlier` is the reply that it replaces.
-pub fn save(edit db: State, edit tx: Tx, id: Str, earlier: Reply?, typed: Edit<Answer?>) -> Answer {
-  answer = typed.over(earlier?.answer) else fail calls.invalid("Fill in the form first.")
-  check_names(answer)
-  check_for_repeats(answer)
-  ever_named = all_addresses_named(earlier, answer)
+// All that answering tells anyone. `db` has the new answer in it, and is asked only which of that
+// answer's sources is the first to lead into a loop.
+pub spec fn reply_to(db: State, address: Email, earlier: Reply?, typed: Edit<Answer?>) -> Answer
+    fails calls.CallError {
+  (answer, _) = checked(earlier, typed)
+  if first_looping_source(db, answer) is some((row, column)) {
+    fail loop_refusal(answer, row, column, address)
+  }
+
+  answer
+}
+
+// Returns the answer as it was saved. `earlier` is the reply that it replaces, and `address` is
+// that of the business's contact.
+pub fn save(
+  edit db: State,
+  edit tx: Tx,
+  id: Str,
+  address: Email,
+  earlier: Reply?,
+  typed: Edit<Answer?>,
+) -> Answer {
+  claim if reply_to(db, address, earlier, typed) fails refusal { fails refusal }
+  claim if reply_to(db, address, earlier, typed) returns answer { succeeds and result == answer }
+  claim if succeeds { db.reply_of(id)?.answer == result }
+
+  (answer, ever_named) = checked(earlier, typed)
   for source in answer.sources() {
     if db.business_at("{source.address}") is none {
       _ = add_business(edit db, edit tx, source.name, source.address)
@@ -28,8 +49,20 @@ pub fn save(edit db: State, edit tx: Tx, id: Str, earlier: Reply?, typed: Edit<A
 
   reply = Reply { answer, author_id: tx.user_id, saved_at: tx.now, ever_named }
   db.replies.put(id, Private(id, reply))
-  check_for_loops(db, id, answer)
+  if first_looping_source(db, answer) is some((row, column)) {
+    fail loop_refusal(answer, row, column, address)
+  }
+
   answer
+}
+
+// Returns the answer, and all the addresses that its form has ever named. This isn't given the
+// State, so its refusals can't give anything away.
+pub fn checked(earlier: Reply?, typed: Edit<Answer?>) -> (Answer, List<Email>) {
+  answer = typed.over(earlier?.answer) else fail calls.invalid("Fill in the form first.")
+  check_names(answer)
+  check_for_repeats(answer)
+  (answer, all_addresses_named(earlier, answer))
 }
 
 // Puts a business in the directory, sends it the form, and returns its id.
@@ -97,30 +130,51 @@ fn all_addresses_named(earlier: Reply?, answer: Answer) -> List<Email> {
   addresses
 }
 
-// There was no loop before this answer, so any source that's caught in one leads back to `id`.
-fn check_for_loops(db: State, id: Str, answer: Answer) {
+// Returns the row and column of the first source that's in a loop or depends on one. There was no
+// loop before this answer, so that source leads back to the business that gave it.
+pub fn first_looping_source(db: State, answer: Answer) -> (Int, Int)? {
+  spec listed = answer.materials()
+  claim match result {
+    none => every material in listed { has_no_looping_source(db, material.sources) }
+    some((row, column)) => 0 <= row < listed.size
+      and 0 <= column < listed[row].sources.size
+      and leads_to_loop(db, listed[row].sources[column])
+      and has_no_looping_source(db, listed[row].sources[..column])
+      and every material in listed[..row] { has_no_looping_source(db, material.sources) }
+  }
+
   caught = loops.caught(db)
   for row, material in answer.materials() {
     for column, source in material.sources {
-      // An address that was merged into this business gets the usual refusal, which hides the
-      // merge.
-      if db.entry_at("{source.address}") == id {
-        fail source_refusal(
-          row,
-          column,
-          "A business can't be its own source. Leave out what it makes itself.",
-        )
-      }
-
-      if db.business_at("{source.address}") is some(source_id) and caught.has(source_id) {
-        fail source_refusal(
-          row,
-          column,
-          "That would make a supply loop, since {source.name} already depends on {answer.name}.",
-        )
-      }
+      if db.business_at("{source.address}") is some(id) and caught.has(id) { return (row, column) }
     }
   }
+
+  none
+}
+
+pub spec fn leads_to_loop(db: State, source: Source) -> Bool {
+  any id: Text {
+    db.stands_for(source.address.text(), id) and loops.is_caught(db, id)
+  }
+}
+
+pub spec fn has_no_looping_source(db: State, sources: [Source]) -> Bool {
+  every source in sources { not leads_to_loop(db, source) }
+}
+
+// An address that was merged into this business gets the usual refusal, which hides the merge.
+pub fn loop_refusal(answer: Answer, row: Int, column: Int, own_address: Email) -> calls.CallError {
+  source = answer.materials()[row].sources[column]
+  source_refusal(
+    row,
+    column,
+    if source.address == own_address {
+      "A business can't be its own source. Leave out what it makes itself."
+    } else {
+      "That would make a supply loop, since {source.name} already depends on {answer.name}."
+    },
+  )
 }
 
 fn source_refusal(row: Int, column: Int, message: Str) -> calls.CallError {

@@ -29,9 +29,23 @@ export query mine(user: User, db: State) -> OwnForm {
   :open(form_of(db, own.id, own.reply, suggested_name))
 }
 
+const no_form = calls.forbidden("There's no form for your address.")
+
 export mutation answer(user: User, edit db: State, edit tx: Tx, answer: Edit<Answer?>) -> Answer? {
-  own = access.own_business(db, user) else fail calls.forbidden("There's no form for your address.")
-  answering.save(edit db, edit tx, own.id, own.reply, answer)
+  spec asked = access.own_business(old db, user)
+  claim if asked is none { fails calls.CallError(sent) and sent == no_form }
+  claim if asked is some(own)
+      and answering.reply_to(db, own.entry.address, own.reply, answer) fails refusal {
+    fails calls.CallError(sent) and sent == refusal
+  }
+
+  claim if asked is some(own)
+      and answering.reply_to(db, own.entry.address, own.reply, answer) returns saved {
+    succeeds and result == saved and db.reply_of(own.id)?.answer == saved
+  }
+
+  own = access.own_business(db, user) else fail no_form
+  answering.save(edit db, edit tx, own.id, own.entry.address, own.reply, answer)
 }
 
 pub fn form_of(db: State, id: Str, reply: Reply?, suggested_name: BusinessName?) -> Form {

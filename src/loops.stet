@@ -26,25 +26,41 @@ pub spec fn has_no_loop(db: State) -> Bool {
   every members: List<Text> { not is_loop(db, members) }
 }
 
+// Whether a business is in a loop or depends on one.
+pub spec fn is_caught(db: State, id: Str) -> Bool {
+  opaque
+
+  any members: List<Text> { is_loop(db, members) and members.has(id) }
+}
+
 // The ids of the businesses that are in a loop or depend on one.
 pub fn caught(db: State) -> List<Text> {
   claim if result.is_empty() { has_no_loop(db) }
-  claim result.is_empty() or is_loop(db, result)
+  claim every id: Text { result.has(id) == is_caught(db, id) }
 
   ids = all_ids(db)
   sources = numbered_sources(db, ids)
   numbers = supply_order.caught_in_loops(sources)
+  found = numbers.map(number => ids[number])
   prove every members: List<Text> {
-    if is_loop(db, members) { not numbers.is_empty() }
+    if is_loop(db, members) {
+      every member in members { found.has(member) }
+    }
   } by {
-    if is_loop(db, members) { loop_has_numbers(db, ids, sources, members) }
+    if is_loop(db, members) {
+      loop_has_numbers(db, ids, sources, members)
+      prove every i in 0..ids.size {
+        if members.has(ids[i]) { numbers.has(i) }
+      }
+    }
   }
 
   if not numbers.is_empty() {
     proof loop_has_ids(db, ids, sources, numbers)
   }
 
-  numbers.map(number => ids[number])
+  prove found.is_empty() or is_loop(db, found)
+  found
 }
 
 // The ids of all the businesses, with each after its sources.
@@ -115,11 +131,15 @@ fn suppliers_of(db: State, id: Str) -> List<Text> {
   reply.answer.sources().filter_map(source => db.business_at("{source.address}"))
 }
 
+// A loop among the answers is one among their numbers.
 proof fn loop_has_numbers(db: State, ids: [Text], sources: [List<Int>], members: [Text]) {
   require lists_all_once(db, ids)
     and are_numbered_answers(db, ids, sources)
     and is_loop(db, members)
-  claim any numbers: List<Int> { supply_order.is_loop(sources, numbers) }
+  claim any numbers: List<Int> {
+    supply_order.is_loop(sources, numbers)
+      and every i in 0..ids.size { numbers.has(i) == members.has(ids[i]) }
+  }
 
   spec numbers = range_list(0, ids.size).filter(i => members.has(ids[i]))
   prove every i in 0..ids.size { numbers.has(i) == members.has(ids[i]) }
@@ -136,6 +156,7 @@ proof fn loop_has_numbers(db: State, ids: [Text], sources: [List<Int>], members:
   prove supply_order.is_loop(sources, numbers)
 }
 
+// And one among their numbers is one among the answers.
 proof fn loop_has_ids(db: State, ids: [Text], sources: [List<Int>], numbers: [Int]) {
   require lists_all_once(db, ids) and are_numbered_answers(db, ids, sources)
   require supply_order.is_loop(sources, numbers)

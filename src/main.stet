@@ -15,6 +15,7 @@ import server/saved_state
 import ./access
 import ./loops
 import ./people
+import ./privacy  // so that its proof is checked
 import ./routes
 import ./state { database }
 

@@ -19,6 +19,6 @@ export mutation answer(
   id: Text,
   answer: Edit<Answer?>,
 ) -> Answer? {
-  _ = access.entry(staff, db, id)
-  answering.save(edit db, edit tx, id, access.reply(staff, db, id), answer)
+  address = access.entry(staff, db, id).address
+  answering.save(edit db, edit tx, id, address, access.reply(staff, db, id), answer)
 }

@@ -61,6 +61,8 @@ pub type State {
   pub dismissed: store.Table<(Text, Text), Moment> = store.Table(),
 }
 
+pub spec fn State.entry_of(self, id: Str) -> Entry? { inside(try @entries.row(id)) }
+
 // Whether this is the entry for an address, in any mix of capitals.
 pub spec fn State.is_at(self, id: Str, address: Str) -> Bool {
   @entries.row(id) is some(entry) and inside(entry).address.text() == address.lower_ascii()
@@ -116,6 +118,8 @@ pub fn State.business_of(self, user_id: Str) -> Text? {
   id = try @entry_at((try @people.get(user_id)).address)
   if @duplicates.has(id) { none } else { id }
 }
+
+pub spec fn State.reply_of(self, id: Str) -> Reply? { inside(try @replies.row(id)) }
 
 // What a business's saved answer lists. It has none if it's an origin, or if it hasn't answered.
 pub spec fn State.materials_of(self, id: Str) -> [Material] {

@@ -87,16 +87,24 @@ pub fn caught_in_loops(sources: [List<Int>]) -> List<Int> {
 
   // It misses no loop, and it raises no false alarm.
   claim every members: List<Int> {
-    if is_loop(sources, members) { not result.is_empty() }
+    if is_loop(sources, members) {
+      not result.is_empty() and every member in members { result.has(member) }
+    }
   }
 
   claim result.is_empty() or is_loop(sources, result)
 
   places = places_in_order(sources)
   prove every members: List<Int> {
-    if is_loop(sources, members) { places[members[0]] is none }
+    if is_loop(sources, members) {
+      every member in members { places[member] is none }
+    }
   } by {
-    if is_loop(sources, members) { no_member_has_a_place(sources, places, members, members[0]) }
+    if is_loop(sources, members) {
+      prove every member in members { places[member] is none } by {
+        no_member_has_a_place(sources, places, members, member)
+      }
+    }
   }
 
   caught = List.filled_by(sources.size, i => i).filter(i => places[i] is none)
