@@ -1,9 +1,12 @@
 import calls { Seen }
+import tasks
 import test_tabs { css }
 import server/scenarios { TestClient }
 import ./account { joined }
 import ./contacts
-import ./helpers { address_of, answered, brand_with, buying, id_of, origin, saved_answer, submit }
+import ./helpers {
+  address_of, answered, answering_call, brand_with, buying, id_of, origin, saved_answer, submit,
+}
 import ./main { play }
 import ./mapping
 import ./forms
@@ -78,6 +81,25 @@ test "a loop is refused whether a merge, an answer after one or an undo would ma
     answered("dyer", [["old"]])
     expect admin.send(Server.duplicates.separate(old_id)) fails e
       and e.message.contains("supply loop")
+  })
+}
+
+test "of a merge and an answer that would make a loop together, exactly one is refused" {
+  play(() => {
+    admin = brand_with(["weaver", "dyer"])
+    weaver = joined("weaver")
+    merging = Server.duplicates.merge(id_of(admin, "dyer"), id_of(admin, "weaver"))
+    answering = answering_call(weaver, buying("weaver", [["dyer"]]))
+    simulate(only: [], () => {
+      replies = tasks.map_index(2, i => if i == 0 {
+        admin.post_call(merging)
+      } else {
+        weaver.post_call(answering)
+      })
+
+      expect replies.count(reply => reply.status() == 200) == 1
+      expect replies.count(reply => reply.contains("supply loop")) == 1
+    })
   })
 }
 

@@ -1,7 +1,8 @@
 // Suppliers calling the server directly, as anyone could.
 import tasks
-import server/scenarios { anonymous, kill, start }
+import server/scenarios { anonymous, checkpoint, kill, start }
 import ./account { joined }
+import ./form_mail { letters_to }
 import ./helpers { answered, answering_call, brand_with, buying, origin, saved_answer, submit }
 import ./main { play }
 import ./mapping
@@ -88,6 +89,25 @@ test "of three suppliers that close a ring at once, exactly one is refused" {
       expect replies.count(reply => reply.status() == 200) == 2
       expect replies.count(reply => reply.contains("supply loop")) == 1
     })
+  })
+}
+
+test "two suppliers that name a new mill at once give it one form and one mail" {
+  play(() => {
+    names: List<Text> = ["north", "south"]
+    (admin, contacts) = (brand_with(names), names.map(name => joined(name)))
+    answers = [
+      answering_call(contacts[0], buying("north", [["mill"]])),
+      answering_call(contacts[1], buying("south", [["MILL"]])),
+    ]
+    since = checkpoint()
+    simulate(only: [], () => {
+      replies = tasks.map_index(2, i => contacts[i].post_call(answers[i]))
+      expect replies.all(reply => reply.status() == 200)
+    })
+
+    expect admin.send(Server.mapping.whole_chain()).factories_stopped_by(0) == [1, 2]
+    expect letters_to("mill", since).size == 1
   })
 }
 

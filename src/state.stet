@@ -160,10 +160,13 @@ pub State is saved_state.Stored {
       tx.keeps_rule("only the brand names itself", is_brand or brand_name == before.brand_name)
     proved require kept_name
 
-    // An address is what opens a form, so taking someone else's would open theirs.
+    // An address is what opens a form, so taking someone else's would open theirs. A new person's
+    // has to be the one that their account signs in with.
     keeps_addresses = people.all_changes(before.people, (id, old_person, new_person) => {
       match (old_person, new_person) {
         (some(was), some(now)) => was.address == now.address and (is_brand or id == tx.user_id)
+        (none, some(now)) =>
+          tx.members.get(id)?.name == now.address and (is_brand or id == tx.user_id)
         else => is_brand or id == tx.user_id
       }
     })

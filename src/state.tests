@@ -54,6 +54,7 @@ test "nobody takes over an account or an address" {
   expect not is_allowed("bo", current => current.people.put("ann", renamed))
   expect not is_allowed("bo", current => current.people.remove("ann"))
   expect not is_allowed(each("bo", "mia"), current => current.people.put("bo", renamed))
+  expect not is_allowed(each("cy", "mia"), current => current.people.put("cy", renamed))
 }
 
 test "only the brand edits its directory" {
