@@ -123,6 +123,7 @@ fn Trial.take_step(edit self, step: Step) -> (Reply, Outcome)? {
 fn Trial.address_at(self, position: Int) -> Text { short(@chain.businesses[position].address) }
 
 fn Trial.check_chain(self) {
+  expect @chain.tiers() == @chain.businesses.map(it => @model.tier_of(short(it.address)))
   expect @chain.businesses.map(it => short(it.address)).sorted() == @model.chain()
   for business in @chain.businesses {
     address = short(business.address)

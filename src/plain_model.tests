@@ -67,6 +67,11 @@ pub fn Model.chain(self) -> List<Text> {
   @businesses().filter(business => @downstream_of(business).any(it => @is_factory(it)))
 }
 
+pub fn Model.tier_of(self, business: Str) -> Int {
+  customers = @chain().filter(it => @sources_of(it).any(sources => sources.has(business)))
+  1 + (customers.map(it => @tier_of(it)).max() else 0)
+}
+
 fn Model.has_loop(self) -> Bool {
   @businesses().any(business => {
     customers = @downstream_of(business)

@@ -49,21 +49,32 @@ def businesses_by_name():
     return {business["name"]: business for business in call("mapping/whole_chain")["businesses"]}
 
 
+def sources_of(tier, number):
+    if tier + 1 == len(TIER_SIZES):
+        return []
+    return sorted({name_of(tier + 1, (2 * number + offset) % TIER_SIZES[tier + 1]) for offset in (0, 1)})
+
+
 def enter_chain():
     call("account/sign_in", email="admin@example.com", password="a-password")
     call("brand/rename", name={"now": "Heron"})
     for number in range(TIER_SIZES[0]):
         call("factories/add", name=name_of(0, number), address=f"{name_of(0, number)}@example.com")
-    for tier, (size, next_size) in enumerate(zip(TIER_SIZES, TIER_SIZES[1:])):
+    for tier, size in enumerate(TIER_SIZES[:-1]):
         known = businesses_by_name()
         for number in range(size):
-            sources = {name_of(tier + 1, (2 * number + offset) % next_size) for offset in (0, 1)}
-            answer(known[name_of(tier, number)], sorted(sources))
+            answer(known[name_of(tier, number)], sources_of(tier, number))
 
 
 def check_chain():
     known = businesses_by_name()
     assert len(known) == sum(TIER_SIZES), len(known)
+    names = list(known)  # by position
+    for tier, size in enumerate(TIER_SIZES):
+        for number in range(size):
+            business = known[name_of(tier, number)]
+            sources = [names[it["position"]] for material in business["materials"] for it in material["sources"]]
+            assert sources == sources_of(tier, number) and business["is_factory"] == (tier == 0), business
     try:
         answer(known[name_of(4, 0)], [name_of(0, 199)])
     except urllib.error.HTTPError as refusal:
