@@ -260,6 +260,7 @@ pub State is saved_state.Stored {
       message: "That would make a supply loop.",
     )
 
+    // This holds whatever the change did, since it's about the guard above.
     proved require if checks.have_passed() { is_chain_unchanged or loops.has_no_loop(after) }
   }
 }
