@@ -168,3 +168,18 @@ test "a refused loop doesn't tell a supplier that the brand has merged that sour
     expect post_answer(mill, "mill", [["agent"]]).contains("supply loop")
   })
 }
+
+// The mill knows that it supplies the weaver, so it knows that each of these will be refused.
+test "a supplier can't test guesses at who depends on it behind a loop that it knows of" {
+  play(() => {
+    _ = brand_with(["north", "south"])
+    answered("north", [["weaver"]])
+    answered("weaver", [["mill"]])
+    (mill, known) = (joined("mill"), each("weaver", "mill"))
+    right_guess = post_answer(mill, "mill", [["north", known]])
+    for guess in ["south", "stranger"] {
+      wrong_guess = post_answer(mill, "mill", [[guess, known]])
+      expect wrong_guess.status() == 400 and wrong_guess.bytes() == right_guess.bytes()
+    }
+  })
+}
