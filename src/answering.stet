@@ -14,15 +14,12 @@ import ./state { Entry, Reply, State }
 // Each new address is sent mail in the brand's name, so a form can't go on naming them for ever.
 pub const max_addresses_named = 400
 
-// All that answering tells anyone. `db` has the new answer in it, and is asked only which of that
-// answer's sources is the first to lead into a loop.
+// All that answering tells a supplier. `db` has the new answer in it, and is asked only whether
+// that has made a loop.
 pub spec fn reply_to(db: State, address: Email, earlier: Reply?, typed: Edit<Answer?>) -> Answer
     fails calls.CallError {
   (answer, _) = checked(earlier, typed)
-  if first_looping_source(db, answer) is some((row, column)) {
-    fail loop_refusal(answer, row, column, address)
-  }
-
+  if not loops.has_no_loop(db) { fail loop_refusal(answer, address) }
   answer
 }
 
@@ -50,7 +47,7 @@ pub fn save(
   reply = Reply { answer, author_id: tx.user_id, saved_at: tx.now, ever_named }
   db.replies.put(id, Private(id, reply))
   if first_looping_source(db, answer) is some((row, column)) {
-    fail loop_refusal(answer, row, column, address)
+    fail refusal_at(answer, row, column, address)
   }
 
   answer
@@ -163,8 +160,27 @@ pub spec fn has_no_looping_source(db: State, sources: [Source]) -> Bool {
   every source in sources { not leads_to_loop(db, source) }
 }
 
+// This isn't given the State, so it can't say which source depends on the business. If it did, a
+// supplier could try any number of guesses at its customers, ahead of one that's sure to be
+// refused.
+pub fn loop_refusal(answer: Answer, own_address: Email) -> calls.CallError {
+  for row, material in answer.materials() {
+    if material.sources.find_where(source => source.address == own_address) is some(column) {
+      return source_refusal(
+        row,
+        column,
+        "A business can't be its own source. Leave out what it makes itself.",
+      )
+    }
+  }
+
+  calls.invalid(
+    "That would make a supply loop, since one of these sources already depends on {answer.name}. Leave out any business that it supplies, directly or through others."
+  )
+}
+
 // An address that was merged into this business gets the usual refusal, which hides the merge.
-pub fn loop_refusal(answer: Answer, row: Int, column: Int, own_address: Email) -> calls.CallError {
+pub fn refusal_at(answer: Answer, row: Int, column: Int, own_address: Email) -> calls.CallError {
   source = answer.materials()[row].sources[column]
   source_refusal(
     row,
