@@ -5,7 +5,7 @@ The brief is silent on these. Each says what the app does today.
 
 - **When are two names the same business?** When they have the same email address. So one mill that's named under two addresses looks like two, until the brand merges them, and two mills that share an agent's address look like one.
 - **Does a supplier that hasn't answered ever stop?** Only if it's the one that closes, since nothing is known of what it needs. So the figures are the least that would stop, and more answers can raise them.
-- **May a refusal give anything away?** Refusing a loop has to tell a supplier that the source it named depends on it. It's told that much, and not through whom, or whether the brand has merged the two. A supplier could use that to test a guess at who lies downstream of it, including who named it.
+- **May a refusal give anything away?** Refusing a loop has to tell a supplier that one of the sources it named depends on it. It's told that much, and not which one, or whether the brand has merged the two. It can still test a guess at who lies downstream of it, including who named it. But a wrong guess is saved as its answer, is mailed if it's a new address, and counts toward its form's 400 addresses. The price is that an honest supplier has to work out which source to drop. The brand is told which, when it enters an answer.
 - **Does a factory that supplies another count itself?** No. The factories that it would stop, and those downstream of it, are the others.
 
 ## Rules that always hold

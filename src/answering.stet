@@ -1,9 +1,9 @@
 // Checks an answer and saves it, whether it comes from the supplier or from the brand.
 import calls { Edit }
 import email { Email }
-import server/backend { Tx }
+import server/backend { Staff, Tx }
 import server/private_rows { Private }
-import ../share/answer { Answer, Source }
+import ../share/answer { Answer }
 import ../share/names
 import ../share/names { BusinessName }
 import ./form_mail
@@ -14,27 +14,11 @@ import ./state { Entry, Reply, State }
 // Each new address is sent mail in the brand's name, so a form can't go on naming them for ever.
 pub const max_addresses_named = 400
 
-// All that answering tells a supplier. `db` has the new answer in it, and is asked only whether
-// that has made a loop.
-pub spec fn reply_to(db: State, address: Email, earlier: Reply?, typed: Edit<Answer?>) -> Answer
-    fails calls.CallError {
-  (answer, _) = checked(earlier, typed)
-  if not loops.has_no_loop(db) { fail loop_refusal(answer, address) }
-  answer
-}
-
-// Returns the answer as it was saved. `earlier` is the reply that it replaces, and `address` is
-// that of the business's contact.
-pub fn save(
-  edit db: State,
-  edit tx: Tx,
-  id: Str,
-  address: Email,
-  earlier: Reply?,
-  typed: Edit<Answer?>,
-) -> Answer {
-  claim if reply_to(db, address, earlier, typed) fails refusal { fails refusal }
-  claim if reply_to(db, address, earlier, typed) returns answer { succeeds and result == answer }
+// Returns the answer as it was saved. `earlier` is the reply that it replaces. State.invariants
+// refuses a loop, but a caller looks for one first, since what it may say depends on who is asking.
+pub fn save(edit db: State, edit tx: Tx, id: Str, earlier: Reply?, typed: Edit<Answer?>) -> Answer {
+  claim if checked(earlier, typed) fails refusal { fails refusal }
+  claim if checked(earlier, typed) returns (answer, _) { succeeds and result == answer }
   claim if succeeds { db.reply_of(id)?.answer == result }
 
   (answer, ever_named) = checked(earlier, typed)
@@ -46,10 +30,6 @@ pub fn save(
 
   reply = Reply { answer, author_id: tx.user_id, saved_at: tx.now, ever_named }
   db.replies.put(id, Private(id, reply))
-  if first_looping_source(db, answer) is some((row, column)) {
-    fail refusal_at(answer, row, column, address)
-  }
-
   answer
 }
 
@@ -127,50 +107,13 @@ fn all_addresses_named(earlier: Reply?, answer: Answer) -> List<Email> {
   addresses
 }
 
-// Returns the row and column of the first source that's in a loop or depends on one. There was no
-// loop before this answer, so that source leads back to the business that gave it.
-pub fn first_looping_source(db: State, answer: Answer) -> (Int, Int)? {
-  spec listed = answer.materials()
-  claim match result {
-    none => every material in listed { has_no_looping_source(db, material.sources) }
-    some((row, column)) => 0 <= row < listed.size
-      and 0 <= column < listed[row].sources.size
-      and leads_to_loop(db, listed[row].sources[column])
-      and has_no_looping_source(db, listed[row].sources[..column])
-      and every material in listed[..row] { has_no_looping_source(db, material.sources) }
-  }
-
-  caught = loops.caught(db)
-  for row, material in answer.materials() {
-    for column, source in material.sources {
-      if db.business_at("{source.address}") is some(id) and caught.has(id) { return (row, column) }
-    }
-  }
-
-  none
-}
-
-pub spec fn leads_to_loop(db: State, source: Source) -> Bool {
-  any id: Text {
-    db.stands_for(source.address.text(), id) and loops.is_caught(db, id)
-  }
-}
-
-pub spec fn has_no_looping_source(db: State, sources: [Source]) -> Bool {
-  every source in sources { not leads_to_loop(db, source) }
-}
-
 // This isn't given the State, so it can't say which source depends on the business. If it did, a
 // supplier could try any number of guesses at its customers, ahead of one that's sure to be
 // refused.
 pub fn loop_refusal(answer: Answer, own_address: Email) -> calls.CallError {
   for row, material in answer.materials() {
     if material.sources.find_where(source => source.address == own_address) is some(column) {
-      return source_refusal(
-        row,
-        column,
-        "A business can't be its own source. Leave out what it makes itself.",
-      )
+      return source_refusal(row, column, own_source_message)
     }
   }
 
@@ -179,19 +122,25 @@ pub fn loop_refusal(answer: Answer, own_address: Email) -> calls.CallError {
   )
 }
 
-// An address that was merged into this business gets the usual refusal, which hides the merge.
-pub fn refusal_at(answer: Answer, row: Int, column: Int, own_address: Email) -> calls.CallError {
-  source = answer.materials()[row].sources[column]
-  source_refusal(
-    row,
-    column,
-    if source.address == own_address {
-      "A business can't be its own source. Leave out what it makes itself."
-    } else {
-      "That would make a supply loop, since {source.name} already depends on {answer.name}."
-    },
-  )
+// The brand sees the whole chain, so it's told which source leads into the loop. There was no loop
+// before this answer, so that source leads back to the business that gave it.
+pub fn refuse_looping_source(_: Staff, db: State, answer: Answer, own_address: Email) {
+  caught = loops.caught(db)
+  for row, material in answer.materials() {
+    for column, source in material.sources {
+      if source.address == own_address { fail source_refusal(row, column, own_source_message) }
+      if db.business_at("{source.address}") is some(id) and caught.has(id) {
+        fail source_refusal(
+          row,
+          column,
+          "That would make a supply loop, since {source.name} already depends on {answer.name}.",
+        )
+      }
+    }
+  }
 }
+
+const own_source_message = "A business can't be its own source. Leave out what it makes itself."
 
 fn source_refusal(row: Int, column: Int, message: Str) -> calls.CallError {
   calls.invalid(message, field: "answer.supply.buys[{row}].sources[{column}].address")

@@ -56,6 +56,28 @@ test "the brand enters an answer for a supplier, who can then correct it" {
   })
 }
 
+test "the brand is told which source would make a loop" {
+  play(() => {
+    admin = brand_with(["factory"])
+    answered("factory", [["mill"]])
+    office = admin.open_tab("/businesses/{id_of(admin, "mill")}/answer")
+    office.type("Business name", "Mill")
+    office.click("We buy them in")
+    office.type("Material 1", "Cotton")
+    type_source(office, 1, 1, "farm")
+    office.click("Add an alternative source for material 1")
+    (source, refusal) = each(
+      ("factory", "That would make a supply loop, since factory already depends on Mill."),
+      ("mill", "A business can't be its own source. Leave out what it makes itself."),
+    )
+
+    type_source(office, 1, 2, source)
+    office.click("Send answer")
+    expect office.texts(css(".field-error")) == [refusal]
+    expect office.is_focused("Email of source 2 for material 1")
+  })
+}
+
 test "an answer that the brand cancels isn't saved, or kept as a draft" {
   play(() => {
     office = brand_with(["factory"]).open_tab("/businesses")

@@ -61,7 +61,7 @@ test "a named supplier joins and declares itself the origin" {
   })
 }
 
-test "a loop is explained at the source that makes it, and what was typed stays" {
+test "a loop is explained without naming the source that makes it, and what was typed stays" {
   play(() => {
     _ = brand_with(["factory"])
     answered("factory", [["weaver"]])
@@ -74,9 +74,8 @@ test "a loop is explained at the source that makes it, and what was typed stays"
     tab.click("Add an alternative source for material 1")
     type_source(tab, 1, 2, "factory")
     tab.click("Send answer")
-    expect tab.texts(css(".field-error"))
-      == ["That would make a supply loop, since factory already depends on Weaver."]
-    expect tab.is_focused("Email of source 2 for material 1")
+    expect tab.has_text(css("form"), "since one of these sources already depends on Weaver.")
+    expect tab.count(css("[aria-invalid=true]")) == 0
 
     tab.click("Remove source 2 for material 1")
     tab.click("Send answer")

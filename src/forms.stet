@@ -6,6 +6,7 @@ import ../share/answer { Answer }
 import ../share/names { BusinessName }
 import ./access
 import ./answering
+import ./loops
 import ./state { Reply, State }
 
 pub data Form {
@@ -31,21 +32,30 @@ export query mine(user: User, db: State) -> OwnForm {
 
 const no_form = calls.forbidden("There's no form for your address.")
 
+// All that answering tells a supplier. `db` has the new answer in it, and is asked only whether
+// that has made a loop.
+spec fn reply_to(db: State, own: access.OwnBusiness, typed: Edit<Answer?>) -> Answer
+    fails calls.CallError {
+  (answer, _) = answering.checked(own.reply, typed)
+  if not loops.has_no_loop(db) { fail answering.loop_refusal(answer, own.entry.address) }
+  answer
+}
+
 export mutation answer(user: User, edit db: State, edit tx: Tx, answer: Edit<Answer?>) -> Answer? {
   spec asked = access.own_business(old db, user)
   claim if asked is none { fails calls.CallError(sent) and sent == no_form }
-  claim if asked is some(own)
-      and answering.reply_to(db, own.entry.address, own.reply, answer) fails refusal {
+  claim if asked is some(own) and reply_to(db, own, answer) fails refusal {
     fails calls.CallError(sent) and sent == refusal
   }
 
-  claim if asked is some(own)
-      and answering.reply_to(db, own.entry.address, own.reply, answer) returns saved {
+  claim if asked is some(own) and reply_to(db, own, answer) returns saved {
     succeeds and result == saved and db.reply_of(own.id)?.answer == saved
   }
 
   own = access.own_business(db, user) else fail no_form
-  answering.save(edit db, edit tx, own.id, own.entry.address, own.reply, answer)
+  saved = answering.save(edit db, edit tx, own.id, own.reply, answer)
+  if not loops.caught(db).is_empty() { fail answering.loop_refusal(saved, own.entry.address) }
+  saved
 }
 
 pub fn form_of(db: State, id: Str, reply: Reply?, suggested_name: BusinessName?) -> Form {

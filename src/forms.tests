@@ -56,7 +56,8 @@ test "an answer that would make a loop is refused, and none of it is saved" {
     for customer in ["weaver", "factory"] {
       expect submit(spinner, buying("spinner", [["farm", customer]])) fails e
         and e.message
-          == "That would make a supply loop, since {customer} already depends on spinner."
+          == "That would make a supply loop, since one of these sources already depends on spinner. Leave out any business that it supplies, directly or through others."
+        and e.field is none
     }
 
     expect submit(spinner, buying("spinner", [["farm"], ["Spinner"]])) fails e

@@ -35,7 +35,7 @@ pub spec fn is_caught(db: State, id: Str) -> Bool {
 
 // The ids of the businesses that are in a loop or depend on one.
 pub fn caught(db: State) -> List<Text> {
-  claim if result.is_empty() { has_no_loop(db) }
+  claim result.is_empty() == has_no_loop(db)
   claim every id: Text { result.has(id) == is_caught(db, id) }
 
   ids = all_ids(db)

@@ -20,5 +20,7 @@ export mutation answer(
   answer: Edit<Answer?>,
 ) -> Answer? {
   address = access.entry(staff, db, id).address
-  answering.save(edit db, edit tx, id, address, access.reply(staff, db, id), answer)
+  saved = answering.save(edit db, edit tx, id, access.reply(staff, db, id), answer)
+  answering.refuse_looping_source(staff, db, saved, address)
+  saved
 }
