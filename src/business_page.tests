@@ -8,6 +8,7 @@ import ./helpers { answered, brand_with, buying, id_of, origin, saved_answer, su
 import ./main { play }
 import ./map_page { brand_with_hidden_mill }
 import ./on_behalf
+import ../share/answer { Answer }
 
 with scenarios, test_tabs
 
@@ -111,5 +112,23 @@ test "a supplier can't read or fill in a form as the brand does, even its own so
     answering = Server.on_behalf.answer(mill, Edit.of(none, some(origin("mill"))))
     expect factory.send(answering) fails e and e.kind is :forbidden
     expect admin.send(Server.on_behalf.form("nobody")) fails e and e.kind is :not_found
+  })
+}
+
+test "the brand's copy of a form goes by the name on the map, and has no customer's words in it" {
+  play(() => {
+    admin = brand_with(["factory"])
+    factory = joined("factory")
+    var materials = buying("factory", [["mill"]]).materials()
+    for name in ["Our cheap backup", "Indus Mill"] {
+      materials[0].sources[0].name = name
+      submit(factory, Answer { name: "factory", supply: :buys(materials) })
+    }
+
+    office = admin.open_tab("/chase")
+    office.click("Indus Mill")
+    office.click("Enter its answer")
+    expect office.texts(css("h1")) == ["Answer for Indus Mill"]
+    expect office.value("Business name") == ""
   })
 }
