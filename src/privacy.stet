@@ -1,7 +1,8 @@
 // Proves that a supplier's form depends on nothing but its own rows. Nothing calls this. What it's
 // told by answering is claimed of `forms.answer`, and privacy.tests tries all the other routes.
-import server/backend { User }
+import server/backend { Staff, User }
 import ./forms
+import ./on_behalf
 import ./state { State }
 
 // The two states may differ in anything else: every other answer, entry and account, who has named
@@ -18,6 +19,15 @@ pub proof fn a_form_shows_only_its_own_rows(user: User, first: State, second: St
   }
 
   claim forms.mine(user, first) == forms.mine(user, second)
+}
+
+// The contact can read whatever the brand sends on its behalf. So the brand starts from just the
+// form that the contact would see, which has nothing of another's answer in it.
+pub proof fn the_brand_fills_in_the_same_form(staff: Staff, user: User, db: State, id: Text) {
+  require db.business_of(user.id) == id and db.entries.row(id)?.owner == id
+  require db.replies.row(id) is none or db.replies.row(id)?.owner == id
+
+  claim on_behalf.form(staff, db, id) returns form and forms.mine(user, db) == :open(form)
 }
 
 // A business's entry has the brand's name for it only if the brand added it as a factory.
