@@ -23,7 +23,7 @@ NOTES.md has the rules and the open questions. Start reading the code at share/c
 | Only the brand changes its name, its factories, its merges or an existing contact | Proved for every mutation |
 | Every source that's named has a form, and an address has only one | Checked on every change. That its mail goes is only tested |
 | A name that nobody could see is refused | Checked on every change. Which characters can be seen is only tested |
-| A supplier's form shows nothing from the rest of the chain | Proved (src/privacy.stet). It depends only on the brand's name, the business's own address and answer, who gave that, and whether the brand has made it a factory, named it as one, or closed its form |
+| A supplier's form shows nothing from the rest of the chain | Proved (src/privacy.stet). It depends only on the brand's name, the business's own address and answer, who gave that, and whether the brand has made it a factory, named it as one, or closed its form. The brand starts from that same form when it enters an answer |
 | Answering tells a supplier nothing but whether its answer would make a loop | Proved of `forms.answer`. Its reply depends only on the supplier's own form, what it typed, and whether that makes a loop. That a valid answer passes the checks on what's typed, and then the rules in src/state.stet, is only tested |
 | No other route tells a supplier anything of the chain | Answers and contacts are private rows, and the compiler checks which functions can open them. The rest is only tested, by playing scenes with a secret and without it, and by trying each route as a stranger and as someone who has left |
 

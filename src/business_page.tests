@@ -37,6 +37,7 @@ test "the brand enters an answer for a supplier, who can then correct it" {
     office = admin.open_tab("/chase")
     office.click("mill")
     office.click("Enter its answer")
+    office.type("Business name", "Mill")
     office.click("We buy them in")
     office.type("Material 1", "Cotton")
     type_source(office, 1, 1, "factory")

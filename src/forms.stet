@@ -7,7 +7,7 @@ import ../share/names { BusinessName }
 import ./access
 import ./answering
 import ./loops
-import ./state { Reply, State }
+import ./state { Entry, Reply, State }
 
 pub data Form {
   brand_name: Text,
@@ -23,11 +23,7 @@ pub type OwnForm = not_asked | handed_over | open(Form)
 export query mine(user: User, db: State) -> OwnForm {
   if access.is_former_contact(db, user) { return :handed_over }
   own = access.own_business(db, user) else return :not_asked
-
-  // What a customer called a supplier is part of that customer's answer, so it isn't suggested. One
-  // that's only a factory by a merge still has that name in its entry.
-  suggested_name = if db.factories.has(own.id) { some(own.entry.name) } else { none }
-  :open(form_of(db, own.id, own.reply, suggested_name))
+  :open(form_of(db, own.id, own.entry, own.reply))
 }
 
 const no_form = calls.forbidden("There's no form for your address.")
@@ -58,7 +54,10 @@ export mutation answer(user: User, edit db: State, edit tx: Tx, answer: Edit<Ans
   saved
 }
 
-pub fn form_of(db: State, id: Str, reply: Reply?, suggested_name: BusinessName?) -> Form {
+pub fn form_of(db: State, id: Str, entry: Entry, reply: Reply?) -> Form {
+  // What a customer called a supplier is part of that customer's answer, so it isn't suggested. One
+  // that's only a factory by a merge still has that name in its entry.
+  suggested_name = if db.factories.has(id) { some(entry.name) } else { none }
   Form {
     brand_name: db.brand_name else "",
     suggested_name,

@@ -8,8 +8,7 @@ import ./forms { Form }
 import ./state { State }
 
 export query form(staff: Staff, db: State, id: Text) -> Form {
-  name = access.entry(staff, db, id).name
-  forms.form_of(db, id, access.reply(staff, db, id), suggested_name: name)
+  forms.form_of(db, id, access.entry(staff, db, id), access.reply(staff, db, id))
 }
 
 export mutation answer(

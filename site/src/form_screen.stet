@@ -3,6 +3,7 @@ import icons { Icon }
 import locale
 import ../../src/account
 import ../../src/forms { Form }
+import ../../src/mapping
 import ../../src/on_behalf
 import ./layout { Shell }
 import ./questionnaire { Questionnaire }
@@ -58,7 +59,8 @@ view Introduction(asked: Form) {
 
 view OnBehalfScreen(id: Text) at "/businesses/{id}/answer" in Shell {
   live asked = await Server.on_behalf.form(id)
-  live name = @asked.answer?.name else @asked.suggested_name else "this business"
+  live chain = await Server.mapping.whole_chain()
+  live name = @chain.businesses.first_where(it => it.id == id)?.name else "this business"
 
   <title>"Answer for {@name}"</title>
   <main class="flow form-page">
