@@ -135,6 +135,20 @@ test "an undo gives a business back the address that its customers know it by" {
   })
 }
 
+test "a factory that's added at a merged address is the one that's a factory after an undo" {
+  play(() => {
+    admin = brand_with(["sewer"])
+    answered("sewer", [["knitter"], ["mill"]])
+    knitter_id = id_of(admin, "knitter")
+    merge_by_name(admin, "knitter", "mill")
+    admin.send(Server.factories.add("Knit Works", address_of("knitter")))
+    admin.send(Server.duplicates.separate(knitter_id))
+    factories = admin.send(Server.mapping.whole_chain()).businesses.filter(it => it.is_factory)
+    expect factories.map(it => "{it.name}: {it.address}").sorted()
+      == ["Knit Works: knitter@example.com", "sewer: sewer@example.com"]
+  })
+}
+
 test "removing a merged factory removes it under both its names" {
   play(() => {
     admin = brand_with(["north", "north-ltd"])
