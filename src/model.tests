@@ -220,3 +220,21 @@ test "so are they after a long run of merges and undos" (seed: u32) with scenari
 
   compare_with_model(steps)
 }
+
+// Nor does it often change which of them are factories in between.
+test "and when factories come and go among the merges" (seed: u32) with scenarios {
+  set_time_limit(5m)
+  var rng = random.new(seed)
+  var steps: List<Step> = [:answer_own_form(:b0, [[:b3, :b4, :b5], [:b6, :b7, :b8]])]
+  for _ in 0..40 {
+    (first, second) = (Pick.of(rng.below(9)) else never, Pick.of(rng.below(9)) else never)
+    steps.push(match rng.below(8) {
+      0..=2 => :merge(first, second)
+      3..=4 => :separate(first)
+      5..=6 => :add_factory(Address.all[first])
+      else => :remove_factory(first)
+    })
+  }
+
+  compare_with_model(steps)
+}

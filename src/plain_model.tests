@@ -10,7 +10,7 @@ pub type Outcome = accepted | makes_loop | refused
 
 pub data Model {
   asked: Set<Text> = Set(),
-  factories: Set<Text> = Set(),
+  factories: Set<Text> = Set(),  // the addresses that the brand gave, whatever is merged
   answers: Map<Text, ModelAnswer> = Map(),
   merged_into: Map<Text, Text> = Map(),  // which may itself have been merged since
 }
@@ -122,9 +122,8 @@ pub fn Model.change_contact(edit self, business: Str, address: Str) -> Outcome {
 }
 
 pub fn Model.add_factory(edit self, address: Str) -> Outcome {
-  business = @business_at(address)
-  if @is_factory(business) { return :refused }
-  (_, _) = (@asked.add(address), @factories.add(business))
+  if @is_factory(@business_at(address)) { return :refused }
+  (_, _) = (@asked.add(address), @factories.add(address))
   :accepted
 }
 
