@@ -16,14 +16,15 @@ export mutation add(staff: Staff, edit db: State, edit tx: Tx, name: BusinessNam
 
   naming.check_visible(name, field: "name")
 
-  // One that a supplier has already named keeps its form.
-  id = db.business_at("{address}") else answering.add_business(edit db, edit tx, name, address)
-  if db.is_factory(id) {
+  // One that a supplier has already named keeps its form. If it has been merged, it's still this
+  // entry that's marked, so that an undo leaves the right one a factory.
+  id = db.entry_at("{address}") else answering.add_business(edit db, edit tx, name, address)
+  if db.is_factory(db.kept_for(id)) {
     fail calls.invalid("One of your factories already has that address.", field: "address")
   }
 
   db.factories.insert(id, tx.now)
-  entry = access.entry(staff, db, id)
+  entry = access.for_brand(staff, db.entries.get(id) else panic("it was just found or added"))
   db.entries.put(id, Private(id, Entry { ..entry, name }))
 }
 

@@ -89,7 +89,7 @@ pub fn State.business_at(self, address: Str) -> Text? {
   @kept_for(try @entry_at(address))
 }
 
-fn State.kept_for(self, id: Str) -> Text { @duplicates.get(id) else id }
+pub fn State.kept_for(self, id: Str) -> Text { @duplicates.get(id) else id }
 
 pub fn State.duplicates_of(self, kept_id: Str) -> List<Text> {
   claim every id: Text { result.has(id) == (@duplicates.row(id) == kept_id) }
