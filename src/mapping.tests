@@ -2,6 +2,7 @@
 import test_tabs { BrowserTab, css }
 import server/scenarios { becomes_true }
 import ./account { joined }
+import ./duplicates
 import ./helpers { answered, brand_with, buying, origin, submit }
 import ./main { play }
 
@@ -53,5 +54,16 @@ test "until it answers, a supplier goes by what its customer now calls it" {
     north = answered("north", [["wEAVER"]])
     submit(north, buying("north", [["Weaver"]]))
     expect admin.send(Server.mapping.whole_chain()).businesses[0].name == "Weaver"
+  })
+}
+
+test "until it answers, a factory goes by the brand's name for it, even after a merge" {
+  play(() => {
+    admin = brand_with(["north", "knitter"])
+    answered("north", [["agent"]])
+    (knitter, agent) = (helpers.id_of(admin, "knitter"), helpers.id_of(admin, "agent"))
+    admin.send(Server.duplicates.merge(knitter, agent))
+    expect directory(admin.open_tab("/businesses"))
+      == ["north, 1, Answered", "knitter, 2, No answer yet"]
   })
 }
