@@ -109,7 +109,7 @@ fn Trial.take_step(edit self, step: Step) -> (Reply, Outcome)? {
       (reply, @model.change_contact(short(business.address), address.name))
     }
     :add_factory(address) => {
-      reply = @admin.post_call(Server.factories.add(address.name, address_of(address.name)))
+      reply = @admin.post_call(Server.factories.add("Factory", address_of(address.name)))
       (reply, @model.add_factory(address.name))
     }
     :remove_factory(pick) => {
@@ -128,6 +128,7 @@ fn Trial.check_chain(self) {
   for business in @chain.businesses {
     address = short(business.address)
     expect business.is_factory == @model.is_factory(address)
+    expect @model.names_for(address).has(business.name)
     expect business.duplicates.map(it => short(it.address)).sorted()
       == @model.duplicates_of(address)
     expect business.answered_by == (@model.answers.get(address)?.author else "")

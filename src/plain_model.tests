@@ -35,6 +35,16 @@ pub fn Model.is_factory(self, business: Str) -> Bool {
   @factories.keys().any(it => @business_at(it) == business)
 }
 
+// The names that it may go by. Every answer is from "A business", the brand calls each factory
+// "Factory", and a customer calls a source by its address.
+pub fn Model.names_for(self, business: Str) -> List<Text> {
+  if @answers.has(business) { return ["A business"] }
+  if @is_factory(business) { return ["Factory"] }
+  @chain()
+    .flat_map(customer => (@answers.get(customer)?.materials else []).flat_map(it => copy it))
+    .filter(address => @business_at(address) == business)
+}
+
 // The businesses that can supply each of its materials.
 pub fn Model.sources_of(self, business: Str) -> Materials {
   (@answers.get(business)?.materials else []).map(sources => sources.map(it => @business_at(it)))
