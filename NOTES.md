@@ -33,7 +33,7 @@ One server is for one brand.
 - A form has up to 30 materials, with up to 12 sources each. It can't list a material twice, or one address twice for a material. Over its life it can name 400 different addresses.
 - A name that nobody could see, such as one of only spaces or zero-width characters, is refused, whether it's for the brand, a business, a material or a person. One that an earlier release saved stays until it's next edited. Two materials are the same if their names differ only in case or in such characters.
 - A factory may declare itself the origin too. An answer can be changed, but not withdrawn.
-- A business goes by the name in its own answer. Until then it goes by the brand's name for a factory, or by a customer's for a supplier.
+- A business goes by the name in its own answer. Until then it goes by the brand's name for a factory, even one that was merged into it, or by a customer's for a supplier.
 - A form suggests a name only to a business that the brand added as a factory, since any other's came from a customer's answer.
 - A supplier that no factory's chain leads to any more leaves the brand's screens. It isn't told, its form stays open, and its answer comes back if it's named again.
 - A business that supplies no other is in tier 1, and a source is one tier beyond its farthest customer.

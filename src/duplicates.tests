@@ -109,7 +109,7 @@ test "a factory that's merged still counts as one, however many merges follow" {
     answered("sewer", [["first", "second"]])
     knitter_id = id_of(admin, "knitter")
     merge_by_name(admin, "knitter", "first")
-    merge_by_name(admin, "first", "second")
+    merge_by_name(admin, "knitter", "second")  // The first merge left it the factory's name.
     [second, _] =
       admin.send(Server.mapping.whole_chain()).businesses else panic("two should be left")
     expect second.is_factory and second.duplicates.size == 2

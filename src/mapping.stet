@@ -59,14 +59,16 @@ fn described(staff: Staff, db: State, traced: Traced, positions: Map<Text, Size>
   }
 
   Traced { id, reply, named_as } = traced
-  (entry, is_factory) = (access.entry(staff, db, id), db.is_factory(id))
-  given_name: Text = if not is_factory and named_as is some(name) { name } else { entry.name }
+  entry = access.entry(staff, db, id)
+  given_name = factory_name(staff, db, id)
+    else named_as
+    else panic("a business is in the chain as a factory or as a source")
   Business {
     id,
     name: unicode.trim(reply?.answer.name else given_name),
     location: unicode.trim(reply?.answer.location else ""),
     address: "{entry.address}",
-    is_factory,
+    is_factory: db.is_factory(id),
     asked_at: entry.asked_at,
     reminded_at: entry.reminded_at,
     answered_at: reply?.saved_at,
@@ -78,6 +80,12 @@ fn described(staff: Staff, db: State, traced: Traced, positions: Map<Text, Size>
       address: "{other.address}",
     }),
   }
+}
+
+// The brand's name for a factory is in the entry that it added, which may be a duplicate by now.
+fn factory_name(staff: Staff, db: State, id: Str) -> Text? {
+  added = try ([Text(id)] + db.duplicates_of(id)).first_where(it => db.factories.has(it))
+  access.for_brand(staff, db.entries.get(added) else panic("a factory has an entry")).name
 }
 
 // Returns the factories and all that they draw on, with each customer before its sources. That
