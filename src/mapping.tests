@@ -67,3 +67,13 @@ test "until it answers, a factory goes by the brand's name for it, even after a 
       == ["north, 1, Answered", "knitter, 2, No answer yet"]
   })
 }
+
+test "a supplier's name can't turn the warning about it back to front" {
+  play(() => {
+    admin = brand_with(["north"])
+    answered("north", [["mill"]])
+    submit(joined("mill"), origin("Indus Mill\u{202e}"))
+    expect admin.open_tab("/map").texts(css("h1"))
+      == ["If Indus Mill closed, your factory would stop."]
+  })
+}
