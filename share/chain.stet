@@ -2,27 +2,28 @@
 //
 // A business is known here by its position in the chain. Each comes after all of its sources, so
 // there can't be a loop, and one pass from the start can follow any effect downstream.
+import ./names { Label }
 
 // `named_as` is what the customer called this source in its answer.
-pub data Source { position: Size, named_as: Text }
+pub data Source { position: Size, named_as: Label }
 
 // The sources are alternatives, so any one of them is enough.
-pub data Material { name: Text, sources: List<Source> } where not sources.is_empty()
+pub data Material { name: Label, sources: List<Source> } where not sources.is_empty()
 
 // Another entry that the brand has said is the same business.
-pub data Duplicate { key id: Text, name: Text, address: Text }
+pub data Duplicate { key id: Text, name: Label, address: Text }
 
 // A business has no materials if it's an origin, or if it hasn't answered.
 pub data Business {
   key id: Text,
-  name: Text,
-  location: Text = "",
+  name: Label,
+  location: Label = "",
   address: Text = "",
   is_factory: Bool = false,
   asked_at: Moment,
   reminded_at: Moment? = none,
   answered_at: Moment? = none,
-  answered_by: Text = "",
+  answered_by: Label = "",
   materials: List<Material> = [],
   duplicates: List<Duplicate> = [],
 }

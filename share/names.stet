@@ -11,6 +11,12 @@ pub type MaterialName = Text
 
 pub type Location = Text where it.char_count() <= 60, "Keep the location to 60 characters."
 
+// Typed text that's safe to put in a sentence, since it can't change the direction of what follows.
+pub type Label = Text where not it.chars.any(c => sets_direction(c))
+
+// Unicode's embeddings, overrides and isolates, which last until they're closed.
+fn sets_direction(c: Char) -> Bool { c is '\u{202a}'..='\u{202e}' | '\u{2066}'..='\u{2069}' }
+
 // Unicode counts these as letters or symbols, but they're drawn as nothing.
 const blank_glyphs = "\u{2800}\u{fffc}\u{13441}\u{13442}\u{1d159}"
 
