@@ -14,6 +14,8 @@ pub type Location = Text where it.char_count() <= 60, "Keep the location to 60 c
 // Typed text that's safe to put in a sentence, since it can't change the direction of what follows.
 pub type Label = Text where not it.chars.any(c => sets_direction(c))
 
+pub fn label_of(typed: Str) -> Label { unicode.trim(without(typed, c => sets_direction(c))) }
+
 // Unicode's embeddings, overrides and isolates, which last until they're closed.
 fn sets_direction(c: Char) -> Bool { c is '\u{202a}'..='\u{202e}' | '\u{2066}'..='\u{2069}' }
 
@@ -34,10 +36,14 @@ pub fn is_visible(name: Str) -> Bool {
 
 // Two names have the same key if they differ only in case, or in characters that aren't drawn.
 pub fn key_of(name: Str) -> Text {
-  var drawn = ""
-  for c in name.chars {
-    if not unicode.is_default_ignorable(c) { drawn.push_char(c) }
+  unicode.name_key(without(name, c => unicode.is_default_ignorable(c)))
+}
+
+fn without(text: Str, is_dropped: fn(Char) -> Bool) -> Text {
+  var kept = ""
+  for c in text.chars {
+    if not is_dropped(c) { kept.push_char(c) }
   }
 
-  unicode.name_key(drawn)
+  kept
 }

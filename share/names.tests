@@ -23,3 +23,10 @@ test "a name can't be seen if it has only spaces, controls, fillers or marks" {
 test "a name in any script can be seen, even if it needs a joiner" {
   expect is_visible(each("3", "&", "纺织厂", "कपड़ा", "نخ\u{200c}ریسی", "🧵"))
 }
+
+test "a label loses what would set a direction, and keeps what a script needs" {
+  control =
+    Char.of(each(0x202a, 0x202b, 0x202c, 0x202d, 0x202e, 0x2066, 0x2067, 0x2068, 0x2069)) else never
+  expect label_of("{control} Indus{control} Mill {control}") == "Indus Mill"
+  expect label_of("نخ\u{200c}ریسی") == "نخ\u{200c}ریسی"
+}

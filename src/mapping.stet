@@ -1,10 +1,10 @@
 // Joins the answers into one chain, for the brand. mapping_spec.stet says what that has to be.
 part mapping_spec
 
-import unicode
 import server/backend { Staff }
 import ../share/answer
 import ../share/chain { Business, Chain, Duplicate, Material, Source }
+import ../share/names { label_of }
 import ./access
 import ./account
 import ./loops
@@ -65,18 +65,18 @@ fn described(staff: Staff, db: State, traced: Traced, positions: Map<Text, Size>
     else panic("a business is in the chain as a factory or as a source")
   Business {
     id,
-    name: unicode.trim(reply?.answer.name else given_name),
-    location: unicode.trim(reply?.answer.location else ""),
+    name: label_of(reply?.answer.name else given_name),
+    location: label_of(reply?.answer.location else ""),
     address: "{entry.address}",
     is_factory: db.is_factory(id),
     asked_at: entry.asked_at,
     reminded_at: entry.reminded_at,
     answered_at: reply?.saved_at,
-    answered_by: account.name_of(db, reply?.author_id else ""),
+    answered_by: label_of(account.name_of(db, reply?.author_id else "")),
     materials: (reply?.answer.materials() else []).map(listed => linked(db, positions, listed)),
     duplicates: access.duplicates(staff, db, id).map(((other_id, other)) => Duplicate {
       id: other_id,
-      name: other.name,
+      name: label_of(other.name),
       address: "{other.address}",
     }),
   }
@@ -140,10 +140,10 @@ fn linked(db: State, positions: Map<Text, Size>, listed: answer.Material) -> Mat
 
   sources = listed.sources.map(source => Source {
     position: positions.get(id_of(db, source)) else panic("a source comes before its customer"),
-    named_as: unicode.trim(source.name),
+    named_as: label_of(source.name),
   })
 
-  Material { name: unicode.trim(listed.name), sources }
+  Material { name: label_of(listed.name), sources }
 }
 
 fn id_of(db: State, source: answer.Source) -> Text {
