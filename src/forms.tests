@@ -121,7 +121,7 @@ test "a material or one of its sources can't be listed twice" {
 
     var materials = buying("factory", [["weaver"], ["weaver"]]).materials()
     submit(factory, Answer { name: "factory", supply: :buys(materials) })
-    materials[1].name = each(" material 1", "Mate\u{200b}rial 1")
+    materials[1].name = each(" material 1", "Mate\u{200b}rial 1", "Material  1", "Material\u{a0}1")
     expect submit(factory, Answer { name: "factory", supply: :buys(materials) }) fails e
       and e.message.contains("listed this material already")
   })

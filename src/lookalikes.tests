@@ -27,3 +27,14 @@ test "sharing a mail provider isn't a likeness" {
   expect summary([at("Mill", "a@gmail.com"), at("Farm", "b@gmail.com")]).is_empty()
   expect summary(List.filled_by(6, i => at("Farm {i}", "{i}@post.example"))).is_empty()
 }
+
+test "one mill is suggested however its name was punctuated" {
+  (first, second) = each(
+    ("Khan's Mill", "Khan’s Mill"),
+    ("Indus Mill", "Indus Mill Pvt.Ltd."),
+    ("Indus Spinning-Weaving", "Indus Spinning/Weaving"),
+    ("Indus Mill", "Indus\u{a0}Mill\u{200b}"),
+  )
+
+  expect summary([at(first, "a@mill.pk"), at(second, "b@exports.pk")]).size == 1
+}
