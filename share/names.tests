@@ -30,3 +30,24 @@ test "a label loses what would set a direction, and keeps what a script needs" {
   expect label_of("{control} Indus{control} Mill {control}") == "Indus Mill"
   expect label_of("نخ\u{200c}ریسی") == "نخ\u{200c}ریسی"
 }
+
+// All the characters that have a Unicode property, or are in a category.
+pub fn characters_in(property: Str) -> List<Char> {
+  ranges = unicode.property_ranges(property) else panic("Unicode has {property}")
+  var found = List<Char>()
+  for range in ranges.chunks(2) {
+    for code in range[0]..=range[1] { found.push(Char.of(code) else never) }
+  }
+
+  found
+}
+
+test "no blank or unseen character in Unicode gives a name another key" {
+  for c in characters_in(each("Z", "Cc", "Default_Ignorable_Code_Point")) {
+    expect key_of("{c}Cotton{c} {c}yarn{c}") == key_of("Cotton yarn")
+  }
+}
+
+test "but an accent does, and so does a space in another place" {
+  expect key_of("Lamé") != key_of("Lame") and key_of("Yarn 2 40") != key_of("Yarn 24 0")
+}

@@ -1,4 +1,5 @@
 import ../share/chain { Material, Source, business }
+import ../share/names { characters_in }
 
 fn at(name: Str, address: Str) -> Business { Business { ..business(name), address } }
 
@@ -37,4 +38,10 @@ test "one mill is suggested however its name was punctuated" {
   )
 
   expect summary([at(first, "a@mill.pk"), at(second, "b@exports.pk")]).size == 1
+}
+
+test "no punctuation mark, blank or unseen character in Unicode tells two names apart" {
+  for c in characters_in(each("P", "Z", "Cc", "Default_Ignorable_Code_Point")) {
+    expect plain_name("{c}Indus{c}Mill{c} Pvt{c} Ltd{c}") == "indusmill"
+  }
 }
