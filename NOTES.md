@@ -31,7 +31,7 @@ One server is for one brand.
 - No factory can be added until the brand has given its name, which heads each mail. A mail has nothing else that anyone typed, but for the address that it's sent to.
 - An address is mailed when it's first named, and after that only by a reminder. A business that hasn't answered can be reminded once in 24 hours.
 - A form has up to 30 materials, with up to 12 sources each. It can't list a material twice, or one address twice for a material. Over its life it can name 400 different addresses.
-- A name that nobody could see, such as one of only spaces or zero-width characters, is refused, whether it's for the brand, a business, a material or a person. One that an earlier release saved stays until it's next edited. Two materials are the same if their names differ only in case or in such characters.
+- A name that nobody could see, such as one of only spaces or zero-width characters, is refused, whether it's for the brand, a business, a material or a person. One that an earlier release saved stays until it's next edited. Two materials are the same if their names differ only in case, in zero-width characters, or in which blanks part their words.
 - The brand's screens leave out any character in a name that would change the direction of the text after it.
 - A factory may declare itself the origin too. An answer can be changed, but not withdrawn.
 - A business goes by the name in its own answer. Until then it goes by the brand's name for a factory, even one that was merged into it, or by a customer's for a supplier.

@@ -26,17 +26,20 @@ const blank_glyphs = "\u{2800}\u{fffc}\u{13441}\u{13442}\u{1d159}"
 // that an earlier release saved has to stay readable.
 pub fn is_visible(name: Str) -> Bool {
   name.chars.any(c => {
-    unicode.is_printable(c)
-      and not c.is_space()
-      and not unicode.is_default_ignorable(c)
-      and unicode.mark_category(c) is none
-      and not blank_glyphs.chars.any(blank => blank == c)
+    not is_blank(c) and not unicode.is_default_ignorable(c) and unicode.mark_category(c) is none
   })
 }
 
-// Two names have the same key if they differ only in case, or in characters that aren't drawn.
+fn is_blank(c: Char) -> Bool {
+  not unicode.is_printable(c) or c.is_space() or blank_glyphs.chars.any(blank => blank == c)
+}
+
+// Two names have the same key if they differ only in case, in characters that aren't drawn, or in
+// which blanks part their words.
 pub fn key_of(name: Str) -> Text {
-  unicode.name_key(without(name, c => unicode.is_default_ignorable(c)))
+  drawn = without(name, c => unicode.is_default_ignorable(c))
+  words = unicode.split_where(drawn, c => is_blank(c)).filter(word => not word.is_empty())
+  unicode.name_key(words.join(" "))
 }
 
 fn without(text: Str, is_dropped: fn(Char) -> Bool) -> Text {

@@ -1,6 +1,7 @@
 // Finds businesses that may be one. These are only suggestions, and the brand decides.
 import unicode
 import ../share/chain { Business, Chain }
+import ../share/names
 
 pub type Likeness = name | domain
 
@@ -58,7 +59,14 @@ fn pairs_within(groups: Map<Text, Set<Text>>, likeness: Likeness) -> List<Pair> 
 
 // Leaves out what varies between two spellings: case, spaces, punctuation and the legal form.
 fn plain_name(name: Str) -> Text {
-  var plain = unicode.name_key(name).replace(".", "").replace("'", "")
-  for mark in [",", "-", "(", ")", "&"] { plain = plain.replace(mark, " ") }
-  plain.split(' ').list().filter(word => not legal_forms.has(word)).join("")
+  key = names.key_of(name).replace("'", "").replace("’", "")
+  words =
+    unicode.split_where(key, c => c == ' ' or (c != '.' and unicode.is_punctuation_or_symbol(c)))
+
+  // A full stop may be inside a legal form, as in S.p.A., or between two, as in Pvt.Ltd.
+  words
+    .filter(word => not legal_forms.has(word.replace(".", "")))
+    .flat_map(word => word.split('.').list())
+    .filter(part => not legal_forms.has(part))
+    .join("")
 }
