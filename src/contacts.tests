@@ -1,6 +1,8 @@
 import test_tabs { css }
 import server/scenarios { checkpoint }
 import ./account { joined }
+import ./duplicates
+import ./factories
 import ./form_mail { letters_to }
 import ./helpers { address_of, answered, brand_with, buying, id_of, origin, saved_answer, submit }
 import ./main { play }
@@ -37,5 +39,21 @@ test "a contact isn't replaced from a screen that shows an earlier one" {
     admin.send(Server.contacts.change(id, seen, address_of("ann")))
     expect admin.send(Server.contacts.change(id, seen, address_of("bo"))) fails e
       and e.code == "changed_elsewhere"
+  })
+}
+
+test "a mill is still suggested as a duplicate by the address that its contact had" {
+  play(() => {
+    admin = brand_with([])
+    for (name, address) in [
+      ("Indus", "sales@indus.example"), ("IM Exports", "export@indus.example"),
+    ] {
+      admin.send(Server.factories.add(name, Email.read(address) else never))
+    }
+
+    suggested = admin.send(Server.duplicates.suggestions())
+    seen = Seen.of(Text("sales@indus.example"))
+    admin.send(Server.contacts.change(id_of(admin, "Indus"), seen, address_of("owner")))
+    expect suggested.size == 1 and admin.send(Server.duplicates.suggestions()) == suggested
   })
 }
