@@ -1,4 +1,4 @@
-import ../share/chain { Material, Source, business }
+import ../share/chain { Duplicate, Material, Source, business }
 import ../share/names { characters_in }
 
 fn at(name: Str, address: Str) -> Business { Business { ..business(name), address } }
@@ -44,4 +44,22 @@ test "no punctuation mark, blank or unseen character in Unicode tells two names 
   for c in characters_in(each("P", "Z", "Cc", "Default_Ignorable_Code_Point")) {
     expect plain_name("{c}Indus{c}Mill{c} Pvt{c} Ltd{c}") == "indusmill"
   }
+}
+
+type Choice = Int where 0 <= it <= 2
+
+test "a merge never hides that either of the two looks like a third" (
+  first: (Choice, Choice),
+  second: (Choice, Choice),
+  third: (Choice, Choice),
+) {
+  (duplicate, kept, other) = (listed("a", first), listed("b", second), listed("c", third))
+  was_suggested =
+    in_chain(Chain { businesses: [duplicate, kept, other] }).any(it => it.second_id == "c")
+  duplicates = [Duplicate { id: duplicate.id, name: duplicate.name, address: duplicate.address }]
+  expect summary([Business { ..kept, duplicates }, other]).size == if was_suggested { 1 } else { 0 }
+}
+
+fn listed(id: Str, choices: (Choice, Choice)) -> Business {
+  Business { ..at("Mill {choices.0}", "{id}@mill{choices.1}.pk"), id }
 }
