@@ -25,14 +25,17 @@ const legal_forms: List<Text> = [
 pub fn in_chain(chain: Chain) -> List<Pair> {
   var by_name = Map<Text, Set<Text>>(), by_domain = Map<Text, Set<Text>>()
   for business in chain.businesses {
-    _ = by_name.get_or_insert(plain_name(business.name), Set()).add(business.id)
+    listings = business.duplicates.map(it => (it.name[..], it.address[..]))
+    for (name, address) in [(business.name[..], business.address[..])] + listings {
+      _ = by_name.get_or_insert(plain_name(name), Set()).add(business.id)
+      if address.cut('@').1 is some(domain) and not mail_providers.has(domain) {
+        _ = by_domain.get_or_insert(domain, Set()).add(business.id)
+      }
+    }
+
     for source in business.sources() {
       id = chain.businesses[source.position].id
       _ = by_name.get_or_insert(plain_name(source.named_as), Set()).add(id)
-    }
-
-    if business.address.cut('@').1 is some(domain) and not mail_providers.has(domain) {
-      _ = by_domain.get_or_insert(domain, Set()).add(business.id)
     }
   }
 
