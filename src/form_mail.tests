@@ -1,8 +1,9 @@
 import test_tabs { open_tab }
-import server/scenarios { Checkpoint, OutgoingCall, checkpoint, kill, start, wait }
+import server/scenarios { Checkpoint, OutgoingCall, checkpoint, kill, set_peer, start, wait }
 import ./account { fill_in_join_form, joined }
-import ./helpers { answered, brand_with, buying, submit }
+import ./helpers { address_of, answered, brand_with, buying, submit }
 import ./main { play }
+import ./factories
 
 with scenarios
 
@@ -49,5 +50,19 @@ test "the mailed link leads through joining to the form" with test_tabs {
     tab = open_tab(link[0])
     fill_in_join_form(tab, "factory")
     expect tab.is_visible("Who supplies your fabric?") and tab.screen().contains("Only Heron sees")
+  })
+}
+
+test "one supplier's mail doesn't hold up a factory's" {
+  set_time_limit(2m)
+  play(() => {
+    admin = brand_with(["north"])
+    north = joined("north")
+    set_peer("smtp", :slow(10s))
+    since = checkpoint()
+    submit(north, buying("north", List.filled_by(30, i => List.filled_by(12, j => "mill-{i}-{j}"))))
+    admin.send(Server.factories.add("south", address_of("south")))
+    wait(1m)
+    expect letters_to("south", since).size == 1
   })
 }
