@@ -1,9 +1,13 @@
+import calls { Edit, Seen }
 import test_tabs { open_tab }
 import server/scenarios { Checkpoint, OutgoingCall, checkpoint, kill, set_peer, start, wait }
 import ./account { fill_in_join_form, joined }
-import ./helpers { address_of, answered, brand_with, buying, submit }
-import ./main { play }
+import ./contacts
 import ./factories
+import ./helpers { address_of, answered, brand_with, buying, id_of, submit }
+import ./main { play }
+import ./on_behalf
+import ./reminders
 
 with scenarios
 
@@ -53,16 +57,30 @@ test "the mailed link leads through joining to the form" with test_tabs {
   })
 }
 
-test "one supplier's mail doesn't hold up a factory's" {
+type Occasion = factory_added | source_named | source_entered | reminded | contact_changed
+
+test "one supplier's mail holds up nobody else's, whatever that's sent for" {
   set_time_limit(2m)
   play(() => {
-    admin = brand_with(["north"])
-    north = joined("north")
+    admin = brand_with(["north", "south"])
+    (north, south, south_id) = (joined("north"), joined("south"), id_of(admin, "south"))
     set_peer("smtp", :slow(10s))
     since = checkpoint()
     submit(north, buying("north", List.filled_by(30, i => List.filled_by(12, j => "mill-{i}-{j}"))))
-    admin.send(Server.factories.add("south", address_of("south")))
+
+    (occasion, naming) = (each(Occasion.all), buying("south", [["ann"]]))
+    match occasion {
+      :factory_added => admin.send(Server.factories.add("ann", address_of("ann")))
+      :source_named => submit(south, naming)
+      :source_entered =>
+        _ = admin.send(Server.on_behalf.answer(south_id, Edit.of(none, some(naming))))
+      :reminded => admin.send(Server.reminders.send(south_id))
+      :contact_changed => admin.send(
+        Server.contacts.change(south_id, Seen.of(Text("south@example.com")), address_of("ann"))
+      )
+    }
+
     wait(1m)
-    expect letters_to("south", since).size == 1
+    expect letters_to(if occasion is :reminded { "south" } else { "ann" }, since).size == 1
   })
 }
