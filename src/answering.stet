@@ -46,7 +46,7 @@ pub fn checked(earlier: Reply?, typed: Edit<Answer?>) -> (Answer, List<Email>) {
 pub fn add_business(edit db: State, edit tx: Tx, name: BusinessName, address: Email) -> Text {
   id = tx.new_id()
   db.entries.insert(id, Private(id, Entry { address, name, asked_at: tx.now }))
-  form_mail.ask(edit tx, id, address)
+  form_mail.ask(edit tx, address)
   id
 }
 

@@ -20,12 +20,13 @@ Letters is jobs.Queue {
   Value = Letter
 }
 
-// The mail goes once this change is saved, and not at all if it's refused.
-pub fn ask(edit tx: Tx, id: Str, to: Email) { Letters {}.add(edit tx, id, Letter { to }) }
+pub fn ask(edit tx: Tx, to: Email) { queue(edit tx, Letter { to }) }
 
-pub fn remind(edit tx: Tx, id: Str, to: Email) {
-  Letters {}.add(edit tx, id, Letter { to, is_reminder: true })
-}
+pub fn remind(edit tx: Tx, to: Email) { queue(edit tx, Letter { to, is_reminder: true }) }
+
+// The mail goes once this change is saved, and not at all if it's refused. The people who cause
+// mail take turns, so one who names hundreds of sources doesn't hold up the others.
+fn queue(edit tx: Tx, letter: Letter) { Letters {}.add(edit tx, copy tx.user_id, letter) }
 
 // Sends the mail until the server stops. `account_mail` logs what's wrong with the settings.
 pub fn send_queued() {

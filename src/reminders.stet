@@ -20,5 +20,5 @@ export mutation send(staff: Staff, edit db: State, edit tx: Tx, id: Text) {
   }
 
   db.entries.put(id, Private(id, Entry { ..entry, reminded_at: tx.now }))
-  form_mail.remind(edit tx, id, entry.address)
+  form_mail.remind(edit tx, entry.address)
 }
