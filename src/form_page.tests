@@ -1,8 +1,10 @@
 // Suppliers filling in the form on the page.
+import calls { Seen }
 import test_tabs { BrowserTab, css, open_tab }
 import server/scenarios { wait }
 import ./account { join_by_form, joined }
-import ./helpers { answered, brand_with, buying, origin, saved_answer, submit }
+import ./contacts
+import ./helpers { address_of, answered, brand_with, buying, id_of, origin, saved_answer, submit }
 import ./main { play }
 import ../share/answer { Answer }
 
@@ -119,5 +121,20 @@ test "someone whom nobody has named is told so, and is kept from the brand's scr
     expect tab.is_visible("There's no form for you yet") and not tab.is_visible("People")
     tab.visit("/businesses")
     expect tab.texts(css("h1")) == ["You don't have permission to do that."]
+  })
+}
+
+test "what was typed can still be read after the form has gone to another contact" {
+  play(() => {
+    admin = brand_with(["factory"])
+    tab = joined("factory").open_tab("/")
+    tab.click("We buy them in")
+    tab.type("Material 1", "Selvedge denim")
+    wait(2s)
+    seen = Seen.of(Text("factory@example.com"))
+    admin.send(Server.contacts.change(id_of(admin, "factory"), seen, address_of("successor")))
+    tab.reload()
+    expect tab.is_visible("There's nothing for you to fill in")
+    expect tab.screen().contains("Selvedge denim")
   })
 }
