@@ -42,4 +42,4 @@ One server is for one brand.
 - A merge keeps one contact and one answer, and closes the other's form. It never opens a form to anyone. If only one of the two has answered, that one is kept. If either is a factory, the merged business is. It can be undone, unless that would make a loop, and the addresses that counted as the duplicate before then go back to it. A factory is then the one at the address that the brand gave for it.
 - Two businesses are suggested as duplicates if their names differ only in case, punctuation or legal form, or if their addresses share a domain that isn't a mail provider's. That includes the names and addresses that have been merged into them. A name or a domain that more than five share doesn't count.
 - A new contact takes over the form with any answer on it, and the old address still counts as that business in others' answers. An address that already has a form can't be made a contact.
-- An answer that hasn't been sent stays on the device through a reload, and is erased at a sign-out.
+- An answer that hasn't been sent stays on the device through a reload, and can still be read if its form has closed. It's erased at a sign-out.

@@ -3,6 +3,7 @@ import calls { Edit }
 import test_tabs { css }
 import server/scenarios { wait }
 import ./account { joined }
+import ./duplicates
 import ./form_page { type_source }
 import ./helpers { answered, brand_with, buying, id_of, origin, saved_answer, submit }
 import ./main { play }
@@ -89,6 +90,21 @@ test "an answer that the brand cancels isn't saved, or kept as a draft" {
     office.click("Cancel")
     office.click("Enter its answer")
     expect not office.is_checked("We're the origin")
+  })
+}
+
+test "what the brand typed can still be read after a colleague has merged the business" {
+  play(() => {
+    admin = brand_with(["north", "south"])
+    north = id_of(admin, "north")
+    office = admin.open_tab("/businesses/{north}/answer")
+    office.click("We buy them in")
+    office.type("Material 1", "Selvedge denim")
+    wait(2s)
+    admin.send(Server.duplicates.merge(north, id_of(admin, "south")))
+    office.reload()
+    expect office.is_visible("That business has been merged into another.")
+    expect office.is_visible("Selvedge denim")
   })
 }
 

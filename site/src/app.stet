@@ -1,6 +1,7 @@
 // The page. Each screen is a view with an address. To add one, write it in a file of its own and
 // import that file here.
 import calls { CallError }
+import drafts
 import router
 import site
 import ../../src/account
@@ -39,6 +40,7 @@ view ErrorPage(error: CallError) at else in Layout {
     <main class="flow narrow">
       <h1>{error.message}</h1>
       <a href="/">"Go to the start"</a>
+      <drafts.UnsavedDrafts/>
     </main>
   }
 }

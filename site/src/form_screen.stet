@@ -1,4 +1,5 @@
 // A supplier's own form, which is all that it sees, and the same form for the brand to fill in.
+import drafts
 import icons { Icon }
 import locale
 import ../../src/account
@@ -22,6 +23,7 @@ view FormScreen() at "/form" in Shell {
       :handed_over => {
         <h1>"There's nothing for you to fill in"</h1>
         <p>"The brand is taking your business's answer from another contact."</p>
+        <drafts.UnsavedDrafts/>
       }
       :not_asked => {
         <h1>"There's no form for you yet"</h1>
