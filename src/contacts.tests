@@ -6,6 +6,7 @@ import ./factories
 import ./form_mail { letters_to }
 import ./helpers { address_of, answered, brand_with, buying, id_of, origin, saved_answer, submit }
 import ./main { play }
+import ./mapping
 
 with scenarios
 
@@ -55,5 +56,24 @@ test "a mill is still suggested as a duplicate by the address that its contact h
     seen = Seen.of(Text("sales@indus.example"))
     admin.send(Server.contacts.change(id_of(admin, "Indus"), seen, address_of("owner")))
     expect suggested.size == 1 and admin.send(Server.duplicates.suggestions()) == suggested
+  })
+}
+
+test "the brand is warned before it separates a mill from the address that it's named by"
+    with test_tabs {
+  play(() => {
+    admin = brand_with(["factory"])
+    answered("factory", [["mill"]])
+    answered("mill", [["farm"]])
+    id = id_of(admin, "mill")
+    admin.send(
+      Server.contacts.change(id, Seen.of(Text("mill@example.com")), address_of("successor"))
+    )
+    tab = admin.open_tab("/businesses/{id}")
+    tab.click("Separate mill@example.com")
+    expect admin.send(Server.mapping.whole_chain()).businesses.size == 3
+    expect tab.has_text(css("dialog"), "mill leaves the map")
+    tab.click("Cancel")
+    expect tab.texts(css(".purchases a")) == ["farm"]
   })
 }
