@@ -44,6 +44,7 @@ test "a merge reveals a mill that had two names, and can be undone" with test_ta
       == ["Material 1 from mill or mill (as “exports”) One source"]
     tab.back()
     tab.click("Separate exports@example.com")
+    tab.click("Separate")
     expect tab.has_text(css(".alert"), "If mill closed, no factory would stop.")
   })
 }

@@ -1,6 +1,7 @@
 // One business as the brand sees it: its answer, its customers and what it has at stake.
 import locale
-import ../../share/chain { Business, Chain, Material }
+import widgets/dialog
+import ../../share/chain { Business, Chain, Duplicate, Material }
 import ../../src/duplicates
 import ../../src/mapping
 import ./business_actions { BusinessActions }
@@ -137,6 +138,17 @@ view Threats(chain: Chain, position: Int) {
 }
 
 view Duplicates(business: Business) {
+  // A business that leaves the map can't be picked for a merge, so this may be hard to put right.
+  action separate(duplicate: Duplicate) {
+    skip if running
+
+    question: Text = "Count {duplicate.address} as a different business?"
+    detail: Text = "Its form opens again, and answers that name it stop counting as {business.name}. Unless it's a factory or is named by another address, {business.name} leaves the map, and so do any suppliers that only it leads to."
+    if await dialog.confirm(question, detail, accept: "Separate") {
+      await Server.duplicates.separate(duplicate.id)
+    }
+  }
+
   <section>
     <h2>"Also listed as"</h2>
     <p class="muted">
@@ -146,10 +158,7 @@ view Duplicates(business: Business) {
       for duplicate in business.duplicates {
         <li>
           <div>{duplicate.name}<small>{duplicate.address}</small></div>
-          <button
-            aria-label="Separate {duplicate.address}"
-            on.click={await Server.duplicates.separate(duplicate.id)}
-          >
+          <button aria-label="Separate {duplicate.address}" on.click={separate(duplicate)}>
             "Separate"
           </button>
         </li>
