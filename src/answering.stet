@@ -124,13 +124,18 @@ pub fn loop_refusal(answer: Answer, own_address: Email) -> calls.CallError {
 
 // The brand sees the whole chain, so it's told which source leads into the loop. There was no loop
 // before this answer, so that source leads back to the business that gave it.
-pub fn refuse_looping_source(_: Staff, db: State, answer: Answer, own_address: Email) {
+pub fn loop_refusal_for_brand(
+  _: Staff,
+  db: State,
+  answer: Answer,
+  own_address: Email,
+) -> calls.CallError {
   caught = loops.caught(db)
   for row, material in answer.materials() {
     for column, source in material.sources {
-      if source.address == own_address { fail source_refusal(row, column, own_source_message) }
+      if source.address == own_address { return source_refusal(row, column, own_source_message) }
       if db.business_at("{source.address}") is some(id) and caught.has(id) {
-        fail source_refusal(
+        return source_refusal(
           row,
           column,
           "That would make a supply loop, since {source.name} already depends on {answer.name}.",
@@ -138,6 +143,8 @@ pub fn refuse_looping_source(_: Staff, db: State, answer: Answer, own_address: E
       }
     }
   }
+
+  panic("a new loop runs through one of the answer's sources")
 }
 
 const own_source_message = "A business can't be its own source. Leave out what it makes itself."

@@ -26,6 +26,21 @@ pub spec fn has_no_loop(db: State) -> Bool {
   every members: List<Text> { not is_loop(db, members) }
 }
 
+// Whether two states have the same entries, answers and merges, which are all that a loop is made
+// of.
+pub spec fn has_same_links(first: State, second: State) -> Bool {
+  every id: Text {
+    first.entries.row(id) == second.entries.row(id)
+      and first.replies.row(id) == second.replies.row(id)
+      and first.duplicates.row(id) == second.duplicates.row(id)
+  }
+}
+
+pub proof fn same_links_make_no_loop(before: State, after: State) {
+  require has_same_links(before, after) and has_no_loop(before)
+  claim has_no_loop(after)
+}
+
 // Whether a business is in a loop or depends on one.
 pub spec fn is_caught(db: State, id: Str) -> Bool {
   opaque

@@ -5,6 +5,7 @@ import ../share/answer { Answer }
 import ./access
 import ./answering
 import ./forms { Form }
+import ./loops
 import ./state { State }
 
 export query form(staff: Staff, db: State, id: Text) -> Form {
@@ -20,6 +21,9 @@ export mutation answer(
 ) -> Answer? {
   address = access.entry(staff, db, id).address
   saved = answering.save(edit db, edit tx, id, access.reply(staff, db, id), answer)
-  answering.refuse_looping_source(staff, db, saved, address)
+  if not loops.caught(db).is_empty() {
+    fail answering.loop_refusal_for_brand(staff, db, saved, address)
+  }
+
   saved
 }

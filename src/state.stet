@@ -260,8 +260,10 @@ pub State is saved_state.Stored {
       message: "That would make a supply loop.",
     )
 
-    // This holds whatever the change did, since it's about the guard above.
-    proved require if checks.have_passed() { is_chain_unchanged or loops.has_no_loop(after) }
+    // So the search is skipped only for a change that can't have made a loop.
+    proved require if checks.have_passed() {
+      loops.has_same_links(before, after) or loops.has_no_loop(after)
+    }
   }
 }
 
