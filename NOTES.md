@@ -3,7 +3,12 @@
 ## Open questions
 The brief is silent on these. Each says what the app does today.
 
+- **How much mail may a supplier have sent in the brand's name?** Answer this before going online. Each form can name 400 addresses, but a supplier can name addresses of its own and answer those forms too, so there's no limit. One that has left the chain can do so unseen, since neither it nor its sources are on the brand's screens. What it adds is never removed, and slows every answer. The brand can only disable its accounts one by one. The alternatives are to hold a new source's mail until the brand approves it, or to set a daily limit, and either would sometimes delay an honest supplier's form.
 - **When are two names the same business?** When they have the same email address. So one mill that's named under two addresses looks like two, until the brand merges them, and two mills that share an agent's address look like one.
+- **Should a mill with six or more addresses be suggested as a duplicate?** It isn't, since a name or a domain that so many share is taken for a common one. So the warning goes away just when the most factories depend on it. The alternative is to show such a group as one suggestion, for the brand to dismiss if it's wrong.
+- **Can a change of contact be undone?** No. A former contact's address is refused as a new one, and separating it opens a blank form there, while the answer stays with the new contact. The alternative is to let a business go back to any address that it has had.
+- **May the brand lift a form's limit of 400 addresses?** No. It binds the brand and a new contact too, so a form that has used it up can never name a new source.
+- **Should the brand be told of a mail that didn't go?** It isn't. One that the relay refuses, or that fails for three days, is only logged, and the business still shows as asked. A reminder sends it again.
 - **Does a supplier that hasn't answered ever stop?** Only if it's the one that closes, since nothing is known of what it needs. So the figures are the least that would stop, and more answers can raise them.
 - **May a refusal give anything away?** Refusing a loop has to tell a supplier that one of the sources it named depends on it. It's told that much, and not which one, or whether the brand has merged the two. It can still test a guess at who lies downstream of it, including who named it. But a wrong guess is saved as its answer, is mailed if it's a new address, and counts toward its form's 400 addresses. The price is that an honest supplier has to work out which source to drop. The brand is told which, when it enters an answer.
 - **Does a factory that supplies another count itself?** No. The factories that it would stop, and those downstream of it, are the others.
@@ -29,17 +34,17 @@ One server is for one brand.
 
 ## Other rules
 - No factory can be added until the brand has given its name, which heads each mail. A mail has nothing else that anyone typed, but for the address that it's sent to.
-- An address is mailed when it's first named, and after that only by a reminder. A business that hasn't answered can be reminded once in 24 hours.
+- An address is mailed when it's first named, and after that only by a reminder. A business that hasn't answered can be reminded once in 24 hours. If mail is waiting, the people who caused it take turns.
 - A form has up to 30 materials, with up to 12 sources each. It can't list a material twice, or one address twice for a material. Over its life it can name 400 different addresses.
 - A name that nobody could see, such as one of only spaces or zero-width characters, is refused, whether it's for the brand, a business, a material or a person. One that an earlier release saved stays until it's next edited. Two materials are the same if their names differ only in case, in zero-width characters, or in which blanks part their words.
 - The brand's screens leave out any character in a name that would change the direction of the text after it.
 - A factory may declare itself the origin too. An answer can be changed, but not withdrawn.
 - A business goes by the name in its own answer. Until then it goes by the brand's name for a factory, even one that was merged into it, or by a customer's for a supplier.
-- A form suggests a name only to a business that the brand added as a factory, since any other's came from a customer's answer.
+- A form suggests a name only for a business that the brand added as a factory, since any other's came from a customer's answer. That goes for the brand's copy of it too.
 - A supplier that no factory's chain leads to any more leaves the brand's screens. It isn't told, its form stays open, and its answer comes back if it's named again.
 - A business that supplies no other is in tier 1, and a source is one tier beyond its farthest customer.
 - Businesses that tie share a rank. Among risks the nearer is listed first, and among the unanswered, the one that was asked earlier. Factories that haven't answered, and supply no other, are listed apart.
-- A merge keeps one contact and one answer, and closes the other's form. It never opens a form to anyone. If only one of the two has answered, that one is kept. If either is a factory, the merged business is. It can be undone, unless that would make a loop, and the addresses that counted as the duplicate before then go back to it. A factory is then the one at the address that the brand gave for it.
+- A merge keeps one contact and one answer, and closes the other's form. It never opens a form to anyone. If only one of the two has answered, that one is kept. If either is a factory, the merged business is. It can be undone, unless that would make a loop, and the addresses that counted as the duplicate before then go back to it. A factory is then the one at the address that the brand gave for it. The brand is asked first, since a business may leave the map.
 - Two businesses are suggested as duplicates if their names differ only in case, punctuation or legal form, or if their addresses share a domain that isn't a mail provider's. That includes the names and addresses that have been merged into them. A name or a domain that more than five share doesn't count.
 - A new contact takes over the form with any answer on it, and the old address still counts as that business in others' answers. An address that already has a form can't be made a contact.
 - An answer that hasn't been sent stays on the device through a reload, and can still be read if its form has closed. It's erased at a sign-out.

@@ -15,16 +15,16 @@ NOTES.md has the rules and the open questions. Start reading the code at share/c
 
 | Rule | How far it's shown |
 |-|-|
-| The brand's chain has every factory and all that they draw on, once each, and nothing else. Each business has just the sources in its saved answer, counting merges, and is unanswered just when it has no answer | Proved of every chain that the server sends (src/mapping_spec.stet). That each source finds its place is checked on every call, which panics if one doesn't. The names, addresses and dates in it are only tested |
+| The brand's chain has every factory and all that they draw on, once each, and nothing else. Each business has just the sources in its saved answer, counting merges, and is unanswered just when it has no answer | Proved of every chain that the server sends (src/mapping_spec.stet). That each source finds its place is checked on every call, which panics if one doesn't. So is that no name in it sets a direction of text. Otherwise its names, addresses and dates are only tested |
 | A business stops just when it closes, or every source of one of its materials stops. Nothing stops that isn't downstream | Proved for any chain, as is the list of the factories that would stop, and that this is what the saved answers imply |
 | The risks have just the suppliers that could stop a factory, and the list to chase has just the businesses that haven't answered. Each is listed once, with the right factories, and the most first | Proved for any chain, as is the order of ties among the unanswered. Tiers, the order of ties among risks, and shared ranks are only tested |
 | The chain never has a loop | Checked on every change to an entry, an answer or a merge. The search is proved to find a loop in the saved answers just when there is one, and every mutation is proved either to leave those rows alone or to save no loop. That a merge or an undo is refused only if it would make one, and which source the brand is told of, are only tested |
-| Only a business's contact or the brand changes its answer, and the answer records who did | Proved for every mutation, as is finding the business from a person's address. That this address is their account's, and never changes, is checked on every change. Signing in, and mailing a code to join, are only tested |
+| Only a business's contact or the brand changes its answer, and the answer records who did | Proved for every mutation, as is finding the business from a person's address. That this address is their account's, and never changes, is checked on every change. Signing in, mailing a code to join, and who may give out the brand's roles are only tested |
 | Only the brand changes its name, its factories, its merges or an existing contact | Proved for every mutation |
 | Every source that's named has a form, and an address has only one | Checked on every change. That its mail goes is only tested |
 | A name that nobody could see is refused | Checked on every change. Which characters can be seen is only tested |
 | A supplier's form shows nothing from the rest of the chain | Proved (src/privacy.stet). It depends only on the brand's name, the business's own address and answer, who gave that, and whether the brand has made it a factory, named it as one, or closed its form. The brand starts from that same form when it enters an answer |
-| Answering tells a supplier nothing but whether its answer would make a loop | Proved of `forms.answer`. Its reply depends only on the supplier's own form, what it typed, and whether that makes a loop. That a valid answer passes the checks on what's typed, and then the rules in src/state.stet, is only tested |
+| Answering tells a supplier nothing but whether its answer would make a loop | Proved of `forms.answer`. Its reply depends only on the supplier's own form, what it typed, and whether that makes a loop. A supplier can still learn from that by answering again and again, as NOTES.md says. That a valid answer passes the checks on what's typed, and then the rules in src/state.stet, is only tested |
 | No other route tells a supplier anything of the chain | Answers and contacts are private rows, and the compiler checks which functions can open them. The rest is only tested, by playing scenes with a secret and without it, and by trying each route as a stranger and as someone who has left |
 
 The proofs trust Stet's store, cover calls that return, and say nothing of how long a reply takes. The rules about who may change what don't see rows that another release saved.
