@@ -260,9 +260,10 @@ pub State is saved_state.Stored {
       message: "That would make a supply loop.",
     )
 
-    // So the search is skipped only for a change that can't have made a loop.
-    proved require if checks.have_passed() {
-      loops.has_same_links(before, after) or loops.has_no_loop(after)
+    // A change that's searched has no loop, and one that isn't has left these rows as they were.
+    proved require if checks.have_passed() { is_chain_unchanged or loops.has_no_loop(after) }
+    proved require if checks.have_passed() and is_chain_unchanged and not loops.has_no_loop(after) {
+      loops.has_same_links(before, after)
     }
   }
 }
