@@ -20,6 +20,11 @@ pub fn risks(chain: Chain) -> List<Ranked> {
   tiers = chain.tiers()
   var found = List<Ranked>()
   for position in 0..chain.businesses.size {
+    // The proof is found without this, but only by a long search.
+    invariant every closed in 0..position {
+      chain.factories_stopped_by(closed).is_empty() or any risk in found { risk.position == closed }
+    }
+
     factories = chain.factories_stopped_by(position)
     if not factories.is_empty() { found.push(Ranked { position, factories }) }
   }
