@@ -8,6 +8,7 @@ import ./form_page { type_source }
 import ./helpers { answered, brand_with, buying, id_of, origin, saved_answer, submit }
 import ./main { play }
 import ./map_page { brand_with_hidden_mill }
+import ./mapping
 import ./on_behalf
 import ../share/answer { Answer }
 
@@ -59,10 +60,15 @@ test "the brand enters an answer for a supplier, who can then correct it" {
   })
 }
 
-test "the brand is told which source would make a loop" {
+test "the brand is told which source would make a loop, and no other is blamed" {
   play(() => {
     admin = brand_with(["factory"])
-    answered("factory", [["mill"]])
+
+    // The farm is new, or is known, or has answered.
+    (is_known, has_answered) = each((false, false), (true, false), (true, true))
+    answered("factory", if is_known { [["mill"], ["farm"]] } else { [["mill"]] })
+    if has_answered { answered("farm", []) }
+    before = admin.send(Server.mapping.whole_chain())
     office = admin.open_tab("/businesses/{id_of(admin, "mill")}/answer")
     office.type("Business name", "Mill")
     office.click("We buy them in")
@@ -78,6 +84,7 @@ test "the brand is told which source would make a loop" {
     office.click("Send answer")
     expect office.texts(css(".field-error")) == [refusal]
     expect office.is_focused("Email of source 2 for material 1")
+    expect admin.send(Server.mapping.whole_chain()) == before
   })
 }
 
