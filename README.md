@@ -18,7 +18,8 @@ NOTES.md has the rules and the open questions. Start reading the code at share/c
 | The brand's chain has every factory and all that they draw on, once each, and nothing else. Each business has just the sources in its saved answer, counting merges, and is unanswered just when it has no answer | Proved of every chain that the server sends (src/mapping_spec.stet). That each source finds its place is checked on every call, which panics if one doesn't. So is that no name in it sets a direction of text. Otherwise its names, addresses and dates are only tested |
 | A business stops just when it closes, or every source of one of its materials stops. Nothing stops that isn't downstream | Proved for any chain, as is the list of the factories that would stop, and that this is what the saved answers imply |
 | The risks have just the suppliers that could stop a factory, and the list to chase has just the businesses that haven't answered. Each is listed once, with the right factories, and the most first | Proved for any chain, as is the order of ties among the unanswered. Tiers, the order of ties among risks, and shared ranks are only tested |
-| The chain never has a loop | Checked on every change to an entry, an answer or a merge. The search is proved to find a loop in the saved answers just when there is one, and every mutation is proved either to leave those rows alone or to save no loop. That a merge or an undo is refused only if it would make one, and which source the brand is told of, are only tested |
+| The chain never has a loop | Checked on every change to an entry, an answer or a merge. The search is proved to find a loop in the saved answers just when there is one, and every mutation is proved either to leave those rows alone or to save no loop. That a merge or an undo is refused only if it would make one is only tested |
+| When the brand's answer would make a loop, the refusal marks the first source that's in the loop or depends on it | Proved of `on_behalf.answer`. That there's always such a source is checked on every call, which panics if there isn't. The refusal's words, and where the page puts them, are only tested |
 | Only a business's contact or the brand changes its answer, and the answer records who did | Proved for every mutation, as is finding the business from a person's address. That this address is their account's, and never changes, is checked on every change. Signing in, mailing a code to join, and who may give out the brand's roles are only tested |
 | Only the brand changes its name, its factories, its merges or an existing contact | Proved for every mutation |
 | Every source that's named has a form, and an address has only one | Checked on every change. That its mail goes is only tested |

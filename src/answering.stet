@@ -3,7 +3,7 @@ import calls { Edit }
 import email { Email }
 import server/backend { Staff, Tx }
 import server/private_rows { Private }
-import ../share/answer { Answer }
+import ../share/answer { Answer, Material, Source }
 import ../share/names
 import ../share/names { BusinessName }
 import ./form_mail
@@ -130,21 +130,72 @@ pub fn loop_refusal_for_brand(
   answer: Answer,
   own_address: Email,
 ) -> calls.CallError {
-  caught = loops.caught(db)
-  for row, material in answer.materials() {
+  claim blames_first_to_loop(db, answer, own_address, result)
+
+  (caught, listed) = (loops.caught(db), answer.materials())
+  for row, material in listed {
+    invariant every earlier in listed[..row] { are_innocent(db, earlier.sources, own_address) }
+
     for column, source in material.sources {
-      if source.address == own_address { return source_refusal(row, column, own_source_message) }
-      if db.business_at("{source.address}") is some(id) and caught.has(id) {
-        return source_refusal(
-          row,
-          column,
-          "That would make a supply loop, since {source.name} already depends on {answer.name}.",
-        )
+      invariant are_innocent(db, material.sources[..column], own_address)
+
+      if source.address == own_address
+          or (db.business_at("{source.address}") is some(id) and caught.has(id)) {
+        prove is_first_to_loop(db, listed, own_address, row, column)
+        return blame(answer, own_address, row, column)
       }
     }
   }
 
   panic("a new loop runs through one of the answer's sources")
+}
+
+fn blame(answer: Answer, own_address: Email, row: Int, column: Int) -> calls.CallError {
+  source = answer.materials()[row].sources[column]
+  if source.address == own_address { return source_refusal(row, column, own_source_message) }
+  source_refusal(
+    row,
+    column,
+    "That would make a supply loop, since {source.name} already depends on {answer.name}.",
+  )
+}
+
+// The brand is never told to drop a source that has no part in the loop.
+pub spec fn blames_first_to_loop(
+  db: State,
+  answer: Answer,
+  own_address: Email,
+  refusal: calls.CallError,
+) -> Bool {
+  listed = answer.materials()
+  any row in 0..listed.size {
+    any column in 0..listed[row].sources.size {
+      is_first_to_loop(db, listed, own_address, row, column)
+        and refusal == blame(answer, own_address, row, column)
+    }
+  }
+}
+
+spec fn is_first_to_loop(
+  db: State,
+  listed: [Material],
+  own_address: Email,
+  row: Int,
+  column: Int,
+) -> Bool {
+  leads_to_loop(db, listed[row].sources[column], own_address)
+    and are_innocent(db, listed[row].sources[..column], own_address)
+    and every earlier in listed[..row] { are_innocent(db, earlier.sources, own_address) }
+}
+
+spec fn leads_to_loop(db: State, source: Source, own_address: Email) -> Bool {
+  source.address == own_address or any id: Text {
+    db.stands_for(source.address.text(), id) and loops.is_caught(db, id)
+  }
+}
+
+spec fn are_innocent(db: State, sources: [Source], own_address: Email) -> Bool {
+  every source in sources { not leads_to_loop(db, source, own_address) }
 }
 
 const own_source_message = "A business can't be its own source. Leave out what it makes itself."

@@ -19,6 +19,13 @@ export mutation answer(
   id: Text,
   answer: Edit<Answer?>,
 ) -> Answer? {
+  // `db` has the new answer in it, though a refusal saves nothing.
+  claim if access.entry(staff, old db, id) returns entry
+      and answering.checked(access.reply(staff, old db, id), answer) returns (typed, _)
+      and not loops.has_no_loop(db) {
+    fails calls.CallError(sent) and answering.blames_first_to_loop(db, typed, entry.address, sent)
+  }
+
   address = access.entry(staff, db, id).address
   saved = answering.save(edit db, edit tx, id, access.reply(staff, db, id), answer)
   if not loops.caught(db).is_empty() {
