@@ -1,5 +1,6 @@
 // The limits on the mail that suppliers can have sent in the brand's name.
 import calls { Edit }
+import random
 import server/scenarios { Checkpoint, checkpoint, kill, start, wait }
 import ../share/answer { Answer }
 import ./account { joined }
@@ -69,5 +70,43 @@ test "the chain's suppliers have forms sent for the first 500 addresses that the
     sources.push("next-day")
     submit(south, listing("south", sources))
     expect mailed(since) == ["next-day"]
+  })
+}
+
+// Three factories, or the brand for them, name runs of addresses. Each factory has its own 400 to
+// choose from, and shares half of them with the next.
+test "whoever names what and when, the forms that are mailed are those that a plain count allows" (
+  seed: u32,
+) {
+  set_time_limit(5m)
+  play(() => {
+    names = numbered("factory", 3)
+    (admin, contacts) = (brand_with(names), names.map(name => joined(name)))
+    var rng = random.new(seed), known = Set<Text>(), named = Set<(Int, Text)>()
+    var hour = 0, hours_counted = List<Int>()
+    for _ in 0..6 {
+      (form, is_brand, hours) = (rng.below(3), rng.below(6) == 0, [0, 0, 0, 11, 13][rng.below(5)])
+      start_at = 200 * form + rng.below(2) * 100
+      sources = List.filled_by(200 + rng.below(101), i => "mill-{start_at + i}")
+      wait(1m + 1h * hours)
+      hour += hours
+
+      var expected = List<Text>()
+      for source in sources {
+        if named.add((form, source)) and not is_brand { hours_counted.push(hour) }
+        is_allowed = is_brand or hours_counted.count(it => hour - it < 24) <= 500
+        if known.add(source) and is_allowed { expected.push(source) }
+      }
+
+      (since, answer) = (checkpoint(), listing(names[form], sources))
+      if is_brand {
+        typed = Edit.of(saved_answer(contacts[form]), some(answer))
+        _ = admin.send(Server.on_behalf.answer(id_of(admin, names[form]), typed))
+      } else {
+        submit(contacts[form], answer)
+      }
+
+      expect mailed(since) == expected.sorted()
+    }
   })
 }

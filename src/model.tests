@@ -162,8 +162,9 @@ fn Trial.check_rankings(self) {
 fn Trial.check_forms(self) {
   for address in Address.all {
     match @contacts[Int(address)].send(Server.forms.mine()) {
-      :not_asked => expect not @model.asked.has(address.name)
-      :handed_over => expect @model.merged_into.has(address.name)
+      :not_asked => expect not @model.letters.has(address.name)
+      :handed_over =>
+        expect @model.letters.has(address.name) and @model.merged_into.has(address.name)
       :open(form) => {
         answer = @model.answers.get(address.name)
         expect @model.has_form(address.name) and form.is_factory == @model.is_factory(address.name)
@@ -195,7 +196,7 @@ fn compare_with_model(steps: [Step]) {
     trial.check_forms()
     for address in Address.all {
       expect letters_to(address.name, since).size
-        == if trial.model.asked.has(address.name) { 1 } else { 0 }
+        == trial.model.letters.count(it => it == address.name)
     }
   })
 }
@@ -234,6 +235,30 @@ test "and when factories come and go among the merges" (seed: u32) with scenario
       3..=4 => :separate(first)
       5..=6 => :add_factory(Address.all[first])
       else => :remove_factory(first)
+    })
+  }
+
+  compare_with_model(steps)
+}
+
+// Nor does it often have suppliers answer once they've left the chain.
+test "and when suppliers that have left the chain go on answering" (seed: u32) with scenarios {
+  set_time_limit(5m)
+  var rng = random.new(seed)
+  var steps: List<Step> = [
+    :answer_own_form(:b0, [[:b3]]),
+    :answer_own_form(:b0, []),
+    :answer_own_form(:b3, [[:b4, :b5]]),
+  ]
+  for _ in 0..30 {
+    (pick, address) = (Pick.of(rng.below(9)) else never, Address.all[rng.below(9)])
+    steps.push(match rng.below(10) {
+      0..=4 => :answer_own_form(Address.all[rng.below(5)], [[address]])
+      5 => :answer_on_behalf(pick, [[address]])
+      6 => :add_factory(address)
+      7 => :change_contact(pick, address)
+      8 => :merge(pick, Pick.of(rng.below(9)) else never)
+      else => :remove_factory(pick)
     })
   }
 

@@ -9,7 +9,9 @@ pub data ModelAnswer { materials: Materials, author: Text }
 pub type Outcome = accepted | makes_loop | refused
 
 pub data Model {
-  asked: Set<Text> = Set(),
+  known: Set<Text> = Set(),
+  held: Set<Text> = Set(),
+  letters: List<Text> = [],  // the address that each form was mailed to
   factories: Set<Text> = Set(),  // the addresses that the brand gave, whatever is merged
   answers: Map<Text, ModelAnswer> = Map(),
   merged_into: Map<Text, Text> = Map(),  // which may itself have been merged since
@@ -22,10 +24,12 @@ pub fn Model.business_at(self, address: Str) -> Text {
 }
 
 pub fn Model.has_form(self, address: Str) -> Bool {
-  @asked.has(address) and not @merged_into.has(address)
+  @letters.has(address) and not @merged_into.has(address)
 }
 
-fn Model.businesses(self) -> List<Text> { @asked.keys().filter(it => @has_form(it)).sorted() }
+fn Model.businesses(self) -> List<Text> {
+  @known.keys().filter(it => not @merged_into.has(it)).sorted()
+}
 
 pub fn Model.duplicates_of(self, business: Str) -> List<Text> {
   @merged_into.keys().filter(it => @business_at(it) == business).sorted()
@@ -99,12 +103,23 @@ fn Model.unless_it_loops(edit self, change: fn(edit Model)) -> Outcome {
   :accepted
 }
 
+fn Model.mail(edit self, address: Str) {
+  _ = @held.swap_remove(address)
+  @letters.push(address)
+}
+
+// A run has too few addresses to reach the day's limit, which holds.tests has a model of.
 pub fn Model.answer(edit self, business: Str, answer: ModelAnswer) -> Outcome {
-  if not @has_form(business) { return :refused }
+  is_brand = answer.author == "Admin"
+  if not is_brand and not @has_form(business) { return :refused }
+  is_held = not is_brand and not @chain().has(business)
   @unless_it_loops(model => {
     model.answers[business] = answer
     for sources in answer.materials {
-      for address in sources { _ = model.asked.add(address) }
+      for address in sources {
+        if not model.known.add(address) { continue }
+        if is_held { _ = model.held.add(address) } else { model.mail(address) }
+      }
     }
   })
 }
@@ -120,7 +135,8 @@ pub fn Model.separate(edit self, duplicate: Str) -> Outcome {
 }
 
 pub fn Model.change_contact(edit self, business: Str, address: Str) -> Outcome {
-  if not @asked.add(address) { return :refused }
+  if not @known.add(address) { return :refused }
+  @mail(address)
   if @answers.swap_remove(business) is some(answer) { @answers[address] = answer }
   if @factories.swap_remove(business) { _ = @factories.add(address) }
   for duplicate in @merged_into.keys() {
@@ -133,7 +149,8 @@ pub fn Model.change_contact(edit self, business: Str, address: Str) -> Outcome {
 
 pub fn Model.add_factory(edit self, address: Str) -> Outcome {
   if @is_factory(@business_at(address)) { return :refused }
-  (_, _) = (@asked.add(address), @factories.add(address))
+  if @known.add(address) or (@held.has(address) and not @merged_into.has(address)) { @mail(address) }
+  _ = @factories.add(address)
   :accepted
 }
 
