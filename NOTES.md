@@ -3,7 +3,6 @@
 ## Open questions
 The brief is silent on these. Each says what the app does today.
 
-- **How much mail may a supplier have sent in the brand's name?** Answer this before going online. Each form can name 400 addresses, but a supplier can name addresses of its own and answer those forms too, so there's no limit. One that has left the chain can do so unseen, since neither it nor its sources are on the brand's screens. What it adds is never removed, and slows every answer. The brand can only disable its accounts one by one. The alternatives are to hold a new source's mail until the brand approves it, or to set a daily limit, and either would sometimes delay an honest supplier's form.
 - **When are two names the same business?** When they have the same email address. So one mill that's named under two addresses looks like two, until the brand merges them, and two mills that share an agent's address look like one.
 - **Should a mill with six or more addresses be suggested as a duplicate?** It isn't, since a name or a domain that so many share is taken for a common one. So the warning goes away just when the most factories depend on it. The alternative is to show such a group as one suggestion, for the brand to dismiss if it's wrong.
 - **Can a change of contact be undone?** No. A former contact's address is refused as a new one, and separating it opens a blank form there, while the answer stays with the new contact. The alternative is to let a business go back to any address that it has had.
@@ -23,18 +22,20 @@ One server is for one brand.
 | A sourcing manager | The whole chain, and the list of accounts | Name the brand, add and remove factories, send reminders, enter an answer for a supplier, merge duplicates, change a contact, and invite or disable suppliers' accounts |
 | An admin | The same | The same, and invite colleagues and give out roles |
 
-1. A supplier sees only its own form. It isn't told who named it, what anyone else answered, or whether a source that it names was already known. The one exception is the refusal of a loop, above.
+1. A supplier sees only its own form. It isn't told who named it, what anyone else answered, or whether a source that it names was already known or is held. The one exception is the refusal of a loop, above.
 2. Only a business's own contact, or the brand, can change its answer, and the answer says who did.
 3. Only the brand decides which businesses are its factories, who answers for each, and which are duplicates.
 4. An answer either lists materials, each with at least one source, or declares the business to be the origin.
-5. Every source that's named gets the same form, and there's one form for each address, in any mix of capitals.
+5. Every source that's named gets the same form, unless that's held, and there's one form for each address, in any mix of capitals.
 6. The chain never has a loop. An answer or a merge that would make one is refused, and nothing of it is saved.
 7. A business stops only when it closes, or when every listed source of one of its materials has stopped.
 8. Unanswered suppliers are ranked by how many factories lie downstream of them. A factory counts once, however many routes lead to it, and whether or not it has an alternative.
+9. No supplier gets a form mailed from outside the chain, or past the day's 500 addresses, unless the brand sends it. README.md gives those limits.
 
 ## Other rules
 - No factory can be added until the brand has given its name, which heads each mail. A mail has nothing else that anyone typed, but for the address that it's sent to.
-- An address is mailed when it's first named, and after that only by a reminder. A business that hasn't answered can be reminded once in 24 hours. If mail is waiting, the people who caused it take turns.
+- A held address stays held whoever names it later, and whatever is merged with it. Its contact sees what a stranger does. Adding a factory there sends its form, unless it has been merged into another.
+- An address that isn't held is mailed when it's first named, and after that only by a reminder. A business that hasn't answered can be reminded once in 24 hours. If mail is waiting, the people who caused it take turns.
 - A form has up to 30 materials, with up to 12 sources each. It can't list a material twice, or one address twice for a material. Over its life it can name 400 different addresses.
 - A name that nobody could see, such as one of only spaces or zero-width characters, is refused, whether it's for the brand, a business, a material or a person. One that an earlier release saved stays until it's next edited. Two materials are the same if their names differ only in case, in zero-width characters, or in which blanks part their words.
 - The brand's screens leave out any character in a name that would change the direction of the text after it.

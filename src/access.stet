@@ -47,5 +47,7 @@ pub fn own_business(db: State, user: User) -> OwnBusiness? {
 // Whether this user was sent a form that someone else at their business now answers.
 pub fn is_former_contact(db: State, user: User) -> Bool {
   person = db.people.get(user.id) else return false
-  db.entry_at(person.address) is some(id) and db.duplicates.has(id)
+  db.entry_at(person.address) is some(id)
+    and db.duplicates.has(id)
+    and not db.is_held(person.address)
 }

@@ -7,6 +7,7 @@ import ../share/answer { Answer, Material, Source }
 import ../share/names
 import ../share/names { BusinessName }
 import ./form_mail
+import ./holds
 import ./loops
 import ./naming
 import ./state { Entry, Reply, State }
@@ -22,10 +23,17 @@ pub fn save(edit db: State, edit tx: Tx, id: Str, earlier: Reply?, typed: Edit<A
   claim if succeeds { db.reply_of(id)?.answer == result }
 
   (answer, ever_named) = checked(earlier, typed)
+  first_named = ever_named.filter(address => not (earlier?.ever_named else []).has(address))
+  allowed = if state.is_by_brand(tx) {
+    first_named
+  } else {
+    holds.count_naming(edit db, tx.now, id, first_named)
+  }
+
   for source in answer.sources() {
-    if db.business_at("{source.address}") is none {
-      _ = add_business(edit db, edit tx, source.name, source.address)
-    }
+    if db.business_at("{source.address}") is not none { continue }
+    _ = add_business(edit db, edit tx, source.name, source.address)
+    if allowed.has(source.address) { form_mail.ask(edit db, edit tx, source.address) }
   }
 
   reply = Reply { answer, author_id: tx.user_id, saved_at: tx.now, ever_named }
@@ -42,11 +50,11 @@ pub fn checked(earlier: Reply?, typed: Edit<Answer?>) -> (Answer, List<Email>) {
   (answer, all_addresses_named(earlier, answer))
 }
 
-// Puts a business in the directory, sends it the form, and returns its id.
+// Puts a business in the directory, and returns its id. Its form is held until it's sent.
 pub fn add_business(edit db: State, edit tx: Tx, name: BusinessName, address: Email) -> Text {
   id = tx.new_id()
   db.entries.insert(id, Private(id, Entry { address, name, asked_at: tx.now }))
-  form_mail.ask(edit tx, address)
+  form_mail.hold(edit db, address)
   id
 }
 

@@ -34,5 +34,5 @@ export mutation change(
   former_id = tx.new_id()
   db.entries.insert(former_id, Private(former_id, entry))
   db.duplicates.insert(former_id, id)
-  form_mail.ask(edit tx, address)
+  form_mail.ask(edit db, edit tx, address)
 }

@@ -6,6 +6,7 @@ import server/private_rows { Private }
 import ../share/names { BusinessName }
 import ./access
 import ./answering
+import ./holds
 import ./naming
 import ./state { Entry, State }
 
@@ -26,6 +27,7 @@ export mutation add(staff: Staff, edit db: State, edit tx: Tx, name: BusinessNam
   db.factories.insert(id, tx.now)
   entry = access.for_brand(staff, db.entries.get(id) else panic("it was just found or added"))
   db.entries.put(id, Private(id, Entry { ..entry, name }))
+  if not db.duplicates.has(id) { _ = holds.lift(staff, edit db, edit tx, id) }
 }
 
 // Its entry and its answer stay, since another business may name it, or it may come back.

@@ -8,7 +8,7 @@ import server/backend { Tx }
 import server/jobs
 import server/mail
 import ./mail_settings { Mailer }
-import ./state { database }
+import ./state { database, State }
 
 data Letter { to: Email, is_reminder: Bool = false }
 Letter is Json { is_saved = true }
@@ -20,13 +20,21 @@ Letters is jobs.Queue {
   Value = Letter
 }
 
-pub fn ask(edit tx: Tx, to: Email) { queue(edit tx, Letter { to }) }
+// This lifts any hold on the address.
+pub fn ask(edit db: State, edit tx: Tx, to: Email) { queue(edit db, edit tx, Letter { to }) }
 
-pub fn remind(edit tx: Tx, to: Email) { queue(edit tx, Letter { to, is_reminder: true }) }
+pub fn remind(edit db: State, edit tx: Tx, to: Email) {
+  queue(edit db, edit tx, Letter { to, is_reminder: true })
+}
+
+pub fn hold(edit db: State, address: Email) { db.mailings.put("{address}", :held) }
 
 // The mail goes once this change is saved, and not at all if it's refused. The people who cause
 // mail take turns, so one who names hundreds of sources doesn't hold up the others.
-fn queue(edit tx: Tx, letter: Letter) { Letters {}.add(edit tx, copy tx.user_id, letter) }
+fn queue(edit db: State, edit tx: Tx, letter: Letter) {
+  db.mailings.put("{letter.to}", :sent)
+  Letters {}.add(edit tx, copy tx.user_id, letter)
+}
 
 // Sends the mail until the server stops. `account_mail` logs what's wrong with the settings.
 pub fn send_queued() {

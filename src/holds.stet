@@ -1,1 +1,35 @@
 // The limits on the mail that suppliers can have sent in the brand's name.
+import email { Email }
+import server/backend { Staff, Tx }
+import server/private_rows { Private }
+import ./access
+import ./form_mail
+import ./loops
+import ./state { Entry, State }
+
+// How many addresses the chain's suppliers may name in a day, between them, before forms are held.
+pub const daily_limit = 500
+const day = 24h
+
+pub fn named_in_last_day(db: State, now: Moment) -> Int {
+  db.namings.all().after(now - day).values().sum()
+}
+
+// Counts the addresses that a supplier's form has just named for the first time, and returns those
+// that may be mailed. It isn't told which were known, so a hold on a later one can't reveal that.
+pub fn count_naming(edit db: State, now: Moment, supplier: Str, addresses: [Email]) -> List<Email> {
+  if addresses.is_empty() or not loops.in_chain(db).has(supplier) { return [] }
+  room = max(0, daily_limit - named_in_last_day(db, now))
+  _ = db.namings.remove_range(:before(now - day))
+  db.namings.put(now, (db.namings.get(now) else 0) + addresses.size)
+  addresses[..min(room, addresses.size)]
+}
+
+// Sends a business its form if that's held, and returns whether it was.
+pub fn lift(staff: Staff, edit db: State, edit tx: Tx, id: Str) -> Bool {
+  entry = access.entry(staff, db, id)
+  if not db.is_held("{entry.address}") { return false }
+  db.entries.put(id, Private(id, Entry { ..entry, asked_at: tx.now }))
+  form_mail.ask(edit db, edit tx, entry.address)
+  true
+}

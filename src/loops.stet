@@ -1,5 +1,5 @@
-// Looks for supply loops among the saved answers. That takes reading all of them, whoever is
-// asking, so nothing but ids leaves this module.
+// Follows the saved answers, to find supply loops and to say who is in the chain. That takes
+// reading all of them, whoever is asking, so nothing but ids leaves this module.
 import server/private_rows
 import ./state { State }
 import ./supply_order
@@ -89,6 +89,16 @@ pub fn in_supply_order(db: State) -> List<Text> {
 
   ids = all_ids(db)
   supply_order.in_order(numbered_sources(db, ids)).map(number => ids[number])
+}
+
+// The ids of the factories and of all that they draw on.
+pub fn in_chain(db: State) -> Set<Text> {
+  var waiting = db.factories.all().keys().map(id => db.kept_for(id)), found = Set<Text>()
+  while waiting.pop() is some(id) {
+    if found.add(id) { waiting.append(suppliers_of(db, id)) }
+  }
+
+  found
 }
 
 pub spec fn lists_all_once(db: State, ids: [Text]) -> Bool {

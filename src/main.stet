@@ -24,6 +24,7 @@ claim never uses private_rows.read_as except [
   access.for_brand,
   access.own_business,
   loops.caught,
+  loops.in_chain,
   loops.in_supply_order,
   state.State.rules,
   state.State.invariants,

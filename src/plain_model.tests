@@ -11,7 +11,7 @@ pub type Outcome = accepted | makes_loop | refused
 pub data Model {
   known: Set<Text> = Set(),
   held: Set<Text> = Set(),
-  letters: List<Text> = [],  // the address that each form was mailed to
+  letters: List<Text> = [],      // the address that each form was mailed to
   factories: Set<Text> = Set(),  // the addresses that the brand gave, whatever is merged
   answers: Map<Text, ModelAnswer> = Map(),
   merged_into: Map<Text, Text> = Map(),  // which may itself have been merged since
@@ -149,7 +149,10 @@ pub fn Model.change_contact(edit self, business: Str, address: Str) -> Outcome {
 
 pub fn Model.add_factory(edit self, address: Str) -> Outcome {
   if @is_factory(@business_at(address)) { return :refused }
-  if @known.add(address) or (@held.has(address) and not @merged_into.has(address)) { @mail(address) }
+  if @known.add(address) or (@held.has(address) and not @merged_into.has(address)) {
+    @mail(address)
+  }
+
   _ = @factories.add(address)
   :accepted
 }

@@ -11,7 +11,7 @@ pub proof fn a_form_shows_only_its_own_rows(user: User, first: State, second: St
   require first.brand_name == second.brand_name
   require first.people.row(user.id) == second.people.row(user.id)
   require if first.people.row(user.id) is some(person) {
-    every id: Text {
+    first.is_held(person.address) == second.is_held(person.address) and every id: Text {
       if first.is_at(id, person.address) or second.is_at(id, person.address) {
         has_same_rows(first, second, id)
       }

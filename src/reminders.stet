@@ -15,10 +15,14 @@ export mutation send(staff: Staff, edit db: State, edit tx: Tx, id: Text) {
     fail calls.invalid("They've answered now, so no reminder was sent.")
   }
 
+  if db.is_held("{entry.address}") {
+    fail calls.invalid("They haven't been sent the form yet, so no reminder was sent.")
+  }
+
   if entry.reminded_at is some(last) and tx.now < last + least_gap {
     fail calls.invalid("They were reminded less than a day ago, so no other was sent.")
   }
 
   db.entries.put(id, Private(id, Entry { ..entry, reminded_at: tx.now }))
-  form_mail.remind(edit tx, entry.address)
+  form_mail.remind(edit db, edit tx, entry.address)
 }

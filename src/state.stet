@@ -17,7 +17,7 @@ pub type UserName = Text
 // `address` is the one that they sign in with, which they've shown is theirs.
 pub data Person { name: UserName, address: Text }
 
-// A business in the brand's directory. There's one for each address that has been sent the form.
+// A business in the brand's directory. There's one for each address that has been named.
 pub data Entry {
   address: Email,
   name: BusinessName,  // as it was first named
@@ -35,6 +35,9 @@ pub EntryIndexes is store.Indexes<Text, Private<Entry>> {
 
 // A business's latest answer. `ever_named` has the addresses in its earlier answers too.
 pub data Reply { answer: Answer, author_id: Text, saved_at: Moment, ever_named: List<Email> }
+
+// What has become of an address's form. One that's held isn't mailed, and doesn't open.
+pub type Mailing = held | sent
 
 pub data DuplicateIndexes { kept: store.Index<Text> }
 
@@ -59,6 +62,13 @@ pub type State {
 
   // When the brand said that two businesses only look alike, by their ids in order.
   pub dismissed: store.Table<(Text, Text), Moment> = store.Table(),
+
+  // By address, so that it stays with the address at a change of contact. One that has no row was
+  // mailed by an earlier release.
+  pub mailings: store.Table<Text, Mailing> = store.Table(),
+
+  // How many addresses the chain's suppliers named at each moment, for the last day or so.
+  pub namings: store.Table<Moment, Int> = store.Table(),
 }
 
 pub spec fn State.entry_of(self, id: Str) -> Entry? { inside(try @entries.row(id)) }
@@ -106,17 +116,23 @@ pub fn State.is_factory(self, id: Str) -> Bool {
   @factories.has(id) or @duplicates_of(id).any(duplicate => @factories.has(duplicate))
 }
 
+pub fn State.is_held(self, address: Str) -> Bool {
+  @mailings.get(address.lower_ascii()) is some(:held)
+}
+
 // Returns the id of the business that this account answers for. A merge never makes that another.
 pub fn State.business_of(self, user_id: Str) -> Text? {
   claim every id: Text {
     (result == id)
       == (@people.row(user_id) is some(person)
         and @is_at(id, person.address)
-        and @duplicates.row(id) is none)
+        and @duplicates.row(id) is none
+        and not @is_held(person.address))
   }
 
-  id = try @entry_at((try @people.get(user_id)).address)
-  if @duplicates.has(id) { none } else { id }
+  address = (try @people.get(user_id)).address
+  id = try @entry_at(address)
+  if @duplicates.has(id) or @is_held(address) { none } else { id }
 }
 
 pub spec fn State.reply_of(self, id: Str) -> Reply? { inside(try @replies.row(id)) }
@@ -129,6 +145,8 @@ pub spec fn State.materials_of(self, id: Str) -> [Material] {
     []
   }
 }
+
+pub fn is_by_brand(tx: saved_state.Tx) -> Bool { tx.role >= Role.manager.rank }
 
 pub State is store.Tables
 
@@ -152,9 +170,20 @@ pub State is saved_state.Stored {
   // This runs after every change, whichever mutation, job or sign-up made it. If a rule is broken,
   // nothing is saved. Each is tested in state.tests.
   fn rules(before: State, after: State, edit tx: saved_state.Tx) {
-    State { brand_name, people, entries, factories, replies, duplicates, earlier_kept, dismissed } =
-      after
-    is_brand = tx.role >= Role.manager.rank
+    State {
+      brand_name,
+      people,
+      entries,
+      factories,
+      replies,
+      duplicates,
+      earlier_kept,
+      dismissed,
+      mailings,
+      namings: _,
+    } = after
+
+    is_brand = is_by_brand(tx)
 
     kept_name =
       tx.keeps_rule("only the brand names itself", is_brand or brand_name == before.brand_name)
@@ -182,6 +211,12 @@ pub State is saved_state.Stored {
     kept_directory =
       tx.keeps_rule("only the brand edits its directory", is_brand or only_adds_sources)
     proved require kept_directory
+
+    // Otherwise a supplier could lift a hold, or have an address mailed again.
+    only_new_addresses =
+      mailings.all_changes(before.mailings, (address, _, _) => { before.entry_at(address) is none })
+
+    tx.guard_rule("only the brand sends a known address its form", is_brand or only_new_addresses)
 
     own_business = before.business_of(tx.user_id)
     only_own_answer =

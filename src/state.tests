@@ -70,6 +70,13 @@ test "only the brand edits its directory" {
     == is_brand
 }
 
+test "only the brand sends a known address its form" {
+  user_id = each("mia", "ann", "bo")
+  expect is_allowed(user_id, current => current.mailings.put("bo@example.com", :sent))
+    == (user_id == "mia")
+  expect is_allowed(user_id, current => current.mailings.put("cy@example.com", :held))
+}
+
 test "only its contact or the brand changes an answer" {
   author = each("bo", "mia")
   expect is_allowed(author, current => put_reply(edit current, "bo", author))

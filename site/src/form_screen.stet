@@ -28,7 +28,7 @@ view FormScreen() at "/form" in Shell {
       :not_asked => {
         <h1>"There's no form for you yet"</h1>
         <p>
-          "Nobody has named {@me.address} as a supplier. If you were sent the form at another address, sign in with that one."
+          "No form has been sent to {@me.address}. If you were sent one at another address, sign in with that one."
         </p>
       }
     }
