@@ -13,6 +13,9 @@ pub data Material { name: Label, sources: List<Source> } where not sources.is_em
 // Another entry that the brand has said is the same business.
 pub data Duplicate { key id: Text, name: Label, address: Text }
 
+// What has become of the form for a business's contact.
+pub type Delivery = held | sent
+
 // A business has no materials if it's an origin, or if it hasn't answered.
 pub data Business {
   key id: Text,
@@ -20,6 +23,7 @@ pub data Business {
   location: Label = "",
   address: Text = "",
   is_factory: Bool = false,
+  delivery: Delivery = :sent,
   asked_at: Moment,
   reminded_at: Moment? = none,
   answered_at: Moment? = none,

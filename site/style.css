@@ -57,6 +57,9 @@ fieldset[name=code] { display: contents }
 
 /* The map */
 .map-page { max-width: 96rem }
+.alert.held { align-items: center }
+.alert.held > span { flex: 1 }
+.alert.held > button { flex: none }
 .map { display: grid; grid-template-columns: minmax(0, 1fr) 17rem; gap: 1.5rem; align-items: start }
 .map select { width: auto; max-width: 100% }
 .map aside { --gap: .5rem }

@@ -25,6 +25,18 @@ pub fn count_naming(edit db: State, now: Moment, supplier: Str, addresses: [Emai
   addresses[..min(room, addresses.size)]
 }
 
+// Sends the forms that the brand saw were held, and returns how many went. It leaves out any that a
+// colleague has sent since, or that is no longer in the chain.
+export mutation send(staff: Staff, edit db: State, edit tx: Tx, ids: List<Text>) -> Int {
+  in_chain = loops.in_chain(db)
+  var sent = 0
+  for id in ids {
+    if in_chain.has(id) and lift(staff, edit db, edit tx, id) { sent += 1 }
+  }
+
+  sent
+}
+
 // Sends a business its form if that's held, and returns whether it was.
 pub fn lift(staff: Staff, edit db: State, edit tx: Tx, id: Str) -> Bool {
   entry = access.entry(staff, db, id)

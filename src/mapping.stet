@@ -69,6 +69,7 @@ fn described(staff: Staff, db: State, traced: Traced, positions: Map<Text, Size>
     location: label_of(reply?.answer.location else ""),
     address: "{entry.address}",
     is_factory: db.is_factory(id),
+    delivery: if db.is_held("{entry.address}") { :held } else { :sent },
     asked_at: entry.asked_at,
     reminded_at: entry.reminded_at,
     answered_at: reply?.saved_at,

@@ -13,6 +13,7 @@ import ./factories
 import ./form_mail { letters_to }
 import ./forms
 import ./helpers { address_of, answering_call, brand_with, buying, origin }
+import ./holds
 import ./main { play }
 import ./mapping
 import ./on_behalf
@@ -40,6 +41,7 @@ type Needs = List<Alternatives> where it.size <= 2
 type Step =
   | answer_own_form(Address, Needs)
   | answer_on_behalf(Pick, Needs)
+  | send_held(Pick)
   | merge(Pick, Pick)
   | separate(Pick)
   | change_contact(Pick, Address)
@@ -91,6 +93,11 @@ fn Trial.take_step(edit self, step: Step) -> (Reply, Outcome)? {
       reply = @admin.post_call(Server.on_behalf.answer(business.id, typed))
       (reply, @model.answer(short(business.address), ModelAnswer { materials, author: "Admin" }))
     }
+    :send_held(pick) => {
+      business = try @picked(pick)
+      reply = @admin.post_call(Server.holds.send([business.id]))
+      (reply, @model.send_held(short(business.address)))
+    }
     :merge(first, second) => {
       (duplicate, kept) = (try @picked(first), try @picked(second))
       reply = @admin.post_call(Server.duplicates.merge(duplicate.id, kept.id))
@@ -128,6 +135,7 @@ fn Trial.check_chain(self) {
   for business in @chain.businesses {
     address = short(business.address)
     expect business.is_factory == @model.is_factory(address)
+    expect (business.delivery is :held) == @model.held.has(address)
     expect @model.names_for(address).has(business.name)
     expect business.duplicates.map(it => short(it.address)).sorted()
       == @model.duplicates_of(address)
@@ -252,12 +260,13 @@ test "and when suppliers that have left the chain go on answering" (seed: u32) w
   ]
   for _ in 0..30 {
     (pick, address) = (Pick.of(rng.below(9)) else never, Address.all[rng.below(9)])
-    steps.push(match rng.below(10) {
+    steps.push(match rng.below(11) {
       0..=4 => :answer_own_form(Address.all[rng.below(5)], [[address]])
       5 => :answer_on_behalf(pick, [[address]])
       6 => :add_factory(address)
       7 => :change_contact(pick, address)
       8 => :merge(pick, Pick.of(rng.below(9)) else never)
+      9 => :send_held(pick)
       else => :remove_factory(pick)
     })
   }

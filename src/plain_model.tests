@@ -124,6 +124,11 @@ pub fn Model.answer(edit self, business: Str, answer: ModelAnswer) -> Outcome {
   })
 }
 
+pub fn Model.send_held(edit self, business: Str) -> Outcome {
+  if @held.has(business) { @mail(business) }
+  :accepted
+}
+
 pub fn Model.merge(edit self, duplicate: Str, kept: Str) -> Outcome {
   if duplicate == kept or (@answers.has(duplicate) and not @answers.has(kept)) { return :refused }
   @unless_it_loops(model => { model.merged_into[duplicate] = kept })

@@ -9,6 +9,7 @@ import ./duplicates
 import ./factories
 import ./form_mail
 import ./forms
+import ./holds
 import ./mapping
 import ./on_behalf
 import ./people
@@ -30,6 +31,7 @@ pub fn add(edit router: backend.Router) {
   duplicates.add_routes(edit router)
   factories.add_routes(edit router)
   forms.add_routes(edit router)
+  holds.add_routes(edit router)
   mapping.add_routes(edit router)
   on_behalf.add_routes(edit router)
   people.add_routes(edit router)

@@ -25,7 +25,7 @@ pub view BusinessActions(chain: Chain, business: Business) {
   }
 
   <div class="row">
-    if business.answered_at is none { <Reminder business={business}/> }
+    <Reminder business={business}/>
     <a class="button" href="/businesses/{business.id}/answer">
       if business.answered_at is none { "Enter its answer" } else { "Edit its answer" }
     </a>

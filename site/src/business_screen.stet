@@ -59,6 +59,9 @@ view Purchases(chain: Chain, business: Business) {
   <section>
     <h2>"What it buys"</h2>
     match standing_of(business) {
+      :waiting if business.delivery is :held => <p class="muted">
+        "That isn't known yet. It hasn't been asked."
+      </p>
       :waiting => <p class="muted">
         "That isn't known yet. It was asked on {locale.date_time(business.asked_at)}."
       </p>

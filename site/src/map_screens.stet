@@ -6,6 +6,7 @@ import ./add_factory { AddFactoryButton }
 import ./brand_form { BrandForm }
 import ./chain_map { ChainMap }
 import ./example { example_chain }
+import ./held_forms { HeldNotice }
 import ./layout { Shell }
 import ./lookalikes_screen { LookalikesNotice }
 
@@ -33,6 +34,7 @@ view MapScreen(edit closed: Text = "", edit focus: Text = "") at "/map" in Shell
     </main>
   } else {
     <main class="flow map-page">
+      <HeldNotice chain={@chain}/>
       <LookalikesNotice count={@lookalikes.size}/>
       <ChainMap chain={@chain} closed_id={edit @closed} focus={edit @focus}>
         <AddFactoryButton/>

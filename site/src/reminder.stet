@@ -1,10 +1,19 @@
-// When a business was last sent its form, with a button that sends it again.
+// When a business was last sent its form, with a button that sends it.
 import widgets/relative_time { RelativeTime }
 import widgets/toasts
 import ../../share/chain { Business }
 import ../../src/reminders
+import ./held_forms { HeldForm }
 
 pub view Reminder(business: Business) {
+  if business.delivery is :held {
+    <HeldForm business={business}/>
+  } else if business.answered_at is none {
+    <SentForm business={business}/>
+  }
+}
+
+view SentForm(business: Business) {
   <span class="reminder">
     <small class="muted">
       if business.reminded_at is some(reminded_at) {
