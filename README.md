@@ -10,6 +10,22 @@ Open http://127.0.0.1:8081, sign in, and name your brand or look at the example.
 
 NOTES.md has the rules and the open questions. Start reading the code at share/chain.stet, which works out what stops, src/state.stet, which has the data and its rules, and src/access.stet, which says who sees it. The page is in site/.
 
+## The limits on mail
+Each new address that a supplier names is mailed in the brand's name. Its form is held instead if:
+- that supplier is outside the chain, because no factory's answers lead to it; or
+- naming it takes the suppliers inside the chain past 500 addresses, between them, in the last 24 hours. An address counts when a form first names it, in the form's order, whether or not it was already known, and even if it's held.
+
+What the brand enters is never held or counted. A held address gets no mail and has no form to open, until the brand sends it or adds it as a factory. The map says how many in the chain are held. One form can also name only 400 addresses over its life.
+
+That leaves these possible:
+- A supplier inside the chain can have 500 forms a day mailed to addresses of its choosing, by naming some of its own and answering those forms too. If it then drops them from its answer, they don't show in the chain.
+- It can use up the day's 500, so that honest suppliers' new sources wait for the brand. So can a busy day.
+- Held addresses are still saved, and are never removed. Every open form, in the chain or out of it, can add 400, and each one slows every answer a little. The brand can only disable those accounts one by one.
+- A supplier can name an address from outside the chain first, so that it's held when an honest one names it. It then shows as "Not sent yet".
+- The map's button sends every held form in the chain, whoever named it, so look at To chase first.
+- A supplier who names an address of its own can notice a hold, and so learn that it has left the chain or that the day's 500 are used up.
+- The codes to join and the links to reset a password aren't forms, and aren't counted. They don't carry the brand's name.
+
 ## What's proved, and what's only tested
 `stet prove --thorough` checks the proofs, and `stet test --thorough --scripts` runs the tests.
 
@@ -22,10 +38,11 @@ NOTES.md has the rules and the open questions. Start reading the code at share/c
 | When the brand's answer would make a loop, the refusal marks the first source that's in the loop or depends on it | Proved of `on_behalf.answer`. That there's always such a source is checked on every call, which panics if there isn't. The refusal's words, and where the page puts them, are only tested |
 | Only a business's contact or the brand changes its answer, and the answer records who did | Proved for every mutation, as is finding the business from a person's address. That this address is their account's, and never changes, is checked on every change. Signing in, mailing a code to join, and who may give out the brand's roles are only tested |
 | Only the brand changes its name, its factories, its merges or an existing contact | Proved for every mutation |
-| Every source that's named has a form, and an address has only one | Checked on every change. That its mail goes is only tested |
+| Every source that's named has a form, which may be held, and an address has only one | Checked on every change. That its mail goes is only tested |
+| No supplier gets a form mailed from outside the chain, or past the day's 500 | Checked on every change, against the record that's saved with each mail. Who is in the chain is proved, and so is which of a form's new addresses fit in what's left of the 500. Adding up the last 24 hours, finding the addresses that a form hasn't named before, and that no form is mailed without that record are only tested |
 | A name that nobody could see is refused | Checked on every change. Which characters can be seen is only tested |
-| A supplier's form shows nothing from the rest of the chain | Proved (src/privacy.stet). It depends only on the brand's name, the business's own address and answer, who gave that, and whether the brand has made it a factory, named it as one, or closed its form. The brand starts from that same form when it enters an answer |
-| Answering tells a supplier nothing but whether its answer would make a loop | Proved of `forms.answer`. Its reply depends only on the supplier's own form, what it typed, and whether that makes a loop. A supplier can still learn from that by answering again and again, as NOTES.md says. That a valid answer passes the checks on what's typed, and then the rules in src/state.stet, is only tested |
+| A supplier's form shows nothing from the rest of the chain | Proved (src/privacy.stet). It depends only on the brand's name, the business's own address and answer, who gave that, and whether the brand has made it a factory or named it as one, and whether its form is held or closed. The brand starts from that same form when it enters an answer |
+| Answering tells a supplier nothing but whether its answer would make a loop | Proved of `forms.answer`. Its reply depends only on the supplier's own form, what it typed, and whether that makes a loop, so it never shows whether a source was known or held. A supplier can still learn from that by answering again and again, as NOTES.md says. That a valid answer passes the checks on what's typed, and then the rules in src/state.stet, is only tested |
 | No other route tells a supplier anything of the chain | Answers and contacts are private rows, and the compiler checks which functions can open them. The rest is only tested, by playing scenes with a secret and without it, and by trying each route as a stranger and as someone who has left |
 
 The proofs trust Stet's store, cover calls that return, and say nothing of how long a reply takes. The rules about who may change what don't see rows that another release saved.

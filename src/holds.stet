@@ -5,21 +5,21 @@ import server/private_rows { Private }
 import ./access
 import ./form_mail
 import ./loops
-import ./state { Entry, State }
-
-// How many addresses the chain's suppliers may name in a day, between them, before forms are held.
-pub const daily_limit = 500
-const day = 24h
-
-pub fn named_in_last_day(db: State, now: Moment) -> Int {
-  db.namings.all().after(now - day).values().sum()
-}
+import ./state { daily_limit, day, Entry, State }
 
 // Counts the addresses that a supplier's form has just named for the first time, and returns those
 // that may be mailed. It isn't told which were known, so a hold on a later one can't reveal that.
 pub fn count_naming(edit db: State, now: Moment, supplier: Str, addresses: [Email]) -> List<Email> {
+  spec room_left = 500 - (old db).named_in_day_to(now)
+  claim result
+    == if loops.is_in_chain(old db, supplier) and room_left > 0 {
+      addresses[..min(room_left, addresses.size)]
+    } else {
+      []
+    }
+
   if addresses.is_empty() or not loops.in_chain(db).has(supplier) { return [] }
-  room = max(0, daily_limit - named_in_last_day(db, now))
+  room = max(0, daily_limit - db.named_in_day_to(now))
   _ = db.namings.remove_range(:before(now - day))
   db.namings.put(now, (db.namings.get(now) else 0) + addresses.size)
   addresses[..min(room, addresses.size)]
@@ -31,6 +31,8 @@ export mutation send(staff: Staff, edit db: State, edit tx: Tx, ids: List<Text>)
   in_chain = loops.in_chain(db)
   var sent = 0
   for id in ids {
+    invariant loops.has_same_links(old db, db)
+
     if in_chain.has(id) and lift(staff, edit db, edit tx, id) { sent += 1 }
   }
 
@@ -39,6 +41,8 @@ export mutation send(staff: Staff, edit db: State, edit tx: Tx, ids: List<Text>)
 
 // Sends a business its form if that's held, and returns whether it was.
 pub fn lift(staff: Staff, edit db: State, edit tx: Tx, id: Str) -> Bool {
+  claim loops.has_same_links(old db, db)
+
   entry = access.entry(staff, db, id)
   if not db.is_held("{entry.address}") { return false }
   db.entries.put(id, Private(id, Entry { ..entry, asked_at: tx.now }))

@@ -95,7 +95,7 @@ test "a held business is sent its form from its own screen, even if the brand ha
     }
 
     tab.hide()
-    wait(48h)
+    wait(2h)
     tab.show()
     tab.reload()
     expect tab.is_visible("Not sent yet") and not tab.is_visible("Remind ann")

@@ -26,11 +26,11 @@ pub spec fn has_no_loop(db: State) -> Bool {
   every members: List<Text> { not is_loop(db, members) }
 }
 
-// Whether two states have the same entries, answers and merges, which are all that a loop is made
+// Whether two states have the same addresses, answers and merges, which are all that a loop is made
 // of.
 pub spec fn has_same_links(first: State, second: State) -> Bool {
   every id: Text {
-    first.entries.row(id) == second.entries.row(id)
+    first.entry_of(id)?.address == second.entry_of(id)?.address
       and first.replies.row(id) == second.replies.row(id)
       and first.duplicates.row(id) == second.duplicates.row(id)
   }
@@ -91,13 +91,48 @@ pub fn in_supply_order(db: State) -> List<Text> {
   supply_order.in_order(numbered_sources(db, ids)).map(number => ids[number])
 }
 
-// The ids of the factories and of all that they draw on.
+// Whether `ids` has every factory, and every source of each of its members.
+spec fn leaves_nobody_out(db: State, ids: Set<Text>) -> Bool {
+  (every id: Text {
+    if db.factories.row(id) is not none { ids.has(db.duplicates.row(id) else id) }
+  })
+    and every customer in ids {
+      every supplier: Text {
+        if buys_from(db, customer, supplier) { ids.has(supplier) }
+      }
+    }
+}
+
+// Whether a business is a factory, or some factory's answers lead to it.
+pub spec fn is_in_chain(db: State, id: Str) -> Bool {
+  every ids: Set<Text> {
+    if leaves_nobody_out(db, ids) { ids.has(id) }
+  }
+}
+
 pub fn in_chain(db: State) -> Set<Text> {
+  claim every id: Text { result.has(id) == is_in_chain(db, id) }
+
   var waiting = db.factories.all().keys().map(id => db.kept_for(id)), found = Set<Text>()
-  while waiting.pop() is some(id) {
-    if found.add(id) { waiting.append(suppliers_of(db, id)) }
+  while waiting.pop() is some(next) {
+    invariant every id in waiting { is_in_chain(db, id) }
+    invariant every id in found { is_in_chain(db, id) }
+    invariant every id: Text {
+      if db.factories.row(id) is not none {
+        found.has(db.kept_for(id)) or waiting.has(db.kept_for(id))
+      }
+    }
+
+    invariant every customer in found {
+      every supplier: Text {
+        if buys_from(db, customer, supplier) { found.has(supplier) or waiting.has(supplier) }
+      }
+    }
+
+    if found.add(next) { waiting.append(suppliers_of(db, next)) }
   }
 
+  prove leaves_nobody_out(db, found)
   found
 }
 

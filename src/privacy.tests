@@ -70,6 +70,21 @@ test "a supplier can't tell what its source or a rival has answered" {
   })
 }
 
+test "a supplier can't tell that a source's form is held" {
+  set_time_limit(5m)
+  two_worlds.run(play, worlds => {
+    admin = brand_with(["north", "south"])
+    (north, south, former) = (answered("north", [["former"]]), joined("south"), joined("former"))
+    submit(north, origin("north"))
+    _ = worlds.secretly(owner: admin, outsiders: [south], () => post_answer(former, "former", [
+      ["mill"],
+    ]))
+
+    pry_into("north", id_of(admin, "north"), [south])
+    submit(south, buying("south", [["mill"]]))
+  })
+}
+
 // Both factories depend on the mill in both worlds, and that's all that a refused loop may tell it.
 // They differ in who named it, in the route between, and in which addresses are known.
 test "a supplier can't tell who named it, or through whom a loop runs" {

@@ -39,6 +39,10 @@ pub data Reply { answer: Answer, author_id: Text, saved_at: Moment, ever_named: 
 // What has become of an address's form. One that's held isn't mailed, and doesn't open.
 pub type Mailing = held | sent
 
+// How many addresses the chain's suppliers may name in a day, between them, before forms are held.
+pub const daily_limit = 500
+pub const day = 24h
+
 pub data DuplicateIndexes { kept: store.Index<Text> }
 
 pub DuplicateIndexes is store.Indexes<Text, Text> {
@@ -118,6 +122,10 @@ pub fn State.is_factory(self, id: Str) -> Bool {
 
 pub fn State.is_held(self, address: Str) -> Bool {
   @mailings.get(address.lower_ascii()) is some(:held)
+}
+
+pub fn State.named_in_day_to(self, now: Moment) -> Int {
+  @namings.all().after(now - day).values().sum()
 }
 
 // Returns the id of the business that this account answers for. A merge never makes that another.
@@ -219,6 +227,21 @@ pub State is saved_state.Stored {
     tx.guard_rule("only the brand sends a known address its form", is_brand or only_new_addresses)
 
     own_business = before.business_of(tx.user_id)
+
+    // Each form that's mailed is recorded in `mailings`, so this limits any route or job.
+    mailed = mailings.total_change(before.mailings, mailing => if mailing is :sent { 1 } else { 0 })
+    (was_named, is_named) = (before.named_in_day_to(tx.now), after.named_in_day_to(tx.now))
+    is_counted = was_named + max(0, mailed) <= is_named
+    is_within_limits = is_brand
+      or mailed <= 0
+      or (was_named + mailed <= daily_limit
+        and own_business is some(id)
+        and loops.in_chain(before).has(id))
+    tx.guard_rule(
+      "no supplier has a form mailed from outside the chain, or past the day's limit",
+      (is_brand or is_counted) and is_within_limits,
+    )
+
     only_own_answer =
       replies.all_changes(before.replies, (id, _, _) => is_brand or own_business == id)
     kept_answers = tx.keeps_rule("only its contact or the brand changes an answer", only_own_answer)

@@ -2,16 +2,17 @@
 // rule were weakened or removed.
 import ./helpers { address_of, buying, origin }
 
-// Ann is the contact at a factory, and Bo at a mill. Each business has its contact's name as its
-// id.
+// Ann is the contact at a factory, Bo at its mill, and "left" at one that has left the chain. Each
+// business has its contact's name as its id.
 fn sample_state() -> State {
   var sample = State {}
-  for name in ["ann", "bo"] {
+  for name in ["ann", "bo", "left"] {
     sample.people.insert(name, Person { name: "Someone", address: "{name}@example.com" })
     put_entry(edit sample, name)
   }
 
   sample.factories.insert("ann", Moment.epoch())
+  sample.namings.insert(Moment.epoch(), 200)
   put_reply(edit sample, "ann", author_id: "ann", source: "bo")
   sample
 }
@@ -70,11 +71,32 @@ test "only the brand edits its directory" {
     == is_brand
 }
 
+// Mails new addresses, and adds `counted` to the 200 that have been named today.
+fn mail_new(edit current: State, count: Int, counted: Int) {
+  for i in 0..count { current.mailings.put("new-{i}@example.com", :sent) }
+  current.namings.put(Moment.epoch(), 200 + counted)
+}
+
 test "only the brand sends a known address its form" {
   user_id = each("mia", "ann", "bo")
-  expect is_allowed(user_id, current => current.mailings.put("bo@example.com", :sent))
-    == (user_id == "mia")
+  expect (user_id == "mia") == is_allowed(user_id, current => {
+    mail_new(edit current, 0, counted: 1)
+    current.mailings.put("bo@example.com", :sent)
+  })
+
   expect is_allowed(user_id, current => current.mailings.put("cy@example.com", :held))
+}
+
+test "no supplier has a form mailed from outside the chain, or past the day's limit" {
+  expect is_allowed(each("ann", "bo"), current => mail_new(edit current, 300, counted: 360))
+  expect not is_allowed("bo", current => mail_new(edit current, 301, counted: 301))
+  expect not is_allowed("bo", current => mail_new(edit current, 2, counted: 1))
+  expect not is_allowed("bo", current => mail_new(edit current, 0, counted: -1))
+  expect not is_allowed(
+    each("left", "stranger", ""),
+    current => mail_new(edit current, 1, counted: 1),
+  )
+  expect is_allowed("mia", current => mail_new(edit current, 301, counted: 0))
 }
 
 test "only its contact or the brand changes an answer" {
