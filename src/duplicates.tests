@@ -1,7 +1,10 @@
-import calls { Seen }
+import calls { Edit, Seen }
+import email { Email }
 import tasks
 import test_tabs { css }
 import server/scenarios { TestClient }
+import ../share/answer { Answer, Material, Source }
+import ../share/names { BusinessName }
 import ./account { joined }
 import ./contacts
 import ./helpers {
@@ -11,6 +14,7 @@ import ./main { play }
 import ./mapping
 import ./forms
 import ./factories
+import ./on_behalf
 
 with scenarios
 
@@ -190,5 +194,24 @@ test "lookalikes are suggested until the brand merges them or tells them apart" 
     tab.click("Merge")
     expect tab.texts(css(".duplicates small")) == ["mill@example.com"]
     expect admin.send(Server.duplicates.suggestions()).is_empty()
+  })
+}
+
+fn rep(number: Int) -> Email { Email.read("rep{number}@indus.example") else never }
+
+// Adds a factory at a domain of its own, whose only source of denim is Indus Mill.
+fn add_customer_of_indus(admin: TestClient, number: Int) {
+  name: BusinessName = "Factory {number}"
+  admin.send(Server.factories.add(name, Email.read("office@factory{number}.example") else never))
+  sources = [Source { id: 1, name: "Indus Mill", address: rep(number) }]
+  answer = Answer { name, supply: :buys([Material { id: 1, name: "Denim", sources }]) }
+  _ = admin.send(Server.on_behalf.answer(id_of(admin, name), Edit.of(none, some(answer))))
+}
+
+test "the warning stays when a sixth factory names the same mill" with test_tabs {
+  play(() => {
+    admin = brand_with([])
+    for number in 1..=each(5, 6, 7) { add_customer_of_indus(admin, number) }
+    expect admin.open_tab("/map").screen().contains("may be the same")
   })
 }
