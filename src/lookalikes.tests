@@ -63,3 +63,21 @@ test "a merge never hides that either of the two looks like a third" (
 fn listed(id: Str, choices: (Choice, Choice)) -> Business {
   Business { ..at("Mill {choices.0}", "{id}@mill{choices.1}.pk"), id }
 }
+
+type Crowd = List<(Choice, Choice)> where it.size <= 16
+
+fn members_of(pair: Pair) -> List<Text> { [pair.first_id, pair.second_id] }
+
+test "however many look alike, two are suggested together just when they share a name or a domain" (
+  crowd: Crowd,
+) {
+  businesses = List.filled_by(crowd.size, i => listed("b{i}", crowd[i]))
+  suggested = in_chain(Chain { businesses }).map(it => members_of(it))
+  expect Set.of(suggested).size == suggested.size
+  for i, first in crowd {
+    for j, second in crowd[..i] {
+      expect suggested.any(ids => ids.has("b{i}") and ids.has("b{j}"))
+        == (first.0 == second.0 or first.1 == second.1)
+    }
+  }
+}
