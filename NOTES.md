@@ -4,7 +4,6 @@
 The brief is silent on these. Each says what the app does today.
 
 - **When are two names the same business?** When they have the same email address. So one mill that's named under two addresses looks like two, until the brand merges them, and two mills that share an agent's address look like one.
-- **Should a mill with six or more addresses be suggested as a duplicate?** It isn't, since a name or a domain that so many share is taken for a common one. So the warning goes away just when the most factories depend on it. The alternative is to show such a group as one suggestion, for the brand to dismiss if it's wrong.
 - **Can a change of contact be undone?** No. A former contact's address is refused as a new one, and separating it opens a blank form there, while the answer stays with the new contact. The alternative is to let a business go back to any address that it has had.
 - **May the brand lift a form's limit of 400 addresses?** No. It binds the brand and a new contact too, so a form that has used it up can never name a new source.
 - **Should the brand be told of a mail that didn't go?** It isn't. One that the relay refuses, or that fails for three days, is only logged, and the business still shows as asked. A reminder sends it again.
@@ -46,6 +45,7 @@ One server is for one brand.
 - A business that supplies no other is in tier 1, and a source is one tier beyond its farthest customer.
 - Businesses that tie share a rank. Among risks the nearer is listed first, and among the unanswered, the one that was asked earlier. Factories that haven't answered, and supply no other, are listed apart.
 - A merge keeps one contact and one answer, and closes the other's form. It never opens a form to anyone. If only one of the two has answered, that one is kept. If either is a factory, the merged business is. It can be undone, unless that would make a loop, and the addresses that counted as the duplicate before then go back to it. A factory is then the one at the address that the brand gave for it. The brand is asked first, since a business may leave the map.
-- Two businesses are suggested as duplicates if their names differ only in case, punctuation or legal form, or if their addresses share a domain that isn't a mail provider's. That includes the names and addresses that have been merged into them. A name or a domain that more than five share doesn't count.
+- Two businesses are suggested as duplicates if their names differ only in case, punctuation or legal form, or if their addresses share a domain that isn't a mail provider's. That includes the names and addresses that have been merged into them. The mail providers are a fixed list of common ones.
+- Up to five that share a name or a domain are suggested in pairs, and six or more as one group, with the groups first. The same members are suggested once. Saying that a group's members are all different hides any suggestion that has only those, or businesses that they've since been merged into. So it lasts until another joins them.
 - A new contact takes over the form with any answer on it, and the old address still counts as that business in others' answers. An address that already has a form can't be made a contact.
 - An answer that hasn't been sent stays on the device through a reload, and can still be read if its form has closed. It's erased at a sign-out.

@@ -85,3 +85,6 @@ fieldset[name=code] { display: contents }
 .facts > span:not(.badge, :last-child)::after { content: "·"; margin-inline-start: .625rem }
 dialog [role=combobox] { width: 100% }
 .lookalikes .pair { flex-basis: 18rem }
+.lookalikes > .group { display: grid; grid-template-columns: minmax(0, 1fr); gap: .5rem }
+.members { display: grid; grid-template-columns: repeat(auto-fill, minmax(min(17rem, 100%), 1fr)); gap: .25rem 2rem; margin: 0; padding: 0; list-style: none }
+.members > li { display: flex; gap: .75rem; align-items: center; justify-content: space-between }

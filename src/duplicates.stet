@@ -45,11 +45,14 @@ export mutation separate(_: Staff, edit db: State, duplicate_id: Text) {
   }
 }
 
-pub type Pair = lookalikes.Pair
+pub type Suggestion = lookalikes.Suggestion
 
-export query suggestions(staff: Staff, db: State) -> List<Pair> {
+// What the brand said of a group holds for any of its members, whatever they've been merged into.
+export query suggestions(staff: Staff, db: State) -> List<Suggestion> {
+  groups = db.dismissed_groups.all().values().map(ids => Set.of(ids.map(id => db.kept_for(id))))
   lookalikes.in_chain(mapping.chain_in(staff, db))
-    .filter(pair => not db.dismissed.has((pair.first_id, pair.second_id)))
+    .filter(it => not (it.ids is [first, second] and db.dismissed.has((first, second))))
+    .filter(it => not groups.any(group => it.ids.all(id => group.has(id))))
 }
 
 // Says that two businesses only look alike, so they aren't suggested again.
@@ -62,4 +65,10 @@ export mutation dismiss(
 ) {
   (_, _) = (access.entry(staff, db, first_id), access.entry(staff, db, second_id))
   db.dismissed.put((first_id, second_id), tx.now)
+}
+
+// Says that these are all different, so they aren't suggested again until another joins them.
+export mutation dismiss_group(staff: Staff, edit db: State, edit tx: Tx, ids: List<Text>) {
+  for id in ids { _ = access.entry(staff, db, id) }
+  db.dismissed_groups.insert(tx.new_id(), ids)
 }

@@ -22,6 +22,10 @@ fn merge_by_name(admin: TestClient, duplicate: Str, kept: Str) {
   admin.send(Server.duplicates.merge(id_of(admin, duplicate), id_of(admin, kept)))
 }
 
+fn suggested_sizes(admin: TestClient) -> List<Int> {
+  admin.send(Server.duplicates.suggestions()).map(it => it.ids.size)
+}
+
 fn names_in_chain(admin: TestClient) -> List<Text> {
   admin.send(Server.mapping.whole_chain()).businesses.map(it => it.name).sorted()
 }
@@ -182,18 +186,19 @@ test "lookalikes are suggested until the brand merges them or tells them apart" 
   play(() => {
     admin = brand_with(["factory"])
 
-    // There are enough, even after the merge, for example.com to count as a mail provider.
+    // There are enough at example.com, even after the merge, to be one group.
     answered("factory", [["mill", "mill-ltd"], ["farm", "the-farm"], ["dyer", "printer"]])
     tab = admin.open_tab("/map")
-    expect tab.has_text(css(".alert"), "2 pairs of businesses may be the same")
+    expect tab.has_text(css(".alert"), "1 group and 2 pairs of businesses may be the same")
     tab.click("Review")
-    expect tab.texts(css(".lookalikes a")).sorted() == ["farm", "mill", "mill-ltd", "the-farm"]
+    expect tab.texts(css(".lookalikes .pair a")).sorted()
+      == ["farm", "mill", "mill-ltd", "the-farm"]
     tab.click("farm@example.com and the-farm@example.com are different")
     tab.click("Merge mill@example.com and mill-ltd@example.com")
     tab.click("Keep mill-ltd@example.com")
     tab.click("Merge")
     expect tab.texts(css(".duplicates small")) == ["mill@example.com"]
-    expect admin.send(Server.duplicates.suggestions()).is_empty()
+    expect suggested_sizes(admin) == [6]
   })
 }
 
@@ -213,5 +218,73 @@ test "the warning stays when a sixth factory names the same mill" with test_tabs
     admin = brand_with([])
     for number in 1..=each(5, 6, 7) { add_customer_of_indus(admin, number) }
     expect admin.open_tab("/map").screen().contains("may be the same")
+  })
+}
+
+fn brand_with_seven_reps() -> TestClient {
+  admin = brand_with([])
+  for number in 1..=7 { add_customer_of_indus(admin, number) }
+  admin
+}
+
+fn merge_reps(admin: TestClient, duplicate: Int, kept: Int) {
+  businesses = admin.send(Server.mapping.whole_chain()).businesses
+  ids = [duplicate, kept].map(
+    number => businesses.first_where(it => it.address == "{rep(number)}")?.id else never
+  )
+  admin.send(Server.duplicates.merge(ids[0], ids[1]))
+}
+
+test "a mill at seven addresses is one suggestion, from which any two can be merged"
+    with test_tabs {
+  play(() => {
+    admin = brand_with_seven_reps()
+    tab = admin.open_tab("/map")
+    expect tab.has_text(css(".alert"), "1 group of businesses may be the same")
+    tab.click("Review")
+    expect tab.count(css(".lookalikes > li")) == 1
+    expect tab.texts(css(".members small")) == List.filled_by(7, i => "{rep(i + 1)}")
+    tab.click("Merge rep7@indus.example with another")
+    tab.type(css("[name=other_id]"), "example")
+    expect tab.count(css("[role=option]")) == 6
+    tab.click("Indus Mill (rep3@indus.example)")
+    tab.click("Next")
+    tab.click("Keep rep3@indus.example")
+    tab.click("Merge")
+    expect suggested_sizes(admin) == [6]
+
+    for number in 2..=6 { merge_reps(admin, number, kept: 1) }
+    expect suggested_sizes(admin).is_empty()
+    tab.click("Risks")
+    expect tab.texts(css(".ranking .two-lines a")) == ["Indus Mill"]
+    expect tab.texts(css(".share b")) == ["7 of 7"]
+  })
+}
+
+test "a group that's said to be all different is suggested again when another joins it"
+    with test_tabs {
+  play(() => {
+    admin = brand_with_seven_reps()
+    tab = admin.open_tab("/businesses/lookalikes")
+    tab.click("They're all different")
+    expect tab.count(css(".lookalikes > li")) == 0
+    add_customer_of_indus(admin, 8)
+    tab.reload()
+    expect tab.count(css(".lookalikes > li")) == 1 and tab.count(css(".members li")) == 8
+
+    // Whichever of the two is kept, nobody is new any more.
+    if each(true, false) { merge_reps(admin, 8, kept: 1) } else { merge_reps(admin, 1, kept: 8) }
+    expect suggested_sizes(admin).is_empty()
+  })
+}
+
+test "such a group doesn't come back as its members leave, even as pairs" {
+  play(() => {
+    admin = brand_with_seven_reps()
+    admin.send(Server.duplicates.dismiss_group(admin.send(Server.duplicates.suggestions())[0].ids))
+    for number in 1..=5 {
+      admin.send(Server.factories.remove(id_of(admin, "Factory {number}")))
+      expect suggested_sizes(admin).is_empty()
+    }
   })
 }

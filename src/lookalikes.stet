@@ -5,15 +5,17 @@ import ../share/names
 
 pub type Likeness = name | domain
 
-// `first_id` sorts before `second_id`, so a pair is always written the same way.
-pub data Pair { first_id: Text, second_id: Text, likeness: Likeness }
+// The ids are in order, so the same members are always written the same way.
+pub data Suggestion { ids: List<Text>, likeness: Likeness }
 
-// More businesses than this don't share a domain or a name by being one. It's a mail provider's
-// domain, or a name such as "Cotton farm".
-const largest_group = 5
+// More businesses than this would make too many pairs to go through, so they're one suggestion.
+const most_to_pair = 5
 
 const mail_providers: List<Text> = [
-  "gmail.com", "outlook.com", "hotmail.com", "yahoo.com", "icloud.com", "qq.com", "163.com",
+  "gmail.com", "googlemail.com", "outlook.com", "hotmail.com", "hotmail.co.uk", "live.com",
+  "msn.com", "yahoo.com", "yahoo.co.in", "yahoo.co.uk", "ymail.com", "aol.com", "icloud.com",
+  "me.com", "proton.me", "protonmail.com", "gmx.com", "gmx.de", "mail.com", "mail.ru", "yandex.com",
+  "yandex.ru", "rediffmail.com", "naver.com", "qq.com", "foxmail.com", "sina.com", "163.com",
   "126.com",
 ]
 
@@ -22,7 +24,8 @@ const legal_forms: List<Text> = [
   "sa", "spa", "srl",
 ]
 
-pub fn in_chain(chain: Chain) -> List<Pair> {
+// The largest come first, since they could hide the most.
+pub fn in_chain(chain: Chain) -> List<Suggestion> {
   var by_name = Map<Text, Set<Text>>(), by_domain = Map<Text, Set<Text>>()
   for business in chain.businesses {
     listings = business.duplicates.map(it => (it.name[..], it.address[..]))
@@ -39,25 +42,32 @@ pub fn in_chain(chain: Chain) -> List<Pair> {
     }
   }
 
-  var seen = Set<(Text, Text)>(), pairs = List<Pair>()
-  for pair in pairs_within(by_name, :name) + pairs_within(by_domain, :domain) {
-    if seen.add((pair.first_id, pair.second_id)) { pairs.push(pair) }
+  var seen = Set<List<Text>>(), found = List<Suggestion>()
+  for suggestion in suggested(by_name, :name) + suggested(by_domain, :domain) {
+    if seen.add(suggestion.ids) { found.push(suggestion) }
   }
 
-  pairs
+  found.sorted_by(it => -it.ids.size)
 }
 
-fn pairs_within(groups: Map<Text, Set<Text>>, likeness: Likeness) -> List<Pair> {
-  var pairs = List<Pair>()
+fn suggested(groups: Map<Text, Set<Text>>, likeness: Likeness) -> List<Suggestion> {
+  var found = List<Suggestion>()
   for key, group in groups {
-    if key.is_empty() or group.size > largest_group { continue }
+    if key.is_empty() { continue }
     ids = group.keys().sorted()
+    if ids.size > most_to_pair {
+      found.push(Suggestion { ids, likeness })
+      continue
+    }
+
     for i, second_id in ids {
-      for first_id in ids[..i] { pairs.push(Pair { first_id, second_id, likeness }) }
+      for first_id in ids[..i] {
+        found.push(Suggestion { ids: [first_id, second_id], likeness })
+      }
     }
   }
 
-  pairs
+  found
 }
 
 // Leaves out what varies between two spellings: case, spaces, punctuation and the legal form.

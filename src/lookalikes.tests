@@ -4,7 +4,7 @@ import ../share/names { characters_in }
 fn at(name: Str, address: Str) -> Business { Business { ..business(name), address } }
 
 fn summary(businesses: List<Business>) -> List<Text> {
-  in_chain(Chain { businesses }).map(it => "{it.first_id} / {it.second_id}: {it.likeness.name}")
+  in_chain(Chain { businesses }).map(it => "{it.ids.join(" / ")}: {it.likeness.name}")
 }
 
 test "a name is the same whatever its case, punctuation or legal form" {
@@ -25,8 +25,16 @@ test "what a customer calls a source counts as its name" {
 }
 
 test "sharing a mail provider isn't a likeness" {
-  expect summary([at("Mill", "a@gmail.com"), at("Farm", "b@gmail.com")]).is_empty()
-  expect summary(List.filled_by(6, i => at("Farm {i}", "{i}@post.example"))).is_empty()
+  (count, domain) = (each(2, 6), each("gmail.com", "yahoo.co.in"))
+  expect summary(List.filled_by(count, i => at("Farm {i}", "{i}@{domain}"))).is_empty()
+}
+
+test "five that are alike are suggested in pairs, and six as one, ahead of any pair among them" {
+  farms = List.filled_by(6, i => at("F{i}", "{i}@post.example"))
+  expect summary(farms[..5]).size == 10
+  expect summary(farms) == ["F0 / F1 / F2 / F3 / F4 / F5: domain"]
+  expect summary(farms[..5] + [at("F4 Ltd", "ltd@post.example")])
+    == ["F0 / F1 / F2 / F3 / F4 / F4 Ltd: domain", "F4 / F4 Ltd: name"]
 }
 
 test "one mill is suggested however its name was punctuated" {
@@ -55,7 +63,7 @@ test "a merge never hides that either of the two looks like a third" (
 ) {
   (duplicate, kept, other) = (listed("a", first), listed("b", second), listed("c", third))
   was_suggested =
-    in_chain(Chain { businesses: [duplicate, kept, other] }).any(it => it.second_id == "c")
+    in_chain(Chain { businesses: [duplicate, kept, other] }).any(it => it.ids.has("c"))
   duplicates = [Duplicate { id: duplicate.id, name: duplicate.name, address: duplicate.address }]
   expect summary([Business { ..kept, duplicates }, other]).size == if was_suggested { 1 } else { 0 }
 }
@@ -66,13 +74,11 @@ fn listed(id: Str, choices: (Choice, Choice)) -> Business {
 
 type Crowd = List<(Choice, Choice)> where it.size <= 16
 
-fn members_of(pair: Pair) -> List<Text> { [pair.first_id, pair.second_id] }
-
 test "however many look alike, two are suggested together just when they share a name or a domain" (
   crowd: Crowd,
 ) {
   businesses = List.filled_by(crowd.size, i => listed("b{i}", crowd[i]))
-  suggested = in_chain(Chain { businesses }).map(it => members_of(it))
+  suggested = in_chain(Chain { businesses }).map(it => copy it.ids)
   expect Set.of(suggested).size == suggested.size
   for i, first in crowd {
     for j, second in crowd[..i] {

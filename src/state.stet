@@ -67,6 +67,9 @@ pub type State {
   // When the brand said that two businesses only look alike, by their ids in order.
   pub dismissed: store.Table<(Text, Text), Moment> = store.Table(),
 
+  // The ids in each larger group that the brand has said only look alike.
+  pub dismissed_groups: store.Table<Text, List<Text>> = store.Table(),
+
   // By address, so that it stays with the address at a change of contact. One that has no row was
   // mailed by an earlier release.
   pub mailings: store.Table<Text, Mailing> = store.Table(),
@@ -187,6 +190,7 @@ pub State is saved_state.Stored {
       duplicates,
       earlier_kept,
       dismissed,
+      dismissed_groups,
       mailings,
       namings: _,
     } = after
@@ -216,6 +220,7 @@ pub State is saved_state.Stored {
       and duplicates.all_changes(before.duplicates, (_, _, _) => false)
       and earlier_kept.all_changes(before.earlier_kept, (_, _, _) => false)
       and dismissed.all_changes(before.dismissed, (_, _, _) => false)
+      and dismissed_groups.all_changes(before.dismissed_groups, (_, _, _) => false)
     kept_directory =
       tx.keeps_rule("only the brand edits its directory", is_brand or only_adds_sources)
     proved require kept_directory

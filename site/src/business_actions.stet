@@ -42,7 +42,7 @@ pub view BusinessActions(chain: Chain, business: Business) {
     <ContactDialog business={business} on.close={@is_changing_contact = false}/>
   }
   if @is_merging {
-    <MergeDialog chain={chain} business={business} on.close={@is_merging = false}/>
+    <MergeDialog candidates={chain.businesses} business={business} on.close={@is_merging = false}/>
   }
 }
 

@@ -48,7 +48,7 @@ view BusinessesScreen() at "/businesses" in Shell {
       </hgroup>
       <AddFactoryButton/>
     </header>
-    <LookalikesNotice count={@lookalikes.size}/>
+    <LookalikesNotice suggestions={@lookalikes}/>
     <DataTable
       table={@table}
       label="Businesses"

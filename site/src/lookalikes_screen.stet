@@ -1,6 +1,6 @@
-// Pairs of businesses that may be one, for the brand to merge or tell apart.
+// Businesses that may be one, for the brand to merge or tell apart.
 import ../../share/chain { Business, Chain }
-import ../../src/duplicates { Pair }
+import ../../src/duplicates { Suggestion }
 import ../../src/mapping
 import ./layout { Shell }
 import ./merge_dialog { MergeDialog }
@@ -8,7 +8,7 @@ import ./wording { NameCell }
 
 view LookalikesScreen() at "/businesses/lookalikes" in Shell {
   live chain = await Server.mapping.whole_chain()
-  live pairs = await Server.duplicates.suggestions()
+  live suggestions = await Server.duplicates.suggestions()
 
   <title>"Possible duplicates"</title>
   <main class="flow">
@@ -18,24 +18,28 @@ view LookalikesScreen() at "/businesses/lookalikes" in Shell {
         "One mill that's named under two addresses looks like two, and hides how much rests on it."
       </p>
     </hgroup>
-    if @pairs.is_empty() {
+    if @suggestions.is_empty() {
       <p class="empty">
         "No two businesses look alike. You can merge any two from either one's screen."
       </p>
     }
     <ul class="list lookalikes">
-      for pair in @pairs key (pair.first_id, pair.second_id) {
-        <PairRow chain={@chain} pair={pair}/>
+      for suggestion in @suggestions key suggestion.ids.join(" ") {
+        if suggestion.ids.size == 2 {
+          <PairRow chain={@chain} pair={suggestion}/>
+        } else {
+          <GroupRow chain={@chain} group={suggestion}/>
+        }
       }
     </ul>
   </main>
 }
 
-view PairRow(chain: Chain, pair: Pair) {
+view PairRow(chain: Chain, pair: Suggestion) {
   var is_merging = false
 
-  first = chain.businesses.first_where(it => it.id == pair.first_id) else return
-  second = chain.businesses.first_where(it => it.id == pair.second_id) else return
+  first = chain.businesses.first_where(it => it.id == pair.ids[0]) else return
+  second = chain.businesses.first_where(it => it.id == pair.ids[1]) else return
 
   <li>
     <div class="pair">
@@ -44,9 +48,7 @@ view PairRow(chain: Chain, pair: Pair) {
       }
     </div>
     <span class="row">
-      <span class="badge">
-        if pair.likeness is :name { "Similar name" } else { "Same domain" }
-      </span>
+      <LikenessBadge suggestion={pair}/>
       <button aria-label="Merge {first.address} and {second.address}" on.click={@is_merging = true}>
         "Merge…"
       </button>
@@ -59,23 +61,67 @@ view PairRow(chain: Chain, pair: Pair) {
       </button>
     </span>
     if @is_merging {
-      <MergeDialog
-        chain={chain}
-        business={first}
-        other={copy second}
-        on.close={@is_merging = false}
-      />
+      <MergeDialog business={first} other={copy second} on.close={@is_merging = false}/>
     }
   </li>
 }
 
-pub view LookalikesNotice(count: Int) {
-  if count > 0 {
+view GroupRow(chain: Chain, group: Suggestion) {
+  var merging_id: Text? = none
+  live ids = Set.of(group.ids)
+  live members = chain.businesses.filter(it => @ids.has(it.id)).sorted_by(it => it.address[..])
+
+  <li class="group">
+    <div class="row">
+      <b>"{@members.size} businesses"</b>
+      <LikenessBadge suggestion={group}/>
+      <button class="ghost end" on.click={await Server.duplicates.dismiss_group(group.ids)}>
+        "They're all different"
+      </button>
+    </div>
+    <ul class="members">
+      for member in @members {
+        <li>
+          <NameCell id={member.id} name={member.name} address={member.address}/>
+          <button
+            class="small"
+            aria-label="Merge {member.address} with another"
+            on.click={@merging_id = member.id}
+          >
+            "Merge…"
+          </button>
+        </li>
+      }
+    </ul>
+    if @members.first_where(it => @merging_id == it.id) is some(member) {
+      <MergeDialog candidates={@members} business={member} on.close={@merging_id = none}/>
+    }
+  </li>
+}
+
+view LikenessBadge(suggestion: Suggestion) {
+  <span class="badge">
+    if suggestion.likeness is :name { "Similar name" } else { "Same domain" }
+  </span>
+}
+
+pub view LookalikesNotice(suggestions: List<Suggestion>) {
+  if not suggestions.is_empty() {
     <p class="alert warning">
       <span>
-        "{count.with_noun("pair", "pairs")} of businesses may be the same, which could hide a risk. "
+        "{how_many(suggestions)} of businesses may be the same, which could hide a risk. "
         <a href="/businesses/lookalikes">"Review"</a>
       </span>
     </p>
   }
+}
+
+// As in "1 group and 2 pairs".
+fn how_many(suggestions: [Suggestion]) -> Text {
+  pairs = suggestions.count(it => it.ids.size == 2)
+  groups = suggestions.size - pairs
+  var parts = List<Text>()
+  if groups > 0 { parts.push(groups.with_noun("group", "groups")) }
+  if pairs > 0 { parts.push(pairs.with_noun("pair", "pairs")) }
+  parts.join(" and ")
 }

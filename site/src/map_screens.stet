@@ -35,7 +35,7 @@ view MapScreen(edit closed: Text = "", edit focus: Text = "") at "/map" in Shell
   } else {
     <main class="flow map-page">
       <HeldNotice chain={@chain}/>
-      <LookalikesNotice count={@lookalikes.size}/>
+      <LookalikesNotice suggestions={@lookalikes}/>
       <ChainMap chain={@chain} closed_id={edit @closed} focus={edit @focus}>
         <AddFactoryButton/>
       </ChainMap>

@@ -4,14 +4,19 @@ import text_search
 import widgets/combobox { Option, SearchableSelect }
 import widgets/dialog
 import widgets/toasts
-import ../../share/chain { Business, Chain }
+import ../../share/chain { Business }
 import ../../src/duplicates
 import ./wording { standing_of }
 
-// `other` is the second business, if it's already known.
-pub view MergeDialog(chain: Chain, business: Business, other: Business? = none, on.close) {
+// `other` is the second business, if it's already known. Otherwise it's picked from `candidates`.
+pub view MergeDialog(
+  business: Business,
+  other: Business? = none,
+  candidates: List<Business> = [],
+  on.close,
+) {
   var picked_id: Text? = none
-  live second = other else chain.businesses.first_where(it => @picked_id == it.id)
+  live second = other else candidates.first_where(it => @picked_id == it.id)
 
   <dialog.Dialog aria-label="Merge" on.close={on.close()}>
     <h2>"Merge with a duplicate"</h2>
@@ -19,7 +24,7 @@ pub view MergeDialog(chain: Chain, business: Business, other: Business? = none, 
       <KeepForm first={business} second={second} on.close={on.close()}/>
     } else {
       <PickForm
-        chain={chain}
+        candidates={candidates}
         business={business}
         on.pick={@picked_id = value}
         on.close={on.close()}
@@ -28,9 +33,9 @@ pub view MergeDialog(chain: Chain, business: Business, other: Business? = none, 
   </dialog.Dialog>
 }
 
-view PickForm(chain: Chain, business: Business, on.pick: Text, on.close) {
+view PickForm(candidates: List<Business>, business: Business, on.pick: Text, on.close) {
   var search = ""
-  live options = chain.businesses
+  live options = candidates
     .filter(it => it.id != business.id)
     .map(it => Option { value: it.id, label: "{it.name} ({it.address})" })
     .filter(option => text_search.contains(option.label, @search))
