@@ -1,5 +1,6 @@
 import test_tabs { css }
-import server/scenarios { checkpoint }
+import server/scenarios { TestClient, checkpoint }
+import ../share/rankings
 import ./account { joined }
 import ./duplicates
 import ./factories
@@ -7,6 +8,7 @@ import ./form_mail { letters_to }
 import ./helpers { address_of, answered, brand_with, buying, id_of, origin, saved_answer, submit }
 import ./main { play }
 import ./mapping
+import ./forms
 
 with scenarios
 
@@ -75,5 +77,60 @@ test "the brand is warned before it separates a mill from the address that it's 
     expect tab.has_text(css("dialog"), "mill leaves the map")
     tab.click("Cancel")
     expect tab.texts(css(".purchases a")) == ["farm"]
+  })
+}
+
+fn change_contact(admin: TestClient, name: Str, to: Str) {
+  business = admin.send(Server.mapping.whole_chain()).businesses.first_where(it => it.name == name)
+    else panic("{name} isn't in the chain")
+  admin.send(Server.contacts.change(business.id, Seen.of(business.address), address_of(to)))
+}
+
+// Each supplier that could stop a factory, with the factories that it would.
+fn risks(admin: TestClient) -> List<Text> {
+  chain = admin.send(Server.mapping.whole_chain())
+  rankings.risks(chain).map(risk => {
+    "{chain.businesses[risk.position].name} stops {risk.factories.map(it => chain.businesses[it].name).join(", ")}"
+  })
+}
+
+// The factory buys from a mill at old@example.com, which buys from a spinner. Returns the admin and
+// the mill's contact.
+fn brand_with_answered_mill() -> (TestClient, TestClient) {
+  admin = brand_with(["factory"])
+  answered("factory", [["old"]])
+  contact = joined("old")
+  submit(contact, buying("mill", [["spinner"]]))
+  (admin, contact)
+}
+
+const mill_and_spinner: List<Text> = ["mill stops factory", "spinner stops factory"]
+
+test "a mistyped contact is put right by changing back" {
+  play(() => {
+    (admin, contact) = brand_with_answered_mill()
+    expect risks(admin) == mill_and_spinner
+    change_contact(admin, "mill", to: "typo")
+    expect risks(admin) == mill_and_spinner
+    (mistyped, since) = (joined("typo"), checkpoint())
+    change_contact(admin, "mill", to: "old")
+    expect risks(admin) == mill_and_spinner
+    expect letters_to("old", since).size == 1
+    expect saved_answer(contact) == buying("mill", [["spinner"]])
+    expect mistyped.send(Server.forms.mine()) == :handed_over
+  })
+}
+
+test "a refused contact comes with advice to merge only if the brand could" {
+  play(() => {
+    admin = brand_with(["factory", "rival"])
+    factory = answered("factory", [["mill"], ["dropped"]])
+    submit(factory, buying("factory", [["mill"]]))
+    answered("mill", [["farm"]])
+    expect change_contact(admin, "mill", to: "rival") fails e and e.message.contains("merge")
+
+    // One isn't on any screen, and a merge with the other would make a loop.
+    expect change_contact(admin, "mill", to: each("dropped", "farm")) fails e
+      and not e.message.contains("merge")
   })
 }
