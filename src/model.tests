@@ -113,6 +113,8 @@ fn Trial.take_step(edit self, step: Step) -> (Reply, Outcome)? {
       business = try @picked(pick)
       seen = Seen.of(business.address)
       reply = @admin.post_call(Server.contacts.change(business.id, seen, address_of(address.name)))
+      expect reply.contains("merge")
+        == @model.would_merging_help(short(business.address), address.name)
       (reply, @model.change_contact(short(business.address), address.name))
     }
     :add_factory(address) => {
@@ -268,6 +270,23 @@ test "and when suppliers that have left the chain go on answering" (seed: u32) w
       8 => :merge(pick, Pick.of(rng.below(9)) else never)
       9 => :send_held(pick)
       else => :remove_factory(pick)
+    })
+  }
+
+  compare_with_model(steps)
+}
+
+// Nor does it often take a contact back from among addresses that have been merged.
+test "and when contacts change among the merges" (seed: u32) with scenarios {
+  set_time_limit(5m)
+  var rng = random.new(seed), steps: List<Step> = [:answer_own_form(:b0, [[:b3, :b4], [:b5]])]
+  for _ in 0..60 {
+    (pick, address) = (Pick.of(rng.below(9)) else never, Address.all[rng.below(9)])
+    steps.push(match rng.below(12) {
+      0..=2 => :merge(pick, Pick.of(rng.below(9)) else never)
+      3..=4 => :separate(pick)
+      5 => :answer_on_behalf(pick, [[address]])
+      else => :change_contact(pick, address)
     })
   }
 

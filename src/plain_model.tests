@@ -140,16 +140,28 @@ pub fn Model.separate(edit self, duplicate: Str) -> Outcome {
 }
 
 pub fn Model.change_contact(edit self, business: Str, address: Str) -> Outcome {
-  if not @known.add(address) { return :refused }
+  is_spare = @duplicates_of(business).has(address) and not @answers.has(address)
+  if not @known.add(address) and not is_spare { return :refused }
+  _ = @merged_into.swap_remove(address)
   @mail(address)
   if @answers.swap_remove(business) is some(answer) { @answers[address] = answer }
-  if @factories.swap_remove(business) { _ = @factories.add(address) }
+  if @factories.has(business) and @factories.add(address) { _ = @factories.swap_remove(business) }
   for duplicate in @merged_into.keys() {
     if @merged_into[duplicate] == business { @merged_into[duplicate] = address }
   }
 
   @merged_into[business] = address
   :accepted
+}
+
+// Whether the brand could make this address the contact by first merging two that it can see.
+pub fn Model.would_merging_help(self, business: Str, address: Str) -> Bool {
+  other = @business_at(address)
+  @chain().has(other) and [(business, other[..]), (other[..], business)].any(((duplicate, kept)) => {
+    var tried = copy self
+    tried.merge(duplicate, kept) is :accepted
+      and (kept == address or tried.change_contact(kept, address) is :accepted)
+  })
 }
 
 pub fn Model.add_factory(edit self, address: Str) -> Outcome {
