@@ -4,7 +4,6 @@
 The brief is silent on these. Each says what the app does today.
 
 - **When are two names the same business?** When they have the same email address. So one mill that's named under two addresses looks like two, until the brand merges them, and two mills that share an agent's address look like one.
-- **Can a change of contact be undone?** No. A former contact's address is refused as a new one, and separating it opens a blank form there, while the answer stays with the new contact. The alternative is to let a business go back to any address that it has had.
 - **May the brand lift a form's limit of 400 addresses?** No. It binds the brand and a new contact too, so a form that has used it up can never name a new source.
 - **Should the brand be told of a mail that didn't go?** It isn't. One that the relay refuses, or that fails for three days, is only logged, and the business still shows as asked. A reminder sends it again.
 - **Does a supplier that hasn't answered ever stop?** Only if it's the one that closes, since nothing is known of what it needs. So the figures are the least that would stop, and more answers can raise them.
@@ -30,11 +29,12 @@ One server is for one brand.
 7. A business stops only when it closes, or when every listed source of one of its materials has stopped.
 8. Unanswered suppliers are ranked by how many factories lie downstream of them. A factory counts once, however many routes lead to it, and whether or not it has an alternative.
 9. No supplier gets a form mailed from outside the chain, or past the day's 500 addresses, unless the brand sends it. README.md gives those limits.
+10. A change of contact, or going back to an earlier one, loses no answer and changes no risk.
 
 ## Other rules
 - No factory can be added until the brand has given its name, which heads each mail. A mail has nothing else that anyone typed, but for the address that it's sent to.
 - A held address stays held whoever names it later, and whatever is merged with it. Its contact sees what a stranger does. Adding a factory there sends its form, unless it has been merged into another.
-- An address that isn't held is mailed when it's first named, and after that only by a reminder. A business that hasn't answered can be reminded once in 24 hours. If mail is waiting, the people who caused it take turns.
+- An address that isn't held is mailed when it's first named, and after that only by a reminder or on being made a contact. A business that hasn't answered can be reminded once in 24 hours. If mail is waiting, the people who caused it take turns.
 - A form has up to 30 materials, with up to 12 sources each. It can't list a material twice, or one address twice for a material. Over its life it can name 400 different addresses.
 - A name that nobody could see, such as one of only spaces or zero-width characters, is refused, whether it's for the brand, a business, a material or a person. One that an earlier release saved stays until it's next edited. Two materials are the same if their names differ only in case, in zero-width characters, or in which blanks part their words.
 - The brand's screens leave out any character in a name that would change the direction of the text after it.
@@ -47,5 +47,5 @@ One server is for one brand.
 - A merge keeps one contact and one answer, and closes the other's form. It never opens a form to anyone. If only one of the two has answered, that one is kept. If either is a factory, the merged business is. It can be undone, unless that would make a loop, and the addresses that counted as the duplicate before then go back to it. A factory is then the one at the address that the brand gave for it. The brand is asked first, since a business may leave the map.
 - Two businesses are suggested as duplicates if their names differ only in case, punctuation or legal form, or if their addresses share a domain that isn't a mail provider's. That includes the names and addresses that have been merged into them. The mail providers are a fixed list of common ones.
 - Up to five that share a name or a domain are suggested in pairs, and six or more as one group, with the groups first. The same members are suggested once. Saying that a group's members are all different hides any suggestion that has only those, or businesses that they've since been merged into. So it lasts until another joins them.
-- A new contact takes over the form with any answer on it, and the old address still counts as that business in others' answers. An address that already has a form can't be made a contact.
+- A new contact takes over the form with any answer on it, and the old address still counts as that business in others' answers. It can be a new address, or one that counts as that business and has no answer of its own, and either is mailed. If the brand added that address as a factory, its name for it comes too. Any other address is refused, with advice to merge only if that would work.
 - An answer that hasn't been sent stays on the device through a reload, and can still be read if its form has closed. It's erased at a sign-out.

@@ -15,6 +15,11 @@ pub fn entry(staff: Staff, db: State, id: Str) -> Entry {
     fail calls.not_found("That business has been merged into another.")
   }
 
+  listing(staff, db, id)
+}
+
+// Any entry, even a duplicate's.
+pub fn listing(staff: Staff, db: State, id: Str) -> Entry {
   for_brand(staff, db.entries.get(id) else fail calls.not_found("There's no such business."))
 }
 

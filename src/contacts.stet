@@ -4,11 +4,14 @@ import email { Email }
 import server/backend { Staff, Tx }
 import server/private_rows { Private }
 import ./access
+import ./duplicates
 import ./form_mail
+import ./loops
 import ./state { Entry, State }
 
 // The new contact takes over the form, with any answer on it. The old address stays on as a
-// duplicate, since customers' answers still name it.
+// duplicate, since customers' answers still name it. If the new address was a duplicate of this
+// business, the old one takes over its entry.
 export mutation change(
   staff: Staff,
   edit db: State,
@@ -19,20 +22,55 @@ export mutation change(
 ) {
   entry = access.entry(staff, db, id)
   seen_address.check_unchanged("{entry.address}")
-  if address == entry.address {
-    fail calls.invalid("That's its contact already.", field: "address")
+  listed_id = db.entry_at("{address}")
+  var name = entry.name
+  if listed_id is some(listed) {
+    if db.duplicates.get(listed) != id or db.replies.has(listed) {
+      fail calls.invalid(why_refused(staff, db, id, listed), field: "address")
+    }
+
+    // A factory's row and the brand's name for it go with the address that the brand gave.
+    if db.factories.get(listed) is some(added_at) {
+      name = access.listing(staff, db, listed).name
+      if not db.factories.has(id) {
+        db.factories.remove(listed)
+        db.factories.insert(id, added_at)
+      }
+    }
+
+    _ = duplicates.forget_merge(edit db, listed, kept_id: id)
+    db.entries.remove(listed)
   }
 
-  if db.entry_at("{address}") is not none {
-    fail calls.invalid(
-      "That address has a form of its own. If it's the same business, merge the two.",
-      field: "address",
-    )
-  }
-
-  db.entries.put(id, Private(id, Entry { address, name: entry.name, asked_at: tx.now }))
-  former_id = tx.new_id()
+  db.entries.put(id, Private(id, Entry { address, name, asked_at: tx.now }))
+  former_id = listed_id else tx.new_id()
   db.entries.insert(former_id, Private(former_id, entry))
-  db.duplicates.insert(former_id, id)
+  db.duplicates.put(former_id, id)
   form_mail.ask(edit db, edit tx, address)
+}
+
+// `listed_id` is the entry for the address. This only advises what the brand's screens can do.
+fn why_refused(staff: Staff, db: State, id: Str, listed_id: Str) -> Text {
+  if listed_id == id { return "That's its contact already." }
+  other_id = db.kept_for(listed_id)
+  if other_id == id {
+    return "That address has an answer of its own, which would be lost. Enter another address."
+  }
+
+  if not loops.in_chain(db).has(other_id) {
+    return "That address belongs to a business that isn't in your chain. Enter another address."
+  }
+
+  is_spare = not db.replies.has(listed_id)
+  would_merging_help = (is_spare and duplicates.can_merge(db, other_id, kept_id: id))
+    or ((is_spare or listed_id == other_id) and duplicates.can_merge(db, id, kept_id: other_id))
+  if not would_merging_help {
+    return "That address belongs to another business in your chain. Enter another address."
+  }
+
+  if listed_id == other_id {
+    "That address has a form of its own. If it's the same business, merge the two."
+  } else {
+    "That address counts as the business at {access.listing(staff, db, other_id).address}. If that's the same business, merge the two first."
+  }
 }

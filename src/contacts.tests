@@ -5,7 +5,9 @@ import ./account { joined }
 import ./duplicates
 import ./factories
 import ./form_mail { letters_to }
-import ./helpers { address_of, answered, brand_with, buying, id_of, origin, saved_answer, submit }
+import ./helpers {
+  address_of, answered, brand_with, buying, id_of, origin, saved_answer, separating, submit,
+}
 import ./main { play }
 import ./mapping
 import ./forms
@@ -22,7 +24,7 @@ test "a new contact takes over the form, and the chain stays joined" with test_t
     tab.click("Change its contact…")
     tab.type("New contact's email", "farm@example.com")
     tab.click("Send the form")
-    expect tab.has_text(css("dialog"), "That address has a form of its own.")
+    expect tab.has_text(css("dialog"), "That address belongs to another business in your chain.")
     tab.type("New contact's email", "successor@example.com")
     tab.click("Send the form")
     expect tab.texts(css(".customers a")) == ["factory"]
@@ -127,10 +129,40 @@ test "a refused contact comes with advice to merge only if the brand could" {
     factory = answered("factory", [["mill"], ["dropped"]])
     submit(factory, buying("factory", [["mill"]]))
     answered("mill", [["farm"]])
-    expect change_contact(admin, "mill", to: "rival") fails e and e.message.contains("merge")
+    expect change_contact(admin, "mill", to: "rival") fails e
+      and e.message
+        == "That address has a form of its own. If it's the same business, merge the two."
 
     // One isn't on any screen, and a merge with the other would make a loop.
     expect change_contact(admin, "mill", to: each("dropped", "farm")) fails e
       and not e.message.contains("merge")
+  })
+}
+
+test "a merged address can be the contact, unless it has an answer of its own" {
+  play(() => {
+    admin = brand_with(["factory"])
+    answered("factory", [["mill", "agent", "exports"]])
+    for name in ["mill", "exports"] { answered(name, []) }
+    for name in ["agent", "exports"] {
+      admin.send(Server.duplicates.merge(id_of(admin, name), id_of(admin, "mill")))
+    }
+
+    expect change_contact(admin, "mill", to: "exports") fails e
+      and e.message
+        == "That address has an answer of its own, which would be lost. Enter another address."
+    change_contact(admin, "mill", to: "agent")
+    expect saved_answer(joined("agent")) == origin("mill")
+  })
+}
+
+test "a screen from before a change back doesn't separate the other address" {
+  play(() => {
+    (admin, _) = brand_with_answered_mill()
+    change_contact(admin, "mill", to: "typo")
+    [shown] =
+      admin.send(Server.mapping.whole_chain()).businesses.flat_map(it => it.duplicates) else never
+    change_contact(admin, "mill", to: "old")
+    expect admin.send(separating(shown.id, "old")) fails e and e.code == "changed_elsewhere"
   })
 }

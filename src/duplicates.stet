@@ -1,7 +1,7 @@
 // One mill that's named under two addresses looks like two, which hides just what the brand is
 // looking for. A merge counts both names as the business that's kept. It changes no answer and
 // opens no form to anyone, so a mistaken one can be undone and gives nothing away.
-import calls
+import calls { Seen }
 import server/backend { Staff, Tx }
 import ./access
 import ./lookalikes
@@ -12,12 +12,24 @@ import ./state { State }
 export mutation merge(staff: Staff, edit db: State, duplicate_id: Text, kept_id: Text) {
   (_, _) = (access.entry(staff, db, duplicate_id), access.entry(staff, db, kept_id))
   if duplicate_id == kept_id { fail calls.invalid("Choose two different businesses.") }
+  join(edit db, duplicate_id, kept_id)
+}
+
+pub fn can_merge(db: State, duplicate_id: Str, kept_id: Str) -> Bool {
+  var tried = copy db
+
+  // allow(lost-edit): this only tries the merge.
+  join(edit tried, duplicate_id, kept_id) catch _ { return false }
+  true
+}
+
+fn join(edit db: State, duplicate_id: Str, kept_id: Str) {
   if db.replies.has(duplicate_id) and not db.replies.has(kept_id) {
     fail calls.invalid("Only the other one has answered. Keep that one, so that its answer counts.")
   }
 
   for id in db.duplicates_of(duplicate_id) {
-    db.earlier_kept.put(id, (db.earlier_kept.get(id) else []) + [copy duplicate_id])
+    db.earlier_kept.put(id, (db.earlier_kept.get(id) else []) + [Text(duplicate_id)])
     db.duplicates.put(id, kept_id)
   }
 
@@ -29,20 +41,36 @@ export mutation merge(staff: Staff, edit db: State, duplicate_id: Text, kept_id:
 
 // Undoes a merge. The duplicate's own answer then counts again, if it has one, and the addresses
 // that counted as it before the merge do again.
-export mutation separate(_: Staff, edit db: State, duplicate_id: Text) {
+export mutation separate(
+  staff: Staff,
+  edit db: State,
+  duplicate_id: Text,
+  seen_address: Seen<Text>,
+) {
   kept_id = db.duplicates.get(duplicate_id) else fail calls.invalid("They're already separate.")
+
+  // A change of contact may have given this entry another address.
+  seen_address.check_unchanged("{access.listing(staff, db, duplicate_id).address}")
   db.duplicates.remove(duplicate_id)
+  for id in forget_merge(edit db, duplicate_id, kept_id) { db.duplicates.put(id, duplicate_id) }
+  if not loops.caught(db).is_empty() {
+    fail calls.invalid("That would make a supply loop, since its old answer would count again.")
+  }
+}
+
+// Takes a duplicate's merge, and those that followed, out of `earlier_kept`. Returns the ids that
+// counted as it before then.
+pub fn forget_merge(edit db: State, duplicate_id: Str, kept_id: Str) -> List<Text> {
+  var brought = List<Text>()
   db.earlier_kept.remove(duplicate_id)
   for id in db.duplicates_of(kept_id) {
     earlier = db.earlier_kept.get(id) else continue
     at = earlier.find(duplicate_id) else continue
     db.earlier_kept.put(id, earlier[..at])
-    db.duplicates.put(id, duplicate_id)
+    brought.push(id)
   }
 
-  if not loops.caught(db).is_empty() {
-    fail calls.invalid("That would make a supply loop, since its old answer would count again.")
-  }
+  brought
 }
 
 pub type Suggestion = lookalikes.Suggestion

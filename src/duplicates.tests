@@ -8,7 +8,8 @@ import ../share/names { BusinessName }
 import ./account { joined }
 import ./contacts
 import ./helpers {
-  address_of, answered, answering_call, brand_with, buying, id_of, origin, saved_answer, submit,
+  address_of, answered, answering_call, brand_with, buying, id_of, origin, saved_answer, separating,
+  submit,
 }
 import ./main { play }
 import ./mapping
@@ -70,7 +71,7 @@ test "a merge closes the duplicate's form, and doesn't open the other to its con
     expect saved_answer(mill) == buying("mill", [["farm"]])
     expect saved_answer(factory) == buying("factory", [["mill", "impostor"]])
 
-    admin.send(Server.duplicates.separate(impostor_id))
+    admin.send(separating(impostor_id, "impostor"))
     expect saved_answer(impostor) == buying("impostor", [["dyer"]])
   })
 }
@@ -88,8 +89,7 @@ test "a loop is refused whether a merge, an answer after one or an undo would ma
     expect submit(joined("mill"), buying("mill", [["old"]])) fails e
       and e.message.contains("supply loop")
     answered("dyer", [["old"]])
-    expect admin.send(Server.duplicates.separate(old_id)) fails e
-      and e.message.contains("supply loop")
+    expect admin.send(separating(old_id, "old")) fails e and e.message.contains("supply loop")
   })
 }
 
@@ -123,7 +123,7 @@ test "a factory that's merged still counts as one, however many merges follow" {
       admin.send(Server.mapping.whole_chain()).businesses else panic("two should be left")
     expect second.is_factory and second.duplicates.size == 2
 
-    admin.send(Server.duplicates.separate(knitter_id))
+    admin.send(separating(knitter_id, "knitter"))
     factories = admin.send(Server.mapping.whole_chain()).businesses.filter(it => it.is_factory)
     expect factories.map(it => it.name).sorted() == ["knitter", "sewer"]
   })
@@ -139,7 +139,7 @@ test "an undo gives a business back the address that its customers know it by" {
     admin.send(Server.contacts.change(mill_id, seen, address_of("successor")))
     before = admin.send(Server.mapping.whole_chain())
     merge_by_name(admin, "mill", "dyer")
-    admin.send(Server.duplicates.separate(mill_id))
+    admin.send(separating(mill_id, "successor"))
     expect admin.send(Server.mapping.whole_chain()) == before
   })
 }
@@ -151,7 +151,7 @@ test "a factory that's added at a merged address is the one that's a factory aft
     knitter_id = id_of(admin, "knitter")
     merge_by_name(admin, "knitter", "mill")
     admin.send(Server.factories.add("Knit Works", address_of("knitter")))
-    admin.send(Server.duplicates.separate(knitter_id))
+    admin.send(separating(knitter_id, "knitter"))
     factories = admin.send(Server.mapping.whole_chain()).businesses.filter(it => it.is_factory)
     expect factories.map(it => "{it.name}: {it.address}").sorted()
       == ["Knit Works: knitter@example.com", "sewer: sewer@example.com"]

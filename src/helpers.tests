@@ -1,10 +1,11 @@
 // What the scenes share. A business goes by one short name, which is also its contact's.
-import calls { Edit, ExportCall }
+import calls { Edit, ExportCall, Seen }
 import email { Email }
 import server/scenarios { TestClient }
 import ../share/answer { Answer, Material, Source }
 import ./account { joined, signed_in }
 import ./brand
+import ./duplicates
 import ./factories
 import ./forms
 import ./mapping
@@ -42,6 +43,11 @@ pub fn brand_with(factory_names: List<Text>) -> TestClient {
 pub fn id_of(staff: TestClient, name: Str) -> Text {
   businesses = staff.send(Server.mapping.whole_chain()).businesses
   businesses.first_where(it => it.name == name)?.id else panic("{name} isn't in the chain")
+}
+
+// `name` is the duplicate's short name.
+pub fn separating(id: Str, name: Str) -> ExportCall<()> {
+  Server.duplicates.separate(id, Seen.of(Text("{address_of(name)}")))
 }
 
 pub fn saved_answer(contact: TestClient) -> Answer? {

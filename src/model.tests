@@ -106,7 +106,7 @@ fn Trial.take_step(edit self, step: Step) -> (Reply, Outcome)? {
     :separate(pick) => {
       shown = @chain.businesses.flat_map(it => it.duplicates)
       duplicate = try shown.get(pick % max(1, shown.size))
-      reply = @admin.post_call(Server.duplicates.separate(duplicate.id))
+      reply = @admin.post_call(Server.duplicates.separate(duplicate.id, Seen.of(duplicate.address)))
       (reply, @model.separate(short(duplicate.address)))
     }
     :change_contact(pick, address) => {

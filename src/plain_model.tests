@@ -157,11 +157,12 @@ pub fn Model.change_contact(edit self, business: Str, address: Str) -> Outcome {
 // Whether the brand could make this address the contact by first merging two that it can see.
 pub fn Model.would_merging_help(self, business: Str, address: Str) -> Bool {
   other = @business_at(address)
-  @chain().has(other) and [(business, other[..]), (other[..], business)].any(((duplicate, kept)) => {
-    var tried = copy self
-    tried.merge(duplicate, kept) is :accepted
-      and (kept == address or tried.change_contact(kept, address) is :accepted)
-  })
+  @chain().has(other)
+    and [(business, other[..]), (other[..], business)].any(((duplicate, kept)) => {
+      var tried = copy self
+      tried.merge(duplicate, kept) is :accepted
+        and (kept == address or tried.change_contact(kept, address) is :accepted)
+    })
 }
 
 pub fn Model.add_factory(edit self, address: Str) -> Outcome {

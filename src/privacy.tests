@@ -6,7 +6,9 @@ import server/two_worlds
 import ./account { joined, mailed_code }
 import ./duplicates
 import ./factories
-import ./helpers { address_of, answered, answering_call, brand_with, buying, id_of, origin, submit }
+import ./helpers {
+  address_of, answered, answering_call, brand_with, buying, id_of, origin, separating, submit,
+}
 import ./main { play }
 import ./on_behalf
 import ./people { invited }
@@ -17,7 +19,7 @@ with scenarios
 // two_worlds can't make up arguments for these routes, so each outsider aims them at `name` here.
 fn pry_into(name: Str, id: Str, outsiders: [TestClient]) {
   for outsider in outsiders {
-    _ = outsider.post_call(Server.duplicates.separate(id))
+    _ = outsider.post_call(separating(id, name))
     _ = outsider.post_call(Server.factories.add(name, address_of(name)))
     _ = outsider.post_call(Server.on_behalf.answer(id, Edit.of(none, some(origin(name)))))
     _ = outsider.post_call(Server.reset.set_password("a-guess", "a-password"))

@@ -1,4 +1,5 @@
 // One business as the brand sees it: its answer, its customers and what it has at stake.
+import calls { Seen }
 import locale
 import widgets/dialog
 import ../../share/chain { Business, Chain, Duplicate, Material }
@@ -148,7 +149,7 @@ view Duplicates(business: Business) {
     question: Text = "Count {duplicate.address} as a different business?"
     detail: Text = "Its form opens again, and answers that name it stop counting as {business.name}. Unless it's a factory or is named by another address, {business.name} leaves the map, and so do any suppliers that only it leads to."
     if await dialog.confirm(question, detail, accept: "Separate") {
-      await Server.duplicates.separate(duplicate.id)
+      await Server.duplicates.separate(duplicate.id, Seen.of(duplicate.address))
     }
   }
 
