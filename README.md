@@ -38,6 +38,7 @@ That leaves these possible:
 | When the brand's answer would make a loop, the refusal marks the first source that's in the loop or depends on it | Proved of `on_behalf.answer`. That there's always such a source is checked on every call, which panics if there isn't. The refusal's words, and where the page puts them, are only tested |
 | Only a business's contact or the brand changes its answer, and the answer records who did | Proved for every mutation, as is finding the business from a person's address. That this address is their account's, and never changes, is checked on every change. Signing in, mailing a code to join, and who may give out the brand's roles are only tested |
 | Only the brand changes its name, its factories, its merges or an existing contact | Proved for every mutation |
+| A change of contact, even back to an earlier one, loses no answer and changes no risk | Proved of `contacts.change`: the answers are untouched, every address counts as the business that it did, and the factories are the same. That takes it as given that addresses are in lower case and that every factory has an entry. That the same risks follow, which addresses are accepted, and that a refusal's advice works are only tested |
 | Every source that's named has a form, which may be held, and an address has only one | Checked on every change. That its mail goes is only tested |
 | No supplier gets a form mailed from outside the chain, or past the day's 500 | Checked on every change, against the record that's saved with each mail. Who is in the chain is proved, and so is which of a form's new addresses fit in what's left of the 500. Adding up the last 24 hours, finding the addresses that a form hasn't named before, and that no form is mailed without that record are only tested |
 | A name that nobody could see is refused | Checked on every change. Which characters can be seen is only tested |
@@ -47,7 +48,7 @@ That leaves these possible:
 
 The proofs trust Stet's store, cover calls that return, and say nothing of how long a reply takes. The rules about who may change what don't see rows that another release saved.
 
-What a merge, an undo, a change of contact, or adding or removing a factory does to the saved rows is only tested. src/model.tests plays generated runs of those and of answers, from suppliers and from the brand, and compares the replies, the chain, the rankings, the forms and the mail with a plain model. Reminders, suggested duplicates, the diagram and all else on the page are tested with examples. A script runs a chain of 1,000 businesses through the built server. Nothing checks that an answer is true.
+What a merge, an undo, sending a held form, or adding or removing a factory does to the saved rows is only tested. src/model.tests plays generated runs of those and of answers, from suppliers and from the brand, and compares the replies, the chain, the rankings, the forms and the mail with a plain model. Reminders, suggested duplicates, the diagram and all else on the page are tested with examples. A script runs a chain of 1,000 businesses through the built server. Nothing checks that an answer is true.
 
 ## Stet's parts
 The page uses the look, data_table, zoomable, dialog, menus, toasts, tooltips, combobox, relative_time and icons. It leaves these:

@@ -20,6 +20,15 @@ export mutation change(
   seen_address: Seen<Text>,
   address: Email,
 ) {
+  // No answer is lost, each address counts as the business that it did, and the factories are the
+  // same. Those are all that a risk is worked out from. Every Email is in lower case, and every
+  // factory has an entry, but the prover has to be told.
+  spec is_lower_case = address.text() == address.text().lower_ascii()
+  claim identical(db.replies, (old db).replies)
+  claim if succeeds and is_lower_case { keeps_addresses(old db, db) }
+  claim if succeeds and has_entries_for_factories(old db) { keeps_factories(old db, db) }
+  claim if succeeds { db.entry_of(id)?.address == address }
+
   entry = access.entry(staff, db, id)
   seen_address.check_unchanged("{entry.address}")
   listed_id = db.entry_at("{address}")
@@ -40,13 +49,47 @@ export mutation change(
 
     _ = duplicates.forget_merge(edit db, listed, kept_id: id)
     db.entries.remove(listed)
+    db.duplicates.remove(listed)
   }
 
   db.entries.put(id, Private(id, Entry { address, name, asked_at: tx.now }))
   former_id = listed_id else tx.new_id()
   db.entries.insert(former_id, Private(former_id, entry))
-  db.duplicates.put(former_id, id)
+  db.duplicates.insert(former_id, id)
+  prove every other: Text {
+    every known: Text {
+      if is_lower_case and (old db).is_at(other, known) {
+        db.is_at(
+          if other == id { former_id } else if other == former_id { id } else { other },
+          known,
+        )
+      }
+    }
+  }
+
   form_mail.ask(edit db, edit tx, address)
+}
+
+spec fn keeps_addresses(before: State, after: State) -> Bool {
+  every address: Text {
+    every business: Text {
+      if before.stands_for(address, business) { after.stands_for(address, business) }
+    }
+  }
+}
+
+spec fn keeps_factories(before: State, after: State) -> Bool {
+  every id: Text {
+    if before.duplicates.row(id) is none and after.duplicates.row(id) is none {
+      after.has_factory(id) == before.has_factory(id)
+    }
+  }
+}
+
+spec fn has_entries_for_factories(db: State) -> Bool {
+  every id: Text {
+    if db.factories.row(id) is not none { db.entries.row(id) is not none }
+  }
 }
 
 // `listed_id` is the entry for the address. This only advises what the brand's screens can do.

@@ -61,6 +61,8 @@ export mutation separate(
 // Takes a duplicate's merge, and those that followed, out of `earlier_kept`. Returns the ids that
 // counted as it before then.
 pub fn forget_merge(edit db: State, duplicate_id: Str, kept_id: Str) -> List<Text> {
+  claim identical(db, State { ..old db, earlier_kept: db.earlier_kept })
+
   var brought = List<Text>()
   db.earlier_kept.remove(duplicate_id)
   for id in db.duplicates_of(kept_id) {

@@ -116,11 +116,15 @@ pub fn State.duplicates_of(self, kept_id: Str) -> List<Text> {
 
 // A factory that's merged keeps its row, so that an undo brings it back as one.
 pub fn State.is_factory(self, id: Str) -> Bool {
-  claim result == any factory: Text {
-    @factories.row(factory) is not none and (factory == id or @duplicates.row(factory) == id)
-  }
+  claim result == @has_factory(id)
 
   @factories.has(id) or @duplicates_of(id).any(duplicate => @factories.has(duplicate))
+}
+
+pub spec fn State.has_factory(self, id: Str) -> Bool {
+  any factory: Text {
+    @factories.row(factory) is not none and (factory == id or @duplicates.row(factory) == id)
+  }
 }
 
 pub fn State.is_held(self, address: Str) -> Bool {

@@ -1,5 +1,5 @@
 // One business as the brand sees it: its answer, its customers and what it has at stake.
-import calls { Seen }
+import calls
 import locale
 import widgets/dialog
 import ../../share/chain { Business, Chain, Duplicate, Material }
@@ -142,31 +142,35 @@ view Threats(chain: Chain, position: Int) {
 }
 
 view Duplicates(business: Business) {
-  // A business that leaves the map can't be picked for a merge, so this may be hard to put right.
-  action separate(duplicate: Duplicate) {
-    skip if running
-
-    question: Text = "Count {duplicate.address} as a different business?"
-    detail: Text = "Its form opens again, and answers that name it stop counting as {business.name}. Unless it's a factory or is named by another address, {business.name} leaves the map, and so do any suppliers that only it leads to."
-    if await dialog.confirm(question, detail, accept: "Separate") {
-      await Server.duplicates.separate(duplicate.id, Seen.of(duplicate.address))
-    }
-  }
-
   <section>
     <h2>"Also listed as"</h2>
     <p class="muted">
       "An answer that names one of these addresses counts as naming {business.name}."
     </p>
     <ul class="list duplicates">
-      for duplicate in business.duplicates {
-        <li>
-          <div>{duplicate.name}<small>{duplicate.address}</small></div>
-          <button aria-label="Separate {duplicate.address}" on.click={separate(duplicate)}>
-            "Separate"
-          </button>
-        </li>
+      for duplicate in business.duplicates key duplicate.address {
+        <DuplicateRow business={business} duplicate={duplicate}/>
       }
     </ul>
   </section>
+}
+
+view DuplicateRow(business: Business, duplicate: Duplicate) {
+  live decision = calls.deciding_on(duplicate.address)
+
+  // A business that leaves the map can't be picked for a merge, so this may be hard to put right.
+  action separate() {
+    skip if running
+
+    question: Text = "Count {duplicate.address} as a different business?"
+    detail: Text = "Its form opens again, and answers that name it stop counting as {business.name}. Unless it's a factory or is named by another address, {business.name} leaves the map, and so do any suppliers that only it leads to."
+    if await dialog.confirm(question, detail, accept: "Separate") {
+      await Server.duplicates.separate(duplicate.id, @decision.seen)
+    }
+  }
+
+  <li>
+    <div>{duplicate.name}<small>{duplicate.address}</small></div>
+    <button aria-label="Separate {duplicate.address}" on.click={separate()}>"Separate"</button>
+  </li>
 }
