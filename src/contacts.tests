@@ -82,14 +82,14 @@ test "the brand is warned before it separates a mill from the address that it's 
   })
 }
 
-fn change_contact(admin: TestClient, name: Str, to: Str) {
+pub fn change_contact(admin: TestClient, name: Str, to: Str) {
   business = admin.send(Server.mapping.whole_chain()).businesses.first_where(it => it.name == name)
     else panic("{name} isn't in the chain")
   admin.send(Server.contacts.change(business.id, Seen.of(business.address), address_of(to)))
 }
 
 // Each supplier that could stop a factory, with the factories that it would.
-fn risks(admin: TestClient) -> List<Text> {
+pub fn risks(admin: TestClient) -> List<Text> {
   chain = admin.send(Server.mapping.whole_chain())
   rankings.risks(chain).map(risk => {
     "{chain.businesses[risk.position].name} stops {risk.factories.map(it => chain.businesses[it].name).join(", ")}"
@@ -98,7 +98,7 @@ fn risks(admin: TestClient) -> List<Text> {
 
 // The factory buys from a mill at old@example.com, which buys from a spinner. Returns the admin and
 // the mill's contact.
-fn brand_with_answered_mill() -> (TestClient, TestClient) {
+pub fn brand_with_answered_mill() -> (TestClient, TestClient) {
   admin = brand_with(["factory"])
   answered("factory", [["old"]])
   contact = joined("old")
@@ -106,7 +106,7 @@ fn brand_with_answered_mill() -> (TestClient, TestClient) {
   (admin, contact)
 }
 
-const mill_and_spinner: List<Text> = ["mill stops factory", "spinner stops factory"]
+pub const mill_and_spinner: List<Text> = ["mill stops factory", "spinner stops factory"]
 
 test "a mistyped contact is put right by changing back" {
   play(() => {

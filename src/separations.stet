@@ -1,0 +1,1 @@
+// Undoing a separation, which may have taken either business off the map.
