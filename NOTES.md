@@ -45,7 +45,8 @@ One server is for one brand.
 - A business that supplies no other is in tier 1, and a source is one tier beyond its farthest customer.
 - Businesses that tie share a rank. Among risks the nearer is listed first, and among the unanswered, the one that was asked earlier. Factories that haven't answered, and supply no other, are listed apart.
 - A merge keeps one contact and one answer, and closes the other's form. It never opens a form to anyone. If only one of the two has answered, that one is kept. If either is a factory, the merged business is. It can be undone, unless that would make a loop, and the addresses that counted as the duplicate before then go back to it. A factory is then the one at the address that the brand gave for it. The brand is asked first, since a business may leave the map.
+- A separation can be undone from either business's screen, even if one has left the map, unless that would make a loop. That's a merge, so if only the separated one has answered since, it's the one that's kept. It's offered until the two count as one again, but not while the separated one is merged into a third. One that an earlier release made wasn't recorded. To put that right, add the missing business's address as a factory, merge the two, and remove it from the factories.
 - Two businesses are suggested as duplicates if their names differ only in case, punctuation or legal form, or if their addresses share a domain that isn't a mail provider's. That includes the names and addresses that have been merged into them. The mail providers are a fixed list of common ones.
 - Up to five that share a name or a domain are suggested in pairs, and six or more as one group, with the groups first. The same members are suggested once. Saying that a group's members are all different hides any suggestion that has only those, or businesses that they've since been merged into. So it lasts until another joins them.
-- A new contact takes over the form with any answer on it, and the old address still counts as that business in others' answers. It can be a new address, or one that counts as that business and has no answer of its own, and either is mailed. If the brand added that address as a factory, its name for it comes too. Any other address is refused, with advice to merge only if that would work.
+- A new contact takes over the form with any answer on it, and the old address still counts as that business in others' answers. It can be a new address, or one that counts as that business and has no answer of its own, and either is mailed. If the brand added that address as a factory, its name for it comes too. Any other address is refused, with advice to merge, or to undo a separation, only if that would work.
 - An answer that hasn't been sent stays on the device through a reload, and can still be read if its form has closed. It's erased at a sign-out.

@@ -33,6 +33,7 @@ test "a contact who is disabled loses their form, until they're enabled" with sc
 const only_for_the_brand = """
   /_calls/people/* /_calls/brand/* /_calls/factories/* /_calls/mapping/* /_calls/reminders/*
   /_calls/on_behalf/* /_calls/duplicates/* /_calls/contacts/* /_calls/holds/*
+  /_calls/separations/*
   """
 
 // List what a lower role may use after `except`, so that a route that's added later is refused too.

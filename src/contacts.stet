@@ -7,6 +7,7 @@ import ./access
 import ./duplicates
 import ./form_mail
 import ./loops
+import ./separations
 import ./state { Entry, State }
 
 // The new contact takes over the form, with any answer on it. The old address stays on as a
@@ -48,6 +49,7 @@ export mutation change(
     }
 
     _ = duplicates.forget_merge(edit db, listed, kept_id: id)
+    separations.hand_over(edit db, listed, kept_id: id)
     db.entries.remove(listed)
     db.duplicates.remove(listed)
   }
@@ -100,11 +102,15 @@ fn why_refused(staff: Staff, db: State, id: Str, listed_id: Str) -> Text {
     return "That address has an answer of its own, which would be lost. Enter another address."
   }
 
+  is_spare = not db.replies.has(listed_id)
+  if is_spare and separations.can_undo(db, other_id, id) {
+    return "That address was separated from this business. Undo that first, at the foot of this screen."
+  }
+
   if not loops.in_chain(db).has(other_id) {
     return "That address belongs to a business that isn't in your chain. Enter another address."
   }
 
-  is_spare = not db.replies.has(listed_id)
   would_merging_help = (is_spare and duplicates.can_merge(db, other_id, kept_id: id))
     or ((is_spare or listed_id == other_id) and duplicates.can_merge(db, id, kept_id: other_id))
   if not would_merging_help {

@@ -7,6 +7,7 @@ import ./access
 import ./lookalikes
 import ./loops
 import ./mapping
+import ./separations
 import ./state { State }
 
 export mutation merge(staff: Staff, edit db: State, duplicate_id: Text, kept_id: Text) {
@@ -23,17 +24,27 @@ pub fn can_merge(db: State, duplicate_id: Str, kept_id: Str) -> Bool {
   true
 }
 
-fn join(edit db: State, duplicate_id: Str, kept_id: Str) {
-  if db.replies.has(duplicate_id) and not db.replies.has(kept_id) {
+// `into_id` is the business to keep, or for an undone separation, may be one of its duplicates.
+pub fn join(edit db: State, duplicate_id: Str, into_id: Str) {
+  kept_id = db.kept_for(into_id)
+  if db.has_answered_alone(duplicate_id, kept_id) {
     fail calls.invalid("Only the other one has answered. Keep that one, so that its answer counts.")
   }
 
+  route: List<Text> = if into_id == kept_id {
+    []
+  } else {
+    [Text(into_id)] + (db.earlier_kept.get(into_id) else [])
+  }
+
   for id in db.duplicates_of(duplicate_id) {
-    db.earlier_kept.put(id, (db.earlier_kept.get(id) else []) + [Text(duplicate_id)])
+    db.earlier_kept.put(id, (db.earlier_kept.get(id) else []) + [Text(duplicate_id)] + route)
     db.duplicates.put(id, kept_id)
   }
 
+  if not route.is_empty() { db.earlier_kept.put(duplicate_id, route) }
   db.duplicates.put(duplicate_id, kept_id)
+  separations.forget_rejoined(edit db)
   if not loops.caught(db).is_empty() {
     fail calls.invalid("That would make a supply loop, since one of them supplies the other.")
   }
@@ -51,6 +62,8 @@ export mutation separate(
 
   // A change of contact may have given this entry another address.
   seen_address.check_unchanged("{access.listing(staff, db, duplicate_id).address}")
+  merged_into = (db.earlier_kept.get(duplicate_id) else []).first() else kept_id
+  separations.record(edit db, duplicate_id, merged_into)
   db.duplicates.remove(duplicate_id)
   for id in forget_merge(edit db, duplicate_id, kept_id) { db.duplicates.put(id, duplicate_id) }
   if not loops.caught(db).is_empty() {

@@ -18,6 +18,7 @@ import ./main { play }
 import ./mapping
 import ./on_behalf
 import ./plain_model { Materials, Model, ModelAnswer, Outcome }
+import ./separations
 
 // With so few addresses, the steps often meet at one.
 table Address {
@@ -44,6 +45,7 @@ type Step =
   | send_held(Pick)
   | merge(Pick, Pick)
   | separate(Pick)
+  | undo_separation(Pick)
   | change_contact(Pick, Address)
   | add_factory(Address)
   | remove_factory(Pick)
@@ -109,13 +111,26 @@ fn Trial.take_step(edit self, step: Step) -> (Reply, Outcome)? {
       reply = @admin.post_call(Server.duplicates.separate(duplicate.id, Seen.of(duplicate.address)))
       (reply, @model.separate(short(duplicate.address)))
     }
+    :undo_separation(pick) => {
+      business = try @picked(pick)
+      shown = @admin.send(Server.separations.involving(business.id))
+      pairs = shown.map(it => (short(it.separated.address), short(it.other.address)))
+      expect pairs.sorted() == @model.undoable_at(short(business.address))
+      at = pick % max(1, shown.size)
+      reply = @admin.post_call(Server.separations.undo(Seen.of(try shown.get(at))))
+      (reply, @model.undo_separation(pairs[at].0, pairs[at].1))
+    }
     :change_contact(pick, address) => {
       business = try @picked(pick)
       seen = Seen.of(business.address)
       reply = @admin.post_call(Server.contacts.change(business.id, seen, address_of(address.name)))
-      expect reply.contains("merge")
-        == @model.would_merging_help(short(business.address), address.name)
-      (reply, @model.change_contact(short(business.address), address.name))
+      contact = short(business.address)
+      expect reply.contains("Undo") == @model.would_undoing_help(contact, address.name)
+      if not reply.contains("Undo") {
+        expect reply.contains("merge") == @model.would_merging_help(contact, address.name)
+      }
+
+      (reply, @model.change_contact(contact, address.name))
     }
     :add_factory(address) => {
       reply = @admin.post_call(Server.factories.add("Factory", address_of(address.name)))
@@ -227,7 +242,11 @@ test "so are they after a long run of merges and undos" (seed: u32) with scenari
   var rng = random.new(seed), steps: List<Step> = [:add_factory(:b3), :add_factory(:b4)]
   for _ in 0..60 {
     (first, second) = (Pick.of(rng.below(9)) else never, Pick.of(rng.below(9)) else never)
-    steps.push(if rng.below(5) < 3 { :merge(first, second) } else { :separate(first) })
+    steps.push(match rng.below(7) {
+      0..=2 => :merge(first, second)
+      3..=5 => :separate(first)
+      else => :undo_separation(first)
+    })
   }
 
   compare_with_model(steps)
@@ -282,10 +301,11 @@ test "and when contacts change among the merges" (seed: u32) with scenarios {
   var rng = random.new(seed), steps: List<Step> = [:answer_own_form(:b0, [[:b3, :b4], [:b5]])]
   for _ in 0..60 {
     (pick, address) = (Pick.of(rng.below(9)) else never, Address.all[rng.below(9)])
-    steps.push(match rng.below(12) {
+    steps.push(match rng.below(15) {
       0..=2 => :merge(pick, Pick.of(rng.below(9)) else never)
-      3..=4 => :separate(pick)
-      5 => :answer_on_behalf(pick, [[address]])
+      3..=5 => :separate(pick)
+      6..=7 => :undo_separation(pick)
+      8 => :answer_on_behalf(pick, [[address]])
       else => :change_contact(pick, address)
     })
   }

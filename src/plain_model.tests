@@ -15,6 +15,7 @@ pub data Model {
   factories: Set<Text> = Set(),  // the addresses that the brand gave, whatever is merged
   answers: Map<Text, ModelAnswer> = Map(),
   merged_into: Map<Text, Text> = Map(),  // which may itself have been merged since
+  separations: List<(Text, Text)> = [],  // each address, and the one that it had been merged into
 }
 
 // ## What follows from it
@@ -131,12 +132,40 @@ pub fn Model.send_held(edit self, business: Str) -> Outcome {
 
 pub fn Model.merge(edit self, duplicate: Str, kept: Str) -> Outcome {
   if duplicate == kept or (@answers.has(duplicate) and not @answers.has(kept)) { return :refused }
-  @unless_it_loops(model => { model.merged_into[duplicate] = kept })
+  @join(duplicate, kept)
+}
+
+fn Model.join(edit self, duplicate: Str, into: Str) -> Outcome {
+  @unless_it_loops(model => {
+    model.merged_into[duplicate] = into
+    model.separations =
+      model.separations.filter(it => model.business_at(it.0) != model.business_at(it.1))
+  })
 }
 
 pub fn Model.separate(edit self, duplicate: Str) -> Outcome {
   if not @merged_into.has(duplicate) { return :refused }
-  @unless_it_loops(model => { _ = model.merged_into.swap_remove(duplicate) })
+  @unless_it_loops(model => {
+    model.separations.push((duplicate, model.merged_into.swap_remove(duplicate) else never))
+  })
+}
+
+// Each separated business with the other, if either is this one.
+pub fn Model.undoable_at(self, business: Str) -> List<(Text, Text)> {
+  pairs =
+    @separations.filter(it => not @merged_into.has(it.0)).map(it => (copy it.0, @business_at(it.1)))
+  Set.of(pairs.filter(it => it.0 == business or it.1 == business)).into_list().sorted()
+}
+
+pub fn Model.undo_separation(edit self, separated: Str, other: Str) -> Outcome {
+  (_, former) = copy @separations.last_where(
+    it => it.0 == separated and @business_at(it.1) == other
+  ) else return :refused
+  if @answers.has(separated) and not @answers.has(other) {
+    @join(other, separated)
+  } else {
+    @join(separated, former)
+  }
 }
 
 pub fn Model.change_contact(edit self, business: Str, address: Str) -> Outcome {
@@ -150,8 +179,20 @@ pub fn Model.change_contact(edit self, business: Str, address: Str) -> Outcome {
     if @merged_into[duplicate] == business { @merged_into[duplicate] = address }
   }
 
+  for edit separation in @separations {
+    if separation.0 == business { separation.0 = address }
+    if separation.1 == business { separation.1 = address }
+  }
+
   @merged_into[business] = address
   :accepted
+}
+
+// Whether the brand could make this address the contact by first undoing its separation.
+pub fn Model.would_undoing_help(self, business: Str, address: Str) -> Bool {
+  var tried = copy self
+  tried.undo_separation(@business_at(address), business) is :accepted
+    and tried.change_contact(tried.business_at(business), address) is :accepted
 }
 
 // Whether the brand could make this address the contact by first merging two that it can see.

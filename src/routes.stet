@@ -15,6 +15,7 @@ import ./on_behalf
 import ./people
 import ./reminders
 import ./reset
+import ./separations
 import ./state { database }
 
 pub fn config() -> http.Config {
@@ -37,6 +38,7 @@ pub fn add(edit router: backend.Router) {
   people.add_routes(edit router)
   reminders.add_routes(edit router)
   reset.add_routes(edit router)
+  separations.add_routes(edit router)
   backend.add_sign_out(edit router, database)
   router.background(() => account_mail.send_codes(database))
   router.background(() => account_mail.send_links(database))

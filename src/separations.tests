@@ -2,9 +2,11 @@ import calls { Edit, Seen }
 import random
 import test_tabs { css }
 import server/scenarios
+import server/scenarios { TestClient }
+import ./account { joined }
 import ./contacts { brand_with_answered_mill, change_contact, mill_and_spinner, risks }
 import ./duplicates
-import ./helpers { address_of, answered, brand_with, buying, id_of }
+import ./helpers { address_of, answered, brand_with, buying, id_of, origin, saved_answer, submit }
 import ./main { play }
 import ./mapping
 import ./on_behalf
@@ -63,5 +65,64 @@ test "after any merges and changes of contact, one undo puts back the chain that
         expect admin.send(Server.mapping.whole_chain()) == before
       }
     }
+  })
+}
+
+// Separates the chain's only duplicate, and returns the separation as its screen shows it.
+fn separate_only(admin: TestClient) -> Separation {
+  [duplicate] =
+    admin.send(Server.mapping.whole_chain()).businesses.flat_map(it => it.duplicates) else never
+  admin.send(Server.duplicates.separate(duplicate.id, Seen.of(duplicate.address)))
+  admin.send(Server.separations.involving(duplicate.id))[0]
+}
+
+test "an undo that would make a loop is refused, and one that's been made isn't made again" {
+  play(() => {
+    (admin, _) = brand_with_answered_mill()
+    change_contact(admin, "mill", to: "typo")
+    undoing = Server.separations.undo(Seen.of(separate_only(admin)))
+    spinner = answered("spinner", [["old"]])
+    expect admin.send(undoing) fails e and e.message.contains("supply loop")
+    expect risks(admin) == ["old stops factory"]
+    submit(spinner, origin("spinner"))
+    admin.send(undoing)
+    expect risks(admin) == mill_and_spinner
+    expect admin.send(undoing) fails e and e.kind is :not_found
+  })
+}
+
+test "if only the separated business has answered since, an undo keeps it and its answer" {
+  play(() => {
+    admin = brand_with(["factory"])
+    answered("factory", [["old"]])
+    change_contact(admin, "old", to: "typo")
+    earlier = separate_only(admin)
+    submit(joined("old"), buying("mill", [["spinner"]]))
+    expect admin.send(Server.separations.undo(Seen.of(earlier))) fails e
+      and e.code == "changed_elsewhere"
+
+    tab = admin.open_tab("/businesses/{earlier.separated.id}")
+    expect tab.texts(css(".separations li"))
+      == ["old typo@example.com Not on the map Undo separation"]
+    tab.click("Undo separating old@example.com from typo@example.com")
+    expect tab.has_text(css("dialog"), "old@example.com answers for both.")
+    tab.click("Undo")
+    expect risks(admin) == mill_and_spinner and tab.count(css(".separations")) == 0
+    expect tab.texts(css(".duplicates small")) == ["typo@example.com"]
+  })
+}
+
+test "a contact that was separated and has left the map is refused with advice that works" {
+  play(() => {
+    (admin, _) = brand_with_answered_mill()
+    for address in ["successor", "old"] { change_contact(admin, "mill", to: address) }
+    _ = separate_only(admin)
+    expect change_contact(admin, "mill", to: "successor") fails e
+      and e.message.contains("Undo that first, at the foot of this screen.")
+    tab = admin.open_tab("/businesses/{id_of(admin, "mill")}")
+    tab.click("Undo separating successor@example.com from old@example.com")
+    tab.click("Undo")
+    change_contact(admin, "mill", to: "successor")
+    expect saved_answer(joined("successor")) == buying("mill", [["spinner"]])
   })
 }

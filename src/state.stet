@@ -64,6 +64,10 @@ pub type State {
   // the earliest first. An undo of one of those merges takes it back.
   pub earlier_kept: store.Table<Text, List<Text>> = store.Table(),
 
+  // For an entry that has been separated, the ids that it had been merged into, with the earliest
+  // first. Each goes once the two count as one again.
+  pub separated_from: store.Table<Text, List<Text>> = store.Table(),
+
   // When the brand said that two businesses only look alike, by their ids in order.
   pub dismissed: store.Table<(Text, Text), Moment> = store.Table(),
 
@@ -150,6 +154,11 @@ pub fn State.business_of(self, user_id: Str) -> Text? {
   if @duplicates.has(id) or @is_held(address) { none } else { id }
 }
 
+// If so, a merge of the two has to keep the first, so that its answer counts.
+pub fn State.has_answered_alone(self, id: Str, other_id: Str) -> Bool {
+  @replies.has(id) and not @replies.has(other_id)
+}
+
 pub spec fn State.reply_of(self, id: Str) -> Reply? { inside(try @replies.row(id)) }
 
 // What a business's saved answer lists. It has none if it's an origin, or if it hasn't answered.
@@ -193,6 +202,7 @@ pub State is saved_state.Stored {
       replies,
       duplicates,
       earlier_kept,
+      separated_from,
       dismissed,
       dismissed_groups,
       mailings,
@@ -223,6 +233,7 @@ pub State is saved_state.Stored {
       and factories.all_changes(before.factories, (_, _, _) => false)
       and duplicates.all_changes(before.duplicates, (_, _, _) => false)
       and earlier_kept.all_changes(before.earlier_kept, (_, _, _) => false)
+      and separated_from.all_changes(before.separated_from, (_, _, _) => false)
       and dismissed.all_changes(before.dismissed, (_, _, _) => false)
       and dismissed_groups.all_changes(before.dismissed_groups, (_, _, _) => false)
     kept_directory =

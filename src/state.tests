@@ -67,6 +67,7 @@ test "only the brand edits its directory" {
   expect is_allowed(user_id, current => current.factories.remove("ann")) == is_brand
   expect is_allowed(user_id, current => current.duplicates.put("ann", "bo")) == is_brand
   expect is_allowed(user_id, current => current.earlier_kept.put("ann", ["bo"])) == is_brand
+  expect is_allowed(user_id, current => current.separated_from.put("ann", ["bo"])) == is_brand
   expect is_allowed(user_id, current => current.dismissed_groups.put("1", ["bo"])) == is_brand
   expect is_allowed(user_id, current => current.dismissed.put(("ann", "bo"), Moment.epoch()))
     == is_brand

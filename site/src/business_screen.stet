@@ -5,13 +5,16 @@ import widgets/dialog
 import ../../share/chain { Business, Chain, Duplicate, Material }
 import ../../src/duplicates
 import ../../src/mapping
+import ../../src/separations
 import ./business_actions { BusinessActions }
 import ./chain_map { headline }
 import ./layout { Shell }
+import ./separations_list { SeparationsList }
 import ./wording { BusinessLink, by_name, standing_of, StandingBadge }
 
 view BusinessScreen(id: Text) at "/businesses/{id}" in Shell {
   live chain = await Server.mapping.whole_chain()
+  live undoable = await Server.separations.involving(id)
 
   <main class="flow">
     if @chain.position_of(id) is some(position) {
@@ -21,6 +24,9 @@ view BusinessScreen(id: Text) at "/businesses/{id}" in Shell {
       <h1>"That business isn't in your chain"</h1>
       <p>"It may have been merged into another, or its customers may no longer name it."</p>
       <a href="/businesses">"See the businesses that are"</a>
+    }
+    if not @undoable.is_empty() {
+      <SeparationsList chain={@chain} id={id} undoable={@undoable}/>
     }
   </main>
 }
@@ -158,12 +164,11 @@ view Duplicates(business: Business) {
 view DuplicateRow(business: Business, duplicate: Duplicate) {
   live decision = calls.deciding_on(duplicate.address)
 
-  // A business that leaves the map can't be picked for a merge, so this may be hard to put right.
   action separate() {
     skip if running
 
     question: Text = "Count {duplicate.address} as a different business?"
-    detail: Text = "Its form opens again, and answers that name it stop counting as {business.name}. Unless it's a factory or is named by another address, {business.name} leaves the map, and so do any suppliers that only it leads to."
+    detail: Text = "Its form opens again, and answers that name it stop counting as {business.name}. Unless it's a factory or is named by another address, {business.name} leaves the map, and so do any suppliers that only it leads to. You can undo this."
     if await dialog.confirm(question, detail, accept: "Separate") {
       await Server.duplicates.separate(duplicate.id, @decision.seen)
     }
