@@ -1,6 +1,8 @@
 import calls { Edit, Seen }
-import test_tabs { open_tab }
-import server/scenarios { Checkpoint, OutgoingCall, checkpoint, kill, set_peer, start, wait }
+import test_tabs { css, open_tab }
+import server/scenarios {
+  Checkpoint, OutgoingCall, PeerResponse, TestClient, checkpoint, kill, set_peer, start, wait,
+}
 import ./account { fill_in_join_form, joined }
 import ./contacts
 import ./factories
@@ -82,5 +84,43 @@ test "one supplier's mail holds up nobody else's, whatever that's sent for" {
 
     wait(1m)
     expect letters_to(if occasion is :reminded { "south" } else { "ann" }, since).size == 1
+  })
+}
+
+// The suppliers that To chase marks.
+fn marked(admin: TestClient) -> List<Text> {
+  tab = admin.open_tab("/chase")
+  (names, forms) = (tab.texts(css(".ranking .two-lines a")), tab.texts(css(".ranking .reminder")))
+  tab.close()
+  List
+    .filled_by(names.size, i => i)
+    .filter(i => forms[i].contains("Mail didn't go"))
+    .map(i => copy names[i])
+}
+
+test "a mill whose mail is refused is marked, until one goes" with test_tabs {
+  play(() => {
+    admin = brand_with(["factory"])
+    factory = answered("factory", [["mill"]])
+    wait(1m)
+    set_peer("smtp", :status(550))
+    submit(factory, buying("factory", [["gone", "mill"]]))
+    wait(1m)
+    set_peer("smtp", :ok)
+    expect marked(admin) == ["gone"]
+    kill()
+    start([])
+    expect marked(admin) == ["gone"]
+    id = id_of(admin, "gone")
+    tab = admin.open_tab("/businesses/{id}")
+    expect tab.is_visible("Mail didn't go")
+    form = factory.open_tab("/").screen()
+    expect not form.contains("didn't go")
+
+    since = checkpoint()
+    admin.send(Server.contacts.change(id, Seen.of(Text("gone@example.com")), address_of("ann")))
+    expect letters_to("ann", since).size == 1 and marked(admin).is_empty()
+    tab.reload()
+    expect not tab.is_visible("Mail didn't go") and factory.open_tab("/").screen() == form
   })
 }
