@@ -61,41 +61,45 @@ test "the mailed link leads through joining to the form" with test_tabs {
 
 type Occasion = factory_added | source_named | source_entered | reminded | contact_changed
 
+// Has a form mailed, and returns whom to. South is a factory that hasn't answered.
+fn cause_mail(occasion: Occasion, admin: TestClient, south: TestClient) -> Text {
+  (south_id, naming) = (id_of(admin, "south"), buying("south", [["ann"]]))
+  match occasion {
+    :factory_added => admin.send(Server.factories.add("ann", address_of("ann")))
+    :source_named => submit(south, naming)
+    :source_entered =>
+      _ = admin.send(Server.on_behalf.answer(south_id, Edit.of(none, some(naming))))
+    :reminded => admin.send(Server.reminders.send(south_id))
+    :contact_changed => admin.send(
+      Server.contacts.change(south_id, Seen.of(Text("south@example.com")), address_of("ann"))
+    )
+  }
+
+  if occasion is :reminded { "south" } else { "ann" }
+}
+
 test "one supplier's mail holds up nobody else's, whatever that's sent for" {
   set_time_limit(2m)
   play(() => {
     admin = brand_with(["north", "south"])
-    (north, south, south_id) = (joined("north"), joined("south"), id_of(admin, "south"))
+    (north, south) = (joined("north"), joined("south"))
     set_peer("smtp", :slow(10s))
     since = checkpoint()
     submit(north, buying("north", List.filled_by(30, i => List.filled_by(12, j => "mill-{i}-{j}"))))
 
-    (occasion, naming) = (each(Occasion.all), buying("south", [["ann"]]))
-    match occasion {
-      :factory_added => admin.send(Server.factories.add("ann", address_of("ann")))
-      :source_named => submit(south, naming)
-      :source_entered =>
-        _ = admin.send(Server.on_behalf.answer(south_id, Edit.of(none, some(naming))))
-      :reminded => admin.send(Server.reminders.send(south_id))
-      :contact_changed => admin.send(
-        Server.contacts.change(south_id, Seen.of(Text("south@example.com")), address_of("ann"))
-      )
-    }
-
+    recipient = cause_mail(each(Occasion.all), admin, south)
     wait(1m)
-    expect letters_to(if occasion is :reminded { "south" } else { "ann" }, since).size == 1
+    expect letters_to(recipient, since).size == 1
   })
 }
 
-// The suppliers that To chase marks.
+// The addresses that To chase marks, by their short names.
 fn marked(admin: TestClient) -> List<Text> {
   tab = admin.open_tab("/chase")
-  (names, forms) = (tab.texts(css(".ranking .two-lines a")), tab.texts(css(".ranking .reminder")))
+  rows =
+    tab.texts(css("tbody tr, .silent-factories li")).filter(it => it.contains("Mail didn't go"))
   tab.close()
-  List
-    .filled_by(names.size, i => i)
-    .filter(i => forms[i].contains("Mail didn't go"))
-    .map(i => copy names[i])
+  rows.map(row => Text(row.cut('@').0.cut_last(' ').1 else never))
 }
 
 test "a mill whose mail is refused is marked, until one goes" with test_tabs {
@@ -122,5 +126,34 @@ test "a mill whose mail is refused is marked, until one goes" with test_tabs {
     expect letters_to("ann", since).size == 1 and marked(admin).is_empty()
     tab.reload()
     expect not tab.is_visible("Mail didn't go") and factory.open_tab("/").screen() == form
+  })
+}
+
+test "whatever a mail is sent for, a refusal marks its business at once, and no other"
+    with test_tabs {
+  set_time_limit(2m)
+  play(() => {
+    (admin, south) = (brand_with(["north", "south"]), joined("south"))
+    wait(1m)
+    set_peer("smtp", :status(each(550, 554)))
+    recipient = cause_mail(each(Occasion.all), admin, south)
+    wait(1m)
+    expect marked(admin) == [recipient]
+  })
+}
+
+test "however the relay fails, every mail is marked once it's given up on, and not before"
+    with test_tabs {
+  set_time_limit(5m)
+  play(() => {
+    (admin, factory) = (brand_with(["factory"]), joined("factory"))
+    wait(1m)
+    set_peer("smtp", each(PeerResponse.down, :stall, :drop, :status(451)))
+    mills = List.filled_by(12, i => "mill-{i}")
+    submit(factory, buying("factory", [mills]))
+    wait(71h)
+    expect marked(admin).is_empty()
+    wait(9h)
+    expect marked(admin).sorted() == mills.sorted()
   })
 }
