@@ -5,7 +5,6 @@ The brief is silent on these. Each says what the app does today.
 
 - **When are two names the same business?** When they have the same email address. So one mill that's named under two addresses looks like two, until the brand merges them, and two mills that share an agent's address look like one.
 - **May the brand lift a form's limit of 400 addresses?** No. It binds the brand and a new contact too, so a form that has used it up can never name a new source.
-- **Should the brand be told of a mail that didn't go?** It isn't. One that the relay refuses, or that fails for three days, is only logged, and the business still shows as asked. A reminder sends it again.
 - **Does a supplier that hasn't answered ever stop?** Only if it's the one that closes, since nothing is known of what it needs. So the figures are the least that would stop, and more answers can raise them.
 - **May a refusal give anything away?** Refusing a loop has to tell a supplier that one of the sources it named depends on it. It's told that much, and not which one, or whether the brand has merged the two. It can still test a guess at who lies downstream of it, including who named it. But a wrong guess is saved as its answer, is mailed if it's a new address, and counts toward its form's 400 addresses. The price is that an honest supplier has to work out which source to drop. The brand is told which, when it enters an answer.
 - **Does a factory that supplies another count itself?** No. The factories that it would stop, and those downstream of it, are the others.
@@ -35,6 +34,7 @@ One server is for one brand.
 - No factory can be added until the brand has given its name, which heads each mail. A mail has nothing else that anyone typed, but for the address that it's sent to.
 - A held address stays held whoever names it later, and whatever is merged with it. Its contact sees what a stranger does. Adding a factory there sends its form, unless it has been merged into another.
 - An address that isn't held is mailed when it's first named, and after that only by a reminder or on being made a contact. A business that hasn't answered can be reminded once in 24 hours. If mail is waiting, the people who caused it take turns.
+- An unanswered business is marked "Mail didn't go" when the latest mail to its contact is refused, or has failed for three days. Sending another clears that, unless it fails too. A refusal that may be for a sending limit is tried again meanwhile, and the mark goes if it's taken. A mail that bounces after the relay took it isn't known of, and nor is one that an earlier release gave up on.
 - A form has up to 30 materials, with up to 12 sources each. It can't list a material twice, or one address twice for a material. Over its life it can name 400 different addresses.
 - A name that nobody could see, such as one of only spaces or zero-width characters, is refused, whether it's for the brand, a business, a material or a person. One that an earlier release saved stays until it's next edited. Two materials are the same if their names differ only in case, in zero-width characters, or in which blanks part their words.
 - The brand's screens leave out any character in a name that would change the direction of the text after it.

@@ -14,7 +14,7 @@ pub data Material { name: Label, sources: List<Source> } where not sources.is_em
 pub data Duplicate { key id: Text, name: Label, address: Text }
 
 // What has become of the form for a business's contact.
-pub type Delivery = held | sent
+pub type Delivery = held | sent | failed
 
 // A business has no materials if it's an origin, or if it hasn't answered.
 pub data Business {

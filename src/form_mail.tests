@@ -157,3 +157,66 @@ test "however the relay fails, every mail is marked once it's given up on, and n
     expect marked(admin).sorted() == mills.sorted()
   })
 }
+
+test "a reminder clears the mark, unless that fails too, and so does an answer" with test_tabs {
+  play(() => {
+    set_peer("smtp", :status(550))
+    admin = brand_with(["factory"])
+    wait(1m)
+    expect marked(admin) == ["factory"]
+    (id, fails_again) = (id_of(admin, "factory"), each(false, true))
+    if not fails_again { set_peer("smtp", :ok) }
+    admin.send(Server.reminders.send(id))
+    wait(1m)
+    expect marked(admin) == if fails_again { ["factory"] } else { [] }
+    _ = admin.send(Server.on_behalf.answer(id, Edit.of(none, some(buying("factory", [
+      ["factory-2"],
+    ])))))
+    expect not admin.open_tab("/businesses/{id}").is_visible("Mail didn't go")
+  })
+}
+
+test "the mark goes if a refused mail is taken at a later try" with test_tabs {
+  play(() => {
+    set_peer("smtp", :status(554))
+    admin = brand_with(["factory"])
+    wait(1m)
+    expect marked(admin) == ["factory"]
+    set_peer("smtp", :ok)
+    wait(15m)
+    expect marked(admin).is_empty()
+  })
+}
+
+test "an earlier mail that fails after a later one has gone marks nobody" with test_tabs {
+  play(() => {
+    set_peer("smtp", :status(451))
+    admin = brand_with(["factory"])
+    wait(1m)
+    set_peer("smtp", :ok)
+    (id, is_reminded) = (id_of(admin, "factory"), each(true, false))
+    if is_reminded {
+      admin.send(Server.reminders.send(id))
+    } else {
+      admin.send(
+        Server.contacts.change(id, Seen.of(Text("factory@example.com")), address_of("ann"))
+      )
+    }
+
+    wait(1m)
+    set_peer("smtp", :status(550))  // The scene fails if the first mail doesn't come to this.
+    wait(15m)
+    expect marked(admin).is_empty()
+  })
+}
+
+test "each try at a mail has the same Message-ID, and each mail has its own" {
+  play(() => {
+    set_peer("smtp", :drop)
+    since = checkpoint()
+    _ = brand_with(["north", "south"])
+    names: List<Text> = ["north", "south"]
+    ids = names.map(name => letters_to(name, since).map(it => it.header("message-id")))
+    expect ids.all(it => it.size > 1 and Set.of(it).size == 1) and ids[0][0] != ids[1][0]
+  })
+}

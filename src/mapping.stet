@@ -3,7 +3,7 @@ part mapping_spec
 
 import server/backend { Staff }
 import ../share/answer
-import ../share/chain { Business, Chain, Duplicate, Material, Source }
+import ../share/chain { Business, Chain, Delivery, Duplicate, Material, Source }
 import ../share/names { label_of }
 import ./access
 import ./account
@@ -69,7 +69,7 @@ fn described(staff: Staff, db: State, traced: Traced, positions: Map<Text, Size>
     location: label_of(reply?.answer.location else ""),
     address: "{entry.address}",
     is_factory: db.is_factory(id),
-    delivery: if db.is_held("{entry.address}") { :held } else { :sent },
+    delivery: delivery_to(db, "{entry.address}"),
     asked_at: entry.asked_at,
     reminded_at: entry.reminded_at,
     answered_at: reply?.saved_at,
@@ -81,6 +81,10 @@ fn described(staff: Staff, db: State, traced: Traced, positions: Map<Text, Size>
       address: "{other.address}",
     }),
   }
+}
+
+fn delivery_to(db: State, address: Str) -> Delivery {
+  if db.is_held(address) { :held } else if db.failed_mail.has(address) { :failed } else { :sent }
 }
 
 // The brand's name for a factory is in the entry that it added, which may be a duplicate by now.

@@ -37,7 +37,7 @@ pub EntryIndexes is store.Indexes<Text, Private<Entry>> {
 pub data Reply { answer: Answer, author_id: Text, saved_at: Moment, ever_named: List<Email> }
 
 // What has become of an address's form. One that's held isn't mailed, and doesn't open.
-pub type Mailing = held | sent
+pub type Mailing = held | sent(latest_letter_id: Text)
 
 // How many addresses the chain's suppliers may name in a day, between them, before forms are held.
 pub const daily_limit = 500
@@ -77,6 +77,9 @@ pub type State {
   // By address, so that it stays with the address at a change of contact. One that has no row was
   // mailed by an earlier release.
   pub mailings: store.Table<Text, Mailing> = store.Table(),
+
+  // When the latest mail to an address was refused or given up on.
+  pub failed_mail: store.Table<Text, Moment> = store.Table(),
 
   // How many addresses the chain's suppliers named at each moment, for the last day or so.
   pub namings: store.Table<Moment, Int> = store.Table(),
@@ -206,6 +209,7 @@ pub State is saved_state.Stored {
       dismissed,
       dismissed_groups,
       mailings,
+      failed_mail,
       namings: _,
     } = after
 
@@ -246,10 +250,17 @@ pub State is saved_state.Stored {
 
     tx.guard_rule("only the brand sends a known address its form", is_brand or only_new_addresses)
 
+    // The job that sends the mail has no user.
+    keeps_marks = is_brand
+      or tx.user_id == ""
+      or failed_mail.all_changes(before.failed_mail, (_, _, _) => false)
+    tx.guard_rule("no supplier marks or clears a failed mail", keeps_marks)
+
     own_business = before.business_of(tx.user_id)
 
     // Each form that's mailed is recorded in `mailings`, so this limits any route or job.
-    mailed = mailings.total_change(before.mailings, mailing => if mailing is :sent { 1 } else { 0 })
+    mailed =
+      mailings.total_change(before.mailings, mailing => if mailing is :sent(_) { 1 } else { 0 })
     (was_named, is_named) = (before.named_in_day_to(tx.now), after.named_in_day_to(tx.now))
     is_counted = was_named + max(0, mailed) <= is_named
     is_within_limits = is_brand

@@ -75,7 +75,7 @@ test "only the brand edits its directory" {
 
 // Mails new addresses, and adds `counted` to the 200 that have been named today.
 fn mail_new(edit current: State, count: Int, counted: Int) {
-  for i in 0..count { current.mailings.put("new-{i}@example.com", :sent) }
+  for i in 0..count { current.mailings.put("new-{i}@example.com", :sent("1")) }
   current.namings.put(Moment.epoch(), 200 + counted)
 }
 
@@ -83,7 +83,7 @@ test "only the brand sends a known address its form" {
   user_id = each("mia", "ann", "bo")
   expect (user_id == "mia") == is_allowed(user_id, current => {
     mail_new(edit current, 0, counted: 1)
-    current.mailings.put("bo@example.com", :sent)
+    current.mailings.put("bo@example.com", :sent("1"))
   })
 
   expect is_allowed(user_id, current => current.mailings.put("cy@example.com", :held))
@@ -99,6 +99,12 @@ test "no supplier has a form mailed from outside the chain, or past the day's li
     current => mail_new(edit current, 1, counted: 1),
   )
   expect is_allowed("mia", current => mail_new(edit current, 301, counted: 0))
+}
+
+test "no supplier marks or clears a failed mail" {
+  user_id = each("", "mia", "bo")
+  expect is_allowed(user_id, current => current.failed_mail.put("ann@example.com", Moment.epoch()))
+    == (user_id != "bo")
 }
 
 test "only its contact or the brand changes an answer" {

@@ -69,6 +69,9 @@ view Purchases(chain: Chain, business: Business) {
       :waiting if business.delivery is :held => <p class="muted">
         "That isn't known yet. It hasn't been asked."
       </p>
+      :waiting if business.delivery is :failed => <p class="muted">
+        "That isn't known yet. Check its contact's address, since the latest mail didn't reach it."
+      </p>
       :waiting => <p class="muted">
         "That isn't known yet. It was asked on {locale.date_time(business.asked_at)}."
       </p>

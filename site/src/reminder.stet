@@ -15,13 +15,17 @@ pub view Reminder(business: Business) {
 
 view SentForm(business: Business) {
   <span class="reminder">
-    <small class="muted">
-      if business.reminded_at is some(reminded_at) {
-        "Reminded " <RelativeTime at={reminded_at} is_past={true}/>
-      } else {
-        "Asked " <RelativeTime at={business.asked_at} is_past={true}/>
-      }
-    </small>
+    if business.delivery is :failed {
+      <span class="badge danger">"Mail didn't go"</span>
+    } else {
+      <small class="muted">
+        if business.reminded_at is some(reminded_at) {
+          "Reminded " <RelativeTime at={reminded_at} is_past={true}/>
+        } else {
+          "Asked " <RelativeTime at={business.asked_at} is_past={true}/>
+        }
+      </small>
+    }
     <button
       class="small"
       aria-label="Remind {business.name}"
