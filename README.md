@@ -2,7 +2,7 @@
 
 A supplier questionnaire that's passed up a clothing brand's supply chain, and shows when its separate factories all depend on the same distant mill.
 
-A sourcing manager adds the brand's factories, and each is mailed a form that asks who supplies its fabric. Every source that's named gets the same form, and sees nothing else. The brand gets a diagram on which it can close any one supplier and see what stops, a ranking of those risks, and a list of whom to chase. It can also send reminders, enter an answer that came by phone, and merge a mill that was named under two addresses.
+A sourcing manager adds the brand's factories, and each is mailed a form that asks who supplies its fabric. Every source that's named gets the same form, and sees nothing else. The brand gets a diagram on which it can close any one supplier and see what stops, a ranking of those risks, and a list of whom to chase. It can also send reminders, see whose mail didn't go, enter an answer that came by phone, change a contact, and merge a mill that was named under several addresses.
 
     ADMIN_EMAIL=you@example.com ADMIN_PASSWORD=a-long-password stet run --watch
 
@@ -31,7 +31,7 @@ That leaves these possible:
 
 | Rule | How far it's shown |
 |-|-|
-| The brand's chain has every factory and all that they draw on, once each, and nothing else. Each business has just the sources in its saved answer, counting merges, and is unanswered just when it has no answer | Proved of every chain that the server sends (src/mapping_spec.stet). That each source finds its place is checked on every call, which panics if one doesn't. So is that no name in it sets a direction of text. Otherwise its names, addresses and dates are only tested |
+| The brand's chain has every factory and all that they draw on, once each, and nothing else. Each business has just the sources in its saved answer, counting merges, and is unanswered just when it has no answer | Proved of every chain that the server sends (src/mapping_spec.stet). That each source finds its place is checked on every call, which panics if one doesn't. So is that no name in it sets a direction of text. Otherwise its names, addresses, dates and marks on mail are only tested |
 | A business stops just when it closes, or every source of one of its materials stops. Nothing stops that isn't downstream | Proved for any chain, as is the list of the factories that would stop, and that this is what the saved answers imply |
 | The risks have just the suppliers that could stop a factory, and the list to chase has just the businesses that haven't answered. Each is listed once, with the right factories, and the most first | Proved for any chain, as is the order of ties among the unanswered. Tiers, the order of ties among risks, and shared ranks are only tested |
 | The chain never has a loop | Checked on every change to an entry, an answer or a merge. The search is proved to find a loop in the saved answers just when there is one, and every mutation is proved either to leave those rows alone or to save no loop. That a merge or an undo is refused only if it would make one is only tested |
@@ -44,16 +44,17 @@ That leaves these possible:
 | A name that nobody could see is refused | Checked on every change. Which characters can be seen is only tested |
 | A supplier's form shows nothing from the rest of the chain | Proved (src/privacy.stet). It depends only on the brand's name, the business's own address and answer, who gave that, and whether the brand has made it a factory or named it as one, and whether its form is held or closed. The brand starts from that same form when it enters an answer |
 | Answering tells a supplier nothing but whether its answer would make a loop | Proved of `forms.answer`. Its reply depends only on the supplier's own form, what it typed, and whether that makes a loop, so it never shows whether a source was known or held. A supplier can still learn from that by answering again and again, as NOTES.md says. That a valid answer passes the checks on what's typed, and then the rules in src/state.stet, is only tested |
-| No other route tells a supplier anything of the chain | Answers and contacts are private rows, and the compiler checks which functions can open them. The rest is only tested, by playing scenes with a secret and without it, and by trying each route as a stranger and as someone who has left |
+| No other route tells a supplier anything of the chain | Answers and contacts are private rows, and the compiler checks which functions can open them. The records of which addresses were mailed, held or refused aren't. The rest is only tested, by playing scenes with a secret and without it, and by trying each route as a stranger and as someone who has left |
 
 The proofs trust Stet's store, cover calls that return, and say nothing of how long a reply takes. The rules about who may change what don't see rows that another release saved.
 
-What a merge, an undo, sending a held form, or adding or removing a factory does to the saved rows is only tested. src/model.tests plays generated runs of those and of answers, from suppliers and from the brand, and compares the replies, the chain, the rankings, the forms and the mail with a plain model. Reminders, suggested duplicates, the diagram and all else on the page are tested with examples. A script runs a chain of 1,000 businesses through the built server. Nothing checks that an answer is true.
+What a merge, an undo, sending a held form, or adding or removing a factory does to the saved rows is only tested. src/model.tests plays generated runs of those and of answers, from suppliers and from the brand, and compares the replies, the chain, the rankings, the forms and the mail with a plain model. src/holds.tests does the same for the day's 500. Suggested duplicates are tested on generated businesses, and the mark on failed mail with a relay that refuses, defers, stalls, hangs up or is down. Reminders, the diagram and all else on the page are tested with examples. A script runs a chain of 1,000 businesses, and then a flood of 3,600 addresses, through the built server. Nothing checks that an answer is true.
 
 ## Stet's parts
 The page uses the look, data_table, zoomable, dialog, menus, toasts, tooltips, combobox, relative_time and icons. It leaves these:
 - tree_view, since a chain isn't a tree. It would draw the shared mill once under each factory, and so hide that it's shared.
 - panes, since the findings are a narrow column that has to drop below the diagram on a phone.
+- data_table for a group of lookalikes, which is a plain list with one button for each member.
 - MultiSelect for a material's sources, since each has a name and an address, and offering known suppliers would give them away.
 
 ## Putting it online
