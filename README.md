@@ -48,7 +48,7 @@ That leaves these possible:
 
 The proofs trust Stet's store, cover calls that return, and say nothing of how long a reply takes. The rules about who may change what don't see rows that another release saved.
 
-What a merge, an undo, sending a held form, or adding or removing a factory does to the saved rows is only tested. src/model.tests plays generated runs of those and of answers, from suppliers and from the brand, and compares the replies, the chain, the rankings, the forms and the mail with a plain model. src/holds.tests does the same for the day's 500. Suggested duplicates are tested on generated businesses, and the mark on failed mail with a relay that refuses, defers, stalls, hangs up or is down. Reminders, the diagram and all else on the page are tested with examples. A script runs a chain of 1,000 businesses, and then a flood of 3,600 addresses, through the built server. Nothing checks that an answer is true.
+What a merge, an undo, sending a held form, or adding or removing a factory does to the saved rows is only tested. src/model.tests plays generated runs of those and of answers, from suppliers and from the brand, and compares the replies, the chain, the rankings, the forms and the mail with a plain model. src/holds.tests does the same for the day's 500. Suggested duplicates are tested on generated businesses, and the mark on failed mail with a relay that refuses, defers, stalls, hangs up or is down. Reminders, the diagram and all else on the page are tested with examples. A script runs a chain of 1,000 businesses through the built server. slow/flood.py, which the gate doesn't run, has suppliers name 36,000 addresses, and sends their forms to a real relay. Nothing checks that an answer is true.
 
 ## Stet's parts
 The page uses the look, data_table, zoomable, dialog, menus, toasts, tooltips, combobox, relative_time and icons. It leaves these:
