@@ -100,7 +100,7 @@ test "a held business is sent its form from its own screen, even if the brand ha
     tab.reload()
     expect tab.is_visible("Not sent yet") and not tab.is_visible("Remind ann")
     tab.click("Send ann its form")
-    expect tab.texts(css(".reminder")) == if has_answer { [] } else { ["Asked now Remind"] }
+    expect tab.texts(css(".reminder")) == if has_answer { [] } else { ["Asked just now Remind"] }
     expect mailed(since) == ["ann"] and held_in_chain(admin) == ["bo"]
   })
 }

@@ -52,3 +52,16 @@ test "a business that has answered isn't reminded, and a supplier can't remind a
     expect admin.send(reminding) fails e and e.message.contains("They've answered now")
   })
 }
+
+test "a form was sent \"just now\" for its first minute" with test_tabs {
+  play(() => {
+    tab = brand_with(["factory"]).open_tab("/chase")
+    expect tab.texts(css(".reminder small")) == ["Asked just now"]
+    wait(61s)
+    expect tab.texts(css(".reminder small")) == ["Asked 1 minute ago"]
+    tab.click("Remind factory")
+    expect tab.texts(css(".reminder small")) == ["Reminded just now"]
+    wait(61s)
+    expect tab.texts(css(".reminder small")) == ["Reminded 1 minute ago"]
+  })
+}

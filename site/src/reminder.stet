@@ -1,4 +1,5 @@
 // When a business was last sent its form, with a button that sends it.
+import locale
 import widgets/relative_time { RelativeTime }
 import widgets/toasts
 import ../../share/chain { Business }
@@ -20,9 +21,9 @@ view SentForm(business: Business) {
     } else {
       <small class="muted">
         if business.reminded_at is some(reminded_at) {
-          "Reminded " <RelativeTime at={reminded_at} is_past={true}/>
+          "Reminded " <TimeAgo at={reminded_at}/>
         } else {
-          "Asked " <RelativeTime at={business.asked_at} is_past={true}/>
+          "Asked " <TimeAgo at={business.asked_at}/>
         }
       </small>
     }
@@ -37,4 +38,25 @@ view SentForm(business: Business) {
       "Remind"
     </button>
   </span>
+}
+
+// For its first minute, RelativeTime would only say "now".
+view TimeAgo(at: Moment) {
+  var now = Clock.now()
+  live is_recent = @now < at + 1m
+
+  task wait_out_the_minute {
+    run while @is_recent
+
+    while @is_recent {
+      await sleep(at + 1m - Clock.now())
+      @now = Clock.now()
+    }
+  }
+
+  if @is_recent {
+    <time datetime="{at}" title={locale.date_time(at)}>"just now"</time>
+  } else {
+    <RelativeTime at={at} is_past={true}/>
+  }
 }
