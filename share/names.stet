@@ -11,6 +11,8 @@ pub type MaterialName = Text
 
 pub type Location = Text where it.char_count() <= 60, "Keep the location to 60 characters."
 
+pub type TownName = Text where it.char_count() <= 60, "Keep the town to 60 characters."
+
 // Typed text that's safe to put in a sentence, since it can't change the direction of what follows.
 pub type Label = Text where not it.chars.any(c => sets_direction(c))
 
