@@ -3,12 +3,18 @@
 import email { Email }
 import ./names
 import ./names { BusinessName, Location, MaterialName }
+import ./place { TypedPlace }
 
 pub const max_materials = 30
 pub const max_sources = 12
 
 // The ids only tell a form's rows apart, so that two people's edits can be matched up.
-pub data Source { key id: Int, name: BusinessName, address: Email }
+pub data Source {
+  key id: Int,
+  name: BusinessName,
+  address: Email,
+  place: TypedPlace = TypedPlace {},
+}
 
 pub type Sources = List<Source>
   where 1 <= it.size <= max_sources, "List from 1 to 12 sources for each material."
@@ -20,7 +26,19 @@ pub type Materials = List<Material>
 
 pub type Supply = buys(Materials) | origin
 
-pub data Answer { name: BusinessName, location: Location = "", supply: Supply }
+// `location` is what an earlier release's form asked for, in place of `place`.
+pub data Answer {
+  name: BusinessName,
+  location: Location = "",
+  place: TypedPlace = TypedPlace {},
+  supply: Supply,
+}
+
+// A saved answer as the form and the chain have it, with any old location read as its place.
+pub fn Answer.with_location_read(self) -> Answer {
+  if @location.is_empty() or @place.country is not none { return self }
+  Answer { ..self, location: "", place: place.in_location(@location) else return self }
+}
 
 pub fn Answer.materials(self) -> List<Material> {
   match @supply {

@@ -3,9 +3,11 @@
 // A business is known here by its position in the chain. Each comes after all of its sources, so
 // there can't be a loop, and one pass from the start can follow any effect downstream.
 import ./names { Label }
+import ./place { Place }
 
-// `named_as` is what the customer called this source in its answer.
-pub data Source { position: Size, named_as: Label }
+// `named_as` is what the customer called this source in its answer, and `said_place` is where it
+// said that it is.
+pub data Source { position: Size, named_as: Label, said_place: Place? = none }
 
 // The sources are alternatives, so any one of them is enough.
 pub data Material { name: Label, sources: List<Source> } where not sources.is_empty()
@@ -20,7 +22,8 @@ pub type Delivery = held | sent | failed
 pub data Business {
   key id: Text,
   name: Label,
-  location: Label = "",
+  own_place: Place? = none,  // in its own answer
+  location: Label = "",      // an old one in its answer, which gives no place
   address: Text = "",
   is_factory: Bool = false,
   delivery: Delivery = :sent,

@@ -33,11 +33,14 @@ fieldset[name=code] { display: contents }
 .material-name { display: grid; grid-template-columns: minmax(0, 22rem) auto; justify-content: space-between; gap: .5rem; align-items: end }
 .source { display: grid; grid-template-columns: 2.5rem 1fr 1fr 2.25rem; gap: .5rem; align-items: start }
 .source > span { text-align: end; padding-top: .4rem }
-.source input { width: 100% }
+.source input, .pair [role=combobox] { width: 100% }
+.source + .source { margin-top: .5rem }
+.source-country { grid-column: 2 }
 .questionnaire > .add { justify-self: start }
 @media (width < 40rem) {
   .source { grid-template-columns: 2.5rem 1fr 2.25rem }
   .source > div:nth-of-type(2) { grid-area: 2 / 2 }
+  .source-town { grid-column: 2 }
 }
 
 /* The visitor's screen */

@@ -44,8 +44,11 @@ pub fn save(edit db: State, edit tx: Tx, id: Str, earlier: Reply?, typed: Edit<A
 // Returns the answer, and all the addresses that its form has ever named. This isn't given the
 // State, so its refusals can't give anything away.
 pub fn checked(earlier: Reply?, typed: Edit<Answer?>) -> (Answer, List<Email>) {
-  answer = typed.over(earlier?.answer) else fail calls.invalid("Fill in the form first.")
+  var answer = typed.over(earlier?.answer.with_location_read())
+    else fail calls.invalid("Fill in the form first.")
+  if answer.place.country is not none { answer.location = "" }
   check_names(answer)
+  check_places(answer)
   check_for_repeats(answer)
   (answer, all_addresses_named(earlier, answer))
 }
@@ -66,6 +69,15 @@ fn check_names(answer: Answer) {
     naming.check_visible(material.name, field: "answer.supply.buys[{row}].name")
     for column, source in material.sources {
       naming.check_visible(source.name, field: "answer.supply.buys[{row}].sources[{column}].name")
+    }
+  }
+}
+
+fn check_places(answer: Answer) {
+  naming.check_place(answer.place, field: "answer.place")
+  for row, material in answer.materials() {
+    for column, source in material.sources {
+      naming.check_place(source.place, field: "answer.supply.buys[{row}].sources[{column}].place")
     }
   }
 }

@@ -62,7 +62,7 @@ pub fn form_of(db: State, id: Str, entry: Entry, reply: Reply?) -> Form {
     brand_name: db.brand_name else "",
     suggested_name,
     is_factory: db.is_factory(id),
-    answer: reply?.answer,
+    answer: reply?.answer.with_location_read(),
     saved_at: reply?.saved_at,
     is_saved_by_contact: reply is some(saved) and db.business_of(saved.author_id) == id,
   }

@@ -3,6 +3,7 @@ import calls { Edit, ExportCall, Seen }
 import email { Email }
 import server/scenarios { TestClient }
 import ../share/answer { Answer, Material, Source }
+import ../share/place { typed_place }
 import ./account { joined, signed_in }
 import ./brand
 import ./duplicates
@@ -14,22 +15,29 @@ pub fn address_of(name: Str) -> Email {
   Email.read("{name}@example.com") else panic("that's an address")
 }
 
-pub fn origin(name: Str) -> Answer { Answer { name, supply: :origin } }
+pub fn origin(name: Str, at: Str = "") -> Answer {
+  Answer { name, place: typed_place(at), supply: :origin }
+}
 
-// Each inner list has the names of one material's sources.
-pub fn buying(name: Str, materials: List<List<Text>>) -> Answer {
+// Each inner list has the names of one material's sources, which may be as in "mill in Erode,
+// India".
+pub fn buying(name: Str, materials: List<List<Text>>, at: Str = "") -> Answer {
   var listed = List<Material>()
   for row, names in materials {
-    sources = List.filled_by(names.size, column => Source {
-      id: row * 100 + column,
-      name: names[column],
-      address: address_of(names[column]),
+    sources = List.filled_by(names.size, column => {
+      (source, said) = names[column].cut_text(" in ")
+      Source {
+        id: row * 100 + column,
+        name: source,
+        address: address_of(source),
+        place: typed_place(said else ""),
+      }
     })
 
     listed.push(Material { id: row, name: "Material {row + 1}", sources })
   }
 
-  Answer { name, supply: :buys(listed) }
+  Answer { name, place: typed_place(at), supply: :buys(listed) }
 }
 
 // Names the brand, adds its factories, and returns its admin.
@@ -65,8 +73,8 @@ pub fn submit(contact: TestClient, answer: Answer) {
 }
 
 // Has a business's contact join and answer.
-pub fn answered(name: Str, materials: List<List<Text>>) -> ignorable TestClient {
+pub fn answered(name: Str, materials: List<List<Text>>, at: Str = "") -> ignorable TestClient {
   contact = joined(name)
-  submit(contact, if materials.is_empty() { origin(name) } else { buying(name, materials) })
+  submit(contact, if materials.is_empty() { origin(name, at) } else { buying(name, materials, at) })
   contact
 }

@@ -63,10 +63,12 @@ fn described(staff: Staff, db: State, traced: Traced, positions: Map<Text, Size>
   given_name = factory_name(staff, db, id)
     else named_as
     else panic("a business is in the chain as a factory or as a source")
+  own = reply?.answer.with_location_read()
   Business {
     id,
     name: label_of(reply?.answer.name else given_name),
-    location: label_of(reply?.answer.location else ""),
+    own_place: own?.place.place(),
+    location: label_of(own?.location else ""),
     address: "{entry.address}",
     is_factory: db.is_factory(id),
     delivery: delivery_to(db, "{entry.address}"),
@@ -146,6 +148,7 @@ fn linked(db: State, positions: Map<Text, Size>, listed: answer.Material) -> Mat
   sources = listed.sources.map(source => Source {
     position: positions.get(id_of(db, source)) else panic("a source comes before its customer"),
     named_as: label_of(source.name),
+    said_place: source.place.place(),
   })
 
   Material { name: label_of(listed.name), sources }

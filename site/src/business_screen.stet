@@ -10,7 +10,7 @@ import ./business_actions { BusinessActions }
 import ./chain_map { headline }
 import ./layout { Shell }
 import ./separations_list { SeparationsList }
-import ./wording { BusinessLink, by_name, standing_of, StandingBadge }
+import ./wording { BusinessLink, by_name, standing_of, StandingBadge, whereabouts }
 
 view BusinessScreen(id: Text) at "/businesses/{id}" in Shell {
   live chain = await Server.mapping.whole_chain()
@@ -43,7 +43,7 @@ view Profile(chain: Chain, position: Int) {
         <span>
           if @business.is_factory { "Your factory" } else { "Supplier" }
         </span>
-        if not @business.location.is_empty() { <span>{@business.location}</span> }
+        if not whereabouts(@business).is_empty() { <span>{whereabouts(@business)}</span> }
         <span>{@business.address}</span>
       </p>
     </hgroup>
@@ -144,7 +144,7 @@ view Threats(chain: Chain, position: Int) {
     }
     <ul class="list threats">
       for threat in @threats {
-        <li><div><BusinessLink business={threat}/><small>{threat.location}</small></div></li>
+        <li><div><BusinessLink business={threat}/><small>{whereabouts(threat)}</small></div></li>
       }
     </ul>
   </section>

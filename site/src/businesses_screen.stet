@@ -9,7 +9,7 @@ import ./add_factory { AddFactoryButton }
 import ./brand_form { BrandForm }
 import ./layout { Shell }
 import ./lookalikes_screen { LookalikesNotice }
-import ./wording { NameCell, Standing, standing_of, StandingBadge }
+import ./wording { NameCell, Standing, standing_of, StandingBadge, whereabouts }
 
 data Row {
   id: Text,
@@ -17,7 +17,7 @@ data Row {
   address: Text,
   kind: Text,
   tier: Int,
-  location: Text,
+  place: Text,
   standing: Standing,
 }
 
@@ -31,7 +31,7 @@ view BusinessesScreen() at "/businesses" in Shell {
     data_table.column("name", "Business", also_shows: ["address"]),
     data_table.column("kind", "Kind", filter: true),
     data_table.column("tier", "Tier"),
-    data_table.column("location", "Location"),
+    data_table.column("place", "Place"),
     data_table.column("standing", "Form", options: Standing.all.map(it => FilterOption {
       value: it.name,
       label: it.label,
@@ -80,7 +80,7 @@ fn rows_of(chain: Chain) -> List<Row> {
       address: business.address,
       kind: if business.is_factory { "Factory" } else { "Supplier" },
       tier: tiers[position],
-      location: business.location,
+      place: whereabouts(business),
       standing: standing_of(business),
     }
   })

@@ -4,7 +4,7 @@ import widgets/tooltips
 import ../../share/chain { Business, Chain }
 import ./closure { Closure, Effect }
 import ./diagram_layout { Box, box_height, box_width, Thread }
-import ./wording { standing_of }
+import ./wording { standing_of, whereabouts }
 
 const longest_name = 21  // that fits in a box
 
@@ -85,8 +85,8 @@ view BusinessBox(business: Business, box: Box, effect: Effect, on.choose) {
 fn caption(business: Business, effect: Effect) -> Text {
   if effect is not :untouched { return effect.label }
   standing = standing_of(business)
-  if standing is :answered and not business.location.is_empty() {
-    business.location
+  if standing is :answered and not whereabouts(business).is_empty() {
+    whereabouts(business)
   } else {
     standing.label
   }

@@ -1,5 +1,6 @@
 // A made-up chain, to show a brand what the answers will reveal. It's never saved.
 import ../../share/chain { Business, Chain, Material, Source }
+import ../../share/place
 
 data Builder { businesses: List<Business> = [] }
 
@@ -54,7 +55,8 @@ fn Builder.supplier(edit self, name: Str, location: Str, needs: [(Text, List<Siz
 
   position = @unanswered(name)
   edit added = @businesses[position]
-  (added.location, added.answered_at, added.materials) = (location, Moment.epoch(), materials)
+  added.own_place = place.in_location(location)?.place()
+  (added.answered_at, added.materials) = (Moment.epoch(), materials)
   position
 }
 

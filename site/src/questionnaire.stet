@@ -5,9 +5,11 @@ import icons { Icon }
 import router
 import widgets/toasts
 import ../../share/answer { Answer, Material, max_materials, max_sources, Source }
+import ../../share/names { label_of }
 import ../../src/forms { Form }
 import ../../src/on_behalf
 import ./layout { Field }
+import ./place_fields { CountryField, PlaceFields }
 
 // `on_behalf_of` is a business's id if the brand is filling in its form.
 pub view Questionnaire(asked: Form, on_behalf_of: Text? = none) {
@@ -29,10 +31,13 @@ pub view Questionnaire(asked: Form, on_behalf_of: Text? = none) {
       }
     }
   >
-    <div class="pair">
-      <Field label="Business name" value={edit @draft.name} required autocomplete="off"/>
-      <Field label="Location (optional)" value={edit @draft.location} placeholder="Town, country"/>
-    </div>
+    <Field label="Business name" value={edit @draft.name} required autocomplete="off"/>
+    <PlaceFields place={edit @draft.place}/>
+    if asked.answer is some(saved) and not saved.location.is_blank() {
+      <p class="muted old-location">
+        "This answer gave the location “{label_of(saved.location)}”. Choosing a country replaces that."
+      </p>
+    }
     <fieldset class="choices">
       <legend>"Where do the materials come from?"</legend>
       <label class="card">
@@ -159,6 +164,20 @@ view SourceRow(lead: Str, which: Str, edit source: Draft<Source>, can_remove: Bo
         <Icon name={icons.x}/>
       </button>
     }
+    <div class="source-country">
+      <CountryField
+        aria-label="Country of {which}"
+        placeholder="Their country (optional)"
+        country={edit @source.place.country}
+      />
+    </div>
+    <div class="source-town">
+      <input
+        aria-label="Town of {which}"
+        placeholder="Their town (optional)"
+        value={edit @source.place.town}
+      />
+    </div>
   </div>
 }
 

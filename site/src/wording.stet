@@ -30,3 +30,8 @@ pub fn factory_count(count: Int) -> Text { count.with_noun("factory", "factories
 pub fn by_name(chain: Chain, positions: [Int]) -> List<Business> {
   positions.map(position => chain.businesses[position]).sorted_by(it => it.name.lower_ascii())
 }
+
+// Where a business is, or failing that, any old location that it gave.
+pub fn whereabouts(business: Business) -> Text {
+  business.own_place?.label() else business.location
+}
