@@ -117,3 +117,20 @@ test "an old location that gives no place is shown until the answer gives one" {
     expect tab.has_text(css(".facts"), "India") and not tab.screen().contains("near Tirupur")
   })
 }
+
+test "each source keeps its own place when a row above it is removed" {
+  play(() => {
+    _ = brand_with(["factory"])
+    factory =
+      answered("factory", [["zips in Peru"], ["east in Nepal", "west in Erode, India", "north"]])
+    tab = factory.open_tab("/")
+    tab.type("Country of source 1 for material 2", "Chad")
+    tab.click("Remove source 1 for material 2")
+    tab.type("Country of source 2 for material 2", "Mali")
+    tab.click("Remove material 1")
+    expect tab.value("Country of source 1 for material 1") == "India"
+    tab.click("Save changes")
+    expect saved_answer(factory)?.sources().map(it => it.place)
+      == [typed_place("Erode, India"), typed_place("Mali")]
+  })
+}

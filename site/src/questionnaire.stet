@@ -83,11 +83,12 @@ pub view Questionnaire(asked: Form, on_behalf_of: Text? = none) {
 
 view MaterialList(edit materials: Draft<answer.Materials>) {
   for i, material in @materials {
+    // allow(old-index): only a country's list waits, and Remove is called straight from a press.
     <MaterialCard
       number={i + 1}
       material={edit @materials[i]}
       can_remove={@materials.size > 1}
-      on.remove={_ = @materials.remove(i)}
+      on.remove={@materials.retain(other => other.id.value() != material.id.value())}
     />
   }
   if @materials.size < max_materials {
@@ -123,7 +124,7 @@ view MaterialCard(number: Int, edit material: Draft<Material>, can_remove: Bool,
         which="source {i + 1} for material {number}"
         source={edit @material.sources[i]}
         can_remove={@material.sources.size > 1}
-        on.remove={_ = @material.sources.remove(i)}
+        on.remove={@material.sources.retain(other => other.id.value() != source.id.value())}
       />
     }
     if @material.sources.size < max_sources {
