@@ -3,14 +3,17 @@ import calls
 import locale
 import widgets/dialog
 import ../../share/chain { Business, Chain, Duplicate, Material }
+import ../../share/place { Place }
+import ../../share/whereabouts
 import ../../src/duplicates
 import ../../src/mapping
 import ../../src/separations
 import ./business_actions { BusinessActions }
 import ./chain_map { headline }
 import ./layout { Shell }
+import ./place_section { PlaceSection }
 import ./separations_list { SeparationsList }
-import ./wording { BusinessLink, by_name, standing_of, StandingBadge, whereabouts }
+import ./wording { BusinessLink, by_name, place_text, standing_of, StandingBadge }
 
 view BusinessScreen(id: Text) at "/businesses/{id}" in Shell {
   live chain = await Server.mapping.whole_chain()
@@ -33,6 +36,8 @@ view BusinessScreen(id: Text) at "/businesses/{id}" in Shell {
 
 view Profile(chain: Chain, position: Int) {
   live business = chain.businesses[position]
+  live places = whereabouts.places(chain)
+  live place = place_text(@business, @places[position])
 
   <title>{@business.name}</title>
   <header>
@@ -43,7 +48,7 @@ view Profile(chain: Chain, position: Int) {
         <span>
           if @business.is_factory { "Your factory" } else { "Supplier" }
         </span>
-        if not whereabouts(@business).is_empty() { <span>{whereabouts(@business)}</span> }
+        if not @place.is_empty() { <span>{@place}</span> }
         <span>{@business.address}</span>
       </p>
     </hgroup>
@@ -57,7 +62,10 @@ view Profile(chain: Chain, position: Int) {
   <div class="columns">
     <Purchases chain={chain} business={@business}/>
     <Customers chain={chain} position={position}/>
-    <Threats chain={chain} position={position}/>
+    <Threats chain={chain} position={position} places={@places}/>
+  </div>
+  <div class="columns">
+    <PlaceSection chain={chain} position={position} place={@places[position]}/>
   </div>
   if not @business.duplicates.is_empty() { <Duplicates business={@business}/> }
 }
@@ -131,7 +139,7 @@ view Customers(chain: Chain, position: Int) {
   </section>
 }
 
-view Threats(chain: Chain, position: Int) {
+view Threats(chain: Chain, position: Int, places: List<Place?>) {
   live upstream = chain.upstream_of(position).filter(it => it != position)
   live threats = by_name(chain, @upstream.filter(it => chain.stopped_by(it)[position]))
 
@@ -144,7 +152,12 @@ view Threats(chain: Chain, position: Int) {
     }
     <ul class="list threats">
       for threat in @threats {
-        <li><div><BusinessLink business={threat}/><small>{whereabouts(threat)}</small></div></li>
+        <li>
+          <div>
+            <BusinessLink business={threat}/>
+            <small>{place_text(threat, places[chain.position_of(threat.id) else never])}</small>
+          </div>
+        </li>
       }
     </ul>
   </section>

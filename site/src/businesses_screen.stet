@@ -2,6 +2,7 @@
 import fields
 import extra/data_table { DataTable, FilterOption }
 import ../../share/chain { Chain }
+import ../../share/whereabouts
 import ../../src/brand
 import ../../src/duplicates
 import ../../src/mapping
@@ -9,7 +10,7 @@ import ./add_factory { AddFactoryButton }
 import ./brand_form { BrandForm }
 import ./layout { Shell }
 import ./lookalikes_screen { LookalikesNotice }
-import ./wording { NameCell, Standing, standing_of, StandingBadge, whereabouts }
+import ./wording { NameCell, place_text, Standing, standing_of, StandingBadge }
 
 data Row {
   id: Text,
@@ -71,7 +72,7 @@ view BusinessesScreen() at "/businesses" in Shell {
 }
 
 fn rows_of(chain: Chain) -> List<Row> {
-  tiers = chain.tiers()
+  (tiers, places) = (chain.tiers(), whereabouts.places(chain))
   chain.positions().map(position => {
     business = chain.businesses[position]
     Row {
@@ -80,7 +81,7 @@ fn rows_of(chain: Chain) -> List<Row> {
       address: business.address,
       kind: if business.is_factory { "Factory" } else { "Supplier" },
       tier: tiers[position],
-      place: whereabouts(business),
+      place: place_text(business, places[position]),
       standing: standing_of(business),
     }
   })

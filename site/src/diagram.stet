@@ -2,15 +2,17 @@
 import extra/zoomable { Zoomable }
 import widgets/tooltips
 import ../../share/chain { Business, Chain }
+import ../../share/whereabouts
 import ./closure { Closure, Effect }
 import ./diagram_layout { Box, box_height, box_width, Thread }
-import ./wording { standing_of, whereabouts }
+import ./wording { place_text, standing_of }
 
 const longest_name = 21  // that fits in a box
 
 // `shown` has the positions to draw, and `on.choose` is given the id of a business that's pressed.
 pub view Diagram(chain: Chain, shown: List<Int>, closure: Closure, on.choose: Text) {
   live drawing = diagram_layout.draw(chain, shown)
+  live places = whereabouts.places(chain)
 
   // The broken threads are drawn last, so that none is hidden.
   live threads = @drawing.threads.sorted_by(thread => closure.is_stopped[thread.source])
@@ -28,6 +30,7 @@ pub view Diagram(chain: Chain, shown: List<Int>, closure: Closure, on.choose: Te
           business = chain.businesses[box.position]
           <BusinessBox
             business={business}
+            place={place_text(business, @places[box.position])}
             box={box}
             effect={closure.effects[box.position]}
             on.choose={on.choose(business.id)}
@@ -57,7 +60,7 @@ view ThreadLine(chain: Chain, thread: Thread, is_broken: Bool) {
   />
 }
 
-view BusinessBox(business: Business, box: Box, effect: Effect, on.choose) {
+view BusinessBox(business: Business, place: Str, box: Box, effect: Effect, on.choose) {
   <g
     class="business {effect.name}"
     class.factory={business.is_factory}
@@ -65,7 +68,7 @@ view BusinessBox(business: Business, box: Box, effect: Effect, on.choose) {
     transform="translate({box.corner.x} {box.corner.y})"
     role="button"
     tabindex="0"
-    aria-label="{business.name}: {caption(business, effect)}"
+    aria-label="{business.name}: {caption(business, place, effect)}"
     data-tip={if business.name.char_count() > longest_name { business.name }}
     aria-pressed={effect is :closed}
     on.click={on.choose()}
@@ -77,19 +80,15 @@ view BusinessBox(business: Business, box: Box, effect: Effect, on.choose) {
       <rect class="tag" x={box_width - 12} y="10" width="4" height="28" rx="2"/>
     }
     <text class="name" x="12" y="20">{shortened(business.name, longest_name)}</text>
-    <text class="caption" x="12" y="37">{shortened(caption(business, effect), 26)}</text>
+    <text class="caption" x="12" y="37">{shortened(caption(business, place, effect), 26)}</text>
   </g>
 }
 
 // An effect is put in words too, since color alone wouldn't tell everyone.
-fn caption(business: Business, effect: Effect) -> Text {
+fn caption(business: Business, place: Str, effect: Effect) -> Text {
   if effect is not :untouched { return effect.label }
   standing = standing_of(business)
-  if standing is :answered and not whereabouts(business).is_empty() {
-    whereabouts(business)
-  } else {
-    standing.label
-  }
+  if standing is :answered and not place.is_empty() { place } else { standing.label }
 }
 
 fn shortened(text: Str, most: Int) -> Text {

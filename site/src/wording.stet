@@ -1,5 +1,6 @@
 // How the brand's screens describe a business.
 import ../../share/chain { Business, Chain }
+import ../../share/place { Place }
 
 pub table Standing | label: Str      | tone: Literal {
   waiting          | "No answer yet" | "warning"
@@ -31,7 +32,7 @@ pub fn by_name(chain: Chain, positions: [Int]) -> List<Business> {
   positions.map(position => chain.businesses[position]).sorted_by(it => it.name.lower_ascii())
 }
 
-// Where a business is, or failing that, any old location that it gave.
-pub fn whereabouts(business: Business) -> Text {
-  business.own_place?.label() else business.location
+// The place that counts for a business, or failing that, any old location that it gave.
+pub fn place_text(business: Business, place: Place?) -> Text {
+  place?.label() else business.location
 }
