@@ -22,6 +22,7 @@ pub type Delivery = held | sent | failed
 pub data Business {
   key id: Text,
   name: Label,
+  set_place: Place? = none,  // by the brand
   own_place: Place? = none,  // in its own answer
   location: Label = "",      // an old one in its answer, which gives no place
   address: Text = "",

@@ -17,6 +17,8 @@ pub fn TypedPlace.place(self) -> Place? {
   Place { country, town: label_of(@town), town_key: names.key_of(@town) }
 }
 
+pub fn Place.typed(self) -> TypedPlace { TypedPlace { country: @country.name, town: @town } }
+
 pub fn Place.has_town(self) -> Bool { not @town_key.is_empty() }
 
 pub fn Place.label(self) -> Text {

@@ -5,7 +5,10 @@ import ./place { Place }
 // Gives each business's place, by its position.
 pub fn places(chain: Chain) -> List<Place?> {
   said = said_of_each(chain)
-  chain.positions().map(i => chain.businesses[i].own_place else agreed(said[i]))
+  chain.positions().map(i => {
+    business = chain.businesses[i]
+    business.set_place else business.own_place else agreed(said[i])
+  })
 }
 
 // The places that customers have given for each business.

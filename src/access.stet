@@ -2,6 +2,7 @@
 import calls
 import server/backend { Staff, User }
 import server/private_rows { Private }
+import ../share/place { TypedPlace }
 import ./state { Entry, Reply, State }
 
 // The brand sees the whole chain. Only a request from its staff has a `Staff` to pass.
@@ -30,6 +31,11 @@ pub fn duplicates(staff: Staff, db: State, kept_id: Str) -> List<(Text, Entry)> 
 
 pub fn reply(staff: Staff, db: State, id: Str) -> Reply? {
   for_brand(staff, try db.replies.get(id))
+}
+
+// This is blank if the brand has set none.
+pub fn set_place(staff: Staff, db: State, id: Str) -> TypedPlace {
+  for_brand(staff, db.set_places.get(id) else return TypedPlace {}).place
 }
 
 pub data OwnBusiness { id: Text, entry: Entry, reply: Reply? }

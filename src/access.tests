@@ -3,7 +3,7 @@ import server/access_test { Customer }
 import server/scenarios
 import ./account { joined, signed_in }
 import ./forms
-import ./helpers { answering_call, brand_with, buying, id_of, origin, submit }
+import ./helpers { answering_call, brand_with, buying, id_of, origin, placing_call, submit }
 import ./main { play }
 import ./on_behalf
 import ./people { invited }
@@ -33,7 +33,7 @@ test "a contact who is disabled loses their form, until they're enabled" with sc
 const only_for_the_brand = """
   /_calls/people/* /_calls/brand/* /_calls/factories/* /_calls/mapping/* /_calls/reminders/*
   /_calls/on_behalf/* /_calls/duplicates/* /_calls/contacts/* /_calls/holds/*
-  /_calls/separations/*
+  /_calls/separations/* /_calls/placing/*
   """
 
 // List what a lower role may use after `except`, so that a route that's added later is refused too.
@@ -56,6 +56,7 @@ fn set_up_users(name: Str) -> Customer {
 
   // The managers who are about to leave have worked on this user's chain.
   _ = leaver.send(Server.on_behalf.answer(weaver, Edit.of(none, some(origin("weaver-{name}")))))
+  _ = leaver.send(placing_call(weaver, "Erode, India"))
   for manager in [leaver, demoted] { _ = manager.send(Server.on_behalf.form(weaver)) }
   Customer {
     people: [user],

@@ -7,6 +7,7 @@ import ./access
 import ./duplicates
 import ./form_mail
 import ./loops
+import ./placing
 import ./separations
 import ./state { Entry, State }
 
@@ -58,6 +59,7 @@ export mutation change(
   former_id = listed_id else tx.new_id()
   db.entries.insert(former_id, Private(former_id, entry))
   db.duplicates.insert(former_id, id)
+  placing.swap_contacts(edit db, former_id, leaving: "{entry.address}", arriving: "{address}")
   prove every other: Text {
     every known: Text {
       if is_lower_case and (old db).is_at(other, known) {

@@ -3,13 +3,14 @@ import calls { Edit, ExportCall, Seen }
 import email { Email }
 import server/scenarios { TestClient }
 import ../share/answer { Answer, Material, Source }
-import ../share/place { typed_place }
+import ../share/place { typed_place, TypedPlace }
 import ./account { joined, signed_in }
 import ./brand
 import ./duplicates
 import ./factories
 import ./forms
 import ./mapping
+import ./placing
 
 pub fn address_of(name: Str) -> Email {
   Email.read("{name}@example.com") else panic("that's an address")
@@ -56,6 +57,11 @@ pub fn id_of(staff: TestClient, name: Str) -> Text {
 // `name` is the duplicate's short name.
 pub fn separating(id: Str, name: Str) -> ExportCall<()> {
   Server.duplicates.separate(id, Seen.of(Text("{address_of(name)}")))
+}
+
+// The call that the brand's page would make for a business that has no setting yet.
+pub fn placing_call(id: Str, place: Str) -> ExportCall<TypedPlace> {
+  Server.placing.set(id, Edit.of(TypedPlace {}, typed_place(place)))
 }
 
 pub fn saved_answer(contact: TestClient) -> Answer? {

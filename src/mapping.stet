@@ -67,6 +67,7 @@ fn described(staff: Staff, db: State, traced: Traced, positions: Map<Text, Size>
   Business {
     id,
     name: label_of(reply?.answer.name else given_name),
+    set_place: access.set_place(staff, db, id).place(),
     own_place: own?.place.place(),
     location: label_of(own?.location else ""),
     address: "{entry.address}",

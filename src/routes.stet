@@ -13,6 +13,7 @@ import ./holds
 import ./mapping
 import ./on_behalf
 import ./people
+import ./placing
 import ./reminders
 import ./reset
 import ./separations
@@ -36,6 +37,7 @@ pub fn add(edit router: backend.Router) {
   mapping.add_routes(edit router)
   on_behalf.add_routes(edit router)
   people.add_routes(edit router)
+  placing.add_routes(edit router)
   reminders.add_routes(edit router)
   reset.add_routes(edit router)
   separations.add_routes(edit router)

@@ -8,6 +8,7 @@ import server/store
 import ../share/answer { Answer, Material }
 import ../share/names
 import ../share/names { BusinessName }
+import ../share/place { TypedPlace }
 import ./loops
 import ./roles { Role }
 
@@ -36,6 +37,9 @@ pub EntryIndexes is store.Indexes<Text, Private<Entry>> {
 // A business's latest answer. `ever_named` has the addresses in its earlier answers too.
 pub data Reply { answer: Answer, author_id: Text, saved_at: Moment, ever_named: List<Email> }
 
+// Where the brand says that a business is.
+pub data Setting { place: TypedPlace }
+
 // What has become of an address's form. One that's held isn't mailed, and doesn't open.
 pub type Mailing = held | sent(latest_letter_id: Text)
 
@@ -49,7 +53,7 @@ pub DuplicateIndexes is store.Indexes<Text, Text> {
   fn add_keys(edit self, _duplicate_id: Text, kept_id: Text) { @kept.add(kept_id) }
 }
 
-// A private row's key and its owner are both the id of the business that it's about.
+// An entry's or a reply's key and its owner are both the id of the business that it's about.
 pub type State {
   pub brand_name: BusinessName? = none,
   pub people: store.Table<Text, Person> = store.Table(),  // by account id
@@ -83,6 +87,12 @@ pub type State {
 
   // How many addresses the chain's suppliers named at each moment, for the last day or so.
   pub namings: store.Table<Moment, Int> = store.Table(),
+
+  // By the business's id. A duplicate's waits for a separation.
+  pub set_places: store.Table<Text, Private<Setting>> = store.Table(),
+
+  // What had been set for a duplicate, by its address, while that's the kept business's contact.
+  pub set_aside_places: store.Table<Text, Private<Setting>> = store.Table(),
 }
 
 pub spec fn State.entry_of(self, id: Str) -> Entry? { inside(try @entries.row(id)) }
@@ -211,6 +221,8 @@ pub State is saved_state.Stored {
       mailings,
       failed_mail,
       namings: _,
+      set_places,
+      set_aside_places,
     } = after
 
     is_brand = is_by_brand(tx)
@@ -243,6 +255,11 @@ pub State is saved_state.Stored {
     kept_directory =
       tx.keeps_rule("only the brand edits its directory", is_brand or only_adds_sources)
     proved require kept_directory
+
+    sets_no_place = set_places.all_changes(before.set_places, (_, _, _) => false)
+      and set_aside_places.all_changes(before.set_aside_places, (_, _, _) => false)
+    kept_places = tx.keeps_rule("only the brand sets a business's place", is_brand or sets_no_place)
+    proved require kept_places
 
     // Otherwise a supplier could lift a hold, or have an address mailed again.
     only_new_addresses =

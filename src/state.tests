@@ -73,6 +73,17 @@ test "only the brand edits its directory" {
     == is_brand
 }
 
+test "only the brand sets a business's place" {
+  (user_id, row) = (
+    each("mia", "ann", "bo"),
+    Private("the brand", Setting { place: TypedPlace { country: "peru" } }),
+  )
+  is_brand = user_id == "mia"
+  expect is_allowed(user_id, current => current.set_places.put("bo", row)) == is_brand
+  expect is_allowed(user_id, current => current.set_aside_places.put("bo@example.com", row))
+    == is_brand
+}
+
 // Mails new addresses, and adds `counted` to the 200 that have been named today.
 fn mail_new(edit current: State, count: Int, counted: Int) {
   for i in 0..count { current.mailings.put("new-{i}@example.com", :sent("1")) }

@@ -1,6 +1,11 @@
 // Where one business is, and who said so.
+import calls
+import editing { Draft }
+import widgets/dialog
 import ../../share/chain { Business, Chain }
-import ../../share/place { Place }
+import ../../share/place { Place, TypedPlace }
+import ../../src/placing
+import ./place_fields { PlaceFields }
 import ./wording { BusinessLink, by_name }
 
 // `place` is the one that counts.
@@ -13,6 +18,9 @@ pub view PlaceSection(chain: Chain, position: Int, place: Place?) {
     <h2>"Where it is"</h2>
     <p>{verdict(@business, place, is_said: not @customers.is_empty())}</p>
     <ul class="list">
+      if @business.set_place is some(set) {
+        <li><div>{set.label()}<small>"Set by your brand"</small></div></li>
+      }
       if @business.own_place is some(own) {
         <li><div>{own.label()}<small>"Its own answer"</small></div></li>
       } else if not @business.location.is_empty() {
@@ -31,7 +39,51 @@ pub view PlaceSection(chain: Chain, position: Int, place: Place?) {
         </li>
       }
     </ul>
+    <SettingButtons business={@business}/>
   </section>
+}
+
+view SettingButtons(business: Business) {
+  var is_setting = false
+  live setting = business.set_place?.typed() else TypedPlace {}
+  live decision = calls.deciding_on(@setting)
+
+  <div class="row">
+    <button on.click={@is_setting = true}>"Set its place…"</button>
+    if business.set_place is not none {
+      <button class="ghost" on.click={await Server.placing.clear(business.id, @decision.seen)}>
+        "Clear the setting"
+      </button>
+    }
+  </div>
+  if @is_setting {
+    <SettingDialog business={business} setting={@setting} on.close={@is_setting = false}/>
+  }
+}
+
+view SettingDialog(business: Business, setting: TypedPlace, on.close) {
+  var draft = Draft.of(setting)
+
+  <dialog.Dialog aria-label="Set its place" on.close={on.close()}>
+    <h2>"Where is {business.name}?"</h2>
+    <p class="muted">
+      "This counts before anything in the answers. Nobody is mailed, and no supplier sees it."
+    </p>
+    <form
+      edits={edit @draft}
+      key={business.id}
+      on.submit={
+        await Server.placing.set(business.id, form)
+        on.close()
+      }
+    >
+      <PlaceFields place={edit @draft}/>
+      <footer>
+        <button type="button" on.click={on.close()}>"Cancel"</button>
+        <button class="primary">"Set the place"</button>
+      </footer>
+    </form>
+  </dialog.Dialog>
 }
 
 // A customer may name one business for several materials, or by several addresses.
@@ -48,7 +100,9 @@ fn verdict(business: Business, place: Place?, is_said: Bool) -> Text {
       "It has no place yet."
     }
 
-  basis = if business.own_place is not none {
+  basis = if business.set_place is not none {
+    "your brand has set"
+  } else if business.own_place is not none {
     "its own answer says"
   } else if known.has_town() {
     "its customers say"
