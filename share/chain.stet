@@ -55,27 +55,27 @@ pub fn is_in_supply_order(businesses: [Business]) -> Bool {
 // ## What the brief says
 
 // A business stops only when it closes, or every listed source of one of its materials has stopped.
-pub spec fn Chain.stops(self, closed: Int, position: Int) -> Bool {
+pub spec fn Chain.stops(self, closed: [Int], position: Int) -> Bool {
   require 0 <= position < @businesses.size
   decreases position
 
-  position == closed or any material in @businesses[position].materials {
+  closed.has(position) or any material in @businesses[position].materials {
     every source in material.sources { @stops(closed, source.position) }
   }
 }
 
-// Whether some route leads from `supplier` to this business, alternatives or not.
-pub spec fn Chain.draws_on(self, supplier: Int, position: Int) -> Bool {
+// Whether some route leads from one of `suppliers` to this business, alternatives or not.
+pub spec fn Chain.draws_on(self, suppliers: [Int], position: Int) -> Bool {
   require 0 <= position < @businesses.size
   decreases position
 
-  position == supplier or any material in @businesses[position].materials {
-    any source in material.sources { @draws_on(supplier, source.position) }
+  suppliers.has(position) or any material in @businesses[position].materials {
+    any source in material.sources { @draws_on(suppliers, source.position) }
   }
 }
 
-// A closure never raises a false alarm at a business that gets nothing from the one that closed.
-pub proof fn only_those_downstream_stop(chain: Chain, closed: Int, position: Int) {
+// A closure never raises a false alarm at a business that gets nothing from those that closed.
+pub proof fn only_those_downstream_stop(chain: Chain, closed: [Int], position: Int) {
   require 0 <= position < chain.businesses.size
   claim if chain.stops(closed, position) { chain.draws_on(closed, position) }
   decreases position
@@ -87,17 +87,30 @@ pub proof fn only_those_downstream_stop(chain: Chain, closed: Int, position: Int
   }
 }
 
+pub proof fn closing_more_saves_nobody(chain: Chain, fewer: [Int], more: [Int], position: Int) {
+  require 0 <= position < chain.businesses.size
+  require every closed in fewer { more.has(closed) }
+  claim if chain.stops(fewer, position) { chain.stops(more, position) }
+  decreases position
+
+  prove every earlier in 0..position {
+    if chain.stops(fewer, earlier) { chain.stops(more, earlier) }
+  } by {
+    closing_more_saves_nobody(chain, fewer, more, earlier)
+  }
+}
+
 // ## Working it out
 
-// Says for each business whether it would stop if the one at `closed` did.
-pub fn Chain.stopped_by(self, closed: Int) -> List<Bool> {
+// Says for each business whether it would stop if those at `closed` did.
+pub fn Chain.stopped_by(self, closed: [Int]) -> List<Bool> {
   claim result.size == @businesses.size
   claim every i in 0..result.size { result[i] == @stops(closed, i) }
 
   var is_stopped = List<Bool>()
   for i, business in @businesses {
     is_stopped.push(
-      i == closed or business.materials.any(material => material.is_cut_off(is_stopped))
+      closed.has(i) or business.materials.any(material => material.is_cut_off(is_stopped))
     )
   }
 
@@ -108,15 +121,15 @@ pub fn Material.is_cut_off(self, is_stopped: [Bool]) -> Bool {
   @sources.all(source => is_stopped[source.position])
 }
 
-// Says for each business whether it's `supplier` or lies downstream of it.
-pub fn Chain.reached_from(self, supplier: Int) -> List<Bool> {
+// Says for each business whether it's one of `suppliers` or lies downstream of one.
+pub fn Chain.reached_from(self, suppliers: [Int]) -> List<Bool> {
   claim result.size == @businesses.size
-  claim every i in 0..result.size { result[i] == @draws_on(supplier, i) }
+  claim every i in 0..result.size { result[i] == @draws_on(suppliers, i) }
 
   var is_reached = List<Bool>()
   for i, business in @businesses {
     is_reached.push(
-      i == supplier or business.materials.any(material => material.has_any(is_reached))
+      suppliers.has(i) or business.materials.any(material => material.has_any(is_reached))
     )
   }
 
@@ -128,12 +141,12 @@ pub fn Material.has_any(self, is_marked: [Bool]) -> Bool {
 }
 
 // The positions of the other factories that would stop.
-pub fn Chain.factories_stopped_by(self, closed: Int) -> List<Int> {
+pub fn Chain.factories_stopped_by(self, closed: [Int]) -> List<Int> {
   claim result == @other_factories(closed).filter(i => @stops(closed, i))
 
   // The brand is never left thinking that a factory is safe from a closure that would stop it.
   claim every i in 0..@businesses.size {
-    if i != closed and @businesses[i].is_factory and @stops(closed, i) { result.has(i) }
+    if not closed.has(i) and @businesses[i].is_factory and @stops(closed, i) { result.has(i) }
   }
 
   is_stopped = @stopped_by(closed)
@@ -141,18 +154,18 @@ pub fn Chain.factories_stopped_by(self, closed: Int) -> List<Int> {
 }
 
 // The positions of the other factories that lie downstream.
-pub fn Chain.factories_downstream_of(self, supplier: Int) -> List<Int> {
-  claim result == @other_factories(supplier).filter(i => @draws_on(supplier, i))
+pub fn Chain.factories_downstream_of(self, suppliers: [Int]) -> List<Int> {
+  claim result == @other_factories(suppliers).filter(i => @draws_on(suppliers, i))
 
-  is_reached = @reached_from(supplier)
-  @other_factories(supplier).filter(i => is_reached[i])
+  is_reached = @reached_from(suppliers)
+  @other_factories(suppliers).filter(i => is_reached[i])
 }
 
-fn Chain.other_factories(self, position: Int) -> List<Int> {
+fn Chain.other_factories(self, these: [Int]) -> List<Int> {
   claim result
-    == range_list(0, @businesses.size).filter(i => i != position and @businesses[i].is_factory)
+    == range_list(0, @businesses.size).filter(i => not these.has(i) and @businesses[i].is_factory)
 
-  @positions().filter(i => i != position and @businesses[i].is_factory)
+  @positions().filter(i => not these.has(i) and @businesses[i].is_factory)
 }
 
 // ## Finding one's way about

@@ -30,14 +30,24 @@ pub fn diamond() -> Chain {
 }
 
 test "a factory stops when all the sources of one material do" {
-  expect diamond().factories_stopped_by(0) == [4, 6]
-  expect diamond().factories_stopped_by(1) == [6]
-  expect diamond().factories_stopped_by(2).is_empty()
+  expect diamond().factories_stopped_by([0]) == [4, 6]
+  expect diamond().factories_stopped_by([1]) == [6]
+  expect diamond().factories_stopped_by([2]).is_empty()
+}
+
+test "closing several stops a factory that none of them would stop alone" {
+  expect diamond().factories_stopped_by([2, 3]) == [4, 6]
+  expect diamond().factories_stopped_by([2, 1]) == [5, 6]
+  expect diamond().factories_stopped_by([]).is_empty()
+}
+
+test "a factory that closes isn't also counted as stopping" {
+  expect diamond().factories_stopped_by([0, 4]) == [6]
 }
 
 test "a factory downstream counts once, with or without an alternative" {
-  expect diamond().factories_downstream_of(0) == [4, 5, 6]
-  expect diamond().factories_downstream_of(2) == [4, 5]
+  expect diamond().factories_downstream_of([0]) == [4, 5, 6]
+  expect diamond().factories_downstream_of([2]) == [4, 5]
 }
 
 test "a factory that supplies another doesn't count itself" {
@@ -45,8 +55,8 @@ test "a factory that supplies another doesn't count itself" {
     businesses: [business("knitter", is_factory: true), business("sewer", [[0]], is_factory: true)],
   }
 
-  expect chain.factories_stopped_by(0) == [1] and chain.factories_downstream_of(0) == [1]
-  expect chain.factories_stopped_by(1).is_empty()
+  expect chain.factories_stopped_by([0]) == [1] and chain.factories_downstream_of([0]) == [1]
+  expect chain.factories_stopped_by([1]).is_empty()
 }
 
 test "a source has to come before its customer" {

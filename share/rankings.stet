@@ -10,11 +10,12 @@ pub fn risks(chain: Chain) -> List<Ranked> {
   claim has_most_first(result)
   claim lists_businesses_once(chain, result)
   claim every risk in result {
-    risk.factories == chain.factories_stopped_by(risk.position) and risk.factories.size > 0
+    risk.factories == chain.factories_stopped_by([risk.position]) and risk.factories.size > 0
   }
 
   claim every closed in 0..chain.businesses.size {
-    chain.factories_stopped_by(closed).is_empty() or any risk in result { risk.position == closed }
+    chain.factories_stopped_by([closed]).is_empty()
+      or any risk in result { risk.position == closed }
   }
 
   tiers = chain.tiers()
@@ -22,10 +23,11 @@ pub fn risks(chain: Chain) -> List<Ranked> {
   for position in 0..chain.businesses.size {
     // The proof is found without this, but only by a long search.
     invariant every closed in 0..position {
-      chain.factories_stopped_by(closed).is_empty() or any risk in found { risk.position == closed }
+      chain.factories_stopped_by([closed]).is_empty()
+        or any risk in found { risk.position == closed }
     }
 
-    factories = chain.factories_stopped_by(position)
+    factories = chain.factories_stopped_by([position])
     if not factories.is_empty() { found.push(Ranked { position, factories }) }
   }
 
@@ -41,7 +43,7 @@ pub fn unanswered(chain: Chain) -> List<Ranked> {
   claim has_most_first(result)
   claim lists_businesses_once(chain, result)
   claim every waiting in result {
-    waiting.factories == chain.factories_downstream_of(waiting.position)
+    waiting.factories == chain.factories_downstream_of([waiting.position])
   }
 
   claim every position in 0..chain.businesses.size {
@@ -60,7 +62,7 @@ pub fn unanswered(chain: Chain) -> List<Ranked> {
   var found = List<Ranked>()
   for position, business in chain.businesses {
     if business.answered_at is none {
-      found.push(Ranked { position, factories: chain.factories_downstream_of(position) })
+      found.push(Ranked { position, factories: chain.factories_downstream_of([position]) })
     }
   }
 

@@ -107,7 +107,7 @@ test "two suppliers that name a new mill at once give it one form and one mail" 
       expect replies.all(reply => reply.status() == 200)
     })
 
-    expect admin.send(Server.mapping.whole_chain()).factories_stopped_by(0) == [1, 2]
+    expect admin.send(Server.mapping.whole_chain()).factories_stopped_by([0]) == [1, 2]
     expect letters_to("mill", since).size == 1
   })
 }

@@ -49,9 +49,9 @@ spec fn has_listed_sources(
 
 // So the brand is never left thinking that a business has a source to fall back on when its answer
 // lists none that's still running, and is never told that it has none when it has.
-pub proof fn stops_as_the_answers_say(db: State, chain: Chain, closed: Int, position: Size) {
+pub proof fn stops_as_the_answers_say(db: State, chain: Chain, closed: [Int], position: Size) {
   require is_joined_from(db, chain.businesses)
-  require position < chain.businesses.size and position != closed
+  require position < chain.businesses.size and not closed.has(position)
 
   spec listed = db.materials_of(chain.businesses[position].id)
   claim if chain.stops(closed, position) {
@@ -68,7 +68,7 @@ pub proof fn stops_as_the_answers_say(db: State, chain: Chain, closed: Int, posi
 spec fn is_shown(
   db: State,
   chain: Chain,
-  closed: Int,
+  closed: [Int],
   source: answer.Source,
   stopped: Bool,
 ) -> Bool {

@@ -54,7 +54,7 @@ view Profile(chain: Chain, position: Int) {
     </hgroup>
     <BusinessActions chain={chain} business={@business}/>
   </header>
-  <p class="alert" class.danger={not chain.factories_stopped_by(position).is_empty()}>
+  <p class="alert" class.danger={not chain.factories_stopped_by([position]).is_empty()}>
     <span>
       "{headline(chain, position)} " <a href="/map?closed={@business.id}">"Show on the map"</a>
     </span>
@@ -141,7 +141,7 @@ view Customers(chain: Chain, position: Int) {
 
 view Threats(chain: Chain, position: Int, places: List<Place?>) {
   live upstream = chain.upstream_of(position).filter(it => it != position)
-  live threats = by_name(chain, @upstream.filter(it => chain.stopped_by(it)[position]))
+  live threats = by_name(chain, @upstream.filter(it => chain.stopped_by([it])[position]))
 
   <section>
     <h2>"Whose closure would stop it"</h2>

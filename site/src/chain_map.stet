@@ -56,7 +56,7 @@ fn positions_to_show(chain: Chain, closure: Closure, focus: Str) -> List<Int> {
 pub fn headline(chain: Chain, closed: Int?) -> Text {
   position = closed else return "So far, no single supplier could stop a factory."
   business = chain.businesses[position]
-  (stopped, total) = (chain.factories_stopped_by(position).size, chain.factories().size)
+  (stopped, total) = (chain.factories_stopped_by([position]).size, chain.factories().size)
   outcome: Text = if business.is_factory {
     if stopped == 0 {
       "no other factory"
@@ -94,9 +94,9 @@ view FocusChoice(chain: Chain, edit focus: Text) {
 }
 
 view Consequences(chain: Chain, closed: Int, closure: Closure) {
-  live stopped = by_name(chain, chain.factories_stopped_by(closed))
+  live stopped = by_name(chain, chain.factories_stopped_by([closed]))
   live spared =
-    by_name(chain, chain.factories_downstream_of(closed).filter(it => not closure.is_stopped[it]))
+    by_name(chain, chain.factories_downstream_of([closed]).filter(it => not closure.is_stopped[it]))
 
   if not @stopped.is_empty() {
     <h2>"Would stop"</h2>

@@ -12,7 +12,7 @@ pub table Effect | label: Str {
 pub data Closure { closed: Int?, is_stopped: List<Bool>, effects: List<Effect> }
 
 pub fn closure_of(chain: Chain, closed: Int?) -> Closure {
-  is_stopped = chain.stopped_by(closed else -1)
+  is_stopped = chain.stopped_by([closed else -1])
   effects = chain.positions().map(position => {
     if closed == position { return Effect.closed }
     if is_stopped[position] { return :stopped }
