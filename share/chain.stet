@@ -206,5 +206,9 @@ pub fn Chain.position_of(self, id: Str) -> Int? { @businesses.find_where(it => i
 
 pub fn Chain.factories(self) -> List<Int> { @positions().filter(i => @businesses[i].is_factory) }
 
+pub fn Chain.factories_among(self, positions: [Int]) -> List<Int> {
+  positions.filter(i => @businesses[i].is_factory)
+}
+
 // The same business may be listed under two addresses, and it's no alternative to itself.
 pub fn Material.source_count(self) -> Int { Set.of(@sources.map(source => source.position)).size }

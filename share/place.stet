@@ -21,6 +21,16 @@ pub fn Place.typed(self) -> TypedPlace { TypedPlace { country: @country.name, to
 
 pub fn Place.has_town(self) -> Bool { not @town_key.is_empty() }
 
+// A place with only a country is in that country, and in none of its towns.
+pub fn Place.contains(self, other: Place) -> Bool {
+  @country == other.country and (not @has_town() or @town_key == other.town_key)
+}
+
+// The town without its country, or else the country.
+pub fn Place.name(self) -> Text {
+  if @has_town() { @town } else { @country.label }
+}
+
 pub fn Place.label(self) -> Text {
   if @has_town() { "{@town}, {@country.label}" } else { @country.label }
 }

@@ -1,5 +1,9 @@
 // Where each business in the chain is, going by all that has been said of it.
+import unicode
+import extra/text_order
 import ./chain { Chain }
+import ./countries { Country }
+import ./names { Label }
 import ./place { Place }
 
 // Gives each business's place, by its position.
@@ -30,4 +34,42 @@ fn agreed(said: [Place]) -> Place? {
   town = said.first_where(it => it.has_town()) else return Place { country }
   if said.any(it => it.has_town() and it.town_key != town.town_key) { return Place { country } }
   town
+}
+
+// ## Towns and countries
+
+// A town or a country, and the positions of the businesses in it.
+pub data Area { place: Place, members: List<Int> }
+
+// Every town and every country that has a business in it, in alphabetical order.
+pub fn areas(chain: Chain) -> List<Area> {
+  found = places(chain)
+  var keys = Set<(Country, Text)>()
+  for place in found.filter_map(it => it) {
+    _ = keys.add((place.country, ""))
+    _ = keys.add((place.country, place.town_key))
+  }
+
+  keys.into_list()
+    .map(((country, town_key)) => area_of(Place { country, town_key }, found))
+    .sorted_by(area => {
+      (text_order.sort_key(area.place.name()), text_order.sort_key(area.place.country.label))
+    })
+}
+
+fn area_of(unnamed: Place, found: [Place?]) -> Area {
+  members = List
+    .filled_by(found.size, i => i)
+    .filter(i => found[i] is some(place) and unnamed.contains(place))
+  if not unnamed.has_town() { return Area { place: unnamed, members } }
+  town = best_spelling(members.filter_map(i => found[i]?.town))
+  Area { place: Place { ..unnamed, town }, members }
+}
+
+// The commonest that isn't all capitals or all small letters, if there is one.
+fn best_spelling(spellings: [Label]) -> Label {
+  Set.of(spellings).into_list().min_by(spelling => {
+    is_one_case = spelling == unicode.upper(spelling) or spelling == unicode.lower(spelling)
+    (is_one_case, -spellings.count(it => it == spelling), spelling[..])
+  }) else panic("a town has a business in it")
 }

@@ -65,6 +65,7 @@ fieldset[name=code] { display: contents }
 .alert.held > button { flex: none }
 .map { display: grid; grid-template-columns: minmax(0, 1fr) 17rem; gap: 1.5rem; align-items: start }
 .map select { width: auto; max-width: 100% }
+.closure-picker { display: grid; grid-template-columns: auto minmax(0, 1fr); gap: .75rem; align-items: center }
 .map aside { --gap: .5rem }
 .map aside h2 { font-size: 1.0625rem }
 .map aside h2:not(:first-child) { margin-top: .75rem }

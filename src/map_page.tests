@@ -19,11 +19,11 @@ pub fn brand_with_hidden_mill() -> TestClient {
   admin
 }
 
-fn boxes(tab: BrowserTab, class: Str) -> List<Text> {
+pub fn boxes(tab: BrowserTab, class: Str) -> List<Text> {
   tab.texts(css(".business.{class} .name")).sorted()
 }
 
-fn findings(tab: BrowserTab, list: Str) -> List<Text> { tab.texts(css(".{list} li")) }
+pub fn findings(tab: BrowserTab, list: Str) -> List<Text> { tab.texts(css(".{list} li")) }
 
 test "the map opens on the mill that separate factories depend on" {
   play(() => {

@@ -10,6 +10,7 @@ import ../../src/mapping
 import ../../src/separations
 import ./business_actions { BusinessActions }
 import ./chain_map { headline }
+import ./closure { closable_business, closure_of }
 import ./layout { Shell }
 import ./place_section { PlaceSection }
 import ./separations_list { SeparationsList }
@@ -36,6 +37,7 @@ view BusinessScreen(id: Text) at "/businesses/{id}" in Shell {
 
 view Profile(chain: Chain, position: Int) {
   live business = chain.businesses[position]
+  live closure = closure_of(chain, [closable_business(chain, position)])
   live places = whereabouts.places(chain)
   live place = place_text(@business, @places[position])
 
@@ -56,7 +58,7 @@ view Profile(chain: Chain, position: Int) {
   </header>
   <p class="alert" class.danger={not chain.factories_stopped_by([position]).is_empty()}>
     <span>
-      "{headline(chain, position)} " <a href="/map?closed={@business.id}">"Show on the map"</a>
+      "{headline(chain, @closure)} " <a href="/map?closed={@business.id}">"Show on the map"</a>
     </span>
   </p>
   <div class="columns">

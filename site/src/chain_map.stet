@@ -1,79 +1,131 @@
-// The diagram, under a sentence that says what one closure would do, and beside the details.
+// The diagram, under a sentence that says what a closure would do, and beside the details.
 import ../../share/chain { Business, Chain }
 import ../../share/rankings { Ranked }
-import ./closure { Closure, closure_of }
+import ./closure {
+  closable_business, closables, Closure, closure_of, kept_id, nothing_id, read_link,
+}
+import ./closure_picker { ClosurePicker }
 import ./diagram { Diagram }
 import ./wording { by_name, factory_count }
 
-// `closed_id` is the business that's supposed to close, and starts as the worst one. `focus`
-// narrows the diagram, and is "stopped" or a factory's id. `children` are the header's buttons.
+// `closed_ids` stand for the businesses and places that are supposed to close, and with none it's
+// the worst business. `focus` narrows the diagram, and is "stopped" or a factory's id. `children`
+// are the header's buttons.
 pub view ChainMap(
   chain: Chain,
-  edit closed_id: Text,
+  edit closed_ids: List<Text>,
   edit focus: Text,
   is_example: Bool = false,
   children: view(),
 ) {
   live risks = rankings.risks(chain)
-  live closed = chain.position_of(@closed_id) else @risks.first()?.position
-  live closure = closure_of(chain, @closed)
-  live shown = positions_to_show(chain, @closure, @focus)
+  live offered = closables(chain)
+  live linked = read_link(chain, @offered, @closed_ids)
+  live is_default = @linked.chosen.is_empty() and not @closed_ids.has(nothing_id)
+  live worst = @risks[..min(@risks.size, 1)].map(risk => closable_business(chain, risk.position))
+  live closure = closure_of(chain, if @is_default { @worst } else { @linked.chosen })
+  live only_business = @closure.only_business(chain)
+  live kept_focus = kept_id(chain, @focus)
+  live shown = positions_to_show(chain, @closure, @kept_focus)
 
+  if @linked.ignored > 0 {
+    <p class="alert warning ignored">
+      "This link closes {@linked.ignored.with_noun("business or place that has", "businesses or places that have")} left your chain, which the map ignores."
+      if @is_default and not @worst.is_empty() { " It shows the worst single closure instead." }
+    </p>
+  }
+  if @kept_focus is not ("" | "stopped") and chain.position_of(@kept_focus) is none {
+    <p class="alert warning ignored">
+      "This link narrows the map to a factory that has left your chain, which the map ignores."
+    </p>
+  }
   <header>
     <hgroup>
-      <h1>{headline(chain, @closed)}</h1>
+      <h1>
+        if @is_default and @worst.is_empty() {
+          "So far, no single supplier could stop a factory."
+        } else {
+          {headline(chain, @closure)}
+        }
+      </h1>
       <p>{coverage(chain)}</p>
     </hgroup>
     children()
   </header>
   <div class="map">
     <div class="stack">
+      <ClosurePicker
+        offered={@offered}
+        chosen={@closure.chosen}
+        on.change={@closed_ids = if value.is_empty() { [nothing_id] } else { value }}
+      />
       <div class="row">
-        <FocusChoice chain={chain} focus={edit @focus}/>
+        <FocusChoice chain={chain} focus={@kept_focus} on.change={@focus = value}/>
         <p class="muted">"Press any business to see what its closure would do."</p>
-        if not is_example and @closed is some(position) {
-          business = chain.businesses[position]
+        if not is_example and @only_business is some(business) {
           <a class="end" href="/businesses/{business.id}">"About {business.name}"</a>
         }
       </div>
-      <Diagram chain={chain} shown={@shown} closure={@closure} on.choose={@closed_id = value}/>
+      <Diagram chain={chain} shown={@shown} closure={@closure} on.choose={@closed_ids = [value]}/>
     </div>
     <aside class="stack" aria-label="Findings">
-      <WorstClosures chain={chain} risks={@risks} closed={@closed} on.choose={@closed_id = value}/>
-      if @closed is some(position) {
-        <Consequences chain={chain} closed={position} closure={@closure}/>
-      }
+      <WorstClosures
+        chain={chain}
+        risks={@risks}
+        closed_id={@only_business?.id}
+        on.choose={@closed_ids = [value]}
+      />
+      <Consequences chain={chain} closure={@closure}/>
     </aside>
   </div>
 }
 
 fn positions_to_show(chain: Chain, closure: Closure, focus: Str) -> List<Int> {
   if chain.position_of(focus) is some(factory) { return chain.upstream_of(factory) }
-  is_narrowed = focus == "stopped" and closure.closed is not none
+  is_narrowed = focus == "stopped" and not closure.closed.is_empty()
   chain.positions().filter(position => closure.is_stopped[position] or not is_narrowed)
 }
 
-pub fn headline(chain: Chain, closed: Int?) -> Text {
-  position = closed else return "So far, no single supplier could stop a factory."
-  business = chain.businesses[position]
-  (stopped, total) = (chain.factories_stopped_by([position]).size, chain.factories().size)
-  outcome: Text = if business.is_factory {
-    if stopped == 0 {
-      "no other factory"
-    } else {
-      stopped.with_noun("other factory", "other factories")
-    }
-  } else if stopped == 0 {
-    "no factory"
-  } else if total == 1 {
-    "your factory"
-  } else if stopped == total {
-    "every one of your {total} factories"
+pub fn headline(chain: Chain, closure: Closure) -> Text {
+  if closure.chosen.is_empty() { return "Nothing is closed." }
+  (closed, total) = (chain.factories_among(closure.closed).size, chain.factories().size)
+  stopped = chain.factories_stopped_by(closure.closed).size
+  others: Text = if stopped == 0 {
+    "no other factory"
   } else {
-    "{stopped} of your {total} factories"
+    stopped.with_noun("other factory", "other factories")
   }
 
-  "If {business.name} closed, {outcome} would stop."
+  outcome: Text = if closed == 0 {
+    "{share_of_factories(stopped, total)} would stop"
+  } else if closure.only_business(chain) is not none {
+    "{others} would stop"
+  } else if closed == total {
+    "{share_of_factories(closed, total)} would close"
+  } else {
+    "{share_of_factories(closed, total)} would close, and {others} would stop"
+  }
+
+  "If {listed(closure.chosen.map(it => it.name))} closed, {outcome}."
+}
+
+fn share_of_factories(count: Int, total: Int) -> Text {
+  if count == 0 { return "no factory" }
+  if total == 1 { return "your factory" }
+  if count == total {
+    "every one of your {total} factories"
+  } else {
+    "{count} of your {total} factories"
+  }
+}
+
+fn listed(names: [Text]) -> Text {
+  match names {
+    [only] => only
+    [first, second] => "{first} and {second}"
+    [first, second, third] => "{first}, {second} and {third}"
+    else => "{names[0]}, {names[1]} and {names.size - 2} more"
+  }
 }
 
 fn coverage(chain: Chain) -> Text {
@@ -83,8 +135,8 @@ fn coverage(chain: Chain) -> Text {
   "Answers so far: {answers} of {total}. Those still to come may show more."
 }
 
-view FocusChoice(chain: Chain, edit focus: Text) {
-  <select aria-label="Show" value={edit @focus}>
+view FocusChoice(chain: Chain, focus: Text, on.change: Text) {
+  <select aria-label="Show" value={focus} on.change={on.change(value)}>
     <option value="">"The whole chain"</option>
     <option value="stopped">"Only what would stop"</option>
     for factory in by_name(chain, chain.factories()) {
@@ -93,11 +145,18 @@ view FocusChoice(chain: Chain, edit focus: Text) {
   </select>
 }
 
-view Consequences(chain: Chain, closed: Int, closure: Closure) {
-  live stopped = by_name(chain, chain.factories_stopped_by([closed]))
-  live spared =
-    by_name(chain, chain.factories_downstream_of([closed]).filter(it => not closure.is_stopped[it]))
+view Consequences(chain: Chain, closure: Closure) {
+  live closed = by_name(chain, chain.factories_among(closure.closed))
+  live stopped = by_name(chain, chain.factories_stopped_by(closure.closed))
+  live downstream = chain.factories_downstream_of(closure.closed)
+  live spared = by_name(chain, @downstream.filter(it => not closure.is_stopped[it]))
 
+  if not @closed.is_empty() {
+    <h2>"Would close"</h2>
+    <ul class="list would-close">
+      for factory in @closed { <li><div>{factory.name}</div></li> }
+    </ul>
+  }
   if not @stopped.is_empty() {
     <h2>"Would stop"</h2>
     <ul class="list would-stop">
@@ -136,7 +195,7 @@ fn what_stops(source_count: Int) -> Text {
   }
 }
 
-view WorstClosures(chain: Chain, risks: List<Ranked>, closed: Int?, on.choose: Text) {
+view WorstClosures(chain: Chain, risks: List<Ranked>, closed_id: Text?, on.choose: Text) {
   <h2>"Worst closures"</h2>
   if risks.is_empty() {
     <p class="muted">"A supplier that could stop a factory will be listed here."</p>
@@ -147,7 +206,7 @@ view WorstClosures(chain: Chain, risks: List<Ranked>, closed: Int?, on.choose: T
       <li>
         <button
           class="plain"
-          aria-pressed={closed == risk.position}
+          aria-pressed={closed_id == business.id}
           on.click={on.choose(business.id)}
         >
           <span>{business.name}</span>

@@ -10,7 +10,7 @@ import ./held_forms { HeldNotice }
 import ./layout { Shell }
 import ./lookalikes_screen { LookalikesNotice }
 
-view MapScreen(edit closed: Text = "", edit focus: Text = "") at "/map" in Shell {
+view MapScreen(edit closed: List<Text> = [], edit focus: Text = "") at "/map" in Shell {
   live chain = await Server.mapping.whole_chain()
   live lookalikes = await Server.duplicates.suggestions()
   live brand_name = await Server.brand.name()
@@ -36,20 +36,20 @@ view MapScreen(edit closed: Text = "", edit focus: Text = "") at "/map" in Shell
     <main class="flow map-page">
       <HeldNotice chain={@chain}/>
       <LookalikesNotice suggestions={@lookalikes}/>
-      <ChainMap chain={@chain} closed_id={edit @closed} focus={edit @focus}>
+      <ChainMap chain={@chain} closed_ids={edit @closed} focus={edit @focus}>
         <AddFactoryButton/>
       </ChainMap>
     </main>
   }
 }
 
-view ExampleScreen(edit closed: Text = "", edit focus: Text = "") at "/example" in Shell {
+view ExampleScreen(edit closed: List<Text> = [], edit focus: Text = "") at "/example" in Shell {
   live chain = example_chain()
 
   <title>"An example"</title>
   <main class="flow map-page">
     <p class="alert primary">"This is an example, and its businesses are made up."</p>
-    <ChainMap chain={@chain} closed_id={edit @closed} focus={edit @focus} is_example={true}>
+    <ChainMap chain={@chain} closed_ids={edit @closed} focus={edit @focus} is_example={true}>
       <a class="button" href="/map">"Back to your map"</a>
     </ChainMap>
   </main>
