@@ -1,9 +1,13 @@
 // What the brand reads off its map. Each expected figure was worked out by hand.
+import calls { Edit }
 import test_tabs { BrowserTab, css }
 import server/scenarios { TestClient, becomes_true }
 import ./account { joined, signed_in }
-import ./helpers { answered, brand_with, buying, origin, submit }
+import ./factories
+import ./helpers { address_of, answered, brand_with, buying, origin, submit }
 import ./main { play }
+import ./mapping
+import ./on_behalf
 
 with scenarios, test_tabs
 
@@ -116,6 +120,66 @@ test "the map narrows to one factory's suppliers, or to what would stop" {
     expect tab.texts(css(".business .name")).sorted()
       == ["east", "mill", "needy", "seems-safe", "west"]
     expect tab.count(css(".thread")) == 5
+  })
+}
+
+test "the map narrows to what would close, stop or fall back on another source" {
+  play(() => {
+    tab = brand_with_hidden_mill().open_tab("/map")
+    expect tab.count(css(".business")) == 8
+    tab.type("Show", "Only what would close, stop or use another source")
+    expect tab.texts(css(".business .name")).sorted()
+      == ["east", "mill", "needy", "safe", "seems-safe", "west"]
+    tab.click("east: Stops")
+    expect tab.texts(css(".business .name")).sorted() == ["east", "safe", "seems-safe"]
+  })
+}
+
+// The first six factories have M as their only source, and each other has a mill of its own.
+fn brand_with_factories(count: Int) -> TestClient {
+  admin = brand_with(List.filled_by(count, i => "factory-{i}"))
+  for i, factory in admin.send(Server.mapping.whole_chain()).businesses.sorted_by(it => it.id[..]) {
+    answer = buying(factory.name, [[if i < 6 { "M" } else { "mill-{i}" }]])
+    _ = admin.send(Server.on_behalf.answer(factory.id, Edit.of(none, some(answer))))
+  }
+
+  admin
+}
+
+test "a long chain opens on just what its closure touches, all in sight" {
+  set_time_limit(2m)
+  play(() => {
+    tab = brand_with_factories(40).open_tab("/risks")
+    tab.resize(1440, 900)
+    tab.click("Map")
+    expect boxes(tab, "closed") == ["M"] and tab.count(css(".business")) == 7
+    expect boxes(tab, "stopped") == List.filled_by(6, i => Text("factory-{i}"))
+    for box in tab.bounding_boxes(css(".business")) {
+      expect box.x >= 0.0 and box.x + box.width <= 1440.0
+      expect box.y >= 0.0 and box.y + box.height <= 900.0
+    }
+
+    tab.type("Show", "The whole chain")
+    tab.reload()
+    expect tab.count(css(".business")) == 75
+  })
+}
+
+test "the map opens whole for 30 businesses, or if nothing is closed, and then keeps its view" {
+  set_time_limit(2m)
+  play(() => {
+    admin = brand_with_factories(17)
+    admin.send(Server.factories.add("thirtieth", address_of("thirtieth")))
+    tab = admin.open_tab("/map")
+    expect tab.count(css(".business")) == 30
+    admin.send(Server.factories.add("one more", address_of("one-more")))
+    expect becomes_true(15s, () => tab.count(css(".business")) == 31)
+    tab.reload()
+    expect tab.count(css(".business")) == 7
+
+    empty = admin.open_tab("/map?closed=nothing")
+    empty.press_in("M: No answer yet", "enter")
+    expect boxes(empty, "closed") == ["M"] and empty.count(css(".business")) == 31
   })
 }
 

@@ -8,9 +8,12 @@ import ./closure_picker { ClosurePicker }
 import ./diagram { Diagram }
 import ./wording { by_name, factory_count }
 
+// On a longer chain, what's closed could be far out of sight.
+const most_to_open_whole = 30
+
 // `closed_ids` stand for the businesses and places that are supposed to close, and with none it's
-// the worst business. `focus` narrows the diagram, and is "stopped" or a factory's id. `children`
-// are the header's buttons.
+// the worst business. `focus` says what to draw, and is "all", "affected", "stopped", a factory's
+// id, or empty to leave that to the map. `children` are the header's buttons.
 pub view ChainMap(
   chain: Chain,
   edit closed_ids: List<Text>,
@@ -25,8 +28,21 @@ pub view ChainMap(
   live worst = @risks[..min(@risks.size, 1)].map(risk => closable_business(chain, risk.position))
   live closure = closure_of(chain, if @is_default { @worst } else { @linked.chosen })
   live only_business = @closure.only_business(chain)
-  live kept_focus = kept_id(chain, @focus)
-  live shown = positions_to_show(chain, @closure, @kept_focus)
+
+  // This is settled once, so that the view doesn't change at a press or as answers arrive.
+  var opens_narrowed = chain.businesses.size > most_to_open_whole and not @closure.closed.is_empty()
+  live asked_focus = kept_id(chain, @focus)
+  live is_known_focus =
+    @asked_focus is "all" | "affected" | "stopped" or chain.position_of(@asked_focus) is not none
+  live shown_focus: Text = if @is_known_focus {
+    @asked_focus
+  } else if @opens_narrowed {
+    "affected"
+  } else {
+    "all"
+  }
+
+  live shown = positions_to_show(chain, @closure, @shown_focus)
 
   if @linked.ignored > 0 {
     <p class="alert warning ignored">
@@ -34,7 +50,7 @@ pub view ChainMap(
       if @is_default and not @worst.is_empty() { " It shows the worst single closure instead." }
     </p>
   }
-  if @kept_focus is not ("" | "stopped") and chain.position_of(@kept_focus) is none {
+  if not @is_known_focus and not @focus.is_empty() {
     <p class="alert warning ignored">
       "This link narrows the map to a factory that has left your chain, which the map ignores."
     </p>
@@ -60,7 +76,7 @@ pub view ChainMap(
         on.change={@closed_ids = if value.is_empty() { [nothing_id] } else { value }}
       />
       <div class="row">
-        <FocusChoice chain={chain} focus={@kept_focus} on.change={@focus = value}/>
+        <FocusChoice chain={chain} focus={@shown_focus} on.change={@focus = value}/>
         <p class="muted">"Press any business to see what its closure would do."</p>
         if not is_example and @only_business is some(business) {
           <a class="end" href="/businesses/{business.id}">"About {business.name}"</a>
@@ -82,8 +98,12 @@ pub view ChainMap(
 
 fn positions_to_show(chain: Chain, closure: Closure, focus: Str) -> List<Int> {
   if chain.position_of(focus) is some(factory) { return chain.upstream_of(factory) }
-  is_narrowed = focus == "stopped" and not closure.closed.is_empty()
-  chain.positions().filter(position => closure.is_stopped[position] or not is_narrowed)
+  if closure.closed.is_empty() { return chain.positions() }
+  chain.positions().filter(position => match focus {
+    "affected" => closure.effects[position] is not :untouched
+    "stopped" => closure.is_stopped[position]
+    else => true
+  })
 }
 
 pub fn headline(chain: Chain, closure: Closure) -> Text {
@@ -137,7 +157,8 @@ fn coverage(chain: Chain) -> Text {
 
 view FocusChoice(chain: Chain, focus: Text, on.change: Text) {
   <select aria-label="Show" value={focus} on.change={on.change(value)}>
-    <option value="">"The whole chain"</option>
+    <option value="all">"The whole chain"</option>
+    <option value="affected">"Only what would close, stop or use another source"</option>
     <option value="stopped">"Only what would stop"</option>
     for factory in by_name(chain, chain.factories()) {
       <option value={factory.id}>"Only {factory.name} and its suppliers"</option>
