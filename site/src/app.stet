@@ -14,6 +14,7 @@ import ./form_screen
 import ./lookalikes_screen
 import ./map_screens
 import ./people_screen
+import ./places_screen
 import ./reset_screens
 import ./risks_screen
 import ./welcome { Welcome }

@@ -55,6 +55,7 @@ view BrandNav() {
   <nav>
     <NavLink to="map"><Icon name={icons.waypoints}/>"Map"</NavLink>
     <NavLink to="risks"><Icon name={icons.triangle_alert}/>"Risks"</NavLink>
+    <NavLink to="places"><Icon name={icons.map_pin}/>"Places"</NavLink>
     <NavLink to="chase"><Icon name={icons.mail}/>"To chase"</NavLink>
     <NavLink to="businesses"><Icon name={icons.factory}/>"Businesses"</NavLink>
     <NavLink to="people"><Icon name={icons.users}/>"People"</NavLink>

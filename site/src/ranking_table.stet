@@ -3,6 +3,7 @@ import fields
 import extra/data_table
 import ../../share/chain { Business, Chain }
 import ../../share/rankings { Ranked }
+import ../../share/whereabouts
 import ./reminder { Reminder }
 import ./wording { NameCell }
 
@@ -45,16 +46,18 @@ pub fn rows_of(chain: Chain, ranking: [Ranked]) -> List<Row> {
   rows
 }
 
-// `counted` heads the column of bars, and `offered` the last one.
-pub table Subject | counted: Str                | offered: Str | empty: Str {
-  risks           | "Factories that would stop" | "Map"        | "So far, no supplier could stop a factory."
-  unanswered      | "Factories downstream"      | "Form"       | "No supplier owes you an answer."
+// `listed` heads the first column, `counted` the column of bars, and `offered` the last one.
+pub table Subject | listed: Str | counted: Str                | offered: Str | empty: Str {
+  risks           | "Supplier"  | "Factories that would stop" | "Map"        | "So far, no supplier could stop a factory."
+  unanswered      | "Supplier"  | "Factories downstream"      | "Form"       | "No supplier owes you an answer."
+  unplaced        | "Business"  | "Factories downstream"      | "Place"      | "No business lacks a country or a town."
 }
 
 pub view RankingTable(chain: Chain, ranking: List<Ranked>, subject: Subject) {
   live total = chain.factories().size
+  live places = whereabouts.places(chain)
   live columns = [
-    data_table.column("name", "Supplier", also_shows: ["address"]),
+    data_table.column("name", subject.listed, also_shows: ["address"]),
     data_table.column("rank", "Rank"),
     data_table.column("tier", "Tier"),
     data_table.column("factories", subject.counted, sortable: false, cell_class: "wrap"),
@@ -75,7 +78,13 @@ pub view RankingTable(chain: Chain, ranking: List<Ranked>, subject: Subject) {
         "offer" => if subject is :risks {
           <a href="/map?closed={row.id}" aria-label="Show {row.name} on the map">"Show"</a>
         } else if chain.position_of(row.id) is some(position) {
-          <Reminder business={chain.businesses[position]}/>
+          if subject is :unanswered {
+            <Reminder business={chain.businesses[position]}/>
+          } else if @places[position] is some(place) {
+            "{place.label()}, with no town"
+          } else {
+            "No country"
+          }
         }
         else => "{@table.cell_text(row, field)}"
       }
