@@ -26,6 +26,11 @@ fn loss_of(chain: Chain, area: Area) -> Loss {
   Loss { area, closed: chain.factories_among(area.members), stopped, only_together }
 }
 
+// The areas that would stop a business, apart from those that it's in.
+pub fn threats_to(chain: Chain, areas: [Area], position: Int) -> List<Area> {
+  areas.filter(area => not area.members.has(position) and chain.stopped_by(area.members)[position])
+}
+
 // Every business that lacks a country or a town, with the most factories downstream first.
 pub fn unplaced(chain: Chain) -> List<Ranked> {
   places = whereabouts.places(chain)

@@ -1,7 +1,7 @@
 // What the brand reads on Places. whereabouts.tests describes the chain.
 import test_tabs { BrowserTab, css }
 import server/scenarios
-import ./helpers { brand_with }
+import ./helpers { brand_with, id_of }
 import ./main { play }
 import ./map_page { findings }
 import ./whereabouts { jersey_chain }
@@ -43,6 +43,28 @@ test "towns and countries are ranked by the factories lost, and open on the map"
     tab.click("Show Tirupur, India on the map")
     expect findings(tab, "would-close") == ["H"]
     expect findings(tab, "would-stop") == ["F Material 1: both of its sources stop"]
+  })
+}
+
+test "a business's screen lists the places that would stop it, other than its own" {
+  play(() => {
+    admin = jersey_chain().admin
+    expected: List<(Text, List<Text>)> = [
+      ("A", []),
+      ("H", ["Surat, India"]),
+      ("G", ["India"]),
+      ("F", ["Tirupur, India", "India"]),
+    ]
+    tab = admin.open_tab("/places")
+    for (name, threats) in expected {
+      tab.visit("/businesses/{id_of(admin, name)}")
+      expect findings(tab, "place-threats") == threats
+    }
+
+    tab.click("India")
+    expect tab.is_visible(
+      "If India closed, 1 of your 3 factories would close, and 2 other factories would stop."
+    )
   })
 }
 

@@ -12,7 +12,7 @@ import ./business_actions { BusinessActions }
 import ./chain_map { headline }
 import ./closure { closable_business, closure_of }
 import ./layout { Shell }
-import ./place_section { PlaceSection }
+import ./place_section { PlaceSection, PlaceThreats }
 import ./separations_list { SeparationsList }
 import ./wording { BusinessLink, by_name, place_text, standing_of, StandingBadge }
 
@@ -68,6 +68,7 @@ view Profile(chain: Chain, position: Int) {
   </div>
   <div class="columns">
     <PlaceSection chain={chain} position={position} place={@places[position]}/>
+    <PlaceThreats chain={chain} position={position}/>
   </div>
   if not @business.duplicates.is_empty() { <Duplicates business={@business}/> }
 }

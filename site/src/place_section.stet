@@ -1,10 +1,13 @@
-// Where one business is, and who said so.
+// Where one business is, who said so, and which other places would stop it.
 import calls
 import editing { Draft }
 import widgets/dialog
 import ../../share/chain { Business, Chain }
 import ../../share/place { Place, TypedPlace }
+import ../../share/place_rankings
+import ../../share/whereabouts
 import ../../src/placing
+import ./closure { id_of_place }
 import ./place_fields { PlaceFields }
 import ./wording { BusinessLink, by_name }
 
@@ -111,4 +114,24 @@ fn verdict(business: Business, place: Place?, is_said: Bool) -> Text {
   }
 
   "In {known.label()}, as {basis}."
+}
+
+pub view PlaceThreats(chain: Chain, position: Int) {
+  live threats = place_rankings.threats_to(chain, whereabouts.areas(chain), position)
+    .map(area => area.place)
+    .sorted_by(place => not place.has_town())
+
+  <section>
+    <h2>"Other places whose closure would stop it"</h2>
+    if chain.businesses[position].answered_at is none {
+      <p class="muted">"That isn't known until it answers."</p>
+    } else if @threats.is_empty() {
+      <p class="muted">"None, going by the answers so far."</p>
+    }
+    <ul class="list place-threats">
+      for place in @threats key id_of_place(place) {
+        <li><div><a href="/map?closed={id_of_place(place)}">{place.label()}</a></div></li>
+      }
+    </ul>
+  </section>
 }
