@@ -6,6 +6,7 @@
 :root { --font-heading: "Iowan Old Style", "Palatino Linotype", Palatino, Georgia, serif }
 
 .shell > header { padding-inline: clamp(1rem, 3.2vw, 2.5rem) }
+@media (width < 66rem) { .shell > header:has(nav) .brand > span { display: none } }
 main > .alert { max-width: none }
 
 /* Signing in */
