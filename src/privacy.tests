@@ -1,18 +1,21 @@
 // Each test plays a scene twice, changing only a secret, and fails if any route then sends an
 // outsider something different.
-import calls { Edit }
+import calls { Edit, Seen }
 import server/scenarios { Reply, TestClient, anonymous, checkpoint }
 import server/two_worlds
 import ./account { joined, mailed_code }
 import ./duplicates
 import ./factories
 import ./helpers {
-  address_of, answered, answering_call, brand_with, buying, id_of, origin, separating, submit,
+  address_of, answered, answering_call, brand_with, buying, id_of, origin, placing_call, separating,
+  submit,
 }
 import ./main { play }
 import ./on_behalf
 import ./people { invited }
+import ./reminders
 import ./reset
+import ./separations { Party, Separation }
 
 with scenarios
 
@@ -144,6 +147,51 @@ test "a supplier that makes no loop can't tell who depends on it, or what they c
     },
     except: ["POST /_calls/forms/answer"],
   )
+}
+
+test "a supplier can't tell where another customer has said that its source is" {
+  set_time_limit(5m)
+  two_worlds.run(play, worlds => {
+    admin = brand_with(["factory"])
+    answered("factory", [["weaver", "rival"]])
+    (weaver, rival) = (joined("weaver"), answered("rival", [["mill"]]))
+    outsiders = [copy weaver, joined("mill")]
+    _ = worlds.secretly_either(
+      owner: admin,
+      outsiders: outsiders,
+      () => post_answer(rival, "rival", [["mill"]]),
+      () => post_answer(rival, "rival", [["mill in Tirupur, India"]]),
+    )
+
+    pry_into("mill", id_of(admin, "mill"), outsiders)
+    for place in ["Tirupur, India", "Erode, India", "Multan, Pakistan"] {
+      submit(weaver, buying("weaver", [["mill in {place}"]]))
+    }
+  })
+}
+
+test "neither a supplier nor its customer can tell where the brand has placed it" {
+  set_time_limit(5m)
+  two_worlds.run(play, worlds => {
+    admin = brand_with(["factory"])
+    (factory, mill) = (answered("factory", [["mill"]]), joined("mill"))
+    (id, outsiders) = (id_of(admin, "mill"), [factory, copy mill])
+    _ = worlds.secretly(
+      owner: admin,
+      outsiders: outsiders,
+      () => admin.post_call(placing_call(id, "Tirupur, India")),
+    )
+
+    pry_into("mill", id, outsiders)
+    party = Party { id, name: "mill", address: "mill@example.com" }
+    separation = Separation { separated: party, other: party, keeps_other: true }
+    for outsider in outsiders {
+      _ = outsider.post_call(Server.reminders.send(id))
+      _ = outsider.post_call(Server.separations.undo(Seen.of(separation)))
+    }
+
+    submit(mill, origin("mill", at: "Multan, Pakistan"))
+  })
 }
 
 fn name_and_merge(admin: TestClient, customer: TestClient, called: Str) -> Reply {
