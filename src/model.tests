@@ -4,8 +4,11 @@ import random
 import server/scenarios { Reply, TestClient, checkpoint }
 import ../share/answer { Answer }
 import ../share/chain { Business, Chain }
+import ../share/place { typed_place, TypedPlace }
+import ../share/place_rankings
 import ../share/rankings
 import ../share/rankings { Ranked }
+import ../share/whereabouts
 import ./account { joined }
 import ./contacts
 import ./duplicates
@@ -17,7 +20,8 @@ import ./holds
 import ./main { play }
 import ./mapping
 import ./on_behalf
-import ./plain_model { Materials, Model, ModelAnswer, Outcome }
+import ./placing
+import ./plain_model { Materials, Model, ModelAnswer, Outcome, Spot }
 import ./separations
 
 // With so few addresses, the steps often meet at one.
@@ -43,6 +47,7 @@ type Step =
   | answer_own_form(Address, Needs)
   | answer_on_behalf(Pick, Needs)
   | send_held(Pick)
+  | set_place(Pick, Spot)
   | merge(Pick, Pick)
   | separate(Pick)
   | undo_separation(Pick)
@@ -52,8 +57,15 @@ type Step =
 
 type Steps = List<Step> where it.size <= 40
 
-// The server's clients, the model, and the chain as the server last sent it.
-data Trial { admin: TestClient, contacts: List<TestClient>, model: Model, chain: Chain }
+// The server's clients, the model, and the chain as the server last sent it. `rng` picks the places
+// in each answer.
+data Trial {
+  admin: TestClient,
+  contacts: List<TestClient>,
+  model: Model,
+  chain: Chain,
+  rng: random.Rng,
+}
 
 fn short(address: Str) -> Text { address.cut('@').0 }
 
@@ -61,8 +73,25 @@ fn materials_of(needs: Needs) -> Materials {
   needs.map(sources => Set.of(sources.map(it => Text(it.name))).into_list())
 }
 
-fn answer_of(materials: Materials) -> Answer {
-  if materials.is_empty() { origin("A business") } else { buying("A business", materials) }
+// Half are blank, or else customers would seldom decide a place.
+fn Trial.any_spot(edit self) -> Spot { Spot.all.get(@rng.below(10)) else :blank }
+
+fn Trial.with_places(edit self, needs: Needs, author: Str) -> ModelAnswer {
+  materials = materials_of(needs)
+  said = materials.map(sources => sources.map(_ => @any_spot()))
+  ModelAnswer { materials, author, own: @any_spot(), said }
+}
+
+fn answer_of(given: ModelAnswer) -> Answer {
+  if given.materials.is_empty() { return origin("A business", at: given.own.label) }
+  materials = List.filled_by(given.materials.size, row => {
+    List.filled_by(
+      given.said[row].size,
+      i => Text("{given.materials[row][i]} in {given.said[row][i].label}"),
+    )
+  })
+
+  buying("A business", materials, at: given.own.label)
 }
 
 // A 500 would mean that only a rule in state.stet had stopped the change.
@@ -84,21 +113,28 @@ fn Trial.picked(self, pick: Pick) -> Business? {
 fn Trial.take_step(edit self, step: Step) -> (Reply, Outcome)? {
   match step {
     :answer_own_form(address, needs) => {
-      (contact, materials) = (@contacts[Int(address)], materials_of(needs))
-      reply = contact.post_call(answering_call(contact, answer_of(materials)))
-      (reply, @model.answer(address.name, ModelAnswer { materials, author: address.name }))
+      given = @with_places(needs, author: address.name)
+      contact = @contacts[Int(address)]
+      reply = contact.post_call(answering_call(contact, answer_of(given)))
+      (reply, @model.answer(address.name, given))
     }
     :answer_on_behalf(pick, needs) => {
-      (business, materials) = (try @picked(pick), materials_of(needs))
+      (business, given) = (try @picked(pick), @with_places(needs, author: "Admin"))
       typed =
-        Edit.of(@admin.send(Server.on_behalf.form(business.id)).answer, some(answer_of(materials)))
+        Edit.of(@admin.send(Server.on_behalf.form(business.id)).answer, some(answer_of(given)))
       reply = @admin.post_call(Server.on_behalf.answer(business.id, typed))
-      (reply, @model.answer(short(business.address), ModelAnswer { materials, author: "Admin" }))
+      (reply, @model.answer(short(business.address), given))
     }
     :send_held(pick) => {
       business = try @picked(pick)
       reply = @admin.post_call(Server.holds.send([business.id]))
       (reply, @model.send_held(short(business.address)))
+    }
+    :set_place(pick, spot) => {
+      business = try @picked(pick)
+      typed = Edit.of(business.set_place?.typed() else TypedPlace {}, typed_place(spot.label))
+      reply = @admin.post_call(Server.placing.set(business.id, typed))
+      (reply, @model.set_place(short(business.address), spot))
     }
     :merge(first, second) => {
       (duplicate, kept) = (try @picked(first), try @picked(second))
@@ -176,12 +212,48 @@ fn Trial.other_factories(self, business: Str, among: [Text]) -> List<Text> {
 fn Trial.check_rankings(self) {
   expect @rows_of(rankings.risks(@chain))
     == @model.chain()
-      .map(it => (copy it, @other_factories(it, @model.stopped_by(it))))
+      .map(it => (copy it, @other_factories(it, @model.stopped_by([it]))))
       .filter(row => not row.1.is_empty())
   expect @rows_of(rankings.unanswered(@chain))
     == @model.chain()
       .filter(it => not @model.answers.has(it))
       .map(it => (copy it, @other_factories(it, @model.downstream_of(it))))
+}
+
+fn Trial.addresses_at(self, positions: [Int]) -> List<Text> {
+  positions.map(it => @address_at(it)).sorted()
+}
+
+fn Trial.check_places(self) {
+  businesses = @model.chain()
+  places = Map.of(businesses, it => (copy it, @model.place_of(it)))
+  for position, place in whereabouts.places(@chain) {
+    expect places[@address_at(position)]
+      == (Text(place?.country.name else ""), place?.town_key else "")
+  }
+
+  expect @rows_of(place_rankings.unplaced(@chain))
+    == businesses
+      .filter(it => places[it].1 == "")
+      .map(it => (copy it, @other_factories(it, @model.downstream_of(it))))
+
+  losses = place_rankings.losses(@chain, whereabouts.areas(@chain))
+  in_use = places.values().filter(it => it.0 != "").flat_map(it => [copy it, (copy it.0, Text(""))])
+  expect losses.map(it => (Text(it.area.place.country.name), it.area.place.town_key)).sorted()
+    == Set.of(in_use).into_list().sorted()
+  for loss in losses {
+    (country, town) = (loss.area.place.country.name, loss.area.place.town_key)
+    members =
+      businesses.filter(it => places[it].0 == country and (town == "" or places[it].1 == town))
+    stopped = @model.stopped_by(members)
+      .filter(it => @model.is_factory(it) and not members.has(it))
+      .sorted()
+    expect @addresses_at(loss.area.members) == members
+    expect @addresses_at(loss.closed) == members.filter(it => @model.is_factory(it))
+    expect @addresses_at(loss.stopped) == stopped
+    expect @addresses_at(loss.only_together)
+      == stopped.filter(factory => not members.any(it => @model.stopped_by([it]).has(factory)))
+  }
 }
 
 fn Trial.check_forms(self) {
@@ -193,7 +265,7 @@ fn Trial.check_forms(self) {
       :open(form) => {
         answer = @model.answers.get(address.name)
         expect @model.has_form(address.name) and form.is_factory == @model.is_factory(address.name)
-        expect form.answer == answer.map(it => answer_of(it.materials))
+        expect form.answer == answer.map(it => answer_of(it))
         expect form.is_saved_by_contact == (answer?.author == address.name)
       }
     }
@@ -207,6 +279,7 @@ fn compare_with_model(steps: [Step]) {
       contacts: Address.all.map(it => joined(it.name)),
       model: Model {},
       chain: Chain { businesses: [] },
+      rng: random.new(u32(steps.size)),
     }
 
     since = checkpoint()
@@ -216,6 +289,7 @@ fn compare_with_model(steps: [Step]) {
       trial.chain = trial.admin.send(Server.mapping.whole_chain())
       trial.check_chain()
       trial.check_rankings()
+      trial.check_places()
     }
 
     trial.check_forms()
@@ -306,6 +380,28 @@ test "and when contacts change among the merges" (seed: u32) with scenarios {
       3..=5 => :separate(pick)
       6..=7 => :undo_separation(pick)
       8 => :answer_on_behalf(pick, [[address]])
+      else => :change_contact(pick, address)
+    })
+  }
+
+  compare_with_model(steps)
+}
+
+// Nor does it often do that to businesses whose places the brand has set.
+test "and when places are set among the merges and changes of contact" (seed: u32) with scenarios {
+  set_time_limit(5m)
+  var rng = random.new(seed)
+  var steps: List<Step> = [
+    :answer_own_form(:b0, [[:b3, :b4], [:b5]]),
+    :answer_own_form(:b1, [[:b3, :b5]]),
+  ]
+  for _ in 0..60 {
+    (pick, address) = (Pick.of(rng.below(9)) else never, Address.all[rng.below(7)])
+    steps.push(match rng.below(12) {
+      0..=2 => :set_place(pick, Spot.all[rng.below(Spot.all.size)])
+      3..=4 => :merge(pick, Pick.of(rng.below(9)) else never)
+      5..=6 => :separate(pick)
+      7 => :undo_separation(pick)
       else => :change_contact(pick, address)
     })
   }

@@ -4,7 +4,18 @@
 // The addresses of each material's sources. An origin has no materials.
 pub type Materials = List<List<Text>>
 
-pub data ModelAnswer { materials: Materials, author: Text }
+// A place, by its label and by what it counts as. A blank has no country.
+pub table Spot      | label: Str     | country: Str | town: Str {
+  blank             | ""             | ""           | ""
+  india             | "India"        | "india"      | ""
+  erode             | "Erode, India" | "india"      | "erode"
+  erode_in_capitals | "ERODE, India" | "india"      | "erode"
+  surat             | "Surat, India" | "india"      | "surat"
+  other_erode       | "Erode, Peru"  | "peru"       | "erode"
+}
+
+// `said` has a place for each source in `materials`.
+pub data ModelAnswer { materials: Materials, author: Text, own: Spot, said: List<List<Spot>> }
 
 pub type Outcome = accepted | makes_loop | refused
 
@@ -16,6 +27,8 @@ pub data Model {
   answers: Map<Text, ModelAnswer> = Map(),
   merged_into: Map<Text, Text> = Map(),  // which may itself have been merged since
   separations: List<(Text, Text)> = [],  // each address, and the one that it had been merged into
+  settings: Map<Text, Spot> = Map(),
+  set_aside: Map<Text, Spot> = Map(),  // what was set for a duplicate that's now a contact
 }
 
 // ## What follows from it
@@ -56,8 +69,8 @@ pub fn Model.sources_of(self, business: Str) -> Materials {
 }
 
 // Spreads from `start` until nothing changes, to each business for which `follows` says so.
-fn Model.spread(self, start: Str, follows: fn([Text], [Text]) -> Bool) -> List<Text> {
-  var reached: List<Text> = [start]
+fn Model.spread(self, start: [Text], follows: fn([Text], [Text]) -> Bool) -> List<Text> {
+  var reached: List<Text> = start
   for _ in 0..@answers.size {
     for business in @businesses() {
       if not reached.has(business)
@@ -71,11 +84,11 @@ fn Model.spread(self, start: Str, follows: fn([Text], [Text]) -> Bool) -> List<T
 }
 
 pub fn Model.downstream_of(self, business: Str) -> List<Text> {
-  @spread(business, (sources, reached) => sources.any(it => reached.has(it)))
+  @spread([business], (sources, reached) => sources.any(it => reached.has(it)))
 }
 
-pub fn Model.stopped_by(self, business: Str) -> List<Text> {
-  @spread(business, (sources, reached) => sources.all(it => reached.has(it)))
+pub fn Model.stopped_by(self, closed: [Text]) -> List<Text> {
+  @spread(closed, (sources, reached) => sources.all(it => reached.has(it)))
 }
 
 pub fn Model.chain(self) -> List<Text> {
@@ -85,6 +98,30 @@ pub fn Model.chain(self) -> List<Text> {
 pub fn Model.tier_of(self, business: Str) -> Int {
   customers = @chain().filter(it => @sources_of(it).any(sources => sources.has(business)))
   1 + (customers.map(it => @tier_of(it)).max() else 0)
+}
+
+// Its country and its town, either of which may be "".
+pub fn Model.place_of(self, business: Str) -> (Text, Text) {
+  for spot in [@settings.get(business) else :blank, @answers.get(business)?.own else :blank] {
+    if spot is not :blank { return (spot.country, spot.town) }
+  }
+
+  var countries = Set<Text>(), towns = Set<Text>()
+  for customer in @chain() {
+    answer = @answers.get(customer) else continue
+    for row, sources in answer.materials {
+      for column, address in sources {
+        spot = answer.said[row][column]
+        if @business_at(address) != business { continue }
+        if spot.country != "" { _ = countries.add(spot.country) }
+        if spot.town != "" { _ = towns.add(spot.town) }
+      }
+    }
+  }
+
+  [country] = countries.keys() else return ("", "")
+  [town] = towns.keys() else return (country, "")
+  (country, town)
 }
 
 fn Model.has_loop(self) -> Bool {
@@ -127,6 +164,11 @@ pub fn Model.answer(edit self, business: Str, answer: ModelAnswer) -> Outcome {
 
 pub fn Model.send_held(edit self, business: Str) -> Outcome {
   if @held.has(business) { @mail(business) }
+  :accepted
+}
+
+pub fn Model.set_place(edit self, business: Str, spot: Spot) -> Outcome {
+  @settings[business] = spot
   :accepted
 }
 
@@ -174,6 +216,9 @@ pub fn Model.change_contact(edit self, business: Str, address: Str) -> Outcome {
   _ = @merged_into.swap_remove(address)
   @mail(address)
   if @answers.swap_remove(business) is some(answer) { @answers[address] = answer }
+  @set_aside[address] = @settings.get(address) else :blank
+  @settings[address] = @settings.get(business) else :blank
+  @settings[business] = @set_aside.get(business) else :blank
   if @factories.has(business) and @factories.add(address) { _ = @factories.swap_remove(business) }
   for duplicate in @merged_into.keys() {
     if @merged_into[duplicate] == business { @merged_into[duplicate] = address }
