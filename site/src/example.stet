@@ -5,7 +5,12 @@ import ../../share/place
 data Builder { businesses: List<Business> = [] }
 
 // Four of the seven factories rest on one spinning mill, though two of them list alternatives.
-pub fn example_chain() -> Chain {
+pub fn example_chain() -> Chain { example }
+
+// This is worked out by the build, so that the page needs no Unicode tables to read its places.
+const example: Chain = made_up_chain()
+
+fn made_up_chain() -> Chain {
   var chain = Builder {}
   sindh = chain.origin("Sindh Growers' Co-op", "Sanghar, Pakistan")
   bahia = chain.unanswered("Bahia Cotton")
