@@ -39,8 +39,15 @@ def name_of(tier, number):
     return f"t{tier}-{number}"
 
 
+def place_of(name):
+    return {"country": "india", "town": name.ljust(60, "\U00020000")}  # as long as a town can be
+
+
 def answer(business, source_names):
-    sources = [{"id": i, "name": name, "address": f"{name}@example.com"} for i, name in enumerate(source_names)]
+    sources = [
+        {"id": i, "name": name, "address": f"{name}@example.com", "place": place_of(name)}
+        for i, name in enumerate(source_names)
+    ]
     supply = {"buys": [{"id": 0, "name": "Cloth", "sources": sources}]}
     call("on_behalf/answer", id=business["id"], answer={"now": {"name": business["name"], "supply": supply}})
 
@@ -64,6 +71,9 @@ def enter_chain():
         known = businesses_by_name()
         for number in range(size):
             answer(known[name_of(tier, number)], sources_of(tier, number))
+            if tier == 0:
+                factory = known[name_of(tier, number)]
+                call("placing/set", id=factory["id"], place={"was": {}, "now": place_of(factory["name"])})
 
 
 def check_chain():
@@ -75,6 +85,10 @@ def check_chain():
             business = known[name_of(tier, number)]
             sources = [names[it["position"]] for material in business["materials"] for it in material["sources"]]
             assert sources == sources_of(tier, number) and business["is_factory"] == (tier == 0), business
+            said = [it["said_place"]["town"] for material in business["materials"] for it in material["sources"]]
+            assert said == [place_of(name)["town"] for name in sources], business
+            set_town = business.get("set_place", {}).get("town")
+            assert set_town == (place_of(business["name"])["town"] if tier == 0 else None), business
     try:
         answer(known[name_of(4, 0)], [name_of(0, 199)])
     except urllib.error.HTTPError as refusal:
