@@ -61,6 +61,9 @@ pub fn unanswered(chain: Chain) -> List<Ranked> {
 
   var found = List<Ranked>()
   for position, business in chain.businesses {
+    invariant found.all_distinct(it => it.position)
+      and every it in found { 0 <= it.position < position }
+
     if business.answered_at is none {
       found.push(Ranked { position, factories: chain.factories_downstream_of([position]) })
     }
@@ -74,12 +77,12 @@ pub fn unanswered(chain: Chain) -> List<Ranked> {
   found
 }
 
-spec fn has_most_first(ranking: [Ranked]) -> Bool {
+pub spec fn has_most_first(ranking: [Ranked]) -> Bool {
   every i in 1..ranking.size { ranking[i - 1].factories.size >= ranking[i].factories.size }
 }
 
 // Each row is a business in the chain, and no business has two rows.
-spec fn lists_businesses_once(chain: Chain, ranking: [Ranked]) -> Bool {
+pub spec fn lists_businesses_once(chain: Chain, ranking: [Ranked]) -> Bool {
   ranking.all_distinct(row => row.position)
     and every row in ranking { 0 <= row.position < chain.businesses.size }
 }

@@ -22,13 +22,14 @@ export mutation change(
   seen_address: Seen<Text>,
   address: Email,
 ) {
-  // No answer is lost, each address counts as the business that it did, and the factories are the
-  // same. Those are all that a risk is worked out from. Every Email is in lower case, and every
-  // factory has an entry, but the prover has to be told.
+  // No answer is lost, each address counts as the business that it did, and the factories and the
+  // brand's settings are the same. Those are all that a risk or a place is worked out from. Every
+  // Email is in lower case, and every factory has an entry, but the prover has to be told.
   spec is_lower_case = address.text() == address.text().lower_ascii()
   claim identical(db.replies, (old db).replies)
   claim if succeeds and is_lower_case { keeps_addresses(old db, db) }
   claim if succeeds and has_entries_for_factories(old db) { keeps_factories(old db, db) }
+  claim if succeeds { keeps_settings(old db, db) }
   claim if succeeds { db.entry_of(id)?.address == address }
 
   entry = access.entry(staff, db, id)
@@ -87,6 +88,12 @@ spec fn keeps_factories(before: State, after: State) -> Bool {
     if before.duplicates.row(id) is none and after.duplicates.row(id) is none {
       after.has_factory(id) == before.has_factory(id)
     }
+  }
+}
+
+spec fn keeps_settings(before: State, after: State) -> Bool {
+  every id: Text {
+    if after.duplicates.row(id) is none { after.set_places.row(id) == before.set_places.row(id) }
   }
 }
 

@@ -47,6 +47,7 @@ spec fn are_positions_in(ids: [Text], positions: Map<Text, Size>) -> Bool {
 spec fn is_traced(db: State, traced: Traced) -> Bool {
   is_kept(db, traced.id)
     and (traced.reply is none) == (db.replies.row(traced.id) is none)
+    and traced.reply == db.reply_of(traced.id)
     and (traced.reply?.answer.materials() else []) == db.materials_of(traced.id)
 }
 

@@ -29,6 +29,8 @@ spec fn is_as_saved(db: State, ids: [Text], business: Business) -> Bool {
   listed = db.materials_of(business.id)
   business.is_factory == db.is_factory(business.id)
     and (business.answered_at is none) == (db.replies.row(business.id) is none)
+    and business.set_place == db.setting_of(business.id)?.place()
+    and business.own_place == db.reply_of(business.id)?.answer.with_location_read().place.place()
     and business.materials.size == listed.size
     and every i in 0..listed.size {
       has_listed_sources(db, ids, business.materials[i], listed[i])
@@ -43,7 +45,9 @@ spec fn has_listed_sources(
 ) -> Bool {
   material.sources.size == listed.sources.size and every i in 0..listed.sources.size {
     position = material.sources[i].position
-    position < ids.size and db.stands_for(listed.sources[i].address.text(), ids[position])
+    position < ids.size
+      and db.stands_for(listed.sources[i].address.text(), ids[position])
+      and material.sources[i].said_place == listed.sources[i].place.place()
   }
 }
 

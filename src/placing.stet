@@ -43,6 +43,10 @@ pub fn swap_contacts(edit db: State, former_id: Str, leaving: Str, arriving: Str
     set_aside_places: db.set_aside_places,
   })
 
+  claim every id: Text {
+    id == former_id or db.set_places.row(id) == (old db).set_places.row(id)
+  }
+
   if db.set_places.get(former_id) is some(stored) { db.set_aside_places.put(arriving, stored) }
   db.set_places.remove(former_id)
   if db.set_aside_places.get(leaving) is some(stored) { db.set_places.put(former_id, stored) }

@@ -174,6 +174,8 @@ pub fn State.has_answered_alone(self, id: Str, other_id: Str) -> Bool {
 
 pub spec fn State.reply_of(self, id: Str) -> Reply? { inside(try @replies.row(id)) }
 
+pub spec fn State.setting_of(self, id: Str) -> TypedPlace? { inside(try @set_places.row(id)).place }
+
 // What a business's saved answer lists. It has none if it's an origin, or if it hasn't answered.
 pub spec fn State.materials_of(self, id: Str) -> [Material] {
   if @replies.row(id) is some(stored) and inside(stored).answer.supply is :buys(listed) {
