@@ -43,7 +43,7 @@ test "the form says which name can't be seen" with test_tabs {
     tab.type("Business name", unseen)
     tab.click("We're the origin")
     tab.click("Send answer")
-    expect tab.texts(css(".pair .field-error")) == [refusal]
+    expect tab.texts(css(".field-error")) == [refusal] and tab.is_focused("Business name")
   })
 }
 
