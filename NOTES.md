@@ -5,7 +5,7 @@ Each says what the app does today.
 
 - **If one customer gives a source's town and another gives only the same country, do the towns differ?** No. The missing town is a blank, so the source is in that town.
 - **What should a link show when all of its closure has left the chain?** The worst single closure, as such a link did before, with a notice that says so.
-- **If a business takes a duplicate's address as its contact, what becomes of the place that the brand had set for that duplicate?** It counts for neither. It stays with that address, and counts again if the contact is changed back and the two are separated.
+- **If a business takes a duplicate's address as its contact, what becomes of the place that the brand had set for that duplicate?** It counts for neither. It stays with that address, and counts again if the contact is changed again and that address is separated.
 
 ## Rules that always hold
 One server is for one brand.

@@ -17,7 +17,7 @@ A place is a country from a list, with an optional typed town. A business's plac
 - **An old location gives a place only if it's a listed country's name, in any case, or ends in a comma and one.** So "Gazipur, bangladesh" and "India" do. "near Tirupur", "Dhaka Bangladesh" and "Izmir, Turkey" don't, since the list has Türkiye. Those are still shown, and Places lists their businesses as lacking a country unless someone else gives one.
 - A business with no town never closes with a town, and one with no place closes with none. So a place's figures are the least that it would lose.
 - The list, in share/countries.stet, has the countries and territories of ISO 3166-1, and Kosovo.
-- A link has room for some 500 businesses that were added one by one. A town or a country counts as one.
+- A link has room for some 500 businesses that were added one by one, or fewer behind some proxies. A town or a country counts as one.
 
 ## The limits on mail
 Each new address that a supplier names is mailed in the brand's name. Its form is held instead if:

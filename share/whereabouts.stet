@@ -6,7 +6,7 @@ import ./countries { Country }
 import ./names { Label }
 import ./place { Place }
 
-// ## What the ticket says
+// ## The rule
 
 // Whether a customer in the chain gives this place for the business.
 spec fn is_said(customers: [Business], position: Int, place: Place) -> Bool {
