@@ -3,9 +3,7 @@
 ## Open questions
 Each says what the app does today.
 
-- **If one customer gives a source's town and another gives only the same country, do the towns differ?** No. The missing town is a blank, so the source is in that town.
-- **What should a link show when all of its closure has left the chain?** The worst single closure, as such a link did before, with a notice that says so.
-- **If a business takes a duplicate's address as its contact, what becomes of the place that the brand had set for that duplicate?** It counts for neither. It stays with that address, and counts again if the contact is changed again and that address is separated.
+- **Should a supplier be offered the towns on Places?** It isn't, since rule 1 says that it learns of no place but those in its own answer. So two suppliers can still spell one town in two ways. The brand is offered them, even on a supplier's form, and one that it picks and saves there becomes part of that answer, as if it had typed it.
 
 ## Rules that always hold
 One server is for one brand.
@@ -27,6 +25,7 @@ One server is for one brand.
 8. Unanswered suppliers are ranked by how many factories lie downstream of them. A factory counts once, however many routes lead to it, and whether or not it has an alternative.
 9. No supplier gets a form mailed from outside the chain, or past the day's 500 addresses, unless the brand sends it. README.md gives those limits.
 10. A change of contact, or going back to an earlier one, loses no answer, changes no risk and moves no business to another place.
+11. Any town can be typed, and is saved as it is unless an offer is picked. Offering a town moves no business and changes no ranking.
 
 ## Other rules
 - One address is one business. So a mill that's named under two addresses looks like two, until the brand merges them, and two mills that share an agent's address look like one.
@@ -56,14 +55,22 @@ One server is for one brand.
 ### Places
 - A place is a listed country, with an optional town of up to 60 characters, as a location had. A form can give one for its business and for each source. A town without a country is refused, and one that nobody could see is a blank.
 - Two towns are the same if they're in one country and their names match as materials' do. The map and Places use the commonest spelling that isn't all capitals or all small letters, if there is one.
-- A business's place is what the brand set, or else what its own answer says, or else what its customers in the chain say of any of its addresses. The first that exists counts whole, even if it has no town. Customers' blanks are ignored. If their countries differ it has no place, and if only their towns do, it has just the country. One customer that names it twice can differ from itself.
-- The brand's setting isn't an answer, and mails nobody. After a merge, only the kept business's setting and answer count, and separating gives each its own back.
+- A business's place is what the brand set, or else what its own answer says, or else what its customers in the chain say of any of its addresses. The first that exists counts whole, even if it has no town. Customers' blanks are ignored, so "India" from one and "Erode, India" from another put it in Erode. If their countries differ it has no place, and if only their towns do, it has just the country. One customer that names it twice can differ from itself.
+- The brand's setting isn't an answer, and mails nobody. After a merge, only the kept business's setting and answer count, and separating gives each its own back. If a business takes a duplicate's address as its contact, the duplicate's setting counts for neither. It stays with that address, and counts again if the contact is changed again and that address is separated.
 - An old location that's a listed country's name in any case, or ends in a comma and one, is read as that country, with the rest as its town. Any other gives no place, and is shown until that answer gives one.
 - A place closes every business in it, factories included. One with only a country closes with that country, and never with a town. A factory that closes isn't also counted as stopping.
 - Places ranks the towns, and the countries, that have a business in the chain, by the factories that close plus those that stop. Ties are in alphabetical order. A stopped factory is "Only together" if no single business in that place would stop it.
 - Places lists the businesses that lack a country or a town, with the most factories downstream first. A business's screen lists the places that would stop it, apart from its own town and country.
 
+### Offers
+- A town's field offers the towns that are typed elsewhere on the open form with a country, saved or not. The brand is also offered those on Places, in the spelling that they have there.
+- From the first letter, it offers those in the chosen country whose names contain what's typed, ignoring case, accents and extra blanks. With no country chosen, it offers from every country, and shows which.
+- Each town is offered once, and eight at most. Those that begin with what's typed come first, and otherwise they go alphabetically, by town and then country.
+- Picking one fills in the town and its country, and doesn't send the form. Nothing is picked unless the person moves to it.
+- Typing Turkey, Viet Nam, UK, USA or UAE, in any case, offers first the country that's meant. That goes for the map's Close field too, if the chain has that country. An old location isn't read by those names.
+
 ### The map
 - It opens on the worst single closure, unless its link has one. Any of the chain's businesses, towns and countries can be added and taken off, down to none. Pressing a business closes just that one.
-- A link always uses the current answers. In it, a merged business stands for the kept one. A business that has left the chain, or a place with no business left in it, is ignored, with a notice.
+- A link always uses the current answers. In it, a merged business stands for the kept one. A business that has left the chain, or a place with no business left in it, is ignored, with a notice. If all of its closure has left, it shows the worst single closure, and the notice says so.
 - If the chain has over 30 businesses and something is closed, it opens on only those that close, stop or fall back on another source, unless its link chooses a view.
+- In that view, if one business is closed, each tier starts at the top, so that business is in sight with the headline.
