@@ -255,3 +255,13 @@ pub table Country                      | label: Str {
   zambia                               | "Zambia"
   zimbabwe                             | "Zimbabwe"
 }
+
+// Another name that finds a country in a list. An old location isn't read by these.
+pub table other_name(country: Country) -> Str? {
+  :turkiye              => "Turkey"
+  :united_arab_emirates => "UAE"
+  :united_kingdom       => "UK"
+  :united_states        => "USA"
+  :vietnam              => "Viet Nam"
+  else                  => none
+}

@@ -137,3 +137,17 @@ test "a town lasts in a link whatever its characters, and however its capitals c
     expect boxes(tab, "closed") == ["mill"] and chips(tab) == ["{town.upper_ascii()}, Türkiye"]
   })
 }
+
+test "a country's other name finds it first, if it's in the chain" {
+  play(() => {
+    admin = brand_with(["factory"])
+    answered("factory", [["east in Ukraine"], ["west in Leeds, United Kingdom"]])
+    tab = admin.open_tab("/map?closed=nothing")
+    tab.type("Close", "Turkey")
+    expect tab.count(css("[role=option]")) == 0
+    tab.type("Close", "UK")
+    expect tab.texts(css("[role=option] .two-lines > span")) == ["United Kingdom", "Ukraine"]
+    tab.press("enter")
+    expect boxes(tab, "closed") == ["west"]
+  })
+}

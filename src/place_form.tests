@@ -82,6 +82,29 @@ test "a country that isn't listed is refused, by the page and by the server" {
   })
 }
 
+test "Enter picks the country that's meant, by its listed name or its other one" {
+  play(() => {
+    _ = brand_with(["factory"])
+    tab = joined("factory").open_tab("/")
+    meanings: List<(Text, Text)> = [
+      ("turkey", "Türkiye"),
+      ("Turke", "Türkiye"),
+      ("Viet Nam", "Vietnam"),
+      ("UK", "United Kingdom"),
+      ("usa", "United States"),
+      ("UAE", "United Arab Emirates"),
+      (" uk ", "United Kingdom"),
+      ("Ukr", "Ukraine"),
+      ("India", "India"),
+    ]
+    for (typed, meant) in meanings {
+      tab.type("Country (optional)", typed)
+      tab.press("enter")
+      expect tab.value("Country (optional)") == meant
+    }
+  })
+}
+
 test "a form opens with its old location filled in as a place, which can be cleared" {
   play(() => {
     admin = brand_with(["mill"])
