@@ -9,13 +9,15 @@ import ../../share/countries { Country }
 pub fn best_first(options: List<Option>, search: Str) -> List<Option> {
   if search.is_blank() { return options }
   typed = text_search.fold(search.trim())
-  options.filter(option => {
-    text_search.contains(option.label, search)
-      or other_names.get(option.value)?.starts_with(typed) == true
-  }).sorted_by(option => {
-    label = text_search.fold(option.label)
-    (other_names.get(option.value) != typed, label != typed, not label.starts_with(typed))
-  })
+  options
+    .filter(option => {
+      text_search.contains(option.label, search)
+        or other_names.get(option.value)?.starts_with(typed) == true
+    })
+    .sorted_by(option => {
+      label = text_search.fold(option.label)
+      (other_names.get(option.value) != typed, label != typed, not label.starts_with(typed))
+    })
 }
 
 // These are folded, and go by the value of a country's option, which is the name of its case.

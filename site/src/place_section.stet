@@ -5,6 +5,7 @@ import widgets/dialog
 import ../../share/chain { Business, Chain }
 import ../../share/place { Place, TypedPlace }
 import ../../share/place_rankings
+import ../../share/towns
 import ../../share/whereabouts
 import ../../src/placing
 import ./closure { id_of_place }
@@ -42,11 +43,11 @@ pub view PlaceSection(chain: Chain, position: Int, place: Place?) {
         </li>
       }
     </ul>
-    <SettingButtons business={@business}/>
+    <SettingButtons chain={chain} business={@business}/>
   </section>
 }
 
-view SettingButtons(business: Business) {
+view SettingButtons(chain: Chain, business: Business) {
   var is_setting = false
   live setting = business.set_place?.typed() else TypedPlace {}
   live decision = calls.deciding_on(@setting)
@@ -60,12 +61,18 @@ view SettingButtons(business: Business) {
     }
   </div>
   if @is_setting {
-    <SettingDialog business={business} setting={@setting} on.close={@is_setting = false}/>
+    <SettingDialog
+      chain={chain}
+      business={business}
+      setting={@setting}
+      on.close={@is_setting = false}
+    />
   }
 }
 
-view SettingDialog(business: Business, setting: TypedPlace, on.close) {
+view SettingDialog(chain: Chain, business: Business, setting: TypedPlace, on.close) {
   var draft = Draft.of(setting)
+  live known = towns.on_places(chain)
 
   <dialog.Dialog aria-label="Set its place" on.close={on.close()}>
     <h2>"Where is {business.name}?"</h2>
@@ -80,7 +87,7 @@ view SettingDialog(business: Business, setting: TypedPlace, on.close) {
         on.close()
       }
     >
-      <PlaceFields place={edit @draft}/>
+      <PlaceFields place={edit @draft} known={@known}/>
       <footer>
         <button type="button" on.click={on.close()}>"Cancel"</button>
         <button class="primary">"Set the place"</button>

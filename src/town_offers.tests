@@ -1,0 +1,168 @@
+// The towns that are offered as one is typed.
+import test_tabs { BrowserTab, css }
+import server/scenarios { TestClient }
+import ./helpers { answered, brand_with, id_of }
+import ./main { play }
+import ./places_page { ranking }
+import ./whereabouts { where_is }
+
+with scenarios, test_tabs
+
+const town_field = "Town (optional)"
+const country_field = "Country (optional)"
+
+// The factory F has these sources, and S too, which has no answer and no place.
+fn brand_in(places: List<Text>) -> TestClient {
+  admin = brand_with(["F"])
+  mills = List.filled_by(places.size, i => Text("mill-{i} in {places[i]}"))
+  answered("F", [mills, ["S"]])
+  admin
+}
+
+fn brand_in_six_towns() -> TestClient {
+  brand_in([
+    "TIRUPUR, India", "Tirupur, India", "Tirupur, India", "Tiruchirappalli, India", "Surat, India",
+    "Hyderabad, Pakistan", "Hyderabad, India", "İzmir, Türkiye",
+  ])
+}
+
+fn setting_of(admin: TestClient, name: Str) -> BrowserTab {
+  tab = admin.open_tab("/businesses/{id_of(admin, name)}")
+  tab.click("Set its place…")
+  tab
+}
+
+fn choose_country(tab: BrowserTab, label: Str) {
+  tab.type(country_field, label)
+  pick(tab, label)
+}
+
+fn offers_for(tab: BrowserTab, typed: Str, field: Str = town_field) -> List<Text> {
+  tab.type(field, typed)
+  tab.texts(css("[role=option]"))
+}
+
+fn pick(tab: BrowserTab, offer: Str) { tab.click(css("[role=option]", text: offer)) }
+
+fn towns_ranked(admin: TestClient) -> List<Text> {
+  tab = admin.open_tab("/places")
+  rows = ranking(tab, "towns")
+  tab.close()
+  rows
+}
+
+fn has_businesses(admin: TestClient, town: Str, count: Int) -> Bool {
+  towns_ranked(admin).any(row => row.contains("| {town} | {count} |"))
+}
+
+test "the brand's setting offers the country's towns, and Enter picks one without saving" {
+  play(() => {
+    admin = brand_in_six_towns()
+    (before, tab) = (towns_ranked(admin), setting_of(admin, "S"))
+    choose_country(tab, "India")
+    expect offers_for(tab, "ra") == ["Hyderabad", "Surat", "Tiruchirappalli"]
+    expect offers_for(tab, "t") == ["Tiruchirappalli", "Tirupur", "Surat"]
+    expect offers_for(tab, "tir") == ["Tiruchirappalli", "Tirupur"]
+    for key in ["down", "down", "enter"] { tab.press(key) }
+    expect tab.value(town_field) == "Tirupur" and tab.count(css("[role=option]")) == 0
+    expect towns_ranked(admin) == before and where_is(admin, "S") == ["It has no place yet."]
+    tab.click("Set the place")
+    expect has_businesses(admin, "Tirupur, India", 4)
+  })
+}
+
+test "any town can be typed, and is offered for as long as it's on Places" {
+  play(() => {
+    admin = brand_in_six_towns()
+    tab = setting_of(admin, "S")
+    choose_country(tab, "India")
+    tab.type(town_field, "Tiru")
+    tab.press("tab")
+    tab.click("Set the place")
+    expect tab.is_visible("In Tiru, India, as your brand has set.")
+    expect has_businesses(admin, "Tirupur, India", 3)
+
+    tab.click("Set its place…")
+    expect offers_for(tab, "Karur").is_empty() and not tab.screen().contains("No matches")
+    tab.click("Set the place")
+    for name in ["F", "S"] {
+      other = setting_of(admin, name)
+      choose_country(other, "India")
+      expect offers_for(other, "kar") == ["Karur"]
+      expect offers_for(other, "tir") == ["Tiruchirappalli", "Tirupur"]
+    }
+  })
+}
+
+test "Enter saves what's typed, unless the person has just moved to an offer" {
+  play(() => {
+    tab = setting_of(brand_in_six_towns(), "S")
+    choose_country(tab, "India")
+    tab.type(town_field, "su")
+    tab.press("down")
+    typed = each("sur", "sURAT")
+    expect offers_for(tab, typed) == ["Surat"]
+    tab.press("enter")
+    expect tab.is_visible("In {typed}, India, as your brand has set.")
+  })
+}
+
+test "leaving the offers picks none, and keeps the dialog open" {
+  play(() => {
+    tab = setting_of(brand_in_six_towns(), "S")
+    tab.type(town_field, "sur")
+    tab.press("down")
+    tab.press(each("tab", "escape"))
+    expect tab.value(town_field) == "sur" and tab.value(country_field) == ""
+    expect tab.count(css("[role=option]")) == 0
+  })
+}
+
+test "with nothing on offer, Escape closes the dialog" {
+  play(() => {
+    tab = setting_of(brand_in_six_towns(), "S")
+    tab.type(town_field, "Karur")
+    tab.press("escape")
+    expect not tab.is_visible("Set the place")
+  })
+}
+
+test "with no country chosen, an offer shows its country, and fills that in too" {
+  play(() => {
+    tab = setting_of(brand_in_six_towns(), "S")
+    expect offers_for(tab, "izm") == ["İzmir, Türkiye"]
+    expect offers_for(tab, "hyd") == ["Hyderabad, India", "Hyderabad, Pakistan"]
+    pick(tab, "Hyderabad, Pakistan")
+    expect tab.value(town_field) == "Hyderabad" and tab.value(country_field) == "Pakistan"
+    expect tab.is_visible("It has no place yet.") and tab.count(css("[role=option]")) == 0
+    expect offers_for(tab, "hyd") == ["Hyderabad"]
+    pick(tab, "Hyderabad")
+    tab.click("Set the place")
+    expect tab.is_visible("In Hyderabad, Pakistan, as your brand has set.")
+  })
+}
+
+test "a pick replaces words that aren't a country, and clears a refusal" {
+  play(() => {
+    tab = setting_of(brand_in_six_towns(), "S")
+    if each(false, true) { choose_country(tab, "India") }
+    tab.type(country_field, each("", "Ind"))
+    tab.type(town_field, "Surat")
+    tab.press("enter")
+    expect tab.count(css(".field-error")) == 1
+    tab.type(town_field, "sur")
+    for key in ["down", "enter"] { tab.press(key) }
+    expect tab.value(country_field) == "India" and tab.count(css(".field-error")) == 0
+    tab.click("Set the place")
+    expect tab.is_visible("In Surat, India, as your brand has set.")
+  })
+}
+
+test "eight towns are offered at most" {
+  play(() => {
+    towns = List.filled_by(10, i => Text("Town {"ABCDEFGHIJ"[i..i + 1]}"))
+    tab = setting_of(brand_in(towns.reversed().map(it => "{it}, India")), "S")
+    choose_country(tab, "India")
+    expect offers_for(tab, "town") == towns[..8] and offers_for(tab, "town j") == ["Town J"]
+  })
+}
