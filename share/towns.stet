@@ -4,10 +4,19 @@ import extra/text_order
 import ./chain { Chain }
 import ./countries { Country }
 import ./names
-import ./place { Place }
+import ./place { Place, TypedPlace }
 import ./whereabouts
 
 const most_offered = 8
+
+// What a form's fields can offer. `on_form` has what's typed in each of its places.
+pub data Known { on_places: List<Place> = [], on_form: List<TypedPlace> = [] }
+
+// Leaves out a field's own place, but not the same one in another field.
+pub fn Known.typed_elsewhere(self, own: TypedPlace?) -> List<TypedPlace> {
+  at = @on_form.find_where(it => own == it) else return @on_form
+  @on_form[..at] + @on_form[at + 1..]
+}
 
 // The towns that Places lists, as it spells them.
 pub fn on_places(chain: Chain) -> List<Place> {

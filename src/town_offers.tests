@@ -1,7 +1,10 @@
 // The towns that are offered as one is typed.
 import test_tabs { BrowserTab, css }
-import server/scenarios { TestClient }
-import ./helpers { answered, brand_with, id_of }
+import server/scenarios { TestClient, wait }
+import ../share/place { typed_place }
+import ./account { joined }
+import ./form_page { type_source }
+import ./helpers { answered, brand_with, id_of, placing_call, saved_answer }
 import ./main { play }
 import ./places_page { ranking }
 import ./whereabouts { where_is }
@@ -10,6 +13,8 @@ with scenarios, test_tabs
 
 const town_field = "Town (optional)"
 const country_field = "Country (optional)"
+const source_town = "Town of source 1 for material 1"
+const source_country = "Country of source 1 for material 1"
 
 // The factory F has these sources, and S too, which has no answer and no place.
 fn brand_in(places: List<Text>) -> TestClient {
@@ -164,5 +169,101 @@ test "eight towns are offered at most" {
     tab = setting_of(brand_in(towns.reversed().map(it => "{it}, India")), "S")
     choose_country(tab, "India")
     expect offers_for(tab, "town") == towns[..8] and offers_for(tab, "town j") == ["Town J"]
+  })
+}
+
+// ## On the form
+
+fn add_first_source(tab: BrowserTab) {
+  tab.click("We buy them in")
+  tab.type("Material 1", "Cotton")
+  type_source(tab, 1, 1, "farm")
+}
+
+test "a town that's typed elsewhere on the form is offered before it's sent" {
+  play(() => {
+    (admin, s) = (brand_in_six_towns(), joined("S"))
+    tab = s.open_tab("/")
+    tab.type("Business name", "S")
+    choose_country(tab, "Pakistan")
+    expect offers_for(tab, "Multan").is_empty()
+    add_first_source(tab)
+    tab.type(source_country, each("", "Pak"))
+    expect offers_for(tab, "mu", field: source_town) == ["Multan, Pakistan"]
+    pick(tab, "Multan, Pakistan")
+    expect tab.value(source_town) == "Multan" and tab.value(source_country) == "Pakistan"
+
+    // A pick outlasts a reload, as typing does.
+    wait(2s)
+    tab.reload()
+    expect tab.value(source_country) == "Pakistan" and saved_answer(s) is none
+    tab.click("Send answer")
+    expect has_businesses(admin, "Multan, Pakistan", 2)
+  })
+}
+
+test "the offers follow the form's rows as they change, go or are put away" {
+  play(() => {
+    _ = brand_with(["F"])
+    factory =
+      answered("F", [["a in Erode, India"], ["b in ERODE, India", "c in Ernakulam, India", "d"]])
+    tab = factory.open_tab("/")
+    expect offers_for(tab, "er") == ["Ernakulam, India", "Erode, India"]
+    tab.type("Town of source 3 for material 2", "Erbil")  // It has no country.
+    tab.type("Town of source 2 for material 2", "Eruvadi")
+    tab.press("escape")
+    tab.click("Remove material 1")
+    expect offers_for(tab, "er") == ["ERODE, India", "Eruvadi, India"]
+    tab.press("escape")
+    tab.click("We're the origin")
+    expect offers_for(tab, "er").is_empty()
+  })
+}
+
+test "the brand is offered the towns on Places and on the form, when it enters an answer" {
+  play(() => {
+    admin = brand_in_six_towns()
+    tab = admin.open_tab("/businesses/{id_of(admin, "S")}/answer")
+    tab.type("Business name", "S")
+    add_first_source(tab)
+    choose_country(tab, "India")
+    tab.type(town_field, "Suri")
+    expect offers_for(tab, "sur", field: source_town) == ["Surat, India", "Suri, India"]
+    tab.type(town_field, "SURAT")
+    expect offers_for(tab, "sur", field: source_town) == ["Surat, India"]
+
+    tab.type(town_field, "")
+    tab.type(source_town, "sur")
+    for key in ["down", "enter"] { tab.press(key) }
+    expect tab.value(source_country) == "India" and has_businesses(admin, "Surat, India", 1)
+    tab.click("Send answer")
+    expect has_businesses(admin, "Surat, India", 2)
+  })
+}
+
+test "a supplier is offered no town from the rest of the chain, and its page is sent none" {
+  play(() => {
+    admin = brand_in_six_towns()
+    _ = admin.send(placing_call(id_of(admin, "S"), "Karur, India"))
+    tab = joined("S").open_tab("/")
+    add_first_source(tab)
+    for field in [town_field, source_town] { expect offers_for(tab, "r", field: field).is_empty() }
+
+    received = tab.received_text()
+    expect received.contains("Heron")
+    for town in ["Karur", "Tirupur", "Surat", "Hyderabad"] { expect not received.contains(town) }
+  })
+}
+
+test "a town that's too long is refused at its field" {
+  play(() => {
+    _ = brand_with(["F"])
+    factory = answered("F", [["a in Erode, India"]], at: "Erode, India")
+    tab = factory.open_tab("/")
+    field = each(town_field, source_town)
+    expect offers_for(tab, "e".repeat(61), field: field).is_empty()
+    tab.click("Save changes")
+    expect tab.texts(css(".field-error")) == ["Keep the town to 60 characters."]
+    expect tab.is_focused(field) and saved_answer(factory)?.place == typed_place("Erode, India")
   })
 }

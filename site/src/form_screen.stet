@@ -2,6 +2,7 @@
 import drafts
 import icons { Icon }
 import locale
+import ../../share/towns
 import ../../src/account
 import ../../src/forms { Form }
 import ../../src/mapping
@@ -63,6 +64,7 @@ view OnBehalfScreen(id: Text) at "/businesses/{id}/answer" in Shell {
   live asked = await Server.on_behalf.form(id)
   live chain = await Server.mapping.whole_chain()
   live name = @chain.businesses.first_where(it => it.id == id)?.name else "this business"
+  live on_places = towns.on_places(@chain)
 
   <title>"Answer for {@name}"</title>
   <main class="flow form-page">
@@ -72,6 +74,6 @@ view OnBehalfScreen(id: Text) at "/businesses/{id}/answer" in Shell {
         "This is their own form, so their contact can read and change whatever you enter. Each new source is emailed."
       </p>
     </hgroup>
-    <Questionnaire asked={@asked} on_behalf_of={id}/>
+    <Questionnaire asked={@asked} on_behalf_of={id} on_places={@on_places}/>
   </main>
 }

@@ -1,13 +1,12 @@
 // The two fields that say where a business is.
 import editing { Draft }
-import widgets/combobox { Combobox, Option, SelectField }
+import widgets/combobox { Option, SelectField }
 import ../../share/countries { Country }
 import ../../share/place { Place, TypedPlace }
-import ../../share/towns
+import ../../share/towns { Known }
 import ./matching
 
-// `known` has the towns that may be offered.
-pub view PlaceFields(edit place: Draft<TypedPlace>, known: List<Place> = []) {
+pub view PlaceFields(edit place: Draft<TypedPlace>, known: Known) {
   var picks = 0
 
   <div class="pair">
@@ -15,34 +14,67 @@ pub view PlaceFields(edit place: Draft<TypedPlace>, known: List<Place> = []) {
       <label>"Country (optional)" <CountryField key={@picks} country={edit @place.country}/></label>
     </div>
     <div>
-      <label>"Town (optional)" <TownField place={edit @place} known={known} on.fill={@picks += 1}/></label>
+      <label>
+        "Town (optional)" <TownField place={edit @place} known={known} on.fill={@picks += 1}/>
+      </label>
     </div>
   </div>
 }
 
 // What's typed stays as it is, unless the person moves to an offer and picks it. After `on.fill`
 // the country's field needs a new key, or it would go on showing any words that were left in it.
-pub view TownField(edit place: Draft<TypedPlace>, known: List<Place>, on.fill, ...Combobox) {
+pub view TownField(edit place: Draft<TypedPlace>, known: Known, on.fill, ...input) {
+  var is_focused = false
   live country = Country.from_name(@place.country.value() else "")
-  live offers = towns.offers(known, @country, @place.town.text())
 
-  <Combobox
-    text={@place.town.text()}
-    options={@offers}
-    no_options=""
-    popup_label="Towns"
-    form-part={edit @place.town}
-    on.input={editing.enter(edit @place.town, value)}
-    on.pick={
-      @place.set(value.typed())
-      on.fill()
+  // A form can have 361 of these, so only the one that's in use looks for offers. The other places
+  // are slow to read, and in a live value of their own they aren't read again at each key.
+  live others: List<TypedPlace> = if @is_focused {
+    known.typed_elsewhere(@place.value())
+  } else {
+    []
+  }
+  live on_form = @others.filter_map(it => it.place())
+  live offers: List<Place> = if @is_focused {
+    towns.offers(known.on_places + @on_form, @country, @place.town.text())
+  } else {
+    []
+  }
+
+  live list = combobox.choices(@offers, on.pick: fill(value))
+
+  fn fill(town: Place) {
+    @place.set(town.typed())
+    on.fill()
+  }
+
+  <input
+    role="combobox"
+    autocomplete="off"
+    aria-autocomplete="list"
+    aria-expanded={@list.is_showing}
+    aria-controls={@list.id}
+    aria-activedescendant={@list.active_id}
+    value={edit @place.town}
+    on.focus={@is_focused = true}
+    on.input={@list.start_over()}
+    on.keydown={
+      @is_focused = true  // It may have got the focus before the page's script came.
+      _ = @list.press(event)
+    }
+    on.blur={
+      @is_focused = false
+      @list.close()
     }
     ...
-  >
-    view row(town) {
-      if @country is none { {town.label()} } else { {town.town} }
-    }
-  </Combobox>
+  />
+  if @is_focused {
+    <combobox.Listbox list={@list} popup_label="Towns">
+      view row(town) {
+        if @country is none { {town.label()} } else { {town.town} }
+      }
+    </combobox.Listbox>
+  }
 }
 
 // A form can have 361 of these, and a <select> in each would hold every country.

@@ -5,7 +5,7 @@ import widgets/dialog
 import ../../share/chain { Business, Chain }
 import ../../share/place { Place, TypedPlace }
 import ../../share/place_rankings
-import ../../share/towns
+import ../../share/towns { Known }
 import ../../share/whereabouts
 import ../../src/placing
 import ./closure { id_of_place }
@@ -72,7 +72,7 @@ view SettingButtons(chain: Chain, business: Business) {
 
 view SettingDialog(chain: Chain, business: Business, setting: TypedPlace, on.close) {
   var draft = Draft.of(setting)
-  live known = towns.on_places(chain)
+  live known = Known { on_places: towns.on_places(chain) }
 
   <dialog.Dialog aria-label="Set its place" on.close={on.close()}>
     <h2>"Where is {business.name}?"</h2>

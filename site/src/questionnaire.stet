@@ -6,16 +6,21 @@ import router
 import widgets/toasts
 import ../../share/answer { Answer, Material, max_materials, max_sources, Source }
 import ../../share/names { label_of }
+import ../../share/place { Place, TypedPlace }
+import ../../share/towns { Known }
 import ../../src/forms { Form }
 import ../../src/on_behalf
 import ./layout { Field }
-import ./place_fields { CountryField, PlaceFields }
+import ./place_fields { CountryField, PlaceFields, TownField }
 
-// `on_behalf_of` is a business's id if the brand is filling in its form.
-pub view Questionnaire(asked: Form, on_behalf_of: Text? = none) {
+// `on_behalf_of` is a business's id if the brand is filling in its form. Only the brand has
+// `on_places`, so a supplier is offered no town but those on its own form.
+pub view Questionnaire(asked: Form, on_behalf_of: Text? = none, on_places: List<Place> = []) {
   var draft = Draft.of(asked.answer).preset((edit new) => {
     if asked.answer is none and asked.suggested_name is some(name) { new.name.set(name) }
   })
+
+  live known = Known { on_places, on_form: places_in(@draft) }
 
   <form
     class="questionnaire"
@@ -32,7 +37,7 @@ pub view Questionnaire(asked: Form, on_behalf_of: Text? = none) {
     }
   >
     <Field label="Business name" value={edit @draft.name} required autocomplete="off"/>
-    <PlaceFields place={edit @draft.place}/>
+    <PlaceFields place={edit @draft.place} known={@known}/>
     if asked.answer is some(saved) and not saved.location.is_blank() {
       <p class="muted old-location">
         "This answer gave the location “{label_of(saved.location)}”. Choosing a country replaces that."
@@ -60,7 +65,9 @@ pub view Questionnaire(asked: Form, on_behalf_of: Text? = none) {
         <span>"We're the origin"<small>"We grow, raise or extract them ourselves."</small></span>
       </label>
     </fieldset>
-    if @draft.supply.buys.is_on() { <MaterialList materials={edit @draft.supply.buys}/> }
+    if @draft.supply.buys.is_on() {
+      <MaterialList materials={edit @draft.supply.buys} known={@known}/>
+    }
     <drafts.Autosave name="answer"/>
     <footer>
       if on_behalf_of is some(id) {
@@ -81,12 +88,25 @@ pub view Questionnaire(asked: Form, on_behalf_of: Text? = none) {
   </form>
 }
 
-view MaterialList(edit materials: Draft<answer.Materials>) {
+// The rows that "We're the origin" has put away aren't on the form.
+fn places_in(draft: Draft<Answer?>) -> List<TypedPlace> {
+  var typed = [draft.place.value()].list()
+  if draft.supply.buys.is_on() {
+    for material in draft.supply.buys {
+      for source in material.sources { typed.push(source.place.value()) }
+    }
+  }
+
+  typed.filter_map(it => it)
+}
+
+view MaterialList(edit materials: Draft<answer.Materials>, known: Known) {
   for i, material in @materials {
     // allow(old-index): only a country's list waits, and Remove is called straight from a press.
     <MaterialCard
       number={i + 1}
       material={edit @materials[i]}
+      known={known}
       can_remove={@materials.size > 1}
       on.remove={@materials.retain(other => other.id.value() != material.id.value())}
     />
@@ -98,7 +118,13 @@ view MaterialList(edit materials: Draft<answer.Materials>) {
   }
 }
 
-view MaterialCard(number: Int, edit material: Draft<Material>, can_remove: Bool, on.remove) {
+view MaterialCard(
+  number: Int,
+  edit material: Draft<Material>,
+  known: Known,
+  can_remove: Bool,
+  on.remove,
+) {
   <div class="card material" role="group" aria-label="Material {number}">
     <div class="material-name">
       <Field
@@ -123,6 +149,7 @@ view MaterialCard(number: Int, edit material: Draft<Material>, can_remove: Bool,
         lead={if i == 0 { "from" } else { "or" }}
         which="source {i + 1} for material {number}"
         source={edit @material.sources[i]}
+        known={known}
         can_remove={@material.sources.size > 1}
         on.remove={@material.sources.retain(other => other.id.value() != source.id.value())}
       />
@@ -140,7 +167,16 @@ view MaterialCard(number: Int, edit material: Draft<Material>, can_remove: Bool,
   </div>
 }
 
-view SourceRow(lead: Str, which: Str, edit source: Draft<Source>, can_remove: Bool, on.remove) {
+view SourceRow(
+  lead: Str,
+  which: Str,
+  edit source: Draft<Source>,
+  known: Known,
+  can_remove: Bool,
+  on.remove,
+) {
+  var picks = 0
+
   <div class="source">
     <span class="muted">{lead}</span>
     <div>
@@ -167,16 +203,19 @@ view SourceRow(lead: Str, which: Str, edit source: Draft<Source>, can_remove: Bo
     }
     <div class="source-country">
       <CountryField
+        key={@picks}
         aria-label="Country of {which}"
         placeholder="Their country (optional)"
         country={edit @source.place.country}
       />
     </div>
     <div class="source-town">
-      <input
+      <TownField
         aria-label="Town of {which}"
         placeholder="Their town (optional)"
-        value={edit @source.place.town}
+        place={edit @source.place}
+        known={known}
+        on.fill={@picks += 1}
       />
     </div>
   </div>
