@@ -135,11 +135,12 @@ test "the map narrows to what would close, stop or fall back on another source" 
   })
 }
 
-// The first six factories have M as their only source, and each other has a mill of its own.
-fn brand_with_factories(count: Int) -> TestClient {
+// The first six factories have M as their only source. Each other has a mill of its own, and the
+// sources in `shared` as alternatives to it.
+fn brand_with_factories(count: Int, shared: List<Text> = []) -> TestClient {
   admin = brand_with(List.filled_by(count, i => "factory-{i}"))
   for i, factory in admin.send(Server.mapping.whole_chain()).businesses.sorted_by(it => it.id[..]) {
-    answer = buying(factory.name, [[if i < 6 { "M" } else { "mill-{i}" }]])
+    answer = buying(factory.name, [if i < 6 { ["M"] } else { shared + [Text("mill-{i}")] }])
     _ = admin.send(Server.on_behalf.answer(factory.id, Edit.of(none, some(answer))))
   }
 
@@ -162,6 +163,24 @@ test "a long chain opens on just what its closure touches, all in sight" {
     tab.type("Show", "The whole chain")
     tab.reload()
     expect tab.count(css(".business")) == 75
+  })
+}
+
+test "a closed mill is in sight with the headline, however many customers it has" {
+  set_time_limit(2m)
+  play(() => {
+    (count, width, height) = each((20, 1440, 900), (40, 1280, 600))
+    tab = brand_with_factories(count, shared: ["M"]).open_tab("/risks")
+    tab.resize(width, height)
+    tab.click("Map")
+    expect boxes(tab, "closed") == ["M"] and tab.count(css(".business")) == count + 1
+    expect tab.is_visible("If M closed, 6 of your {count} factories would stop.")
+    for target in [css("h1"), css(".business.closed")] {
+      box = tab.bounding_box(target)
+      expect box.x >= 0.0 and box.x + box.width <= F64(width)
+      expect box.y >= 0.0 and box.y + box.height <= F64(height)
+    }
+
   })
 }
 

@@ -44,6 +44,9 @@ pub view ChainMap(
 
   live shown = positions_to_show(chain, @closure, @shown_focus)
 
+  // All else in this view is downstream of the one that closes, so that has a column to itself.
+  live starts_at_top = @shown_focus == "affected" and @closure.closed.size == 1
+
   if @linked.ignored > 0 {
     <p class="alert warning ignored">
       "This link closes {@linked.ignored.with_noun("business or place that has", "businesses or places that have")} left your chain, which the map ignores."
@@ -82,7 +85,7 @@ pub view ChainMap(
           <a class="end" href="/businesses/{business.id}">"About {business.name}"</a>
         }
       </div>
-      <Diagram chain={chain} shown={@shown} closure={@closure} on.choose={@closed_ids = [value]}/>
+      <Diagram chain={chain} shown={@shown} closure={@closure} starts_at_top={@starts_at_top} on.choose={@closed_ids = [value]}/>
     </div>
     <aside class="stack" aria-label="Findings">
       <WorstClosures

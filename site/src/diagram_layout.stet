@@ -43,13 +43,15 @@ data Grid {
   slots: List<Slot> = [],
   columns: List<List<Int>>,                    // the numbers of each tier's slots, from the top
   slot_numbers: Map<(Int, Int), Int> = Map(),  // by position and tier
+  starts_at_top: Bool,
 }
 
-// `shown` has the positions to draw. A thread is drawn only if both of its ends are.
-pub fn draw(chain: Chain, shown: [Int]) -> Drawing {
+// `shown` has the positions to draw. A thread is drawn only if both of its ends are. With
+// `starts_at_top`, a short column isn't spread out beside a long one.
+pub fn draw(chain: Chain, shown: [Int], starts_at_top: Bool = false) -> Drawing {
   tiers = chain.tiers()
   tier_count = shown.map(position => tiers[position]).max() else 1
-  var grid = Grid { columns: List.filled(tier_count, List<Int>()) }
+  var grid = Grid { columns: List.filled(tier_count, List<Int>()), starts_at_top }
   for position in shown.sorted_by(position => chain.businesses[position].name[..]) {
     grid.slots[grid.slot_for(position, tiers[position])].is_box = true
   }
@@ -140,10 +142,10 @@ fn Grid.pull_on(self, slot: Slot, toward: Side) -> Int {
   if linked.is_empty() { slot.y } else { linked.sum(other => @slots[other].y) / linked.size }
 }
 
-// Shares out a column's spare room evenly.
+// Shares out a column's spare room evenly, or leaves it all at the bottom.
 fn Grid.spread(edit self, column: Int, height: Int) {
   numbers = copy @columns[column]
-  spare = height - @height_of(numbers)
+  spare = if @starts_at_top { 0 } else { height - @height_of(numbers) }
   var used = 0
   for i, number in numbers {
     edit slot = @slots[number]

@@ -16,7 +16,12 @@ fn chain_of(customers: Customers) -> Chain {
 }
 
 fn check_drawing(chain: Chain) {
-  drawing = draw(chain, chain.positions())
+  for starts_at_top in [false, true] {
+    check_boxes_and_threads(chain, draw(chain, chain.positions(), starts_at_top))
+  }
+}
+
+fn check_boxes_and_threads(chain: Chain, drawing: Drawing) {
   expect drawing.boxes.map(box => box.position) == chain.positions()
   corners = drawing.boxes.map(box => box.corner)
   for i, corner in corners {
