@@ -180,7 +180,6 @@ test "a closed mill is in sight with the headline, however many customers it has
       expect box.x >= 0.0 and box.x + box.width <= F64(width)
       expect box.y >= 0.0 and box.y + box.height <= F64(height)
     }
-
   })
 }
 

@@ -85,7 +85,13 @@ pub view ChainMap(
           <a class="end" href="/businesses/{business.id}">"About {business.name}"</a>
         }
       </div>
-      <Diagram chain={chain} shown={@shown} closure={@closure} starts_at_top={@starts_at_top} on.choose={@closed_ids = [value]}/>
+      <Diagram
+        chain={chain}
+        shown={@shown}
+        closure={@closure}
+        starts_at_top={@starts_at_top}
+        on.choose={@closed_ids = [value]}
+      />
     </div>
     <aside class="stack" aria-label="Findings">
       <WorstClosures

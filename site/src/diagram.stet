@@ -10,7 +10,13 @@ import ./wording { place_text, standing_of }
 const longest_name = 21  // that fits in a box
 
 // `shown` has the positions to draw, and `on.choose` is given the id of a business that's pressed.
-pub view Diagram(chain: Chain, shown: List<Int>, closure: Closure, starts_at_top: Bool, on.choose: Text) {
+pub view Diagram(
+  chain: Chain,
+  shown: List<Int>,
+  closure: Closure,
+  starts_at_top: Bool,
+  on.choose: Text,
+) {
   live drawing = diagram_layout.draw(chain, shown, starts_at_top)
   live places = whereabouts.places(chain)
 
