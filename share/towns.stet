@@ -25,13 +25,55 @@ pub fn on_places(chain: Chain) -> List<Place> {
 
 // If `known` has a town twice, its first spelling is offered.
 pub fn offers(known: [Place], country: Country?, typed: Str) -> List<Place> {
+  claim result.size <= 8 and result.all_distinct(it => (it.country, it.town_key))
+  claim every town in result { known.has(town) and fits(town, country, typed) }
+  claim every i in 1..result.size { rank(result[i - 1], typed) <= rank(result[i], typed) }
+
+  // A town is left out only for eight that come no later.
+  claim every town in known {
+    if fits(town, country, typed) and not has_town(result, town) {
+      result.size == 8 and every offer in result { rank(offer, typed) <= rank(town, typed) }
+    }
+  }
+
+  // Picking an offer never changes a country that was chosen.
+  claim if country is some(chosen) {
+    every town in result { town.country == chosen }
+  }
+
   search = text_search.fold(names.key_of(typed))
   if search.is_empty() { return [] }
-  found = once_each(known.filter(it => {
+  fitting = known.filter(it => {
     (country is none or country == it.country) and text_search.fold(it.town_key).contains(search)
-  })).sorted_by(it => order_of(it, search))
+  })
+
+  found = once_each(fitting).sorted_by(it => order_of(it, search))
+  prove every town in known {
+    if fits(town, country, typed) { fitting.has(town) }
+  }
+
+  prove every town in fitting { has_town(found, town) }
+  prove every i in 0..found.size {
+    every j in i..found.size { rank(found[i], typed) <= rank(found[j], typed) }
+  }
 
   found[..min(found.size, most_offered)]
+}
+
+spec fn fits(town: Place, country: Country?, typed: Str) -> Bool {
+  search = text_search.fold(names.key_of(typed))
+  search != ""
+    and text_search.fold(town.town_key).contains(search)
+    and (country is none or country == town.country)
+}
+
+spec fn rank(town: Place, typed: Str) -> (Bool, Text, Text) {
+  begins = text_search.fold(town.town_key).starts_with(text_search.fold(names.key_of(typed)))
+  (not begins, text_order.sort_key(town.town_key), text_order.sort_key(town.country.label))
+}
+
+spec fn has_town(towns: [Place], town: Place) -> Bool {
+  any it in towns { it.country == town.country and it.town_key == town.town_key }
 }
 
 fn order_of(town: Place, search: Str) -> (Bool, Text, Text) {
@@ -43,6 +85,10 @@ fn order_of(town: Place, search: Str) -> (Bool, Text, Text) {
 }
 
 fn once_each(towns: [Place]) -> List<Place> {
+  claim result.all_distinct(it => (it.country, it.town_key))
+  claim every town in result { towns.has(town) }
+  claim every town in towns { has_town(result, town) }
+
   var seen = Set<(Country, Text)>(), kept = List<Place>()
   for town in towns {
     if seen.add((town.country, town.town_key)) { kept.push(town) }
