@@ -63,7 +63,7 @@ One server is for one brand.
 - Places lists the businesses that lack a country or a town, with the most factories downstream first. A business's screen lists the places that would stop it, apart from its own town and country.
 
 ### Offers
-- A town's field offers the towns that are typed elsewhere on the open form with a country, saved or not. The brand is also offered those on Places, in the spelling that they have there.
+- A town's field offers the towns that are typed elsewhere on the open form with a country, saved or not. The brand is also offered those on Places, in the spelling that they have there. Any other has its first spelling on the form.
 - From the first letter, it offers those in the chosen country whose names contain what's typed, ignoring case, accents and extra blanks. With no country chosen, it offers from every country, and shows which.
 - Each town is offered once, and eight at most. Those that begin with what's typed come first, and otherwise they go alphabetically, by town and then country.
 - Picking one fills in the town and its country, and doesn't send the form. Nothing is picked unless the person moves to it.
@@ -73,4 +73,4 @@ One server is for one brand.
 - It opens on the worst single closure, unless its link has one. Any of the chain's businesses, towns and countries can be added and taken off, down to none. Pressing a business closes just that one.
 - A link always uses the current answers. In it, a merged business stands for the kept one. A business that has left the chain, or a place with no business left in it, is ignored, with a notice. If all of its closure has left, it shows the worst single closure, and the notice says so.
 - If the chain has over 30 businesses and something is closed, it opens on only those that close, stop or fall back on another source, unless its link chooses a view.
-- In that view, if one business is closed, each tier starts at the top, so that business is in sight with the headline.
+- In the view of those that close, stop or fall back, if one business is closed, each tier starts at the top, so that business is in sight with the headline.

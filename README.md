@@ -13,8 +13,10 @@ NOTES.md has the rules and the open questions. Start reading the code at share/c
 ## Places, and their limits
 A place is a country from a list, with an optional typed town. A business's place is what the brand set, or else what its own answer says, or else as much as its customers agree on. Its screen shows who said what.
 
-- **Two spellings make two towns.** Case and spacing don't matter, but Tirupur and Tiruppur are two, as are Izmir and İzmir, and closing one leaves the other open. Look for such pairs on Places, and set the place of the businesses in one of them.
-- **An old location gives a place only if it's a listed country's name, in any case, or ends in a comma and one.** So "Gazipur, bangladesh" and "India" do. "near Tirupur", "Dhaka Bangladesh" and "Izmir, Turkey" don't, since the list has Türkiye. Those are still shown, and Places lists their businesses as lacking a country unless someone else gives one.
+As a town is typed, up to eight known ones are offered, and any other can still be typed. The brand is offered those on Places and on the open form. A supplier is offered only those on its own form, since it mustn't learn of any other.
+
+- **Two spellings make two towns.** Case and spacing don't matter, but Tirupur and Tiruppur are two, as are Izmir and İzmir, and closing one leaves the other open. Offers can't stop two suppliers from differing. Look for such pairs on Places, and set the place of the businesses in one of them.
+- **An old location gives a place only if it's a listed country's name, in any case, or ends in a comma and one.** So "Gazipur, bangladesh" and "India" do. "near Tirupur", "Dhaka Bangladesh" and "Izmir, Turkey" don't, since the list has Türkiye, and Turkey only finds that in a field. Those are still shown, and Places lists their businesses as lacking a country unless someone else gives one.
 - A business with no town never closes with a town, and one with no place closes with none. So a place's figures are the least that it would lose.
 - The list, in share/countries.stet, has the countries and territories of ISO 3166-1, and Kosovo.
 - A link has room for some 500 businesses that were added one by one, or fewer behind some proxies. A town or a country counts as one.
@@ -44,6 +46,7 @@ That leaves these possible:
 | However many close, a business stops just when it closes, or every source of one of its materials stops. Closing more never saves anyone, and nothing stops that isn't downstream | Proved for any chain and any closure, as is the list of the factories that would stop, and that this is what the saved answers imply. Turning the map's choices or a link into that closure is only tested |
 | A business's place is the brand's setting, or else its own answer's, or else as much as its customers in the chain agree on | Proved for any chain (share/whereabouts.stet). That a town without a country is refused is only tested |
 | Every town and country that has a business is ranked once, by the factories that close plus those that stop. A town closes just the businesses that are known to be in it. "Only together" marks just those that no single business there would stop | Proved for any chain, as are the places that would stop a business, and the list of those that lack a country or a town, with the most factories downstream first. Parting the towns from the countries, the order of ties, shared ranks, a town's spelling and the download are only tested |
+| The towns offered are known ones, in the chosen country, whose names contain what's typed. Each comes once, those that begin with it first and otherwise alphabetically, and one is left out only when eight come ahead of it | Proved for any list of known towns (share/towns.stet). Gathering that list from Places and the form, which spelling is offered, and how case and accents are ignored are only tested. So is that a supplier is offered only its own form's towns, that what's typed is saved unless an offer is picked, and that an offer moves no business |
 | The risks have just the suppliers that could stop a factory, and the list to chase has just the businesses that haven't answered. Each is listed once, with the right factories, and the most first | Proved for any chain, as is the order of ties among the unanswered. Tiers, the order of ties among risks, and shared ranks are only tested |
 | The chain never has a loop | Checked on every change to an entry, an answer or a merge. The search is proved to find a loop in the saved answers just when there is one, and every mutation is proved either to leave those rows alone or to save no loop. That a merge or an undo is refused only if it would make one is only tested |
 | When the brand's answer would make a loop, the refusal marks the first source that's in the loop or depends on it | Proved of `on_behalf.answer`. That there's always such a source is checked on every call, which panics if there isn't. The refusal's words, and where the page puts them, are only tested |
@@ -67,6 +70,7 @@ The page uses the look, data_table, zoomable, dialog, menus, toasts, tooltips, c
 - panes, since the findings are a narrow column that has to drop below the diagram on a phone.
 - data_table for a group of lookalikes, which is a plain list with one button for each member.
 - relative_time for a mail's first minute, when it would only say "now".
+- Combobox for a town, which has just its list and keys under a plain field. A whole one in each of 360 rows slowed every key.
 - MultiSelect for a material's sources, since each has a name and an address, and offering known suppliers would give them away.
 
 ## Putting it online
