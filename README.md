@@ -46,7 +46,7 @@ That leaves these possible:
 | However many close, a business stops just when it closes, or every source of one of its materials stops. Closing more never saves anyone, and nothing stops that isn't downstream | Proved for any chain and any closure, as is the list of the factories that would stop, and that this is what the saved answers imply. Turning the map's choices or a link into that closure is only tested |
 | A business's place is the brand's setting, or else its own answer's, or else as much as its customers in the chain agree on | Proved for any chain (share/whereabouts.stet). That a town without a country is refused is only tested |
 | Every town and country that has a business is ranked once, by the factories that close plus those that stop. A town closes just the businesses that are known to be in it. "Only together" marks just those that no single business there would stop | Proved for any chain, as are the places that would stop a business, and the list of those that lack a country or a town, with the most factories downstream first. Parting the towns from the countries, the order of ties, shared ranks, a town's spelling and the download are only tested |
-| The towns offered are known ones, in the chosen country, whose names contain what's typed. Each comes once, those that begin with it first and otherwise alphabetically, and one is left out only when eight come ahead of it | Proved for any list of known towns (share/towns.stet). Gathering that list from Places and the form, which spelling is offered, and how case and accents are ignored are only tested. So is that a supplier is offered only its own form's towns, that what's typed is saved unless an offer is picked, and that an offer moves no business |
+| The towns offered are known ones, in the chosen country, whose names contain what's typed. Each comes once, those that begin with it first and otherwise alphabetically, and one is left out only for eight that come no later | Proved for any list of known towns (share/towns.stet). Gathering that list from Places and the form, which spelling is offered, and how case and accents are ignored are only tested. So is that a supplier is offered only its own form's towns, that what's typed is saved unless an offer is picked, and that an offer moves no business |
 | The risks have just the suppliers that could stop a factory, and the list to chase has just the businesses that haven't answered. Each is listed once, with the right factories, and the most first | Proved for any chain, as is the order of ties among the unanswered. Tiers, the order of ties among risks, and shared ranks are only tested |
 | The chain never has a loop | Checked on every change to an entry, an answer or a merge. The search is proved to find a loop in the saved answers just when there is one, and every mutation is proved either to leave those rows alone or to save no loop. That a merge or an undo is refused only if it would make one is only tested |
 | When the brand's answer would make a loop, the refusal marks the first source that's in the loop or depends on it | Proved of `on_behalf.answer`. That there's always such a source is checked on every call, which panics if there isn't. The refusal's words, and where the page puts them, are only tested |
