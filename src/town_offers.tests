@@ -112,6 +112,22 @@ test "Enter saves what's typed, unless the person has just moved to an offer" {
   })
 }
 
+test "a pointer that's resting where the offers open picks none, and a finger can pick one" {
+  play(() => {
+    tab = setting_of(brand_in_six_towns(), "S")
+    tab.type(town_field, "sur")
+    tab.hover(css("[role=option]"))
+    tab.press("escape")
+    expect offers_for(tab, "izm") == ["İzmir, Türkiye"]
+    tab.press("enter")
+    expect tab.value(town_field) == "izm" and tab.value(country_field) == ""
+
+    tab.type(town_field, "izmi")
+    tab.tap(css("[role=option]"))
+    expect tab.value(town_field) == "İzmir" and tab.is_focused(town_field)
+  })
+}
+
 test "leaving the offers picks none, and keeps the dialog open" {
   play(() => {
     tab = setting_of(brand_in_six_towns(), "S")

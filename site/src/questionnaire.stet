@@ -102,7 +102,7 @@ fn places_in(draft: Draft<Answer?>) -> List<TypedPlace> {
 
 view MaterialList(edit materials: Draft<answer.Materials>, known: Known) {
   for i, material in @materials {
-    // allow(old-index): only a country's list waits, and Remove is called straight from a press.
+    // allow(old-index): only a place's lists wait, and Remove is called straight from a press.
     <MaterialCard
       number={i + 1}
       material={edit @materials[i]}
