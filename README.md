@@ -38,29 +38,32 @@ That leaves these possible:
 - The codes to join and the links to reset a password aren't forms, and aren't counted. They don't carry the brand's name.
 
 ## What's proved, and what's only tested
-`stet prove --thorough` checks the proofs, and `stet test --thorough --scripts` runs the tests.
+`stet prove --thorough` checks the proofs, and `stet test --thorough --scripts` runs the tests. "Checked" means that the server tests the rule as it runs, and refuses a change or a request that would break it.
 
-| Rule | How far it's shown |
-|-|-|
-| The brand's chain has every factory and all that they draw on, once each, and nothing else. Each business has just the sources in its saved answer, counting merges, and is unanswered just when it has no answer. It has the places in that answer, and the brand's setting | Proved of every chain that the server sends (src/mapping_spec.stet). That each source finds its place is checked on every call, which panics if one doesn't. So is that no name in it sets a direction of text. Otherwise its names, addresses, dates and marks on mail are only tested. So are reading an old location, and which spellings are one town |
-| However many close, a business stops just when it closes, or every source of one of its materials stops. Closing more never saves anyone, and nothing stops that isn't downstream | Proved for any chain and any closure, as is the list of the factories that would stop, and that this is what the saved answers imply. Turning the map's choices or a link into that closure is only tested |
-| A business's place is the brand's setting, or else its own answer's, or else as much as its customers in the chain agree on | Proved for any chain (share/whereabouts.stet). That a town without a country is refused is only tested |
-| Every town and country that has a business is ranked once, by the factories that close plus those that stop. A town closes just the businesses that are known to be in it. "Only together" marks just those that no single business there would stop | Proved for any chain, as are the places that would stop a business, and the list of those that lack a country or a town, with the most factories downstream first. Parting the towns from the countries, the order of ties, shared ranks, a town's spelling and the download are only tested |
-| The towns offered are known ones, in the chosen country, whose names contain what's typed. Each comes once, those that begin with it first and otherwise alphabetically, and one is left out only for eight that come no later | Proved for any list of known towns (share/towns.stet). Gathering that list from Places and the form, which spelling is offered, and how case and accents are ignored are only tested. So is that a supplier is offered only its own form's towns, that what's typed is saved unless an offer is picked, and that an offer moves no business |
-| The risks have just the suppliers that could stop a factory, and the list to chase has just the businesses that haven't answered. Each is listed once, with the right factories, and the most first | Proved for any chain, as is the order of ties among the unanswered. Tiers, the order of ties among risks, and shared ranks are only tested |
-| The chain never has a loop | Checked on every change to an entry, an answer or a merge. The search is proved to find a loop in the saved answers just when there is one, and every mutation is proved either to leave those rows alone or to save no loop. That a merge or an undo is refused only if it would make one is only tested |
-| When the brand's answer would make a loop, the refusal marks the first source that's in the loop or depends on it | Proved of `on_behalf.answer`. That there's always such a source is checked on every call, which panics if there isn't. The refusal's words, and where the page puts them, are only tested |
-| Only a business's contact or the brand changes its answer, and the answer records who did | Proved for every mutation, as is finding the business from a person's address. That this address is their account's, and never changes, is checked on every change. Signing in, mailing a code to join, and who may give out the brand's roles are only tested |
-| Only the brand changes its name, its factories, its merges, an existing contact or its setting of a place | Proved for every mutation |
-| A change of contact, even back to an earlier one, loses no answer, changes no risk and moves nobody | Proved of `contacts.change`: the answers are untouched, every address counts as the business that it did, and the factories and each business's setting are the same. That takes it as given that addresses are in lower case and that every factory has an entry. That the same risks and places follow, what becomes of a duplicate's setting, which addresses are accepted, and that a refusal's advice works are only tested |
-| Every source that's named has a form, which may be held, and an address has only one | Checked on every change. That its mail goes is only tested |
-| No supplier gets a form mailed from outside the chain, or past the day's 500 | Checked on every change, against the record that's saved with each mail. Who is in the chain is proved, and so is which of a form's new addresses fit in what's left of the 500. Adding up the last 24 hours, finding the addresses that a form hasn't named before, and that no form is mailed without that record are only tested |
-| A name that nobody could see is refused | Checked on every change. Which characters can be seen is only tested |
-| A supplier's form shows nothing from the rest of the chain, and no place but those in its own answer | Proved (src/privacy.stet). It depends only on the brand's name, the business's own address and answer, who gave that, and whether the brand has made it a factory or named it as one, and whether its form is held or closed. The brand starts from that same form when it enters an answer |
-| Answering tells a supplier nothing but whether its answer would make a loop | Proved of `forms.answer`. Its reply depends only on the supplier's own form, what it typed, and whether that makes a loop, so it never shows whether a source was known or held. A supplier can still learn from that by answering again and again, as NOTES.md says. That a valid answer passes the checks on what's typed, and then the rules in src/state.stet, is only tested |
-| No other route tells a supplier anything of the chain | Answers, contacts and the brand's settings are private rows, and the compiler checks which functions can open them. The records of which addresses were mailed, held or refused aren't. The rest is only tested, by playing scenes with a secret and without it, and by trying each route as a stranger and as someone who has left |
+These gaps apply to all the rules below:
+- **The screens are only tested.** The proofs cover what's worked out, and not how it's shown or downloaded, or how what you type or press reaches them.
+- **Which spellings are one town is only tested,** as is reading an old location. If one town is taken for two, its risk is understated and it's offered twice, though every proof holds. REVIEWS.md has such a case.
+- The proofs trust Stet's store, cover only calls that return, and say nothing of how long a reply takes. The rules on who may change what don't cover rows that another release saved.
 
-The proofs trust Stet's store, cover calls that return, and say nothing of how long a reply takes. The rules about who may change what don't see rows that another release saved.
+| Rule | Proved or checked | Only tested |
+|-|-|-|
+| The brand's chain has every factory and all that they draw on, once each, and nothing else | Proved of every chain that the server sends. So is that each business has just the sources and places in its saved answer, counting merges, has the brand's setting of its place, and is unanswered just when it has no answer (src/mapping_spec.stet). It's checked that each source comes before its customer, and that no name in the chain sets a direction of text | The names, addresses, dates and marks on mail |
+| A business stops just when it closes, or every source of one of its materials stops. Closing more never saves anyone, and nothing stops that isn't downstream | Proved for any chain, however many close. So is the list of factories that would stop, and that it follows from the saved answers | Which businesses a link or a choice on the map closes |
+| A business's place is the brand's setting, or else its own answer's, or else as much as its customers in the chain agree on | Proved for any chain (share/whereabouts.stet) | That a town without a country is refused |
+| Every town and country that has a business is ranked once, by the factories that close plus those that stop | Proved for any chain. So is that a town closes just the businesses known to be in it, and that "Only together" marks just the factories that no single business there would stop. So are the places that would stop a business, and the list of businesses that lack a country or a town | Splitting the ranking into towns and countries, the order and rank of ties, and which spelling is shown |
+| The towns offered are known ones, in any chosen country, whose names contain what's typed. The first eight are offered, once each: those that begin with it, and then the rest, each alphabetically | Proved for any list of known towns (share/towns.stet) | Gathering that list from Places and the form, which spelling is offered, and ignoring case and accents. That what's typed is saved unless an offer is picked, and that an offer moves no business |
+| Risks lists just the suppliers that could stop a factory by themselves, and To chase just the businesses that haven't answered. Each comes once, with the right factories, and those with the most come first | Proved for any chain. So is that To chase breaks a tie by who was asked earlier | Tiers, the order of ties in Risks, and shared ranks |
+| The chain never has a loop | Checked on every change to a business, an answer or a merge. The check is proved to find a loop just when there is one, and no change can skip it | That a merge or an undo isn't refused as a loop when it makes none |
+| If an answer that the brand enters would make a loop, it's told the first source that's in the loop or depends on it | Choosing that source is proved. It's checked that there is one | That the refusal names and marks the source that was chosen |
+| Only a business's contact or the brand changes its answer, and the answer records who did | Proved for every change, as is finding the business from a person's address. It's checked that this address is their account's, and never changes | Signing in, mailing a code to join, and who may give out the brand's roles |
+| Only the brand changes its name, its factories, its merges, an existing contact or its setting of a place | Proved for every change | |
+| A change of contact, even back to an earlier one, loses no answer, changes no risk and moves nobody | It's proved that the answers, the factories and each business's setting stay the same, and that every address still counts as the same business. That assumes that addresses are in lower case, and that every factory is a listed business (src/contacts.stet) | That the same risks and places follow, what becomes of a duplicate's setting, which addresses are accepted, and that a refusal's advice works |
+| Every source that's named has a form, which may be held, and an address has only one | Checked on every change | That its mail goes |
+| A supplier can't have a form mailed if it's outside the chain, or once the day's 500 are used up | Checked on every change, against the record that's saved with each mail. Who is in the chain is proved, and so is which of a form's new addresses fit in what's left of the 500 | Adding up the last 24 hours, finding which addresses are new to a form, and that no form is mailed without that record |
+| A name that nobody could see is refused | Checked on every change | Which characters can be seen |
+| A supplier's form shows nothing from the rest of the chain, and no place but those in its own answer | It's proved that the form that the server sends depends only on the brand's name, the business's own address and answer, who gave that answer, whether the form is held or closed, and whether the business is a factory and under what name (src/privacy.stet). The brand is sent that same form when it enters an answer. But it's also offered the towns on Places, and the supplier sees any that it picks and saves | That a factory's suggested name is the brand's, and never a customer's. That a supplier is offered only its own form's towns |
+| Answering tells a supplier nothing but whether its answer would make a loop | It's proved that the reply depends only on the supplier's own form, what it typed, and whether that makes a loop (src/forms.stet). So it never shows whether a source was known or held. But by trying one address after another, a supplier can learn who lies downstream of it | That a valid answer is accepted |
+| Nothing else that a supplier can ask the server tells it anything of the chain | The compiler checks which functions can read answers, contacts and the brand's settings of places. It doesn't do that for accounts, factories, merges or the records of mail | The rule itself, by playing scenes with a secret and without it, and by trying each route as a stranger and as someone who has left |
 
 What a merge, an undo, sending a held form, setting a place, or adding or removing a factory does to the saved rows is only tested. src/model.tests plays generated runs of those and of answers, from suppliers and from the brand, and compares the replies, the chain, the places, the rankings, the forms and the mail with a plain model. src/holds.tests does the same for the day's 500. Suggested duplicates are tested on generated businesses, and the mark on failed mail with a relay that refuses, defers, stalls, hangs up or is down. Reminders, the diagram and all else on the page are tested with examples. A script runs a chain of 1,000 businesses through the built server. slow/flood.py, which the gate doesn't run, has suppliers name 36,000 addresses, and sends their forms to a real relay. Nothing checks that an answer is true.
 
