@@ -41,3 +41,38 @@ README.md or NOTES.md allows each of these. I tried them, and each could hurt so
 - **A form that has named 400 addresses can never name another,** even when the brand fills it in. So that business's real sources can't be recorded.
 - **A business that has left the chain can block a true answer.** X once named Y, and is now off the brand's screens. If Y has since begun to buy from X, its answer is refused as a loop, even from the brand, whose screens no longer lead to X's answer.
 - **Saying that a group is all different hides later evidence.** Of six that shared a domain, two then answered with the very same name, and weren't suggested.
+
+## 2027-01-09, at 08de0e7
+The code is the same as at the review above, so its five bugs are still open. I ran the built server, and its page in Chromium, and looked where that review didn't. Apart from what's listed below, these all behaved:
+- mail over SMTP to a relay on this machine, with eleven kinds of refusal and deferral, odd brand names, and the server killed while it sent 60 forms;
+- data that the first release (86796ec) saved, with old locations, merges, a changed contact, an invisible name and mail still waiting;
+- a journal cut in half, on which the server refuses to start;
+- seven kinds of clashing edit to one answer, two first answers at once, and an unsent answer in a second tab;
+- Back with a dialog open and after a sign-out, a manager demoted with the map open, and two admins demoting each other at once;
+- both downloads with formulas as names, countries typed and not picked, and the width of each screen on a phone.
+
+I didn't try a relay that needs TLS or a login, or a backup.
+
+### Bugs, worst first
+1. **Merging one pair of duplicates can hide another, and with it a risk.**
+   - Input: three factories each have one source: "BTM" at sales@btm.in, "BTM Exports" at export@btm.in, and "Bharat Textile Mills" at bharat@gmail.com. The first answers as "Bharat Textile Mills", and the second as "BTM Exports". Two pairs are suggested. The brand merges the pair at btm.in, and keeps export@btm.in.
+   - Right: the merged mill is still suggested with bharat@gmail.com. NOTES.md says that a business goes by the name in its own answer, and that suggestions include the names that have been merged in.
+   - Seen: "No two businesses look alike", and nothing questions the headline, "2 of your 3 factories would stop", though all three depend on that mill. "Also listed as" shows "BTM", and not the name that the brand merged.
+2. **Searching Places for a factory finds nothing, though the table lists it.**
+   - Input: Tirupur's row has F1, F2 and F3 under "Would stop". Type "F3" in the search above Towns.
+   - Right: Tirupur's row stays. Searching Risks for a factory does find the suppliers that would stop it.
+   - Seen: "No results", which reads as if no town would stop F3.
+3. **A link can leave the map narrowed, with nothing to say so.**
+   - Input: factory F1 also supplies factory F2. Keep a link to the view "Only F1 and its suppliers", remove F1 from the factories, and open that link.
+   - Right: the map names the view, or ignores it with a notice, as it does for a factory that has left the chain.
+   - Seen: it draws 3 of the chain's 10 businesses and no factory, with the view's menu blank and no notice. The question before the removal also said of F1 that "It leaves the map", and it stayed, as a supplier.
+
+### For the owner to decide
+The documents allow each of these, or don't say. I tried them, and each could hurt someone.
+- **A removed admin can get back in by an invitation.** Bo invited a private address as an admin, and was then demoted and disabled. The link still worked, and gave an admin's account. Should someone's open invitations end with their role?
+- **One supplier can stall the brand's map.** A factory named 150 addresses of its own, and answered for each with 360 more, which took 30 seconds. The map of those 54,152 businesses then took over 2 minutes to open. With 18,052, the map took 17 seconds, and Risks, Places and To chase took 9 to 15. README.md says only that held addresses slow every answer a little.
+- **A merge can drop the brand's own setting of a place, with no warning.** A mill was set in Tirupur under one address, and had answered with no place under another. The merge had to keep the one that had answered, so the mill had no place, and Tirupur left Places. The dialog warns only of the form and the answer.
+- **A mistyped new contact goes unnoticed if the business has answered.** The relay refused the mail, and the business's screen showed no mark. By then the form is closed to the old contact.
+- **Two mills behind one agent's address raise a false alarm.** Two factories each named a different mill at that address, and the map said that Mill Y would stop both. There's no merge to undo, and one factory can't list the two as alternatives.
+- **A factory's answer can hide its duplicate.** The brand added "Apex Knitwear", and a supplier named "Apex Knitwear" at another address. The two were suggested until the factory answered as "AKL Unit 2". Should the brand's name for it still count, as a customer's does?
+- **An old location can land in the wrong country.** "Dalton, Georgia", a mill town in the United States, is ranked under the country of Georgia, and isn't listed as lacking a place.
