@@ -1,4 +1,6 @@
 // An open invitation ends when the admin who sent it is demoted or disabled.
+import calls
+import random
 import test_tabs { css }
 import server/scenarios { TestClient, anonymous, checkpoint, kill, start, wait }
 import ./account { mailed_code, signed_in }
@@ -64,5 +66,115 @@ test "so do a disabled admin's, but not one that was accepted or that another ha
     me = signed_in("d").send(Server.account.me())
     expect me.is_staff and not me.is_admin
     expect is_accepted(sent_again) and not is_accepted(ended)
+  })
+}
+
+// ## Any run of changes to the accounts
+
+type Who = ann | bo | cy | di
+
+// The first of two is the one who acts. With none, it's the first admin, whom no step changes.
+type Step =
+  | invite(Who?, Who, Role)
+  | accept(Who)
+  | withdraw(Who?, Who)
+  | set_role(Who?, Who, Role)
+  | set_disabled(Who?, Who, Bool)
+
+// An invitation that's open. Its link ends if the one who was invited is disabled.
+data Open { sender: Text, code: Text? }
+
+// `codes` has those of all the links that have been mailed and not used.
+data Office { open: Map<Text, Open> = Map(), accepted: Set<Text> = Set(), codes: List<Text> = [] }
+
+fn active_admins(everyone: [people.Person]) -> List<Text> {
+  everyone
+    .filter(it => it.role is :admin and not it.is_disabled and not it.is_invited)
+    .map(it => it.name)
+}
+
+// Makes a call as `actor`, and returns whether it was allowed.
+fn tries(actor: Who?, everyone: [people.Person], call: calls.ExportCall<()>) -> Bool {
+  if actor is some(who)
+      and not everyone.any(it => it.name == who.name and not it.is_invited and not it.is_disabled) {
+    return false
+  }
+
+  status = signed_in(actor?.name else "admin").post_call(call).status()
+  expect status is 200 | 403 | 409
+  status == 200
+}
+
+fn Office.take_step(edit self, step: Step, everyone: [people.Person]) {
+  ids = Map.of(everyone, it => (it.name, it.id))
+  match step {
+    :invite(actor, who, role) => {
+      (since, call) = (checkpoint(), Server.people.invite(who.name, "{who.name}@example.com", role))
+      if not tries(actor, everyone, call) { return }
+      code = mailed_code(who.name, since)
+      @open[who.name] = Open { sender: actor?.name else "Admin", code }
+      @codes.push(code)
+    }
+    :accept(who) => {
+      code = copy (@open.get(who.name)?.code else return)
+      expect is_accepted(code)
+      (_, _) = (@open.swap_remove(who.name), @accepted.add(who.name))
+      @codes.retain(it => it != code)
+    }
+    :withdraw(actor, who) => {
+      call = Server.people.withdraw(ids.get(who.name) else return)
+      if tries(actor, everyone, call) { _ = @open.swap_remove(who.name) }
+    }
+    :set_role(actor, who, role) =>
+      _ = tries(actor, everyone, Server.people.set_role(ids.get(who.name) else return, role))
+    :set_disabled(actor, who, is_disabled) => {
+      call = Server.people.set_disabled(ids.get(who.name) else return, is_disabled)
+      if tries(actor, everyone, call) and is_disabled and edit @open.get(who.name) is some(open) {
+        open.code = none
+      }
+    }
+  }
+}
+
+// A generated list would seldom have a colleague invite someone, and then be removed.
+fn any_step(edit rng: random.Rng) -> Step {
+  (actor, role) = (Who.all.get(rng.below(3)), Role.all[rng.below(3)])
+  (colleague, guest) = (Who.all[rng.below(3)], Who.all[2 + rng.below(2)])
+  match rng.below(20) {
+    0..=6 => :invite(actor, guest, role)
+    7 => :invite(none, guest, role)
+    8 => :accept(guest)
+    9 => :withdraw(actor, guest)
+    10 => :set_role(actor, guest, role)
+    11 => :set_disabled(actor, guest, rng.below(2) == 0)
+    12..=13 => :set_role(Who.all.get(rng.below(8)), colleague, role)
+    14..=15 => :set_role(none, colleague, :admin)
+    16..=17 => :set_disabled(Who.all.get(rng.below(8)), colleague, true)
+    else => :set_disabled(none, colleague, false)
+  }
+}
+
+test "an invitation lasts until it's used or withdrawn, or its last sender stops being an admin" (
+  seed: u32,
+) {
+  set_time_limit(5m)
+  play(() => {
+    (_, _, first) = (invited("ann", :admin), invited("bo", :admin), signed_in("admin"))
+    var office = Office { accepted: Set.of([Text("Admin"), "ann", "bo"]) }, rng = random.new(seed)
+    var everyone = first.send(Server.people.list())
+    for _ in 0..25 {
+      were_admins = active_admins(everyone)
+      office.take_step(any_step(edit rng), everyone)
+      everyone = first.send(Server.people.list())
+      removed = were_admins.filter(it => not active_admins(everyone).has(it))
+      office.open.retain((_, it) => not removed.has(it.sender))
+      expect still_invited(first) == office.open.keys().sorted()
+      expect everyone.filter(it => not it.is_invited).map(it => it.name).sorted()
+        == office.accepted.keys().sorted()
+    }
+
+    for code in office.codes {
+      expect is_accepted(code) == office.open.any((_, it) => it.code == code)
+    }
   })
 }
