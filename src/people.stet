@@ -13,7 +13,7 @@ import ./account_mail
 import ./naming
 import ./roles
 import ./roles { Role }
-import ./state { database, State }
+import ./state { database, Inviter, State }
 
 // If the role went to whoever joined first, a stranger could take over a new server. If no admin
 // can sign in, a new ADMIN_EMAIL adds another, who can then disable the old ones.
@@ -69,6 +69,7 @@ Invitation is backend.Change {
     member = password_reset.invite(edit tx, @email, members.as_staff(staff), database)
     members.set_role(edit tx, member.id, @role.rank, members.as_staff(staff), database)
     db.people.put(member.id, state.Person { name: @name, address: member.name })
+    db.inviters.put(member.id, Inviter { id: tx.user_id, was_admin: tx.role >= Role.admin.rank })
   }
 }
 
@@ -76,6 +77,7 @@ Invitation is backend.Change {
 export mutation withdraw(staff: Staff, edit db: State, edit tx: Tx, id: Text) {
   members.withdraw_invitation(edit tx, id, members.as_staff(staff), database)
   db.people.remove(id)
+  db.inviters.remove(id)
 }
 
 export mutation set_role(staff: Staff, edit _db: State, edit tx: Tx, id: Text, role: Role) {

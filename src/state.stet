@@ -18,6 +18,9 @@ pub type UserName = Text
 // `address` is the one that they sign in with, which they've shown is theirs.
 pub data Person { name: UserName, address: Text }
 
+// Who last sent someone's invitation.
+pub data Inviter { id: Text, was_admin: Bool }
+
 // A business in the brand's directory. There's one for each address that has been named.
 pub data Entry {
   address: Email,
@@ -93,6 +96,9 @@ pub type State {
 
   // What had been set for a duplicate, by its address, while that's the kept business's contact.
   pub set_aside_places: store.Table<Text, Private<Setting>> = store.Table(),
+
+  // By the invited account's id, until it accepts. An earlier release didn't record these.
+  pub inviters: store.Table<Text, Inviter> = store.Table(),
 }
 
 pub spec fn State.entry_of(self, id: Str) -> Entry? { inside(try @entries.row(id)) }
@@ -225,6 +231,7 @@ pub State is saved_state.Stored {
       namings: _,
       set_places,
       set_aside_places,
+      inviters,
     } = after
 
     is_brand = is_by_brand(tx)
@@ -245,6 +252,23 @@ pub State is saved_state.Stored {
     })
 
     tx.guard_rule("nobody takes over an account or an address", keeps_addresses)
+
+    own_inviter = Inviter { id: tx.user_id, was_admin: tx.role >= Role.admin.rank }
+    names_sender = inviters.all_changes(before.inviters, (id, _, inviter) => {
+      if inviter is none { tx.members.get(id)?.invited != true } else { inviter == own_inviter }
+    })
+
+    tx.guard_rule("an open invitation says who sent it last", names_sender)
+
+    // A demotion edits none of these rows, so this looks at them all.
+    are_still_admins = inviters.all().values().all(inviter => {
+      not inviter.was_admin
+        or (tx.members.get(inviter.id) is some(sender)
+          and sender.role >= Role.admin.rank
+          and not sender.disabled)
+    })
+
+    tx.guard_rule("no invitation outlasts the admin who sent it", are_still_admins)
 
     // A supplier's answer adds the sources that it names, and that's all.
     only_adds_sources = entries.all_old_rows(before.entries, _ => false)

@@ -58,6 +58,41 @@ test "nobody takes over an account or an address" {
   expect not is_allowed(each("cy", "mia"), current => current.people.put("cy", renamed))
 }
 
+// Adds an account that's still invited, and returns its id.
+fn add_member(edit tx: saved_state.Tx, name: Str, role: Role) -> Text {
+  id = members.add_account(edit tx, "{name}@example.com", members.no_password(), database).id
+  members.set_role(edit tx, id, role.rank, members.allowed_by_app(), database)
+  id
+}
+
+test "an open invitation says who sent it last" {
+  var tx = saved_state.fake_tx("mia", Moment.epoch(), Role.manager.rank), before = State {}
+  id = add_member(edit tx, "guest", :supplier)
+  before.inviters.put(id, Inviter { id: "max", was_admin: false })
+  var after = copy before
+  sender = each("mia", "ann", "")
+  after.inviters.remove(id)
+  if sender != "" {
+    after.inviters.put(id, Inviter { id: sender, was_admin: false })
+  }
+
+  saved_state.run_rules(before, after, edit tx)
+  expect (tx.broken_rule is none) == (sender == "mia")
+}
+
+test "no invitation outlasts the admin who sent it" {
+  var tx = saved_state.fake_tx("ann", Moment.epoch(), Role.admin.rank), current = State {}
+  (role, is_disabled) = (each(Role.admin, Role.manager), each(false, true))
+  id = add_member(edit tx, "bo", role)
+  if is_disabled {
+    members.disable(edit tx, id, members.allowed_by_app(), database)
+  }
+
+  current.inviters.put("guest", Inviter { id, was_admin: true })
+  saved_state.run_rules(current, current, edit tx)
+  expect (tx.broken_rule is none) == (role is :admin and not is_disabled)
+}
+
 test "only the brand edits its directory" {
   user_id = each("mia", "bo")
   is_brand = user_id == "mia"
