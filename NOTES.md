@@ -3,6 +3,7 @@
 ## Open questions
 Each says what the app does today.
 
+- **Should changing an invited person's role make the invitation yours?** It doesn't, since an invitation belongs to whoever sent it last. So if Bo raises someone whom Ann invited to admin, and Bo is then removed, that link still gives an admin's account. People shows it, with its role.
 - **Should a supplier be offered the towns on Places?** It isn't, since rule 1 says that it learns of no place but those in its own answer. So two suppliers can still spell one town in two ways. The brand is offered them, even on a supplier's form, and one that it picks and saves there becomes part of that answer, as if it had typed it.
 
 ## Rules that always hold
@@ -26,8 +27,10 @@ One server is for one brand.
 9. No supplier gets a form mailed from outside the chain, or past the day's 500 addresses, unless the brand sends it. README.md gives those limits.
 10. A change of contact, or going back to an earlier one, loses no answer, changes no risk and moves no business to another place.
 11. Any town can be typed, and is saved as it is unless an offer is picked. Offering a town moves no business and changes no ranking.
+12. Nobody gains a role by an open invitation from someone who has since stopped being an admin.
 
 ## Other rules
+- When an admin is demoted or disabled, their open invitations end at once, as if withdrawn, and restoring the admin doesn't bring them back. An invitation belongs to whoever sent it last. One that an earlier release sent has no recorded sender, and ends when any admin is next demoted or disabled. Someone who has been invited as an admin doesn't count as one until they accept.
 - One address is one business. So a mill that's named under two addresses looks like two, until the brand merges them, and two mills that share an agent's address look like one.
 - A supplier that hasn't answered keeps running, unless it closes. So the figures are the least that would stop, and more answers can raise them.
 - A factory that supplies another doesn't count itself. The factories that it would stop, and those downstream of it, are the others.

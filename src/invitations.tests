@@ -1,13 +1,19 @@
 // An open invitation ends when the admin who sent it is demoted or disabled.
 import calls
 import random
+import tasks
 import test_tabs { css }
+import server/members
+import server/password_reset
+import server/rules
+import server/saved_state
 import server/scenarios { TestClient, anonymous, checkpoint, kill, start, wait }
 import ./account { mailed_code, signed_in }
-import ./main { play }
+import ./main { play, serve, server_settings }
 import ./people { invited }
 import ./reset
 import ./roles { Role }
+import ./state { database }
 
 with scenarios
 
@@ -19,9 +25,9 @@ fn invite(sender: TestClient, name: Str, role: Role) -> Text {
 }
 
 fn is_accepted(code: Str) -> Bool {
-  status = anonymous().post_call(Server.reset.set_password(code, "a-password")).status()
-  expect status is 200 | 403
-  status == 200
+  reply = anonymous().post_call(Server.reset.set_password(code, "a-password"))
+  expect reply.status() == 200 or reply.contains("This link has been used or has expired.")
+  reply.status() == 200
 }
 
 fn still_invited(staff: TestClient) -> List<Text> {
@@ -66,6 +72,63 @@ test "so do a disabled admin's, but not one that was accepted or that another ha
     me = signed_in("d").send(Server.account.me())
     expect me.is_staff and not me.is_admin
     expect is_accepted(sent_again) and not is_accepted(ended)
+  })
+}
+
+test "an invitation that's sent as its admin is removed is either refused or ended" {
+  play(() => {
+    (ann, (bo, bo_id)) = (signed_in("admin"), invited("bo", :admin))
+    removing =
+      each(Server.people.set_role(bo_id, :manager), Server.people.set_disabled(bo_id, true))
+    simulate(only: [], () => {
+      replies = tasks.map_index(4, i => if i == 2 {
+        ann.post_call(removing)
+      } else {
+        bo.post_call(Server.people.invite("p{i}", "p{i}@example.com", :admin))
+      })
+
+      expect replies[2].status() == 200 and replies.all(it => it.status() is 200 | 401 | 403)
+      expect still_invited(ann).is_empty()
+    })
+  })
+}
+
+// Invites two admins as an earlier release did, with no record of who sent them.
+fn save_old_invitations() {
+  with saved_state.Store = database.open(state.store_options) {
+    database.change(rules.no_caller(), (_, tx) => {
+      for address in ["old@example.com", "resent@example.com"] {
+        member = password_reset.invite(edit tx, address, members.allowed_by_app(), database)
+        members.set_role(edit tx, member.id, Role.admin.rank, members.allowed_by_app(), database)
+      }
+    })
+
+    database.close()
+  }
+}
+
+fn main_on_old_data() -> u8 {
+  save_old_invitations() catch e { panic("the old data wasn't saved: {e}") }
+  serve()
+}
+
+test "an invitation with no recorded sender ends when any admin is next demoted or disabled" {
+  scenarios.run(main_on_old_data, settings: server_settings(), () => {
+    (ann, (_, bo_id), (_, mia_id)) =
+      (signed_in("admin"), invited("bo", :admin), invited("mia", :manager))
+    sent_again = invite(ann, "resent", :admin)
+    old_id = ann.send(Server.people.list())[0].id
+
+    // None of these removes an admin.
+    ann.send(Server.people.set_role(mia_id, :supplier))
+    ann.send(Server.people.set_disabled(mia_id, true))
+    ann.send(Server.people.set_role(bo_id, :admin))
+    ann.send(Server.people.set_disabled(bo_id, false))
+    ann.send(Server.people.set_role(old_id, :manager))
+    expect still_invited(ann).size == 2
+
+    ann.send(each(Server.people.set_role(bo_id, :manager), Server.people.set_disabled(bo_id, true)))
+    expect still_invited(ann) == ["resent"] and is_accepted(sent_again)
   })
 }
 

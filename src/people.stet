@@ -73,29 +73,50 @@ Invitation is backend.Change {
   }
 }
 
-// Removes someone who hasn't accepted, which ends their link and frees their address.
 export mutation withdraw(staff: Staff, edit db: State, edit tx: Tx, id: Text) {
+  end_invitation(staff, edit db, edit tx, id)
+}
+
+// Removes someone who hasn't accepted, which ends their link and frees their address.
+fn end_invitation(staff: Staff, edit db: State, edit tx: Tx, id: Str) {
   members.withdraw_invitation(edit tx, id, members.as_staff(staff), database)
   db.people.remove(id)
   db.inviters.remove(id)
 }
 
-export mutation set_role(staff: Staff, edit _db: State, edit tx: Tx, id: Text, role: Role) {
+export mutation set_role(staff: Staff, edit db: State, edit tx: Tx, id: Text, role: Role) {
   roles.check_at_least(staff.role, :admin)
+  is_admin_demoted = is_admin(tx, id) and role is not :admin
   members.set_role(edit tx, id, role.rank, members.as_staff(staff), database)
+  if is_admin_demoted { end_invitations_from(staff, edit db, edit tx, id) }
 }
 
 // For someone who has left. They're signed out and can't sign in, and their rows stay.
 export mutation set_disabled(
   staff: Staff,
-  edit _db: State,
+  edit db: State,
   edit tx: Tx,
   id: Text,
   is_disabled: Bool,
 ) {
   if is_disabled {
     members.disable(edit tx, id, members.as_staff(staff), database)
+    if is_admin(tx, id) { end_invitations_from(staff, edit db, edit tx, id) }
   } else {
     members.enable(edit tx, id, members.as_staff(staff), database)
+  }
+}
+
+// Someone who has only been invited as one can't have invited anyone.
+fn is_admin(tx: Tx, id: Str) -> Bool {
+  tx.members.get(id) is some(member) and member.role >= Role.admin.rank and not member.invited
+}
+
+// An invitation whose sender wasn't recorded may be this admin's, so that ends too.
+fn end_invitations_from(staff: Staff, edit db: State, edit tx: Tx, admin_id: Str) {
+  for member in tx.members.list().items {
+    if member.invited and (db.inviters.get(member.id)?.id else admin_id) == admin_id {
+      end_invitation(staff, edit db, edit tx, member.id)
+    }
   }
 }
