@@ -28,6 +28,7 @@ One server is for one brand.
 10. A change of contact, or going back to an earlier one, loses no answer, changes no risk and moves no business to another place.
 11. Any town can be typed, and is saved as it is unless an offer is picked. Offering a town moves no business and changes no ranking.
 12. Nobody gains a role by an open invitation from someone who has since stopped being an admin.
+13. Picking a country or a town never saves or sends anything.
 
 ## Other rules
 - When an admin is demoted or disabled, their open invitations end at once, as if withdrawn, and restoring the admin doesn't bring them back. An invitation belongs to whoever sent it last. One that an earlier release sent has no recorded sender, and ends when any admin is next demoted or disabled. Someone who has been invited as an admin doesn't count as one until they accept.
@@ -69,7 +70,8 @@ One server is for one brand.
 - A town's field offers the towns that are typed elsewhere on the open form with a country, saved or not. The brand is also offered those on Places, in the spelling that they have there. Any other has its first spelling on the form.
 - From the first letter, it offers those in the chosen country whose names contain what's typed, ignoring case, accents and extra blanks. With no country chosen, it offers from every country, and shows which.
 - Each town is offered once, and eight at most. Those that begin with what's typed come first, and otherwise they go alphabetically, by town and then country.
-- Picking one fills in the town and its country, and doesn't send the form. Nothing is picked unless the person moves to it.
+- Picking one fills in the town and its country. Nothing is picked unless the person moves to it, so Enter otherwise sends the form, with the town as it's typed.
+- Enter in a country's field picks the best match, and never sends the form, however much is typed.
 - Typing Turkey, Viet Nam, UK, USA or UAE, in any case, offers first the country that's meant. That goes for the map's Close field too, if the chain has that country. An old location isn't read by those names.
 
 ### The map

@@ -77,7 +77,8 @@ pub view TownField(edit place: Draft<TypedPlace>, known: Known, on.fill, ...inpu
   }
 }
 
-// A form can have 361 of these, and a <select> in each would hold every country.
+// A form can have 361 of these, and a <select> in each would hold every country. SelectField
+// lets Enter send the form once it has nothing left to pick, which here would be before the town.
 pub view CountryField(edit country: Draft<Text?>, ...SelectField) {
   var search = ""
   live options = matching.best_first(all_options, @search)
@@ -90,6 +91,7 @@ pub view CountryField(edit country: Draft<Text?>, ...SelectField) {
     mode={if @search.is_blank() { :suggest } else { :auto_highlight }}
     not_an_option="Choose a country from the list."
     on.search={@search = value}
+    on.keydown={if event.key == "Enter" { event.prevent_default() }}
     ...
   />
 }
