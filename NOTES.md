@@ -4,7 +4,6 @@
 Each says what the app does today.
 
 - **Should changing an invited person's role make the invitation yours?** It doesn't, since an invitation belongs to whoever sent it last. So if Bo raises someone whom Ann invited to admin, and Bo is then removed, that link still gives an admin's account. People shows it, with its role.
-- **Should a supplier be offered the towns on Places?** It isn't, since rule 1 says that it learns of no place but those in its own answer. So two suppliers can still spell one town in two ways. The brand is offered them, even on a supplier's form, and one that it picks and saves there becomes part of that answer, as if it had typed it.
 
 ## Rules that always hold
 One server is for one brand.
@@ -68,6 +67,7 @@ One server is for one brand.
 
 ### Offers
 - A town's field offers the towns that are typed elsewhere on the open form with a country, saved or not. The brand is also offered those on Places, in the spelling that they have there. Any other has its first spelling on the form.
+- A supplier isn't offered the towns on Places. The brand is, even on a supplier's form, and one that it picks and saves there becomes part of that answer, as if it had typed it.
 - From the first letter, it offers those in the chosen country whose names contain what's typed, ignoring case, accents and extra blanks. With no country chosen, it offers from every country, and shows which.
 - Each town is offered once, and eight at most. Those that begin with what's typed come first, and otherwise they go alphabetically, by town and then country.
 - Picking one fills in the town and its country. Nothing is picked unless the person moves to it, so Enter otherwise sends the form, with the town as it's typed.
