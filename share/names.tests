@@ -51,3 +51,39 @@ test "no blank or unseen character in Unicode gives a name another key" {
 test "but an accent does, and so does a space in another place" {
   expect key_of("Lamé") != key_of("Lame") and key_of("Yarn 2 40") != key_of("Yarn 24 0")
 }
+
+// Each row has the ways to write one letter.
+const alphabet: List<List<Text>> = [
+  ["i", "I", "İ", "ı", "I\u{307}", "i\u{307}"],
+  ["î", "Î", "i\u{302}", "ı\u{302}"],
+  ["ị", "Ị", "İ\u{323}", "I\u{323}\u{307}"],
+  ["z", "Z"],
+  ["ż", "Ż", "z\u{307}"],
+  ["s", "S"],
+  ["ş", "Ş", "S\u{327}"],
+]
+
+type Letter = Int where 0 <= it <= 6
+type Letters = List<(Letter, u8, u8)> where 1 <= it.size <= 6
+
+fn written(letter: Letter, way: u8) -> Text { alphabet[letter][way % alphabet[letter].size] }
+
+test "two names have one key just when they have the same letters, however those are written" (
+  letters: Letters,
+  other_letter: Letter,
+) {
+  (first, second) = (letters.map(it => written(it.0, it.1)), letters.map(it => written(it.0, it.2)))
+  expect key_of(first.join("")) == key_of(second.join(""))
+  changed = written(other_letter, letters[0].2) + second[1..].join("")
+  expect (key_of(first.join("")) == key_of(changed)) == (other_letter == letters[0].0)
+}
+
+test "every letter has one key in either case, by the usual rules and by Turkish ones" {
+  for c in characters_in("Cased") {
+    turkish_upper = unicode.upper(unicode.nfd("{c}").replace("i", "İ"))
+    turkish_lower = unicode.lower(unicode.nfd("{c}").replace("I", "ı"))
+    for spelling in [unicode.upper("{c}"), unicode.lower("{c}"), turkish_upper, turkish_lower] {
+      expect key_of(spelling) == key_of("{c}")
+    }
+  }
+}

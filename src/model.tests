@@ -74,7 +74,7 @@ fn materials_of(needs: Needs) -> Materials {
 }
 
 // Half are blank, or else customers would seldom decide a place.
-fn Trial.any_spot(edit self) -> Spot { Spot.all.get(@rng.below(10)) else :blank }
+fn Trial.any_spot(edit self) -> Spot { Spot.all.get(@rng.below(14)) else :blank }
 
 fn Trial.with_places(edit self, needs: Needs, author: Str) -> ModelAnswer {
   materials = materials_of(needs)

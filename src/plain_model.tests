@@ -5,13 +5,15 @@
 pub type Materials = List<List<Text>>
 
 // A place, by its label and by what it counts as. A blank has no country.
-pub table Spot      | label: Str     | country: Str | town: Str {
-  blank             | ""             | ""           | ""
-  india             | "India"        | "india"      | ""
-  erode             | "Erode, India" | "india"      | "erode"
-  erode_in_capitals | "ERODE, India" | "india"      | "erode"
-  surat             | "Surat, India" | "india"      | "surat"
-  other_erode       | "Erode, Peru"  | "peru"       | "erode"
+pub table Spot       | label: Str       | country: Str | town: Str {
+  blank              | ""               | ""           | ""
+  india              | "India"          | "india"      | ""
+  erode              | "Erode, India"   | "india"      | "erode"
+  erode_in_capitals  | "ERODE, India"   | "india"      | "erode"
+  surat              | "Surat, India"   | "india"      | "surat"
+  other_erode        | "Erode, Peru"    | "peru"       | "erode"
+  izmir              | "İzmir, Türkiye" | "turkiye"    | "izmir"
+  izmir_without_dots | "IZMIR, Türkiye" | "turkiye"    | "izmir"
 }
 
 // `said` has a place for each source in `materials`.
