@@ -40,7 +40,8 @@ One server is for one brand.
 - An address that isn't held is mailed when it's first named, and after that only by a reminder or on being made a contact. A business that hasn't answered can be reminded once in 24 hours, and a reminder that didn't go counts. A change of contact is mailed at once. If mail is waiting, the people who caused it take turns.
 - An unanswered business is marked "Mail didn't go" when the latest mail to its contact is refused, or has failed for three days. Sending another clears that, unless it fails too. A refusal that may be for a sending limit is tried again meanwhile, and the mark goes if it's taken. A mail that bounces after the relay took it isn't known of, and nor is one that an earlier release gave up on.
 - A form has up to 30 materials, with up to 12 sources each. It can't list a material twice, or one address twice for a material. Over its life it can name 400 different addresses. That binds the brand and a new contact too, and can't be lifted.
-- A name that nobody could see, such as one of only spaces or zero-width characters, is refused, whether it's for the brand, a business, a material or a person. One that an earlier release saved stays until it's next edited. Two materials are the same if their names differ only in case, in zero-width characters, or in which blanks part their words.
+- A name that nobody could see, such as one of only spaces or zero-width characters, is refused, whether it's for the brand, a business, a material or a person. One that an earlier release saved stays until it's next edited. Two materials are the same if their names differ only in case, in zero-width characters, or in which blanks part their words. A saved answer that lists one twice stays as it is until it's next edited.
+- When the names of towns, materials or businesses are compared, I, İ, ı and i are one letter, as they are in an old location's country. Other accents count. What's saved stays as it was typed.
 - The brand's screens leave out any character in a name that would change the direction of the text after it.
 - A factory may declare itself the origin too. An answer can be changed, but not withdrawn.
 - A business goes by the name in its own answer. Until then it goes by the brand's name for a factory, even one that was merged into it, or by a customer's for a supplier.
@@ -57,7 +58,7 @@ One server is for one brand.
 
 ### Places
 - A place is a listed country, with an optional town of up to 60 characters, as a location had. A form can give one for its business and for each source. A town without a country is refused, and one that nobody could see is a blank.
-- Two towns are the same if they're in one country and their names match as materials' do. The map and Places use the commonest spelling that isn't all capitals or all small letters, if there is one.
+- Two towns are the same if they're in one country and their names match as materials' do. The map and Places use the commonest spelling that isn't all capitals or all small letters, if there is one. A business that's placed by its customers has its spelling chosen from theirs in the same way.
 - A business's place is what the brand set, or else what its own answer says, or else what its customers in the chain say of any of its addresses. The first that exists counts whole, even if it has no town. Customers' blanks are ignored, so "India" from one and "Erode, India" from another put it in Erode. If their countries differ it has no place, and if only their towns do, it has just the country. One customer that names it twice can differ from itself.
 - The brand's setting isn't an answer, and mails nobody. After a merge, only the kept business's setting and answer count, and separating gives each its own back. If a business takes a duplicate's address as its contact, the duplicate's setting counts for neither. It stays with that address, and counts again if the contact is changed again and that address is separated.
 - An old location that's a listed country's name in any case, or ends in a comma and one, is read as that country, with the rest as its town. Any other gives no place, and is shown until that answer gives one.
@@ -76,6 +77,6 @@ One server is for one brand.
 
 ### The map
 - It opens on the worst single closure, unless its link has one. Any of the chain's businesses, towns and countries can be added and taken off, down to none. Pressing a business closes just that one.
-- A link always uses the current answers. In it, a merged business stands for the kept one. A business that has left the chain, or a place with no business left in it, is ignored, with a notice. If all of its closure has left, it shows the worst single closure, and the notice says so.
+- A link always uses the current answers. In it, a merged business stands for the kept one, and a town for the one that its name now matches. A business that has left the chain, or a place with no business left in it, is ignored, with a notice. If all of its closure has left, it shows the worst single closure, and the notice says so.
 - If the chain has over 30 businesses and something is closed, it opens on only those that close, stop or fall back on another source, unless its link chooses a view.
 - In the view of those that close, stop or fall back, if one business is closed, each tier starts at the top, so that business is in sight with the headline.

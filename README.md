@@ -15,7 +15,7 @@ A place is a country from a list, with an optional typed town. A business's plac
 
 As a town is typed, up to eight known ones are offered, and any other can still be typed. The brand is offered those on Places and on the open form. A supplier is offered only those on its own form, since it mustn't learn of any other.
 
-- **Two spellings make two towns.** Case and spacing don't matter, but Tirupur and Tiruppur are two, as are Izmir and İzmir, and closing one leaves the other open. Offers can't stop two suppliers from differing. Look for such pairs on Places, and set the place of the businesses in one of them.
+- **Two spellings make two towns.** Case and spacing don't matter, and I, İ, ı and i are one letter, so Izmir and İzmir are one town. Any other accent still makes two. So Uşak and Usak are two, as are Tirupur and Tiruppur, and closing one leaves the other open. Offers can't stop two suppliers from differing. Look for such pairs on Places, and set the place of the businesses in one of them.
 - **An old location gives a place only if it's a listed country's name, in any case, or ends in a comma and one.** So "Gazipur, bangladesh" and "India" do. "near Tirupur", "Dhaka Bangladesh" and "Izmir, Turkey" don't, since the list has Türkiye, and Turkey only finds that in a field. Those are still shown, and Places lists their businesses as lacking a country unless someone else gives one.
 - A business with no town never closes with a town, and one with no place closes with none. So a place's figures are the least that it would lose.
 - The list, in share/countries.stet, has the countries and territories of ISO 3166-1, and Kosovo.
@@ -42,7 +42,7 @@ That leaves these possible:
 
 These gaps apply to all the rules below:
 - **The screens are only tested.** The proofs cover what's worked out, and not how it's shown or downloaded, or how what you type or press reaches them.
-- **Which spellings are one town is only tested,** as is reading an old location. If one town is taken for two, its risk is understated and it's offered twice, though every proof holds. REVIEWS.md has such a case.
+- **Which spellings are one town is only tested,** as is reading an old location. If one town is taken for two, its risk is understated and it's offered twice, though every proof holds.
 - The proofs trust Stet's store, cover only calls that return, and say nothing of how long a reply takes. The rules on who may change what don't cover rows that another release saved.
 
 | Rule | Proved or checked | Only tested |

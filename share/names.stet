@@ -36,12 +36,27 @@ fn is_blank(c: Char) -> Bool {
   not unicode.is_printable(c) or c.is_space() or blank_glyphs.chars.any(blank => blank == c)
 }
 
-// Two names have the same key if they differ only in case, in characters that aren't drawn, or in
-// which blanks part their words.
+// Two names have the same key if they differ only in case, in the dot on an i, in characters that
+// aren't drawn, or in which blanks part their words.
 pub fn key_of(name: Str) -> Text {
   drawn = without(name, c => unicode.is_default_ignorable(c))
   words = unicode.split_where(drawn, c => is_blank(c)).filter(word => not word.is_empty())
-  unicode.name_key(words.join(" "))
+  with_plain_i(unicode.name_key(words.join(" ")))
+}
+
+const dot_above = '\u{307}'
+
+// Turkish pairs İ with i and I with ı, where other languages pair I with i, so all four have to be
+// one letter. In Unicode's key, İ is an i with a dot above it.
+fn with_plain_i(take key: Text) -> Text {
+  if not key.chars.any(c => c == 'ı' or c == dot_above) { return key }
+  var plain = "", is_on_i = false
+  for c in unicode.nfd(key).replace("ı", "i").chars {
+    if unicode.mark_category(c) is none { is_on_i = c == 'i' }
+    if not (is_on_i and c == dot_above) { plain.push_char(c) }
+  }
+
+  unicode.nfc(plain)
 }
 
 fn without(text: Str, is_dropped: fn(Char) -> Bool) -> Text {

@@ -87,3 +87,12 @@ test "every letter has one key in either case, by the usual rules and by Turkish
     }
   }
 }
+
+// A map's link has a town's key, and that's keyed again when the link is read.
+test "a key is its own key, and an earlier release's leads to it" {
+  for c in characters_in(each("Cased", "M")) {
+    for name in ["{c}", "İ{c}", "a {c}ı"] {
+      expect key_of(key_of(name)) == key_of(name) and key_of(unicode.name_key(name)) == key_of(name)
+    }
+  }
+}

@@ -39,10 +39,7 @@ pub fn Place.label(self) -> Text {
 pub fn in_location(location: Location) -> TypedPlace? {
   (before, after) = location.cut_last(',')
   (town, ending) = if after is some(ending) { (before, ending) } else { ("", before) }
-
-  // Turkish capitals keep the dot on an i, as in TÜRKİYE.
-  ending_key = names.key_of(ending.replace("İ", "I"))
-  country = Country.all[try country_keys.find(ending_key)]
+  country = Country.all[try country_keys.find(names.key_of(ending))]
   TypedPlace { country: country.name, town: unicode.trim(town) }
 }
 

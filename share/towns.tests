@@ -28,7 +28,8 @@ test "nothing is offered before the first letter, and never a country alone" {
 test "a town is offered once, in its first spelling, but two spellings are two towns" {
   known: List<Text> = ["Tirupur, India", "TIRUPUR, India", "Tiruppur, India", "tirupur, India"]
   expect offered(known, "tir") == ["Tiruppur, India", "Tirupur, India"]
-  expect offered(["Izmir, Türkiye", "İzmir, Türkiye"], "izm").size == 2
+  expect offered(["Izmir, Türkiye", "İzmir, Türkiye"], "izm") == ["Izmir, Türkiye"]
+  expect offered(["Usak, Türkiye", "Uşak, Türkiye"], "usa").size == 2
 }
 
 test "the order is by town and then country, whatever the case or the accents" {

@@ -102,9 +102,11 @@ fn agreed(said: [Place]) -> Place? {
 
   country = (try said.first()).country
   if said.any(it => it.country != country) { return none }
-  town = said.first_where(it => it.has_town()) else return Place { country }
-  if said.any(it => it.has_town() and it.town_key != town.town_key) { return Place { country } }
-  town
+  towns = said.filter(it => it.has_town())
+  first = towns.first() else return Place { country }
+  if towns.any(it => it.town_key != first.town_key) { return Place { country } }
+  spelling = best_spelling(towns.map(it => it.town))
+  towns.first_where(it => it.town == spelling) else panic("the best spelling is one of them")
 }
 
 // ## Towns and countries

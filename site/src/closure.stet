@@ -1,5 +1,6 @@
 // What closing some businesses and places means for each business, in the screens' terms.
 import ../../share/chain { Business, Chain, Material }
+import ../../share/names
 import ../../share/place { Place }
 import ../../share/whereabouts
 
@@ -84,7 +85,7 @@ pub data Linked { chosen: List<Closable>, ignored: Int }
 
 pub fn read_link(chain: Chain, offered: [Closable], ids: [Text]) -> Linked {
   var linked = Linked { chosen: [], ignored: 0 }
-  for id in Set.of(ids.filter(it => it != "" and it != nothing_id).map(it => kept_id(chain, it))) {
+  for id in Set.of(ids.filter(it => it != "" and it != nothing_id).map(it => current_id(chain, it))) {
     if offered.first_where(it => it.id == id) is some(found) {
       linked.chosen.push(found)
     } else {
@@ -93,6 +94,12 @@ pub fn read_link(chain: Chain, offered: [Closable], ids: [Text]) -> Linked {
   }
 
   linked
+}
+
+// A link from an earlier release may have a town under a key that's since been joined to another.
+fn current_id(chain: Chain, id: Str) -> Text {
+  (country, some(town_key)) = id.cut(':') else return kept_id(chain, id)
+  "{country}:{names.key_of(town_key)}"
 }
 
 // A merged business stands for the one that was kept.
