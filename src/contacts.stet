@@ -112,7 +112,7 @@ fn why_refused(staff: Staff, db: State, id: Str, listed_id: Str) -> Text {
   }
 
   is_spare = not db.replies.has(listed_id)
-  if is_spare and separations.can_undo(db, other_id, id) {
+  if is_spare and separations.can_undo(staff, db, other_id, id) {
     return "That address was separated from this business. Undo that first, at the foot of this screen."
   }
 
@@ -120,8 +120,8 @@ fn why_refused(staff: Staff, db: State, id: Str, listed_id: Str) -> Text {
     return "That address belongs to a business that isn't in your chain. Enter another address."
   }
 
-  would_merging_help = (is_spare and duplicates.can_merge(db, other_id, kept_id: id))
-    or ((is_spare or listed_id == other_id) and duplicates.can_merge(db, id, kept_id: other_id))
+  would_merging_help = (is_spare and duplicates.can_merge(staff, db, other_id, kept_id: id))
+    or ((is_spare or listed_id == other_id) and duplicates.can_merge(staff, db, id, kept_id: other_id))
   if not would_merging_help {
     return "That address belongs to another business in your chain. Enter another address."
   }

@@ -7,30 +7,32 @@ import ./access
 import ./lookalikes
 import ./loops
 import ./mapping
+import ./merged_names
 import ./separations
 import ./state { State }
 
 export mutation merge(staff: Staff, edit db: State, duplicate_id: Text, kept_id: Text) {
   (_, _) = (access.entry(staff, db, duplicate_id), access.entry(staff, db, kept_id))
   if duplicate_id == kept_id { fail calls.invalid("Choose two different businesses.") }
-  join(edit db, duplicate_id, kept_id)
+  join(staff, edit db, duplicate_id, kept_id)
 }
 
-pub fn can_merge(db: State, duplicate_id: Str, kept_id: Str) -> Bool {
+pub fn can_merge(staff: Staff, db: State, duplicate_id: Str, kept_id: Str) -> Bool {
   var tried = copy db
 
   // allow(lost-edit): this only tries the merge.
-  join(edit tried, duplicate_id, kept_id) catch _ { return false }
+  join(staff, edit tried, duplicate_id, kept_id) catch _ { return false }
   true
 }
 
 // `into_id` is the business to keep, or for an undone separation, may be one of its duplicates.
-pub fn join(edit db: State, duplicate_id: Str, into_id: Str) {
+pub fn join(staff: Staff, edit db: State, duplicate_id: Str, into_id: Str) {
   kept_id = db.kept_for(into_id)
   if db.has_answered_alone(duplicate_id, kept_id) {
     fail calls.invalid("Only the other one has answered. Keep that one, so that its answer counts.")
   }
 
+  merged_names.keep_shown_name(staff, edit db, duplicate_id)
   route: List<Text> = if into_id == kept_id {
     []
   } else {
@@ -90,11 +92,14 @@ pub fn forget_merge(edit db: State, duplicate_id: Str, kept_id: Str) -> List<Tex
 
 pub type Suggestion = lookalikes.Suggestion
 
-// What the brand said of a group holds for any of its members, whatever they've been merged into.
+// What the brand said of a pair, or of any of a group's members, holds whatever they've been merged
+// into.
 export query suggestions(staff: Staff, db: State) -> List<Suggestion> {
   groups = db.dismissed_groups.all().values().map(ids => Set.of(ids.map(id => db.kept_for(id))))
-  lookalikes.in_chain(mapping.chain_in(staff, db))
-    .filter(it => not (it.ids is [first, second] and db.dismissed.has((first, second))))
+  pairs = Set.of(db.dismissed.all().keys().map(((a, b)) => [db.kept_for(a), db.kept_for(b)].sorted()))
+  chain = mapping.chain_in(staff, db)
+  lookalikes.in_chain(chain, other_names: merged_names.beyond(staff, db, chain))
+    .filter(it => not pairs.has(it.ids))
     .filter(it => not groups.any(group => it.ids.all(id => group.has(id))))
 }
 

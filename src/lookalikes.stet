@@ -24,8 +24,9 @@ const legal_forms: List<Text> = [
   "sa", "spa", "srl",
 ]
 
-// The largest come first, since they could hide the most.
-pub fn in_chain(chain: Chain) -> List<Suggestion> {
+// The largest come first, since they could hide the most. `other_names` has more that count, each
+// with its business's id.
+pub fn in_chain(chain: Chain, other_names: List<(Text, Text)> = []) -> List<Suggestion> {
   var by_name = Map<Text, Set<Text>>(), by_domain = Map<Text, Set<Text>>()
   for business in chain.businesses {
     listings = business.duplicates.map(it => (it.name[..], it.address[..]))
@@ -41,6 +42,8 @@ pub fn in_chain(chain: Chain) -> List<Suggestion> {
       _ = by_name.get_or_insert(plain_name(source.named_as), Set()).add(id)
     }
   }
+
+  for (id, name) in other_names { _ = by_name.get_or_insert(plain_name(name), Set()).add(id) }
 
   var seen = Set<List<Text>>(), found = List<Suggestion>()
   for suggestion in suggested(by_name, :name) + suggested(by_domain, :domain) {

@@ -4,7 +4,7 @@ part mapping_spec
 import server/backend { Staff }
 import ../share/answer
 import ../share/chain { Business, Chain, Delivery, Duplicate, Material, Source }
-import ../share/names { label_of }
+import ../share/names { Label, label_of }
 import ./access
 import ./account
 import ./loops
@@ -81,10 +81,16 @@ fn described(staff: Staff, db: State, traced: Traced, positions: Map<Text, Size>
     materials: (reply?.answer.materials() else []).map(listed => linked(db, positions, listed)),
     duplicates: access.duplicates(staff, db, id).map(((other_id, other)) => Duplicate {
       id: other_id,
-      name: label_of(other.name),
+      name: listed_name(staff, db, other_id),
       address: "{other.address}",
     }),
   }
+}
+
+// What a business goes by when it's merged, or has left the chain.
+pub fn listed_name(staff: Staff, db: State, id: Str) -> Label {
+  entry = access.for_brand(staff, db.entries.get(id) else panic("a business keeps its entry"))
+  label_of(access.reply(staff, db, id)?.answer.name else entry.name)
 }
 
 fn delivery_to(db: State, address: Str) -> Delivery {

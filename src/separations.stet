@@ -1,9 +1,10 @@
 // Undoing a separation, which may have taken either business off the map.
 import calls { Seen }
 import server/backend { Staff }
-import ../share/names { Label, label_of }
+import ../share/names { Label }
 import ./access
 import ./duplicates
+import ./mapping
 import ./state { State }
 
 pub data Party { id: Text, name: Label, address: Text }
@@ -30,25 +31,25 @@ export query involving(staff: Staff, db: State, id: Text) -> List<Separation> {
 export mutation undo(staff: Staff, edit db: State, seen: Seen<Separation>) {
   (separated_id, other_id) = (seen.value.separated.id, seen.value.other.id)
   seen.check_unchanged(described(staff, db, separated_id, other_id))
-  rejoin(edit db, separated_id, other_id)
+  rejoin(staff, edit db, separated_id, other_id)
 }
 
-pub fn can_undo(db: State, separated_id: Str, other_id: Str) -> Bool {
+pub fn can_undo(staff: Staff, db: State, separated_id: Str, other_id: Str) -> Bool {
   var tried = copy db
 
   // allow(lost-edit): this only tries the undo.
-  rejoin(edit tried, separated_id, other_id) catch _ { return false }
+  rejoin(staff, edit tried, separated_id, other_id) catch _ { return false }
   true
 }
 
-fn rejoin(edit db: State, separated_id: Str, other_id: Str) {
+fn rejoin(staff: Staff, edit db: State, separated_id: Str, other_id: Str) {
   former_id = (db.separated_from.get(separated_id) else []).last_where(
     it => db.kept_for(it) == other_id
   ) else fail calls.invalid("That separation has been undone already.")
   if db.has_answered_alone(separated_id, other_id) {
-    duplicates.join(edit db, other_id, separated_id)
+    duplicates.join(staff, edit db, other_id, separated_id)
   } else {
-    duplicates.join(edit db, separated_id, former_id)
+    duplicates.join(staff, edit db, separated_id, former_id)
   }
 }
 
@@ -61,9 +62,8 @@ fn described(staff: Staff, db: State, separated_id: Str, other_id: Str) -> Separ
 }
 
 fn party(staff: Staff, db: State, id: Str) -> Party {
-  entry = access.entry(staff, db, id)
-  name = access.reply(staff, db, id)?.answer.name else entry.name
-  Party { id, name: label_of(name), address: "{entry.address}" }
+  address = access.entry(staff, db, id).address
+  Party { id, name: mapping.listed_name(staff, db, id), address: "{address}" }
 }
 
 // ## Keeping `separated_from` true

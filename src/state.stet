@@ -24,7 +24,7 @@ pub data Inviter { id: Text, was_admin: Bool }
 // A business in the brand's directory. There's one for each address that has been named.
 pub data Entry {
   address: Email,
-  name: BusinessName,  // as it was first named
+  name: BusinessName,  // as it was first named, added as a factory, or shown before a merge
   asked_at: Moment,
   reminded_at: Moment? = none,
 }
