@@ -48,6 +48,21 @@ test "one mill is suggested however its name was punctuated" {
   expect summary([at(first, "a@mill.pk"), at(second, "b@exports.pk")]).size == 1
 }
 
+fn are_suggested(first: Str, second: Str) -> Bool {
+  not summary([at(first, "a@mill.pk"), at(second, "b@exports.pk")]).is_empty()
+}
+
+test are_suggested {
+  "Erode Co-operative Spinning Mills", "Erode Cooperative Spinning Mills" => true
+  "Vicunha S/A", "Vicunha S.A."            => true
+  "Acme S. A.", "Acme SA"                  => true
+  "DENİZLİ İPLİK", "Denizli İplik"         => true
+  "Bossa A.Ş.", "Bossa"                    => true
+  "Ravi Mills LLP", "Ravi Mills"           => true
+  "Kaveri Mills Pvt. Ltd.", "KAVERI MILLS" => true
+  "Ravi Mills", "Ravi Dyeing"              => false
+}
+
 test "no punctuation mark, blank or unseen character in Unicode tells two names apart" {
   for c in characters_in(each("P", "Z", "Cc", "Default_Ignorable_Code_Point")) {
     expect plain_name("{c}Indus{c}Mill{c} Pvt{c} Ltd{c}") == "indusmill"
