@@ -1,3 +1,4 @@
+import random
 import ../share/chain { Duplicate, Material, Source, business }
 import ../share/names { characters_in }
 
@@ -67,6 +68,54 @@ test "no punctuation mark, blank or unseen character in Unicode tells two names 
   for c in characters_in(each("P", "Z", "Cc", "Default_Ignorable_Code_Point")) {
     expect plain_name("{c}Indus{c}Mill{c} Pvt{c} Ltd{c}") == "indusmill"
   }
+}
+
+// Most of these make a legal form, alone or with a neighbor, if they're parted in the right way.
+const syllables: List<Text> = ["co", "op", "s", "p", "a", "ş", "the", "ltd", "ll", "mill", "erode"]
+const partings: List<Text> = ["", "", " ", "-", ".", ". ", "/", "'", ", ", " & ", ") ("]
+
+const endings: List<Text> = [
+  "", " Ltd", " (Pvt.) Ltd.", " LLP", " L.L.P.", " A.Ş.", " A. Ş.", ", S/A", " S. p. A.", " & Co.",
+]
+
+type Syllables = List<u8> where 1 <= it.size <= 6
+
+fn any_of(texts: [Text], edit rng: random.Rng) -> Text { texts[rng.below(texts.size)] }
+
+fn any_spelling(name: Syllables, edit rng: random.Rng) -> Text {
+  var spelling = any_of(partings, edit rng)
+  for number in name {
+    syllable = syllables[number % syllables.size]
+    spelling += any_of([syllable, unicode.upper(syllable)], edit rng) + any_of(partings, edit rng)
+  }
+
+  spelling
+}
+
+test "two spellings are suggested however they're parted, and with any legal form" (
+  name: Syllables,
+  seed: u32,
+) {
+  var rng = random.new(seed)
+  (first, second) = (any_spelling(name, edit rng), any_spelling(name, edit rng))
+  expect are_suggested(first, second)
+  expect are_suggested(first + any_of(endings, edit rng), "The {second}{any_of(endings, edit rng)}")
+  expect not are_suggested("{first} Spinning", "{second} Dyeing")
+}
+
+test "a name that's only a legal form, or only signs, is suggested with its like and no other" {
+  expect are_suggested("The Company", "THE-COMPANY") and are_suggested("?", "??")
+  expect not are_suggested("Ltd", each("Inc", "?"))
+}
+
+test "six or more spellings of one name are one suggestion, whichever of them match exactly" {
+  spellings: List<Text> = ["Co-op Mill Ltd", "Coop Mill Ltd", "Coop Mill", "Co-op Mill"]
+  businesses = List.filled_by(each(6, 13), i => Business {
+    ..at(spellings[i % 4], "{i}@gmail.com"),
+    id: "{i}",
+  })
+
+  expect in_chain(Chain { businesses }).map(it => it.ids.size) == [businesses.size]
 }
 
 type Choice = Int where 0 <= it <= 2
