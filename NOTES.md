@@ -52,7 +52,7 @@ One server is for one brand.
 - Businesses that tie share a rank. Among risks the nearer is listed first, and among the unanswered, the one that was asked earlier. Factories that haven't answered, and supply no other, are listed apart.
 - A merge keeps one contact and one answer, and closes the other's form. It never opens a form to anyone. If only one of the two has answered, that one is kept. If either is a factory, the merged business is. It can be undone, unless that would make a loop, and the addresses that counted as the duplicate before then go back to it. A factory is then the one at the address that the brand gave for it. The brand is asked first, since a business may leave the map.
 - A separation can be undone from either business's screen, even if one has left the map, unless that would make a loop. It's offered until the two count as one again, but not while the separated one is merged into a third. If only the separated one has answered, the undo keeps its contact, as any merge does. One that an earlier release made wasn't recorded. To put that right, add the missing business's address as a factory, merge the two, and remove it from the factories.
-- Two businesses are suggested as duplicates if their names differ only in case, punctuation or legal form, or if their addresses share a domain that isn't a mail provider's. The mail providers are a fixed list of common ones.
+- Two businesses are suggested as duplicates if their names differ only in case, spaces, punctuation or a legal form that README.md lists, or if their addresses share a domain that isn't a mail provider's. The mail providers are a fixed list of common ones.
 - The names that count for a business are the one that it goes by, and what its customers call it. Every name that counted before a merge still does, even one that's given in an answer that the merge closed, or by a supplier that left the chain with that answer. Once a factory has another address, the brand's name for it counts too, even if it has answered.
 - "Also listed as" shows the name that a business went by when it was merged. If an earlier release merged a supplier that hadn't answered, it shows the name that was first given.
 - Two that the brand has said are different aren't suggested as a pair again, and nor are the businesses that they've since been merged into.

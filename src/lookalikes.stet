@@ -19,9 +19,10 @@ const mail_providers: List<Text> = [
   "126.com",
 ]
 
+// README.md lists these too.
 const legal_forms: List<Text> = [
-  "the", "co", "company", "corp", "inc", "llc", "ltd", "limited", "plc", "pvt", "private", "gmbh",
-  "sa", "spa", "srl",
+  "the", "co", "company", "corp", "inc", "llc", "llp", "ltd", "limited", "plc", "pvt", "private",
+  "gmbh", "sa", "spa", "srl", "aş",
 ]
 
 // The largest come first, since they could hide the most. `other_names` has more that count, each
@@ -31,7 +32,7 @@ pub fn in_chain(chain: Chain, other_names: List<(Text, Text)> = []) -> List<Sugg
   for business in chain.businesses {
     listings = business.duplicates.map(it => (it.name[..], it.address[..]))
     for (name, address) in [(business.name[..], business.address[..])] + listings {
-      _ = by_name.get_or_insert(plain_name(name), Set()).add(business.id)
+      _ = by_name.get_or_insert(name, Set()).add(business.id)
       if address.cut('@').1 is some(domain) and not mail_providers.has(domain) {
         _ = by_domain.get_or_insert(domain, Set()).add(business.id)
       }
@@ -39,14 +40,14 @@ pub fn in_chain(chain: Chain, other_names: List<(Text, Text)> = []) -> List<Sugg
 
     for source in business.sources() {
       id = chain.businesses[source.position].id
-      _ = by_name.get_or_insert(plain_name(source.named_as), Set()).add(id)
+      _ = by_name.get_or_insert(source.named_as, Set()).add(id)
     }
   }
 
-  for (id, name) in other_names { _ = by_name.get_or_insert(plain_name(name), Set()).add(id) }
+  for (id, name) in other_names { _ = by_name.get_or_insert(name, Set()).add(id) }
 
   var seen = Set<List<Text>>(), found = List<Suggestion>()
-  for suggestion in suggested(by_name, :name) + suggested(by_domain, :domain) {
+  for suggestion in suggested(by_key(by_name), :name) + suggested(by_domain, :domain) {
     if seen.add(suggestion.ids) { found.push(suggestion) }
   }
 
@@ -55,8 +56,7 @@ pub fn in_chain(chain: Chain, other_names: List<(Text, Text)> = []) -> List<Sugg
 
 fn suggested(groups: Map<Text, Set<Text>>, likeness: Likeness) -> List<Suggestion> {
   var found = List<Suggestion>()
-  for key, group in groups {
-    if key.is_empty() { continue }
+  for _, group in groups {
     ids = group.keys().sorted()
     if ids.size > most_to_pair {
       found.push(Suggestion { ids, likeness })
@@ -73,14 +73,71 @@ fn suggested(groups: Map<Text, Set<Text>>, likeness: Likeness) -> List<Suggestio
   found
 }
 
-// Leaves out what varies between two spellings: case, spaces, punctuation and the legal form.
-fn plain_name(name: Str) -> Text {
-  key = names.key_of(name).replace("'", "").replace("’", "")
-  words =
-    unicode.split_where(key, c => c == ' ' or (c != '.' and unicode.is_punctuation_or_symbol(c)))
+// Regroups the businesses by their names' keys. Those that are called "Mill Ltd" are all among
+// those with the key "mill", so their own key's group is left out.
+fn by_key(by_name: Map<Text, Set<Text>>) -> Map<Text, Set<Text>> {
+  var groups = Map<Text, Set<Text>>(), keys_of_each = List<List<Text>>()
+  for name, ids in by_name {
+    keys = keys_of(name)
+    for key in keys {
+      for id in ids { _ = groups.get_or_insert(key, Set()).add(id) }
+    }
 
-  // A full stop may be inside a legal form, as in S.p.A., or between two, as in Pvt.Ltd.
-  words
+    keys_of_each.push(keys)
+  }
+
+  var covered = Set<Text>()
+  for keys in keys_of_each {
+    widest = groups[keys.max_by(key => groups[key].size) else panic("every name has a key")]
+    for key in keys {
+      group = groups[key]
+      if group.size < widest.size and not covered.has(key) and group.all(id => widest.has(id)) {
+        _ = covered.add(key)
+      }
+    }
+  }
+
+  groups.retain((key, _) => not covered.has(key))
+  groups
+}
+
+// Two names are alike if they share a key. One key wouldn't do, since it takes punctuation to tell
+// a legal form, and punctuation varies: "Co-operative" has no Co in it, and "S/A" is an S.A. So a
+// name has a key with the forms at its ends and without, and another with none anywhere.
+fn keys_of(name: Str) -> List<Text> {
+  text = names.key_of(name).replace("'", "").replace("’", "")
+  words = unicode.split_where(text, c => parts_words(c)).filter(word => not word.is_empty())
+  var keys: List<Text> = [words.join("")]
+  ends = possible_ends(words)
+  for start, word in words {
+    for end in ends {
+      if start < end { keys.push(words[start..end].join("")) }
+    }
+
+    if not legal_forms.has(word) { break }
+  }
+
+  plain = without_legal_forms(text)
+  if not plain.is_empty() { keys.push(plain) }
+  Set.of(keys).into_list()
+}
+
+fn parts_words(c: Char) -> Bool { c == ' ' or unicode.is_punctuation_or_symbol(c) }
+
+// A name may end after its last word, or before any of the legal forms that close it.
+fn possible_ends(words: [Str]) -> List<Int> {
+  var ends: List<Int> = [words.size]
+  for at in reverse 0..words.size {
+    if ends.any(end => legal_forms.has(words[at..end].join(""))) { ends.push(at) }
+  }
+
+  ends
+}
+
+// A full stop may be inside a legal form, as in S.p.A., or between two, as in Pvt.Ltd.
+fn without_legal_forms(text: Str) -> Text {
+  unicode
+    .split_where(text, c => c != '.' and parts_words(c))
     .filter(word => not legal_forms.has(word.replace(".", "")))
     .flat_map(word => word.split('.').list())
     .filter(part => not legal_forms.has(part))

@@ -9,9 +9,10 @@ fn summary(businesses: List<Business>) -> List<Text> {
 }
 
 test "a name is the same whatever its case, punctuation or legal form" {
-  expect plain_name(each("Indus Mill", "THE INDUS-MILL (Pvt.) Ltd", "Indus Mill, S.p.A."))
-    == "indusmill"
-  expect plain_name("Indus Dyes") != plain_name("Indus Mill")
+  expect keys_of(each("Indus Mill", "THE INDUS-MILL (Pvt.) Ltd", "Indus Mill, S.p.A."))
+    .has("indusmill")
+  expect are_suggested("Indus Mill Pvt.Ltd. Unit 2", "Indus Mill S.p.A., Unit 2")
+  expect not are_suggested("Indus Dyes", "Indus Mill")
 }
 
 test "a pair is suggested once, for its name or else its domain" {
@@ -66,7 +67,7 @@ test are_suggested {
 
 test "no punctuation mark, blank or unseen character in Unicode tells two names apart" {
   for c in characters_in(each("P", "Z", "Cc", "Default_Ignorable_Code_Point")) {
-    expect plain_name("{c}Indus{c}Mill{c} Pvt{c} Ltd{c}") == "indusmill"
+    expect keys_of("{c}Indus{c}Mill{c} Pvt{c} Ltd{c}").has("indusmill")
   }
 }
 
