@@ -24,7 +24,7 @@ As a town is typed, up to eight known ones are offered, and any other can still 
 ## Duplicates, and their limits
 Two businesses are suggested as one if their names differ only in case, spaces, punctuation or legal form, or if their addresses share a domain that isn't a mail provider's. The names and addresses of those that have been merged in count too. The brand decides, and can merge any two from either one's screen.
 
-- **Legal forms are a fixed list:** A.Ş., Co, Company, Corp, GmbH, Inc, Limited, LLC, LLP, Ltd, PLC, Private, Pvt, S.A., S.p.A. and S.r.l., along with the word The. So "Ravi Mills LLP" is suggested with "Ravi Mills", and "Ravi Mills BV" isn't. At the end of a name one can be punctuated in any way, as in S/A. Elsewhere it can only have full stops.
+- **Legal forms are a fixed list:** A.Ş., Co, Company, Corp, GmbH, Inc, Limited, LLC, LLP, Ltd, PLC, Private, Pvt, S.A., S.p.A. and S.r.l., along with the word The. So "Ravi Mills LLP" is suggested with "Ravi Mills", and "Ravi Mills BV" isn't. Up to three that end a name can be punctuated in any way, as in S/A. Any other can only have full stops in it.
 - Any other difference hides a duplicate, such as an accent, an abbreviation or a slip, unless the two share a domain.
 
 ## The limits on mail

@@ -107,14 +107,17 @@ fn by_key(by_name: Map<Text, Set<Text>>) -> Map<Text, Set<Text>> {
 fn keys_of(name: Str) -> List<Text> {
   text = names.key_of(name).replace("'", "").replace("’", "")
   words = unicode.split_where(text, c => parts_words(c)).filter(word => not word.is_empty())
+  starts: List<Int> = if words.first() is some(first) and legal_forms.has(first) {
+    [0, 1]
+  } else {
+    [0]
+  }
+
   var keys: List<Text> = [words.join("")]
-  ends = possible_ends(words)
-  for start, word in words {
-    for end in ends {
+  for end in possible_ends(words) {
+    for start in starts {
       if start < end { keys.push(words[start..end].join("")) }
     }
-
-    if not legal_forms.has(word) { break }
   }
 
   plain = without_legal_forms(text)
@@ -124,11 +127,13 @@ fn keys_of(name: Str) -> List<Text> {
 
 fn parts_words(c: Char) -> Bool { c == ' ' or unicode.is_punctuation_or_symbol(c) }
 
-// A name may end after its last word, or before any of the legal forms that close it.
+// A name may end after its last word, or before any of the last three legal forms that close it, as
+// in Co. (Pvt.) Ltd. With more, names that were built for it could use up the server's memory.
 fn possible_ends(words: [Str]) -> List<Int> {
   var ends: List<Int> = [words.size]
   for at in reverse 0..words.size {
     if ends.any(end => legal_forms.has(words[at..end].join(""))) { ends.push(at) }
+    if ends.size > 3 { break }
   }
 
   ends

@@ -76,7 +76,8 @@ const syllables: List<Text> = ["co", "op", "s", "p", "a", "ş", "the", "ltd", "l
 const partings: List<Text> = ["", "", " ", "-", ".", ". ", "/", "'", ", ", " & ", ") ("]
 
 const endings: List<Text> = [
-  "", " Ltd", " (Pvt.) Ltd.", " LLP", " L.L.P.", " A.Ş.", " A. Ş.", ", S/A", " S. p. A.", " & Co.",
+  "", " Ltd", " (Pvt.) Ltd.", " LLP", " L.L.P.", " A.Ş.", " A. Ş.", ", S/A", " S. p. A.",
+  " & Co. (Pvt) Ltd",
 ]
 
 type Syllables = List<u8> where 1 <= it.size <= 6
@@ -107,6 +108,11 @@ test "two spellings are suggested however they're parted, and with any legal for
 test "a name that's only a legal form, or only signs, is suggested with its like and no other" {
   expect are_suggested("The Company", "THE-COMPANY") and are_suggested("?", "??")
   expect not are_suggested("Ltd", each("Inc", "?"))
+}
+
+test "a name that's full of legal forms still has few keys" {
+  forms = "co ".repeat(13)
+  expect keys_of("{forms}x {forms}").size <= 9 and are_suggested("{forms}x {forms}", "X")
 }
 
 test "six or more spellings of one name are one suggestion, whichever of them match exactly" {
