@@ -121,7 +121,8 @@ fn why_refused(staff: Staff, db: State, id: Str, listed_id: Str) -> Text {
   }
 
   would_merging_help = (is_spare and duplicates.can_merge(staff, db, other_id, kept_id: id))
-    or ((is_spare or listed_id == other_id) and duplicates.can_merge(staff, db, id, kept_id: other_id))
+    or ((is_spare or listed_id == other_id)
+      and duplicates.can_merge(staff, db, id, kept_id: other_id))
   if not would_merging_help {
     return "That address belongs to another business in your chain. Enter another address."
   }

@@ -96,7 +96,8 @@ pub type Suggestion = lookalikes.Suggestion
 // into.
 export query suggestions(staff: Staff, db: State) -> List<Suggestion> {
   groups = db.dismissed_groups.all().values().map(ids => Set.of(ids.map(id => db.kept_for(id))))
-  pairs = Set.of(db.dismissed.all().keys().map(((a, b)) => [db.kept_for(a), db.kept_for(b)].sorted()))
+  pairs =
+    Set.of(db.dismissed.all().keys().map(((a, b)) => [db.kept_for(a), db.kept_for(b)].sorted()))
   chain = mapping.chain_in(staff, db)
   lookalikes.in_chain(chain, other_names: merged_names.beyond(staff, db, chain))
     .filter(it => not pairs.has(it.ids))

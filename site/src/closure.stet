@@ -85,7 +85,9 @@ pub data Linked { chosen: List<Closable>, ignored: Int }
 
 pub fn read_link(chain: Chain, offered: [Closable], ids: [Text]) -> Linked {
   var linked = Linked { chosen: [], ignored: 0 }
-  for id in Set.of(ids.filter(it => it != "" and it != nothing_id).map(it => current_id(chain, it))) {
+  for id in Set.of(
+    ids.filter(it => it != "" and it != nothing_id).map(it => current_id(chain, it))
+  ) {
     if offered.first_where(it => it.id == id) is some(found) {
       linked.chosen.push(found)
     } else {
