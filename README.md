@@ -6,7 +6,7 @@ A sourcing manager adds the brand's factories, and each is mailed a form that as
 
     ADMIN_EMAIL=you@example.com ADMIN_PASSWORD=a-long-password stet run --watch
 
-Open http://127.0.0.1:8081, sign in, and name your brand or look at the example. Until mail is set up, each mail is printed, so you can play a supplier in a private window. Invite sourcing managers from People. Any admin can demote or disable another. It needs Node 22.15 or later.
+Open http://127.0.0.1:8081, sign in, and name your brand or look at the example. Until mail is set up, each mail is printed, so you can play a supplier in a private window. Invite sourcing managers from People. Any admin can demote or disable another, which ends the invitations that they sent and that are still open. It needs Node 22.15 or later.
 
 NOTES.md has the rules and the open questions. Start reading the code at share/chain.stet, which works out what stops, share/whereabouts.stet, which works out where each business is, src/state.stet, which has the data and its rules, and src/access.stet, which says who sees it. The page is in site/.
 
@@ -55,13 +55,14 @@ These gaps apply to all the rules below:
 |-|-|-|
 | The brand's chain has every factory and all that they draw on, once each, and nothing else | Proved of every chain that the server sends. So is that each business has just the sources and places in its saved answer, counting merges, has the brand's setting of its place, and is unanswered just when it has no answer (src/mapping_spec.stet). It's checked that each source comes before its customer, and that no name in the chain sets a direction of text | The names, addresses, dates and marks on mail |
 | A business stops just when it closes, or every source of one of its materials stops. Closing more never saves anyone, and nothing stops that isn't downstream | Proved for any chain, however many close. So is the list of factories that would stop, and that it follows from the saved answers | Which businesses a link or a choice on the map closes |
-| A business's place is the brand's setting, or else its own answer's, or else as much as its customers in the chain agree on | Proved for any chain (share/whereabouts.stet) | That a town without a country is refused |
+| A business's place is the brand's setting, or else its own answer's, or else as much as its customers in the chain agree on | Proved for any chain (share/whereabouts.stet) | That a town without a country is refused, and which of its customers' spellings is shown |
 | Every town and country that has a business is ranked once, by the factories that close plus those that stop | Proved for any chain. So is that a town closes just the businesses known to be in it, and that "Only together" marks just the factories that no single business there would stop. So are the places that would stop a business, and the list of businesses that lack a country or a town | Splitting the ranking into towns and countries, the order and rank of ties, and which spelling is shown |
 | The towns offered are known ones, in any chosen country, whose names contain what's typed. The first eight are offered, once each: those that begin with it, and then the rest, each alphabetically | Proved for any list of known towns (share/towns.stet) | Gathering that list from Places and the form, which spelling is offered, and ignoring case and accents. That what's typed is saved unless an offer is picked, and that an offer moves no business |
 | Risks lists just the suppliers that could stop a factory by themselves, and To chase just the businesses that haven't answered. Each comes once, with the right factories, and those with the most come first | Proved for any chain. So is that To chase breaks a tie by who was asked earlier | Tiers, the order of ties in Risks, and shared ranks |
 | The chain never has a loop | Checked on every change to a business, an answer or a merge. The check is proved to find a loop just when there is one, and no change can skip it | That a merge or an undo isn't refused as a loop when it makes none |
 | If an answer that the brand enters would make a loop, it's told the first source that's in the loop or depends on it | Choosing that source is proved. It's checked that there is one | That the refusal names and marks the source that was chosen |
 | Only a business's contact or the brand changes its answer, and the answer records who did | Proved for every change, as is finding the business from a person's address. It's checked that this address is their account's, and never changes | Signing in, mailing a code to join, and who may give out the brand's roles |
+| No open invitation outlasts the admin who sent it | Checked on every change, against the record of who last sent each. It's checked that this names whoever saved it | That sending an invitation saves that record, that an ended one's link is refused, and that one with no record ends when any admin is next removed |
 | Only the brand changes its name, its factories, its merges, an existing contact or its setting of a place | Proved for every change | |
 | A change of contact, even back to an earlier one, loses no answer, changes no risk and moves nobody | It's proved that the answers, the factories and each business's setting stay the same, and that every address still counts as the same business. That assumes that addresses are in lower case, and that every factory is a listed business (src/contacts.stet) | That the same risks and places follow, what becomes of a duplicate's setting, which addresses are accepted, and that a refusal's advice works |
 | Every source that's named has a form, which may be held, and an address has only one | Checked on every change | That its mail goes |
@@ -71,7 +72,7 @@ These gaps apply to all the rules below:
 | Answering tells a supplier nothing but whether its answer would make a loop | It's proved that the reply depends only on the supplier's own form, what it typed, and whether that makes a loop (src/forms.stet). So it never shows whether a source was known or held. But by trying one address after another, a supplier can learn who lies downstream of it | That a valid answer is accepted |
 | Nothing else that a supplier can ask the server tells it anything of the chain | The compiler checks which functions can read answers, contacts and the brand's settings of places. It doesn't do that for accounts, factories, merges or the records of mail | The rule itself, by playing scenes with a secret and without it, and by trying each route as a stranger and as someone who has left |
 
-What a merge, an undo, sending a held form, setting a place, or adding or removing a factory does to the saved rows is only tested. src/model.tests plays generated runs of those and of answers, from suppliers and from the brand, and compares the replies, the chain, the places, the rankings, the forms and the mail with a plain model. src/holds.tests does the same for the day's 500. Suggested duplicates are tested on generated businesses, and the mark on failed mail with a relay that refuses, defers, stalls, hangs up or is down. Reminders, the diagram and all else on the page are tested with examples. A script runs a chain of 1,000 businesses through the built server. slow/flood.py, which the gate doesn't run, has suppliers name 36,000 addresses, and sends their forms to a real relay. Nothing checks that an answer is true.
+What a merge, an undo, sending a held form, setting a place, or adding or removing a factory does to the saved rows is only tested. src/model.tests plays generated runs of those and of answers, from suppliers and from the brand, and compares the replies, the chain, the places, the rankings, the forms and the mail with a plain model. src/holds.tests does the same for the day's 500. Invitations are tested on generated runs of changes to the accounts. Suggested duplicates are tested on generated businesses, spellings and merges, and the mark on failed mail with a relay that refuses, defers, stalls, hangs up or is down. That picking a country or a town saves nothing is tested in each kind of field, with Enter, the arrows and a click. Reminders, the diagram and all else on the page are tested with examples. A script runs a chain of 1,000 businesses through the built server. slow/flood.py, which the gate doesn't run, has suppliers name 36,000 addresses, and sends their forms to a real relay. Nothing checks that an answer is true.
 
 ## Stet's parts
 The page uses the look, data_table, zoomable, dialog, menus, toasts, tooltips, combobox, relative_time and icons. It leaves these:
