@@ -21,6 +21,10 @@ pub fn save(edit db: State, edit tx: Tx, id: Str, earlier: Reply?, typed: Edit<A
   claim if checked(earlier, typed) fails refusal { fails refusal }
   claim if checked(earlier, typed) returns (answer, _) { succeeds and result == answer }
   claim if succeeds { db.reply_of(id)?.answer == result }
+  claim if succeeds { db.reply_of(id)?.author_id == tx.user_id }
+  claim every other: Text {
+    if other != id { db.replies.row(other) == (old db).replies.row(other) }
+  }
 
   (answer, ever_named) = checked(earlier, typed)
   first_named = ever_named.filter(address => not (earlier?.ever_named else []).has(address))
