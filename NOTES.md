@@ -1,10 +1,5 @@
 # Notes
 
-## Open questions
-Each says what the app does today.
-
-- **Should changing an invited person's role make the invitation yours?** It doesn't, since an invitation belongs to whoever sent it last. So if Bo raises someone whom Ann invited to admin, and Bo is then removed, that link still gives an admin's account. People shows it, with its role.
-
 ## Rules that always hold
 One server is for one brand.
 
@@ -31,7 +26,7 @@ One server is for one brand.
 14. After a merge, the names and addresses of both businesses still count towards suggestions.
 
 ## Other rules
-- When an admin is demoted or disabled, their open invitations end at once, as if withdrawn, and restoring the admin doesn't bring them back. An invitation belongs to whoever sent it last. One that an earlier release sent has no recorded sender, and ends when any admin is next demoted or disabled. Until then it works, despite rule 12, even if its sender was removed under that release. Someone who has been invited as an admin doesn't count as one until they accept.
+- When an admin is demoted or disabled, their open invitations end at once, as if withdrawn, and restoring the admin doesn't bring them back. An invitation belongs to whoever sent it last, and changing the invited person's role doesn't make it yours. One that an earlier release sent has no recorded sender, and ends when any admin is next demoted or disabled. Until then it works, despite rule 12, even if its sender was removed under that release. Someone who has been invited as an admin doesn't count as one until they accept.
 - One address is one business. So a mill that's named under two addresses looks like two, until the brand merges them, and two mills that share an agent's address look like one.
 - A supplier that hasn't answered keeps running, unless it closes. So the figures are the least that would stop, and more answers can raise them.
 - A factory that supplies another doesn't count itself. The factories that it would stop, and those downstream of it, are the others.
