@@ -1,12 +1,12 @@
 import calls { Edit }
 import server/access_test { Customer }
 import server/scenarios
-import ./account { joined, signed_in }
+import ./account_helpers { invited, joined, signed_in }
 import ./forms
 import ./helpers { answering_call, brand_with, buying, id_of, origin, placing_call, submit }
 import ./main { play }
 import ./on_behalf
-import ./people { invited }
+import ./people
 
 // This fails if a supplier can see or change what's another's, or use what's only for the brand. It
 // finds each export by itself.

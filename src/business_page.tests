@@ -2,14 +2,14 @@
 import calls { Edit }
 import test_tabs { css }
 import server/scenarios { wait }
-import ./account { joined }
+import ./account_helpers { joined }
 import ./duplicates
-import ./form_page { type_source }
 import ./helpers { answered, brand_with, buying, id_of, origin, saved_answer, submit }
 import ./main { play }
-import ./map_page { brand_with_hidden_mill }
 import ./mapping
 import ./on_behalf
+import ./page_helpers { type_source }
+import ./sample_chains { brand_with_hidden_mill }
 import ../share/answer { Answer }
 
 with scenarios, test_tabs

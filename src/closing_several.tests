@@ -1,21 +1,19 @@
-// Closing several businesses and places on the map. whereabouts.tests describes the chain.
+// Closing several businesses and places on the map. sample_chains.tests describes the chain.
 import test_tabs { BrowserTab, css }
 import server/scenarios { becomes_true }
+import ./account_helpers { invited }
 import ./duplicates
 import ./helpers { answered, brand_with, buying, id_of, origin, submit }
 import ./main { play }
-import ./map_page { boxes, findings }
-import ./people { invited }
-import ./whereabouts { jersey_chain }
+import ./page_helpers { boxes, findings, headline }
+import ./sample_chains { jersey_chain }
 
 with scenarios, test_tabs
 
-pub fn close_too(tab: BrowserTab, label: Str) {
+fn close_too(tab: BrowserTab, label: Str) {
   tab.type("Close", label)
   tab.click(css("[role=option] .two-lines > span", text: label))
 }
-
-pub fn headline(tab: BrowserTab) -> Text { tab.texts(css("h1"))[0] }
 
 fn chips(tab: BrowserTab) -> List<Text> {
   tab.texts(css(".chip")).map(it => it.replace("×", "").trim())

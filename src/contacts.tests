@@ -1,16 +1,16 @@
 import test_tabs { css }
 import server/scenarios { TestClient, checkpoint }
-import ../share/rankings
-import ./account { joined }
+import ./account_helpers { joined }
 import ./duplicates
 import ./factories
-import ./form_mail { letters_to }
+import ./forms
 import ./helpers {
-  address_of, answered, brand_with, buying, id_of, origin, saved_answer, separating, submit,
+  address_of, answered, brand_with, buying, id_of, letters_to, origin, risks, saved_answer,
+  separating, submit,
 }
 import ./main { play }
 import ./mapping
-import ./forms
+import ./sample_chains { brand_with_answered_mill, mill_and_spinner }
 
 with scenarios
 
@@ -87,26 +87,6 @@ pub fn change_contact(admin: TestClient, name: Str, to: Str) {
     else panic("{name} isn't in the chain")
   admin.send(Server.contacts.change(business.id, Seen.of(business.address), address_of(to)))
 }
-
-// Each supplier that could stop a factory, with the factories that it would.
-pub fn risks(admin: TestClient) -> List<Text> {
-  chain = admin.send(Server.mapping.whole_chain())
-  rankings.risks(chain).map(risk => {
-    "{chain.businesses[risk.position].name} stops {risk.factories.map(it => chain.businesses[it].name).join(", ")}"
-  })
-}
-
-// The factory buys from a mill at old@example.com, which buys from a spinner. Returns the admin and
-// the mill's contact.
-pub fn brand_with_answered_mill() -> (TestClient, TestClient) {
-  admin = brand_with(["factory"])
-  answered("factory", [["old"]])
-  contact = joined("old")
-  submit(contact, buying("mill", [["spinner"]]))
-  (admin, contact)
-}
-
-pub const mill_and_spinner: List<Text> = ["mill stops factory", "spinner stops factory"]
 
 test "a mistyped contact is put right by changing back" {
   play(() => {

@@ -5,16 +5,16 @@ import test_tabs { css }
 import server/scenarios { TestClient }
 import ../share/answer { Answer, Material, Source }
 import ../share/names { BusinessName }
-import ./account { joined }
+import ./account_helpers { joined }
 import ./contacts
+import ./factories
+import ./forms
 import ./helpers {
   address_of, answered, answering_call, brand_with, buying, id_of, origin, saved_answer, separating,
   submit,
 }
 import ./main { play }
 import ./mapping
-import ./forms
-import ./factories
 import ./on_behalf
 
 with scenarios

@@ -1,6 +1,6 @@
 import test_tabs { BrowserTab, css }
 import server/scenarios
-import ./account { signed_in }
+import ./account_helpers { signed_in }
 import ./helpers { answered, brand_with }
 import ./main { play }
 

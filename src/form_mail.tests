@@ -3,21 +3,15 @@ import test_tabs { css, open_tab }
 import server/scenarios {
   Checkpoint, OutgoingCall, PeerResponse, TestClient, checkpoint, kill, set_peer, start, wait,
 }
-import ./account { fill_in_join_form, joined }
+import ./account_helpers { fill_in_join_form, joined }
 import ./contacts
 import ./factories
-import ./helpers { address_of, answered, brand_with, buying, id_of, submit }
+import ./helpers { address_of, answered, brand_with, buying, id_of, letters_to, submit }
 import ./main { play }
 import ./on_behalf
 import ./reminders
 
 with scenarios
-
-// Waits for the mail to go, and returns what has been sent to `name` about their form.
-pub fn letters_to(name: Str, since: Checkpoint) -> List<OutgoingCall> {
-  wait(10s)
-  since.outgoing_calls("MAIL {name}@example.com").filter(it => it.contains("/form"))
-}
 
 test "a source is sent the form once, however many name it, and isn't told who did" {
   play(() => {

@@ -2,18 +2,14 @@
 import calls { Seen }
 import test_tabs { BrowserTab, css, open_tab }
 import server/scenarios { wait }
-import ./account { join_by_form, joined }
+import ./account_helpers { join_by_form, joined }
 import ./contacts
-import ./helpers { address_of, answered, brand_with, buying, id_of, origin, saved_answer, submit }
+import ./helpers { address_of, answered, brand_with, id_of, saved_answer }
 import ./main { play }
+import ./page_helpers { type_source }
 import ../share/answer { Answer }
 
 with scenarios, test_tabs
-
-pub fn type_source(tab: BrowserTab, material: Int, source: Int, name: Str) {
-  tab.type("Name of source {source} for material {material}", name)
-  tab.type("Email of source {source} for material {material}", "{name}@example.com")
-}
 
 // Gives each material as in "Denim: east or west".
 fn summary(answer: Answer?) -> List<Text> {

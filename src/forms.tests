@@ -1,9 +1,10 @@
 // Suppliers calling the server directly, as anyone could.
 import tasks
 import server/scenarios { anonymous, checkpoint, kill, start }
-import ./account { joined }
-import ./form_mail { letters_to }
-import ./helpers { answered, answering_call, brand_with, buying, origin, saved_answer, submit }
+import ./account_helpers { joined }
+import ./helpers {
+  answered, answering_call, brand_with, buying, letters_to, origin, saved_answer, submit,
+}
 import ./main { play }
 import ./mapping
 

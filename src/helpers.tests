@@ -1,10 +1,11 @@
 // What the scenes share. A business goes by one short name, which is also its contact's.
 import calls { Edit, ExportCall, Seen }
 import email { Email }
-import server/scenarios { TestClient }
+import server/scenarios { Checkpoint, OutgoingCall, TestClient, wait }
 import ../share/answer { Answer, Material, Source }
 import ../share/place { typed_place, TypedPlace }
-import ./account { joined, signed_in }
+import ../share/rankings
+import ./account_helpers { joined, signed_in }
 import ./brand
 import ./duplicates
 import ./factories
@@ -83,4 +84,23 @@ pub fn answered(name: Str, materials: List<List<Text>>, at: Str = "") -> ignorab
   contact = joined(name)
   submit(contact, if materials.is_empty() { origin(name, at) } else { buying(name, materials, at) })
   contact
+}
+
+// Saves the row that the old form would have.
+pub fn answer_old_form(name: Str, location: Str) {
+  submit(joined(name), Answer { name, location, supply: :origin })
+}
+
+// Waits for the mail to go, and returns what has been sent to `name` about their form.
+pub fn letters_to(name: Str, since: Checkpoint) -> List<OutgoingCall> {
+  wait(10s)
+  since.outgoing_calls("MAIL {name}@example.com").filter(it => it.contains("/form"))
+}
+
+// Each supplier that could stop a factory, with the factories that it would.
+pub fn risks(admin: TestClient) -> List<Text> {
+  chain = admin.send(Server.mapping.whole_chain())
+  rankings.risks(chain).map(risk => {
+    "{chain.businesses[risk.position].name} stops {risk.factories.map(it => chain.businesses[it].name).join(", ")}"
+  })
 }

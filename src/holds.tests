@@ -5,16 +5,14 @@ import tasks
 import test_tabs { css }
 import server/scenarios { Checkpoint, TestClient, becomes_true, checkpoint, kill, start, wait }
 import ../share/answer { Answer }
-import ./account { joined }
-import ./form_mail { letters_to }
+import ./account_helpers { invited, joined, signed_in }
 import ./forms
 import ./helpers {
-  answered, answering_call, brand_with, buying, id_of, origin, saved_answer, submit,
+  answered, answering_call, brand_with, buying, id_of, letters_to, origin, saved_answer, submit,
 }
 import ./main { play }
 import ./mapping
 import ./on_behalf
-import ./people { invited }
 import ./reminders
 
 with scenarios
@@ -110,7 +108,7 @@ test "a press sends only the forms that were shown, and that are still in the ch
     ((admin, factory), since) = (brand_with_two_held(), checkpoint())
     shown = [id_of(admin, "ann"), id_of(admin, "bo")]
     submit(factory, origin("factory"))
-    submit(account.signed_in("mill"), buying("mill", [["bo", "cy"]]))
+    submit(signed_in("mill"), buying("mill", [["bo", "cy"]]))
     submit(factory, buying("factory", [["mill"]]))
     expect admin.send(Server.holds.send(shown)) == 1
     expect mailed(since) == ["bo"] and held_in_chain(admin) == ["cy"]

@@ -8,9 +8,10 @@ import server/password_reset
 import server/rules
 import server/saved_state
 import server/scenarios { TestClient, anonymous, checkpoint, kill, start, wait }
-import ./account { mailed_code, signed_in }
+import ./account
+import ./account_helpers { invited, mailed_code, signed_in }
 import ./main { play, serve, server_settings }
-import ./people { invited }
+import ./people
 import ./reset
 import ./roles { Role }
 import ./state { database }

@@ -2,32 +2,16 @@
 import calls { Edit }
 import test_tabs { BrowserTab, css }
 import server/scenarios { TestClient, becomes_true }
-import ./account { joined, signed_in }
+import ./account_helpers { joined, signed_in }
 import ./factories
 import ./helpers { address_of, answered, brand_with, buying, origin, submit }
 import ./main { play }
 import ./mapping
 import ./on_behalf
+import ./page_helpers { boxes, findings }
+import ./sample_chains { brand_with_hidden_mill }
 
 with scenarios, test_tabs
-
-// East and West both spin from the mill, so Seems-safe only seems to have an alternative. Safe has
-// a real one, and Needy needs two materials. Silent, the mill and Other haven't answered.
-pub fn brand_with_hidden_mill() -> TestClient {
-  admin = brand_with(["seems-safe", "safe", "needy", "silent"])
-  answered("seems-safe", [["east", "west"]])
-  answered("safe", [["east", "other"]])
-  answered("needy", [["other"], ["west"]])
-  answered("east", [["mill"]])
-  answered("west", [["mill"]])
-  admin
-}
-
-pub fn boxes(tab: BrowserTab, class: Str) -> List<Text> {
-  tab.texts(css(".business.{class} .name")).sorted()
-}
-
-pub fn findings(tab: BrowserTab, list: Str) -> List<Text> { tab.texts(css(".{list} li")) }
 
 test "the map opens on the mill that separate factories depend on" {
   play(() => {

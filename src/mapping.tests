@@ -1,7 +1,7 @@
 // How the answers are joined, as the brand's directory shows it.
 import test_tabs { BrowserTab, css }
 import server/scenarios { becomes_true }
-import ./account { joined }
+import ./account_helpers { joined }
 import ./duplicates
 import ./helpers { answered, brand_with, buying, origin, submit }
 import ./main { play }

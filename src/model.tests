@@ -9,13 +9,12 @@ import ../share/place_rankings
 import ../share/rankings
 import ../share/rankings { Ranked }
 import ../share/whereabouts
-import ./account { joined }
+import ./account_helpers { joined }
 import ./contacts
 import ./duplicates
 import ./factories
-import ./form_mail { letters_to }
 import ./forms
-import ./helpers { address_of, answering_call, brand_with, buying, origin }
+import ./helpers { address_of, answering_call, brand_with, buying, letters_to, origin }
 import ./holds
 import ./main { play }
 import ./mapping

@@ -1,31 +1,22 @@
-// How the rankings of places follow answers, settings and merges. whereabouts.tests describes the
+// How the rankings of places follow answers, settings and merges. sample_chains.tests describes the
 // chain.
 import calls { Seen }
 import test_tabs { css }
 import server/scenarios { TestClient, checkpoint, kill, start, wait }
 import ../share/answer { Answer }
 import ../share/place { typed_place, TypedPlace }
-import ./account { joined }
-import ./closing_several { headline }
+import ./account_helpers { joined }
 import ./duplicates
 import ./helpers {
-  answered, answering_call, brand_with, id_of, origin, placing_call, separating, submit,
+  answer_old_form, answered, answering_call, brand_with, id_of, origin, placing_call, separating,
+  submit,
 }
 import ./main { play }
-import ./map_page { boxes }
-import ./place_form { answer_old_form }
-import ./places_page { ranking, unplaced }
+import ./page_helpers { boxes, headline, ranked_places, ranked_towns, unplaced, where_is }
 import ./placing { change_contact }
-import ./whereabouts { jersey_chain, where_is }
+import ./sample_chains { jersey_chain }
 
 with scenarios, test_tabs
-
-fn towns(admin: TestClient) -> List<Text> {
-  tab = admin.open_tab("/places")
-  rows = ranking(tab, "towns")
-  tab.close()
-  rows
-}
 
 test "a mill is placed by its customer, then by its answer, and then by the brand" {
   play(() => {
@@ -33,7 +24,7 @@ test "a mill is placed by its customer, then by its answer, and then by the bran
     (admin, id) = (chain.admin, id_of(chain.admin, "S"))
     with_s = "1 | Tirupur, India | 4 | 3 of 3 | H | F Only together, G Only together"
     chain.c_says("Tirupur, India")
-    expect towns(admin)[0] == with_s
+    expect ranked_towns(admin)[0] == with_s
     blank_form = s.open_tab("/")
     expect blank_form.value("Country (optional)") == ""
       and blank_form.value("Town (optional)") == ""
@@ -41,7 +32,7 @@ test "a mill is placed by its customer, then by its answer, and then by the bran
     blank_form.close()
 
     submit(s, origin("S", at: "Multan, Pakistan"))
-    in_multan = towns(admin)
+    in_multan = ranked_towns(admin)
     expect in_multan[0] == "1 | Tirupur, India | 3 | 2 of 3 | H | F Only together"
     expect in_multan.has("2 | Multan, Pakistan | 1 | 1 of 3 |  | H")
 
@@ -49,7 +40,7 @@ test "a mill is placed by its customer, then by its answer, and then by the bran
     since = checkpoint()
     _ = admin.send(placing_call(id, "Tirupur, India"))
     wait(1m)
-    expect towns(admin)[0] == with_s and since.outgoing_calls("").is_empty()
+    expect ranked_towns(admin)[0] == with_s and since.outgoing_calls("").is_empty()
     form = s.open_tab("/")
     expect form.value("Town (optional)") == "Multan"
       and not form.received_text().contains("Tirupur")
@@ -57,10 +48,10 @@ test "a mill is placed by its customer, then by its answer, and then by the bran
     form.close()
     kill()
     start([])
-    expect towns(admin)[0] == with_s
+    expect ranked_towns(admin)[0] == with_s
 
     admin.send(Server.placing.clear(id, Seen.of(typed_place("Tirupur, India"))))
-    expect towns(admin) == in_multan
+    expect ranked_towns(admin) == in_multan
   })
 }
 
@@ -69,14 +60,14 @@ test "a merge takes the kept business's place, and a separation gives each its o
     admin = jersey_chain().admin
     (a, b) = (id_of(admin, "A"), id_of(admin, "B"))
     _ = admin.send(placing_call(b, "Erode, India"))
-    expect towns(admin).has("1 | Tirupur, India | 2 | 1 of 3 | H | ")
+    expect ranked_towns(admin).has("1 | Tirupur, India | 2 | 1 of 3 | H | ")
     map = admin.open_tab("/map")
     map.click("B: Origin")
     link = map.address()
 
     admin.send(Server.duplicates.merge(b, a))
-    expect towns(admin)[0] == "1 | Tirupur, India | 2 | 2 of 3 | H | F"
-    expect not towns(admin).any(row => row.contains("Erode"))
+    expect ranked_towns(admin)[0] == "1 | Tirupur, India | 2 | 2 of 3 | H | F"
+    expect not ranked_towns(admin).any(row => row.contains("Erode"))
     map.visit(link)
     expect headline(map) == "If A closed, 1 of your 3 factories would stop."
     expect boxes(map, "stopped") == ["F"]
@@ -91,14 +82,14 @@ test "a merge takes the kept business's place, and a separation gives each its o
 test "towns of one name in two countries are two, and no supplier can open Places" {
   play(() => {
     chain = jersey_chain()
-    before = towns(chain.admin)
+    before = ranked_towns(chain.admin)
     town_alone = Answer { ..origin("A"), place: TypedPlace { town: "Hyderabad" } }
     expect chain.a.post_call(answering_call(chain.a, town_alone)).contains("answer.place.town")
-    expect towns(chain.admin) == before
+    expect ranked_towns(chain.admin) == before
 
     submit(chain.a, origin("A", at: "Hyderabad, India"))
     submit(chain.b, origin("B", at: "Hyderabad, Pakistan"))
-    expect towns(chain.admin) == [
+    expect ranked_towns(chain.admin) == [
       "1 | Dhaka, Bangladesh | 1 | 1 of 3 | F | ",
       "1 | Izmir, Türkiye | 1 | 1 of 3 | G | ",
       "1 | Surat, India | 1 | 1 of 3 |  | H",
@@ -134,7 +125,7 @@ test "an old location places a mill only if it ends in a country" {
     tab.reload()
     expect tab.texts(css(".ranking tbody tr")) == risks and risks.size == 4
     tab.click("Places")
-    expect ranking(tab, "towns")[1..] == ["2 | Gazipur, Bangladesh | 1 | 1 of 2 |  | north"]
+    expect ranked_places(tab, "towns")[1..] == ["2 | Gazipur, Bangladesh | 1 | 1 of 2 |  | north"]
     expect unplaced(tab) == [
       "third | 2 of 2 | No country",
       "fourth | 1 of 2 | No country",

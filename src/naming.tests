@@ -2,7 +2,8 @@ import calls { Edit }
 import test_tabs { css }
 import server/scenarios { anonymous }
 import ../share/answer { Answer }
-import ./account { joined }
+import ./account
+import ./account_helpers { joined }
 import ./brand
 import ./factories
 import ./helpers { address_of, brand_with, buying, id_of, saved_answer, submit }

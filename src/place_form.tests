@@ -3,19 +3,14 @@ import test_tabs { css }
 import server/scenarios { wait }
 import ../share/answer { Answer }
 import ../share/place { typed_place, TypedPlace }
-import ./account { joined }
-import ./form_page { type_source }
+import ./account_helpers { joined }
 import ./helpers {
-  answered, answering_call, brand_with, buying, id_of, origin, saved_answer, submit,
+  answer_old_form, answered, answering_call, brand_with, buying, id_of, origin, saved_answer,
 }
 import ./main { play }
+import ./page_helpers { type_source }
 
 with scenarios, test_tabs
-
-// Saves the row that the old form would have.
-pub fn answer_old_form(name: Str, location: Str) {
-  submit(joined(name), Answer { name, location, supply: :origin })
-}
 
 test "a form gives a place for its business and for a source, and can take them back" {
   play(() => {

@@ -1,25 +1,12 @@
-// What the brand reads on Places. whereabouts.tests describes the chain.
+// What the brand reads on Places. sample_chains.tests describes the chain.
 import test_tabs { BrowserTab, css }
 import server/scenarios
 import ./helpers { brand_with, id_of }
 import ./main { play }
-import ./map_page { findings }
-import ./whereabouts { jersey_chain }
+import ./page_helpers { findings, ranked_places, unplaced }
+import ./sample_chains { jersey_chain }
 
 with scenarios, test_tabs
-
-// Each row's rank, place, businesses and factories lost, and then those that close and that stop.
-pub fn ranking(tab: BrowserTab, section: Str) -> List<Text> {
-  columns = [2, 1, 3, 4, 5, 6].map(n => tab.texts(css(".{section} tbody td:nth-child({n})")))
-  List.filled_by(columns[0].size, row => columns.map(column => column[row]).join(" | "))
-}
-
-// Each business, with its factories downstream and what's known of its place.
-pub fn unplaced(tab: BrowserTab) -> List<Text> {
-  selectors: List<Text> = [".two-lines > a", ".share b", "tbody td:nth-child(5)"]
-  columns = selectors.map(selector => tab.texts(css(".unplaced {selector}")))
-  List.filled_by(columns[0].size, row => columns.map(column => column[row]).join(" | "))
-}
 
 test "towns and countries are ranked by the factories lost, and open on the map" {
   play(() => {
@@ -27,13 +14,13 @@ test "towns and countries are ranked by the factories lost, and open on the map"
     expect tab.texts(css(".two-lines > a")) == ["C", "S"]
     expect tab.texts(css(".share small")) == ["H", "H"]
     tab.click("Places")
-    expect ranking(tab, "towns") == [
+    expect ranked_places(tab, "towns") == [
       "1 | Tirupur, India | 3 | 2 of 3 | H | F Only together",
       "2 | Dhaka, Bangladesh | 1 | 1 of 3 | F | ",
       "2 | Izmir, Türkiye | 1 | 1 of 3 | G | ",
       "2 | Surat, India | 1 | 1 of 3 |  | H",
     ]
-    expect ranking(tab, "countries") == [
+    expect ranked_places(tab, "countries") == [
       "1 | India | 4 | 3 of 3 | H | F Only together, G Only together",
       "2 | Bangladesh | 1 | 1 of 3 | F | ",
       "2 | Türkiye | 1 | 1 of 3 | G | ",

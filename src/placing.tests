@@ -3,7 +3,7 @@ import tasks
 import test_tabs { css }
 import server/scenarios { checkpoint, TestClient, wait }
 import ../share/place { typed_place }
-import ./account { joined }
+import ./account_helpers { invited, joined }
 import ./contacts
 import ./duplicates
 import ./helpers {
@@ -11,8 +11,8 @@ import ./helpers {
 }
 import ./main { play }
 import ./mapping
-import ./people { invited }
-import ./whereabouts { jersey_chain, where_is }
+import ./page_helpers { where_is }
+import ./sample_chains { jersey_chain }
 
 with scenarios, test_tabs
 

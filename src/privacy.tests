@@ -3,7 +3,7 @@
 import calls { Edit, Seen }
 import server/scenarios { Reply, TestClient, anonymous, checkpoint }
 import server/two_worlds
-import ./account { joined, mailed_code }
+import ./account_helpers { invited, joined, mailed_code }
 import ./duplicates
 import ./factories
 import ./helpers {
@@ -12,7 +12,7 @@ import ./helpers {
 }
 import ./main { play }
 import ./on_behalf
-import ./people { invited }
+import ./people
 import ./reminders
 import ./reset
 import ./separations { Party, Separation }

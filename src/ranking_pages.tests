@@ -1,30 +1,18 @@
-// What the brand reads in its two rankings. map_page.tests describes the chain that they use.
+// What the brand reads in its two rankings. sample_chains.tests describes the chain that they use.
 import test_tabs { BrowserTab, css }
 import server/scenarios { becomes_true }
-import ./account { joined }
+import ./account_helpers { joined }
 import ./helpers { answered, brand_with, origin, submit }
 import ./main { play }
-import ./map_page { brand_with_hidden_mill }
+import ./page_helpers { ranked_businesses }
+import ./sample_chains { brand_with_hidden_mill }
 
 with scenarios, test_tabs
-
-// Each row's rank, name, tier, count and factories.
-fn ranking(tab: BrowserTab) -> List<Text> {
-  selectors: List<Text> = [
-    "td:nth-child(2)",
-    ".two-lines > :first-child",
-    "td:nth-child(3)",
-    ".share b",
-    ".share small",
-  ]
-  columns = selectors.map(selector => tab.texts(css(".ranking {selector}")))
-  List.filled_by(columns[1].size, row => columns.map(column => column[row]).join(" | "))
-}
 
 test "the risks are ranked by the factories that would stop, and lead to the map" {
   play(() => {
     tab = brand_with_hidden_mill().open_tab("/risks")
-    expect ranking(tab) == [
+    expect ranked_businesses(tab) == [
       "1 | mill | 3 | 2 of 4 | needy, seems-safe",
       "2 | other | 2 | 1 of 4 | needy",
       "2 | west | 2 | 1 of 4 | needy",
@@ -50,13 +38,16 @@ test "the risks download as a spreadsheet, in which no supplier's name is a form
 test "the unanswered are ranked by the factories downstream, until they answer" {
   play(() => {
     tab = brand_with_hidden_mill().open_tab("/chase")
-    expect ranking(tab)
+    expect ranked_businesses(tab)
       == ["1 | mill | 3 | 3 of 4 | needy, safe, seems-safe", "2 | other | 2 | 2 of 4 | needy, safe"]
     expect tab.texts(css(".silent-factories li > div")) == ["silent silent@example.com"]
 
     answered("other", [["mill"], ["farm"]])
     answered("mill", [])
-    expect becomes_true(15s, () => ranking(tab) == ["1 | farm | 3 | 2 of 4 | needy, safe"])
+    expect becomes_true(
+      15s,
+      () => ranked_businesses(tab) == ["1 | farm | 3 | 2 of 4 | needy, safe"],
+    )
   })
 }
 

@@ -1,11 +1,9 @@
 import tasks
 import test_tabs { css }
 import server/scenarios { checkpoint, wait }
-import ./account { joined }
-import ./form_mail { letters_to }
-import ./helpers { answered, brand_with, id_of }
+import ./account_helpers { invited, joined }
+import ./helpers { answered, brand_with, id_of, letters_to }
 import ./main { play }
-import ./people { invited }
 
 with scenarios
 

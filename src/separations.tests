@@ -3,13 +3,16 @@ import random
 import test_tabs { css }
 import server/scenarios
 import server/scenarios { TestClient }
-import ./account { joined }
-import ./contacts { brand_with_answered_mill, change_contact, mill_and_spinner, risks }
+import ./account_helpers { joined }
+import ./contacts { change_contact }
 import ./duplicates
-import ./helpers { address_of, answered, brand_with, buying, id_of, origin, saved_answer, submit }
+import ./helpers {
+  address_of, answered, brand_with, buying, id_of, origin, risks, saved_answer, submit,
+}
 import ./main { play }
 import ./mapping
 import ./on_behalf
+import ./sample_chains { brand_with_answered_mill, mill_and_spinner }
 
 with scenarios, test_tabs
 

@@ -2,19 +2,14 @@
 import test_tabs { BrowserTab, css }
 import server/scenarios { TestClient, wait }
 import ../share/place { typed_place }
-import ./account { joined }
-import ./form_page { type_source }
+import ./account_helpers { joined }
 import ./helpers { answered, brand_with, id_of, placing_call, saved_answer }
 import ./main { play }
-import ./places_page { ranking }
-import ./whereabouts { where_is }
+import ./page_helpers {
+  add_first_source, country_field, ranked_towns, source_country, source_town, town_field, where_is,
+}
 
 with scenarios, test_tabs
-
-const town_field = "Town (optional)"
-const country_field = "Country (optional)"
-const source_town = "Town of source 1 for material 1"
-const source_country = "Country of source 1 for material 1"
 
 // The factory F has these sources, and S too, which has no answer and no place.
 fn brand_in(places: List<Text>) -> TestClient {
@@ -49,28 +44,21 @@ fn offers_for(tab: BrowserTab, typed: Str, field: Str = town_field) -> List<Text
 
 fn pick(tab: BrowserTab, offer: Str) { tab.click(css("[role=option]", text: offer)) }
 
-fn towns_ranked(admin: TestClient) -> List<Text> {
-  tab = admin.open_tab("/places")
-  rows = ranking(tab, "towns")
-  tab.close()
-  rows
-}
-
 fn has_businesses(admin: TestClient, town: Str, count: Int) -> Bool {
-  towns_ranked(admin).any(row => row.contains("| {town} | {count} |"))
+  ranked_towns(admin).any(row => row.contains("| {town} | {count} |"))
 }
 
 test "the brand's setting offers the country's towns, and Enter picks one without saving" {
   play(() => {
     admin = brand_in_six_towns()
-    (before, tab) = (towns_ranked(admin), setting_of(admin, "S"))
+    (before, tab) = (ranked_towns(admin), setting_of(admin, "S"))
     choose_country(tab, "India")
     expect offers_for(tab, "ra") == ["Hyderabad", "Surat", "Tiruchirappalli"]
     expect offers_for(tab, "t") == ["Tiruchirappalli", "Tirupur", "Surat"]
     expect offers_for(tab, "tir") == ["Tiruchirappalli", "Tirupur"]
     for key in ["down", "down", "enter"] { tab.press(key) }
     expect tab.value(town_field) == "Tirupur" and tab.count(css("[role=option]")) == 0
-    expect towns_ranked(admin) == before and where_is(admin, "S") == ["It has no place yet."]
+    expect ranked_towns(admin) == before and where_is(admin, "S") == ["It has no place yet."]
     tab.click("Set the place")
     expect has_businesses(admin, "Tirupur, India", 4)
   })
@@ -189,12 +177,6 @@ test "eight towns are offered at most" {
 }
 
 // ## On the form
-
-fn add_first_source(tab: BrowserTab) {
-  tab.click("We buy them in")
-  tab.type("Material 1", "Cotton")
-  type_source(tab, 1, 1, "farm")
-}
 
 test "a town that's typed elsewhere on the form is offered before it's sent" {
   play(() => {

@@ -2,13 +2,10 @@
 import test_tabs { css }
 import server/scenarios { TestClient }
 import ../share/answer { Answer, Material }
-import ./account { joined }
-import ./closing_several { headline }
+import ./account_helpers { joined }
 import ./helpers { answered, brand_with, buying, id_of, saved_answer, submit }
 import ./main { play }
-import ./map_page { boxes }
-import ./places_page { ranking }
-import ./whereabouts { where_is }
+import ./page_helpers { boxes, headline, ranked_places, where_is }
 
 with scenarios, test_tabs
 
@@ -26,7 +23,7 @@ test "a Turkish town is one town in capitals too, and is offered once" {
       ("İzmir", "Izmir", "Izmir"),
     )
     (admin, _) = with_sources_in(first, second)
-    expect ranking(admin.open_tab("/places"), "towns")
+    expect ranked_places(admin.open_tab("/places"), "towns")
       == ["1 | {shown}, Türkiye | 2 | 1 of 1 |  | F1 Only together"]
 
     tab = admin.open_tab("/businesses/{id_of(admin, "F1")}")
@@ -39,7 +36,7 @@ test "a Turkish town is one town in capitals too, and is offered once" {
 test "any other accent still makes two towns" {
   play(() => {
     (admin, _) = with_sources_in("Uşak", "Usak")
-    expect ranking(admin.open_tab("/places"), "towns").size == 2
+    expect ranked_places(admin.open_tab("/places"), "towns").size == 2
   })
 }
 
@@ -49,7 +46,7 @@ test "a mill that one customer puts in Denizli, and another in DENİZLİ, is in 
     answered(first, [["M in Denizli, Türkiye"]])
     answered(second, [["M in DENİZLİ, Türkiye"]])
     expect where_is(admin, "M")[0] == "In Denizli, Türkiye, as its customers say."
-    expect ranking(admin.open_tab("/places"), "towns")
+    expect ranked_places(admin.open_tab("/places"), "towns")
       == ["1 | Denizli, Türkiye | 1 | 2 of 2 |  | F1, F2"]
   })
 }

@@ -1,45 +1,14 @@
 // Which place counts for a business, as its screen shows it.
 import test_tabs { css }
 import server/scenarios { TestClient }
-import ./account { joined }
+import ./account_helpers { joined }
 import ./duplicates
-import ./helpers { answered, answering_call, brand_with, buying, id_of, origin, separating, submit }
+import ./helpers { answered, brand_with, buying, id_of, origin, separating, submit }
 import ./main { play }
+import ./page_helpers { where_is }
+import ./sample_chains { jersey_chain }
 
 with scenarios, test_tabs
-
-// The brand's admin, and the contacts at the businesses that change their answers.
-pub data Jersey {
-  admin: TestClient,
-  f: TestClient,
-  g: TestClient,
-  a: TestClient,
-  b: TestClient,
-  c: TestClient,
-}
-
-// F's two sources are both in Tirupur, where H is too. S hasn't answered, and has no place.
-pub fn jersey_chain() -> Jersey {
-  admin = brand_with(["F", "G", "H"])
-  f = answered("F", [["A", "B"]], at: "Dhaka, Bangladesh")
-  g = answered("G", [["A", "C"]], at: "Izmir, Türkiye")
-  answered("H", [["C"]], at: "Tirupur, India")
-  a = answered("A", [], at: "Tirupur, India")
-  b = answered("B", [], at: "TIRUPUR, India")
-  Jersey { admin, f, g, a, b, c: answered("C", [["S"]], at: "Surat, India") }
-}
-
-pub fn Jersey.c_says(self, place: Str) {
-  submit(@c, buying("C", [["S in {place}"]], at: "Surat, India"))
-}
-
-// What counts, and then who said what.
-pub fn where_is(admin: TestClient, name: Str) -> List<Text> {
-  tab = admin.open_tab("/businesses/{id_of(admin, name)}")
-  shown = tab.texts(css(".where p, .where li > div"))
-  tab.close()
-  shown
-}
 
 test "customers place a business as far as they agree, and only while they're in the chain" {
   play(() => {
