@@ -3,7 +3,9 @@ import server/access_test { Customer }
 import server/scenarios
 import ./account_helpers { invited, joined, signed_in }
 import ./forms
-import ./helpers { answering_call, brand_with, buying, id_of, origin, placing_call, submit }
+import ./helpers {
+  answering_call, brand_with, buying, first_answer_call, id_of, origin, placing_call, submit,
+}
 import ./main { play }
 import ./on_behalf
 import ./people
@@ -55,7 +57,7 @@ fn set_up_users(name: Str) -> Customer {
   weaver = id_of(admin, "weaver-{name}")
 
   // The managers who are about to leave have worked on this user's chain.
-  _ = leaver.send(Server.on_behalf.answer(weaver, Edit.of(none, some(origin("weaver-{name}")))))
+  _ = leaver.send(first_answer_call(weaver, origin("weaver-{name}")))
   _ = leaver.send(placing_call(weaver, "Erode, India"))
   for manager in [leaver, demoted] { _ = manager.send(Server.on_behalf.form(weaver)) }
   Customer {

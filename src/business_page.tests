@@ -4,9 +4,10 @@ import test_tabs { css }
 import server/scenarios { wait }
 import ./account_helpers { joined }
 import ./duplicates
-import ./helpers { answered, brand_with, buying, id_of, origin, saved_answer, submit }
+import ./helpers {
+  answered, brand_with, buying, first_answer_call, id_of, origin, saved_answer, submit, whole_chain,
+}
 import ./main { play }
-import ./mapping
 import ./on_behalf
 import ./page_helpers { type_source }
 import ./sample_chains { brand_with_hidden_mill }
@@ -68,7 +69,7 @@ test "the brand is told which source would make a loop, and no other is blamed" 
     (is_known, has_answered) = each((false, false), (true, false), (true, true))
     answered("factory", if is_known { [["mill"], ["farm"]] } else { [["mill"]] })
     if has_answered { answered("farm", []) }
-    before = admin.send(Server.mapping.whole_chain())
+    before = whole_chain(admin)
     office = admin.open_tab("/businesses/{id_of(admin, "mill")}/answer")
     office.type("Business name", "Mill")
     office.click("We buy them in")
@@ -84,7 +85,7 @@ test "the brand is told which source would make a loop, and no other is blamed" 
     office.click("Send answer")
     expect office.texts(css(".field-error")) == [refusal]
     expect office.is_focused("Email of source 2 for material 1")
-    expect admin.send(Server.mapping.whole_chain()) == before
+    expect whole_chain(admin) == before
   })
 }
 
@@ -133,7 +134,7 @@ test "a supplier can't read or fill in a form as the brand does, even its own so
     factory = answered("factory", [["mill"]])
     mill = id_of(admin, "mill")
     expect factory.send(Server.on_behalf.form(mill)) fails e and e.kind is :forbidden
-    answering = Server.on_behalf.answer(mill, Edit.of(none, some(origin("mill"))))
+    answering = first_answer_call(mill, origin("mill"))
     expect factory.send(answering) fails e and e.kind is :forbidden
     expect admin.send(Server.on_behalf.form("nobody")) fails e and e.kind is :not_found
   })

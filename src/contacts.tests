@@ -5,11 +5,10 @@ import ./duplicates
 import ./factories
 import ./forms
 import ./helpers {
-  address_of, answered, brand_with, buying, id_of, letters_to, origin, risks, saved_answer,
-  separating, submit,
+  address_of, answered, brand_with, buying, change_contact, email_of, id_of, letters_to, origin,
+  risks, saved_answer, separating, submit, whole_chain,
 }
 import ./main { play }
-import ./mapping
 import ./sample_chains { brand_with_answered_mill, mill_and_spinner }
 
 with scenarios
@@ -53,7 +52,7 @@ test "a mill is still suggested as a duplicate by the address that its contact h
     for (name, address) in [
       ("Indus", "sales@indus.example"), ("IM Exports", "export@indus.example"),
     ] {
-      admin.send(Server.factories.add(name, Email.read(address) else never))
+      admin.send(Server.factories.add(name, email_of(address)))
     }
 
     suggested = admin.send(Server.duplicates.suggestions())
@@ -70,32 +69,24 @@ test "the brand is warned before it separates a mill from the address that it's 
     answered("factory", [["mill"]])
     answered("mill", [["farm"]])
     id = id_of(admin, "mill")
-    admin.send(
-      Server.contacts.change(id, Seen.of(Text("mill@example.com")), address_of("successor"))
-    )
+    change_contact(admin, from: "mill", to: "successor")
     tab = admin.open_tab("/businesses/{id}")
     tab.click("Separate mill@example.com")
-    expect admin.send(Server.mapping.whole_chain()).businesses.size == 3
+    expect whole_chain(admin).businesses.size == 3
     expect tab.has_text(css("dialog"), "mill leaves the map")
     tab.click("Cancel")
     expect tab.texts(css(".purchases a")) == ["farm"]
   })
 }
 
-pub fn change_contact(admin: TestClient, name: Str, to: Str) {
-  business = admin.send(Server.mapping.whole_chain()).businesses.first_where(it => it.name == name)
-    else panic("{name} isn't in the chain")
-  admin.send(Server.contacts.change(business.id, Seen.of(business.address), address_of(to)))
-}
-
 test "a mistyped contact is put right by changing back" {
   play(() => {
     (admin, contact) = brand_with_answered_mill()
     expect risks(admin) == mill_and_spinner
-    change_contact(admin, "mill", to: "typo")
+    change_contact(admin, from: "old", to: "typo")
     expect risks(admin) == mill_and_spinner
     (mistyped, since) = (joined("typo"), checkpoint())
-    change_contact(admin, "mill", to: "old")
+    change_contact(admin, from: "typo", to: "old")
     expect risks(admin) == mill_and_spinner
     expect letters_to("old", since).size == 1
     expect saved_answer(contact) == buying("mill", [["spinner"]])
@@ -109,12 +100,12 @@ test "a refused contact comes with advice to merge only if the brand could" {
     factory = answered("factory", [["mill"], ["dropped"]])
     submit(factory, buying("factory", [["mill"]]))
     answered("mill", [["farm"]])
-    expect change_contact(admin, "mill", to: "rival") fails e
+    expect change_contact(admin, from: "mill", to: "rival") fails e
       and e.message
         == "That address has a form of its own. If it's the same business, merge the two."
 
     // One isn't on any screen, and a merge with the other would make a loop.
-    expect change_contact(admin, "mill", to: each("dropped", "farm")) fails e
+    expect change_contact(admin, from: "mill", to: each("dropped", "farm")) fails e
       and not e.message.contains("merge")
   })
 }
@@ -128,10 +119,10 @@ test "a merged address can be the contact, unless it has an answer of its own" {
       admin.send(Server.duplicates.merge(id_of(admin, name), id_of(admin, "mill")))
     }
 
-    expect change_contact(admin, "mill", to: "exports") fails e
+    expect change_contact(admin, from: "mill", to: "exports") fails e
       and e.message
         == "That address has an answer of its own, which would be lost. Enter another address."
-    change_contact(admin, "mill", to: "agent")
+    change_contact(admin, from: "mill", to: "agent")
     expect saved_answer(joined("agent")) == origin("mill")
   })
 }
@@ -139,10 +130,9 @@ test "a merged address can be the contact, unless it has an answer of its own" {
 test "a screen from before a change back doesn't separate the other address" {
   play(() => {
     (admin, _) = brand_with_answered_mill()
-    change_contact(admin, "mill", to: "typo")
-    [shown] =
-      admin.send(Server.mapping.whole_chain()).businesses.flat_map(it => it.duplicates) else never
-    change_contact(admin, "mill", to: "old")
+    change_contact(admin, from: "old", to: "typo")
+    [shown] = whole_chain(admin).businesses.flat_map(it => it.duplicates) else never
+    change_contact(admin, from: "typo", to: "old")
     expect admin.send(separating(shown.id, "old")) fails e and e.code == "changed_elsewhere"
   })
 }

@@ -6,16 +6,13 @@ import server/scenarios { TestClient }
 import ../share/answer { Answer, Material, Source }
 import ../share/names { BusinessName }
 import ./account_helpers { joined }
-import ./contacts
 import ./factories
 import ./forms
 import ./helpers {
-  address_of, answered, answering_call, brand_with, buying, id_of, origin, saved_answer, separating,
-  submit,
+  address_of, answered, answering_call, brand_with, business_at, buying, change_contact, email_of,
+  enter_answer, id_of, origin, saved_answer, separating, submit, whole_chain,
 }
 import ./main { play }
-import ./mapping
-import ./on_behalf
 
 with scenarios
 
@@ -28,7 +25,7 @@ fn suggested_sizes(admin: TestClient) -> List<Int> {
 }
 
 fn names_in_chain(admin: TestClient) -> List<Text> {
-  admin.send(Server.mapping.whole_chain()).businesses.map(it => it.name).sorted()
+  whole_chain(admin).businesses.map(it => it.name).sorted()
 }
 
 test "a merge reveals a mill that had two names, and can be undone" with test_tabs {
@@ -119,12 +116,11 @@ test "a factory that's merged still counts as one, however many merges follow" {
     knitter_id = id_of(admin, "knitter")
     merge_by_name(admin, "knitter", "first")
     merge_by_name(admin, "knitter", "second")  // The first merge left it the factory's name.
-    [second, _] =
-      admin.send(Server.mapping.whole_chain()).businesses else panic("two should be left")
+    [second, _] = whole_chain(admin).businesses else panic("two should be left")
     expect second.is_factory and second.duplicates.size == 2
 
     admin.send(separating(knitter_id, "knitter"))
-    factories = admin.send(Server.mapping.whole_chain()).businesses.filter(it => it.is_factory)
+    factories = whole_chain(admin).businesses.filter(it => it.is_factory)
     expect factories.map(it => it.name).sorted() == ["knitter", "sewer"]
   })
 }
@@ -135,12 +131,11 @@ test "an undo gives a business back the address that its customers know it by" {
     answered("north", [["mill"]])
     answered("south", [["dyer"]])
     mill_id = id_of(admin, "mill")
-    seen = Seen.of(Text("mill@example.com"))
-    admin.send(Server.contacts.change(mill_id, seen, address_of("successor")))
-    before = admin.send(Server.mapping.whole_chain())
+    change_contact(admin, from: "mill", to: "successor")
+    before = whole_chain(admin)
     merge_by_name(admin, "mill", "dyer")
     admin.send(separating(mill_id, "successor"))
-    expect admin.send(Server.mapping.whole_chain()) == before
+    expect whole_chain(admin) == before
   })
 }
 
@@ -152,7 +147,7 @@ test "a factory that's added at a merged address is the one that's a factory aft
     merge_by_name(admin, "knitter", "mill")
     admin.send(Server.factories.add("Knit Works", address_of("knitter")))
     admin.send(separating(knitter_id, "knitter"))
-    factories = admin.send(Server.mapping.whole_chain()).businesses.filter(it => it.is_factory)
+    factories = whole_chain(admin).businesses.filter(it => it.is_factory)
     expect factories.map(it => "{it.name}: {it.address}").sorted()
       == ["Knit Works: knitter@example.com", "sewer: sewer@example.com"]
   })
@@ -202,15 +197,15 @@ test "lookalikes are suggested until the brand merges them or tells them apart" 
   })
 }
 
-fn rep(number: Int) -> Email { Email.read("rep{number}@indus.example") else never }
+fn rep(number: Int) -> Email { email_of("rep{number}@indus.example") }
 
 // Adds a factory at a domain of its own, whose only source of denim is Indus Mill.
 fn add_customer_of_indus(admin: TestClient, number: Int) {
   name: BusinessName = "Factory {number}"
-  admin.send(Server.factories.add(name, Email.read("office@factory{number}.example") else never))
+  admin.send(Server.factories.add(name, email_of("office@factory{number}.example")))
   sources = [Source { id: 1, name: "Indus Mill", address: rep(number) }]
   answer = Answer { name, supply: :buys([Material { id: 1, name: "Denim", sources }]) }
-  _ = admin.send(Server.on_behalf.answer(id_of(admin, name), Edit.of(none, some(answer))))
+  enter_answer(admin, id_of(admin, name), answer)
 }
 
 test "the warning stays when a sixth factory names the same mill" with test_tabs {
@@ -228,10 +223,7 @@ fn brand_with_seven_reps() -> TestClient {
 }
 
 fn merge_reps(admin: TestClient, duplicate: Int, kept: Int) {
-  businesses = admin.send(Server.mapping.whole_chain()).businesses
-  ids = [duplicate, kept].map(
-    number => businesses.first_where(it => it.address == "{rep(number)}")?.id else never
-  )
+  ids = [duplicate, kept].map(number => business_at(admin, "{rep(number)}").id)
   admin.send(Server.duplicates.merge(ids[0], ids[1]))
 }
 

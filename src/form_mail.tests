@@ -4,11 +4,11 @@ import server/scenarios {
   Checkpoint, OutgoingCall, PeerResponse, TestClient, checkpoint, kill, set_peer, start, wait,
 }
 import ./account_helpers { fill_in_join_form, joined }
-import ./contacts
 import ./factories
-import ./helpers { address_of, answered, brand_with, buying, id_of, letters_to, submit }
+import ./helpers {
+  address_of, answered, brand_with, buying, change_contact, enter_answer, id_of, letters_to, submit,
+}
 import ./main { play }
-import ./on_behalf
 import ./reminders
 
 with scenarios
@@ -61,12 +61,9 @@ fn cause_mail(occasion: Occasion, admin: TestClient, south: TestClient) -> Text 
   match occasion {
     :factory_added => admin.send(Server.factories.add("ann", address_of("ann")))
     :source_named => submit(south, naming)
-    :source_entered =>
-      _ = admin.send(Server.on_behalf.answer(south_id, Edit.of(none, some(naming))))
+    :source_entered => enter_answer(admin, south_id, naming)
     :reminded => admin.send(Server.reminders.send(south_id))
-    :contact_changed => admin.send(
-      Server.contacts.change(south_id, Seen.of(Text("south@example.com")), address_of("ann"))
-    )
+    :contact_changed => change_contact(admin, from: "south", to: "ann")
   }
 
   if occasion is :reminded { "south" } else { "ann" }
@@ -116,7 +113,7 @@ test "a mill whose mail is refused is marked, until one goes" with test_tabs {
     expect not form.contains("didn't go")
 
     since = checkpoint()
-    admin.send(Server.contacts.change(id, Seen.of(Text("gone@example.com")), address_of("ann")))
+    change_contact(admin, from: "gone", to: "ann")
     expect letters_to("ann", since).size == 1 and marked(admin).is_empty()
     tab.reload()
     expect not tab.is_visible("Mail didn't go") and factory.open_tab("/").screen() == form
@@ -163,9 +160,7 @@ test "a reminder clears the mark, unless that fails too, and so does an answer" 
     admin.send(Server.reminders.send(id))
     wait(1m)
     expect marked(admin) == if fails_again { ["factory"] } else { [] }
-    _ = admin.send(Server.on_behalf.answer(id, Edit.of(none, some(buying("factory", [
-      ["factory-2"],
-    ])))))
+    enter_answer(admin, id, buying("factory", [["factory-2"]]))
     expect not admin.open_tab("/businesses/{id}").is_visible("Mail didn't go")
   })
 }
@@ -192,9 +187,7 @@ test "an earlier mail that fails after a later one has gone marks nobody" with t
     if is_reminded {
       admin.send(Server.reminders.send(id))
     } else {
-      admin.send(
-        Server.contacts.change(id, Seen.of(Text("factory@example.com")), address_of("ann"))
-      )
+      change_contact(admin, from: "factory", to: "ann")
     }
 
     wait(1m)

@@ -1,10 +1,8 @@
 // Suppliers filling in the form on the page.
-import calls { Seen }
 import test_tabs { BrowserTab, css, open_tab }
 import server/scenarios { wait }
 import ./account_helpers { join_by_form, joined }
-import ./contacts
-import ./helpers { address_of, answered, brand_with, id_of, saved_answer }
+import ./helpers { answered, brand_with, change_contact, saved_answer }
 import ./main { play }
 import ./page_helpers { type_source }
 import ../share/answer { Answer }
@@ -127,8 +125,7 @@ test "what was typed can still be read after the form has gone to another contac
     tab.click("We buy them in")
     tab.type("Material 1", "Selvedge denim")
     wait(2s)
-    seen = Seen.of(Text("factory@example.com"))
-    admin.send(Server.contacts.change(id_of(admin, "factory"), seen, address_of("successor")))
+    change_contact(admin, from: "factory", to: "successor")
     tab.reload()
     expect tab.is_visible("There's nothing for you to fill in")
     expect tab.screen().contains("Selvedge denim")

@@ -4,9 +4,9 @@ import server/scenarios { anonymous, checkpoint, kill, start }
 import ./account_helpers { joined }
 import ./helpers {
   answered, answering_call, brand_with, buying, letters_to, origin, saved_answer, submit,
+  whole_chain,
 }
 import ./main { play }
-import ./mapping
 
 with scenarios
 
@@ -42,9 +42,9 @@ test "an answer and its sources' forms are saved together, even if the server or
     same_call = factory.with_header("idempotency-key", "first-answer")
     answering = answering_call(factory, buying("factory", [["east", "west"]]))
     _ = simulate(() => same_call.post_call(answering))
-    expect admin.send(Server.mapping.whole_chain()).businesses.size is 1 | 3
+    expect whole_chain(admin).businesses.size is 1 | 3
     _ = same_call.send(answering)
-    expect admin.send(Server.mapping.whole_chain()).businesses.size == 3
+    expect whole_chain(admin).businesses.size == 3
   })
 }
 
@@ -108,7 +108,7 @@ test "two suppliers that name a new mill at once give it one form and one mail" 
       expect replies.all(reply => reply.status() == 200)
     })
 
-    expect admin.send(Server.mapping.whole_chain()).factories_stopped_by([0]) == [1, 2]
+    expect whole_chain(admin).factories_stopped_by([0]) == [1, 2]
     expect letters_to("mill", since).size == 1
   })
 }

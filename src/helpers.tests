@@ -1,21 +1,27 @@
-// What the scenes share. A business goes by one short name, which is also its contact's.
+// The answers and the calls that scenes share. Most businesses go by one short name, which is also
+// their contact's.
 import calls { Edit, ExportCall, Seen }
 import email { Email }
 import server/scenarios { Checkpoint, OutgoingCall, TestClient, wait }
 import ../share/answer { Answer, Material, Source }
+import ../share/chain { Business, Chain }
 import ../share/place { typed_place, TypedPlace }
 import ../share/rankings
 import ./account_helpers { joined, signed_in }
 import ./brand
+import ./contacts
 import ./duplicates
 import ./factories
 import ./forms
 import ./mapping
+import ./on_behalf
 import ./placing
 
-pub fn address_of(name: Str) -> Email {
-  Email.read("{name}@example.com") else panic("that's an address")
-}
+// ## Addresses and answers
+
+pub fn email_of(address: Str) -> Email { Email.read(address) else panic("that's an address") }
+
+pub fn address_of(name: Str) -> Email { email_of("{name}@example.com") }
 
 pub fn origin(name: Str, at: Str = "") -> Answer {
   Answer { name, place: typed_place(at), supply: :origin }
@@ -42,28 +48,7 @@ pub fn buying(name: Str, materials: List<List<Text>>, at: Str = "") -> Answer {
   Answer { name, place: typed_place(at), supply: :buys(listed) }
 }
 
-// Names the brand, adds its factories, and returns its admin.
-pub fn brand_with(factory_names: List<Text>) -> TestClient {
-  admin = signed_in("admin")
-  _ = admin.send(Server.brand.rename(Edit.of(admin.send(Server.brand.name()), some("Heron"))))
-  for name in factory_names { admin.send(Server.factories.add(name, address_of(name))) }
-  admin
-}
-
-pub fn id_of(staff: TestClient, name: Str) -> Text {
-  businesses = staff.send(Server.mapping.whole_chain()).businesses
-  businesses.first_where(it => it.name == name)?.id else panic("{name} isn't in the chain")
-}
-
-// `name` is the duplicate's short name.
-pub fn separating(id: Str, name: Str) -> ExportCall<()> {
-  Server.duplicates.separate(id, Seen.of(Text("{address_of(name)}")))
-}
-
-// The call that the brand's page would make for a business that has no setting yet.
-pub fn placing_call(id: Str, place: Str) -> ExportCall<TypedPlace> {
-  Server.placing.set(id, Edit.of(TypedPlace {}, typed_place(place)))
-}
+// ## What a supplier does
 
 pub fn saved_answer(contact: TestClient) -> Answer? {
   :open(form) = contact.send(Server.forms.mine()) else return none
@@ -97,10 +82,64 @@ pub fn letters_to(name: Str, since: Checkpoint) -> List<OutgoingCall> {
   since.outgoing_calls("MAIL {name}@example.com").filter(it => it.contains("/form"))
 }
 
+// ## What the brand sees
+
+pub fn whole_chain(staff: TestClient) -> Chain { staff.send(Server.mapping.whole_chain()) }
+
+pub fn id_of(staff: TestClient, name: Str) -> Text {
+  whole_chain(staff).businesses.first_where(it => it.name == name)?.id
+    else panic("{name} isn't in the chain")
+}
+
+pub fn business_at(staff: TestClient, address: Str) -> Business {
+  whole_chain(staff).businesses.first_where(it => it.address == address)
+    else panic("{address} isn't in the chain")
+}
+
 // Each supplier that could stop a factory, with the factories that it would.
 pub fn risks(admin: TestClient) -> List<Text> {
-  chain = admin.send(Server.mapping.whole_chain())
+  chain = whole_chain(admin)
   rankings.risks(chain).map(risk => {
     "{chain.businesses[risk.position].name} stops {risk.factories.map(it => chain.businesses[it].name).join(", ")}"
   })
+}
+
+// ## What the brand does
+
+// Names the brand, adds its factories, and returns its admin.
+pub fn brand_with(factory_names: List<Text>) -> TestClient {
+  admin = signed_in("admin")
+  _ = admin.send(Server.brand.rename(Edit.of(admin.send(Server.brand.name()), some("Heron"))))
+  for name in factory_names { admin.send(Server.factories.add(name, address_of(name))) }
+  admin
+}
+
+// The call that the brand's page would make for a business that hasn't answered.
+pub fn first_answer_call(id: Str, answer: Answer) -> ExportCall<Answer?> {
+  Server.on_behalf.answer(id, Edit.of(none, some(answer)))
+}
+
+// The call that it would make for any business, if it were up to date.
+pub fn entering_call(staff: TestClient, id: Str, answer: Answer) -> ExportCall<Answer?> {
+  Server.on_behalf.answer(id, Edit.of(staff.send(Server.on_behalf.form(id)).answer, some(answer)))
+}
+
+pub fn enter_answer(staff: TestClient, id: Str, answer: Answer) {
+  _ = staff.send(entering_call(staff, id, answer))
+}
+
+// `from` and `to` are the contacts' short names.
+pub fn change_contact(staff: TestClient, from: Str, to: Str) {
+  business = business_at(staff, "{address_of(from)}")
+  staff.send(Server.contacts.change(business.id, Seen.of(business.address), address_of(to)))
+}
+
+// `name` is the duplicate's short name.
+pub fn separating(id: Str, name: Str) -> ExportCall<()> {
+  Server.duplicates.separate(id, Seen.of(Text("{address_of(name)}")))
+}
+
+// The call that the brand's page would make for a business that has no setting yet.
+pub fn placing_call(id: Str, place: Str) -> ExportCall<TypedPlace> {
+  Server.placing.set(id, Edit.of(TypedPlace {}, typed_place(place)))
 }

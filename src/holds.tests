@@ -8,11 +8,10 @@ import ../share/answer { Answer }
 import ./account_helpers { invited, joined, signed_in }
 import ./forms
 import ./helpers {
-  answered, answering_call, brand_with, buying, id_of, letters_to, origin, saved_answer, submit,
+  answered, answering_call, brand_with, buying, enter_answer, id_of, letters_to, origin,
+  saved_answer, submit, whole_chain,
 }
 import ./main { play }
-import ./mapping
-import ./on_behalf
 import ./reminders
 
 with scenarios
@@ -31,7 +30,7 @@ fn mailed(since: Checkpoint) -> List<Text> {
 }
 
 fn held_in_chain(admin: TestClient) -> List<Text> {
-  businesses = admin.send(Server.mapping.whole_chain()).businesses
+  businesses = whole_chain(admin).businesses
   businesses.filter(it => it.delivery is :held).map(it => Text(it.name)).sorted()
 }
 
@@ -88,10 +87,7 @@ test "a held business is sent its form from its own screen, even if the brand ha
     tab = admin.open_tab("/businesses/{id}")
     expect tab.is_visible("That isn't known yet. It hasn't been asked.")
     has_answer = each(false, true)
-    if has_answer {
-      _ = admin.send(Server.on_behalf.answer(id, Edit.of(none, some(origin("ann")))))
-    }
-
+    if has_answer { enter_answer(admin, id, origin("ann")) }
     tab.hide()
     wait(2h)
     tab.show()
@@ -164,8 +160,7 @@ test "the chain's suppliers have forms sent for the first 500 addresses that the
     sources.push("one-more")
     submit(south, listing("south", sources))
     sources.push("by-phone")
-    typed = Edit.of(saved_answer(south), some(listing("south", sources)))
-    _ = admin.send(Server.on_behalf.answer(south_id, typed))
+    enter_answer(admin, south_id, listing("south", sources))
     expect mailed(since) == ["by-phone"]
 
     wait(25h)
@@ -204,8 +199,7 @@ test "whoever names what and when, the forms that are mailed are those that a pl
 
       (since, answer) = (checkpoint(), listing(names[form], sources))
       if is_brand {
-        typed = Edit.of(saved_answer(contacts[form]), some(answer))
-        _ = admin.send(Server.on_behalf.answer(id_of(admin, names[form]), typed))
+        enter_answer(admin, id_of(admin, names[form]), answer)
       } else {
         submit(contacts[form], answer)
       }

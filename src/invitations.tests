@@ -138,7 +138,7 @@ test "an invitation with no recorded sender ends when any admin is next demoted 
 type Who = ann | bo | cy | di
 
 // The first of two is the one who acts. With none, it's the first admin, whom no step changes.
-type Step =
+type AccountStep =
   | invite(Who?, Who, Role)
   | accept(Who)
   | withdraw(Who?, Who)
@@ -148,8 +148,8 @@ type Step =
 // An invitation that's open. Its link ends if the one who was invited is disabled.
 data Open { sender: Text, code: Text? }
 
-// `codes` has those of all the links that have been mailed and not used.
-data Office { open: Map<Text, Open> = Map(), accepted: Set<Text> = Set(), codes: List<Text> = [] }
+// What the accounts should be. `codes` has those of all the links that are mailed and not used.
+data Expected { open: Map<Text, Open> = Map(), accepted: Set<Text> = Set(), codes: List<Text> = [] }
 
 fn active_admins(everyone: [people.Person]) -> List<Text> {
   everyone
@@ -169,7 +169,7 @@ fn tries(actor: Who?, everyone: [people.Person], call: calls.ExportCall<()>) -> 
   status == 200
 }
 
-fn Office.take_step(edit self, step: Step, everyone: [people.Person]) {
+fn Expected.take_step(edit self, step: AccountStep, everyone: [people.Person]) {
   ids = Map.of(everyone, it => (it.name, it.id))
   match step {
     :invite(actor, who, role) => {
@@ -201,7 +201,7 @@ fn Office.take_step(edit self, step: Step, everyone: [people.Person]) {
 }
 
 // A generated list would seldom have a colleague invite someone, and then be removed.
-fn any_step(edit rng: random.Rng) -> Step {
+fn any_step(edit rng: random.Rng) -> AccountStep {
   (actor, role) = (Who.all.get(rng.below(3)), Role.all[rng.below(3)])
   (colleague, guest) = (Who.all[rng.below(3)], Who.all[2 + rng.below(2)])
   match rng.below(20) {
@@ -224,21 +224,22 @@ test "an invitation lasts until it's used or withdrawn, or its last sender stops
   set_time_limit(5m)
   play(() => {
     (_, _, first) = (invited("ann", :admin), invited("bo", :admin), signed_in("admin"))
-    var office = Office { accepted: Set.of([Text("Admin"), "ann", "bo"]) }, rng = random.new(seed)
+    var expected = Expected { accepted: Set.of([Text("Admin"), "ann", "bo"]) }
+    var rng = random.new(seed)
     var everyone = first.send(Server.people.list())
     for _ in 0..25 {
       were_admins = active_admins(everyone)
-      office.take_step(any_step(edit rng), everyone)
+      expected.take_step(any_step(edit rng), everyone)
       everyone = first.send(Server.people.list())
       removed = were_admins.filter(it => not active_admins(everyone).has(it))
-      office.open.retain((_, it) => not removed.has(it.sender))
-      expect still_invited(first) == office.open.keys().sorted()
+      expected.open.retain((_, it) => not removed.has(it.sender))
+      expect still_invited(first) == expected.open.keys().sorted()
       expect everyone.filter(it => not it.is_invited).map(it => it.name).sorted()
-        == office.accepted.keys().sorted()
+        == expected.accepted.keys().sorted()
     }
 
-    for code in office.codes {
-      expect is_accepted(code) == office.open.any((_, it) => it.code == code)
+    for code in expected.codes {
+      expect is_accepted(code) == expected.open.any((_, it) => it.code == code)
     }
   })
 }

@@ -4,10 +4,10 @@ import test_tabs { BrowserTab, css }
 import server/scenarios { TestClient, becomes_true }
 import ./account_helpers { joined, signed_in }
 import ./factories
-import ./helpers { address_of, answered, brand_with, buying, origin, submit }
+import ./helpers {
+  address_of, answered, brand_with, buying, enter_answer, origin, submit, whole_chain,
+}
 import ./main { play }
-import ./mapping
-import ./on_behalf
 import ./page_helpers { boxes, findings }
 import ./sample_chains { brand_with_hidden_mill }
 
@@ -123,9 +123,9 @@ test "the map narrows to what would close, stop or fall back on another source" 
 // sources in `shared` as alternatives to it.
 fn brand_with_factories(count: Int, shared: List<Text> = []) -> TestClient {
   admin = brand_with(List.filled_by(count, i => "factory-{i}"))
-  for i, factory in admin.send(Server.mapping.whole_chain()).businesses.sorted_by(it => it.id[..]) {
+  for i, factory in whole_chain(admin).businesses.sorted_by(it => it.id[..]) {
     answer = buying(factory.name, [if i < 6 { ["M"] } else { shared + [Text("mill-{i}")] }])
-    _ = admin.send(Server.on_behalf.answer(factory.id, Edit.of(none, some(answer))))
+    enter_answer(admin, factory.id, answer)
   }
 
   admin

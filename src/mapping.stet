@@ -145,7 +145,9 @@ fn add_names(db: State, customer: Traced, edit names: Map<Text, Text>) {
   proved require is_traced(db, customer)
   claim every id, _ in names { (old names).has(id) or loops.buys_from(db, customer.id, id) }
 
-  for source in customer.reply?.answer.sources() else [] { names[id_of(db, source)] = source.name }
+  for source in customer.reply?.answer.sources() else [] {
+    names[source_id(db, source)] = source.name
+  }
 }
 
 fn linked(db: State, positions: Map<Text, Size>, listed: answer.Material) -> Material {
@@ -154,7 +156,7 @@ fn linked(db: State, positions: Map<Text, Size>, listed: answer.Material) -> Mat
   }
 
   sources = listed.sources.map(source => Source {
-    position: positions.get(id_of(db, source)) else panic("a source comes before its customer"),
+    position: positions.get(source_id(db, source)) else panic("a source comes before its customer"),
     named_as: label_of(source.name),
     said_place: source.place.place(),
   })
@@ -162,7 +164,7 @@ fn linked(db: State, positions: Map<Text, Size>, listed: answer.Material) -> Mat
   Material { name: label_of(listed.name), sources }
 }
 
-fn id_of(db: State, source: answer.Source) -> Text {
+fn source_id(db: State, source: answer.Source) -> Text {
   claim db.stands_for(source.address.text(), result)
 
   db.business_at("{source.address}") else panic("every source that's named has a form")

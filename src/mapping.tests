@@ -3,7 +3,7 @@ import test_tabs { BrowserTab, css }
 import server/scenarios { becomes_true }
 import ./account_helpers { joined }
 import ./duplicates
-import ./helpers { answered, brand_with, buying, origin, submit }
+import ./helpers { answered, brand_with, buying, id_of, origin, submit, whole_chain }
 import ./main { play }
 
 with scenarios, test_tabs
@@ -53,7 +53,7 @@ test "until it answers, a supplier goes by what its customer now calls it" {
     admin = brand_with(["north"])
     north = answered("north", [["wEAVER"]])
     submit(north, buying("north", [["Weaver"]]))
-    expect admin.send(Server.mapping.whole_chain()).businesses[0].name == "Weaver"
+    expect whole_chain(admin).businesses[0].name == "Weaver"
   })
 }
 
@@ -61,7 +61,7 @@ test "until it answers, a factory goes by the brand's name for it, even after a 
   play(() => {
     admin = brand_with(["north", "knitter"])
     answered("north", [["agent"]])
-    (knitter, agent) = (helpers.id_of(admin, "knitter"), helpers.id_of(admin, "agent"))
+    (knitter, agent) = (id_of(admin, "knitter"), id_of(admin, "agent"))
     admin.send(Server.duplicates.merge(knitter, agent))
     expect directory(admin.open_tab("/businesses"))
       == ["north, 1, Answered", "knitter, 2, No answer yet"]

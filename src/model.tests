@@ -14,11 +14,12 @@ import ./contacts
 import ./duplicates
 import ./factories
 import ./forms
-import ./helpers { address_of, answering_call, brand_with, buying, letters_to, origin }
+import ./helpers {
+  address_of, answering_call, brand_with, buying, change_contact, entering_call, letters_to, origin,
+  whole_chain,
+}
 import ./holds
 import ./main { play }
-import ./mapping
-import ./on_behalf
 import ./placing
 import ./plain_model { Materials, Model, ModelAnswer, Outcome, Spot }
 import ./separations
@@ -119,9 +120,7 @@ fn Trial.take_step(edit self, step: Step) -> (Reply, Outcome)? {
     }
     :answer_on_behalf(pick, needs) => {
       (business, given) = (try @picked(pick), @with_places(needs, author: "Admin"))
-      typed =
-        Edit.of(@admin.send(Server.on_behalf.form(business.id)).answer, some(answer_of(given)))
-      reply = @admin.post_call(Server.on_behalf.answer(business.id, typed))
+      reply = @admin.post_call(entering_call(@admin, business.id, answer_of(given)))
       (reply, @model.answer(short(business.address), given))
     }
     :send_held(pick) => {
@@ -285,7 +284,7 @@ fn compare_with_model(steps: [Step]) {
     for step in opening + steps {
       (reply, expected) = trial.take_step(step) else continue
       expect outcome_of(reply) == expected
-      trial.chain = trial.admin.send(Server.mapping.whole_chain())
+      trial.chain = whole_chain(trial.admin)
       trial.check_chain()
       trial.check_rankings()
       trial.check_places()

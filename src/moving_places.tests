@@ -8,12 +8,12 @@ import ../share/place { typed_place, TypedPlace }
 import ./account_helpers { joined }
 import ./duplicates
 import ./helpers {
-  answer_old_form, answered, answering_call, brand_with, id_of, origin, placing_call, separating,
-  submit,
+  answer_old_form, answered, answering_call, brand_with, change_contact, id_of, origin,
+  placing_call, separating, submit,
 }
 import ./main { play }
 import ./page_helpers { boxes, headline, ranked_places, ranked_towns, unplaced, where_is }
-import ./placing { change_contact }
+import ./placing
 import ./sample_chains { jersey_chain }
 
 with scenarios, test_tabs
@@ -73,7 +73,7 @@ test "a merge takes the kept business's place, and a separation gives each its o
     expect boxes(map, "stopped") == ["F"]
 
     admin.send(separating(b, "B"))
-    change_contact(admin, b, from: "B", to: "successor")
+    change_contact(admin, from: "B", to: "successor")
     expect where_is(admin, "B")[0] == "In Erode, India, as your brand has set."
     expect where_is(admin, "A")[0] == "In Tirupur, India, as its own answer says."
   })

@@ -6,9 +6,8 @@ import ./account
 import ./account_helpers { joined }
 import ./brand
 import ./factories
-import ./helpers { address_of, brand_with, buying, id_of, saved_answer, submit }
+import ./helpers { address_of, brand_with, buying, first_answer_call, id_of, saved_answer, submit }
 import ./main { play }
-import ./on_behalf
 import ./people
 
 with scenarios
@@ -31,7 +30,7 @@ test "an answer is refused if any of its names can't be seen, whoever enters it"
       each("answer.name", "answer.supply.buys[1].name", "answer.supply.buys[1].sources[1].name")
     answer = answer_with_unseen(field)
     expect submit(factory, answer) fails e and e.message == refusal and e.field == field
-    entering = Server.on_behalf.answer(id_of(admin, "factory"), Edit.of(none, some(answer)))
+    entering = first_answer_call(id_of(admin, "factory"), answer)
     expect admin.send(entering) fails e and e.message == refusal and e.field == field
     expect saved_answer(factory) is none
   })

@@ -3,9 +3,8 @@ import test_tabs { BrowserTab, css }
 import server/scenarios { checkpoint, wait }
 import ../share/place { typed_place }
 import ./account_helpers { joined }
-import ./helpers { answered, brand_with, id_of, letters_to, saved_answer }
+import ./helpers { answered, brand_with, id_of, letters_to, saved_answer, whole_chain }
 import ./main { play }
-import ./mapping
 import ./page_helpers { add_first_source, country_field, ranked_places, source_country }
 
 with scenarios, test_tabs
@@ -84,7 +83,7 @@ fn check_only_button_saves(fields: Fields, pick: fn(BrowserTab)) {
   play(() => {
     admin = brand_with(["F"])
     factory = answered("F", [["a"], ["b in Erode, India"]])
-    before = admin.send(Server.mapping.whole_chain())
+    before = whole_chain(admin)
     tab = if fields is :setting {
       admin.open_tab("/businesses/{id_of(admin, "F")}")
     } else {
@@ -94,12 +93,12 @@ fn check_only_button_saves(fields: Fields, pick: fn(BrowserTab)) {
     if fields is :setting { tab.click("Set its place…") } else { tab.type("Material 1", "Cotton") }
     pick(tab)
     wait(10s)
-    expect admin.send(Server.mapping.whole_chain()) == before and tab.is_visible(fields.button)
+    expect whole_chain(admin) == before and tab.is_visible(fields.button)
 
     tab.type(fields.country, "Peru")
     make(tab, :click)
     tab.click(fields.button)
-    expect admin.send(Server.mapping.whole_chain()) != before
+    expect whole_chain(admin) != before
   })
 }
 

@@ -4,21 +4,16 @@ import test_tabs { css }
 import server/scenarios { checkpoint, TestClient, wait }
 import ../share/place { typed_place }
 import ./account_helpers { invited, joined }
-import ./contacts
 import ./duplicates
 import ./helpers {
-  address_of, answered, brand_with, id_of, origin, placing_call, saved_answer, separating, submit,
+  answered, brand_with, change_contact, id_of, origin, placing_call, saved_answer, separating,
+  submit, whole_chain,
 }
 import ./main { play }
-import ./mapping
 import ./page_helpers { where_is }
 import ./sample_chains { jersey_chain }
 
 with scenarios, test_tabs
-
-pub fn change_contact(admin: TestClient, id: Str, from: Str, to: Str) {
-  admin.send(Server.contacts.change(id, Seen.of(Text("{address_of(from)}")), address_of(to)))
-}
 
 test "the brand's setting counts first, isn't an answer, mails nobody, and can be cleared" {
   play(() => {
@@ -107,12 +102,12 @@ test "a duplicate's setting stays with its address, while that's the kept busine
     _ = admin.send(placing_call(mill, "Peru"))
     _ = admin.send(placing_call(agent, "Chad"))
     admin.send(Server.duplicates.merge(agent, mill))
-    change_contact(admin, mill, from: "mill", to: "agent")
+    change_contact(admin, from: "mill", to: "agent")
     is_changed_back = each(false, true)
-    if is_changed_back { change_contact(admin, mill, from: "agent", to: "mill") }
+    if is_changed_back { change_contact(admin, from: "agent", to: "mill") }
     admin.send(separating(agent, if is_changed_back { "agent" } else { "mill" }))
 
-    businesses = admin.send(Server.mapping.whole_chain()).businesses
+    businesses = whole_chain(admin).businesses
     settings = businesses.filter_map(it => "{it.address}: {(try it.set_place).label()}").sorted()
     expect settings
       == if is_changed_back {

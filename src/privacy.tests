@@ -7,11 +7,10 @@ import ./account_helpers { invited, joined, mailed_code }
 import ./duplicates
 import ./factories
 import ./helpers {
-  address_of, answered, answering_call, brand_with, buying, id_of, origin, placing_call, separating,
-  submit,
+  address_of, answered, answering_call, brand_with, buying, first_answer_call, id_of, origin,
+  placing_call, separating, submit,
 }
 import ./main { play }
-import ./on_behalf
 import ./people
 import ./reminders
 import ./reset
@@ -24,7 +23,7 @@ fn pry_into(name: Str, id: Str, outsiders: [TestClient]) {
   for outsider in outsiders {
     _ = outsider.post_call(separating(id, name))
     _ = outsider.post_call(Server.factories.add(name, address_of(name)))
-    _ = outsider.post_call(Server.on_behalf.answer(id, Edit.of(none, some(origin(name)))))
+    _ = outsider.post_call(first_answer_call(id, origin(name)))
     _ = outsider.post_call(Server.reset.set_password("a-guess", "a-password"))
   }
 

@@ -4,14 +4,13 @@ import test_tabs { css }
 import server/scenarios
 import server/scenarios { TestClient }
 import ./account_helpers { joined }
-import ./contacts { change_contact }
+import ./contacts
 import ./duplicates
 import ./helpers {
-  address_of, answered, brand_with, buying, id_of, origin, risks, saved_answer, submit,
+  address_of, answered, brand_with, buying, change_contact, first_answer_call, id_of, origin, risks,
+  saved_answer, submit, whole_chain,
 }
 import ./main { play }
-import ./mapping
-import ./on_behalf
 import ./sample_chains { brand_with_answered_mill, mill_and_spinner }
 
 with scenarios, test_tabs
@@ -19,7 +18,7 @@ with scenarios, test_tabs
 test "a separation is undone from the separated business's screen, though the other has left the map" {
   play(() => {
     (admin, _) = brand_with_answered_mill()
-    change_contact(admin, "mill", to: "typo")
+    change_contact(admin, from: "old", to: "typo")
     tab = admin.open_tab("/businesses/{id_of(admin, "mill")}")
     tab.click("Separate old@example.com")
     tab.click("Separate")
@@ -44,20 +43,20 @@ test "after any merges and changes of contact, one undo puts back the chain that
     answered("north", [["east", "west"], ["dyer"]])
     var rng = random.new(seed)
     for step in 0..8 {
-      businesses = admin.send(Server.mapping.whole_chain()).businesses
+      businesses = whole_chain(admin).businesses
       (first, second) =
         (businesses[rng.below(businesses.size)], businesses[rng.below(businesses.size)])
       answer = buying("Business {step}", [["farm-{step}"]])
       _ = match rng.below(3) {
         0 => admin.post_call(Server.duplicates.merge(first.id, second.id))
-        1 => admin.post_call(Server.on_behalf.answer(first.id, Edit.of(none, some(answer))))
+        1 => admin.post_call(first_answer_call(first.id, answer))
         else => admin.post_call(
           Server.contacts.change(first.id, Seen.of(first.address), address_of("new-{step}"))
         )
       }
     }
 
-    before = admin.send(Server.mapping.whole_chain())
+    before = whole_chain(admin)
     for business in before.businesses {
       for duplicate in business.duplicates {
         admin.send(Server.duplicates.separate(duplicate.id, Seen.of(duplicate.address)))
@@ -65,7 +64,7 @@ test "after any merges and changes of contact, one undo puts back the chain that
         tab.click("Undo separating {duplicate.address} from {business.address}")
         tab.click("Undo")
         tab.close()
-        expect admin.send(Server.mapping.whole_chain()) == before
+        expect whole_chain(admin) == before
       }
     }
   })
@@ -73,8 +72,7 @@ test "after any merges and changes of contact, one undo puts back the chain that
 
 // Separates the chain's only duplicate, and returns the separation as its screen shows it.
 fn separate_only(admin: TestClient) -> Separation {
-  [duplicate] =
-    admin.send(Server.mapping.whole_chain()).businesses.flat_map(it => it.duplicates) else never
+  [duplicate] = whole_chain(admin).businesses.flat_map(it => it.duplicates) else never
   admin.send(Server.duplicates.separate(duplicate.id, Seen.of(duplicate.address)))
   admin.send(Server.separations.involving(duplicate.id))[0]
 }
@@ -82,7 +80,7 @@ fn separate_only(admin: TestClient) -> Separation {
 test "an undo that would make a loop is refused, and one that's been made isn't made again" {
   play(() => {
     (admin, _) = brand_with_answered_mill()
-    change_contact(admin, "mill", to: "typo")
+    change_contact(admin, from: "old", to: "typo")
     undoing = Server.separations.undo(Seen.of(separate_only(admin)))
     spinner = answered("spinner", [["old"]])
     expect admin.send(undoing) fails e and e.message.contains("supply loop")
@@ -98,7 +96,7 @@ test "if only the separated business has answered since, an undo keeps it and it
   play(() => {
     admin = brand_with(["factory"])
     answered("factory", [["old"]])
-    change_contact(admin, "old", to: "typo")
+    change_contact(admin, from: "old", to: "typo")
     earlier = separate_only(admin)
     submit(joined("old"), buying("mill", [["spinner"]]))
     expect admin.send(Server.separations.undo(Seen.of(earlier))) fails e
@@ -118,14 +116,15 @@ test "if only the separated business has answered since, an undo keeps it and it
 test "a contact that was separated and has left the map is refused with advice that works" {
   play(() => {
     (admin, _) = brand_with_answered_mill()
-    for address in ["successor", "old"] { change_contact(admin, "mill", to: address) }
+    change_contact(admin, from: "old", to: "successor")
+    change_contact(admin, from: "successor", to: "old")
     _ = separate_only(admin)
-    expect change_contact(admin, "mill", to: "successor") fails e
+    expect change_contact(admin, from: "old", to: "successor") fails e
       and e.message.contains("Undo that first, at the foot of this screen.")
     tab = admin.open_tab("/businesses/{id_of(admin, "mill")}")
     tab.click("Undo separating successor@example.com from old@example.com")
     tab.click("Undo")
-    change_contact(admin, "mill", to: "successor")
+    change_contact(admin, from: "old", to: "successor")
     expect saved_answer(joined("successor")) == buying("mill", [["spinner"]])
   })
 }
