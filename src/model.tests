@@ -24,6 +24,8 @@ import ./placing
 import ./plain_model { Materials, Model, ModelAnswer, Outcome, Spot }
 import ./separations
 
+with scenarios
+
 // With so few addresses, the steps often meet at one.
 table Address {
   b0
@@ -303,106 +305,132 @@ const opening: List<Step> = [:add_factory(:b0), :add_factory(:b1), :add_factory(
 
 test "after any changes, the chain, the rankings, the forms and the mail are the model's" (
   steps: Steps,
-) with scenarios {
+) {
   set_time_limit(5m)
   compare_with_model(steps)
 }
 
-// A generated list seldom merges what's already merged, and then undoes those in another order.
-test "so are they after a long run of merges and undos" (seed: u32) with scenarios {
-  set_time_limit(5m)
-  var rng = random.new(seed), steps: List<Step> = [:add_factory(:b3), :add_factory(:b4)]
-  for _ in 0..60 {
-    (first, second) = (Pick.of(rng.below(9)) else never, Pick.of(rng.below(9)) else never)
-    steps.push(match rng.below(7) {
-      0..=2 => :merge(first, second)
-      3..=5 => :separate(first)
-      else => :undo_separation(first)
-    })
-  }
+// ## Longer runs
+// A generated list seldom has many steps of a few kinds, such as merging what's already merged and
+// then undoing those in another order. So each test here draws a long run from just those kinds.
 
-  compare_with_model(steps)
-}
+// A Step that has yet to be given its picks and addresses.
+type Kind =
+  | answer_own_form
+  | answer_on_behalf
+  | send_held
+  | set_place
+  | merge
+  | separate
+  | undo_separation
+  | change_contact
+  | add_factory
+  | remove_factory
 
-// Nor does it often change which of them are factories in between.
-test "and when factories come and go among the merges" (seed: u32) with scenarios {
-  set_time_limit(5m)
+// Draws `count` steps, with each kind as likely as its weight, and naming only `addresses`.
+fn drawn_steps(
+  seed: u32,
+  count: Int,
+  weights: List<(Kind, Int)>,
+  addresses: List<Address> = Address.all,
+) -> List<Step> {
   var rng = random.new(seed)
-  var steps: List<Step> = [:answer_own_form(:b0, [[:b3, :b4, :b5], [:b6, :b7, :b8]])]
-  for _ in 0..40 {
-    (first, second) = (Pick.of(rng.below(9)) else never, Pick.of(rng.below(9)) else never)
-    steps.push(match rng.below(8) {
-      0..=2 => :merge(first, second)
-      3..=4 => :separate(first)
-      5..=6 => :add_factory(Address.all[first])
-      else => :remove_factory(first)
-    })
-  }
-
-  compare_with_model(steps)
+  kinds = weights.flat_map(((kind, weight)) => List.filled(weight, kind))
+  List.filled_by(count, _ => {
+    (pick, other) = (Pick.of(rng.below(9)) else never, Pick.of(rng.below(9)) else never)
+    address = addresses[rng.below(addresses.size)]
+    match kinds[rng.below(kinds.size)] {
+      // The first five are the likeliest to have a form.
+      :answer_own_form => :answer_own_form(Address.all[rng.below(5)], [[address]])
+      :answer_on_behalf => :answer_on_behalf(pick, [[address]])
+      :send_held => :send_held(pick)
+      :set_place => :set_place(pick, Spot.all[rng.below(Spot.all.size)])
+      :merge => :merge(pick, other)
+      :separate => :separate(pick)
+      :undo_separation => :undo_separation(pick)
+      :change_contact => :change_contact(pick, address)
+      :add_factory => :add_factory(address)
+      :remove_factory => :remove_factory(pick)
+    }
+  })
 }
 
-// Nor does it often have suppliers answer once they've left the chain.
-test "and when suppliers that have left the chain go on answering" (seed: u32) with scenarios {
+test "the server matches the model through merges, separations and undos" (seed: u32) {
   set_time_limit(5m)
-  var rng = random.new(seed)
-  var steps: List<Step> = [
+  start: List<Step> = [:add_factory(:b3), :add_factory(:b4)]
+  run = drawn_steps(seed, count: 60, weights: [(:merge, 3), (:separate, 3), (:undo_separation, 1)])
+  compare_with_model(start + run)
+}
+
+test "the server matches the model as factories come and go among merges" (seed: u32) {
+  set_time_limit(5m)
+  start: List<Step> = [:answer_own_form(:b0, [[:b3, :b4, :b5], [:b6, :b7, :b8]])]
+  run = drawn_steps(seed, count: 40, weights: [
+    (:merge, 3),
+    (:separate, 2),
+    (:add_factory, 2),
+    (:remove_factory, 1),
+  ])
+
+  compare_with_model(start + run)
+}
+
+test "the server matches the model as suppliers that have left the chain go on answering" (
+  seed: u32,
+) {
+  set_time_limit(5m)
+  start: List<Step> = [
     :answer_own_form(:b0, [[:b3]]),
     :answer_own_form(:b0, []),
     :answer_own_form(:b3, [[:b4, :b5]]),
   ]
-  for _ in 0..30 {
-    (pick, address) = (Pick.of(rng.below(9)) else never, Address.all[rng.below(9)])
-    steps.push(match rng.below(11) {
-      0..=4 => :answer_own_form(Address.all[rng.below(5)], [[address]])
-      5 => :answer_on_behalf(pick, [[address]])
-      6 => :add_factory(address)
-      7 => :change_contact(pick, address)
-      8 => :merge(pick, Pick.of(rng.below(9)) else never)
-      9 => :send_held(pick)
-      else => :remove_factory(pick)
-    })
-  }
+  run = drawn_steps(seed, count: 30, weights: [
+    (:answer_own_form, 5),
+    (:answer_on_behalf, 1),
+    (:add_factory, 1),
+    (:change_contact, 1),
+    (:merge, 1),
+    (:send_held, 1),
+    (:remove_factory, 1),
+  ])
 
-  compare_with_model(steps)
+  compare_with_model(start + run)
 }
 
-// Nor does it often take a contact back from among addresses that have been merged.
-test "and when contacts change among the merges" (seed: u32) with scenarios {
+test "the server matches the model as contacts change among merges" (seed: u32) {
   set_time_limit(5m)
-  var rng = random.new(seed), steps: List<Step> = [:answer_own_form(:b0, [[:b3, :b4], [:b5]])]
-  for _ in 0..60 {
-    (pick, address) = (Pick.of(rng.below(9)) else never, Address.all[rng.below(9)])
-    steps.push(match rng.below(15) {
-      0..=2 => :merge(pick, Pick.of(rng.below(9)) else never)
-      3..=5 => :separate(pick)
-      6..=7 => :undo_separation(pick)
-      8 => :answer_on_behalf(pick, [[address]])
-      else => :change_contact(pick, address)
-    })
-  }
+  start: List<Step> = [:answer_own_form(:b0, [[:b3, :b4], [:b5]])]
+  run = drawn_steps(seed, count: 60, weights: [
+    (:merge, 3),
+    (:separate, 3),
+    (:undo_separation, 2),
+    (:answer_on_behalf, 1),
+    (:change_contact, 6),
+  ])
 
-  compare_with_model(steps)
+  compare_with_model(start + run)
 }
 
-// Nor does it often do that to businesses whose places the brand has set.
-test "and when places are set among the merges and changes of contact" (seed: u32) with scenarios {
+test "the server matches the model as places are set among merges and changes of contact" (
+  seed: u32,
+) {
   set_time_limit(5m)
-  var rng = random.new(seed)
-  var steps: List<Step> = [
+  start: List<Step> = [
     :answer_own_form(:b0, [[:b3, :b4], [:b5]]),
     :answer_own_form(:b1, [[:b3, :b5]]),
   ]
-  for _ in 0..60 {
-    (pick, address) = (Pick.of(rng.below(9)) else never, Address.all[rng.below(7)])
-    steps.push(match rng.below(12) {
-      0..=2 => :set_place(pick, Spot.all[rng.below(Spot.all.size)])
-      3..=4 => :merge(pick, Pick.of(rng.below(9)) else never)
-      5..=6 => :separate(pick)
-      7 => :undo_separation(pick)
-      else => :change_contact(pick, address)
-    })
-  }
+  run = drawn_steps(
+    seed,
+    count: 60,
+    weights: [
+      (:set_place, 3),
+      (:merge, 2),
+      (:separate, 2),
+      (:undo_separation, 1),
+      (:change_contact, 4),
+    ],
+    addresses: Address.all[..7],
+  )
 
-  compare_with_model(steps)
+  compare_with_model(start + run)
 }
