@@ -4,24 +4,24 @@
 The mail goes to a real relay, which refuses one address. Run `stet build` first.
 """
 import email.policy
-import http.cookiejar
-import json
 import os
 import pathlib
 import socketserver
-import subprocess
+import sys
 import tempfile
 import threading
 import time
 import urllib.error
-import urllib.request
-import uuid
 
-PROGRAM = pathlib.Path(__file__).resolve().parent.parent / "tmp/main"
+PROJECT = pathlib.Path(__file__).resolve().parent.parent
+sys.path.append(str(PROJECT / "test"))
+from built_server import ADMIN, Browser, running
+
 PORT = os.environ.get("PORT", "18080")
 URL = f"http://127.0.0.1:{PORT}"
 FACTORIES = 100
 REFUSED = "new-0-7@example.com"
+admin = Browser(URL)
 mails = []  # each one's address and text
 
 
@@ -39,35 +39,10 @@ class Relay(socketserver.StreamRequestHandler):
             self.wfile.write(b"550 5.1.1 no such user\r\n" if REFUSED.encode() in line else b"250 ok\r\n")
 
 
-def new_browser():
-    return urllib.request.build_opener(urllib.request.HTTPCookieProcessor(http.cookiejar.CookieJar()))
-
-
-browser = new_browser()
 socketserver.ThreadingTCPServer.request_queue_size = 64
 relay = socketserver.ThreadingTCPServer(("127.0.0.1", 0), Relay)
 relay.daemon_threads = True
 threading.Thread(target=relay.serve_forever, daemon=True).start()
-
-
-def start_server(data):
-    settings = {"ADMIN_EMAIL": "admin@example.com", "ADMIN_PASSWORD": "a-password", "DATA": data, "PORT": PORT}
-    settings |= {"SMTP": f"127.0.0.1:{relay.server_address[1]}", "MAIL_FROM": "app@example.com", "SITE_URL": URL}
-    server = subprocess.Popen([PROGRAM], env=os.environ | settings, stdout=subprocess.DEVNULL, stderr=subprocess.DEVNULL)
-    for _ in range(600):
-        try:
-            browser.open(f"{URL}/healthz")
-            return server
-        except OSError:
-            time.sleep(0.1)
-    server.kill()
-    raise SystemExit("the server didn't start")
-
-
-def call(export, by=browser, **arguments):
-    headers = {"content-type": "application/json", "origin": URL, "idempotency-key": str(uuid.uuid4())}
-    request = urllib.request.Request(f"{URL}/_calls/{export}", json.dumps(arguments).encode(), headers)
-    return json.loads(by.open(request).read() or "null")
 
 
 def wait_for(find):
@@ -79,14 +54,14 @@ def wait_for(find):
 
 
 def joined(name):
-    contact, address = new_browser(), f"{name}@example.com"
+    contact, address = Browser(URL), f"{name}@example.com"
     person = {"name": name, "email": address, "password": "a-password"}
     try:
-        call("account/join", by=contact, **person)
+        contact.call("account/join", **person)
     except urllib.error.HTTPError:
         pass  # It asks for the code.
     code = wait_for(lambda: [text.split()[0] for to, text in mails if to == address and "/form" not in text])
-    call("account/join", by=contact, code=code[0], **person)
+    contact.call("account/join", code=code[0], **person)
     return contact
 
 
@@ -95,44 +70,41 @@ def new_forms():
 
 
 def with_delivery(delivery):
-    return [it for it in call("mapping/whole_chain")["businesses"] if it["delivery"] == delivery]
+    return [it for it in admin.call("mapping/whole_chain")["businesses"] if it["delivery"] == delivery]
 
 
 def flood_with_addresses():
-    call("account/sign_in", email="admin@example.com", password="a-password")
-    call("brand/rename", name={"now": "Heron"})
+    admin.call("account/sign_in", **ADMIN)
+    admin.call("brand/rename", name={"now": "Heron"})
     named = []
     for number in range(FACTORIES):
         factory = f"factory-{number}"
-        call("factories/add", name=factory, address=f"{factory}@example.com")
+        admin.call("factories/add", name=factory, address=f"{factory}@example.com")
         names = [f"new-{number}-{i}" for i in range(360)]
         sources = [{"id": i, "name": name, "address": f"{name}@example.com"} for i, name in enumerate(names)]
         materials = [{"id": i, "name": f"Cloth {i}", "sources": sources[12 * i : 12 * i + 12]} for i in range(30)]
-        call("forms/answer", by=joined(factory), answer={"now": {"name": factory, "supply": {"buys": materials}}})
+        joined(factory).call("forms/answer", answer={"now": {"name": factory, "supply": {"buys": materials}}})
         named += [it["address"] for it in sources]
 
     held = with_delivery("held")
     assert sorted(it["address"] for it in held) == sorted(named[500:])
     wait_for(lambda: len(new_forms()) >= 499 and with_delivery("failed"))
     assert new_forms() == sorted(set(named[:500]) - {REFUSED})
-    assert [call("holds/send", ids=[it["id"] for it in held]) for _ in range(2)] == [len(named) - 500, 0]
+    assert [admin.call("holds/send", ids=[it["id"] for it in held]) for _ in range(2)] == [len(named) - 500, 0]
     wait_for(lambda: len(new_forms()) >= len(named) - 1)
     assert new_forms() == sorted(set(named) - {REFUSED})
     assert [it["address"] for it in with_delivery("failed")] == [REFUSED]
 
     # They're all at example.com, and there are pairs among them, such as new-1-11 and new-11-1.
-    group, *pairs = call("duplicates/suggestions")
+    group, *pairs = admin.call("duplicates/suggestions")
     assert pairs and all(len(it["ids"]) == 2 and it["likeness"] == "name" for it in pairs)
     assert len(group["ids"]) == FACTORIES + len(named)
-    call("duplicates/dismiss_group", ids=group["ids"])
-    assert call("duplicates/suggestions") == []
+    admin.call("duplicates/dismiss_group", ids=group["ids"])
+    assert admin.call("duplicates/suggestions") == []
 
 
 with tempfile.TemporaryDirectory() as data:
-    server = start_server(data)
-    try:
+    settings = {"SMTP": f"127.0.0.1:{relay.server_address[1]}", "MAIL_FROM": "app@example.com", "SITE_URL": URL}
+    with running(PROJECT / "tmp/main", URL, settings | {"DATA": data, "PORT": PORT}):
         flood_with_addresses()
-    finally:
-        server.terminate()
-        server.wait()
 print("passed")

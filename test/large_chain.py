@@ -1,38 +1,13 @@
 #!/usr/bin/env python3
 """Enters a chain of 1,000 businesses into the built server, restarts it, and reads the chain back."""
-import http.cookiejar
-import json
 import os
-import subprocess
-import time
 import urllib.error
-import urllib.request
-import uuid
+
+from built_server import ADMIN, Browser, running
 
 URL = os.environ["URL"]
 TIER_SIZES = [200, 400, 300, 99, 1]  # from the factories to the one mill behind them all
-browser = urllib.request.build_opener(urllib.request.HTTPCookieProcessor(http.cookiejar.CookieJar()))
-
-
-def start_server():
-    settings = {"ADMIN_EMAIL": "admin@example.com", "ADMIN_PASSWORD": "a-password", "DATA": "data"}
-    server = subprocess.Popen(
-        [os.environ["PROGRAM"]], env=os.environ | settings, stdout=subprocess.DEVNULL, stderr=subprocess.DEVNULL
-    )
-    for _ in range(600):
-        try:
-            browser.open(f"{URL}/healthz")
-            return server
-        except OSError:
-            time.sleep(0.1)
-    server.kill()
-    raise SystemExit("the server didn't start")
-
-
-def call(export, **arguments):
-    headers = {"content-type": "application/json", "origin": URL, "idempotency-key": str(uuid.uuid4())}
-    request = urllib.request.Request(f"{URL}/_calls/{export}", json.dumps(arguments).encode(), headers)
-    return json.loads(browser.open(request).read() or "null")
+admin = Browser(URL)
 
 
 def name_of(tier, number):
@@ -49,11 +24,11 @@ def answer(business, source_names):
         for i, name in enumerate(source_names)
     ]
     supply = {"buys": [{"id": 0, "name": "Cloth", "sources": sources}]}
-    call("on_behalf/answer", id=business["id"], answer={"now": {"name": business["name"], "supply": supply}})
+    admin.call("on_behalf/answer", id=business["id"], answer={"now": {"name": business["name"], "supply": supply}})
 
 
 def businesses_by_name():
-    return {business["name"]: business for business in call("mapping/whole_chain")["businesses"]}
+    return {business["name"]: business for business in admin.call("mapping/whole_chain")["businesses"]}
 
 
 def sources_of(tier, number):
@@ -63,17 +38,17 @@ def sources_of(tier, number):
 
 
 def enter_chain():
-    call("account/sign_in", email="admin@example.com", password="a-password")
-    call("brand/rename", name={"now": "Heron"})
+    admin.call("account/sign_in", **ADMIN)
+    admin.call("brand/rename", name={"now": "Heron"})
     for number in range(TIER_SIZES[0]):
-        call("factories/add", name=name_of(0, number), address=f"{name_of(0, number)}@example.com")
+        admin.call("factories/add", name=name_of(0, number), address=f"{name_of(0, number)}@example.com")
     for tier, size in enumerate(TIER_SIZES[:-1]):
         known = businesses_by_name()
         for number in range(size):
             answer(known[name_of(tier, number)], sources_of(tier, number))
             if tier == 0:
                 factory = known[name_of(tier, number)]
-                call("placing/set", id=factory["id"], place={"was": {}, "now": place_of(factory["name"])})
+                admin.call("placing/set", id=factory["id"], place={"was": {}, "now": place_of(factory["name"])})
 
 
 def check_chain():
@@ -98,9 +73,5 @@ def check_chain():
 
 
 for step in (enter_chain, check_chain):
-    server = start_server()
-    try:
+    with running(os.environ["PROGRAM"], URL, {"DATA": "data"}):
         step()
-    finally:
-        server.terminate()
-        server.wait()
