@@ -9,7 +9,7 @@ import server/rules
 import server/saved_state
 import server/scenarios { TestClient, anonymous, checkpoint, kill, start, wait }
 import ./account
-import ./account_helpers { invited, mailed_code, signed_in }
+import ./account_helpers { account_id, invited, mailed_code, signed_in }
 import ./main { play, serve, server_settings }
 import ./people
 import ./reset
@@ -73,6 +73,16 @@ test "so do a disabled admin's, but not one that was accepted or that another ha
     me = signed_in("d").send(Server.account.me())
     expect me.is_staff and not me.is_admin
     expect is_accepted(sent_again) and not is_accepted(ended)
+  })
+}
+
+test "changing an invited person's role doesn't make the invitation yours" {
+  play(() => {
+    (ann, (bo, bo_id)) = (signed_in("admin"), invited("bo", :admin))
+    code = invite(ann, "x", :manager)
+    bo.send(Server.people.set_role(account_id(bo, "x"), :admin))
+    ann.send(Server.people.set_disabled(bo_id, true))
+    expect is_accepted(code) and signed_in("x").send(Server.account.me()).is_admin
   })
 }
 

@@ -56,13 +56,19 @@ fn are_suggested(first: Str, second: Str) -> Bool {
 
 test are_suggested {
   "Erode Co-operative Spinning Mills", "Erode Cooperative Spinning Mills" => true
-  "Vicunha S/A", "Vicunha S.A."            => true
-  "Acme S. A.", "Acme SA"                  => true
-  "DENİZLİ İPLİK", "Denizli İplik"         => true
-  "Bossa A.Ş.", "Bossa"                    => true
-  "Ravi Mills LLP", "Ravi Mills"           => true
-  "Kaveri Mills Pvt. Ltd.", "KAVERI MILLS" => true
-  "Ravi Mills", "Ravi Dyeing"              => false
+  "Vicunha S/A", "Vicunha S.A."                    => true
+  "Acme S. A.", "Acme SA"                          => true
+  "DENİZLİ İPLİK", "Denizli İplik"                 => true
+  "Bossa A.Ş.", "Bossa"                            => true
+  "Ravi Mills LLP", "Ravi Mills"                   => true
+  "Kaveri Mills Pvt. Ltd.", "KAVERI MILLS"         => true
+  "Ravi Mills", "The Ravi Mills & Co. (Pvt.) Ltd." => true
+  "Ravi Mills", "Ravi S.A. Mills"                  => true
+  "Ravi Mills", "Ravi Mills S/A"                   => true
+  "Ravi Mills", "Ravi S/A Mills"                   => false
+  "Ravi Mills", "Ravi Mills BV"                    => false
+  "Ravi Mills", "Rávi Mills"                       => false
+  "Ravi Mills", "Ravi Dyeing"                      => false
 }
 
 test "no punctuation mark, blank or unseen character in Unicode tells two names apart" {

@@ -5,11 +5,11 @@ import server/scenarios { TestClient, becomes_true }
 import ./account_helpers { joined, signed_in }
 import ./factories
 import ./helpers {
-  address_of, answered, brand_with, buying, enter_answer, origin, submit, whole_chain,
+  address_of, answered, brand_with, buying, enter_answer, id_of, origin, submit, whole_chain,
 }
 import ./main { play }
-import ./page_helpers { boxes, findings }
-import ./sample_chains { brand_with_hidden_mill }
+import ./page_helpers { boxes, findings, headline }
+import ./sample_chains { brand_with_hidden_mill, brand_with_tied_mills }
 
 with scenarios, test_tabs
 
@@ -116,6 +116,30 @@ test "the map narrows to what would close, stop or fall back on another source" 
       == ["east", "mill", "needy", "safe", "seems-safe", "west"]
     tab.click("east: Stops")
     expect tab.texts(css(".business .name")).sorted() == ["east", "safe", "seems-safe"]
+  })
+}
+
+test "with nothing closed, a link's view of what a closure touches draws the whole chain" {
+  play(() => {
+    view_name = each("stopped", "affected")
+    tab = brand_with_tied_mills().open_tab("/map?closed=nothing&focus={view_name}")
+    expect headline(tab) == "Nothing is closed." and tab.count(css(".business")) == 8
+    expect tab.value("Show") == view_name and tab.count(css(".ignored")) == 0
+  })
+}
+
+test "a link narrows the map to a factory whatever it closes, and an unknown view is ignored" {
+  play(() => {
+    admin = brand_with_tied_mills()
+    tab = admin.open_tab("/map?closed={id_of(admin, "C")}&focus={id_of(admin, "F1")}")
+    expect tab.texts(css(".business .name")).sorted() == ["A", "F1"]
+    expect headline(tab) == "If C closed, 1 of your 5 factories would stop."
+    expect tab.value("Show") == id_of(admin, "F1") and tab.count(css(".ignored")) == 0
+
+    tab.visit("/map?focus=nonsense")
+    expect tab.count(css(".business")) == 8 and tab.value("Show") == "all"
+    expect tab.texts(css(".ignored"))
+      == ["This link narrows the map to a factory that has left your chain, which the map ignores."]
   })
 }
 

@@ -2,16 +2,20 @@
 import calls { Edit, Seen }
 import random
 import test_tabs { css }
-import server/scenarios { TestClient }
+import server/scenarios { TestClient, anonymous, checkpoint, kill, start }
 import ../share/answer { Answer, Material, Source }
 import ../share/chain { Business }
+import ./account_helpers { mailed_code, signed_in }
 import ./contacts
 import ./duplicates
 import ./factories
 import ./helpers {
-  brand_with, business_at, email_of, enter_answer, entering_call, origin, whole_chain,
+  brand_with, business_at, email_of, enter_answer, entering_call, origin, placing_call, whole_chain,
 }
 import ./main { play }
+import ./page_helpers { ranked_towns }
+import ./people
+import ./reset
 import ./separations
 
 with scenarios
@@ -40,6 +44,12 @@ fn merge_at(admin: TestClient, duplicate: Str, kept: Str) {
   admin.send(Server.duplicates.merge(business_at(admin, duplicate).id, business_at(admin, kept).id))
 }
 
+fn separate_at(admin: TestClient, duplicate: Str, kept: Str) {
+  listed = business_at(admin, kept).duplicates.first_where(it => it.address == duplicate)
+    else panic("{duplicate} isn't merged into {kept}")
+  admin.send(Server.duplicates.separate(listed.id, Seen.of(listed.address)))
+}
+
 fn suggested_addresses(admin: TestClient) -> List<Text> {
   addresses = Map.of(whole_chain(admin).businesses, it => (it.id, it.address))
   admin.send(Server.duplicates.suggestions())
@@ -47,20 +57,24 @@ fn suggested_addresses(admin: TestClient) -> List<Text> {
     .sorted()
 }
 
-// Three factories have one source each, and all three sources are one mill.
-fn brand_with_btm() -> TestClient {
+// Each of these is the only source of a factory. The first is F0's, at office@f0.example.
+fn brand_with_sources(sources: List<(Text, Text)>) -> TestClient {
   admin = brand_with([])
-  sources: List<(Text, Text)> = [
-    ("BTM", "sales@btm.example"),
-    ("BTM Exports", "export@btm.example"),
-    ("Bharat Textile Mills", "bharat@gmail.com"),
-  ]
   for i, source in sources {
     add_factory(admin, "F{i}", "office@f{i}.example")
     answer_at(admin, "office@f{i}.example", "F{i}", [source])
   }
 
   admin
+}
+
+// All three sources are one mill.
+fn brand_with_btm() -> TestClient {
+  brand_with_sources([
+    ("BTM", "sales@btm.example"),
+    ("BTM Exports", "export@btm.example"),
+    ("Bharat Textile Mills", "bharat@gmail.com"),
+  ])
 }
 
 test "a merged mill is still suggested by the name that it answered under" with test_tabs {
@@ -118,6 +132,67 @@ test "a merged factory's name still counts when its address is made the contact"
       )
     )
     expect suggested_addresses(admin).has("bharat@gmail.com / sewing@gmail.com")
+  })
+}
+
+test "a duplicate keeps the name that it was merged under, until it's separated" {
+  play(() => {
+    admin = brand_with_sources([
+      ("Loom", "a@a.example"),
+      ("Weaver", "b@b.example"),
+      ("Loom", "c@c.example"),
+    ])
+    answer_at(admin, "office@f0.example", "F0", [("Kaveri", "a@a.example")])
+    expect suggested_addresses(admin).is_empty()
+    merge_at(admin, "a@a.example", kept: "b@b.example")
+    expect suggested_addresses(admin).is_empty()
+
+    answer_at(admin, "office@f0.example", "F0", [("Kaveri Unit 2", "a@a.example")])
+    answer_at(admin, "office@f2.example", "F2", [("Kaveri", "c@c.example")])
+    kept = business_at(admin, "b@b.example")
+    expect kept.name == "Weaver" and kept.duplicates.map(it => it.name) == ["Kaveri"]
+    expect suggested_addresses(admin) == ["b@b.example / c@c.example"]
+
+    separate_at(admin, "a@a.example", kept: "b@b.example")
+    expect business_at(admin, "a@a.example").name == "Kaveri Unit 2"
+    expect suggested_addresses(admin).is_empty()
+  })
+}
+
+test "merges, a separation, a dismissal, a place and an invitation outlast a restart"
+    with test_tabs {
+  play(() => {
+    admin = brand_with_sources([
+      ("Mill", "a@a.example"),
+      ("Mill", "b@b.example"),
+      ("Dyer", "c@c.example"),
+      ("Dyer", "d@d.example"),
+      ("Mill", "e@e.example"),
+    ])
+    for duplicate in ["b@b.example", "e@e.example"] {
+      merge_at(admin, duplicate, kept: "a@a.example")
+    }
+
+    separate_at(admin, "e@e.example", kept: "a@a.example")
+    (c, d) = (business_at(admin, "c@c.example").id, business_at(admin, "d@d.example").id)
+    admin.send(Server.duplicates.dismiss(c, d))
+    (mill, since) = (business_at(admin, "a@a.example").id, checkpoint())
+    _ = admin.send(placing_call(mill, "Erode, India"))
+    admin.send(Server.people.invite("mia", "mia@example.com", :manager))
+    (code, before) = (mailed_code("mia", since), whole_chain(admin))
+
+    kill()
+    start([])
+    expect whole_chain(admin) == before
+    expect suggested_addresses(admin) == ["a@a.example / e@e.example"]
+    anonymous().send(Server.reset.set_password(code, "a-password"))
+    mia = signed_in("mia")
+    expect ranked_towns(mia) == ["1 | Erode, India | 1 | 2 of 5 |  | F0, F1"]
+
+    [separation] = mia.send(Server.separations.involving(mill)) else panic("e was separated")
+    mia.send(Server.separations.undo(Seen.of(separation)))
+    expect ranked_towns(mia) == ["1 | Erode, India | 1 | 3 of 5 |  | F0, F1, F4"]
+    expect suggested_addresses(mia).is_empty()
   })
 }
 

@@ -52,3 +52,13 @@ pub fn jersey_chain() -> Jersey {
 pub fn Jersey.c_says(self, place: Str) {
   submit(@c, buying("C", [["S in {place}"]], at: "Surat, India"))
 }
+
+// A and B tie, with two factories each, and C has one. None of the three has answered, and the
+// factories give no place of their own.
+pub fn brand_with_tied_mills() -> TestClient {
+  admin = brand_with(["F1", "F2", "F3", "F4", "F5"])
+  for factory in ["F1", "F2"] { answered(factory, [["A in Erode, India"]]) }
+  for factory in ["F3", "F4"] { answered(factory, [["B in Çorlu, Türkiye"]]) }
+  answered("F5", [["C in Surat, India"]])
+  admin
+}
