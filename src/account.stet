@@ -2,7 +2,7 @@
 import calls
 import server/backend { Password, Session, User }
 import ./account_mail
-import ./naming
+import ./field_checks
 import ./roles { Role }
 import ./state { database, State }
 
@@ -35,7 +35,7 @@ export mutation join(
 ) by anyone {
   safe to repeat
 
-  naming.check_visible(name, field: "name")
+  field_checks.check_visible(name, field: "name")
   account_mail.check_can_send()
   backend.sign_up_with_code(edit session, email, password, code, database, (draft, user) => {
     draft.state.people.insert(user.id, state.Person { name, address: user.name })

@@ -9,7 +9,7 @@ import ../share/names { BusinessName }
 import ./form_mail
 import ./holds
 import ./loops
-import ./naming
+import ./field_checks
 import ./state { Entry, Reply, State }
 
 // Each new address is sent mail in the brand's name, so a form can't go on naming them for ever.
@@ -68,20 +68,26 @@ pub fn add_business(edit db: State, edit tx: Tx, name: BusinessName, address: Em
 fn check_names(answer: Answer) {
   claim succeeds == answer.has_visible_names()
 
-  naming.check_visible(answer.name, field: "answer.name")
+  field_checks.check_visible(answer.name, field: "answer.name")
   for row, material in answer.materials() {
-    naming.check_visible(material.name, field: "answer.supply.buys[{row}].name")
+    field_checks.check_visible(material.name, field: "answer.supply.buys[{row}].name")
     for column, source in material.sources {
-      naming.check_visible(source.name, field: "answer.supply.buys[{row}].sources[{column}].name")
+      field_checks.check_visible(
+        source.name,
+        field: "answer.supply.buys[{row}].sources[{column}].name",
+      )
     }
   }
 }
 
 fn check_places(answer: Answer) {
-  naming.check_place(answer.place, field: "answer.place")
+  field_checks.check_place(answer.place, field: "answer.place")
   for row, material in answer.materials() {
     for column, source in material.sources {
-      naming.check_place(source.place, field: "answer.supply.buys[{row}].sources[{column}].place")
+      field_checks.check_place(
+        source.place,
+        field: "answer.supply.buys[{row}].sources[{column}].place",
+      )
     }
   }
 }

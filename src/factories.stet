@@ -7,7 +7,7 @@ import ../share/names { BusinessName }
 import ./access
 import ./answering
 import ./holds
-import ./naming
+import ./field_checks
 import ./state { Entry, State }
 
 export mutation add(staff: Staff, edit db: State, edit tx: Tx, name: BusinessName, address: Email) {
@@ -15,7 +15,7 @@ export mutation add(staff: Staff, edit db: State, edit tx: Tx, name: BusinessNam
     fail calls.invalid("Enter your brand's name first, so that the factory knows who is asking.")
   }
 
-  naming.check_visible(name, field: "name")
+  field_checks.check_visible(name, field: "name")
 
   // One that a supplier has already named keeps its form. If it has been merged, it's still this
   // entry that's marked, so that an undo leaves the right one a factory.

@@ -10,7 +10,7 @@ import server/password_reset
 import ./account
 import ./account { UserName }
 import ./account_mail
-import ./naming
+import ./field_checks
 import ./roles
 import ./roles { Role }
 import ./state { database, Inviter, State }
@@ -56,7 +56,7 @@ export query list(staff: Staff) -> List<Person> {
 // Checking the mail settings needs a port, which a transaction can't use. So this returns `After`,
 // and Invitation's `save` is the transaction.
 export mutation invite(_: Staff, name: UserName, email: Text, role: Role) -> After<Invitation, ()> {
-  naming.check_visible(name, field: "name")
+  field_checks.check_visible(name, field: "name")
   account_mail.check_can_send()
   After(Invitation { name, email, role })
 }

@@ -4,7 +4,7 @@ import server/backend { Staff }
 import server/private_rows { Private }
 import ../share/place { TypedPlace }
 import ./access
-import ./naming
+import ./field_checks
 import ./state { Setting, State }
 
 // No business has this id, so none can open one of these rows, even the one about itself.
@@ -16,7 +16,7 @@ export mutation set(staff: Staff, edit db: State, id: Text, place: Edit<TypedPla
 
   _ = access.entry(staff, db, id)
   typed = place.over(access.set_place(staff, db, id))
-  naming.check_place(typed, field: "place")
+  field_checks.check_place(typed, field: "place")
   saved = typed.place()?.typed() else {
     db.set_places.remove(id)
     return TypedPlace {}

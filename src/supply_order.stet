@@ -12,27 +12,27 @@ pub spec fn is_loop(sources: [List<Int>], members: [Int]) -> Bool {
   }
 }
 
-spec fn follow_their_sources(sources: [List<Int>], places: [Size?]) -> Bool {
-  places.size == sources.size and are_all_numbered(sources) and every i in 0..sources.size {
-    if places[i] is some(place) {
-      every source in sources[i] { places[source] is some(earlier) and earlier < place }
+spec fn follow_their_sources(sources: [List<Int>], positions: [Size?]) -> Bool {
+  positions.size == sources.size and are_all_numbered(sources) and every i in 0..sources.size {
+    if positions[i] is some(position) {
+      every source in sources[i] { positions[source] is some(earlier) and earlier < position }
     }
   }
 }
 
-spec fn are_all_before(places: [Size?], next: Int) -> Bool {
-  every place in places {
-    if place is some(taken) { taken < next }
+spec fn are_all_before(positions: [Size?], next: Int) -> Bool {
+  every position in positions {
+    if position is some(taken) { taken < next }
   }
 }
 
-spec fn is_placed_or_waiting(sources: [List<Int>], places: [Size?], i: Int) -> Bool {
-  places[i] is not none or any source in sources[i] { places[source] is none }
+spec fn is_ordered_or_waiting(sources: [List<Int>], positions: [Size?], i: Int) -> Bool {
+  positions[i] is not none or any source in sources[i] { positions[source] is none }
 }
 
-// Gives each business a place after all of its sources, or none if it's in a loop or depends on
+// Gives each business a position after all of its sources, or none if it's in a loop or depends on
 // one.
-pub fn places_in_order(sources: [List<Int>]) -> List<Size?> {
+pub fn positions_in_order(sources: [List<Int>]) -> List<Size?> {
   require are_all_numbered(sources)
   claim follow_their_sources(sources, result)
   claim every i in 0..sources.size {
@@ -41,28 +41,28 @@ pub fn places_in_order(sources: [List<Int>]) -> List<Size?> {
     }
   }
 
-  var places: List<Size?> = List.filled(sources.size, none)
-  var placed: Size = 0
+  var positions: List<Size?> = List.filled(sources.size, none)
+  var ordered: Size = 0
   loop {
-    invariant follow_their_sources(sources, places) and are_all_before(places, placed)
+    invariant follow_their_sources(sources, positions) and are_all_before(positions, ordered)
 
-    placed_before = placed
+    ordered_before = ordered
 
     // A source is usually numbered after the customer that named it, so this takes few rounds.
     for i in reverse 0..sources.size {
-      invariant follow_their_sources(sources, places) and are_all_before(places, placed)
-      invariant placed >= placed_before
-      invariant if placed == placed_before {
-        every later in i + 1..sources.size { is_placed_or_waiting(sources, places, later) }
+      invariant follow_their_sources(sources, positions) and are_all_before(positions, ordered)
+      invariant ordered >= ordered_before
+      invariant if ordered == ordered_before {
+        every later in i + 1..sources.size { is_ordered_or_waiting(sources, positions, later) }
       }
 
-      if places[i] is none and sources[i].all(source => places[source] is not none) {
-        places[i] = placed
-        placed += 1
+      if positions[i] is none and sources[i].all(source => positions[source] is not none) {
+        positions[i] = ordered
+        ordered += 1
       }
     }
 
-    if placed == placed_before { return places }
+    if ordered == ordered_before { return positions }
   }
 }
 
@@ -77,8 +77,9 @@ pub fn in_order(sources: [List<Int>]) -> List<Int> {
     }
   }
 
-  places = places_in_order(sources).map(place => place else panic("the saved chain has no loop"))
-  List.filled_by(sources.size, number => number).sorted_by(number => places[number])
+  positions =
+    positions_in_order(sources).map(position => position else panic("the saved chain has no loop"))
+  List.filled_by(sources.size, number => number).sorted_by(number => positions[number])
 }
 
 // Returns the businesses that are in a loop or depend on one.
@@ -94,35 +95,43 @@ pub fn caught_in_loops(sources: [List<Int>]) -> List<Int> {
 
   claim result.is_empty() or is_loop(sources, result)
 
-  places = places_in_order(sources)
+  positions = positions_in_order(sources)
   prove every members: List<Int> {
     if is_loop(sources, members) {
-      every member in members { places[member] is none }
+      every member in members { positions[member] is none }
     }
   } by {
     if is_loop(sources, members) {
-      prove every member in members { places[member] is none } by {
-        no_member_has_a_place(sources, places, members, member)
+      prove every member in members { positions[member] is none } by {
+        no_member_has_a_position(sources, positions, members, member)
       }
     }
   }
 
-  caught = List.filled_by(sources.size, i => i).filter(i => places[i] is none)
-  prove every i in 0..sources.size { caught.has(i) == (places[i] is none) }
+  caught = List.filled_by(sources.size, i => i).filter(i => positions[i] is none)
+  prove every i in 0..sources.size { caught.has(i) == (positions[i] is none) }
   caught
 }
 
-// A member with a place would have a source in the loop with an earlier one, and so on without end.
-proof fn no_member_has_a_place(sources: [List<Int>], places: [Size?], members: [Int], member: Int) {
-  require follow_their_sources(sources, places)
+// A member with a position would have a source in the loop with an earlier one, and so on without
+// end.
+proof fn no_member_has_a_position(
+  sources: [List<Int>],
+  positions: [Size?],
+  members: [Int],
+  member: Int,
+) {
+  require follow_their_sources(sources, positions)
     and is_loop(sources, members)
     and members.has(member)
-  claim places[member] is none
-  decreases places[member] else 0
+  claim positions[member] is none
+  decreases positions[member] else 0
 
-  if places[member] is not none {
+  if positions[member] is not none {
     prove every source in sources[member] { not members.has(source) } by {
-      if members.has(source) { no_member_has_a_place(sources, places, members, source) }
+      if members.has(source) {
+        no_member_has_a_position(sources, positions, members, source)
+      }
     }
   }
 }
