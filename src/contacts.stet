@@ -4,6 +4,7 @@ import email { Email }
 import server/backend { Staff, Tx }
 import server/private_rows { Private }
 import ./access
+import ./chain_members
 import ./duplicates
 import ./form_mail
 import ./loops
@@ -116,7 +117,7 @@ fn why_refused(staff: Staff, db: State, id: Str, listed_id: Str) -> Text {
     return "That address was separated from this business. Undo that first, at the foot of this screen."
   }
 
-  if not loops.in_chain(db).has(other_id) {
+  if not chain_members.ids_in(db).has(other_id) {
     return "That address belongs to a business that isn't in your chain. Enter another address."
   }
 

@@ -3,6 +3,7 @@ import email { Email }
 import server/backend { Staff, Tx }
 import server/private_rows { Private }
 import ./access
+import ./chain_members
 import ./form_mail
 import ./loops
 import ./state { daily_limit, day, Entry, State }
@@ -12,13 +13,13 @@ import ./state { daily_limit, day, Entry, State }
 pub fn count_naming(edit db: State, now: Moment, supplier: Str, addresses: [Email]) -> List<Email> {
   spec room_left = 500 - (old db).named_in_day_to(now)
   claim result
-    == if loops.is_in_chain(old db, supplier) and room_left > 0 {
+    == if chain_members.is_in_chain(old db, supplier) and room_left > 0 {
       addresses[..min(room_left, addresses.size)]
     } else {
       []
     }
 
-  if addresses.is_empty() or not loops.in_chain(db).has(supplier) { return [] }
+  if addresses.is_empty() or not chain_members.ids_in(db).has(supplier) { return [] }
   room = max(0, daily_limit - db.named_in_day_to(now))
   _ = db.namings.remove_range(:before(now - day))
   db.namings.put(now, (db.namings.get(now) else 0) + addresses.size)
@@ -28,7 +29,7 @@ pub fn count_naming(edit db: State, now: Moment, supplier: Str, addresses: [Emai
 // Sends the forms that the brand saw were held, and returns how many went. It leaves out any that a
 // colleague has sent since, or that is no longer in the chain.
 export mutation send(staff: Staff, edit db: State, edit tx: Tx, ids: List<Text>) -> Int {
-  in_chain = loops.in_chain(db)
+  in_chain = chain_members.ids_in(db)
   var sent = 0
   for id in ids {
     invariant loops.has_same_links(old db, db)

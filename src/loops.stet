@@ -1,17 +1,7 @@
-// Follows the saved answers, to find supply loops and to say who is in the chain. That takes
-// reading all of them, whoever is asking, so nothing but ids leaves this module.
-import server/private_rows
+// Finds the supply loops in the saved answers, and orders the businesses when there are none.
 import ./state { State }
+import ./supply_links { buys_from, suppliers_of }
 import ./supply_order
-
-// Whether the customer's saved answer lists an address that stands for the supplier.
-pub spec fn buys_from(db: State, customer: Str, supplier: Str) -> Bool {
-  opaque
-
-  any material in db.materials_of(customer) {
-    any source in material.sources { db.stands_for(source.address.text(), supplier) }
-  }
-}
 
 // In a loop, every member buys from a member. So following the sources goes round for ever.
 pub spec fn is_loop(db: State, members: [Text]) -> Bool {
@@ -91,51 +81,6 @@ pub fn in_supply_order(db: State) -> List<Text> {
   supply_order.in_order(numbered_sources(db, ids)).map(number => ids[number])
 }
 
-// Whether `ids` has every factory, and every source of each of its members.
-spec fn leaves_nobody_out(db: State, ids: Set<Text>) -> Bool {
-  (every id: Text {
-    if db.factories.row(id) is not none { ids.has(db.duplicates.row(id) else id) }
-  })
-    and every customer in ids {
-      every supplier: Text {
-        if buys_from(db, customer, supplier) { ids.has(supplier) }
-      }
-    }
-}
-
-// Whether a business is a factory, or some factory's answers lead to it.
-pub spec fn is_in_chain(db: State, id: Str) -> Bool {
-  every ids: Set<Text> {
-    if leaves_nobody_out(db, ids) { ids.has(id) }
-  }
-}
-
-pub fn in_chain(db: State) -> Set<Text> {
-  claim every id: Text { result.has(id) == is_in_chain(db, id) }
-
-  var waiting = db.factories.all().keys().map(id => db.kept_for(id)), found = Set<Text>()
-  while waiting.pop() is some(next) {
-    invariant every id in waiting { is_in_chain(db, id) }
-    invariant every id in found { is_in_chain(db, id) }
-    invariant every id: Text {
-      if db.factories.row(id) is not none {
-        found.has(db.kept_for(id)) or waiting.has(db.kept_for(id))
-      }
-    }
-
-    invariant every customer in found {
-      every supplier: Text {
-        if buys_from(db, customer, supplier) { found.has(supplier) or waiting.has(supplier) }
-      }
-    }
-
-    if found.add(next) { waiting.append(suppliers_of(db, next)) }
-  }
-
-  prove leaves_nobody_out(db, found)
-  found
-}
-
 pub spec fn lists_all_once(db: State, ids: [Text]) -> Bool {
   ids.all_distinct(id => id) and every id: Text { ids.has(id) == (db.entries.row(id) is not none) }
 }
@@ -181,14 +126,6 @@ fn numbered(suppliers: [Text], numbers: Map<Text, Int>, ids: [Text]) -> List<Int
   claim every j in 0..ids.size { result.has(j) == suppliers.has(ids[j]) }
 
   suppliers.filter_map(supplier => numbers.get(supplier))
-}
-
-fn suppliers_of(db: State, id: Str) -> List<Text> {
-  claim every supplier: Text { result.has(supplier) == buys_from(db, id, supplier) }
-
-  stored = db.replies.get(id) else return []
-  reply = stored.read(private_rows.read_as(stored.owner)) else never
-  reply.answer.sources().filter_map(source => db.business_at("{source.address}"))
 }
 
 // A loop among the answers is one among their numbers.

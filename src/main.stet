@@ -13,6 +13,7 @@ import server/http
 import server/private_rows
 import server/saved_state
 import ./access
+import ./chain_members
 import ./loops
 import ./people
 import ./privacy  // so that its proof is checked
@@ -23,8 +24,8 @@ import ./state { database }
 claim never uses private_rows.read_as except [
   access.for_brand,
   access.own_business,
+  chain_members.ids_in,
   loops.caught,
-  loops.in_chain,
   loops.in_supply_order,
   state.State.rules,
   state.State.invariants,

@@ -9,6 +9,7 @@ import ./access
 import ./account
 import ./loops
 import ./state { Reply, State }
+import ./supply_links
 
 export query whole_chain(staff: Staff, db: State) -> Chain {
   claim succeeds and is_joined_from(db, result.businesses)
@@ -137,13 +138,15 @@ fn trace_upstream(staff: Staff, db: State) -> List<Traced> {
 }
 
 spec fn is_supplier_of_any(db: State, customers: [Traced], id: Str) -> Bool {
-  any customer in customers { loops.buys_from(db, customer.id, id) }
+  any customer in customers { supply_links.buys_from(db, customer.id, id) }
 }
 
 // Records what a customer calls each of its sources, by their ids.
 fn add_names(db: State, customer: Traced, edit names: Map<Text, Text>) {
   proved require is_traced(db, customer)
-  claim every id, _ in names { (old names).has(id) or loops.buys_from(db, customer.id, id) }
+  claim every id, _ in names {
+    (old names).has(id) or supply_links.buys_from(db, customer.id, id)
+  }
 
   for source in customer.reply?.answer.sources() else [] {
     names[source_id(db, source)] = source.name

@@ -16,7 +16,7 @@ spec fn has_just_the_factories_and_their_suppliers(db: State, ids: [Text]) -> Bo
     })
     and every id in ids {
       is_kept(db, id)
-        and (db.is_factory(id) or any customer in ids { loops.buys_from(db, customer, id) })
+        and (db.is_factory(id) or any customer in ids { supply_links.buys_from(db, customer, id) })
     }
 }
 

@@ -9,6 +9,7 @@ import ../share/answer { Answer, Material }
 import ../share/names
 import ../share/names { BusinessName }
 import ../share/place { TypedPlace }
+import ./chain_members
 import ./loops
 import ./roles { Role }
 
@@ -310,7 +311,7 @@ pub State is saved_state.Stored {
       or mailed <= 0
       or (was_named + mailed <= daily_limit
         and own_business is some(id)
-        and loops.in_chain(before).has(id))
+        and chain_members.ids_in(before).has(id))
     tx.guard_rule(
       "no supplier has a form mailed from outside the chain, or past the day's limit",
       (is_brand or is_counted) and is_within_limits,
