@@ -4,6 +4,7 @@ import email { Email }
 import server/backend { Staff, Tx }
 import server/private_rows { Private }
 import ./access
+import ./business_names
 import ./chain_members
 import ./duplicates
 import ./form_mail
@@ -36,19 +37,16 @@ export mutation change(
   entry = access.entry(staff, db, id)
   seen_address.check_unchanged("{entry.address}")
   listed_id = db.entry_at("{address}")
-  var name = entry.name
+  name = business_names.for_new_contact(staff, db, id, listed_id)
   if listed_id is some(listed) {
     if db.duplicates.get(listed) != id or db.replies.has(listed) {
       fail calls.invalid(why_refused(staff, db, id, listed), field: "address")
     }
 
-    // A factory's row and the brand's name for it go with the address that the brand gave.
-    if db.factories.get(listed) is some(added_at) {
-      name = access.listing(staff, db, listed).name
-      if not db.factories.has(id) {
-        db.factories.remove(listed)
-        db.factories.insert(id, added_at)
-      }
+    // A factory's row goes with the address that the brand gave.
+    if db.factories.get(listed) is some(added_at) and not db.factories.has(id) {
+      db.factories.remove(listed)
+      db.factories.insert(id, added_at)
     }
 
     _ = duplicates.forget_merge(edit db, listed, kept_id: id)

@@ -4,10 +4,10 @@
 import calls { Seen }
 import server/backend { Staff, Tx }
 import ./access
+import ./business_names
 import ./lookalikes
 import ./loops
 import ./mapping
-import ./merged_names
 import ./separations
 import ./state { State }
 
@@ -32,7 +32,11 @@ pub fn join(staff: Staff, edit db: State, duplicate_id: Str, into_id: Str) {
     fail calls.invalid("Only the other one has answered. Keep that one, so that its answer counts.")
   }
 
-  merged_names.keep_shown_name(staff, edit db, duplicate_id)
+  if business_names.is_borrowed(db, duplicate_id) {
+    chain = mapping.chain_in(staff, db)
+    business_names.put_shown_on_file(staff, edit db, chain, duplicate_id)
+  }
+
   route: List<Text> = if into_id == kept_id {
     []
   } else {
@@ -99,7 +103,7 @@ export query suggestions(staff: Staff, db: State) -> List<Suggestion> {
   pairs =
     Set.of(db.dismissed.all().keys().map(((a, b)) => [db.kept_for(a), db.kept_for(b)].sorted()))
   chain = mapping.chain_in(staff, db)
-  lookalikes.in_chain(chain, other_names: merged_names.beyond(staff, db, chain))
+  lookalikes.in_chain(chain, business_names.that_count(staff, db, chain))
     .filter(it => not pairs.has(it.ids))
     .filter(it => not groups.any(group => it.ids.all(id => group.has(id))))
 }

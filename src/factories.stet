@@ -2,13 +2,13 @@
 import calls
 import email { Email }
 import server/backend { Staff, Tx }
-import server/private_rows { Private }
 import ../share/names { BusinessName }
 import ./access
 import ./answering
+import ./business_names
 import ./holds
 import ./field_checks
-import ./state { Entry, State }
+import ./state { State }
 
 export mutation add(staff: Staff, edit db: State, edit tx: Tx, name: BusinessName, address: Email) {
   if db.brand_name is none {
@@ -25,8 +25,7 @@ export mutation add(staff: Staff, edit db: State, edit tx: Tx, name: BusinessNam
   }
 
   db.factories.insert(id, tx.now)
-  entry = access.for_brand(staff, db.entries.get(id) else panic("it was just found or added"))
-  db.entries.put(id, Private(id, Entry { ..entry, name }))
+  business_names.put_on_file(staff, edit db, id, name)
   if not db.duplicates.has(id) { _ = holds.lift(staff, edit db, edit tx, id) }
 }
 

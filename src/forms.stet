@@ -6,6 +6,7 @@ import ../share/answer { Answer }
 import ../share/names { BusinessName }
 import ./access
 import ./answering
+import ./business_names
 import ./loops
 import ./state { Entry, Reply, State }
 
@@ -55,12 +56,9 @@ export mutation answer(user: User, edit db: State, edit tx: Tx, answer: Edit<Ans
 }
 
 pub fn form_of(db: State, id: Str, entry: Entry, reply: Reply?) -> Form {
-  // What a customer called a supplier is part of that customer's answer, so it isn't suggested. One
-  // that's only a factory by a merge still has that name in its entry.
-  suggested_name = if db.factories.has(id) { some(entry.name) } else { none }
   Form {
     brand_name: db.brand_name else "",
-    suggested_name,
+    suggested_name: business_names.suggested_on_form(db, id, entry),
     is_factory: db.is_factory(id),
     answer: reply?.answer.with_location_read(),
     saved_at: reply?.saved_at,

@@ -1,7 +1,8 @@
 // Finds businesses that may be one. These are only suggestions, and the brand decides.
 import unicode
-import ../share/chain { Business, Chain }
+import ../share/chain { Chain }
 import ../share/names
+import ./business_names { IdsByName }
 
 pub type Likeness = name | domain
 
@@ -25,29 +26,10 @@ const legal_forms: List<Text> = [
   "gmbh", "sa", "spa", "srl", "aş",
 ]
 
-// The largest come first, since they could hide the most. `other_names` has more that count, each
-// with its business's id.
-pub fn in_chain(chain: Chain, other_names: List<(Text, Text)> = []) -> List<Suggestion> {
-  var by_name = Map<Text, Set<Text>>(), by_domain = Map<Text, Set<Text>>()
-  for business in chain.businesses {
-    listings = business.duplicates.map(it => (it.name[..], it.address[..]))
-    for (name, address) in [(business.name[..], business.address[..])] + listings {
-      _ = by_name.get_or_insert(name, Set()).add(business.id)
-      if address.cut('@').1 is some(domain) and not mail_providers.has(domain) {
-        _ = by_domain.get_or_insert(domain, Set()).add(business.id)
-      }
-    }
-
-    for source in business.sources() {
-      id = chain.businesses[source.position].id
-      _ = by_name.get_or_insert(source.named_as, Set()).add(id)
-    }
-  }
-
-  for (id, name) in other_names { _ = by_name.get_or_insert(name, Set()).add(id) }
-
+// The largest come first, since they could hide the most.
+pub fn in_chain(chain: Chain, by_name: IdsByName) -> List<Suggestion> {
   var seen = Set<List<Text>>(), found = List<Suggestion>()
-  for suggestion in suggested(by_key(by_name), :name) + suggested(by_domain, :domain) {
+  for suggestion in suggested(by_key(by_name), :name) + suggested(by_domain(chain), :domain) {
     if seen.add(suggestion.ids) { found.push(suggestion) }
   }
 
@@ -73,9 +55,23 @@ fn suggested(groups: Map<Text, Set<Text>>, likeness: Likeness) -> List<Suggestio
   found
 }
 
+// A duplicate's address counts for the business that was kept.
+fn by_domain(chain: Chain) -> Map<Text, Set<Text>> {
+  var groups = Map<Text, Set<Text>>()
+  for business in chain.businesses {
+    for address in [business.address[..]] + business.duplicates.map(it => it.address[..]) {
+      if address.cut('@').1 is some(domain) and not mail_providers.has(domain) {
+        _ = groups.get_or_insert(domain, Set()).add(business.id)
+      }
+    }
+  }
+
+  groups
+}
+
 // Regroups the businesses by their names' keys. Those that are called "Mill Ltd" are all among
 // those with the key "mill", so their own key's group is left out.
-fn by_key(by_name: Map<Text, Set<Text>>) -> Map<Text, Set<Text>> {
+fn by_key(by_name: IdsByName) -> Map<Text, Set<Text>> {
   var groups = Map<Text, Set<Text>>(), keys_of_each = List<List<Text>>()
   for name, ids in by_name {
     keys = keys_of(name)

@@ -1,11 +1,16 @@
 import random
-import ../share/chain { Duplicate, Material, Source, business }
+import ../share/chain { Business, Duplicate, Material, Source, business }
 import ../share/names { characters_in }
 
 fn at(name: Str, address: Str) -> Business { Business { ..business(name), address } }
 
+fn suggestions_for(businesses: List<Business>) -> List<Suggestion> {
+  chain = Chain { businesses }
+  in_chain(chain, business_names.shown_in(chain))
+}
+
 fn summary(businesses: List<Business>) -> List<Text> {
-  in_chain(Chain { businesses }).map(it => "{it.ids.join(" / ")}: {it.likeness.name}")
+  suggestions_for(businesses).map(it => "{it.ids.join(" / ")}: {it.likeness.name}")
 }
 
 test "a name is the same whatever its case, punctuation or legal form" {
@@ -128,7 +133,7 @@ test "six or more spellings of one name are one suggestion, whichever of them ma
     id: "{i}",
   })
 
-  expect in_chain(Chain { businesses }).map(it => it.ids.size) == [businesses.size]
+  expect suggestions_for(businesses).map(it => it.ids.size) == [businesses.size]
 }
 
 type Choice = Int where 0 <= it <= 2
@@ -139,8 +144,7 @@ test "a merge never hides that either of the two looks like a third" (
   third: (Choice, Choice),
 ) {
   (duplicate, kept, other) = (listed("a", first), listed("b", second), listed("c", third))
-  was_suggested =
-    in_chain(Chain { businesses: [duplicate, kept, other] }).any(it => it.ids.has("c"))
+  was_suggested = suggestions_for([duplicate, kept, other]).any(it => it.ids.has("c"))
   duplicates = [Duplicate { id: duplicate.id, name: duplicate.name, address: duplicate.address }]
   expect summary([Business { ..kept, duplicates }, other]).size == if was_suggested { 1 } else { 0 }
 }
@@ -155,7 +159,7 @@ test "however many look alike, two are suggested together just when they share a
   crowd: Crowd,
 ) {
   businesses = List.filled_by(crowd.size, i => listed("b{i}", crowd[i]))
-  suggested = in_chain(Chain { businesses }).map(it => copy it.ids)
+  suggested = suggestions_for(businesses).map(it => copy it.ids)
   expect Set.of(suggested).size == suggested.size
   for i, first in crowd {
     for j, second in crowd[..i] {

@@ -4,9 +4,10 @@ part mapping_spec
 import server/backend { Staff }
 import ../share/answer
 import ../share/chain { Business, Chain, Delivery, Duplicate, Material, Source }
-import ../share/names { Label, label_of }
+import ../share/names { label_of }
 import ./access
 import ./account
+import ./business_names
 import ./loops
 import ./state { Reply, State }
 import ./supply_links
@@ -62,13 +63,10 @@ fn described(staff: Staff, db: State, traced: Traced, positions: Map<Text, Size>
 
   Traced { id, reply, named_as } = traced
   entry = access.entry(staff, db, id)
-  given_name = factory_name(staff, db, id)
-    else named_as
-    else panic("a business is in the chain as a factory or as a source")
   own = reply?.answer.with_location_read()
   Business {
     id,
-    name: label_of(reply?.answer.name else given_name),
+    name: business_names.in_chain(staff, db, id, reply, named_as),
     set_place: access.set_place(staff, db, id).place(),
     own_place: own?.place.place(),
     location: label_of(own?.location else ""),
@@ -82,26 +80,14 @@ fn described(staff: Staff, db: State, traced: Traced, positions: Map<Text, Size>
     materials: (reply?.answer.materials() else []).map(listed => linked(db, positions, listed)),
     duplicates: access.duplicates(staff, db, id).map(((other_id, other)) => Duplicate {
       id: other_id,
-      name: listed_name(staff, db, other_id),
+      name: business_names.outside_chain(staff, db, other_id),
       address: "{other.address}",
     }),
   }
 }
 
-// What a business goes by when it's merged, or has left the chain.
-pub fn listed_name(staff: Staff, db: State, id: Str) -> Label {
-  entry = access.for_brand(staff, db.entries.get(id) else panic("a business keeps its entry"))
-  label_of(access.reply(staff, db, id)?.answer.name else entry.name)
-}
-
 fn delivery_to(db: State, address: Str) -> Delivery {
   if db.is_held(address) { :held } else if db.failed_mail.has(address) { :failed } else { :sent }
-}
-
-// The brand's name for a factory is in the entry that it added, which may be a duplicate by now.
-fn factory_name(staff: Staff, db: State, id: Str) -> Text? {
-  added = try ([Text(id)] + db.duplicates_of(id)).first_where(it => db.factories.has(it))
-  access.for_brand(staff, db.entries.get(added) else panic("a factory has an entry")).name
 }
 
 // Returns the factories and all that they draw on, with each customer before its sources. That

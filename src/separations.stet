@@ -3,8 +3,8 @@ import calls { Seen }
 import server/backend { Staff }
 import ../share/names { Label }
 import ./access
+import ./business_names
 import ./duplicates
-import ./mapping
 import ./state { State }
 
 pub data Party { id: Text, name: Label, address: Text }
@@ -63,7 +63,7 @@ fn described(staff: Staff, db: State, separated_id: Str, other_id: Str) -> Separ
 
 fn party(staff: Staff, db: State, id: Str) -> Party {
   address = access.entry(staff, db, id).address
-  Party { id, name: mapping.listed_name(staff, db, id), address: "{address}" }
+  Party { id, name: business_names.outside_chain(staff, db, id), address: "{address}" }
 }
 
 // ## Keeping `separated_from` true

@@ -25,7 +25,7 @@ pub data Inviter { id: Text, was_admin: Bool }
 // A business in the brand's directory. There's one for each address that has been named.
 pub data Entry {
   address: Email,
-  name: BusinessName,  // as it was first named, added as a factory, or shown before a merge
+  name: BusinessName,  // its name on file. Ask business_names.stet what it goes by.
   asked_at: Moment,
   reminded_at: Moment? = none,
 }
