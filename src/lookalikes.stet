@@ -69,8 +69,7 @@ fn by_domain(chain: Chain) -> Map<Text, Set<Text>> {
   groups
 }
 
-// Regroups the businesses by their names' keys. Those that are called "Mill Ltd" are all among
-// those with the key "mill", so their own key's group is left out.
+// Regroups the businesses by their names' keys.
 fn by_key(by_name: IdsByName) -> Map<Text, Set<Text>> {
   var groups = Map<Text, Set<Text>>(), keys_of_each = List<List<Text>>()
   for name, ids in by_name {
@@ -82,46 +81,62 @@ fn by_key(by_name: IdsByName) -> Map<Text, Set<Text>> {
     keys_of_each.push(keys)
   }
 
-  var covered = Set<Text>()
+  redundant = redundant_keys(groups, keys_of_each)
+  groups.retain((key, _) => not redundant.has(key))
+  groups
+}
+
+// If three are called "Mill" and three "Mill Ltd", all six share the key "mill", and are one
+// suggestion. The last three also share "millltd", which would suggest them again, as pairs. So a
+// key is redundant if its group is just a part of the widest group for the same name.
+fn redundant_keys(groups: Map<Text, Set<Text>>, keys_of_each: [List<Text>]) -> Set<Text> {
+  var redundant = Set<Text>()
   for keys in keys_of_each {
     widest = groups[keys.max_by(key => groups[key].size) else panic("every name has a key")]
     for key in keys {
       group = groups[key]
-      if group.size < widest.size and not covered.has(key) and group.all(id => widest.has(id)) {
-        _ = covered.add(key)
+      if group.size < widest.size and not redundant.has(key) and group.all(id => widest.has(id)) {
+        _ = redundant.add(key)
       }
     }
   }
 
-  groups.retain((key, _) => not covered.has(key))
-  groups
+  redundant
 }
 
-// Two names are alike if they share a key. One key wouldn't do, since it takes punctuation to tell
-// a legal form, and punctuation varies: "Co-operative" has no Co in it, and "S/A" is an S.A. So a
-// name has a key with the forms at its ends and without, and another with none anywhere.
+// ## A name's keys
+// Two names are alike if they share a key, which is some of a name's words, run together. One key
+// wouldn't do, since only punctuation tells a legal form, and punctuation varies.
+//
+//   This name        is like       by its key
+//   Co-op Mill       Coop Mill     as written, since that Co isn't a legal form
+//   Ravi Mills S/A   Ravi Mills    without forms at its ends, which are parted in any way
+//   Ravi S.A. Mills  Ravi Mills    without forms anywhere, which only have full stops in them
+
 fn keys_of(name: Str) -> List<Text> {
   text = names.key_of(name).replace("'", "").replace("’", "")
   words = unicode.split_where(text, c => parts_words(c)).filter(word => not word.is_empty())
-  starts: List<Int> = if words.first() is some(first) and legal_forms.has(first) {
-    [0, 1]
-  } else {
-    [0]
-  }
-
   var keys: List<Text> = [words.join("")]
+  keys.append(without_forms_at_ends(words))
+  if without_forms_anywhere(text) is some(key) { keys.push(key) }
+  Set.of(keys).into_list()
+}
+
+fn parts_words(c: Char) -> Bool { c == ' ' or unicode.is_punctuation_or_symbol(c) }
+
+// Any of those words may really be part of the name, so there's a key for each way to trim them.
+fn without_forms_at_ends(words: [Str]) -> List<Text> {
+  starts_with_form = words.first() is some(first) and legal_forms.has(first)
+  starts: List<Int> = if starts_with_form { [0, 1] } else { [0] }
+  var keys = List<Text>()
   for end in possible_ends(words) {
     for start in starts {
       if start < end { keys.push(words[start..end].join("")) }
     }
   }
 
-  plain = without_legal_forms(text)
-  if not plain.is_empty() { keys.push(plain) }
-  Set.of(keys).into_list()
+  keys
 }
-
-fn parts_words(c: Char) -> Bool { c == ' ' or unicode.is_punctuation_or_symbol(c) }
 
 // A name may end after its last word, or before any of the last three legal forms that close it, as
 // in Co. (Pvt.) Ltd. With more, names that were built for it could use up the server's memory.
@@ -135,12 +150,14 @@ fn possible_ends(words: [Str]) -> List<Int> {
   ends
 }
 
-// A full stop may be inside a legal form, as in S.p.A., or between two, as in Pvt.Ltd.
-fn without_legal_forms(text: Str) -> Text {
-  unicode
+// Returns none if that leaves nothing. A full stop may be inside a legal form, as in S.p.A., or
+// between two, as in Pvt.Ltd.
+fn without_forms_anywhere(text: Str) -> Text? {
+  key = unicode
     .split_where(text, c => c != '.' and parts_words(c))
     .filter(word => not legal_forms.has(word.replace(".", "")))
     .flat_map(word => word.split('.').list())
     .filter(part => not legal_forms.has(part))
     .join("")
+  if key.is_empty() { none } else { key }
 }

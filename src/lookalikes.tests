@@ -20,6 +20,13 @@ test "a name is the same whatever its case, punctuation or legal form" {
   expect not are_suggested("Indus Dyes", "Indus Mill")
 }
 
+test keys_of {
+  "Co-op Mill"      => ["coopmill", "opmill"]
+  "Ravi Mills S/A"  => ["ravimillssa", "ravimills"]
+  "Ravi S.A. Mills" => ["ravisamills", "ravimills"]
+  "Ravi S/A Mills"  => ["ravisamills"]
+}
+
 test "a pair is suggested once, for its name or else its domain" {
   expect summary([at("Mill Ltd", "a@mill.pk"), at("Mill", "b@mill.pk"), at("Exports", "c@mill.pk")])
     == ["Mill / Mill Ltd: name", "Exports / Mill: domain", "Exports / Mill Ltd: domain"]
