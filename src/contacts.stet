@@ -7,7 +7,9 @@ import ./access
 import ./business_names
 import ./chain_members
 import ./duplicates
+import ./factories
 import ./form_mail
+import ./merge_history
 import ./loops
 import ./placing
 import ./separations
@@ -37,28 +39,15 @@ export mutation change(
   entry = access.entry(staff, db, id)
   seen_address.check_unchanged("{entry.address}")
   listed_id = db.entry_at("{address}")
-  name = business_names.for_new_contact(staff, db, id, listed_id)
-  if listed_id is some(listed) {
-    if db.duplicates.get(listed) != id or db.replies.has(listed) {
-      fail calls.invalid(why_refused(staff, db, id, listed), field: "address")
-    }
-
-    // A factory's row goes with the address that the brand gave.
-    if db.factories.get(listed) is some(added_at) and not db.factories.has(id) {
-      db.factories.remove(listed)
-      db.factories.insert(id, added_at)
-    }
-
-    _ = duplicates.forget_merge(edit db, listed, kept_id: id)
-    separations.hand_over(edit db, listed, kept_id: id)
-    db.entries.remove(listed)
-    db.duplicates.remove(listed)
+  if listed_id is some(listed) and (db.duplicates.get(listed) != id or db.replies.has(listed)) {
+    fail calls.invalid(why_refused(staff, db, id, listed), field: "address")
   }
 
-  db.entries.put(id, Private(id, Entry { address, name, asked_at: tx.now }))
-  former_id = listed_id else tx.new_id()
-  db.entries.insert(former_id, Private(former_id, entry))
-  db.duplicates.insert(former_id, id)
+  name = business_names.for_new_contact(staff, db, id, listed_id)
+  arriving = Entry { address, name, asked_at: tx.now }
+  former_id = swap_entries(edit db, edit tx, id, listed_id, leaving: entry, arriving: arriving)
+  factories.hand_over(edit db, former_id, kept_id: id)
+  merge_history.add_former_contact(edit db, former_id, kept_id: id)
   placing.swap_contacts(edit db, former_id, leaving: "{entry.address}", arriving: "{address}")
   prove every other: Text {
     every known: Text {
@@ -72,6 +61,23 @@ export mutation change(
   }
 
   form_mail.ask(edit db, edit tx, address)
+}
+
+// Gives a business its new entry, and returns the id that the old one is now saved under. That's
+// `listed_id`, if the new address had an entry.
+fn swap_entries(
+  edit db: State,
+  edit tx: Tx,
+  id: Str,
+  listed_id: Text?,
+  leaving: Entry,
+  arriving: Entry,
+) -> Text {
+  if listed_id is some(listed) { db.entries.remove(listed) }
+  former_id = listed_id else tx.new_id()
+  db.entries.put(id, Private(id, arriving))
+  db.entries.insert(former_id, Private(former_id, leaving))
+  former_id
 }
 
 spec fn keeps_addresses(before: State, after: State) -> Bool {

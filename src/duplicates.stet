@@ -8,7 +8,7 @@ import ./business_names
 import ./lookalikes
 import ./loops
 import ./mapping
-import ./separations
+import ./merge_history
 import ./state { State }
 
 export mutation merge(staff: Staff, edit db: State, duplicate_id: Text, kept_id: Text) {
@@ -27,8 +27,7 @@ pub fn can_merge(staff: Staff, db: State, duplicate_id: Str, kept_id: Str) -> Bo
 
 // `into_id` is the business to keep, or for an undone separation, may be one of its duplicates.
 pub fn join(staff: Staff, edit db: State, duplicate_id: Str, into_id: Str) {
-  kept_id = db.kept_for(into_id)
-  if db.has_answered_alone(duplicate_id, kept_id) {
+  if db.has_answered_alone(duplicate_id, db.kept_for(into_id)) {
     fail calls.invalid("Only the other one has answered. Keep that one, so that its answer counts.")
   }
 
@@ -37,20 +36,7 @@ pub fn join(staff: Staff, edit db: State, duplicate_id: Str, into_id: Str) {
     business_names.put_shown_on_file(staff, edit db, chain, duplicate_id)
   }
 
-  route: List<Text> = if into_id == kept_id {
-    []
-  } else {
-    [Text(into_id)] + (db.earlier_kept.get(into_id) else [])
-  }
-
-  for id in db.duplicates_of(duplicate_id) {
-    db.earlier_kept.put(id, (db.earlier_kept.get(id) else []) + [Text(duplicate_id)] + route)
-    db.duplicates.put(id, kept_id)
-  }
-
-  if not route.is_empty() { db.earlier_kept.put(duplicate_id, route) }
-  db.duplicates.put(duplicate_id, kept_id)
-  separations.forget_rejoined(edit db)
+  merge_history.merge(edit db, duplicate_id, into_id)
   if not loops.caught(db).is_empty() {
     fail calls.invalid("That would make a supply loop, since one of them supplies the other.")
   }
@@ -68,30 +54,10 @@ export mutation separate(
 
   // A change of contact may have given this entry another address.
   seen_address.check_unchanged("{access.listing(staff, db, duplicate_id).address}")
-  merged_into = (db.earlier_kept.get(duplicate_id) else []).first() else kept_id
-  separations.record(edit db, duplicate_id, merged_into)
-  db.duplicates.remove(duplicate_id)
-  for id in forget_merge(edit db, duplicate_id, kept_id) { db.duplicates.put(id, duplicate_id) }
+  merge_history.separate(edit db, duplicate_id, kept_id)
   if not loops.caught(db).is_empty() {
     fail calls.invalid("That would make a supply loop, since its old answer would count again.")
   }
-}
-
-// Takes a duplicate's merge, and those that followed, out of `earlier_kept`. Returns the ids that
-// counted as it before then.
-pub fn forget_merge(edit db: State, duplicate_id: Str, kept_id: Str) -> List<Text> {
-  claim identical(db, State { ..old db, earlier_kept: db.earlier_kept })
-
-  var brought = List<Text>()
-  db.earlier_kept.remove(duplicate_id)
-  for id in db.duplicates_of(kept_id) {
-    earlier = db.earlier_kept.get(id) else continue
-    at = earlier.find(duplicate_id) else continue
-    db.earlier_kept.put(id, earlier[..at])
-    brought.push(id)
-  }
-
-  brought
 }
 
 pub type Suggestion = lookalikes.Suggestion

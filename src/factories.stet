@@ -35,3 +35,12 @@ export mutation remove(staff: Staff, edit db: State, id: Text) {
   db.factories.remove(id)
   for duplicate in db.duplicates_of(id) { db.factories.remove(duplicate) }
 }
+
+// A factory's row goes with the address that the brand gave, when a business takes that from its
+// duplicate as its contact.
+pub fn hand_over(edit db: State, duplicate_id: Str, kept_id: Str) {
+  if db.factories.get(duplicate_id) is some(added_at) and not db.factories.has(kept_id) {
+    db.factories.remove(duplicate_id)
+    db.factories.insert(kept_id, added_at)
+  }
+}

@@ -65,7 +65,8 @@ pub type State {
   pub factories: store.Table<Text, Moment> = store.Table(),  // when each became one, by its id
   pub replies: store.Table<Text, Private<Reply>> = store.Table(),
 
-  // For each entry that has been merged, the id of the one that was kept.
+  // For each entry that has been merged, the id of the one that was kept. merge_history.stet keeps
+  // this table and the next two.
   pub duplicates: store.Table<Text, Text, store.InMemory, DuplicateIndexes> = store.Table(),
 
   // For a duplicate whose business has since been merged too, the ids that it led to before, with
