@@ -10,6 +10,7 @@ import ./loops
 import ./mapping
 import ./merge_history
 import ./state { State }
+import ./suggesting
 
 export mutation merge(staff: Staff, edit db: State, duplicate_id: Text, kept_id: Text) {
   (_, _) = (access.entry(staff, db, duplicate_id), access.entry(staff, db, kept_id))
@@ -60,21 +61,15 @@ export mutation separate(
   }
 }
 
+// ## Suggestions
+// suggesting.stet does the work. An export's file is part of its address, so these stay here.
+
 pub type Suggestion = lookalikes.Suggestion
 
-// What the brand said of a pair, or of any of a group's members, holds whatever they've been merged
-// into.
 export query suggestions(staff: Staff, db: State) -> List<Suggestion> {
-  groups = db.dismissed_groups.all().values().map(ids => Set.of(ids.map(id => db.kept_for(id))))
-  pairs =
-    Set.of(db.dismissed.all().keys().map(((a, b)) => [db.kept_for(a), db.kept_for(b)].sorted()))
-  chain = mapping.chain_in(staff, db)
-  lookalikes.in_chain(chain, business_names.that_count(staff, db, chain))
-    .filter(it => not pairs.has(it.ids))
-    .filter(it => not groups.any(group => it.ids.all(id => group.has(id))))
+  suggesting.undismissed(staff, db)
 }
 
-// Says that two businesses only look alike, so they aren't suggested again.
 export mutation dismiss(
   staff: Staff,
   edit db: State,
@@ -82,12 +77,9 @@ export mutation dismiss(
   first_id: Text,
   second_id: Text,
 ) {
-  (_, _) = (access.entry(staff, db, first_id), access.entry(staff, db, second_id))
-  db.dismissed.put((first_id, second_id), tx.now)
+  suggesting.dismiss_pair(staff, edit db, tx.now, first_id, second_id)
 }
 
-// Says that these are all different, so they aren't suggested again until another joins them.
 export mutation dismiss_group(staff: Staff, edit db: State, edit tx: Tx, ids: List<Text>) {
-  for id in ids { _ = access.entry(staff, db, id) }
-  db.dismissed_groups.insert(tx.new_id(), ids)
+  suggesting.dismiss_group(staff, edit db, edit tx, ids)
 }
