@@ -96,7 +96,7 @@ fn answer_of(given: ModelAnswer) -> Answer {
   buying("A business", materials, at: given.own.label)
 }
 
-// A 500 would mean that only a rule in state.stet had stopped the change.
+// A 500 would mean that only one of the State's rules had stopped the change.
 fn outcome_of(reply: Reply) -> Outcome {
   if reply.status() == 200 { return :accepted }
   expect reply.status() is 400 | 403

@@ -1,5 +1,7 @@
 // What the server saves, and the rules that it follows. Rows are held in memory, and each change is
 // synced to a log on disk before the reply is sent.
+part state_rules
+
 import email { Email }
 import server/members
 import server/private_rows { Private }
@@ -215,139 +217,33 @@ pub State is saved_state.Stored {
   staff_role = Role.manager.rank  // The lowest rank for an export that takes `Staff`.
 
   // This runs after every change, whichever mutation, job or sign-up made it. If a rule is broken,
-  // nothing is saved. Each is tested in state.tests.
+  // nothing is saved. They're in state_rules.stet, and each is tested in state.tests.
   fn rules(before: State, after: State, edit tx: saved_state.Tx) {
+    // A new table won't compile until it's listed here, so that it isn't left without a rule.
     State {
-      brand_name,
-      people,
-      entries,
-      factories,
-      replies,
-      duplicates,
-      earlier_kept,
-      separated_from,
-      dismissed,
-      dismissed_groups,
-      mailings,
-      failed_mail,
+      brand_name: _,
+      people: _,
+      entries: _,
+      factories: _,
+      replies: _,
+      duplicates: _,
+      earlier_kept: _,
+      separated_from: _,
+      dismissed: _,
+      dismissed_groups: _,
+      mailings: _,
+      failed_mail: _,
       namings: _,
-      set_places,
-      set_aside_places,
-      inviters,
+      set_places: _,
+      set_aside_places: _,
+      inviters: _,
     } = after
 
-    is_brand = is_by_brand(tx)
-
-    kept_name =
-      tx.keeps_rule("only the brand names itself", is_brand or brand_name == before.brand_name)
-    proved require kept_name
-
-    // An address is what opens a form, so taking someone else's would open theirs. A new person's
-    // has to be the one that their account signs in with.
-    keeps_addresses = people.all_changes(before.people, (id, old_person, new_person) => {
-      match (old_person, new_person) {
-        (some(was), some(now)) => was.address == now.address and (is_brand or id == tx.user_id)
-        (none, some(now)) =>
-          tx.members.get(id)?.name == now.address and (is_brand or id == tx.user_id)
-        else => is_brand or id == tx.user_id
-      }
-    })
-
-    tx.guard_rule("nobody takes over an account or an address", keeps_addresses)
-
-    own_inviter = Inviter { id: tx.user_id, was_admin: tx.role >= Role.admin.rank }
-    names_sender = inviters.all_changes(before.inviters, (id, _, inviter) => {
-      if inviter is none { tx.members.get(id)?.invited != true } else { inviter == own_inviter }
-    })
-
-    tx.guard_rule("an open invitation says who sent it last", names_sender)
-
-    // A demotion edits none of these rows, so this looks at them all.
-    are_still_admins = inviters.all().values().all(inviter => {
-      not inviter.was_admin
-        or (tx.members.get(inviter.id) is some(sender)
-          and sender.role >= Role.admin.rank
-          and not sender.disabled)
-    })
-
-    tx.guard_rule("no invitation outlasts the admin who sent it", are_still_admins)
-
-    // A supplier's answer adds the sources that it names, and that's all.
-    only_adds_sources = entries.all_old_rows(before.entries, _ => false)
-      and factories.all_changes(before.factories, (_, _, _) => false)
-      and duplicates.all_changes(before.duplicates, (_, _, _) => false)
-      and earlier_kept.all_changes(before.earlier_kept, (_, _, _) => false)
-      and separated_from.all_changes(before.separated_from, (_, _, _) => false)
-      and dismissed.all_changes(before.dismissed, (_, _, _) => false)
-      and dismissed_groups.all_changes(before.dismissed_groups, (_, _, _) => false)
-    kept_directory =
-      tx.keeps_rule("only the brand edits its directory", is_brand or only_adds_sources)
-    proved require kept_directory
-
-    sets_no_place = set_places.all_changes(before.set_places, (_, _, _) => false)
-      and set_aside_places.all_changes(before.set_aside_places, (_, _, _) => false)
-    kept_places = tx.keeps_rule("only the brand sets a business's place", is_brand or sets_no_place)
-    proved require kept_places
-
-    // Otherwise a supplier could lift a hold, or have an address mailed again.
-    only_new_addresses =
-      mailings.all_changes(before.mailings, (address, _, _) => { before.entry_at(address) is none })
-
-    tx.guard_rule("only the brand sends a known address its form", is_brand or only_new_addresses)
-
-    // The job that sends the mail has no user.
-    keeps_marks = is_brand
-      or tx.user_id == ""
-      or failed_mail.all_changes(before.failed_mail, (_, _, _) => false)
-    tx.guard_rule("no supplier marks or clears a failed mail", keeps_marks)
-
-    own_business = before.business_of(tx.user_id)
-
-    // Each form that's mailed is recorded in `mailings`, so this limits any route or job.
-    mailed =
-      mailings.total_change(before.mailings, mailing => if mailing is :sent(_) { 1 } else { 0 })
-    (was_named, is_named) = (before.named_in_day_to(tx.now), after.named_in_day_to(tx.now))
-    is_counted = was_named + max(0, mailed) <= is_named
-    is_within_limits = is_brand
-      or mailed <= 0
-      or (was_named + mailed <= daily_limit
-        and own_business is some(id)
-        and chain_members.ids_in(before).has(id))
-    tx.guard_rule(
-      "no supplier has a form mailed from outside the chain, or past the day's limit",
-      (is_brand or is_counted) and is_within_limits,
-    )
-
-    only_own_answer =
-      replies.all_changes(before.replies, (id, _, _) => is_brand or own_business == id)
-    kept_answers = tx.keeps_rule("only its contact or the brand changes an answer", only_own_answer)
-    proved require kept_answers
-
-    is_signed = replies.all_changes(before.replies, (_, _, new_reply) => {
-      new_reply is some(saved) and inside(saved).author_id == tx.user_id
-    })
-
-    kept_authors = tx.keeps_rule("an answer says who gave it, and isn't erased", is_signed)
-    proved require kept_authors
-
-    // A former contact's entry is a copy, which keeps whatever name it had.
-    has_visible_names = (brand_name == before.brand_name or names.is_visible(brand_name else ""))
-      and people.all_new_values(
-        before.people,
-        person => person.name,
-        name => names.is_visible(name),
-      )
-      and entries.all_changes(before.entries, (id, old_entry, new_entry) => {
-        name = inside(new_entry else return true).name
-        names.is_visible(name)
-          or duplicates.has(id)
-          or (old_entry is some(was) and inside(was).name == name)
-      })
-      and replies.all_changes(before.replies, (_, _, reply) => {
-        inside(reply else return true).answer.has_visible_names()
-      })
-
-    tx.guard_rule("every new name can be seen", has_visible_names)
+    account_rules(before, after, edit tx)
+    directory_rules(before, after, edit tx)
+    mail_rules(before, after, edit tx)
+    answer_rules(before, after, edit tx)
+    name_rules(before, after, edit tx)
   }
 
   // These are true of all the rows, and a new release tests them on the rows that it starts with.
@@ -385,9 +281,9 @@ pub State is saved_state.Stored {
 
     checks.guard_rule("a duplicate leads straight to a business that's kept", merges_are_direct)
 
-    is_chain_unchanged = entries.all_changes(before.entries, (_, _, _) => false)
-      and replies.all_changes(before.replies, (_, _, _) => false)
-      and duplicates.all_changes(before.duplicates, (_, _, _) => false)
+    is_chain_unchanged = is_unchanged(entries, before.entries)
+      and is_unchanged(replies, before.replies)
+      and is_unchanged(duplicates, before.duplicates)
     checks.guard_rule(
       "the chain has no loop",
       is_chain_unchanged or loops.caught(after).is_empty(),
