@@ -217,7 +217,7 @@ pub State is saved_state.Stored {
   staff_role = Role.manager.rank  // The lowest rank for an export that takes `Staff`.
 
   // This runs after every change, whichever mutation, job or sign-up made it. If a rule is broken,
-  // nothing is saved. They're in state_rules.stet, and each is tested in state.tests.
+  // nothing is saved. state_rules.stet says what each asks, and state.tests breaks each.
   fn rules(before: State, after: State, edit tx: saved_state.Tx) {
     // A new table won't compile until it's listed here, so that it isn't left without a rule.
     State {
@@ -239,11 +239,64 @@ pub State is saved_state.Stored {
       inviters: _,
     } = after
 
-    account_rules(before, after, edit tx)
-    directory_rules(before, after, edit tx)
-    mail_rules(before, after, edit tx)
-    answer_rules(before, after, edit tx)
-    name_rules(before, after, edit tx)
+    is_brand = is_by_brand(tx)
+
+    // Accounts
+    tx.guard_rule(
+      "nobody takes over an account or an address",
+      takes_over_nobody(before, after, tx),
+    )
+    tx.guard_rule("an open invitation says who sent it last", records_inviters(before, after, tx))
+    tx.guard_rule(
+      "no invitation outlasts the admin who sent it",
+      inviters_are_still_admins(after, tx),
+    )
+
+    // The directory. A rule is only proved of every route if its `proved require` is right here.
+    kept_name = tx.keeps_rule(
+      "only the brand names itself",
+      is_brand or after.brand_name == before.brand_name,
+    )
+    proved require kept_name
+    kept_directory = tx.keeps_rule(
+      "only the brand edits its directory",
+      is_brand or only_adds_entries(before, after),
+    )
+    proved require kept_directory
+    kept_places = tx.keeps_rule(
+      "only the brand sets a business's place",
+      is_brand or sets_no_place(before, after),
+    )
+    proved require kept_places
+
+    // Mail
+    tx.guard_rule(
+      "only the brand sends a known address its form",
+      is_brand or mails_only_new_addresses(before, after),
+    )
+    tx.guard_rule(
+      "no supplier marks or clears a failed mail",
+      is_brand or keeps_failed_marks(before, after, tx),
+    )
+    tx.guard_rule(
+      "no supplier has a form mailed from outside the chain, or past the day's limit",
+      is_brand or mails_within_limits(before, after, tx),
+    )
+
+    // Answers
+    kept_answers = tx.keeps_rule(
+      "only its contact or the brand changes an answer",
+      is_brand or changes_only_own_answer(before, after, tx),
+    )
+    proved require kept_answers
+    kept_authors = tx.keeps_rule(
+      "an answer says who gave it, and isn't erased",
+      signs_answers(before, after, tx),
+    )
+    proved require kept_authors
+
+    // Names
+    tx.guard_rule("every new name can be seen", adds_only_visible_names(before, after))
   }
 
   // These are true of all the rows, and a new release tests them on the rows that it starts with.
