@@ -49,17 +49,6 @@ export mutation change(
   factories.hand_over(edit db, former_id, kept_id: id)
   merge_history.add_former_contact(edit db, former_id, kept_id: id)
   placing.swap_contacts(edit db, former_id, leaving: "{entry.address}", arriving: "{address}")
-  prove every other: Text {
-    every known: Text {
-      if is_lower_case and (old db).is_at(other, known) {
-        db.is_at(
-          if other == id { former_id } else if other == former_id { id } else { other },
-          known,
-        )
-      }
-    }
-  }
-
   form_mail.ask(edit db, edit tx, address)
 }
 
@@ -73,6 +62,21 @@ fn swap_entries(
   leaving: Entry,
   arriving: Entry,
 ) -> Text {
+  claim db.entry_of(id) == arriving
+
+  // Each address that had an entry still has one, though two of them have traded ids.
+  spec address = arriving.address.text()
+  claim every other: Text {
+    every known: Text {
+      if (old db).entry_of(id) == leaving
+          and (listed_id is none or (listed_id is some(listed) and (old db).is_at(listed, address)))
+          and address == address.lower_ascii()
+          and (old db).is_at(other, known) {
+        db.is_at(if other == id { result } else if other == result { id } else { other }, known)
+      }
+    }
+  }
+
   if listed_id is some(listed) { db.entries.remove(listed) }
   former_id = listed_id else tx.new_id()
   db.entries.put(id, Private(id, arriving))
