@@ -77,6 +77,17 @@ pub fn unanswered(chain: Chain) -> List<Ranked> {
   found
 }
 
+// The rank of each row, given the counts that they're in order of. Those that tie share a rank, as
+// in 1, 1, 3.
+pub fn shared_ranks(counts: [Int]) -> List<Int> {
+  var ranks = List<Int>()
+  for i, count in counts {
+    ranks.push(if i > 0 and counts[i - 1] == count { ranks[i - 1] } else { i + 1 })
+  }
+
+  ranks
+}
+
 pub spec fn has_most_first(ranking: [Ranked]) -> Bool {
   every i in 1..ranking.size { ranking[i - 1].factories.size >= ranking[i].factories.size }
 }

@@ -42,3 +42,9 @@ test "an empty chain has nothing to rank" {
   expect risks(Chain { businesses: [] }).is_empty()
     and unanswered(Chain { businesses: [] }).is_empty()
 }
+
+test shared_ranks {
+  []                 => []
+  [2, 2, 1]          => [1, 1, 3]
+  [5, 3, 3, 3, 0, 0] => [1, 2, 2, 2, 5, 5]
+}

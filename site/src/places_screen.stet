@@ -1,16 +1,15 @@
 // The towns and the countries, by the factories that their closure would lose.
-import browser
-import csv
 import fields
-import icons { Icon }
 import extra/data_table
 import ../../share/chain { Chain }
 import ../../share/place_rankings
+import ../../share/rankings
 import ../../share/whereabouts { Area }
 import ../../src/mapping
 import ./closure { id_of_place }
 import ./layout { Shell }
 import ./ranking_table { RankingTable }
+import ./spreadsheet { DownloadButton }
 import ./wording { by_name }
 
 data Row {
@@ -32,8 +31,8 @@ Stopped is fields.Fields
 view PlacesScreen() at "/places" in Shell {
   live chain = await Server.mapping.whole_chain()
   live areas = whereabouts.areas(@chain)
-  live towns = rows_of(@chain, @areas.filter(area => area.place.has_town()))
-  live countries = rows_of(@chain, @areas.filter(area => not area.place.has_town()))
+  live towns = place_rows(@chain, @areas.filter(area => area.place.has_town()))
+  live countries = place_rows(@chain, @areas.filter(area => not area.place.has_town()))
   live unplaced = place_rankings.unplaced(@chain)
 
   <title>"Places"</title>
@@ -45,12 +44,7 @@ view PlacesScreen() at "/places" in Shell {
           "If a place closed, you'd lose the factories in it and those that then stop. “Only together” marks one that no single business there would stop, which Risks can't show."
         </p>
       </hgroup>
-      <button
-        disabled={@areas.is_empty()}
-        on.click={Files.download(File([sheet_of(@towns, @countries)], "places.csv"))}
-      >
-        <Icon name={icons.download}/>"Download"
-      </button>
+      <DownloadButton disabled={@areas.is_empty()} on.click={download(@towns, @countries)}/>
     </header>
     <section class="towns">
       <h2>"Towns"</h2>
@@ -114,55 +108,46 @@ view StoppedNames(factories: List<Stopped>) {
   </span>
 }
 
-// Those that tie share a rank.
-fn rows_of(chain: Chain, areas: [Area]) -> List<Row> {
-  var rows = List<Row>()
-  for loss in place_rankings.losses(chain, areas) {
-    lost = loss.count()
+fn place_rows(chain: Chain, areas: [Area]) -> List<Row> {
+  losses = place_rankings.losses(chain, areas)
+  ranks = rankings.shared_ranks(losses.map(it => it.count()))
+  List.filled_by(losses.size, i => {
+    loss = losses[i]
     stopped = loss.stopped.map(position => Stopped {
       name: chain.businesses[position].name,
       is_only_together: loss.only_together.has(position),
     })
 
-    rows.push(Row {
+    Row {
       id: id_of_place(loss.area.place),
-      rank: if rows.last() is some(above) and above.lost == lost {
-        above.rank
-      } else {
-        rows.size + 1
-      },
+      rank: ranks[i],
       place: loss.area.place.label(),
       businesses: loss.area.members.size,
-      lost,
+      lost: loss.count(),
       closed: by_name(chain, loss.closed).map(factory => factory.name),
       stopped: stopped.sorted_by(factory => factory.name.lower_ascii()),
-    })
-  }
-
-  rows
+    }
+  })
 }
 
-// Suppliers typed these names, so the writer keeps a spreadsheet from running one as a formula.
-fn sheet_of(towns: [Row], countries: [Row]) -> Text {
-  var sheet = csv.Writer.for_people(',')
-  sheet.write_row([
+fn download(towns: [Row], countries: [Row]) {
+  headings: List<Text> = [
     "Kind", "Rank", "Place", "Businesses", "Factories lost", "Would close", "Would stop",
     "Only together",
-  ])
-  for (kind, rows) in [("Town", towns), ("Country", countries)] {
-    for row in rows {
-      sheet.write_row([
-        kind,
-        "{row.rank}",
-        row.place,
-        "{row.businesses}",
-        "{row.lost}",
-        row.closed.join(", "),
-        row.stopped.map(it => it.name).join(", "),
-        row.stopped.filter(it => it.is_only_together).map(it => it.name).join(", "),
-      ])
-    }
-  }
+  ]
+  rows = towns.map(row => cells_of("Town", row)) + countries.map(row => cells_of("Country", row))
+  spreadsheet.download("places.csv", headings, rows)
+}
 
-  "\u{feff}{sheet.take_text()}"  // Excel needs this mark to read accents.
+fn cells_of(kind: Str, row: Row) -> List<Text> {
+  [
+    kind,
+    "{row.rank}",
+    row.place,
+    "{row.businesses}",
+    "{row.lost}",
+    row.closed.join(", "),
+    row.stopped.map(it => it.name).join(", "),
+    row.stopped.filter(it => it.is_only_together).map(it => it.name).join(", "),
+  ]
 }

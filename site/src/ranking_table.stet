@@ -19,31 +19,21 @@ pub data Row {
 
 pub Row is fields.Fields
 
-// Those that tie share a rank.
-pub fn rows_of(chain: Chain, ranking: [Ranked]) -> List<Row> {
-  tiers = chain.tiers()
-  var rows = List<Row>()
-  for ranked in ranking {
-    business = chain.businesses[ranked.position]
-    count = ranked.factories.size
-    rank = if rows.last() is some(above) and above.count == count {
-      above.rank
-    } else {
-      rows.size + 1
-    }
-
-    rows.push(Row {
+pub fn business_rows(chain: Chain, ranking: [Ranked]) -> List<Row> {
+  (tiers, ranks) = (chain.tiers(), rankings.shared_ranks(ranking.map(it => it.factories.size)))
+  List.filled_by(ranking.size, i => {
+    Ranked { position, factories } = ranking[i]
+    business = chain.businesses[position]
+    Row {
       id: business.id,
-      rank,
+      rank: ranks[i],
       name: business.name,
       address: business.address,
-      tier: tiers[ranked.position],
-      count,
-      factories: ranked.factories.map(it => chain.businesses[it].name).sorted().join(", "),
-    })
-  }
-
-  rows
+      tier: tiers[position],
+      count: factories.size,
+      factories: factories.map(it => chain.businesses[it].name).sorted().join(", "),
+    }
+  })
 }
 
 // `listed` heads the first column, `counted` the column of bars, and `offered` the last one.
@@ -63,7 +53,7 @@ pub view RankingTable(chain: Chain, ranking: List<Ranked>, subject: Subject) {
     data_table.column("factories", subject.counted, sortable: false, cell_class: "wrap"),
     data_table.column("offer", subject.offered, has_data: false),
   ]
-  live table = data_table.table(rows_of(chain, ranking), row => row.id, @columns)
+  live table = data_table.table(business_rows(chain, ranking), row => row.id, @columns)
 
   <data_table.Search table={@table}/>
   <data_table.Table table={@table} label={subject.counted} empty={subject.empty} class="ranking">
