@@ -7,23 +7,46 @@ import ../../share/towns { Known }
 import ./matching
 
 pub view PlaceFields(edit place: Draft<TypedPlace>, known: Known) {
-  var picks = 0
+  <div class="pair"><CountryAndTown place={edit @place} known={known}/></div>
+}
 
-  <div class="pair">
-    <div>
-      <label>"Country (optional)" <CountryField key={@picks} country={edit @place.country}/></label>
-    </div>
-    <div>
-      <label>
-        "Town (optional)" <TownField place={edit @place} known={known} on.fill={@picks += 1}/>
-      </label>
-    </div>
+// In a source's row, `of_source` says which source it is. There's no room there for labels, so each
+// field has a placeholder instead.
+pub view CountryAndTown(edit place: Draft<TypedPlace>, known: Known, of_source: Str? = none) {
+  // Picking a town fills in its country, but that field would go on showing any words that were
+  // left in it. So its key is the number of picks, and it starts afresh at each.
+  var picks = 0
+  live is_in_row = of_source is not none
+
+  <div class.source-country={@is_in_row}>
+    <Labelled label="Country (optional)" has_room={not @is_in_row}>
+      <CountryField
+        key={@picks}
+        aria-label={if of_source is some(source) { "Country of {source}" }}
+        placeholder={if @is_in_row { "Their country (optional)" }}
+        country={edit @place.country}
+      />
+    </Labelled>
+  </div>
+  <div class.source-town={@is_in_row}>
+    <Labelled label="Town (optional)" has_room={not @is_in_row}>
+      <TownField
+        aria-label={if of_source is some(source) { "Town of {source}" }}
+        placeholder={if @is_in_row { "Their town (optional)" }}
+        place={edit @place}
+        known={known}
+        on.fill={@picks += 1}
+      />
+    </Labelled>
   </div>
 }
 
-// What's typed stays as it is, unless the person moves to an offer and picks it. After `on.fill`
-// the country's field needs a new key, or it would go on showing any words that were left in it.
-pub view TownField(edit place: Draft<TypedPlace>, known: Known, on.fill, ...input) {
+view Labelled(label: Str, has_room: Bool, children: view()) {
+  if has_room { <label>{label} children()</label> } else { children() }
+}
+
+// What's typed stays as it is, unless the person moves to an offer and picks it.
+view TownField(edit place: Draft<TypedPlace>, known: Known, on.fill, ...input) {
   var is_focused = false
   live country = Country.from_name(@place.country.value() else "")
 
@@ -79,7 +102,7 @@ pub view TownField(edit place: Draft<TypedPlace>, known: Known, on.fill, ...inpu
 
 // A form can have 361 of these, and a <select> in each would hold every country. SelectField
 // lets Enter send the form once it has nothing left to pick, which here would be before the town.
-pub view CountryField(edit country: Draft<Text?>, ...SelectField) {
+view CountryField(edit country: Draft<Text?>, ...SelectField) {
   var search = ""
   live options = matching.best_first(all_options, @search)
   live saved = all_options.first_where(option => option.value == @country.text())

@@ -11,7 +11,7 @@ import ../../share/towns { Known }
 import ../../src/forms { Form }
 import ../../src/on_behalf
 import ./layout { Field }
-import ./place_fields { CountryField, PlaceFields, TownField }
+import ./place_fields { CountryAndTown, PlaceFields }
 
 // `on_behalf_of` is a business's id if the brand is filling in its form. Only the brand has
 // `on_places`, so a supplier is offered no town but those on its own form.
@@ -175,8 +175,6 @@ view SourceRow(
   can_remove: Bool,
   on.remove,
 ) {
-  var picks = 0
-
   <div class="source">
     <span class="muted">{lead}</span>
     <div>
@@ -201,23 +199,7 @@ view SourceRow(
         <Icon name={icons.x}/>
       </button>
     }
-    <div class="source-country">
-      <CountryField
-        key={@picks}
-        aria-label="Country of {which}"
-        placeholder="Their country (optional)"
-        country={edit @source.place.country}
-      />
-    </div>
-    <div class="source-town">
-      <TownField
-        aria-label="Town of {which}"
-        placeholder="Their town (optional)"
-        place={edit @source.place}
-        known={known}
-        on.fill={@picks += 1}
-      />
-    </div>
+    <CountryAndTown place={edit @source.place} known={known} of_source={which}/>
   </div>
 }
 
