@@ -143,6 +143,25 @@ test "a link narrows the map to a factory whatever it closes, and an unknown vie
   })
 }
 
+test "a map that's narrowed to a factory follows it as the chain changes, until it leaves" {
+  play(() => {
+    admin = brand_with(["north", "south"])
+    answered("north", [["mill"]])
+    south = id_of(admin, "south")
+    tab = admin.open_tab("/map?focus={south}")
+    answered("south", [["dyer"], ["farm"]])
+    admin.send(Server.factories.remove(id_of(admin, "north")))
+    expect becomes_true(15s, () => headline(tab) == "If dyer closed, your factory would stop.")
+    expect tab.texts(css(".business .name")).sorted() == ["dyer", "farm", "south"]
+    expect tab.value("Show") == south
+
+    admin.send(Server.factories.add("east", address_of("east")))
+    admin.send(Server.factories.remove(south))
+    expect becomes_true(15s, () => tab.texts(css(".business .name")) == ["east"])
+    expect tab.value("Show") == "all" and tab.count(css(".ignored")) == 1
+  })
+}
+
 // The first six factories have M as their only source. Each other has a mill of its own, and the
 // sources in `shared` as alternatives to it.
 fn brand_with_factories(count: Int, shared: List<Text> = []) -> TestClient {

@@ -1,23 +1,22 @@
 // The diagram, under a sentence that says what a closure would do, and beside the details.
 import ../../share/chain { Business, Chain }
 import ../../share/rankings { Ranked }
-import ./closure {
-  closable_business, closables, Closure, closure_of, kept_id, nothing_id, read_link,
-}
+import ./closure { closable_business, closables, Closure, closure_of, nothing_id, read_link }
 import ./closure_picker { ClosurePicker }
 import ./diagram { Diagram }
+import ./focus { Focus, FocusChoice, read_focus }
 import ./wording { by_name, factory_count }
 
 // On a longer chain, what's closed could be far out of sight.
 const most_to_open_whole = 30
 
 // `closed_ids` stand for the businesses and places that are supposed to close, and with none it's
-// the worst business. `focus` says what to draw, and is "all", "affected", "stopped", a factory's
-// id, or empty to leave that to the map. `children` are the header's buttons.
+// the worst business. `focus_in_link` stands for a Focus, or is empty to leave that to the map.
+// `children` are the header's buttons.
 pub view ChainMap(
   chain: Chain,
   edit closed_ids: List<Text>,
-  edit focus: Text,
+  edit focus_in_link: Text,
   is_example: Bool = false,
   children: view(),
 ) {
@@ -31,21 +30,12 @@ pub view ChainMap(
 
   // This is settled once, so that the view doesn't change at a press or as answers arrive.
   var opens_narrowed = chain.businesses.size > most_to_open_whole and not @closure.closed.is_empty()
-  live asked_focus = kept_id(chain, @focus)
-  live is_known_focus =
-    @asked_focus is "all" | "affected" | "stopped" or chain.position_of(@asked_focus) is not none
-  live shown_focus: Text = if @is_known_focus {
-    @asked_focus
-  } else if @opens_narrowed {
-    "affected"
-  } else {
-    "all"
-  }
-
-  live shown = positions_to_show(chain, @closure, @shown_focus)
+  live asked_focus = read_focus(chain, @focus_in_link)
+  live focus: Focus = @asked_focus else if @opens_narrowed { :affected } else { :whole }
+  live shown = @focus.positions(chain, @closure)
 
   // All else in this view is downstream of the one that closes, so that has a column to itself.
-  live starts_at_top = @shown_focus == "affected" and @closure.closed.size == 1
+  live starts_at_top = @focus is :affected and @closure.closed.size == 1
 
   if @linked.ignored > 0 {
     <p class="alert warning ignored">
@@ -53,7 +43,7 @@ pub view ChainMap(
       if @is_default and not @worst.is_empty() { " It shows the worst single closure instead." }
     </p>
   }
-  if not @is_known_focus and not @focus.is_empty() {
+  if @asked_focus is none and not @focus_in_link.is_empty() {
     <p class="alert warning ignored">
       "This link narrows the map to a factory that has left your chain, which the map ignores."
     </p>
@@ -79,7 +69,7 @@ pub view ChainMap(
         on.change={@closed_ids = if value.is_empty() { [nothing_id] } else { value }}
       />
       <div class="row">
-        <FocusChoice chain={chain} focus={@shown_focus} on.change={@focus = value}/>
+        <FocusChoice chain={chain} focus={@focus} on.change={@focus_in_link = value}/>
         <p class="muted">"Press any business to see what its closure would do."</p>
         if not is_example and @only_business is some(business) {
           <a class="end" href="/businesses/{business.id}">"About {business.name}"</a>
@@ -103,16 +93,6 @@ pub view ChainMap(
       <Consequences chain={chain} closure={@closure}/>
     </aside>
   </div>
-}
-
-fn positions_to_show(chain: Chain, closure: Closure, focus: Str) -> List<Int> {
-  if chain.position_of(focus) is some(factory) { return chain.upstream_of(factory) }
-  if closure.closed.is_empty() { return chain.positions() }
-  chain.positions().filter(position => match focus {
-    "affected" => closure.effects[position] is not :untouched
-    "stopped" => closure.is_stopped[position]
-    else => true
-  })
 }
 
 pub fn headline(chain: Chain, closure: Closure) -> Text {
@@ -162,17 +142,6 @@ fn coverage(chain: Chain) -> Text {
   answers = chain.businesses.count(it => it.answered_at is not none)
   if answers == total { return "Every business in the chain has answered." }
   "Answers so far: {answers} of {total}. Those still to come may show more."
-}
-
-view FocusChoice(chain: Chain, focus: Text, on.change: Text) {
-  <select aria-label="Show" value={focus} on.change={on.change(value)}>
-    <option value="all">"The whole chain"</option>
-    <option value="affected">"Only what would close, stop or use another source"</option>
-    <option value="stopped">"Only what would stop"</option>
-    for factory in by_name(chain, chain.factories()) {
-      <option value={factory.id}>"Only {factory.name} and its suppliers"</option>
-    }
-  </select>
 }
 
 view Consequences(chain: Chain, closure: Closure) {

@@ -36,7 +36,7 @@ view MapScreen(edit closed: List<Text> = [], edit focus: Text = "") at "/map" in
     <main class="flow map-page">
       <HeldNotice chain={@chain}/>
       <LookalikesNotice suggestions={@lookalikes}/>
-      <ChainMap chain={@chain} closed_ids={edit @closed} focus={edit @focus}>
+      <ChainMap chain={@chain} closed_ids={edit @closed} focus_in_link={edit @focus}>
         <AddFactoryButton/>
       </ChainMap>
     </main>
@@ -49,7 +49,12 @@ view ExampleScreen(edit closed: List<Text> = [], edit focus: Text = "") at "/exa
   <title>"An example"</title>
   <main class="flow map-page">
     <p class="alert primary">"This is an example, and its businesses are made up."</p>
-    <ChainMap chain={@chain} closed_ids={edit @closed} focus={edit @focus} is_example={true}>
+    <ChainMap
+      chain={@chain}
+      closed_ids={edit @closed}
+      focus_in_link={edit @focus}
+      is_example={true}
+    >
       <a class="button" href="/map">"Back to your map"</a>
     </ChainMap>
   </main>
