@@ -7,46 +7,35 @@ import ../../share/towns { Known }
 import ./matching
 
 pub view PlaceFields(edit place: Draft<TypedPlace>, known: Known) {
-  <div class="pair"><CountryAndTown place={edit @place} known={known}/></div>
-}
+  live pair = field_pair()
 
-// In a source's row, `of_source` says which source it is. There's no room there for labels, so each
-// field has a placeholder instead.
-pub view CountryAndTown(edit place: Draft<TypedPlace>, known: Known, of_source: Str? = none) {
-  // Picking a town fills in its country, but that field would go on showing any words that were
-  // left in it. So its key is the number of picks, and it starts afresh at each.
-  var picks = 0
-  live is_in_row = of_source is not none
-
-  <div class.source-country={@is_in_row}>
-    <Labelled label="Country (optional)" has_room={not @is_in_row}>
-      <CountryField
-        key={@picks}
-        aria-label={if of_source is some(source) { "Country of {source}" }}
-        placeholder={if @is_in_row { "Their country (optional)" }}
-        country={edit @place.country}
-      />
-    </Labelled>
-  </div>
-  <div class.source-town={@is_in_row}>
-    <Labelled label="Town (optional)" has_room={not @is_in_row}>
-      <TownField
-        aria-label={if of_source is some(source) { "Town of {source}" }}
-        placeholder={if @is_in_row { "Their town (optional)" }}
-        place={edit @place}
-        known={known}
-        on.fill={@picks += 1}
-      />
-    </Labelled>
+  <div class="pair">
+    <div>
+      <label>"Country (optional)" <CountryField pair={@pair} country={edit @place.country}/></label>
+    </div>
+    <div>
+      <label>"Town (optional)" <TownField pair={@pair} place={edit @place} known={known}/></label>
+    </div>
   </div>
 }
 
-view Labelled(label: Str, has_room: Bool, children: view()) {
-  if has_room { <label>{label} children()</label> } else { children() }
+// Joins a country's field to its town's. Picking a town fills in the country, but that field would
+// go on showing any words that were left in it. So it's keyed by `picks`, and starts afresh at each
+// one. A view around the two would do too, but one in each of 360 rows slows every key by a third.
+pub helper field_pair() {
+  pub var picks = 0
+  pub var country_search = ""
+
+  pub fn search_countries(typed: Text) { @country_search = typed }
+
+  pub fn restart_country() {
+    @picks += 1
+    @country_search = ""
+  }
 }
 
 // What's typed stays as it is, unless the person moves to an offer and picks it.
-view TownField(edit place: Draft<TypedPlace>, known: Known, on.fill, ...input) {
+pub view TownField(pair: field_pair, edit place: Draft<TypedPlace>, known: Known, ...input) {
   var is_focused = false
   live country = Country.from_name(@place.country.value() else "")
 
@@ -68,7 +57,7 @@ view TownField(edit place: Draft<TypedPlace>, known: Known, on.fill, ...input) {
 
   fn fill(town: Place) {
     @place.set(town.typed())
-    on.fill()
+    pair.restart_country()
   }
 
   <input
@@ -102,18 +91,18 @@ view TownField(edit place: Draft<TypedPlace>, known: Known, on.fill, ...input) {
 
 // A form can have 361 of these, and a <select> in each would hold every country. SelectField
 // lets Enter send the form once it has nothing left to pick, which here would be before the town.
-view CountryField(edit country: Draft<Text?>, ...SelectField) {
-  var search = ""
-  live options = matching.best_first(all_options, @search)
+pub view CountryField(pair: field_pair, edit country: Draft<Text?>, ...SelectField) {
+  live options = matching.best_first(all_options, pair.country_search)
   live saved = all_options.first_where(option => option.value == @country.text())
 
   <SelectField
+    key={pair.picks}
     value={edit @country}
     options={@options}
     saved={@saved}
-    mode={if @search.is_blank() { :suggest } else { :auto_highlight }}
+    mode={if pair.country_search.is_blank() { :suggest } else { :auto_highlight }}
     not_an_option="Choose a country from the list."
-    on.search={@search = value}
+    on.search={pair.search_countries(value)}
     on.keydown={if event.key == "Enter" { event.prevent_default() }}
     ...
   />

@@ -11,7 +11,7 @@ import ../../share/towns { Known }
 import ../../src/forms { Form }
 import ../../src/on_behalf
 import ./layout { Field }
-import ./place_fields { CountryAndTown, PlaceFields }
+import ./place_fields { CountryField, field_pair, PlaceFields, TownField }
 
 // `on_behalf_of` is a business's id if the brand is filling in its form. Only the brand has
 // `on_places`, so a supplier is offered no town but those on its own form.
@@ -175,6 +175,8 @@ view SourceRow(
   can_remove: Bool,
   on.remove,
 ) {
+  live pair = field_pair()
+
   <div class="source">
     <span class="muted">{lead}</span>
     <div>
@@ -199,7 +201,23 @@ view SourceRow(
         <Icon name={icons.x}/>
       </button>
     }
-    <CountryAndTown place={edit @source.place} known={known} of_source={which}/>
+    <div class="source-country">
+      <CountryField
+        pair={@pair}
+        aria-label="Country of {which}"
+        placeholder="Their country (optional)"
+        country={edit @source.place.country}
+      />
+    </div>
+    <div class="source-town">
+      <TownField
+        pair={@pair}
+        aria-label="Town of {which}"
+        placeholder="Their town (optional)"
+        place={edit @source.place}
+        known={known}
+      />
+    </div>
   </div>
 }
 
