@@ -1,14 +1,14 @@
 // What the brand reads off its map. Each expected figure was worked out by hand.
 import calls { Edit }
-import test_tabs { BrowserTab, css }
+import test_tabs { BrowserTab, css, open_tab }
 import server/scenarios { TestClient, becomes_true }
-import ./account_helpers { joined, signed_in }
+import ./account_helpers { fill_in_join_form, joined, sign_in_by_form, signed_in }
 import ./factories
 import ./helpers {
   address_of, answered, brand_with, buying, enter_answer, id_of, origin, submit, whole_chain,
 }
 import ./main { play }
-import ./page_helpers { boxes, findings, headline }
+import ./page_helpers { add_factory_by_form, boxes, findings, headline }
 import ./sample_chains { brand_with_hidden_mill, brand_with_tied_mills }
 
 with scenarios, test_tabs
@@ -238,6 +238,34 @@ test "the map follows the answers as they arrive" {
     expect becomes_true(15s, () => tab.is_visible("Every business in the chain has answered."))
     expect tab.is_visible("If mill closed, every one of your 2 factories would stop.")
   })
+}
+
+test "the example in README.md gives the headline that it shows" {
+  play(() => {
+    office = open_tab("/")
+    sign_in_by_form(office, "admin", "a-password")
+    office.type("Brand's name", "Heron")
+    office.click("Save name")
+    for (name, address) in [("North Knits", "ann@example.com"), ("South Denim", "bo@example.net")] {
+      add_factory_by_form(office, name, address)
+    }
+
+    ann = open_tab("/form?new=true", browser: "private")
+    fill_in_join_form(ann, "ann")
+    buy_from_indus(ann, "Jersey")
+    for target in ["Businesses", "South Denim", "Enter its answer"] { office.click(target) }
+    buy_from_indus(office, "Denim")
+    office.click("Map")
+    expect headline(office) == "If Indus Mill closed, every one of your 2 factories would stop."
+  })
+}
+
+fn buy_from_indus(tab: BrowserTab, material: Str) {
+  tab.click("We buy them in")
+  tab.type("Material 1", material)
+  tab.type("Name of source 1 for material 1", "Indus Mill")
+  tab.type("Email of source 1 for material 1", "sales@example.org")
+  tab.click("Send answer")
 }
 
 test "a new brand is shown how to start, and an example that isn't saved" {

@@ -13,6 +13,13 @@ pub fn boxes(tab: BrowserTab, class: Str) -> List<Text> {
 
 pub fn findings(tab: BrowserTab, list: Str) -> List<Text> { tab.texts(css(".{list} li")) }
 
+pub fn add_factory_by_form(tab: BrowserTab, name: Str, address: Str) {
+  tab.click("Add a factory")
+  tab.type("Factory's name", name)
+  tab.type("Contact's email", address)
+  tab.click("Send the form")
+}
+
 // ## The rankings
 
 // Each row's rank, name, tier, count and factories.
