@@ -6,8 +6,8 @@ import ../share/place { typed_place }
 import ./account_helpers { invited, joined }
 import ./duplicates
 import ./helpers {
-  answered, brand_with, change_contact, id_of, origin, placing_call, saved_answer, separating,
-  submit, whole_chain,
+  answered, brand_with, business_at, change_contact, id_of, origin, placing_call, saved_answer,
+  separating, submit, whole_chain,
 }
 import ./main { play }
 import ./page_helpers { where_is }
@@ -115,5 +115,22 @@ test "a duplicate's setting stays with its address, while that's the kept busine
       } else {
         ["agent@example.com: Peru"]
       }
+  })
+}
+
+test "a setting stays with its address when a second business takes that as its contact" {
+  play(() => {
+    admin = brand_with(["factory"])
+    answered("factory", [["mill"], ["agent"], ["group"]])
+    (mill, agent, group) = (id_of(admin, "mill"), id_of(admin, "agent"), id_of(admin, "group"))
+    _ = admin.send(placing_call(agent, "Chad"))
+    admin.send(Server.duplicates.merge(agent, mill))
+    change_contact(admin, from: "mill", to: "agent")
+    admin.send(Server.duplicates.merge(mill, group))
+    change_contact(admin, from: "group", to: "agent")
+    change_contact(admin, from: "agent", to: "group")
+    admin.send(separating(mill, "agent"))
+    expect business_at(admin, "agent@example.com").set_place?.label() == "Chad"
+    expect business_at(admin, "group@example.com").set_place is none
   })
 }

@@ -218,9 +218,9 @@ pub fn Model.change_contact(edit self, business: Str, address: Str) -> Outcome {
   _ = @merged_into.swap_remove(address)
   @mail(address)
   if @answers.swap_remove(business) is some(answer) { @answers[address] = answer }
-  @set_aside[address] = @settings.get(address) else :blank
+  if @settings.get(address) is some(spot) and spot is not :blank { @set_aside[address] = spot }
   @settings[address] = @settings.get(business) else :blank
-  @settings[business] = @set_aside.get(business) else :blank
+  @settings[business] = @set_aside.swap_remove(business) else :blank
   if @factories.has(business) and @factories.add(address) { _ = @factories.swap_remove(business) }
   for duplicate in @merged_into.keys() {
     if @merged_into[duplicate] == business { @merged_into[duplicate] = address }
